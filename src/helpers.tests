@@ -7,3 +7,19 @@ pub table Setup | tuning: Tuning {
   all_collide   | Tuning { piece_bytes: 40, batch_size: 3, hash_mask: 0 }
   some_collide  | Tuning { piece_bytes: 100, batch_size: 7, hash_mask: 0x7_0000_0001 }
 }
+
+// Expands a sketch such as "a:PQ, b<x a:Pf" into a case file. References follow the <. After the
+// colon, each capital is a paragraph and each small letter is an attachment.
+pub fn case_of(sketch: Str) -> Text {
+  var input = ""
+  for message in sketch.split(',') {
+    (head, items) = message.cut(':')
+    (id, references) = head.cut('<')
+    input.add("message {id}\nreferences {references else ""}\n")
+    for item in (items else "").chars {
+      input.add(if item is 'A'..='Z' { "text {item}\n" } else { "attachment 01 {item}\n" })
+    }
+  }
+
+  input
+}
