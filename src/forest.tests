@@ -1,0 +1,47 @@
+import ./helpers { Setup }
+import ./roots { find_roots }
+
+fn forest_of(parents: [Node], tuning: Tuning) -> Forest {
+  Forest(parents, find_roots(parents, tuning), tuning)
+}
+
+test "the largest reply goes last, and the others start side branches" {
+  forest = forest_of([no_node, 0, 0, 1, 0, no_node], each(Setup.all).tuning)
+  expect forest.rows.map(row => (Int(row.node), Int(row.size), Int(row.indent), row.starts_branch))
+    == [
+      (0, 5, 0, false),
+      (2, 1, 1, true),
+      (4, 1, 1, true),
+      (1, 2, 0, false),
+      (3, 1, 0, false),
+      (5, 1, 0, false),
+    ]
+}
+
+test "every node has one row, directly below its parent's" (choices: List<u16?>, setup: Setup) {
+  parents = choices.map(choice => choice.map(n => Node(Int(n) % choices.size)) else no_node)
+  roots = find_roots(parents, setup.tuning)
+  forest = Forest(parents, roots, setup.tuning)
+
+  var seen = List<Node>()
+  for k in 0..forest.batch_count() {
+    each_conversation(forest.batch(k), (_, rows) => {
+      for at, row in rows {
+        seen.push(row.node)
+        expect roots[row.node] == rows[0].node
+        if at == 0 { continue }
+
+        var above = at - 1
+        while above + rows[above].size <= at { above -= 1 }
+        expect rows[above].node == parents[row.node]
+      }
+    })
+  }
+
+  expect seen.sorted() == List.filled_by(parents.size, node => Node(node))
+}
+
+test "a long chain with a side reply at every step is indented just once" {
+  parents = List.filled_by(10_000, node => if node < 2 { no_node } else { Node(node / 2 * 2 - 2) })
+  expect forest_of(parents, Tuning {}).rows.map(row => row.indent).max() == 1
+}
