@@ -1,0 +1,54 @@
+import random
+
+type ItemNumber = Int where 0 <= it < 4
+
+// Returns each row's cover. A row has a set of items, and a number of rows that are below it.
+fn covers_by_index(rows: [(List<Int>, Int)]) -> List<Int?> {
+  var listed = Listed(), covers = List<Int?>.filled(rows.size, none)
+  for row, (items, below) in reverse rows {
+    var scratch = copy items
+    covers[row] = listed.cover_or_add(row, row + 1 + below, edit scratch)
+  }
+
+  covers
+}
+
+fn covers_by_scanning(rows: [(List<Int>, Int)]) -> List<Int?> {
+  var covers = List<Int?>.filled(rows.size, none)
+  for row, (items, below) in reverse rows {
+    for other in reverse row + 1..row + 1 + below {
+      if covers[other] is none and items.all(item => rows[other].0.has(item)) {
+        covers[row] = other
+      }
+    }
+  }
+
+  covers
+}
+
+test "it agrees with a scan of the rows below" (drawn: List<(List<ItemNumber>, u8)>) {
+  rows = List.filled_by(drawn.size, row => {
+    (drawn[row].0.map(item => Int(item)), Int(drawn[row].1) % (drawn.size - row))
+  })
+
+  expect covers_by_index(rows) == covers_by_scanning(rows)
+}
+
+test "it agrees with a scan when a few small sets keep coming up" (seed: u32) {
+  var rng = random.new(seed)
+  rows = List.filled_by(60, row => {
+    (List.filled_by(rng.below(5), _ => rng.below(5)), rng.below(60 - row))
+  })
+
+  expect covers_by_index(rows) == covers_by_scanning(rows)
+}
+
+test "a set that keeps coming up doesn't repeat its search" {
+  count = 30_000
+  rows = List.filled_by(count, row => {
+    items: List<Int> = if row < count / 2 or row == count - 1 { [0, 1] } else { [row % 2, row] }
+    (items, count - 1 - row)
+  })
+
+  expect covers_by_index(rows)[..count / 2].all(cover => cover == count - 1)
+}
