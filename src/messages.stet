@@ -53,16 +53,23 @@ inline fn read_line(text: [u8], edit at: Int) -> Line {
   Line { kind: kind_of(line[..word_end]), value: line[word_end..].trim_start() }
 }
 
-// Calls `visit` with each paragraph and attachment, in order. An empty paragraph isn't one.
-pub inline fn Message.each_item(self, visit: fn(Item)) {
-  var at = 0
-  while at < @body.size {
-    line = read_line(@body, edit at)
-    if line.kind is :paragraph | :attachment and not line.value.is_empty() {
-      visit(Item { is_attachment: line.kind is :attachment, bytes: line.value })
+// A message's paragraphs and attachments, in order. An empty paragraph isn't one.
+pub type Items { body: [u8], at: Int }
+
+pub Items is Iterator {
+  fn next(edit self) -> Item? {
+    while @at < @body.size {
+      line = read_line(@body, edit @at)
+      if line.kind is :paragraph | :attachment and not line.value.is_empty() {
+        return Item { is_attachment: line.kind is :attachment, bytes: line.value }
+      }
     }
+
+    none
   }
 }
+
+pub fn Message.items(self) -> Items { Items { body: @body, at: 0 } }
 
 // Splits a message's references into the earlier ones and the last, which is empty if there's none.
 pub inline fn split_last_reference(references: [u8]) -> ([u8], [u8]) {

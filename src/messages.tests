@@ -1,10 +1,7 @@
 fn items_of(message: Message) -> List<Text> {
-  var items = List<Text>()
-  message.each_item(item => {
-    items.push("{if item.is_attachment { "file" } else { "text" }}:{item.bytes.utf8_lossy()}")
+  message.items().map(item => {
+    "{if item.is_attachment { "file" } else { "text" }}:{item.bytes.utf8_lossy()}"
   })
-
-  items
 }
 
 // Describes each message, or the first bad line.

@@ -1,0 +1,67 @@
+import ./helpers { Setup, case_of }
+
+// Describes each row: a listed message by its name, and a covered one as "name=cover".
+fn judged(sketch: Str, setup: Setup) -> Text {
+  input = case_of(sketch)
+  rebuilt = rebuild(input, setup.tuning)
+  ids = rebuilt.links.ids.map(id => id.utf8_lossy())
+  List
+    .filled_by(rebuilt.verdicts.size, at => {
+      id = ids[rebuilt.forest.rows[at].node]
+      match rebuilt.verdicts[at] {
+        :listed => id
+        :covered(cover) => "{id}={ids[cover]}"
+        :missing => "{id}?"
+      }
+    })
+    .join(" ")
+}
+
+test "the last reply covers all that it quotes, in any order" {
+  expect judged("a:P, b<a:QP, c<b:PRQQ", each(Setup.all)) == "a=c b=c c"
+}
+
+test "an attachment that isn't passed on keeps its message listed" {
+  expect judged("a:Pf, b<a:QP", each(Setup.all)) == "a b"
+  expect judged("a:Pf, b<a:QP, c<b:fPQ", each(Setup.all)) == "a=c b=c c"
+}
+
+test "a message stays if its text is only spread over several replies" {
+  expect judged("a:PQ, b<a:PR, c<b:QS", each(Setup.all)) == "a b c"
+}
+
+test "a cover can be below a placeholder, or below a reply that doesn't quote" {
+  expect judged("a:P, b<a x:Q, c<b:P", each(Setup.all)) == "a=c x? b c"
+}
+
+test "nothing is covered from above, from beside or from another conversation" {
+  expect judged("a:PQ, b<a:P, c<a:P, d:PQ", each(Setup.all)) == "a b c d"
+}
+
+test "of identical messages in a loop, one stays listed" {
+  expect judged("a<c:P, b<a:P, c<b:P", each(Setup.all)) == "a=c b=c c"
+}
+
+test "any reply covers an empty message" {
+  expect judged("a, b<a:P, c<b", each(Setup.all)) == "a=b b c"
+}
+
+test "a changed quote or attachment doesn't cover the original" {
+  (original, reply) = each(
+    ("text Pay 5", "> Pay 6"),
+    ("text Pay 5", "> pay 5"),
+    ("text Pay 5", "> Pay 50"),
+    ("text > 5 million", "> 5 million"),
+    ("attachment 01 deal.pdf", "attachment 02 deal.pdf"),
+    ("attachment 01 deal.pdf", "> 01 deal.pdf"),
+  )
+
+  input = "message a\n{original}\nmessage b\nreferences a\n{reply}\n"
+  expect rebuild(input, each(Setup.all).tuning).verdicts == [:listed, :listed]
+}
+
+test "a repeated identifier is reported with both its lines" {
+  expect judged("a:P, b, a:P", :normal) fails BadInput {
+    message: "line 6: the message at line 1 already has this identifier",
+  }
+}
