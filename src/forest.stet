@@ -6,16 +6,18 @@ import ./tuning { Tuning }
 
 // A node's largest reply comes last and continues its line. The others start side branches, each of
 // which has under half of its rows. So `indent` stays below 32, however deep the tree is.
+pub type Role = root | main_reply | side_reply
+
 pub data Row {
   node: Node,
   size: u32,   // this row and those below it
   indent: u8,  // how many side branches it's in
-  starts_branch: Bool,
+  role: Role,
 }
 
-// Whole conversations are grouped into batches for the threads. Each list of bounds has an entry
-// for where each batch starts, and one for the end.
-pub data Forest { rows: List<Row>, row_bounds: List<Int>, conversation_bounds: List<Int> }
+// Whole conversations are grouped into batches for the threads. `row_bounds` has where each batch
+// starts, and where the last one ends.
+pub data Forest { rows: List<Row>, row_bounds: List<Int> }
 
 pub fn Forest.batch_count(self) -> Int { @row_bounds.size - 1 }
 pub fn Forest.batch(self, k: Int) -> [Row] { @rows[@row_bounds[k]..@row_bounds[k + 1]] }
@@ -92,7 +94,7 @@ fn lay_out(root: Node, families: [Family], edit rows: [Row], edit walk: List<Vis
     walk[parent].largest_reply = u32(at)
   }
 
-  rows[0] = Row { node: root, size: walk[0].size, indent: 0, starts_branch: false }
+  rows[0] = Row { node: root, size: walk[0].size, indent: 0, role: :root }
   for at in 1..walk.size {
     Visit { node, parent, size, .. } = walk[at]
     above = walk[parent]
@@ -104,7 +106,8 @@ fn lay_out(root: Node, families: [Family], edit rows: [Row], edit walk: List<Vis
     }
 
     indent = rows[above.row].indent + if starts_branch { 1 } else { 0 }
-    rows[row] = Row { node, size, indent, starts_branch }
+    role = if starts_branch { Role.side_reply } else { :main_reply }
+    rows[row] = Row { node, size, indent, role }
     walk[at].row = row
     if starts_branch { walk[parent].side_rows += size }
   }
@@ -124,7 +127,7 @@ pub fn Forest.new(parents: [Node], roots: [Node], tuning: Tuning) -> Forest {
     }
   }
 
-  var rows = List.filled(parents.size, Row { node: 0, size: 0, indent: 0, starts_branch: false })
+  var rows = List.filled(parents.size, Row { node: 0, size: 0, indent: 0, role: :root })
   parallel.parts(edit rows, row_bounds, (k, edit batch) => {
     var walk = List<Visit>(), start = 0
     for conversation in conversations[conversation_bounds[k]..conversation_bounds[k + 1]] {
@@ -133,5 +136,5 @@ pub fn Forest.new(parents: [Node], roots: [Node], tuning: Tuning) -> Forest {
     }
   })
 
-  Forest { rows, row_bounds, conversation_bounds }
+  Forest { rows, row_bounds }
 }

@@ -7,15 +7,14 @@ fn forest_of(parents: [Node], tuning: Tuning) -> Forest {
 
 test "the largest reply goes last, and the others start side branches" {
   forest = forest_of([no_node, 0, 0, 1, 0, no_node], each(Setup.all).tuning)
-  expect forest.rows.map(row => (Int(row.node), Int(row.size), Int(row.indent), row.starts_branch))
-    == [
-      (0, 5, 0, false),
-      (2, 1, 1, true),
-      (4, 1, 1, true),
-      (1, 2, 0, false),
-      (3, 1, 0, false),
-      (5, 1, 0, false),
-    ]
+  expect forest.rows.map(row => (Int(row.node), Int(row.size), Int(row.indent), row.role)) == [
+    (0, 5, 0, :root),
+    (2, 1, 1, :side_reply),
+    (4, 1, 1, :side_reply),
+    (1, 2, 0, :main_reply),
+    (3, 1, 0, :main_reply),
+    (5, 1, 0, :root),
+  ]
 }
 
 test "every node has one row, directly below its parent's" (choices: List<u16?>, setup: Setup) {

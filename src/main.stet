@@ -1,33 +1,55 @@
 // The command line. This is the only module that reads or prints anything.
 import cli
+import cores
 import io
 import system
-import ./messages
+import ./rebuild { rebuild }
+import ./report { Show }
 import ./tuning { Tuning }
 
-// Rebuilds the conversations in a case's emails.
-data Options { file: cli.FileOrDash? }
+// Rebuilds the conversations in a case's emails, and picks the messages that cover all the text.
+data Options {
+  threads: Threads?,  // use at most this many threads, and not every core
+  command: Command,
+}
 
-Options is cli.Cli { file as "FILE" }
+type Command =
+  | rebuild(file: cli.FileOrDash?, RebuildOptions)  // print the trees and the reading list
 
-const bad_input_code: u8 = 1
-const unreadable_code: u8 = 2
+data RebuildOptions {
+  show: Show = :both,  // what to print
+}
 
-fn report_error(exit_code: u8, message: Str) -> u8 {
-  io.report(exit_code, "conversations: {system.unquoted_line(message)}")
+type Threads = Int where it >= 1
+
+Options is cli.Cli { threads as "--threads N", command as "COMMAND" }
+RebuildOptions is cli.Cli { show as "--show" }
+
+table Failure | exit_code: u8 {
+  bad_input   | 1
+  unreadable  | 2
+  output_lost | 3
+}
+
+fn report_error(failure: Failure, message: Str) -> u8 {
+  io.report(failure.exit_code, "conversations: {system.unquoted_line(message)}")
+}
+
+fn run_rebuild(path: Path?, show: Show) -> u8 {
+  input = io.reader_or_stdin(path).read_all() catch e { return report_error(:unreadable, "{e}") }
+  rebuilt = rebuild(input, Tuning {}) catch bad { return report_error(:bad_input, bad.message) }
+  io.with_stdout(add => report.write(rebuilt, show, Tuning {}, add)) catch e {
+    return report_error(:output_lost, "the output is incomplete: {e.text()}")
+  }
+
+  io.print_error(report.summary(rebuilt))
+  0
 }
 
 fn main() -> u8 {
   options = cli.read<Options>("conversations") catch e { return cli.report(e) }
-  input = io.reader_or_stdin(options.file?.path()).read_all() catch e {
-    return report_error(unreadable_code, "{e}")
+  if options.threads is some(count) { cores.at_most(count) }
+  match options.command {
+    :rebuild(file, wanted) => run_rebuild(file?.path(), wanted.show)
   }
-
-  parsed = messages.parse(input, Tuning {}) catch bad {
-    line = messages.line_number(input, bad.offset)
-    return report_error(bad_input_code, "line {line}: {bad.problem.explanation}")
-  }
-
-  Console.print(parsed.size.with_noun("message", "messages"))
-  0
 }

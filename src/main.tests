@@ -1,26 +1,51 @@
 // These tests run the real main on a simulated machine.
 import server/scenarios { CommandResult, run_command }
 
+const sample = """
+  message a
+  text Hi
+  attachment 9f deal.pdf
+
+  message b
+  references a lost
+  text Thanks
+  > Hi
+  attachment 9f deal.pdf
+  """
+
 fn with_tool(scene: fn()) {
-  scenarios.run(main, autostart: false, files: [("case", "message a\ntext Hi\n")], scene)
+  scenarios.run(main, autostart: false, files: [("case", sample)], scene)
 }
 
 fn refusal(exit_code: u8, message: Str) -> CommandResult {
   CommandResult { exit_code, stderr: "conversations: {message}\n" }
 }
 
-test "it reads a file or standard input" with scenarios {
+test "it prints the trees, the list or both" with scenarios {
+  trees = "Conversation 1\nskip a (covered by b)\nmissing lost\nread b\n"
+  stderr = "2 messages in 1 conversation: 1 to read, 1 missing, 0 loops cut\n"
   with_tool(() => {
-    expect run_command("case") == CommandResult { stdout: "1 message\n" }
-    expect run_command("", input: "message a\nmessage b")
-      == CommandResult { stdout: "2 messages\n" }
+    expect run_command("rebuild case")
+      == CommandResult { stdout: "{trees}\nReading list\nb\n", stderr }
+    expect run_command("rebuild --show trees", input: sample)
+      == CommandResult { stdout: trees, stderr }
+    expect run_command("rebuild - --show list --threads 1", input: sample)
+      == CommandResult { stdout: "b\n", stderr }
+  })
+}
+
+test "an empty case has no conversations" with scenarios {
+  stderr = "0 messages in 0 conversations: 0 to read, 0 missing, 0 loops cut\n"
+  with_tool(() => {
+    expect run_command("rebuild", input: "") == CommandResult { stderr }
   })
 }
 
 test "bad input is refused, and nothing is printed" with scenarios {
   with_tool(() => {
-    expect run_command("absent") == refusal(2, "\"absent\": no such file or folder")
-    expect run_command("", input: "message a\nattachment x")
+    expect run_command("rebuild absent") == refusal(2, "\"absent\": no such file or folder")
+    expect run_command("rebuild", input: "message a\nattachment x")
       == refusal(1, "line 2: an attachment needs a fingerprint and a name")
+    expect run_command("rebuild case --threads 0").exit_code == 2
   })
 }

@@ -1,0 +1,114 @@
+// Writes the trees and the reading list as text.
+import parallel
+import ./links { no_node }
+import ./rebuild { Rebuilt }
+import ./tuning { Tuning }
+
+pub type Show = both | trees | list
+
+// Only this many batches of text are held in memory at a time.
+const batches_at_once = 64
+
+// Draws the rows from `start` to `end`, which may begin and end in the middle of a conversation.
+fn draw_trees(rebuilt: Rebuilt, start: Int, end: Int, conversations_before: Int) -> List<u8> {
+  ids = rebuilt.links.ids[..]
+  var out = List<u8>(), conversation = conversations_before
+  for at in start..end {
+    row = rebuilt.forest.rows[at]
+    if row.role is :root {
+      conversation += 1
+      out.extend(if at == 0 { "Conversation " } else { "\nConversation " })
+      out.extend_number(conversation, 10)
+      out.push('\n')
+    }
+
+    for level in 1..=row.indent {
+      out.extend(if level == row.indent and row.role is :side_reply { "├─ " } else { "│  " })
+    }
+
+    verdict = rebuilt.verdicts[at]
+    out.extend(match verdict {
+      :listed => "read "
+      :covered(_) => "skip "
+      :missing => "missing "
+    })
+
+    out.extend(ids[row.node])
+    if verdict is :covered(cover) { add_note(edit out, "covered by ", ids[cover]) }
+    if row.role is :root and rebuilt.links.parents[row.node] != no_node {
+      add_note(edit out, "loop cut, replies to ", ids[rebuilt.links.parents[row.node]])
+    }
+
+    out.push('\n')
+  }
+
+  out
+}
+
+inline fn add_note(edit out: List<u8>, words: Str, id: [u8]) {
+  out.extend(" (")
+  out.extend(words)
+  out.extend(id)
+  out.push(')')
+}
+
+fn list_ids(rebuilt: Rebuilt, start: Int, end: Int) -> List<u8> {
+  var out = List<u8>()
+  for at in start..end {
+    if rebuilt.verdicts[at] is :listed {
+      out.extend(rebuilt.links.ids[rebuilt.forest.rows[at].node])
+      out.push('\n')
+    }
+  }
+
+  out
+}
+
+// Makes `count` pieces of text on all cores, and passes them to `add` in order.
+pub inline fn write_pieces<E>(count: Int, make: pure fn(Int) -> List<u8>, add: fn([u8]) fails E) {
+  for first in 0..count by batches_at_once {
+    pieces = parallel.filled_by(min(batches_at_once, count - first), k => make(first + k))
+    for piece in pieces { add(piece) }
+  }
+}
+
+pub fn write<E>(rebuilt: Rebuilt, show: Show, tuning: Tuning, add: fn([u8]) fails E) {
+  rows = rebuilt.forest.rows[..]
+  size = tuning.batch_size
+  count = rows.size.ceil_div(size)
+  if show is :both | :trees {
+    var roots_before: List<Int> = [0]
+    for batch in rows.chunks(size) {
+      roots_before.push(roots_before[roots_before.size - 1] + batch.count(row => row.role is :root))
+    }
+
+    write_pieces(
+      count,
+      k => draw_trees(rebuilt, k * size, min((k + 1) * size, rows.size), roots_before[k]),
+      add,
+    )
+  }
+
+  if show is :both and count > 0 { add("\nReading list\n") }
+  if show is :both | :list {
+    write_pieces(count, k => list_ids(rebuilt, k * size, min((k + 1) * size, rows.size)), add)
+  }
+}
+
+pub fn summary(rebuilt: Rebuilt) -> Text {
+  var conversations = 0, loops = 0
+  for row in rebuilt.forest.rows {
+    if row.role is not :root { continue }
+    conversations += 1
+    if rebuilt.links.parents[row.node] != no_node { loops += 1 }
+  }
+
+  missing = rebuilt.verdicts.count(verdict => verdict is :missing)
+  listed = rebuilt.verdicts.count(verdict => verdict is :listed)
+  "{counted(rebuilt.verdicts.size - missing, "message")} in {counted(conversations, "conversation")}: "
+    + "{listed.with_commas()} to read, {missing.with_commas()} missing, {counted(loops, "loop")} cut"
+}
+
+fn counted(count: Int, noun: Str) -> Text {
+  "{count.with_commas()} {noun}{if count == 1 { "" } else { "s" }}"
+}
