@@ -3,6 +3,7 @@ import cli
 import cores
 import io
 import system
+import ./make_up { Shape }
 import ./rebuild { rebuild }
 import ./report { Show }
 import ./tuning { Tuning }
@@ -15,15 +16,24 @@ data Options {
 
 type Command =
   | rebuild(file: cli.FileOrDash?, RebuildOptions)  // print the trees and the reading list
+  | make_up(messages: MessageCount, MakeUpOptions)  // print a made-up case
 
 data RebuildOptions {
   show: Show = :both,  // what to print
 }
 
+data MakeUpOptions {
+  shape: Shape = :office,  // many short conversations, one long chain or one long loop
+  seed: Int = 1,           // the same seed gives the same case
+}
+
+// `rebuild` numbers messages in 32 bits.
+type MessageCount = Int where 0 <= it < u32.max_value()
 type Threads = Int where it >= 1
 
 Options is cli.Cli { threads as "--threads N", command as "COMMAND" }
 RebuildOptions is cli.Cli { show as "--show" }
+MakeUpOptions is cli.Cli { shape as "--shape" }
 
 table Failure | exit_code: u8 {
   bad_input   | 1
@@ -35,14 +45,26 @@ fn report_error(failure: Failure, message: Str) -> u8 {
   io.report(failure.exit_code, "conversations: {system.unquoted_line(message)}")
 }
 
+fn report_lost_output(error: io.Error) -> u8 {
+  report_error(:output_lost, "the output is incomplete: {error.text()}")
+}
+
 fn run_rebuild(path: Path?, show: Show) -> u8 {
   input = io.reader_or_stdin(path).read_all() catch e { return report_error(:unreadable, "{e}") }
   rebuilt = rebuild(input, Tuning {}) catch bad { return report_error(:bad_input, bad.message) }
   io.with_stdout(add => report.write(rebuilt, show, Tuning {}, add)) catch e {
-    return report_error(:output_lost, "the output is incomplete: {e.text()}")
+    return report_lost_output(e)
   }
 
   io.print_error(report.summary(rebuilt))
+  0
+}
+
+fn run_make_up(count: MessageCount, options: MakeUpOptions) -> u8 {
+  io.with_stdout(add => make_up.write(count, options.shape, options.seed, add)) catch e {
+    return report_lost_output(e)
+  }
+
   0
 }
 
@@ -51,5 +73,6 @@ fn main() -> u8 {
   if options.threads is some(count) { cores.at_most(count) }
   match options.command {
     :rebuild(file, wanted) => run_rebuild(file?.path(), wanted.show)
+    :make_up(count, wanted) => run_make_up(count, wanted)
   }
 }

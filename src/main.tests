@@ -49,3 +49,10 @@ test "bad input is refused, and nothing is printed" with scenarios {
     expect run_command("rebuild case --threads 0").exit_code == 2
   })
 }
+
+test "a made-up case can be rebuilt" with scenarios {
+  with_tool(() => {
+    made_up = run_command("make-up 5 --shape ring --seed 7").stdout
+    expect run_command("rebuild", input: made_up).stderr.starts_with("5 messages in 1 conversation")
+  })
+}
