@@ -22,13 +22,10 @@ pub data Forest { rows: List<Row>, row_bounds: List<Int> }
 pub fn Forest.batch_count(self) -> Int { @row_bounds.size - 1 }
 pub fn Forest.batch(self, k: Int) -> [Row] { @rows[@row_bounds[k]..@row_bounds[k + 1]] }
 
-// Calls `visit` with the position of each conversation's first row, and its rows.
+// Calls `visit` with the position of each conversation's first row, and its rows, last one first.
 pub inline fn each_conversation(rows: [Row], visit: fn(Int, [Row])) {
-  var start = 0
-  while start < rows.size {
-    end = start + rows[start].size
-    visit(start, rows[start..end])
-    start = end
+  for start, row in reverse rows {
+    if row.role is :root { visit(start, rows[start..start + row.size]) }
   }
 }
 

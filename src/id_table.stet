@@ -4,6 +4,7 @@ import parallel
 import ./tuning { Tuning }
 
 const shard_count = 256
+const group_size = 64
 
 // An entry has the top half of an identifier's hash, and below that its position plus one.
 const empty_slot: u64 = 0
@@ -87,12 +88,46 @@ pub fn IdTable.new(ids: [[u8]], tuning: Tuning) -> IdTable {
   IdTable { ids, shards, tuning }
 }
 
+// Returns the position in the first entry that has this hash and a position that's wanted.
+inline fn IdTable.search(self, hash: u64, is_wanted: fn(u32) -> Bool) -> u32? {
+  slots = @shards[shard_of(hash)].slots[..]
+  entry = slots[probe(slots, hash, is_wanted)]
+  if entry == empty_slot { none } else { position_in(entry) }
+}
+
 // Returns the first position of `id`.
 pub fn IdTable.find(self, id: [u8]) -> u32? {
-  hash = @tuning.hash(id)
-  slots = @shards[shard_of(hash)].slots[..]
-  entry = slots[probe(slots, hash, position => @ids[position] == id)]
-  if entry == empty_slot { none } else { position_in(entry) }
+  @search(@tuning.hash(id), position => @ids[position] == id)
+}
+
+// Returns what `find` does for each identifier. A lookup waits for memory three times: for the
+// slot, the list's item and its bytes. This takes each step for many identifiers, so those waits
+// overlap.
+pub fn IdTable.find_all(self, wanted: [[u8]]) -> List<u32?> {
+  var found = List<u32?>(), hashes = [u64(0); group_size], guesses = [u32(0); group_size]
+  for group in wanted.chunks(group_size) {
+    for i, id in group {
+      hashes[i] = @tuning.hash(id)
+      slots = @shards[shard_of(hashes[i])].slots[..]
+      slots.prefetch(home_slot(slots, hashes[i]))
+    }
+
+    // A wrong guess only wastes a prefetch.
+    for i in 0..group.size {
+      guesses[i] = @search(hashes[i], _ => true) else 0
+      @ids.prefetch(guesses[i])
+    }
+
+    for guess in guesses[..group.size] {
+      if @ids.get(guess) is some(id) { id.prefetch(0) }
+    }
+
+    for i, id in group {
+      found.push(@search(hashes[i], position => @ids[position] == id))
+    }
+  }
+
+  found
 }
 
 // Returns the earliest identifier that had already appeared.

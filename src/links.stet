@@ -2,7 +2,7 @@
 import parallel
 import ./id_table { IdTable, Repeat }
 import ./messages { Message, split_last_reference }
-import ./tuning { Tuning }
+import ./tuning { Tuning, lookahead }
 
 // A message or a placeholder. The messages are numbered first, in input order, and then the
 // placeholders, in the order that they were needed.
@@ -20,29 +20,40 @@ data Gap { message: Node, size: Size, ancestor: Node }
 // Gaps in input order. `missing` has the identifiers of each in turn, nearest first.
 data Gaps { gaps: List<Gap>, missing: List<[u8]> }
 
+// Goes back through a message's references until one is present, adding the others to `missing`.
+fn measure_gap(message: Node, references: [u8], present: IdTable, edit missing: List<[u8]>) -> Gap {
+  from references
+
+  var rest = references, size = 0
+  while not rest.is_empty() {
+    (earlier, last) = split_last_reference(rest)
+    if present.find(last) is some(ancestor) { return Gap { message, size, ancestor } }
+    missing.push(last)
+    size += 1
+    rest = earlier
+  }
+
+  Gap { message, size, ancestor: no_node }
+}
+
 // Sets the parent of each message in a batch whose parent is present, and returns the other ones.
 fn find_parents(batch: [Message], first: Int, present: IdTable, edit parents: [Node]) -> Gaps {
   from batch
 
-  var gaps = List<Gap>(), missing = List<[u8]>()
-  for i, message in batch {
-    missing_before = missing.size
-    var references = message.references, ancestor = no_node
-    while not references.is_empty() {
-      (earlier, last) = split_last_reference(references)
-      if present.find(last) is some(node) {
-        ancestor = node
-        break
-      }
-
-      missing.push(last)
-      references = earlier
+  last_references = List.filled_by(batch.size, i => {
+    if batch.get(i + lookahead) is some(later) {
+      later.references.prefetch(later.references.size - 1)
     }
 
-    if missing.size == missing_before {
-      parents[i] = ancestor
-    } else {
-      gaps.push(Gap { message: Node(first + i), size: missing.size - missing_before, ancestor })
+    split_last_reference(batch[i].references).1
+  })
+
+  var gaps = List<Gap>(), missing = List<[u8]>()
+  for i, parent in present.find_all(last_references) {
+    if parent is some(node) {
+      parents[i] = node
+    } else if not batch[i].references.is_empty() {
+      gaps.push(measure_gap(Node(first + i), batch[i].references, present, edit missing))
     }
   }
 

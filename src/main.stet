@@ -49,8 +49,12 @@ fn report_lost_output(error: io.Error) -> u8 {
   report_error(:output_lost, "the output is incomplete: {error.text()}")
 }
 
+fn read_input(path: Path?) -> List<u8> {
+  if path is some(named) { io.read(named) } else { io.read_stdin() }
+}
+
 fn run_rebuild(path: Path?, show: Show) -> u8 {
-  input = io.reader_or_stdin(path).read_all() catch e { return report_error(:unreadable, "{e}") }
+  input = read_input(path) catch e { return report_error(:unreadable, "{e}") }
   rebuilt = rebuild(input, Tuning {}) catch bad { return report_error(:bad_input, bad.message) }
   io.with_stdout(add => report.write(rebuilt, show, Tuning {}, add)) catch e {
     return report_lost_output(e)

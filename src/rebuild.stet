@@ -6,7 +6,7 @@ import ./links { Links, Node, no_node }
 import ./listed { Listed }
 import ./messages { Message, line_number }
 import ./roots { find_roots }
-import ./tuning { Tuning }
+import ./tuning { Tuning, lookahead }
 
 // What a reader should do with a row.
 pub type Verdict = listed | covered(Node) | missing
@@ -16,6 +16,14 @@ pub data Rebuilt { links: Links, forest: Forest, verdicts: List<Verdict> }
 
 pub data BadInput { message: Text }
 
+// Asks for what will be read once the loop that's now at row `at` has gone further up.
+inline fn prefetch_above(rows: [Row], at: Int, parsed: [Message]) {
+  if rows.get(at - lookahead) is some(row) { parsed.prefetch(row.node) }
+  if rows.get(at - lookahead / 4) is some(row) and parsed.get(row.node) is some(message) {
+    for offset in 0..min(message.body.size, 1024) by 64 { message.body.prefetch(offset) }
+  }
+}
+
 // Goes up from the last row, so that every reply's verdict is known before its parent's. A message
 // is only ever compared with listed ones, so what covers it can't leave the list later.
 fn judge_batch(batch: [Row], parsed: [Message], tuning: Tuning, edit verdicts: [Verdict]) {
@@ -24,6 +32,7 @@ fn judge_batch(batch: [Row], parsed: [Message], tuning: Tuning, edit verdicts: [
     numbers.clear()
     listed.clear()
     for at, row in reverse rows {
+      prefetch_above(batch, start + at, parsed)
       message = parsed.get(row.node) else continue  // A placeholder stays `missing`.
       items.clear()
       for item in message.items() { items.push(numbers.number_of(item, tuning.hash(item.bytes))) }

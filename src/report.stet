@@ -2,18 +2,25 @@
 import parallel
 import ./links { no_node }
 import ./rebuild { Rebuilt }
-import ./tuning { Tuning }
+import ./tuning { Tuning, lookahead }
 
 pub type Show = both | trees | list
 
 // Only this many batches of text are held in memory at a time.
 const batches_at_once = 64
 
+inline fn prefetch_ids(rebuilt: Rebuilt, at: Int) {
+  rows = rebuilt.forest.rows[..]
+  if rows.get(at + 2 * lookahead) is some(row) { rebuilt.links.ids.prefetch(row.node) }
+  if rows.get(at + lookahead) is some(row) { rebuilt.links.ids[row.node].prefetch(0) }
+}
+
 // Draws the rows from `start` to `end`, which may begin and end in the middle of a conversation.
 fn draw_trees(rebuilt: Rebuilt, start: Int, end: Int, conversations_before: Int) -> List<u8> {
   ids = rebuilt.links.ids[..]
   var out = List<u8>(), conversation = conversations_before
   for at in start..end {
+    prefetch_ids(rebuilt, at)
     row = rebuilt.forest.rows[at]
     if row.role is :root {
       conversation += 1
@@ -55,6 +62,7 @@ inline fn add_note(edit out: List<u8>, words: Str, id: [u8]) {
 fn list_ids(rebuilt: Rebuilt, start: Int, end: Int) -> List<u8> {
   var out = List<u8>()
   for at in start..end {
+    prefetch_ids(rebuilt, at)
     if rebuilt.verdicts[at] is :listed {
       out.extend(rebuilt.links.ids[rebuilt.forest.rows[at].node])
       out.push('\n')

@@ -4,7 +4,7 @@
 // A loop has no root, so its lowest-numbered node is made one. The same rounds find that node.
 import parallel
 import ./links { Node, no_node }
-import ./tuning { Tuning }
+import ./tuning { Tuning, lookahead }
 
 // A jump from a node to an ancestor, and the lowest node on the way, not counting where it lands.
 // A node with no parent jumps to itself, which makes it a loop of one.
@@ -15,7 +15,9 @@ data Jump { ancestor: Node, lowest: Node }
 data Jumper { node: Node, jump: Jump, has_arrived: Bool }
 
 fn double_jumps(edit jumpers: [Jumper], jumps: [Jump]) {
-  for edit jumper in jumpers {
+  for i in 0..jumpers.size {
+    if jumpers.get(i + 4 * lookahead) is some(later) { jumps.prefetch(later.jump.ancestor) }
+    edit jumper = jumpers[i]
     next = jumps[jumper.jump.ancestor]
     jumper.has_arrived = next.ancestor == jumper.jump.ancestor
     jumper.jump = Jump { ancestor: next.ancestor, lowest: min(jumper.jump.lowest, next.lowest) }
