@@ -1,6 +1,7 @@
 // Numbers the distinct paragraphs and attachments of a conversation, from 0. A hash only says where
 // to look: two items get the same number just when all their bytes are equal.
 import ./messages { Item }
+import ./tuning { lookahead }
 
 const initial_slots = 64
 const unused = -1
@@ -8,22 +9,25 @@ const unused = -1
 data Slot { hash: u64 = 0, number: Int = unused }
 
 // The slots are probed in order, and at least half of them are unused.
-pub type ItemNumbers { items: List<Item>, slots: List<Slot> }
+pub type ItemNumbers { items: List<Item>, hashes: List<u64>, slots: List<Slot> }
 
 pub fn ItemNumbers.new() -> ItemNumbers {
-  ItemNumbers { items: [], slots: List.filled(initial_slots, Slot {}) }
+  ItemNumbers { items: [], hashes: [], slots: List.filled(initial_slots, Slot {}) }
 }
 
 // This takes the same time however many items there were, and keeps their memory.
 pub fn ItemNumbers.clear(edit self) {
   @items.clear()
+  @hashes.clear()
   @slots.truncate(initial_slots)
   @slots.fill(Slot {})
 }
 
+inline fn home_slot(slots: [Slot], hash: u64) -> Int { Int(hash >> 8) & (slots.size - 1) }
+
 // Returns the slot that has this hash and a number that's wanted, or else the first unused one.
 inline fn probe(slots: [Slot], hash: u64, is_wanted: fn(Int) -> Bool) -> Int {
-  var at = Int(hash >> 8) & (slots.size - 1)
+  var at = home_slot(slots, hash)
   while slots[at].number != unused {
     if slots[at].hash == hash and is_wanted(slots[at].number) { break }
     at = (at + 1) & (slots.size - 1)
@@ -50,8 +54,22 @@ pub fn ItemNumbers.number_of(edit self, item: Item, hash: u64) -> Int {
 
   @slots[at] = Slot { hash, number: @items.size }
   @items.push(item)
+  @hashes.push(hash)
   if @items.size * 2 > @slots.size { @slots = doubled(@slots) }
   @items.size - 1
+}
+
+// Adds another table's items, and returns the number here for each number there.
+pub fn ItemNumbers.absorb(edit self, take other: ItemNumbers) -> List<Int> {
+  from other
+
+  var numbers = List<Int>()
+  for at, item in other.items {
+    if other.hashes.get(at + lookahead) is some(hash) { @slots.prefetch(home_slot(@slots, hash)) }
+    numbers.push(@number_of(item, other.hashes[at]))
+  }
+
+  numbers
 }
 
 test "items keep their numbers as the table grows, even if their hashes collide" {

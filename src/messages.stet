@@ -57,7 +57,7 @@ inline fn read_line(text: [u8], edit at: Int) -> Line {
 pub type Items { body: [u8], at: Int }
 
 pub Items is Iterator {
-  fn next(edit self) -> Item? {
+  inline fn next(edit self) -> Item? {
     while @at < @body.size {
       line = read_line(@body, edit @at)
       if line.kind is :paragraph | :attachment and not line.value.is_empty() {

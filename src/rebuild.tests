@@ -65,3 +65,9 @@ test "a repeated identifier is reported with both its lines" {
     message: "line 6: the message at line 1 already has this identifier",
   }
 }
+
+test "a cover is found across many runs of a long conversation" {
+  replies = List.filled_by(100, n => "m{n + 1}<m{n}:R")
+  verdicts = judged("m0:PQ, {replies.join(", ")}, last<m100:QP", each(Setup.all))
+  expect verdicts.starts_with("m0=last m1=m100 ") and verdicts.ends_with(" m99=m100 m100 last")
+}
