@@ -5,7 +5,7 @@
 const nothing = -1
 
 // A listed message. Its items are `held[start..end]`, in ascending order.
-data Entry { row: Int, start: Int, end: Int }
+data Entry { row: Int, start: Int, end: Int, signature: u64 }
 
 // A link in the list of entries that hold one item, which goes down the rows.
 data Holding { entry: Int, next: Int }
@@ -33,6 +33,13 @@ pub fn Listed.clear(edit self) {
   if not @searches.is_empty() { @searches = Map() }
 }
 
+// Sets a bit for each item. An entry that lacks one of a set's bits can't hold that set.
+fn signature_of(items: [Int]) -> u64 {
+  var signature: u64 = 0
+  for item in items { signature |= u64(1) << (item & 63) }
+  signature
+}
+
 fn holds_all(held: [Int], wanted: [Int]) -> Bool {
   wanted.all(item => {
     at = held.partition_point(other => other < item)
@@ -46,11 +53,12 @@ fn Listed.search(edit self, row: Int, end: Int, items: [Int]) -> Int? {
   earlier = @searches.get(items) else Search { row: end, found_row: end }
   rarest = items.min_by(item => @holders[item].count) else panic("an empty set needs no search")
 
+  signature = signature_of(items)
   var found_row = earlier.found_row, at = @holders[rarest].first_holding
   while at != nothing {
     entry = @entries[@holdings[at].entry]
     if entry.row >= min(earlier.row, end) { break }
-    if holds_all(@held[entry.start..entry.end], items) {
+    if (signature & ~entry.signature) == 0 and holds_all(@held[entry.start..entry.end], items) {
       found_row = entry.row
       break
     }
@@ -93,7 +101,8 @@ fn Listed.add(edit self, row: Int, edit items: List<Int>) {
     @holders[item] = Holders { count, top_row: row, first_holding: @holdings.size - 1 }
   }
 
-  @entries.push(Entry { row, start: @held.size, end: @held.size + items.size })
+  start = @held.size
+  @entries.push(Entry { row, start, end: start + items.size, signature: signature_of(items) })
   @held.extend(items)
 }
 

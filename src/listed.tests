@@ -36,8 +36,9 @@ test "it agrees with a scan of the rows below" (drawn: List<(List<ItemNumber>, u
 
 test "it agrees with a scan when a few small sets keep coming up" (seed: u32) {
   var rng = random.new(seed)
+  spacing = each(1, 32)  // Items that are 64 apart share a bit of the signature.
   rows = List.filled_by(60, row => {
-    (List.filled_by(rng.below(5), _ => rng.below(5)), rng.below(60 - row))
+    (List.filled_by(rng.below(5), _ => rng.below(5) * spacing), rng.below(60 - row))
   })
 
   expect covers_by_index(rows) == covers_by_scanning(rows)
