@@ -97,15 +97,29 @@ inline fn IdTable.search(self, hash: u64, is_wanted: fn(u32) -> Bool) -> u32? {
 
 // Returns the first position of `id`.
 pub fn IdTable.find(self, id: [u8]) -> u32? {
+  claim if result is some(position) { position < @ids.size and @ids[position] == id }
+
   @search(@tuning.hash(id), position => @ids[position] == id)
+}
+
+spec fn IdTable.are_right(self, found: [u32?], wanted: [[u8]]) -> Bool {
+  found.size <= wanted.size and every i in 0..found.size {
+    if found[i] is some(position) { position < @ids.size and @ids[position] == wanted[i] }
+  }
 }
 
 // Returns what `find` does for each identifier. A lookup waits for memory three times: for the
 // slot, the list's item and its bytes. This takes each step for many identifiers, so those waits
 // overlap.
 pub fn IdTable.find_all(self, wanted: [[u8]]) -> List<u32?> {
+  claim result.size == wanted.size and @are_right(result, wanted)
+
   var found = List<u32?>(), hashes = [u64(0); group_size], guesses = [u32(0); group_size]
-  for group in wanted.chunks(group_size) {
+  while found.size < wanted.size {
+    invariant @are_right(found, wanted)
+
+    start = found.size
+    group = wanted[start..].first_items(group_size)
     for i, id in group {
       hashes[i] = @tuning.hash(id)
       slots = @shards[shard_of(hashes[i])].slots[..]

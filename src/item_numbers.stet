@@ -47,6 +47,10 @@ fn doubled(slots: [Slot]) -> List<Slot> {
 
 // Returns the item's number, which is the next one if it's new. Equal items need equal hashes.
 pub fn ItemNumbers.number_of(edit self, item: Item, hash: u64) -> Int {
+  // A number stands for this very item, and goes on doing so, whatever the hashes are.
+  claim 0 <= result < @items.size and @items[result] == item
+  claim @items.size >= old @items.size
+  claim every number in 0..old @items.size { @items[number] == (old @items)[number] }
   from item
 
   at = probe(@slots, hash, number => @items[number] == item)

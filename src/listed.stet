@@ -41,6 +41,12 @@ fn signature_of(items: [Int]) -> u64 {
 }
 
 fn holds_all(held: [Int], wanted: [Int]) -> Bool {
+  claim if result {
+    every item in wanted { held.has(item) }
+  }
+
+  claim if held.is_sorted() and every item in wanted { held.has(item) } { result }
+
   wanted.all(item => {
     at = held.partition_point(other => other < item)
     at < held.size and held[at] == item
