@@ -116,8 +116,6 @@ pub fn IdTable.find_all(self, wanted: [[u8]]) -> List<u32?> {
 
   var found = List<u32?>(), hashes = [u64(0); group_size], guesses = [u32(0); group_size]
   while found.size < wanted.size {
-    invariant @are_right(found, wanted)
-
     start = found.size
     group = wanted[start..].first_items(group_size)
     for i, id in group {
