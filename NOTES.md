@@ -13,3 +13,14 @@
 5. Circular references never hang the program or lose a message. Each loop loses one link, by a fixed rule.
 6. The same input gives the same output, byte for byte, at any thread count.
 7. Input that can't be understood is refused with its line number, and never skipped.
+
+## Other rules
+- Conversations are in the order of their first messages in the file, and the reading list is in the order of the trees.
+- Side branches are in file order, with placeholders after messages. Of equally large branches, the last is the main one.
+- A message that refers to itself is a loop of one. A loop of only placeholders is cut at the one that was needed first.
+- Once a message's references reach a placeholder that already has a parent, its earlier ones are ignored.
+- An empty paragraph doesn't count. A message with nothing in it is covered by any reply, and is listed if it has none.
+- The order of a message's paragraphs, and how often each appears, don't affect what it covers.
+- Lines may end in CR LF, the file may start with a byte-order mark, and text needn't be UTF-8. Identifiers can't hold ASCII control characters.
+- Nothing is printed on standard output for a case that's refused, or for an empty one.
+- A case can have at most 4,294,967,294 messages and missing references together, since they're numbered in 32 bits.

@@ -56,3 +56,29 @@ test "a made-up case can be rebuilt" with scenarios {
     expect run_command("rebuild", input: made_up).stderr.starts_with("5 messages in 1 conversation")
   })
 }
+
+const lease: [u8] = embed "../examples/lease.txt"
+
+test "the example in README.md" with scenarios {
+  stdout = """
+    Conversation 1
+    skip offer (covered by accept)
+    ├─ read aside
+    missing counter
+    read accept
+
+    Conversation 2
+    skip ping (covered by pong) (loop cut, replies to pong)
+    read pong
+
+    Reading list
+    aside
+    accept
+    pong
+
+    """
+  stderr = "5 messages in 2 conversations: 3 to read, 1 missing, 1 loop cut\n"
+  with_tool(() => {
+    expect run_command("rebuild", input: lease.utf8_lossy()) == CommandResult { stdout, stderr }
+  })
+}
