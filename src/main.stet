@@ -23,7 +23,7 @@ data RebuildOptions {
 }
 
 data MakeUpOptions {
-  shape: Shape = :office,  // many short conversations, one long chain or one long loop
+  shape: Shape = :office,  // short conversations, short and long ones, one chain or one loop
   seed: Int = 1,           // the same seed gives the same case
 }
 

@@ -2,13 +2,15 @@
 import random
 import ./report { write_pieces }
 
-// `office` has many short conversations, with forks, lost messages and a rare loop. `chain` is one
-// line of replies, and `ring` is a chain whose first message replies to its last.
-pub type Shape = office | chain | ring
+// `office` has many short conversations, with forks, lost messages and a rare loop. `mixed` adds a
+// few that run to tens of thousands. `chain` is one line of replies, and `ring` is a chain whose
+// first message replies to its last.
+pub type Shape = office | mixed | chain | ring
 
 const messages_per_piece = 4096
 const most_references = 4
 const most_quoted = 12
+const messages_per_long_conversation = 500_000
 
 const people: List<Text> = ["Ada", "Bo", "Carmen", "Dev", "Elif", "Femi", "Greta", "Hiro"]
 const actions: List<Text> = ["review", "sign", "send over", "hold back", "correct", "approve"]
@@ -33,12 +35,16 @@ fn draft_reply(drafts: [Draft], parent: Int, edit rng: random.Rng) -> Draft {
 
 // Returns the drafts, and the `count` of them that aren't lost, in the order to write them.
 fn plan(count: Size, shape: Shape, edit rng: random.Rng) -> (List<Draft>, List<Int>) {
-  is_office = shape is :office
-  var drafts = List<Draft>(), kept = List<Int>(), first = 0
+  is_office = shape is :office | :mixed
+  var drafts = List<Draft>(), kept = List<Int>(), first = 0, long_until = 0
   while kept.size < count {
     number = drafts.size
     var draft = Draft {}
-    if number == 0 or (is_office and rng.chance(0.125)) {
+    if shape is :mixed and number % messages_per_long_conversation == 100 {
+      long_until = number + 20_000 + rng.below(40_000)
+    }
+
+    if number == 0 or (is_office and number >= long_until and rng.chance(0.125)) {
       if number > 0 and rng.chance(0.002) { drafts[first].parent = number - 1 }
       first = number
     } else {

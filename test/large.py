@@ -72,7 +72,7 @@ def messages(count, references, text):
     ).encode()
 
 
-for shape in ["office", "chain", "ring"]:
+for shape in ["office", "mixed", "chain", "ring"]:
     check(run("make-up", "100000", "--shape", shape))
 
 COUNT = 60_000
