@@ -2,11 +2,11 @@
 // so a reply's verdict is known before its parent's. A message is only ever compared with listed
 // ones, so what covers it can't leave the list later.
 import parallel
+import ./collection { Message }
 import ./forest { Forest, Row, each_conversation }
 import ./item_numbers { ItemNumbers }
 import ./links { Node }
 import ./listed { Listed }
-import ./messages { Message }
 import ./tuning { Tuning, lookahead }
 
 // What a reader should do with a row.
@@ -42,7 +42,7 @@ fn Run.new(rows: [Row], first_row: Int, parsed: [Message], tuning: Tuning) -> Ru
     message = parsed.get(row.node) else continue
     start = run.items.size
     for item in message.items() {
-      run.items.push(run.numbers.number_of(item, tuning.hash(item.bytes)))
+      run.items.push(run.numbers.number_of(item, tuning.hash(item)))
     }
 
     run.messages.push(RunMessage { row: first_row + at, start, end: run.items.size })
@@ -89,7 +89,7 @@ fn judge_batch(batch: [Row], parsed: [Message], tuning: Tuning, edit verdicts: [
       prefetch_above(batch, start + at, parsed)
       message = parsed.get(row.node) else continue
       items.clear()
-      for item in message.items() { items.push(numbers.number_of(item, tuning.hash(item.bytes))) }
+      for item in message.items() { items.push(numbers.number_of(item, tuning.hash(item))) }
       verdicts[start + at] = judge_row(rows, at, edit items, edit listed)
     }
   })

@@ -1,6 +1,5 @@
 // Numbers the distinct paragraphs and attachments of a conversation, from 0. A hash only says where
 // to look: two items get the same number just when all their bytes are equal.
-import ./messages { Item }
 import ./tuning { lookahead }
 
 const initial_slots = 64
@@ -9,7 +8,7 @@ const unused = -1
 data Slot { hash: u64 = 0, number: Int = unused }
 
 // The slots are probed in order, and at least half of them are unused.
-pub type ItemNumbers { items: List<Item>, hashes: List<u64>, slots: List<Slot> }
+pub type ItemNumbers { items: List<[u8]>, hashes: List<u64>, slots: List<Slot> }
 
 pub fn ItemNumbers.new() -> ItemNumbers {
   ItemNumbers { items: [], hashes: [], slots: List.filled(initial_slots, Slot {}) }
@@ -46,7 +45,7 @@ fn doubled(slots: [Slot]) -> List<Slot> {
 }
 
 // Returns the item's number, which is the next one if it's new. Equal items need equal hashes.
-pub fn ItemNumbers.number_of(edit self, item: Item, hash: u64) -> Int {
+pub fn ItemNumbers.number_of(edit self, item: [u8], hash: u64) -> Int {
   // A number stands for this very item, and goes on doing so, whatever the hashes are.
   claim 0 <= result < @items.size and @items[result] == item
   claim @items.size >= old @items.size
@@ -78,15 +77,14 @@ pub fn ItemNumbers.absorb(edit self, take other: ItemNumbers) -> List<Int> {
 
 test "items keep their numbers as the table grows, even if their hashes collide" {
   hash_count = each(1, 7, 1000)
-  texts = List.filled_by(200, n => "item {n / 2}")
+  texts = List.filled_by(200, n => "item {n}")
   var numbers = ItemNumbers()
   for _ in 0..2 {
     for n, text in texts {
-      item = Item { is_attachment: n % 2 == 0, bytes: text }
-      expect numbers.number_of(item, u64(n / 2 % hash_count * 0x9e37_79b9)) == n
+      expect numbers.number_of(text, u64(n / 2 % hash_count * 0x9e37_79b9)) == n
     }
   }
 
   numbers.clear()
-  expect numbers.number_of(Item { is_attachment: false, bytes: texts[1] }, 0) == 0
+  expect numbers.number_of(texts[1], 0) == 0
 }

@@ -1,7 +1,7 @@
 // Finds each message's parent, and makes placeholders for the parents that are missing.
 import parallel
+import ./collection { Message, split_last_reference }
 import ./id_table { IdTable, Repeat }
-import ./messages { Message, split_last_reference }
 import ./tuning { Tuning, lookahead }
 
 // A message or a placeholder. The messages are numbered first, in input order, and then the

@@ -1,10 +1,10 @@
 import ./helpers { Setup, case_of }
-import ./messages { parse }
+import ./collection { Collection }
 
 // Describes each node as "child>parent".
 fn linked(sketch: Str, setup: Setup) -> Text {
-  input = case_of(sketch)
-  parsed = parse(input, setup.tuning)
+  collection = Collection.of(case_of(sketch), setup.tuning)
+  parsed = collection.messages()
   links = resolve(parsed, setup.tuning)
   List
     .filled_by(links.ids.size, node => {

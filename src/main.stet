@@ -3,6 +3,7 @@ import cli
 import cores
 import io
 import system
+import ./collection { Collection }
 import ./make_up { Shape }
 import ./rebuild { rebuild }
 import ./report { Show }
@@ -55,7 +56,14 @@ fn read_input(path: Path?) -> List<u8> {
 
 fn run_rebuild(path: Path?, show: Show) -> u8 {
   input = read_input(path) catch e { return report_error(:unreadable, "{e}") }
-  rebuilt = rebuild(input, Tuning {}) catch bad { return report_error(:bad_input, bad.message) }
+  collection = Collection.of(input, Tuning {}) catch bad {
+    return report_error(:bad_input, bad.message)
+  }
+
+  rebuilt = rebuild(collection, Tuning {}) catch bad {
+    return report_error(:bad_input, bad.message)
+  }
+
   io.with_stdout(add => report.write(rebuilt, show, Tuning {}, add)) catch e {
     return report_lost_output(e)
   }

@@ -1,3 +1,4 @@
+import ./collection { Collection }
 import ./rebuild { rebuild }
 import ./tuning { Tuning }
 
@@ -7,7 +8,9 @@ fn made_up(count: Size, shape: Shape, seed: Int) -> List<u8> {
   out
 }
 
-fn summary_of(input: [u8]) -> Text { report.summary(rebuild(input, Tuning {})) }
+fn summary_of(input: [u8]) -> Text {
+  report.summary(rebuild(Collection.of(input, Tuning {}), Tuning {}))
+}
 
 test "it makes a valid case with as many messages as were asked for" (
   count: u8,

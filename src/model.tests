@@ -1,6 +1,7 @@
 // A slow, plain version of the whole program, written from README.md. It works on names and lists,
 // and calls none of the program's code.
 import random
+import ./collection { Collection }
 import ./helpers { Setup }
 import ./rebuild { rebuild }
 import ./report
@@ -147,7 +148,8 @@ fn program_output(emails: [Email], setup: Setup) -> Text {
     }
   }
 
-  report.write(rebuild(input, setup.tuning), :both, setup.tuning, piece => out.extend(piece))
+  collection = Collection.of(input, setup.tuning)
+  report.write(rebuild(collection, setup.tuning), :both, setup.tuning, piece => out.extend(piece))
   out.utf8_lossy()
 }
 

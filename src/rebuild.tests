@@ -2,8 +2,8 @@ import ./helpers { Setup, case_of }
 
 // Describes each row: a listed message by its name, and a covered one as "name=cover".
 fn judged(sketch: Str, setup: Setup) -> Text {
-  input = case_of(sketch)
-  rebuilt = rebuild(input, setup.tuning)
+  collection = Collection.of(case_of(sketch), setup.tuning)
+  rebuilt = rebuild(collection, setup.tuning)
   ids = rebuilt.links.ids.map(id => id.utf8_lossy())
   List
     .filled_by(rebuilt.verdicts.size, at => {
@@ -57,11 +57,12 @@ test "a changed quote or attachment doesn't cover the original" {
   )
 
   input = "message a\n{original}\nmessage b\nreferences a\n{reply}\n"
-  expect rebuild(input, each(Setup.all).tuning).verdicts == [:listed, :listed]
+  tuning = each(Setup.all).tuning
+  expect rebuild(Collection.of(input, tuning), tuning).verdicts == [:listed, :listed]
 }
 
 test "a repeated identifier is reported with both its lines" {
-  expect judged("a:P, b, a:P", :normal) fails BadInput {
+  expect judged("a:P, b, a:P", each(Setup.all)) fails BadInput {
     message: "line 6: the message at line 1 already has this identifier",
   }
 }

@@ -1,9 +1,10 @@
+import ./collection { Collection }
 import ./helpers { Setup, case_of }
 
 fn written(sketch: Str, show: Show, setup: Setup) -> Text {
-  input = case_of(sketch)
+  collection = Collection.of(case_of(sketch), setup.tuning)
   var out = List<u8>()
-  write(rebuild.rebuild(input, setup.tuning), show, setup.tuning, piece => out.extend(piece))
+  write(rebuild.rebuild(collection, setup.tuning), show, setup.tuning, piece => out.extend(piece))
   out.utf8_lossy()
 }
 
@@ -38,7 +39,7 @@ test "conversations are numbered across many batches" {
 }
 
 test "the summary counts placeholders apart from messages" {
-  input = case_of(sample)
-  expect summary(rebuild.rebuild(input, Tuning {}))
+  collection = Collection.of(case_of(sample), Tuning {})
+  expect summary(rebuild.rebuild(collection, Tuning {}))
     == "7 messages in 2 conversations: 4 to read, 3 missing, 1 loop cut"
 }

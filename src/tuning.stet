@@ -4,8 +4,10 @@
 pub type Positive = Int where 1 <= it <= 1 << 30
 
 pub data Tuning {
-  piece_bytes: Positive = 1 << 20,  // about how much input a thread parses at a time
-  batch_size: Positive = 1 << 13,   // about how many messages a thread takes at a time
+  chunk_bytes: Positive = 1 << 18,       // how much input a thread reads at a time
+  least_span_bytes: Positive = 1 << 23,  // how much it takes to pack into one segment
+  most_span_bytes: Positive = 1 << 30,
+  batch_size: Positive = 1 << 13,  // about how many messages a thread takes at a time
   hash_mask: u64 = u64.max_value(),
 }
 

@@ -1,15 +1,20 @@
+import ./segment { Problem }
+
 fn items_of(message: Message) -> List<Text> {
   message.items().map(item => {
-    "{if item.is_attachment { "file" } else { "text" }}:{item.bytes.utf8_lossy()}"
+    text = item.utf8_lossy()
+    if text.starts_with(" ") { "file:{text[1..]}" } else { "text:{text}" }
   })
 }
 
 // Describes each message, or the first bad line.
-fn parsed(input: [u8], piece_bytes: Int = 1000) -> Text {
-  messages = parse(input, Tuning { piece_bytes }) catch bad {
-    return "line {line_number(input, bad.offset)}: {bad.problem.name}"
+fn parsed(input: [u8], span_bytes: Int = 1000, chunk_bytes: Int = 1000) -> Text {
+  collection = Collection.of(input, Tuning { most_span_bytes: span_bytes, chunk_bytes }) catch bad {
+    problem = Problem.all.first_where(problem => bad.message.ends_with(": {problem.explanation}"))
+    return "{bad.message.cut(':').0}: {problem?.name else bad.message}"
   }
 
+  messages = collection.messages()
   messages
     .map(message => {
       "{message.id.utf8_lossy()}<{message.references.utf8_lossy()}>{items_of(message).join("|")}"
@@ -20,12 +25,13 @@ fn parsed(input: [u8], piece_bytes: Int = 1000) -> Text {
 test "every kind of line is read, wherever the input is cut" {
   input = "\nmessage a\ntext message b\n\nmessage b\n>> One  two \nreferences x\ta\n"
     + "attachment 9f my file.pdf\n> > 5 million\n>\ntext\n  message\tc"
-  expect parsed(input, each(1..130))
+  expect parsed(input, each(1..130), each(1, 20, 1000))
     == "a<>text:message b b<x\ta>text:One  two|file:9f my file.pdf|text:> 5 million c<>"
 }
 
 test "Windows line endings and a byte-order mark are ignored" {
-  expect parsed("\u{feff}message a\r\nreferences b\r\ntext Hi\r\n\r\n") == "a<b>text:Hi"
+  expect parsed("\u{feff}message a\r\nreferences b\r\ntext Hi\r\n\r\n", each(1..50))
+    == "a<b>text:Hi"
 }
 
 test "the first bad line is the one reported, wherever the input is cut" {

@@ -1,0 +1,232 @@
+// Parses one stretch of a case file, a chunk at a time, and packs its messages into records.
+//
+// A record has the identifier and then each paragraph and attachment, with a line feed after each.
+// Quote marks are gone, so a reply that quotes a whole message has that message's very bytes in it.
+import leb128
+import ./lines { Line, blanks, is_blank, is_control, read_line }
+import ./tuning { Tuning }
+
+// This goes before an attachment. No paragraph starts with it.
+const attachment_mark: u8 = ' '
+
+const byte_order_mark: [u8; 3] = [0xef, 0xbb, 0xbf]
+
+pub table Problem | explanation: Str {
+  unknown_line    | "a line has to start with message, references, text, attachment or >"
+  outside_message | "this comes before the first message line"
+  bad_id          | "a message needs one identifier, with no blanks or control characters"
+  bad_references  | "a reference has a control character"
+  more_references | "this message already has a references line"
+  bad_attachment  | "an attachment needs a fingerprint and a name"
+}
+
+// A list that's longer than what's been written to it. Its unused end costs no memory, and saves
+// a test for room at each write.
+pub type Buffer { pub readonly bytes: List<u8>, pub readonly size: Size = 0 }
+
+fn Buffer.new(room: Size) -> Buffer { Buffer { bytes: List.filled(room, 0) } }
+
+fn Buffer.make_room(edit self, more: Size) { @bytes.grow_to(@size + more, 0) }
+
+inline fn Buffer.add_byte(edit self, byte: u8) {
+  @bytes[@size] = byte
+  @size += 1
+}
+
+inline fn Buffer.add_line(edit self, text: [u8], line: Line) {
+  size = line.value_end - line.value_start
+  @bytes[@size..@size + size].copy_from(text[line.value_start..line.value_end])
+  @size += size
+  @add_byte('\n')
+}
+
+pub data Segment {
+  records: Buffer,
+  starts: List<u32> = [],     // where each record is
+  references: Buffer,         // a line for each message
+  line_steps: List<u8> = [],  // the lines from each message to the next, in LEB128
+  line_count: Size = 0,       // the lines that were read, not counting one with a problem
+  problem: Problem? = none,
+}
+
+pub fn Segment.record(self, position: Int) -> [u8] {
+  end = @starts.get(position + 1).map(start => Int(start)) else @records.size
+  @records.bytes[@starts[position]..end]
+}
+
+// Returns how many of the segment's lines come before a message.
+pub fn Segment.lines_before(self, position: Int) -> Int {
+  var lines = 0, at = 0
+  for _ in 0..=position {
+    lines += Int(leb128.read(@line_steps, edit at) else panic("each message has a step"))
+  }
+
+  lines
+}
+
+type Parser {
+  segment: Segment,
+  has_references: Bool = true,  // whether the latest message has its line, if there is one
+  message_line: Size = 0,
+}
+
+inline fn Parser.end_message(edit self) {
+  if not @has_references { @segment.references.add_byte('\n') }
+}
+
+inline fn Parser.add_message(edit self, text: [u8], line: Line) {
+  id = text[line.value_start..line.value_end]
+  if id.is_empty() or id.any(byte => is_blank(byte) or is_control(byte)) { fail Problem.bad_id }
+
+  @end_message()
+  @has_references = false
+  leb128.put(edit @segment.line_steps, u64(@segment.line_count - @message_line))
+  @message_line = @segment.line_count
+  @segment.starts.push(u32(@segment.records.size))
+  @segment.records.add_line(text, line)
+}
+
+inline fn Parser.add_references(edit self, text: [u8], line: Line) {
+  if @has_references { fail Problem.more_references }
+  if text[line.value_start..line.value_end].any(byte => is_control(byte) and not is_blank(byte)) {
+    fail Problem.bad_references
+  }
+
+  @has_references = true
+  @segment.references.add_line(text, line)
+}
+
+inline fn Parser.add_attachment(edit self, text: [u8], line: Line) {
+  if text[line.value_start..line.value_end].find_in(blanks) is none { fail Problem.bad_attachment }
+  @segment.records.add_byte(attachment_mark)
+  @segment.records.add_line(text, line)
+}
+
+// Adds the lines from `start` to `size`. Returns false if it came to a message at or after `limit`.
+fn Parser.add_lines(edit self, text: [u8], start: Size, size: Size, limit: Int) -> Bool {
+  @segment.records.make_room(size)
+  @segment.references.make_room(size + 1)
+  var at = start
+  while at < size {
+    line = read_line(text, at)
+    match line.kind {
+      :paragraph => if line.value_start < line.value_end { @segment.records.add_line(text, line) }
+      :blank => {}
+      :message => if at < limit { @add_message(text, line) } else { return false }
+      :references => @add_references(text, line)
+      :attachment => @add_attachment(text, line)
+      :unknown => fail Problem.unknown_line
+    }
+
+    @segment.line_count += 1
+    at = line.next
+  }
+
+  true
+}
+
+// Returns where the first message starts, or else `size`. What comes before it belongs to an
+// earlier segment, unless this is the first.
+fn Parser.skip_to_message(edit self, text: [u8], start: Size, size: Size, is_first: Bool) -> Size {
+  var at = start
+  while at < size {
+    line = read_line(text, at)
+    if line.kind is :message { return at }
+    if is_first {
+      if line.kind is :unknown { fail Problem.unknown_line }
+      if line.kind is not :blank { fail Problem.outside_message }
+      @segment.line_count += 1
+    }
+
+    at = line.next
+  }
+
+  size
+}
+
+// Fills the start of `chunk` with whole lines from `offset` on, and returns their size, which is 0
+// at the end of the input. The last line is given a line feed if it has none.
+fn read_lines<E>(
+  offset: Int,
+  edit chunk: List<u8>,
+  read_at: fn(Int, edit [u8]) -> Int fails E,
+) -> Size {
+  loop {
+    room = chunk.size
+    size = read_at(offset, edit chunk[..room])
+    if chunk[..size].find_last('\n') is some(last) { return last + 1 }
+    if size == 0 { return 0 }
+    if size < room {
+      chunk[size] = '\n'
+      return size + 1
+    }
+
+    chunk.grow_by(room, 0)
+  }
+}
+
+// A segment has the messages whose first lines start from `start` to `end` in its input. Only the
+// first segment of a case can have a byte-order mark, or lines that are in no message.
+pub data Span { start: Size, end: Size, is_first: Bool }
+
+// Returns where the span's first line starts, or none if it's all inside an earlier line.
+fn first_line<E>(span: Span, edit chunk: [u8], read_at: fn(Int, edit [u8]) -> Int fails E) -> Int? {
+  if span.start == 0 {
+    var head = [u8(0); 3]
+    has_mark = span.is_first and read_at(0, edit head) == head.size and head == byte_order_mark
+    return if has_mark { head.size } else { 0 }
+  }
+
+  var offset = span.start - 1
+  while offset < span.end {
+    size = read_at(offset, edit chunk)
+    if chunk[..size].find('\n') is some(at) { return offset + at + 1 }
+    if size == 0 { break }
+    offset += size
+  }
+
+  none
+}
+
+// `read_at` fills a slice from an offset, unless the input ends first, and returns how much it
+// read.
+pub fn Segment.new<E>(
+  span: Span,
+  tuning: Tuning,
+  read_at: fn(Int, edit [u8]) -> Int fails E,
+) -> Segment {
+  span_size = span.end - span.start
+  var chunk = List.filled(min(tuning.chunk_bytes, span_size + 1), u8(0))
+  var parser = Parser {
+    segment: Segment {
+      records: Buffer(span_size + 2 * chunk.size),
+      references: Buffer(span_size / 2),
+    },
+  }
+
+  var offset = first_line(span, edit chunk, read_at) else return take parser.segment
+
+  // No other span would find a line that starts right after a byte-order mark.
+  end = if span.is_first { max(span.end, offset + 1) } else { span.end }
+  while offset < end or span.is_first or not parser.segment.starts.is_empty() {
+    size = read_lines(offset, edit chunk, read_at)
+    has_more = {
+      start = if parser.segment.starts.is_empty() {
+        parser.skip_to_message(chunk, 0, size, span.is_first)
+      } else {
+        0
+      }
+
+      size > 0 and parser.add_lines(chunk, start, size, end - offset)
+    } catch problem {
+      parser.segment.problem = problem
+      false
+    }
+
+    if not has_more { break }
+    offset += size
+  }
+
+  parser.end_message()
+  take parser.segment
+}
