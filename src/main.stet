@@ -1,10 +1,11 @@
-// The command line. This is the only module that reads or prints anything.
+// The command line.
 import cli
 import cores
 import io
 import system
-import ./collection { Collection }
+import ./collection { BadInput }
 import ./make_up { Shape }
+import ./reading { read_case }
 import ./rebuild { rebuild }
 import ./report { Show }
 import ./tuning { Tuning }
@@ -50,14 +51,12 @@ fn report_lost_output(error: io.Error) -> u8 {
   report_error(:output_lost, "the output is incomplete: {error.text()}")
 }
 
-fn read_input(path: Path?) -> List<u8> {
-  if path is some(named) { io.read(named) } else { io.read_stdin() }
-}
-
 fn run_rebuild(path: Path?, show: Show) -> u8 {
-  input = read_input(path) catch e { return report_error(:unreadable, "{e}") }
-  collection = Collection.of(input, Tuning {}) catch bad {
-    return report_error(:bad_input, bad.message)
+  collection = read_case(path, Tuning {}) catch e {
+    return match e {
+      io.Error(error) => report_error(:unreadable, "{error}")
+      BadInput(bad) => report_error(:bad_input, bad.message)
+    }
   }
 
   rebuilt = rebuild(collection, Tuning {}) catch bad {

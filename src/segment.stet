@@ -28,6 +28,8 @@ fn Buffer.new(room: Size) -> Buffer { Buffer { bytes: List.filled(room, 0) } }
 
 fn Buffer.make_room(edit self, more: Size) { @bytes.grow_to(@size + more, 0) }
 
+fn Buffer.shrink(edit self) { @bytes = copy @bytes[..@size] }
+
 inline fn Buffer.add_byte(edit self, byte: u8) {
   @bytes[@size] = byte
   @size += 1
@@ -52,6 +54,12 @@ pub data Segment {
 pub fn Segment.record(self, position: Int) -> [u8] {
   end = @starts.get(position + 1).map(start => Int(start)) else @records.size
   @records.bytes[@starts[position]..end]
+}
+
+// Gives up the spare room, which in a small segment is rounded up to a large share.
+pub fn Segment.shrink(edit self) {
+  @records.shrink()
+  @references.shrink()
 }
 
 // Returns how many of the segment's lines come before a message.

@@ -38,6 +38,11 @@ def check(case):
     for threads in ["2", "3", "64"]:
         assert run("rebuild", "--threads", threads, case=case) == output, f"{threads} threads differ"
 
+    with open("case", "wb") as file:
+        file.write(case)
+    for threads in ["1", "3", "64"]:
+        assert run("rebuild", "case", "--threads", threads) == output, "a file and a pipe differ"
+
     parents, items = read_case(case)
     trees, reading_list = output.decode().split("\nReading list\n")
     drawn, listed, covers = {}, [], {}

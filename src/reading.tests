@@ -1,0 +1,57 @@
+import server/scenarios { CommandResult, run_command }
+import ./collection { BadInput, Message }
+import ./helpers { Setup }
+
+fn describe(collection: Collection) -> Text {
+  messages = collection.messages()
+  List
+    .filled_by(messages.size, n => {
+      Message { id, references, body } = messages[n]
+      "{collection.line_of(n)}: {id.utf8_lossy()}<{references.utf8_lossy()}>{body.utf8_lossy()}"
+    })
+    .join("|")
+}
+
+// A command whose arguments are a setup's name and perhaps a file. It prints the messages, or the
+// number of the bad line.
+fn describe_case() -> u8 {
+  arguments = Env.args()
+  setup = Setup.from_name(arguments[0]) else panic("no such setup")
+  path: Path? = if arguments.get(1) is some(name) { "{name}" } else { none }
+  collection = read_case(path, Tuning { ..setup.tuning, least_span_bytes: 20 }) catch e {
+    BadInput(bad) = e else return 2
+    Console.print(bad.message.cut(':').0)
+    return 1
+  }
+
+  Console.print(describe(collection))
+  0
+}
+
+const sample = "\u{feff}\nmessage a\ntext A paragraph that's longer than a span or a chunk\n\n"
+  + "message b\nreferences a\n> message c\n message d\ntext No line feed"
+
+test "a file and a pipe give the same messages, however they're cut" with scenarios {
+  stdout = "2: a<>A paragraph that's longer than a span or a chunk\n"
+    + "|5: b<a>message c\n|8: d<>No line feed\n\n"
+  setup = each(Setup.all)
+  scenarios.run(describe_case, autostart: false, files: [("case", sample)], () => {
+    expect run_command("{setup.name} case") == CommandResult { stdout }
+    expect run_command(setup.name, input: sample) == CommandResult { stdout }
+  })
+}
+
+test "a bad line is counted from the start of a file or a pipe" with scenarios {
+  input = "{sample}\nwhat\nmessage\n"
+  refusal = CommandResult { exit_code: 1, stdout: "line 10\n" }
+  setup = each(Setup.all)
+  scenarios.run(describe_case, autostart: false, files: [("case", input)], () => {
+    expect run_command("{setup.name} case") == refusal
+    expect run_command(setup.name, input: input) == refusal
+  })
+}
+
+test "a pipe is cut before a message, and never at a line that's still arriving" {
+  expect last_message("message a\ntext b\nmessage c\ntext d\nmessage") == 17
+  expect last_message("message a\ntext b\nmessage c") is none
+}
