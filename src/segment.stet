@@ -3,8 +3,9 @@
 // A record has the identifier and then each paragraph and attachment, with a line feed after each.
 // Quote marks are gone, so a reply that quotes a whole message has that message's very bytes in it.
 import leb128
-import ./lines { Line, blanks, is_blank, is_control, read_line }
+import ./lines { Line, LineEnds, is_blank, is_control, read_line, window_size }
 import ./tuning { Tuning }
+import ./wide { margin }
 
 // This goes before an attachment. No paragraph starts with it.
 const attachment_mark: u8 = ' '
@@ -26,18 +27,18 @@ pub type Buffer { pub readonly bytes: List<u8>, pub readonly size: Size = 0 }
 
 fn Buffer.new(room: Size) -> Buffer { Buffer { bytes: List.filled(room, 0) } }
 
-fn Buffer.make_room(edit self, more: Size) { @bytes.grow_to(@size + more, 0) }
+fn Buffer.make_room(edit self, more: Size) { @bytes.grow_to(@size + more + margin, 0) }
 
-fn Buffer.shrink(edit self) { @bytes = copy @bytes[..@size] }
+fn Buffer.shrink(edit self) { @bytes = copy @bytes.first_items(@size + margin) }
 
 inline fn Buffer.add_byte(edit self, byte: u8) {
   @bytes[@size] = byte
   @size += 1
 }
 
-inline fn Buffer.add_line(edit self, text: [u8], line: Line) {
+inline fn Buffer.add_line(edit self, text: [u8], line: Line, step: Size = margin) {
   size = line.value_end - line.value_start
-  @bytes[@size..@size + size].copy_from(text[line.value_start..line.value_end])
+  wide.copy_over(text[line.value_start..], edit @bytes[@size..], size, step)
   @size += size
   @add_byte('\n')
 }
@@ -83,51 +84,88 @@ inline fn Parser.end_message(edit self) {
 }
 
 inline fn Parser.add_message(edit self, text: [u8], line: Line) {
-  id = text[line.value_start..line.value_end]
-  if id.is_empty() or id.any(byte => is_blank(byte) or is_control(byte)) { fail Problem.bad_id }
+  id_end = wide.find_near(text, line.value_start, byte => byte <= ' ' or byte == 0x7f)
+  if line.value_start == line.value_end or id_end < line.value_end { fail Problem.bad_id }
 
   @end_message()
   @has_references = false
   leb128.put(edit @segment.line_steps, u64(@segment.line_count - @message_line))
   @message_line = @segment.line_count
   @segment.starts.push(u32(@segment.records.size))
-  @segment.records.add_line(text, line)
+  @segment.records.add_line(text, line, 64)
 }
 
 inline fn Parser.add_references(edit self, text: [u8], line: Line) {
   if @has_references { fail Problem.more_references }
-  if text[line.value_start..line.value_end].any(byte => is_control(byte) and not is_blank(byte)) {
-    fail Problem.bad_references
-  }
+  control = wide.find_far(text, line.value_start, byte => is_control(byte) and byte != '\t')
+  if control < line.value_end { fail Problem.bad_references }
 
   @has_references = true
   @segment.references.add_line(text, line)
 }
 
-inline fn Parser.add_attachment(edit self, text: [u8], line: Line) {
-  if text[line.value_start..line.value_end].find_in(blanks) is none { fail Problem.bad_attachment }
-  @segment.records.add_byte(attachment_mark)
-  @segment.records.add_line(text, line)
+inline fn Parser.add_other(edit self, text: [u8], line: Line) {
+  if line.kind is :unknown { fail Problem.unknown_line }
+  if line.kind is :attachment {
+    gap = wide.find_near(text, line.value_start, byte => is_blank(byte) or byte == '\n')
+    if gap >= line.value_end { fail Problem.bad_attachment }
+    @segment.records.add_byte(attachment_mark)
+  }
+
+  if line.value_start < line.value_end { @segment.records.add_line(text, line) }
+}
+
+// Adds the usual paragraphs that come next, which are most of a case. Their lines start at `at`,
+// and end at `window` plus each of `ends`. Returns how many there were.
+inline fn Buffer.add_paragraphs(edit self, text: [u8], at: Size, window: Size, ends: [u16]) -> Int {
+  edit bytes = @bytes[..]
+  var size = Int(@size), start = Int(at), count = 0
+  while count < ends.size {
+    line_end = window + ends[count]
+    is_paragraph = lines.if_usual_paragraph(text, start, line_end, (value_start, value_end) => {
+      wide.copy_over(text[value_start..], edit bytes[size..], value_end - value_start, margin)
+      size += value_end - value_start + 1
+      bytes[size - 1] = '\n'
+    })
+
+    if not is_paragraph { break }
+    start = line_end + 1
+    count += 1
+  }
+
+  @size = size
+  count
 }
 
 // Adds the lines from `start` to `size`. Returns false if it came to a message at or after `limit`.
-fn Parser.add_lines(edit self, text: [u8], start: Size, size: Size, limit: Int) -> Bool {
+simd fn Parser.add_lines(edit self, text: [u8], start: Size, size: Size, limit: Int) -> Bool {
   @segment.records.make_room(size)
   @segment.references.make_room(size + 1)
-  var at = start
-  while at < size {
-    line = read_line(text, at)
-    match line.kind {
-      :paragraph => if line.value_start < line.value_end { @segment.records.add_line(text, line) }
-      :blank => {}
-      :message => if at < limit { @add_message(text, line) } else { return false }
-      :references => @add_references(text, line)
-      :attachment => @add_attachment(text, line)
-      :unknown => fail Problem.unknown_line
-    }
+  var at = start, ends: LineEnds = [0; window_size + 4]
+  for window in start..size by window_size {
+    count = lines.find_line_ends(text[window..], min(size - window, window_size), edit ends)
+    var next = 0
+    while next < count {
+      added = @segment.records.add_paragraphs(text, at, window, ends[next..count])
+      @segment.line_count += added
+      next += added
+      if added > 0 { at = window + ends[next - 1] + 1 }
+      if next == count { break }
 
-    @segment.line_count += 1
-    at = line.next
+      line = lines.read_usual_line(text, at, window + ends[next])
+      if line.kind is :message {
+        if at >= limit { return false }
+        @add_message(text, line)
+      } else if line.kind is :references {
+        @add_references(text, line)
+      } else if line.kind is not :blank {
+        @add_other(text, line)
+      }
+
+      @segment.line_count += 1
+      at = line.next
+      next += 1
+    }
   }
 
   true
@@ -160,7 +198,7 @@ fn read_lines<E>(
   read_at: fn(Int, edit [u8]) -> Int fails E,
 ) -> Size {
   loop {
-    room = chunk.size
+    room = chunk.size - margin
     size = read_at(offset, edit chunk[..room])
     if chunk[..size].find_last('\n') is some(last) { return last + 1 }
     if size == 0 { return 0 }
@@ -204,7 +242,7 @@ pub fn Segment.new<E>(
   read_at: fn(Int, edit [u8]) -> Int fails E,
 ) -> Segment {
   span_size = span.end - span.start
-  var chunk = List.filled(min(tuning.chunk_bytes, span_size + 1), u8(0))
+  var chunk = List.filled(min(tuning.chunk_bytes, span_size + 1) + margin, u8(0))
   var parser = Parser {
     segment: Segment {
       records: Buffer(span_size + 2 * chunk.size),

@@ -1,0 +1,63 @@
+// Searches and copies that take many bytes at a step, and so touch some past the ones that matter.
+// A slice that's passed here has to go on for `margin` more. They're for use in a `simd fn`.
+import masks
+
+pub const margin = 128
+
+// Returns a bit for each of the 32 bytes from `at`.
+pub inline fn mask32(text: [u8], at: Int, is_wanted: fn(u8) -> Bool) -> u64 {
+  bytes = text[at..][..32]
+  u64(masks.bitmask_x32(k => is_wanted(bytes[k])))
+}
+
+pub inline fn mask64(text: [u8], at: Int, is_wanted: fn(u8) -> Bool) -> u64 {
+  bytes = text[at..][..64]
+  masks.bitmask_x64(k => is_wanted(bytes[k]))
+}
+
+// Returns the first wanted position from `start` on, which has to exist, and should be near.
+pub inline fn find_near(text: [u8], start: Int, is_wanted: fn(u8) -> Bool) -> Int {
+  var at = start
+  loop {
+    found = mask64(text, at, is_wanted)
+    if found != 0 { return at + masks.first_set_bit(found) }
+    at += 64
+  }
+}
+
+// The same, for a distance that's often over 64. A branch on that would be hard to predict.
+pub inline fn find_far(text: [u8], start: Int, is_wanted: fn(u8) -> Bool) -> Int {
+  var at = start
+  loop {
+    bytes = text[at..][..128]
+    near = masks.first_set_bit(mask64(bytes, 0, is_wanted))
+    far = masks.first_set_bit(mask64(bytes, 64, is_wanted))
+    distance = near + (far & -(near >> 6))
+    if distance < 128 { return at + distance }
+    at += 128
+  }
+}
+
+// Copies at least `size` bytes, `step` at a time.
+pub inline fn copy_over(from: [u8], edit to: [u8], size: Int, step: Size) {
+  to[..step].copy_from(from[..step])
+  var at = step
+  loop {
+    if at >= size { return }
+    to[at..][..step].copy_from(from[at..][..step])
+    at += step
+  }
+}
+
+test "they agree with plain loops at every distance" {
+  for size in 0..300 {
+    text =
+      List.filled_by(size + 1 + margin, at => if at >= size { u8(0) } else { u8(1 + at % 255) })
+    expect find_near(text, 0, byte => byte == 0) == size
+    expect find_far(text, 0, byte => byte == 0) == size
+
+    var copied = List.filled(size + margin, u8(0))
+    copy_over(text, edit copied, size, 128)
+    expect copied[..size] == text[..size]
+  }
+}
