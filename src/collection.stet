@@ -1,5 +1,6 @@
 // A case's messages, in input order, packed into segments that were parsed side by side.
 import parallel
+import ./bodies { Body }
 import ./lines { is_blank }
 import ./segment { Segment, Span }
 import ./tuning { Tuning }
@@ -65,7 +66,7 @@ pub fn Collection.line_of(self, message: Int) -> Int {
 pub data Message {
   id: [u8],
   references: [u8],  // identifiers with blanks between them, oldest first
-  body: [u8],        // a line for each paragraph and attachment
+  body: Body,
 }
 
 pub fn Collection.messages(self) -> List<Message> {
@@ -77,25 +78,18 @@ pub fn Collection.messages(self) -> List<Message> {
         id_size = record.find_or_end('\n')
         own = references[..references.find_or_end('\n')]
         references = references[own.size + 1..]
-        Message { id: record[..id_size], references: own, body: record[id_size + 1..] }
+        Message {
+          id: record[..id_size],
+          references: own,
+          body: Body {
+            bytes: segment.records.bytes[segment.starts[position] + id_size..],
+            size: record.size - id_size,
+          },
+        }
       })
     })
     .flatten()
 }
-
-// A message's paragraphs and attachments, in order.
-pub type Items { rest: [u8] }
-
-pub Items is Iterator {
-  inline fn next(edit self) -> [u8]? {
-    size = try @rest.find('\n')
-    item = @rest[..size]
-    @rest = @rest[size + 1..]
-    item
-  }
-}
-
-pub fn Message.items(self) -> Items { Items { rest: @body } }
 
 // Splits a message's references into the earlier ones and the last, which is empty if there's none.
 pub inline fn split_last_reference(references: [u8]) -> ([u8], [u8]) {

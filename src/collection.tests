@@ -1,7 +1,7 @@
 import ./segment { Problem }
 
 fn items_of(message: Message) -> List<Text> {
-  message.items().map(item => {
+  message.body.items().map(item => {
     text = item.utf8_lossy()
     if text.starts_with(" ") { "file:{text[1..]}" } else { "text:{text}" }
   })

@@ -1,9 +1,11 @@
 // Decides which messages leave the reading list. Each conversation is judged from its last row up,
 // so a reply's verdict is known before its parent's. A message is only ever compared with listed
 // ones, so what covers it can't leave the list later.
+import hint
 import parallel
+import ./bodies { Body, has_all }
 import ./collection { Message }
-import ./forest { Forest, Row, each_conversation }
+import ./forest { Forest, Row }
 import ./item_numbers { ItemNumbers }
 import ./links { Node }
 import ./listed { Listed }
@@ -12,87 +14,92 @@ import ./tuning { Tuning, lookahead }
 // What a reader should do with a row.
 pub type Verdict = listed | covered(Node) | missing
 
-// Only this many runs of a long conversation are held in memory at a time.
-const runs_at_once = 32
+data Reply { row: Int, body: Body }
 
-// Asks for what will be read once the loop that's now at row `at` has gone further up.
-inline fn prefetch_above(rows: [Row], at: Int, parsed: [Message]) {
-  if rows.get(at - lookahead) is some(row) { parsed.prefetch(row.node) }
-  if rows.get(at - lookahead / 4) is some(row) and parsed.get(row.node) is some(message) {
-    for offset in 0..min(message.body.size, 1024) by 64 { message.body.prefetch(offset) }
+// The listed messages of one conversation, last row first. Most covers are found by trying the
+// nearest few. The index is for the rest, and has only the replies that it has been needed for.
+type Replies {
+  all: List<Reply> = [],
+  indexed_count: Size = 0,
+  index: Listed = Listed(),
+  numbers: ItemNumbers = ItemNumbers(),
+  items: List<Int> = [],
+  tuning: Tuning,
+}
+
+inline fn Replies.clear(edit self) {
+  @all.clear()
+  if @indexed_count == 0 { return }
+  @indexed_count = 0
+  @index.clear()
+  @numbers.clear()
+}
+
+inline fn Replies.number_items(edit self, body: Body) {
+  from body
+
+  @items.clear()
+  for item in body.items() { @items.push(@numbers.number_of(item, @tuning.hash(item))) }
+}
+
+fn Replies.look_up(edit self, row: Int, end: Int, body: Body) -> Int? {
+  from body
+
+  hint.no_inline()
+  while @indexed_count < @all.size {
+    reply = @all[@indexed_count]
+    @number_items(reply.body)
+    @index.add(reply.row, edit @items)
+    @indexed_count += 1
   }
+
+  @number_items(body)
+  cover = @index.cover_or_add(row, end, edit @items)
+  if cover is none { @indexed_count += 1 }
+  cover
 }
 
-inline fn judge_row(rows: [Row], at: Int, edit items: List<Int>, edit listed: Listed) -> Verdict {
-  cover = listed.cover_or_add(at, at + rows[at].size, edit items) else return :listed
-  :covered(rows[cover].node)
+// Returns the first listed row before `end` that has all of `row`'s items. If there's none, `row`
+// is listed. Each call needs a smaller `row` than the last.
+inline fn Replies.cover_or_add(edit self, row: Int, end: Int, body: Body) -> Int? {
+  from body
+
+  var effort = Int(@tuning.effort_per_byte) * (body.size + 1024), next = @all.size - 1
+  while next >= 0 and @all[next].row < end {
+    if has_all(@all[next].body, body, edit effort) { return @all[next].row }
+
+    // Once there's an index, it's the quicker way to rule out all but the nearest few.
+    if effort < 0 or (@indexed_count > 0 and @all.size - next > 2) {
+      if @look_up(row, end, body) is some(cover) { return cover }
+      break
+    }
+
+    next -= 1
+  }
+
+  @all.push(Reply { row, body })
+  none
 }
 
-// The messages in a run of a long conversation's rows, last one first. Their items are numbered by
-// a table of the run's own, and each message's are a range of `items`.
-data Run { numbers: ItemNumbers, items: List<Int>, messages: List<RunMessage> }
-data RunMessage { row: Int, start: Int, end: Int }
+inline fn prefetch_body(body: Body) {
+  for offset in 0..min(body.size + 63, 1024) by 64 { body.bytes.prefetch(offset) }
+}
 
-fn Run.new(rows: [Row], first_row: Int, parsed: [Message], tuning: Tuning) -> Run {
-  from parsed
-
-  var run = Run { numbers: ItemNumbers(), items: [], messages: [] }
+simd fn judge_batch(rows: [Row], parsed: [Message], tuning: Tuning, edit verdicts: [Verdict]) {
+  var replies = Replies { tuning }
   for at, row in reverse rows {
-    prefetch_above(rows, at, parsed)
-    message = parsed.get(row.node) else continue
-    start = run.items.size
-    for item in message.items() {
-      run.items.push(run.numbers.number_of(item, tuning.hash(item)))
+    if rows.get(at - lookahead) is some(above) { parsed.prefetch(above.node) }
+    if rows.get(at - lookahead / 4) is some(above) and parsed.get(above.node) is some(message) {
+      prefetch_body(message.body)
     }
 
-    run.messages.push(RunMessage { row: first_row + at, start, end: run.items.size })
+    if parsed.get(row.node) is some(message) {
+      cover = replies.cover_or_add(at, at + row.size, message.body)
+      verdicts[at] = if cover is some(below) { :covered(rows[below].node) } else { :listed }
+    }
+
+    if row.role is :root { replies.clear() }
   }
-
-  run
-}
-
-// Verdicts have to be reached in order, but the text can be read on all cores. Most quotes are in
-// the same run as what they quote, so few items are left to look up in order.
-fn judge_long(rows: [Row], parsed: [Message], tuning: Tuning, edit verdicts: [Verdict]) {
-  size = tuning.batch_size
-  var numbers = ItemNumbers(), listed = Listed(), items = List<Int>()
-  var runs_left = rows.size.ceil_div(size)
-  while runs_left > 0 {
-    last = runs_left - 1
-    runs = parallel.filled_by(min(runs_left, runs_at_once), k => {
-      Run(rows.chunk_up_to(last - k, size), (last - k) * size, parsed, tuning)
-    })
-
-    runs_left -= runs.size
-    for run in take runs {
-      renumbered = numbers.absorb(take run.numbers)
-      for message in run.messages {
-        items.clear()
-        for number in run.items[message.start..message.end] { items.push(renumbered[number]) }
-        verdicts[message.row] = judge_row(rows, message.row, edit items, edit listed)
-      }
-    }
-  }
-}
-
-fn judge_batch(batch: [Row], parsed: [Message], tuning: Tuning, edit verdicts: [Verdict]) {
-  var numbers = ItemNumbers(), listed = Listed(), items = List<Int>()
-  each_conversation(batch, (start, rows) => {
-    if rows.size > tuning.batch_size {
-      judge_long(rows, parsed, tuning, edit verdicts[start..start + rows.size])
-      return
-    }
-
-    numbers.clear()
-    listed.clear()
-    for at, row in reverse rows {
-      prefetch_above(batch, start + at, parsed)
-      message = parsed.get(row.node) else continue
-      items.clear()
-      for item in message.items() { items.push(numbers.number_of(item, tuning.hash(item))) }
-      verdicts[start + at] = judge_row(rows, at, edit items, edit listed)
-    }
-  })
 }
 
 // Returns a verdict for each row. The rows that have no message are passed over, and stay

@@ -1,6 +1,5 @@
 // Numbers the distinct paragraphs and attachments of a conversation, from 0. A hash only says where
 // to look: two items get the same number just when all their bytes are equal.
-import ./tuning { lookahead }
 
 const initial_slots = 64
 const unused = -1
@@ -8,16 +7,15 @@ const unused = -1
 data Slot { hash: u64 = 0, number: Int = unused }
 
 // The slots are probed in order, and at least half of them are unused.
-pub type ItemNumbers { items: List<[u8]>, hashes: List<u64>, slots: List<Slot> }
+pub type ItemNumbers { items: List<[u8]>, slots: List<Slot> }
 
 pub fn ItemNumbers.new() -> ItemNumbers {
-  ItemNumbers { items: [], hashes: [], slots: List.filled(initial_slots, Slot {}) }
+  ItemNumbers { items: [], slots: List.filled(initial_slots, Slot {}) }
 }
 
 // This takes the same time however many items there were, and keeps their memory.
 pub fn ItemNumbers.clear(edit self) {
   @items.clear()
-  @hashes.clear()
   @slots.truncate(initial_slots)
   @slots.fill(Slot {})
 }
@@ -57,22 +55,8 @@ pub fn ItemNumbers.number_of(edit self, item: [u8], hash: u64) -> Int {
 
   @slots[at] = Slot { hash, number: @items.size }
   @items.push(item)
-  @hashes.push(hash)
   if @items.size * 2 > @slots.size { @slots = doubled(@slots) }
   @items.size - 1
-}
-
-// Adds another table's items, and returns the number here for each number there.
-pub fn ItemNumbers.absorb(edit self, take other: ItemNumbers) -> List<Int> {
-  from other
-
-  var numbers = List<Int>()
-  for at, item in other.items {
-    if other.hashes.get(at + lookahead) is some(hash) { @slots.prefetch(home_slot(@slots, hash)) }
-    numbers.push(@number_of(item, other.hashes[at]))
-  }
-
-  numbers
 }
 
 test "items keep their numbers as the table grows, even if their hashes collide" {

@@ -98,7 +98,13 @@ fn Listed.find_cover(edit self, row: Int, end: Int, edit items: List<Int>) -> In
   @search(row, end, items)
 }
 
-fn Listed.add(edit self, row: Int, edit items: List<Int>) {
+inline fn Listed.make_room(edit self, items: [Int]) {
+  if items.max() is some(highest) { @holders.grow_to(highest + 1, Holders {}) }
+}
+
+// Lists a row that's known to have no cover.
+pub fn Listed.add(edit self, row: Int, edit items: List<Int>) {
+  @make_room(items)
   items.sort()
   items.dedup()
   for item in items {
@@ -115,7 +121,7 @@ fn Listed.add(edit self, row: Int, edit items: List<Int>) {
 // Returns the first listed row before `end` that has all of `row`'s items. If there's none, `row`
 // is listed. Each call needs a smaller `row` than the last, and may reorder `items`.
 pub fn Listed.cover_or_add(edit self, row: Int, end: Int, edit items: List<Int>) -> Int? {
-  if items.max() is some(highest) { @holders.grow_to(highest + 1, Holders {}) }
+  @make_room(items)
   cover = @find_cover(row, end, edit items)
   if cover is none { @add(row, edit items) }
   cover

@@ -7,7 +7,7 @@ fn describe(collection: Collection) -> Text {
   List
     .filled_by(messages.size, n => {
       Message { id, references, body } = messages[n]
-      "{collection.line_of(n)}: {id.utf8_lossy()}<{references.utf8_lossy()}>{body.utf8_lossy()}"
+      "{collection.line_of(n)}: {id.utf8_lossy()}<{references.utf8_lossy()}>{body.bytes[1..body.size].utf8_lossy()}"
     })
     .join("|")
 }

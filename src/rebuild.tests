@@ -67,8 +67,14 @@ test "a repeated identifier is reported with both its lines" {
   }
 }
 
-test "a cover is found across many runs of a long conversation" {
+test "a cover is found at the far end of a long conversation" {
   replies = List.filled_by(100, n => "m{n + 1}<m{n}:R")
   verdicts = judged("m0:PQ, {replies.join(", ")}, last<m100:QP", each(Setup.all))
   expect verdicts.starts_with("m0=last m1=m100 ") and verdicts.ends_with(" m99=m100 m100 last")
+}
+
+test "a cover is found behind more listed replies than are tried one by one" {
+  others = List.filled_by(300, n => "r{n}<a:{["P", "Q", "PR", "QR"][n % 4]}")
+  verdicts = judged("top:QP, a<top:PQ, {others.join(", ")}, last<a:RQP", each(Setup.all))
+  expect verdicts.starts_with("top=last a=last r0 r1 ") and verdicts.ends_with(" r299 last")
 }

@@ -38,6 +38,17 @@ pub inline fn find_far(text: [u8], start: Int, is_wanted: fn(u8) -> Bool) -> Int
   }
 }
 
+// Returns how many bytes two slices start with in common, up to `limit`.
+pub inline fn common_size(first: [u8], second: [u8], limit: Int) -> Int {
+  var at = 0
+  loop {
+    (left, right) = (first[at..][..64], second[at..][..64])
+    same = masks.first_set_bit(masks.bitmask_x64(k => left[k] != right[k]))
+    if same < 64 or at + 64 >= limit { return min(at + same, limit) }
+    at += 64
+  }
+}
+
 // Copies at least `size` bytes, `step` at a time.
 pub inline fn copy_over(from: [u8], edit to: [u8], size: Int, step: Size) {
   to[..step].copy_from(from[..step])
@@ -59,5 +70,9 @@ test "they agree with plain loops at every distance" {
     var copied = List.filled(size + margin, u8(0))
     copy_over(text, edit copied, size, 128)
     expect copied[..size] == text[..size]
+
+    copied[size] = 1
+    expect common_size(text, copied, size + 50) == size
+    expect common_size(text, copied, size / 2) == size / 2
   }
 }
