@@ -1,28 +1,92 @@
 // A case's messages, in input order, packed into segments that were parsed side by side.
 import parallel
-import ./bodies { Body }
-import ./lines { is_blank }
-import ./segment { Segment, Span }
+import ./id_table { Batch }
+import ./segment { Buffer, Record, Segment, Span }
 import ./tuning { Tuning }
 
 pub data BadInput { message: Text }
 
-// `firsts` has the number of each segment's first message, and then the count.
-pub type Collection { segments: List<Segment> = [], firsts: List<Int> = [0], line_count: Int = 0 }
+// A message or a placeholder. The messages are numbered first, in input order, and then the
+// placeholders, in the order that they were needed.
+pub type Node = u32
+pub const no_node: Node = u32.max_value()
+
+// Finding a node's segment starts from a note of where each run of this many nodes begins.
+const nodes_per_run = 1024
+
+pub type Collection {
+  pub readonly message_count: Size = 0,
+  pub readonly firsts: List<Int> = [0],  // each segment's first node, and then the count
+  segments: List<Segment> = [],
+  run_segments: List<Int> = [],
+  line_count: Int = 0,
+}
 
 pub fn Collection.new() -> Collection { Collection {} }
 
-pub fn Collection.count(self) -> Int { @firsts[@segments.size] }
+fn Collection.push(edit self, take segment: Segment) {
+  end = @firsts[@segments.size] + segment.starts.size
+  @run_segments.grow_to(end.ceil_div(nodes_per_run), @segments.size)
+  @firsts.push(end)
+  @segments.push(segment)
+}
 
-// Adds the next segment, or fails with its bad line.
+// Adds the next segment of the input, or fails with its bad line.
 pub fn Collection.add(edit self, take segment: Segment) {
   @line_count += segment.line_count
   if segment.problem is some(problem) {
     fail BadInput { message: "line {@line_count + 1}: {problem.explanation}" }
   }
 
-  @firsts.push(@count() + segment.starts.size)
-  @segments.push(segment)
+  @message_count += segment.starts.size
+  @push(segment)
+}
+
+// Each placeholder gets a record with no items.
+pub fn Collection.add_placeholders(edit self, ids: [[u8]], tuning: Tuning) {
+  var rest = ids
+  while not rest.is_empty() {
+    segment = Segment.of_ids(rest, tuning.most_span_bytes)
+    rest = rest[segment.starts.size..]
+    @push(segment)
+  }
+}
+
+// These are only needed to find the parents, so the caller takes them, and their memory is then
+// freed.
+pub fn Collection.take_id_batches(edit self) -> List<Batch> {
+  List.filled_by(@segments.size, k => replace(edit @segments[k].ids, Batch([])))
+}
+
+pub fn Collection.take_references(edit self) -> List<Buffer> {
+  List.filled_by(@segments.size, k => replace(edit @segments[k].references, Buffer(0)))
+}
+
+inline fn Collection.segment_of(self, node: Node) -> Int {
+  var k = @run_segments[node / nodes_per_run]
+  while @firsts[k + 1] <= node { k += 1 }
+  k
+}
+
+pub inline fn Collection.prefetch_offset(self, node: Node) {
+  k = @segment_of(node)
+  @segments[k].starts.prefetch(node - @firsts[k])
+}
+
+// Returns the bytes from the start of a node's record to the end of its segment.
+pub inline fn Collection.bytes_from(self, node: Node) -> [u8] {
+  k = @segment_of(node)
+  @segments[k].records.bytes[@segments[k].starts[node - @firsts[k]]..]
+}
+
+pub fn Collection.id(self, node: Node) -> [u8] {
+  bytes = @bytes_from(node)
+  bytes[..bytes.find_or_end('\n')]
+}
+
+pub inline fn Collection.record(self, node: Node) -> Record {
+  k = @segment_of(node)
+  @segments[k].record(node - @firsts[k])
 }
 
 // Cuts an input into spans for `thread_count` threads. They shrink toward the end, so that there
@@ -56,44 +120,9 @@ pub fn Collection.of(input: [u8], tuning: Tuning) -> Collection {
 }
 
 // Lines are only counted when there's something to report.
-pub fn Collection.line_of(self, message: Int) -> Int {
-  k = @firsts.partition_point(first => first <= message) - 1
+pub fn Collection.line_of(self, message: Node) -> Int {
+  k = @segment_of(message)
   @segments[..k].sum(segment => segment.line_count)
     + @segments[k].lines_before(message - @firsts[k])
     + 1
-}
-
-pub data Message {
-  id: [u8],
-  references: [u8],  // identifiers with blanks between them, oldest first
-  body: Body,
-}
-
-pub fn Collection.messages(self) -> List<Message> {
-  parallel
-    .map(@segments, segment => {
-      var references = segment.references.bytes[..]
-      List.filled_by(segment.starts.size, position => {
-        record = segment.record(position)
-        id_size = record.find_or_end('\n')
-        own = references[..references.find_or_end('\n')]
-        references = references[own.size + 1..]
-        Message {
-          id: record[..id_size],
-          references: own,
-          body: Body {
-            bytes: segment.records.bytes[segment.starts[position] + id_size..],
-            size: record.size - id_size,
-          },
-        }
-      })
-    })
-    .flatten()
-}
-
-// Splits a message's references into the earlier ones and the last, which is empty if there's none.
-pub inline fn split_last_reference(references: [u8]) -> ([u8], [u8]) {
-  var start = references.size
-  while start > 0 and not is_blank(references[start - 1]) { start -= 1 }
-  (references[..start].trim_end(), references[start..])
 }

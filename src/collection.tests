@@ -1,7 +1,8 @@
+import ./helpers { take_reference_lines }
 import ./segment { Problem }
 
-fn items_of(message: Message) -> List<Text> {
-  message.body.items().map(item => {
+fn items_of(record: Record) -> List<Text> {
+  record.body().items().map(item => {
     text = item.utf8_lossy()
     if text.starts_with(" ") { "file:{text[1..]}" } else { "text:{text}" }
   })
@@ -9,15 +10,19 @@ fn items_of(message: Message) -> List<Text> {
 
 // Describes each message, or the first bad line.
 fn parsed(input: [u8], span_bytes: Int = 1000, chunk_bytes: Int = 1000) -> Text {
-  collection = Collection.of(input, Tuning { most_span_bytes: span_bytes, chunk_bytes }) catch bad {
+  var collection = Collection.of(input, Tuning {
+    most_span_bytes: span_bytes,
+    chunk_bytes,
+  }) catch bad {
     problem = Problem.all.first_where(problem => bad.message.ends_with(": {problem.explanation}"))
     return "{bad.message.cut(':').0}: {problem?.name else bad.message}"
   }
 
-  messages = collection.messages()
-  messages
-    .map(message => {
-      "{message.id.utf8_lossy()}<{message.references.utf8_lossy()}>{items_of(message).join("|")}"
+  references = take_reference_lines(edit collection)
+  List
+    .filled_by(collection.message_count, n => {
+      record = collection.record(Node(n))
+      "{record.id().utf8_lossy()}<{references[n]}>{items_of(record).join("|")}"
     })
     .join(" ")
 }
@@ -52,10 +57,4 @@ test parsed {
   "message a\nreferences b\u{1b}"         => "line 2: bad_references"
   "message a\nreferences\nreferences b"   => "line 3: more_references"
   "message a\nattachment contract.pdf \n" => "line 2: bad_attachment"
-}
-
-test "references are taken from the end" {
-  expect split_last_reference("a b \t c") == ("a b".bytes, "c".bytes)
-  expect split_last_reference("a") == ("".bytes, "a".bytes)
-  expect split_last_reference("") == ("".bytes, "".bytes)
 }

@@ -4,11 +4,11 @@
 import hint
 import parallel
 import ./bodies { Body, has_all }
-import ./collection { Message }
+import ./collection { Collection, Node }
 import ./forest { Forest, Row }
 import ./item_numbers { ItemNumbers }
-import ./links { Node }
 import ./listed { Listed }
+import ./segment { Record }
 import ./tuning { Tuning, lookahead }
 
 // What a reader should do with a row.
@@ -81,20 +81,20 @@ inline fn Replies.cover_or_add(edit self, row: Int, end: Int, body: Body) -> Int
   none
 }
 
-inline fn prefetch_body(body: Body) {
-  for offset in 0..min(body.size + 63, 1024) by 64 { body.bytes.prefetch(offset) }
+inline fn prefetch_record(record: Record) {
+  for offset in 0..min(record.size + 63, 1024) by 64 { record.bytes.prefetch(offset) }
 }
 
-simd fn judge_batch(rows: [Row], parsed: [Message], tuning: Tuning, edit verdicts: [Verdict]) {
+simd fn judge_batch(rows: [Row], collection: Collection, tuning: Tuning, edit verdicts: [Verdict]) {
   var replies = Replies { tuning }
   for at, row in reverse rows {
-    if rows.get(at - lookahead) is some(above) { parsed.prefetch(above.node) }
-    if rows.get(at - lookahead / 4) is some(above) and parsed.get(above.node) is some(message) {
-      prefetch_body(message.body)
+    if rows.get(at - lookahead) is some(above) { collection.prefetch_offset(above.node) }
+    if rows.get(at - lookahead / 4) is some(above) {
+      prefetch_record(collection.record(above.node))
     }
 
-    if parsed.get(row.node) is some(message) {
-      cover = replies.cover_or_add(at, at + row.size, message.body)
+    if row.node < collection.message_count {
+      cover = replies.cover_or_add(at, at + row.size, collection.record(row.node).body())
       verdicts[at] = if cover is some(below) { :covered(rows[below].node) } else { :listed }
     }
 
@@ -104,10 +104,10 @@ simd fn judge_batch(rows: [Row], parsed: [Message], tuning: Tuning, edit verdict
 
 // Returns a verdict for each row. The rows that have no message are passed over, and stay
 // `missing`.
-pub fn judge(trees: Forest, parsed: [Message], tuning: Tuning) -> List<Verdict> {
+pub fn judge(trees: Forest, collection: Collection, tuning: Tuning) -> List<Verdict> {
   var verdicts = List.filled(trees.rows.size, Verdict.missing)
   parallel.parts(edit verdicts, trees.row_bounds, (k, edit part) => {
-    judge_batch(trees.batch(k), parsed, tuning, edit part)
+    judge_batch(trees.batch(k), collection, tuning, edit part)
   })
 
   verdicts

@@ -1,7 +1,7 @@
 // Lays each conversation out as rows, in the order that its tree is drawn. A node's row is followed
 // by the rows of all that's below it, so a branch is a slice and nothing here needs recursion.
 import parallel
-import ./links { Node, no_node }
+import ./collection { Node, no_node }
 import ./tuning { Tuning }
 
 // A node's largest reply comes last and continues its line. The others start side branches, each of

@@ -1,3 +1,4 @@
+import ./collection { Collection }
 import ./tuning { Tuning }
 
 // Ways to divide and hash the work, which all have to give the same results.
@@ -22,4 +23,10 @@ pub fn case_of(sketch: Str) -> Text {
   }
 
   input
+}
+
+// Returns each message's references, as they were written.
+pub fn take_reference_lines(edit collection: Collection) -> List<Text> {
+  collection.take_references()
+    .flat_map(buffer => buffer.bytes[..buffer.size].lines().map(line => line.utf8_lossy()))
 }

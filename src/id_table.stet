@@ -1,148 +1,148 @@
-// A hash table from identifiers to their positions in a list. It's split into shards by hash, so
-// that threads fill it with no locks, and the shard that a thread is filling fits in its cache.
+// A hash table of the positions of identifiers, which are kept elsewhere. It's split into shards by
+// hash, so that threads fill it with no locks, and the shard that a thread is filling fits in its
+// cache.
+import masks
 import parallel
-import ./tuning { Tuning }
 
 const shard_count = 256
-const group_size = 64
+const bucket_size = 8
 
-// An entry has the top half of an identifier's hash, and below that its position plus one.
-const empty_slot: u64 = 0
-const hash_bits: u64 = 0xffff_ffff_0000_0000
+// A tag is the top half of a hash, but never 0, which marks an empty slot.
+const empty: u32 = 0
 
-inline fn entry_for(hash: u64, position: Int) -> u64 { (hash & hash_bits) | u64(u32(position + 1)) }
-inline fn position_in(entry: u64) -> u32 { u32.wrap(entry) - 1 }
+inline fn tag_of(hash: u64) -> u32 { u32(hash >> 32) | 1 }
 inline fn shard_of(hash: u64) -> Int { Int(hash % shard_count) }
 
-// An identifier that's at two positions.
-pub data Repeat { first: u32, again: u32 }
-
-// The slots are probed in order, and at least half of them are empty.
-type Shard { slots: List<u64>, first_repeat: Repeat? }
-
-pub type IdTable { ids: [[u8]], shards: List<Shard>, tuning: Tuning }
+data Entry { tag: u32, position: u32 }
 
 // The entries for a run of identifiers, grouped by shard and otherwise in order.
-type Batch { entries: List<u64>, bounds: [Int; shard_count + 1] }
+pub type Batch { entries: List<Entry> = [], bounds: [u32; shard_count + 1] = [0; shard_count + 1] }
 
-fn Batch.new(ids: [[u8]], first_position: Int, tuning: Tuning) -> Batch {
-  hashes = ids.map(id => tuning.hash(id))
-  var bounds = [0; shard_count + 1]
+pub fn Batch.new(hashes: [u64]) -> Batch {
+  var bounds = [u32(0); shard_count + 1]
   for hash in hashes { bounds[shard_of(hash)] += 1 }
   for shard in 0..shard_count { bounds[shard + 1] += bounds[shard] }
 
   // Each shard is filled from its end, which leaves its bound at its start.
-  var entries = List.filled(ids.size, empty_slot)
-  for i, hash in reverse hashes {
+  var entries = List.filled(hashes.size, Entry { tag: empty, position: 0 })
+  for position, hash in reverse hashes {
     bounds[shard_of(hash)] -= 1
-    entries[bounds[shard_of(hash)]] = entry_for(hash, first_position + i)
+    entries[bounds[shard_of(hash)]] = Entry { tag: tag_of(hash), position: u32(position) }
   }
 
   Batch { entries, bounds }
 }
 
-fn Batch.entries_for(self, shard: Int) -> [u64] { @entries[@bounds[shard]..@bounds[shard + 1]] }
+fn Batch.entries_for(self, shard: Int) -> [Entry] { @entries[@bounds[shard]..@bounds[shard + 1]] }
 
-inline fn home_slot(slots: [u64], hash: u64) -> Int { Int(hash >> 32) & (slots.size - 1) }
+// One cache line, which is filled from its start. If it's full, an entry goes in the next one.
+data Bucket { tags: [u32; bucket_size], positions: [u32; bucket_size] }
 
-// Returns the slot that has this hash and a position that's wanted, or else the first empty one.
-inline fn probe(slots: [u64], hash: u64, is_wanted: fn(u32) -> Bool) -> Int {
-  var at = home_slot(slots, hash)
-  while slots[at] != empty_slot {
-    if ((slots[at] ^ hash) & hash_bits) == 0 and is_wanted(position_in(slots[at])) { break }
-    at = (at + 1) & (slots.size - 1)
+// Returns a bit for each slot that has this tag.
+inline fn Bucket.slots_with(self, tag: u32) -> u64 {
+  var found: u32 = 0
+  for k in 0..bucket_size {
+    found |= if @tags[k] == tag { u32(1) << k } else { 0 }
   }
 
-  at
+  u64(found)
 }
 
-fn Shard.new(ids: [[u8]], batches: [Batch], shard: Int) -> Shard {
-  count = batches.sum(batch => batch.entries_for(shard).size)
-  var slots = List.filled(2 << count.bit_width(), empty_slot)
-  var first_repeat: Repeat? = none
+inline fn Bucket.is_full(self) -> Bool { @tags[bucket_size - 1] != empty }
+
+inline fn home(buckets: [Bucket], tag: u32) -> Int {
+  Int((u64(tag) << 32).mul_high(u64(buckets.size)))
+}
+
+inline fn following(buckets: [Bucket], at: Int) -> Int {
+  if at + 1 < buckets.size { at + 1 } else { 0 }
+}
+
+// Returns the first position that has this tag and is wanted. Some bucket has to have room.
+inline fn probe(buckets: [Bucket], tag: u32, is_wanted: fn(u32) -> Bool) -> u32? {
+  var at = home(buckets, tag)
+  loop {
+    var slots = buckets[at].slots_with(tag)
+    while slots != 0 {
+      position = buckets[at].positions[masks.first_set_bit(slots)]
+      if is_wanted(position) { return position }
+      slots = masks.clear_first_set_bit(slots)
+    }
+
+    if not buckets[at].is_full() { return none }
+    at = following(buckets, at)
+  }
+}
+
+inline fn insert(edit buckets: [Bucket], entry: Entry) {
+  var at = home(buckets, entry.tag)
+  while buckets[at].is_full() { at = following(buckets, at) }
+  slot = masks.first_set_bit(buckets[at].slots_with(empty))
+  buckets[at].tags[slot] = entry.tag
+  buckets[at].positions[slot] = entry.position
+}
+
+// An identifier that's at two positions.
+pub data Repeat { first: u32, again: u32 }
+
+// Returns the shard's earliest repeat.
+simd fn fill(
+  edit buckets: [Bucket],
+  batches: [Batch],
+  shard: Int,
+  are_same: pure fn(u32, u32) -> Bool,
+) -> Repeat? {
+  var first_repeat: Repeat? = none, start = 0
   for batch in batches {
     for entry in batch.entries_for(shard) {
-      position = position_in(entry)
-      at = probe(slots, entry, other => ids[other] == ids[position])
-      if slots[at] == empty_slot {
-        slots[at] = entry
-      } else if first_repeat is none {
-        first_repeat = Repeat { first: position_in(slots[at]), again: position }
+      position = u32(start + entry.position)
+      if probe(buckets, entry.tag, other => are_same(other, position)) is some(first) {
+        if first_repeat is none { first_repeat = Repeat { first, again: position } }
+      } else {
+        insert(edit buckets, Entry { tag: entry.tag, position })
       }
     }
+
+    start += batch.entries.size
   }
 
-  Shard { slots, first_repeat }
+  first_repeat
 }
 
-pub fn IdTable.new(ids: [[u8]], tuning: Tuning) -> IdTable {
-  require ids.size <= u32.max_value()
-  from ids
+// `first_repeat` is the earliest identifier that had already appeared.
+pub type IdTable { buckets: List<Bucket>, bounds: List<Int>, pub readonly first_repeat: Repeat? }
 
-  size = tuning.batch_size
-  batches = parallel.filled_by(ids.size.ceil_div(size), k => {
-    Batch(ids.chunk_up_to(k, size), k * size, tuning)
-  })
-
-  shards = parallel.filled_by(shard_count, shard => Shard(ids, batches, shard))
-  IdTable { ids, shards, tuning }
-}
-
-// Returns the position in the first entry that has this hash and a position that's wanted.
-inline fn IdTable.search(self, hash: u64, is_wanted: fn(u32) -> Bool) -> u32? {
-  slots = @shards[shard_of(hash)].slots[..]
-  entry = slots[probe(slots, hash, is_wanted)]
-  if entry == empty_slot { none } else { position_in(entry) }
-}
-
-// Returns the first position of `id`.
-pub fn IdTable.find(self, id: [u8]) -> u32? {
-  claim if result is some(position) { position < @ids.size and @ids[position] == id }
-
-  @search(@tuning.hash(id), position => @ids[position] == id)
-}
-
-spec fn IdTable.are_right(self, found: [u32?], wanted: [[u8]]) -> Bool {
-  found.size <= wanted.size and every i in 0..found.size {
-    if found[i] is some(position) { position < @ids.size and @ids[position] == wanted[i] }
-  }
-}
-
-// Returns what `find` does for each identifier. A lookup waits for memory three times: for the
-// slot, the list's item and its bytes. This takes each step for many identifiers, so those waits
-// overlap.
-pub fn IdTable.find_all(self, wanted: [[u8]]) -> List<u32?> {
-  claim result.size == wanted.size and @are_right(result, wanted)
-
-  var found = List<u32?>(), hashes = [u64(0); group_size], guesses = [u32(0); group_size]
-  while found.size < wanted.size {
-    start = found.size
-    group = wanted[start..].first_items(group_size)
-    for i, id in group {
-      hashes[i] = @tuning.hash(id)
-      slots = @shards[shard_of(hashes[i])].slots[..]
-      slots.prefetch(home_slot(slots, hashes[i]))
-    }
-
-    // A wrong guess only wastes a prefetch.
-    for i in 0..group.size {
-      guesses[i] = @search(hashes[i], _ => true) else 0
-      @ids.prefetch(guesses[i])
-    }
-
-    for guess in guesses[..group.size] {
-      if @ids.get(guess) is some(id) { id.prefetch(0) }
-    }
-
-    for i, id in group {
-      found.push(@search(hashes[i], position => @ids[position] == id))
-    }
+// The batches' identifiers are numbered in turn. `are_same` compares two by their positions.
+pub fn IdTable.new(batches: [Batch], are_same: pure fn(u32, u32) -> Bool) -> IdTable {
+  // Buckets are two thirds full.
+  var bounds: List<Int> = [0]
+  for shard in 0..shard_count {
+    count = batches.sum(batch => batch.entries_for(shard).size)
+    bounds.push(bounds[shard] + 1 + count * 3 / (2 * bucket_size))
   }
 
-  found
+  unused = Bucket { tags: [empty; bucket_size], positions: [0; bucket_size] }
+  var buckets = List.filled(bounds[shard_count], unused)
+  repeats = parallel.map_parts(
+    edit buckets,
+    bounds,
+    (shard, edit own) => fill(edit own, batches, shard, are_same),
+  )
+  first_repeat = repeats.filter_map(repeat => repeat).min_by(repeat => repeat.again)
+  IdTable { buckets, bounds, first_repeat }
 }
 
-// Returns the earliest identifier that had already appeared.
-pub fn IdTable.first_repeat(self) -> Repeat? {
-  @shards.filter_map(shard => shard.first_repeat).min_by(repeat => repeat.again)
+// Where to look for one hash. A lookup has two steps so that the wait for memory can be between
+// them.
+pub type Lookup { buckets: [Bucket], tag: u32 }
+
+pub inline fn IdTable.start(self, hash: u64) -> Lookup {
+  buckets = @buckets[@bounds[shard_of(hash)]..@bounds[shard_of(hash) + 1]]
+  buckets.prefetch(home(buckets, tag_of(hash)))
+  Lookup { buckets, tag: tag_of(hash) }
+}
+
+// Returns the first position that has this hash and is wanted.
+pub inline fn Lookup.finish(self, is_wanted: fn(u32) -> Bool) -> u32? {
+  probe(@buckets, @tag, is_wanted)
 }

@@ -1,32 +1,38 @@
 import ./helpers { Setup }
+import ./tuning { Tuning }
 
 type Name = Int where 0 <= it < 30
 
-test "it agrees with a search of the list" (names: List<Name>, setup: Setup) {
-  texts = names.map(name => "id{name}")
-  ids = texts.map(text => text.bytes)
-  index = IdTable(ids, setup.tuning)
-  for name in 0..30 {
-    expect index.find("id{name}").map(position => Int(position)) == names.find(name)
-  }
+fn table_of(ids: [Text], tuning: Tuning) -> IdTable {
+  batches = ids.chunks(tuning.batch_size).map(batch => Batch(batch.map(id => tuning.hash(id))))
+  IdTable(batches, (first, second) => ids[first] == ids[second])
+}
 
-  absent: List<[u8]> = ["absent"]
-  expect index.find_all(ids + absent) == (ids + absent).map(id => index.find(id))
+fn position_of(id: Str, ids: [Text], index: IdTable, tuning: Tuning) -> Int? {
+  index.start(tuning.hash(id))
+    .finish(position => ids[position] == id)
+    .map(position => Int(position))
+}
+
+test "it agrees with a search of the list" (names: List<Name>, setup: Setup) {
+  ids = names.map(name => "id{name}")
+  index = table_of(ids, setup.tuning)
+  for name in 0..30 {
+    expect position_of("id{name}", ids, index, setup.tuning) == names.find(name)
+  }
 
   for again, name in names {
     first = names[..again].find(name) else continue
-    expect index.first_repeat() == Repeat { first: u32(first), again: u32(again) }
+    expect index.first_repeat == Repeat { first: u32(first), again: u32(again) }
     return
   }
 
-  expect index.first_repeat() is none
+  expect index.first_repeat is none
 }
 
 test "every shard holds many identifiers" {
-  texts = List.filled_by(20_000, n => "id{n}")
-  ids = texts.map(text => text.bytes)
-  index = IdTable(ids, Tuning {})
-  for position, id in ids { expect index.find(id) == u32(position) }
-  expect index.find_all(ids) == ids.map(id => index.find(id))
-  expect index.find("id20000") is none and index.first_repeat() is none
+  ids = List.filled_by(20_000, n => "id{n}")
+  index = table_of(ids, Tuning {})
+  for position, id in ids { expect position_of(id, ids, index, Tuning {}) == position }
+  expect position_of("id20000", ids, index, Tuning {}) is none and index.first_repeat is none
 }

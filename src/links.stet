@@ -1,113 +1,194 @@
 // Finds each message's parent, and makes placeholders for the parents that are missing.
 import parallel
-import ./collection { Message, split_last_reference }
-import ./id_table { IdTable, Repeat }
+import ./collection { Collection, Node, no_node }
+import ./id_table { Batch, IdTable, Repeat }
+import ./lines { is_blank }
 import ./tuning { Tuning, lookahead }
-
-// A message or a placeholder. The messages are numbered first, in input order, and then the
-// placeholders, in the order that they were needed.
-pub type Node = u32
-pub const no_node: Node = u32.max_value()
-
-// Each node's identifier and parent, which may be `no_node`. The parents can form loops.
-pub data Links { ids: List<[u8]>, parents: List<Node> }
+import ./wide
 
 pub type LinkError = repeated_id(Repeat) | too_many_ids
+
+// The messages that are present, by identifier.
+type Present { collection: read Collection, index: IdTable, tuning: Tuning }
+
+fn Present.find(self, id: [u8]) -> Node? {
+  tested claim if result is some(node) { @collection.id(node) == id }
+
+  @index.start(@tuning.hash(id)).finish(node => @collection.id(node) == id)
+}
+
+// Sets `found` to what `find` returns for each identifier, or else to `no_node`. A lookup waits for
+// memory three times: for the bucket, the record's offset and its bytes. So each pass takes a
+// different step for four identifiers, and those waits overlap.
+simd fn Present.find_all(self, ids: [[u8]], edit found: [Node]) {
+  require found.size == ids.size
+  tested claim every i in 0..ids.size { found[i] == no_node or @collection.id(found[i]) == ids[i] }
+
+  var lookups = [@index.start(0); lookahead], guesses = [ids.first() else return; lookahead]
+  for i in 0..ids.size + 3 * lookahead {
+    slot = i % lookahead
+    if ids.get(i - 3 * lookahead) is some(id) and found[i - 3 * lookahead] != no_node {
+      record = guesses[slot]
+      if not (id.size < record.size and record[id.size] == '\n' and record[..id.size] == id) {
+        found[i - 3 * lookahead] = @find(id) else no_node
+      }
+    }
+
+    if found.get(i - 2 * lookahead) is some(node) and node != no_node {
+      guesses[slot] = @collection.bytes_from(node)
+      guesses[slot].prefetch(0)
+      guesses[slot].prefetch(ids[i - 2 * lookahead].size)
+    }
+
+    if 0 <= i - lookahead < ids.size {
+      guess = lookups[slot].finish(_ => true)
+      if guess is some(node) { @collection.prefetch_offset(node) }
+      found[i - lookahead] = guess else no_node
+    }
+
+    if ids.get(i) is some(id) { lookups[slot] = @index.start(@tuning.hash(id)) }
+  }
+}
 
 // A message whose last `size` references are missing. `ancestor` is the one before those.
 data Gap { message: Node, size: Size, ancestor: Node }
 
-// Gaps in input order. `missing` has the identifiers of each in turn, nearest first.
-data Gaps { gaps: List<Gap>, missing: List<[u8]> }
+// Gaps in input order. `missing` has the identifiers of each in turn, nearest first, a line each.
+data Gaps { gaps: List<Gap> = [], missing: List<u8> = [] }
 
-// Goes back through a message's references until one is present, adding the others to `missing`.
-fn measure_gap(message: Node, references: [u8], present: IdTable, edit missing: List<[u8]>) -> Gap {
-  from references
+// A message whose parent is missing.
+data Orphan { message: Node, references: [u8] }
 
-  var rest = references, size = 0
-  while not rest.is_empty() {
-    (earlier, last) = split_last_reference(rest)
-    if present.find(last) is some(ancestor) { return Gap { message, size, ancestor } }
-    missing.push(last)
-    size += 1
-    rest = earlier
+// Goes back through each orphan's references until one is present.
+fn measure_gaps(orphans: [Orphan], present: Present) -> Gaps {
+  var ids = List<[u8]>(), bounds: List<Int> = [0]
+  for orphan in orphans {
+    for id in orphan.references.words() { ids.push(id) }
+    bounds.push(ids.size)
   }
 
-  Gap { message, size, ancestor: no_node }
-}
-
-// Sets the parent of each message in a batch whose parent is present, and returns the other ones.
-fn find_parents(batch: [Message], first: Int, present: IdTable, edit parents: [Node]) -> Gaps {
-  from batch
-
-  last_references = List.filled_by(batch.size, i => {
-    if batch.get(i + lookahead) is some(later) {
-      later.references.prefetch(later.references.size - 1)
+  var nodes = List.filled(ids.size, no_node), found = Gaps {}
+  present.find_all(ids, edit nodes)
+  for k, orphan in orphans {
+    var gap = Gap { message: orphan.message, size: 0, ancestor: no_node }
+    for at in reverse bounds[k]..bounds[k + 1] {
+      gap.ancestor = nodes[at]
+      if gap.ancestor != no_node { break }
+      found.missing.extend(ids[at])
+      found.missing.push('\n')
+      gap.size += 1
     }
 
-    split_last_reference(batch[i].references).1
+    found.gaps.push(gap)
+  }
+
+  found
+}
+
+// Returns where the last reference starts, in the line from `start` to `end`.
+inline fn last_reference(text: [u8], start: Int, end: Int) -> Int {
+  if end >= 64 {
+    separators = wide.mask64(text, end - 64, byte => byte <= ' ')
+    if separators != 0 { return end - separators.leading_zeros() }
+  }
+
+  var at = end
+  while at > start and not is_blank(text[at - 1]) { at -= 1 }
+  at
+}
+
+// Sets the parent of each message in a segment whose parent is present, and returns the other ones.
+// `references` has a line for each message, and a margin.
+simd fn find_parents(references: [u8], first: Int, present: Present, edit parents: [Node]) -> Gaps {
+  size = min(present.tuning.batch_size, 1024)
+  var orphans = List<Orphan>(), lines = List<[u8]>(), last_ids = List<[u8]>(), at = 0
+  for start in 0..parents.size by size {
+    edit batch = parents[start..].first_items(size)
+    lines.clear()
+    last_ids.clear()
+    for _ in 0..batch.size {
+      end = wide.find_far(references, at, byte => byte == '\n')
+      lines.push(references[at..end])
+      last_ids.push(references[last_reference(references, at, end)..end])
+      at = end + 1
+    }
+
+    present.find_all(last_ids, edit batch)
+    for i, line in lines {
+      if (batch[i] == no_node) & (line.size > 0) {
+        orphans.push(Orphan { message: Node(first + start + i), references: line })
+      }
+    }
+  }
+
+  measure_gaps(orphans, present)
+}
+
+// Returns where each identifier first appears in the list.
+fn first_mentions(ids: [[u8]], tuning: Tuning) -> List<u32> {
+  hashes = parallel.map(ids, id => tuning.hash(id))
+  batches = parallel.map(hashes.chunks(tuning.batch_size).list(), batch => Batch(batch))
+  index = IdTable(batches, (first, second) => ids[first] == ids[second])
+  parallel.filled_by(ids.size, at => {
+    index.start(hashes[at]).finish(first => ids[first] == ids[at]) else panic("it was just added")
   })
-
-  var gaps = List<Gap>(), missing = List<[u8]>()
-  for i, parent in present.find_all(last_references) {
-    if parent is some(node) {
-      parents[i] = node
-    } else if not batch[i].references.is_empty() {
-      gaps.push(measure_gap(Node(first + i), batch[i].references, present, edit missing))
-    }
-  }
-
-  Gaps { gaps, missing }
 }
 
-// Bridges each gap with placeholders. If messages disagree about a placeholder's parent, the first
-// one wins, so this goes in order. The lookups, which cost far more, are done on all cores first.
-fn add_placeholders(edit links: Links, gaps: [Gap], missing: [[u8]], tuning: Tuning) {
+// Bridges each gap with placeholders, and returns their identifiers. If messages disagree about a
+// placeholder's parent, the first one wins, so this goes in order. The lookups, which cost far
+// more, are done on all cores first.
+fn bridge_gaps(
+  edit parents: List<Node>,
+  gaps: [Gap],
+  missing: [[u8]],
+  tuning: Tuning,
+) -> List<[u8]> {
   from missing
 
-  mentions = IdTable(missing, tuning)
-  first_mentions = parallel.map(missing, id => mentions.find(id) else panic("it was just added"))
-
-  var placeholders = List.filled(missing.size, no_node), gap_start = 0
-  for gap in gaps {
+  mentions = first_mentions(missing, tuning)
+  var ids = List<[u8]>(), placeholders = List.filled(missing.size, no_node), gap_start = 0
+  for k, gap in gaps {
+    if gaps.get(k + lookahead) is some(later) { parents.prefetch(later.message) }
     var child = gap.message
-    for mention in first_mentions[gap_start..gap_start + gap.size] {
-      if links.parents[child] != no_node { break }
+    for mention in mentions[gap_start..gap_start + gap.size] {
+      if parents[child] != no_node { break }
       if placeholders[mention] == no_node {
-        placeholders[mention] = Node(links.ids.size)
-        links.ids.push(missing[mention])
-        links.parents.push(no_node)
+        placeholders[mention] = Node(parents.size)
+        ids.push(missing[mention])
+        parents.push(no_node)
       }
 
-      links.parents[child] = placeholders[mention]
+      parents[child] = placeholders[mention]
       child = placeholders[mention]
     }
 
-    if links.parents[child] == no_node { links.parents[child] = gap.ancestor }
+    if parents[child] == no_node { parents[child] = gap.ancestor }
     gap_start += gap.size
   }
+
+  ids
 }
 
-pub fn resolve(messages: [Message], tuning: Tuning) -> Links {
-  from messages
+// Adds the placeholders to the collection, and returns each node's parent, which may be `no_node`.
+// The parents can form loops.
+pub fn resolve(edit collection: Collection, tuning: Tuning) -> List<Node> {
+  if collection.message_count >= no_node { fail LinkError.too_many_ids }
+  index = IdTable(
+    collection.take_id_batches(),
+    (first, second) => collection.id(first) == collection.id(second),
+  )
+  if index.first_repeat is some(repeat) { fail LinkError.repeated_id(repeat) }
 
-  if messages.size >= no_node { fail LinkError.too_many_ids }
-  ids = parallel.map(messages, message => message.id)
-  present = IdTable(ids, tuning)
-  if present.first_repeat() is some(repeat) { fail LinkError.repeated_id(repeat) }
-
-  size = tuning.batch_size
-  var parents = List.filled(messages.size, no_node)
-  var found = List.filled(messages.size.ceil_div(size), Gaps { gaps: [], missing: [] })
-  parallel.each_index(found.size, k => {
-    batch = messages.chunk_up_to(k, size)
-    found[k] = find_parents(batch, k * size, present, edit parents.chunk_up_to(k, size))
+  references = collection.take_references()
+  present = Present { collection, index, tuning }
+  var parents = List.filled(collection.message_count, Node(0))
+  found = parallel.map_parts(edit parents, collection.firsts, (k, edit part) => {
+    find_parents(references[k].bytes, collection.firsts[k], present, edit part)
   })
 
-  missing = found.flat_map(batch => batch.missing)
-  if messages.size + missing.size >= no_node { fail LinkError.too_many_ids }
-
-  var links = Links { ids, parents }
-  add_placeholders(edit links, found.flat_map(batch => batch.gaps), missing, tuning)
-  links
+  missing = parallel.map(found, segment => segment.missing.lines()).flatten()
+  if parents.size + missing.size >= no_node { fail LinkError.too_many_ids }
+  ids = bridge_gaps(edit parents, found.flat_map(segment => segment.gaps), missing, tuning)
+  collection.add_placeholders(ids, tuning)
+  parents
 }

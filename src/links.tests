@@ -1,16 +1,18 @@
 import ./helpers { Setup, case_of }
-import ./collection { Collection }
 
 // Describes each node as "child>parent".
 fn linked(sketch: Str, setup: Setup) -> Text {
-  collection = Collection.of(case_of(sketch), setup.tuning)
-  parsed = collection.messages()
-  links = resolve(parsed, setup.tuning)
+  var collection = Collection.of(case_of(sketch), setup.tuning)
+  parents = resolve(edit collection, setup.tuning)
   List
-    .filled_by(links.ids.size, node => {
-      parent = links.parents[node]
-      parent_id = if parent == no_node { "" } else { links.ids[parent].utf8_lossy() }
-      "{links.ids[node].utf8_lossy()}>{parent_id}"
+    .filled_by(parents.size, node => {
+      parent_id = if parents[node] == no_node {
+        ""
+      } else {
+        collection.id(parents[node]).utf8_lossy()
+      }
+
+      "{collection.id(Node(node)).utf8_lossy()}>{parent_id}"
     })
     .join(" ")
 }
@@ -40,4 +42,10 @@ test "the earliest repeated identifier is refused" {
     first: 1,
     again: 2,
   })
+}
+
+test "references are taken from the end, whatever their size and the blanks between them" {
+  long = "x".repeat(each(1, 63, 64, 65, 200))
+  expect linked("a, {long}<a, b<a \t {long}, c<{long}\ta, d<{long}\t{long}y", each(Setup.all))
+    == "a> {long}>a b>{long} c>a d>{long}y {long}y>{long}"
 }

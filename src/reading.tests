@@ -1,13 +1,14 @@
 import server/scenarios { CommandResult, run_command }
-import ./collection { BadInput, Message }
-import ./helpers { Setup }
+import ./collection { BadInput, Node }
+import ./helpers { Setup, take_reference_lines }
 
-fn describe(collection: Collection) -> Text {
-  messages = collection.messages()
+fn describe(take collection: Collection) -> Text {
+  references = take_reference_lines(edit collection)
   List
-    .filled_by(messages.size, n => {
-      Message { id, references, body } = messages[n]
-      "{collection.line_of(n)}: {id.utf8_lossy()}<{references.utf8_lossy()}>{body.bytes[1..body.size].utf8_lossy()}"
+    .filled_by(collection.message_count, n => {
+      record = collection.record(Node(n))
+      items = record.body().bytes[1..record.body().size].utf8_lossy()
+      "{collection.line_of(Node(n))}: {record.id().utf8_lossy()}<{references[n]}>{items}"
     })
     .join("|")
 }

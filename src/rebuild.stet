@@ -1,13 +1,18 @@
 // Runs every stage, from a case's messages to its trees and its reading list.
-import ./collection { BadInput, Collection }
+import ./collection { BadInput, Collection, Node, no_node }
 import ./cover { Verdict, judge }
 import ./forest { Forest }
-import ./links { Links, no_node }
+import ./links
 import ./roots { find_roots }
 import ./tuning { Tuning }
 
 // `verdicts` has one for each of the forest's rows.
-pub data Rebuilt { links: Links, forest: Forest, verdicts: List<Verdict> }
+pub data Rebuilt {
+  collection: Collection,
+  parents: List<Node>,
+  forest: Forest,
+  verdicts: List<Verdict>,
+}
 
 fn explain(error: links.LinkError, collection: Collection) -> Text {
   match error {
@@ -21,15 +26,12 @@ fn explain(error: links.LinkError, collection: Collection) -> Text {
   }
 }
 
-pub fn rebuild(collection: Collection, tuning: Tuning) -> Rebuilt {
-  from collection
-
-  parsed = collection.messages()
-  linked = links.resolve(parsed, tuning) catch error {
+pub fn rebuild(take collection: Collection, tuning: Tuning) -> Rebuilt {
+  parents = links.resolve(edit collection, tuning) catch error {
     fail BadInput { message: explain(error, collection) }
   }
 
-  trees = Forest(linked.parents, find_roots(linked.parents, tuning), tuning)
-  verdicts = judge(trees, parsed, tuning)
-  Rebuilt { links: linked, forest: trees, verdicts }
+  forest = Forest(parents, find_roots(parents, tuning), tuning)
+  verdicts = judge(forest, collection, tuning)
+  Rebuilt { collection, parents, forest, verdicts }
 }

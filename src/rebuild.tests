@@ -4,13 +4,12 @@ import ./helpers { Setup, case_of }
 fn judged(sketch: Str, setup: Setup) -> Text {
   collection = Collection.of(case_of(sketch), setup.tuning)
   rebuilt = rebuild(collection, setup.tuning)
-  ids = rebuilt.links.ids.map(id => id.utf8_lossy())
   List
     .filled_by(rebuilt.verdicts.size, at => {
-      id = ids[rebuilt.forest.rows[at].node]
+      id = rebuilt.collection.id(rebuilt.forest.rows[at].node).utf8_lossy()
       match rebuilt.verdicts[at] {
         :listed => id
-        :covered(cover) => "{id}={ids[cover]}"
+        :covered(cover) => "{id}={rebuilt.collection.id(cover).utf8_lossy()}"
         :missing => "{id}?"
       }
     })

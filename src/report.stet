@@ -1,6 +1,6 @@
 // Writes the trees and the reading list as text.
 import parallel
-import ./links { no_node }
+import ./collection { no_node }
 import ./rebuild { Rebuilt }
 import ./tuning { Tuning, lookahead }
 
@@ -11,13 +11,12 @@ const batches_at_once = 64
 
 inline fn prefetch_ids(rebuilt: Rebuilt, at: Int) {
   rows = rebuilt.forest.rows[..]
-  if rows.get(at + 2 * lookahead) is some(row) { rebuilt.links.ids.prefetch(row.node) }
-  if rows.get(at + lookahead) is some(row) { rebuilt.links.ids[row.node].prefetch(0) }
+  if rows.get(at + 2 * lookahead) is some(row) { rebuilt.collection.prefetch_offset(row.node) }
+  if rows.get(at + lookahead) is some(row) { rebuilt.collection.bytes_from(row.node).prefetch(0) }
 }
 
 // Draws the rows from `start` to `end`, which may begin and end in the middle of a conversation.
 fn draw_trees(rebuilt: Rebuilt, start: Int, end: Int, conversations_before: Int) -> List<u8> {
-  ids = rebuilt.links.ids[..]
   var out = List<u8>(), conversation = conversations_before
   for at in start..end {
     prefetch_ids(rebuilt, at)
@@ -40,10 +39,13 @@ fn draw_trees(rebuilt: Rebuilt, start: Int, end: Int, conversations_before: Int)
       :missing => "missing "
     })
 
-    out.extend(ids[row.node])
-    if verdict is :covered(cover) { add_note(edit out, "covered by ", ids[cover]) }
-    if row.role is :root and rebuilt.links.parents[row.node] != no_node {
-      add_note(edit out, "loop cut, replies to ", ids[rebuilt.links.parents[row.node]])
+    out.extend(rebuilt.collection.id(row.node))
+    if verdict is :covered(cover) {
+      add_note(edit out, "covered by ", rebuilt.collection.id(cover))
+    }
+
+    if row.role is :root and rebuilt.parents[row.node] != no_node {
+      add_note(edit out, "loop cut, replies to ", rebuilt.collection.id(rebuilt.parents[row.node]))
     }
 
     out.push('\n')
@@ -64,7 +66,7 @@ fn list_ids(rebuilt: Rebuilt, start: Int, end: Int) -> List<u8> {
   for at in start..end {
     prefetch_ids(rebuilt, at)
     if rebuilt.verdicts[at] is :listed {
-      out.extend(rebuilt.links.ids[rebuilt.forest.rows[at].node])
+      out.extend(rebuilt.collection.id(rebuilt.forest.rows[at].node))
       out.push('\n')
     }
   }
@@ -108,7 +110,7 @@ pub fn summary(rebuilt: Rebuilt) -> Text {
   for row in rebuilt.forest.rows {
     if row.role is not :root { continue }
     conversations += 1
-    if rebuilt.links.parents[row.node] != no_node { loops += 1 }
+    if rebuilt.parents[row.node] != no_node { loops += 1 }
   }
 
   missing = rebuilt.verdicts.count(verdict => verdict is :missing)

@@ -3,7 +3,7 @@
 //
 // A loop has no root, so its lowest-numbered node is made one. The same rounds find that node.
 import parallel
-import ./links { Node, no_node }
+import ./collection { Node, no_node }
 import ./tuning { Tuning, lookahead }
 
 // A jump from a node to an ancestor, and the lowest node on the way, not counting where it lands.

@@ -3,8 +3,10 @@
 // A record has the identifier and then each paragraph and attachment, with a line feed after each.
 // Quote marks are gone, so a reply that quotes a whole message has that message's very bytes in it.
 import leb128
+import ./bodies { Body }
+import ./id_table { Batch }
 import ./lines { Line, LineEnds, is_blank, is_control, read_line, window_size }
-import ./tuning { Tuning }
+import ./tuning { Tuning, lookahead }
 import ./wide { margin }
 
 // This goes before an attachment. No paragraph starts with it.
@@ -25,7 +27,7 @@ pub table Problem | explanation: Str {
 // a test for room at each write.
 pub type Buffer { pub readonly bytes: List<u8>, pub readonly size: Size = 0 }
 
-fn Buffer.new(room: Size) -> Buffer { Buffer { bytes: List.filled(room, 0) } }
+pub fn Buffer.new(room: Size) -> Buffer { Buffer { bytes: List.filled(room, 0) } }
 
 fn Buffer.make_room(edit self, more: Size) { @bytes.grow_to(@size + more + margin, 0) }
 
@@ -45,16 +47,44 @@ inline fn Buffer.add_line(edit self, text: [u8], line: Line, step: Size = margin
 
 pub data Segment {
   records: Buffer,
-  starts: List<u32> = [],     // where each record is
-  references: Buffer,         // a line for each message
+  starts: List<u32> = [],  // where each record is
+  references: Buffer,      // a line for each message
+  ids: Batch = Batch([]),
   line_steps: List<u8> = [],  // the lines from each message to the next, in LEB128
   line_count: Size = 0,       // the lines that were read, not counting one with a problem
   problem: Problem? = none,
 }
 
-pub fn Segment.record(self, position: Int) -> [u8] {
-  end = @starts.get(position + 1).map(start => Int(start)) else @records.size
-  @records.bytes[@starts[position]..end]
+// `bytes` goes on past `size`, for at least a margin.
+pub data Record { bytes: [u8], size: Size }
+
+pub inline fn Record.id(self) -> [u8] { @bytes[..wide.find_near(@bytes, 0, byte => byte == '\n')] }
+
+pub inline fn Record.body(self) -> Body {
+  id_size = @id().size
+  Body { bytes: @bytes[id_size..], size: @size - id_size }
+}
+
+pub inline fn Segment.record(self, position: Int) -> Record {
+  start = @starts[position]
+  end = if @starts.get(position + 1) is some(next) { Int(next) } else { @records.size }
+  Record { bytes: @records.bytes[start..], size: end - start }
+}
+
+// Makes a record with no items for each identifier, until there are `limit` bytes.
+pub fn Segment.of_ids(ids: [[u8]], limit: Size) -> Segment {
+  var bytes = List<u8>(), starts = List<u32>()
+  for at, id in ids {
+    if bytes.size >= limit { break }
+    if ids.get(at + lookahead) is some(later) { later.prefetch(0) }
+    starts.push(u32(bytes.size))
+    bytes.extend(id)
+    bytes.push('\n')
+  }
+
+  size = bytes.size
+  bytes.grow_by(margin, 0)
+  Segment { records: Buffer { bytes, size }, starts, references: Buffer(0) }
 }
 
 // Gives up the spare room, which in a small segment is rounded up to a large share.
@@ -75,6 +105,8 @@ pub fn Segment.lines_before(self, position: Int) -> Int {
 
 type Parser {
   segment: Segment,
+  tuning: Tuning,
+  hashes: List<u64> = [],
   has_references: Bool = true,  // whether the latest message has its line, if there is one
   message_line: Size = 0,
 }
@@ -91,6 +123,7 @@ inline fn Parser.add_message(edit self, text: [u8], line: Line) {
   @has_references = false
   leb128.put(edit @segment.line_steps, u64(@segment.line_count - @message_line))
   @message_line = @segment.line_count
+  @hashes.push(@tuning.hash(text[line.value_start..line.value_end]))
   @segment.starts.push(u32(@segment.records.size))
   @segment.records.add_line(text, line, 64)
 }
@@ -244,6 +277,7 @@ pub fn Segment.new<E>(
   span_size = span.end - span.start
   var chunk = List.filled(min(tuning.chunk_bytes, span_size + 1) + margin, u8(0))
   var parser = Parser {
+    tuning,
     segment: Segment {
       records: Buffer(span_size + 2 * chunk.size),
       references: Buffer(span_size / 2),
@@ -274,5 +308,6 @@ pub fn Segment.new<E>(
   }
 
   parser.end_message()
+  parser.segment.ids = Batch(parser.hashes)
   take parser.segment
 }
