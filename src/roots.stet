@@ -1,63 +1,89 @@
 // Finds each node's root by pointer jumping. In each round every node adopts its ancestor's
 // ancestor, so a chain of a million replies takes 20 rounds, each of which runs on all cores.
-//
-// A loop has no root, so its lowest-numbered node is made one. The same rounds find that node.
 import parallel
 import ./collection { Node, no_node }
+import ./loops { lowest_in_loops }
+import ./node_set { NodeSet }
 import ./tuning { Tuning, lookahead }
 
-// A jump from a node to an ancestor, and the lowest node on the way, not counting where it lands.
-// A node with no parent jumps to itself, which makes it a loop of one.
-data Jump { ancestor: Node, lowest: Node }
+// A node that hasn't reached a root yet.
+data Jumper { node: Node, ancestor: Node }
 
-// A node that's still jumping. It has arrived once its ancestor jumps to itself, since that
-// ancestor's jump has then been all the way around its loop.
-data Jumper { node: Node, jump: Jump, has_arrived: Bool }
+// Sets each ancestor in a batch to its node's parent, or to itself if it has none. Returns the
+// nodes that have further to go.
+fn start_jumpers(
+  parents: [Node],
+  first: Int,
+  tops: NodeSet,
+  edit ancestors: [Node],
+) -> List<Jumper> {
+  var jumpers = List.filled(ancestors.size, Jumper { node: 0, ancestor: 0 }), count = 0
+  for i in 0..ancestors.size {
+    node = Node(first + i)
+    ancestors[i] = [parents[node], node][Int(parents[node] == no_node)]
+    jumpers[count] = Jumper { node, ancestor: ancestors[i] }
+    count += Int(not tops.has(ancestors[i]))
+  }
 
-fn double_jumps(edit jumpers: [Jumper], jumps: [Jump]) {
+  jumpers.truncate(count)
+  jumpers
+}
+
+fn jump(edit jumpers: [Jumper], ancestors: [Node]) {
   for i in 0..jumpers.size {
-    if jumpers.get(i + 4 * lookahead) is some(later) { jumps.prefetch(later.jump.ancestor) }
-    edit jumper = jumpers[i]
-    next = jumps[jumper.jump.ancestor]
-    jumper.has_arrived = next.ancestor == jumper.jump.ancestor
-    jumper.jump = Jump { ancestor: next.ancestor, lowest: min(jumper.jump.lowest, next.lowest) }
+    if jumpers.get(i + 4 * lookahead) is some(later) { ancestors.prefetch(later.ancestor) }
+    jumpers[i].ancestor = ancestors[jumpers[i].ancestor]
   }
 }
 
 // Copies a batch's jumps to its part of the shared list, and drops the nodes that have arrived.
-fn publish_jumps(edit jumpers: List<Jumper>, edit jumps: [Jump], first: Int) {
-  for jumper in jumpers { jumps[jumper.node - first] = jumper.jump }
-  jumpers.retain(jumper => not jumper.has_arrived)
-}
-
-pub fn find_roots(parents: [Node], tuning: Tuning) -> List<Node> {
-  var jumps = parallel.filled_by(parents.size, node => {
-    parent = parents[node]
-    Jump { ancestor: if parent == no_node { Node(node) } else { parent }, lowest: Node(node) }
-  })
-
-  size = tuning.batch_size
-  var batches = parallel.filled_by(parents.size.ceil_div(size), k => {
-    own = jumps.chunk_up_to(k, size)
-    List.filled_by(own.size, i => Jumper {
-      node: Node(k * size + i),
-      jump: own[i],
-      has_arrived: false,
-    })
-  })
-
-  // In most loops a jump never lands where it started. But one that's as long as there are nodes
-  // ends in its loop, and a jump from there passes the whole loop.
-  var length = 1
-  while length < parents.size and batches.any(batch => not batch.is_empty()) {
-    // All reading ends before any writing starts, so no thread's timing can change a round.
-    batches.parallel_each((_, edit batch) => double_jumps(edit batch, jumps))
-    parallel.each_index(batches.size, k => {
-      publish_jumps(edit batches[k], edit jumps.chunk_up_to(k, size), k * size)
-    })
-
-    length *= 2
+fn publish(edit jumpers: List<Jumper>, first: Int, tops: NodeSet, edit ancestors: [Node]) {
+  var count = 0
+  for i in 0..jumpers.size {
+    jumper = jumpers[i]
+    ancestors[jumper.node - first] = jumper.ancestor
+    jumpers[count] = jumper
+    count += Int(not tops.has(jumper.ancestor))
   }
 
-  parallel.map(jumps, jump => jumps[jump.ancestor].lowest)
+  jumpers.truncate(count)
+}
+
+// Gives a root to the nodes that lead into loops, which are `stuck`, in ascending order.
+fn cut_loops(stuck: [Jumper], parents: [Node], tuning: Tuning, edit roots: [Node]) {
+  for jumper in stuck { roots[jumper.node] = no_node }
+  members = NodeSet(roots, (_, root) => root == no_node)
+  lowest =
+    lowest_in_loops(parallel.map(stuck, jumper => members.rank(parents[jumper.node])), tuning)
+  for i, jumper in stuck { roots[jumper.node] = stuck[lowest[i]].node }
+}
+
+// A loop has no root, so its lowest-numbered node is made one.
+pub fn find_roots(parents: [Node], tuning: Tuning) -> List<Node> {
+  size = tuning.batch_size
+  tops = NodeSet(parents, (_, parent) => parent == no_node)
+  var ancestors = List.filled(parents.size, Node(0))
+  var batches = List.filled(parents.size.ceil_div(size), List<Jumper>())
+  parallel.each_index(batches.size, k => {
+    batches[k] = start_jumpers(parents, k * size, tops, edit ancestors.chunk_up_to(k, size))
+  })
+
+  // While any node is on its way to a root, the nearest of them arrives in each round.
+  var left = batches.sum(batch => batch.size)
+  while left > 0 {
+    // All reading ends before any writing starts, so no thread's timing can change a round.
+    batches.parallel_each((_, edit batch) => jump(edit batch, ancestors))
+    parallel.each_index(batches.size, k => {
+      publish(edit batches[k], k * size, tops, edit ancestors.chunk_up_to(k, size))
+    })
+
+    before = left
+    left = batches.sum(batch => batch.size)
+    if left == before {
+      cut_loops(batches.flatten(), parents, tuning, edit ancestors)
+      break
+    }
+  }
+
+  ancestors
 }
