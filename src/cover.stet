@@ -2,11 +2,10 @@
 // so a reply's verdict is known before its parent's. A message is only ever compared with listed
 // ones, so what covers it can't leave the list later.
 import hint
-import parallel
 import ./bodies { Body, has_all }
 import ./collection { Collection, Node }
-import ./forest { Forest, Row }
 import ./item_numbers { ItemNumbers }
+import ./layout { Row }
 import ./listed { Listed }
 import ./segment { Record }
 import ./tuning { Tuning, lookahead }
@@ -85,8 +84,9 @@ inline fn prefetch_record(record: Record) {
   for offset in 0..min(record.size + 63, 1024) by 64 { record.bytes.prefetch(offset) }
 }
 
-simd fn judge_batch(rows: [Row], collection: Collection, tuning: Tuning, edit verdicts: [Verdict]) {
-  var replies = Replies { tuning }
+// Returns a verdict for each row of some whole conversations. A placeholder's is `missing`.
+pub simd fn judge(rows: [Row], collection: Collection, tuning: Tuning) -> List<Verdict> {
+  var replies = Replies { tuning }, verdicts = List.filled(rows.size, Verdict.missing)
   for at, row in reverse rows {
     if rows.get(at - lookahead) is some(above) { collection.prefetch_offset(above.node) }
     if rows.get(at - lookahead / 4) is some(above) {
@@ -98,17 +98,8 @@ simd fn judge_batch(rows: [Row], collection: Collection, tuning: Tuning, edit ve
       verdicts[at] = if cover is some(below) { :covered(rows[below].node) } else { :listed }
     }
 
-    if row.role is :root { replies.clear() }
+    if row.is_root() { replies.clear() }
   }
-}
-
-// Returns a verdict for each row. The rows that have no message are passed over, and stay
-// `missing`.
-pub fn judge(trees: Forest, collection: Collection, tuning: Tuning) -> List<Verdict> {
-  var verdicts = List.filled(trees.rows.size, Verdict.missing)
-  parallel.parts(edit verdicts, trees.row_bounds, (k, edit part) => {
-    judge_batch(trees.batch(k), collection, tuning, edit part)
-  })
 
   verdicts
 }

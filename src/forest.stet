@@ -1,137 +1,91 @@
-// Lays each conversation out as rows, in the order that its tree is drawn. A node's row is followed
-// by the rows of all that's below it, so a branch is a slice and nothing here needs recursion.
+// Puts the conversations in order, and groups them into batches that each fit in a core's cache.
+// The nodes are sorted by batch in passes that go through memory in order.
 import parallel
-import ./collection { Node, no_node }
+import ./collection { Node }
+import ./layout { Member, Row, lay_out }
+import ./node_set { NodeSet }
 import ./tuning { Tuning }
 
-// A node's largest reply comes last and continues its line. The others start side branches, each of
-// which has under half of its rows. So `indent` stays below 32, however deep the tree is.
-pub type Role = root | main_reply | side_reply
+// The nodes are sorted in at most this many parts, side by side.
+const most_parts = 32
 
-pub data Row {
-  node: Node,
-  size: u32,   // this row and those below it
-  indent: u8,  // how many side branches it's in
-  role: Role,
+// A run of nodes, grouped by batch and otherwise in order.
+data Part { members: List<Member>, bounds: List<u32> }
+
+// `labels` says which conversation each node is in, and `batches` which batch each of those is in.
+fn Part.new(parents: [Node], first: Int, labels: [u32], batches: [u32], batch_count: Int) -> Part {
+  own_batches = labels.map(label => batches[label])
+  var bounds = List.filled(batch_count + 1, u32(0))
+  for batch in own_batches { bounds[batch] += 1 }
+  for batch in 0..batch_count { bounds[batch + 1] += bounds[batch] }
+
+  // Each batch is filled from its end, which leaves its bound at its start.
+  var members = List.filled(labels.size, Member { node: 0, parent: 0 })
+  for i, batch in reverse own_batches {
+    bounds[batch] -= 1
+    members[bounds[batch]] = Member { node: Node(first + i), parent: parents[first + i] }
+  }
+
+  Part { members, bounds }
 }
 
-// Whole conversations are grouped into batches for the threads. `row_bounds` has where each batch
-// starts, and where the last one ends.
-pub data Forest { rows: List<Row>, row_bounds: List<Int> }
+// `roots` has each conversation's, in the order of their first messages. `firsts` has where each
+// batch starts in it, and where the last one ends.
+pub type Forest { roots: List<Node>, pub readonly firsts: List<Int>, parts: List<Part> }
 
-pub fn Forest.batch_count(self) -> Int { @row_bounds.size - 1 }
-pub fn Forest.batch(self, k: Int) -> [Row] { @rows[@row_bounds[k]..@row_bounds[k + 1]] }
+pub fn Forest.batch_count(self) -> Int { @firsts.size - 1 }
+pub fn Forest.conversation_count(self) -> Int { @roots.size }
 
-// Calls `visit` with the position of each conversation's first row, and its rows, last one first.
-pub inline fn each_conversation(rows: [Row], visit: fn(Int, [Row])) {
-  for start, row in reverse rows {
-    if row.role is :root { visit(start, rows[start..start + row.size]) }
+pub fn Forest.rows(self, batch: Int) -> List<Row> {
+  var members = List<Member>()
+  members.reserve(@parts.sum(part => Int(part.bounds[batch + 1] - part.bounds[batch])))
+  for part in @parts {
+    members.extend(part.members[part.bounds[batch]..part.bounds[batch + 1]])
   }
+
+  lay_out(members, @roots[@firsts[batch]..@firsts[batch + 1]])
 }
 
-// A node's replies form a linked list, in the order of their numbers.
-data Family { first_reply: Node = no_node, next_sibling: Node = no_node }
-
-// A root's own link is left out, which is what cuts each loop.
-fn link_replies(parents: [Node], roots: [Node]) -> List<Family> {
-  var families = List.filled(parents.size, Family {})
-  for node, parent in reverse parents {
-    if roots[node] == node { continue }
-    families[node].next_sibling = families[parent].first_reply
-    families[parent].first_reply = Node(node)
+// Returns each label once, in the order that they first appear, and how often each one does.
+fn tally(labels: [u32], label_count: Int) -> (List<u32>, List<u32>) {
+  var order = List.filled(label_count + 1, u32(0))
+  var sizes = List.filled(label_count, u32(0))
+  var seen = 0
+  for label in labels {
+    order[seen] = label
+    seen += Int(sizes[label] == 0)
+    sizes[label] += 1
   }
 
-  families
-}
-
-data Conversation { root: Node, size: u32 }
-
-// Lists the conversations in the order of their first messages.
-fn list_conversations(roots: [Node]) -> List<Conversation> {
-  var conversations = List<Conversation>(), numbers = List.filled(roots.size, no_node)
-  for root in roots {
-    if numbers[root] == no_node {
-      numbers[root] = u32(conversations.size)
-      conversations.push(Conversation { root, size: 0 })
-    }
-
-    conversations[numbers[root]].size += 1
-  }
-
-  conversations
-}
-
-// A node in a breadth-first walk. `parent` and `largest_reply` are positions in that walk.
-data Visit {
-  node: Node,
-  parent: u32,
-  size: u32 = 1,
-  largest_reply: u32? = none,
-  row: u32 = 0,
-  side_rows: u32 = 0,  // how many rows its side branches have taken so far
-}
-
-// Fills in the rows of one conversation. `walk` is scratch space.
-fn lay_out(root: Node, families: [Family], edit rows: [Row], edit walk: List<Visit>) {
-  walk.clear()
-  walk.push(Visit { node: root, parent: 0 })
-  for at in 0..rows.size {
-    var reply = families[walk[at].node].first_reply
-    while reply != no_node {
-      walk.push(Visit { node: reply, parent: u32(at) })
-      reply = families[reply].next_sibling
-    }
-  }
-
-  // Going backward, the last of several equally large replies is the one that's kept.
-  for at in reverse 1..walk.size {
-    Visit { parent, size, .. } = walk[at]
-    walk[parent].size += size
-    if walk[parent].largest_reply is some(largest) and walk[largest].size >= size { continue }
-    walk[parent].largest_reply = u32(at)
-  }
-
-  rows[0] = Row { node: root, size: walk[0].size, indent: 0, role: :root }
-  for at in 1..walk.size {
-    Visit { node, parent, size, .. } = walk[at]
-    above = walk[parent]
-    starts_branch = above.largest_reply != u32(at)
-    row = if starts_branch {
-      above.row + 1 + above.side_rows
-    } else {
-      above.row + above.size - size
-    }
-
-    indent = rows[above.row].indent + if starts_branch { 1 } else { 0 }
-    role = if starts_branch { Role.side_reply } else { :main_reply }
-    rows[row] = Row { node, size, indent, role }
-    walk[at].row = row
-    if starts_branch { walk[parent].side_rows += size }
-  }
+  order.truncate(label_count)
+  (order, sizes)
 }
 
 // `roots` has to be what `find_roots` returns for `parents`.
-pub fn Forest.new(parents: [Node], roots: [Node], tuning: Tuning) -> Forest {
-  (families, conversations) =
-    parallel.both_complete(() => link_replies(parents, roots), () => list_conversations(roots))
+pub fn Forest.new(parents: [Node], take roots: List<Node>, tuning: Tuning) -> Forest {
+  // A conversation's label is its root's rank, so that a table of them is small.
+  distinct = NodeSet(roots, (node, root) => root == node)
+  var labels = take roots
+  labels.parallel_chunks(tuning.batch_size, (_, edit part) => {
+    for edit label in part { label = distinct.rank(label) }
+  })
 
-  var row_bounds: List<Int> = [0], conversation_bounds: List<Int> = [0], end = 0
-  for number, conversation in conversations {
-    end += conversation.size
-    if end - row_bounds[row_bounds.size - 1] >= tuning.batch_size or end == parents.size {
-      row_bounds.push(end)
-      conversation_bounds.push(number + 1)
+  (order, sizes) = tally(labels, distinct.size)
+  var batches = List.filled(order.size, u32(0)), firsts: List<Int> = [0], size = 0
+  for number, label in order {
+    batches[label] = u32(firsts.size - 1)
+    size += sizes[label]
+    if size >= tuning.batch_size or number == order.size - 1 {
+      firsts.push(number + 1)
+      size = 0
     }
   }
 
-  var rows = List.filled(parents.size, Row { node: 0, size: 0, indent: 0, role: :root })
-  parallel.parts(edit rows, row_bounds, (k, edit batch) => {
-    var walk = List<Visit>(), start = 0
-    for conversation in conversations[conversation_bounds[k]..conversation_bounds[k + 1]] {
-      lay_out(conversation.root, families, edit batch[start..start + conversation.size], edit walk)
-      start += conversation.size
-    }
+  part_size = max(tuning.batch_size, parents.size.ceil_div(most_parts))
+  parts = parallel.filled_by(parents.size.ceil_div(part_size), k => {
+    Part(parents, k * part_size, labels.chunk_up_to(k, part_size), batches, firsts.size - 1)
   })
 
-  Forest { rows, row_bounds }
+  labeled_roots = distinct.members()
+  Forest { roots: parallel.map(order, label => labeled_roots[label]), firsts, parts }
 }

@@ -45,10 +45,26 @@ pub inline fn NodeSet.rank(self, node: Node) -> u32 {
   @before[node / 64] + u32((@words[node / 64] & ~(u64.max_value() <<% (node % 64))).count_ones())
 }
 
+pub fn NodeSet.members(self) -> List<Node> {
+  var members = List<Node>()
+  members.reserve(@size)
+  for k, word in @words {
+    var rest = word
+    while rest != 0 {
+      members.push(Node(64 * k + masks.first_set_bit(rest)))
+      rest = masks.clear_first_set_bit(rest)
+    }
+  }
+
+  members
+}
+
 test "it agrees with a search of the list" (choices: List<Bool>) {
   flags = choices.repeat(5).map(choice => Node(Int(choice)))
   members = NodeSet(flags, (_, flag) => flag == 1)
   expect members.size == flags.count(flag => flag == 1)
+  expect members.members()
+    == List.filled_by(flags.size, node => Node(node)).filter(node => flags[node] == 1)
   for node, flag in flags {
     expect members.has(Node(node)) == (flag == 1)
     expect members.rank(Node(node)) == flags[..node].count(earlier => earlier == 1)

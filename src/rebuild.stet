@@ -1,16 +1,18 @@
 // Runs every stage, from a case's messages to its trees and its reading list.
+import parallel
 import ./collection { BadInput, Collection, Node, no_node }
 import ./cover { Verdict, judge }
 import ./forest { Forest }
+import ./layout { Row }
 import ./links
 import ./roots { find_roots }
 import ./tuning { Tuning }
 
-// `verdicts` has one for each of the forest's rows.
+// `verdicts` has one for each row.
 pub data Rebuilt {
   collection: Collection,
   parents: List<Node>,
-  forest: Forest,
+  rows: List<Row>,
   verdicts: List<Verdict>,
 }
 
@@ -32,6 +34,7 @@ pub fn rebuild(take collection: Collection, tuning: Tuning) -> Rebuilt {
   }
 
   forest = Forest(parents, find_roots(parents, tuning), tuning)
-  verdicts = judge(forest, collection, tuning)
-  Rebuilt { collection, parents, forest, verdicts }
+  batches = parallel.filled_by(forest.batch_count(), batch => forest.rows(batch))
+  verdicts = parallel.map(batches, rows => judge(rows, collection, tuning)).flatten()
+  Rebuilt { collection, parents, rows: batches.flatten(), verdicts }
 }

@@ -6,7 +6,7 @@ fn judged(sketch: Str, setup: Setup) -> Text {
   rebuilt = rebuild(collection, setup.tuning)
   List
     .filled_by(rebuilt.verdicts.size, at => {
-      id = rebuilt.collection.id(rebuilt.forest.rows[at].node).utf8_lossy()
+      id = rebuilt.collection.id(rebuilt.rows[at].node).utf8_lossy()
       match rebuilt.verdicts[at] {
         :listed => id
         :covered(cover) => "{id}={rebuilt.collection.id(cover).utf8_lossy()}"

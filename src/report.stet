@@ -10,7 +10,7 @@ pub type Show = both | trees | list
 const batches_at_once = 64
 
 inline fn prefetch_ids(rebuilt: Rebuilt, at: Int) {
-  rows = rebuilt.forest.rows[..]
+  rows = rebuilt.rows[..]
   if rows.get(at + 2 * lookahead) is some(row) { rebuilt.collection.prefetch_offset(row.node) }
   if rows.get(at + lookahead) is some(row) { rebuilt.collection.bytes_from(row.node).prefetch(0) }
 }
@@ -20,8 +20,8 @@ fn draw_trees(rebuilt: Rebuilt, start: Int, end: Int, conversations_before: Int)
   var out = List<u8>(), conversation = conversations_before
   for at in start..end {
     prefetch_ids(rebuilt, at)
-    row = rebuilt.forest.rows[at]
-    if row.role is :root {
+    row = rebuilt.rows[at]
+    if row.is_root() {
       conversation += 1
       out.extend(if at == 0 { "Conversation " } else { "\nConversation " })
       out.extend_number(conversation, 10)
@@ -44,7 +44,7 @@ fn draw_trees(rebuilt: Rebuilt, start: Int, end: Int, conversations_before: Int)
       add_note(edit out, "covered by ", rebuilt.collection.id(cover))
     }
 
-    if row.role is :root and rebuilt.parents[row.node] != no_node {
+    if row.role is :loop_root {
       add_note(edit out, "loop cut, replies to ", rebuilt.collection.id(rebuilt.parents[row.node]))
     }
 
@@ -66,7 +66,7 @@ fn list_ids(rebuilt: Rebuilt, start: Int, end: Int) -> List<u8> {
   for at in start..end {
     prefetch_ids(rebuilt, at)
     if rebuilt.verdicts[at] is :listed {
-      out.extend(rebuilt.collection.id(rebuilt.forest.rows[at].node))
+      out.extend(rebuilt.collection.id(rebuilt.rows[at].node))
       out.push('\n')
     }
   }
@@ -83,13 +83,13 @@ pub inline fn write_pieces<E>(count: Int, make: pure fn(Int) -> List<u8>, add: f
 }
 
 pub fn write<E>(rebuilt: Rebuilt, show: Show, tuning: Tuning, add: fn([u8]) fails E) {
-  rows = rebuilt.forest.rows[..]
+  rows = rebuilt.rows[..]
   size = tuning.batch_size
   count = rows.size.ceil_div(size)
   if show is :both | :trees {
     var roots_before: List<Int> = [0]
     for batch in rows.chunks(size) {
-      roots_before.push(roots_before[roots_before.size - 1] + batch.count(row => row.role is :root))
+      roots_before.push(roots_before[roots_before.size - 1] + batch.count(row => row.is_root()))
     }
 
     write_pieces(
@@ -107,8 +107,8 @@ pub fn write<E>(rebuilt: Rebuilt, show: Show, tuning: Tuning, add: fn([u8]) fail
 
 pub fn summary(rebuilt: Rebuilt) -> Text {
   var conversations = 0, loops = 0
-  for row in rebuilt.forest.rows {
-    if row.role is not :root { continue }
+  for row in rebuilt.rows {
+    if not row.is_root() { continue }
     conversations += 1
     if rebuilt.parents[row.node] != no_node { loops += 1 }
   }
