@@ -1,7 +1,8 @@
 // A case's messages, in input order, packed into segments that were parsed side by side.
 import parallel
+import ./buffer { Buffer }
 import ./id_table { Batch }
-import ./segment { Buffer, Record, Segment, Span }
+import ./segment { Record, Segment, Span }
 import ./tuning { Tuning }
 
 pub data BadInput { message: Text }

@@ -3,15 +3,16 @@
 // ones, so what covers it can't leave the list later.
 import hint
 import ./bodies { Body, has_all }
-import ./collection { Collection, Node }
+import ./buffer { Buffer }
+import ./collection { Collection }
 import ./item_numbers { ItemNumbers }
 import ./layout { Row }
 import ./listed { Listed }
 import ./segment { Record }
 import ./tuning { Tuning, lookahead }
 
-// What a reader should do with a row.
-pub type Verdict = listed | covered(Node) | missing
+// What a reader should do with a row. A cover is known by its row.
+pub type Verdict = listed | covered(u32) | missing
 
 data Reply { row: Int, body: Body }
 
@@ -84,22 +85,54 @@ inline fn prefetch_record(record: Record) {
   for offset in 0..min(record.size + 63, 1024) by 64 { record.bytes.prefetch(offset) }
 }
 
-// Returns a verdict for each row of some whole conversations. A placeholder's is `missing`.
-pub simd fn judge(rows: [Row], collection: Collection, tuning: Tuning) -> List<Verdict> {
-  var replies = Replies { tuning }, verdicts = List.filled(rows.size, Verdict.missing)
+// A verdict for each row, and its identifier, which is copied while its record is at hand.
+pub type Judged {
+  pub readonly verdicts: List<Verdict>,
+  pub readonly longest_id: Size = 0,
+  ids: Buffer,         // last row first
+  id_ends: List<Int>,  // for each row, and then a 0
+}
+
+pub fn Judged.id_bytes(self) -> Size { @ids.size }
+
+pub inline fn Judged.add_id(self, row: Int, edit out: Buffer) {
+  start = @id_ends[row + 1]
+  out.add_start(@ids.bytes[start..], @id_ends[row] - start, 64)
+}
+
+// Judges the rows of some whole conversations. A placeholder's verdict is `missing`.
+pub simd fn judge(rows: [Row], collection: Collection, tuning: Tuning) -> Judged {
+  var records = List<Record>()
+  records.reserve(rows.size)
   for at, row in reverse rows {
-    if rows.get(at - lookahead) is some(above) { collection.prefetch_offset(above.node) }
-    if rows.get(at - lookahead / 4) is some(above) {
-      prefetch_record(collection.record(above.node))
-    }
-
-    if row.node < collection.message_count {
-      cover = replies.cover_or_add(at, at + row.size, collection.record(row.node).body())
-      verdicts[at] = if cover is some(below) { :covered(rows[below].node) } else { :listed }
-    }
-
-    if row.is_root() { replies.clear() }
+    if rows.get(at - 2 * lookahead) is some(above) { collection.prefetch_offset(above.node) }
+    records.push(collection.record(row.node))
   }
 
-  verdicts
+  var replies = Replies { tuning }
+  var judged = Judged {
+    verdicts: List.filled(rows.size, Verdict.missing),
+    ids: Buffer(32 * rows.size),
+    id_ends: List.filled(rows.size + 1, 0),
+  }
+
+  for k, record in records {
+    if records.get(k + lookahead / 2) is some(later) { prefetch_record(later) }
+    at = rows.size - 1 - k
+    body = record.body()
+    id_size = record.size - body.size
+    judged.ids.make_room(id_size)
+    judged.ids.add_start(record.bytes, id_size, 64)
+    judged.id_ends[at] = judged.ids.size
+    judged.longest_id = max(judged.longest_id, id_size)
+
+    if rows[at].node < collection.message_count {
+      cover = replies.cover_or_add(at, at + rows[at].size, body)
+      judged.verdicts[at] = if cover is some(below) { :covered(u32(below)) } else { :listed }
+    }
+
+    if rows[at].is_root() { replies.clear() }
+  }
+
+  judged
 }

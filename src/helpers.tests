@@ -1,4 +1,6 @@
 import ./collection { Collection }
+import ./rebuild { rebuild }
+import ./report { Show }
 import ./tuning { Tuning }
 
 // Ways to divide and hash the work, which all have to give the same results.
@@ -28,5 +30,13 @@ pub fn case_of(sketch: Str) -> Text {
 // Returns each message's references, as they were written.
 pub fn take_reference_lines(edit collection: Collection) -> List<Text> {
   collection.take_references()
-    .flat_map(buffer => buffer.bytes[..buffer.size].lines().map(line => line.utf8_lossy()))
+    .flat_map(buffer => buffer.written().lines().map(line => line.utf8_lossy()))
+}
+
+// Returns all that the program writes for a case, and its summary.
+pub fn output_of(input: [u8], show: Show, tuning: Tuning) -> (Text, Text) {
+  rebuilt = rebuild(Collection.of(input, tuning), tuning)
+  (out, counts) =
+    report.write(rebuilt, show, tuning, List<u8>(), (edit sink, text) => sink.extend(text))
+  (out.utf8_lossy(), report.summary(rebuilt, counts))
 }

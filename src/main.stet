@@ -51,6 +51,11 @@ fn report_lost_output(error: io.Error) -> u8 {
   report_error(:output_lost, "the output is incomplete: {error.text()}")
 }
 
+// A reader that has seen enough, such as `head`, ends the program quietly with this, as is usual.
+const closed_pipe_code = 141
+
+type StandardOutput {}
+
 fn run_rebuild(path: Path?, show: Show) -> u8 {
   collection = read_case(path, Tuning {}) catch e {
     return match e {
@@ -63,11 +68,17 @@ fn run_rebuild(path: Path?, show: Show) -> u8 {
     return report_error(:bad_input, bad.message)
   }
 
-  io.with_stdout(add => report.write(rebuilt, show, Tuning {}, add)) catch e {
-    return report_lost_output(e)
+  (_, counts) = report.write(
+    rebuilt,
+    show,
+    Tuning {},
+    StandardOutput {},
+    (edit _, text) => io.write_stdout(text),
+  ) catch e {
+    return if e.reason is :closed { closed_pipe_code } else { report_lost_output(e) }
   }
 
-  io.print_error(report.summary(rebuilt))
+  io.print_error(report.summary(rebuilt, counts))
   0
 }
 

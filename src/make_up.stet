@@ -1,6 +1,6 @@
 // Makes up a case file, in shuffled order, for demonstrations and for timing.
+import parallel
 import random
-import ./report { write_pieces }
 
 // `office` has many short conversations, with forks, lost messages and a rare loop. `mixed` adds a
 // few that run to tens of thousands. `chain` is one line of replies, and `ring` is a chain whose
@@ -8,6 +8,7 @@ import ./report { write_pieces }
 pub type Shape = office | mixed | chain | ring
 
 const messages_per_piece = 4096
+const pieces_at_once = 64  // Only this many are held in memory at a time.
 const most_references = 4
 const most_quoted = 12
 const messages_per_long_conversation = 500_000
@@ -103,6 +104,14 @@ fn add_message(edit out: Text, drafts: [Draft], number: Int, seed: Int) {
 
   if draft.attachment is some(origin) { out.add("attachment {origin.hex(8)} draft.pdf\n") }
   out.push('\n')
+}
+
+// Makes `count` pieces of text on all cores, and passes them to `add` in order.
+inline fn write_pieces<E>(count: Int, make: pure fn(Int) -> List<u8>, add: fn([u8]) fails E) {
+  for first in 0..count by pieces_at_once {
+    pieces = parallel.filled_by(min(pieces_at_once, count - first), k => make(first + k))
+    for piece in pieces { add(piece) }
+  }
 }
 
 pub fn write<E>(count: Size, shape: Shape, seed: Int, add: fn([u8]) fails E) {

@@ -1,5 +1,4 @@
-import ./collection { Collection }
-import ./rebuild { rebuild }
+import ./helpers { output_of }
 import ./tuning { Tuning }
 
 fn made_up(count: Size, shape: Shape, seed: Int) -> List<u8> {
@@ -8,9 +7,7 @@ fn made_up(count: Size, shape: Shape, seed: Int) -> List<u8> {
   out
 }
 
-fn summary_of(input: [u8]) -> Text {
-  report.summary(rebuild(Collection.of(input, Tuning {}), Tuning {}))
-}
+fn summary_of(input: [u8]) -> Text { output_of(input, :list, Tuning {}).1 }
 
 test "it makes a valid case with as many messages as were asked for" (
   count: u8,

@@ -1,10 +1,7 @@
 // A slow, plain version of the whole program, written from README.md. It works on names and lists,
 // and calls none of the program's code.
 import random
-import ./collection { Collection }
-import ./helpers { Setup }
-import ./rebuild { rebuild }
-import ./report
+import ./helpers { Setup, output_of }
 
 // An item that starts with "attachment" is one, and the others are paragraphs.
 data Email { id: Text, references: List<Text>, items: List<Text> }
@@ -140,7 +137,7 @@ fn random_emails(seed: u32) -> List<Email> {
 }
 
 fn program_output(emails: [Email], setup: Setup) -> Text {
-  var input = "", out = List<u8>()
+  var input = ""
   for email in emails {
     input += "message {email.id}\nreferences {email.references.join(" ")}\n"
     for at, item in email.items {
@@ -148,9 +145,7 @@ fn program_output(emails: [Email], setup: Setup) -> Text {
     }
   }
 
-  collection = Collection.of(input, setup.tuning)
-  report.write(rebuild(collection, setup.tuning), :both, setup.tuning, piece => out.extend(piece))
-  out.utf8_lossy()
+  output_of(input, :both, setup.tuning).0
 }
 
 test "the whole output is the model's, however the work is divided" (seed: u32) {

@@ -1,20 +1,11 @@
-// Runs every stage, from a case's messages to its trees and its reading list.
-import parallel
+// Runs the stages that need the whole case, from its messages to its conversations.
 import ./collection { BadInput, Collection, Node, no_node }
-import ./cover { Verdict, judge }
 import ./forest { Forest }
-import ./layout { Row }
 import ./links
 import ./roots { find_roots }
 import ./tuning { Tuning }
 
-// `verdicts` has one for each row.
-pub data Rebuilt {
-  collection: Collection,
-  parents: List<Node>,
-  rows: List<Row>,
-  verdicts: List<Verdict>,
-}
+pub data Rebuilt { collection: Collection, parents: List<Node>, forest: Forest }
 
 fn explain(error: links.LinkError, collection: Collection) -> Text {
   match error {
@@ -34,7 +25,5 @@ pub fn rebuild(take collection: Collection, tuning: Tuning) -> Rebuilt {
   }
 
   forest = Forest(parents, find_roots(parents, tuning), tuning)
-  batches = parallel.filled_by(forest.batch_count(), batch => forest.rows(batch))
-  verdicts = parallel.map(batches, rows => judge(rows, collection, tuning)).flatten()
-  Rebuilt { collection, parents, rows: batches.flatten(), verdicts }
+  Rebuilt { collection, parents, forest }
 }

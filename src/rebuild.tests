@@ -1,19 +1,24 @@
-import ./helpers { Setup, case_of }
+import ./cover { judge }
+import ./helpers { Setup, case_of, output_of }
 
 // Describes each row: a listed message by its name, and a covered one as "name=cover".
 fn judged(sketch: Str, setup: Setup) -> Text {
   collection = Collection.of(case_of(sketch), setup.tuning)
   rebuilt = rebuild(collection, setup.tuning)
-  List
-    .filled_by(rebuilt.verdicts.size, at => {
-      id = rebuilt.collection.id(rebuilt.rows[at].node).utf8_lossy()
-      match rebuilt.verdicts[at] {
-        :listed => id
-        :covered(cover) => "{id}={rebuilt.collection.id(cover).utf8_lossy()}"
-        :missing => "{id}?"
-      }
-    })
-    .join(" ")
+  var described = List<Text>()
+  for batch in 0..rebuilt.forest.batch_count() {
+    rows = rebuilt.forest.rows(batch)
+    ids = rows.map(row => rebuilt.collection.id(row.node).utf8_lossy())
+    for at, verdict in judge(rows, rebuilt.collection, setup.tuning).verdicts {
+      described.push(match verdict {
+        :listed => ids[at]
+        :covered(cover) => "{ids[at]}={ids[cover]}"
+        :missing => "{ids[at]}?"
+      })
+    }
+  }
+
+  described.join(" ")
 }
 
 test "the last reply covers all that it quotes, in any order" {
@@ -56,8 +61,7 @@ test "a changed quote or attachment doesn't cover the original" {
   )
 
   input = "message a\n{original}\nmessage b\nreferences a\n{reply}\n"
-  tuning = each(Setup.all).tuning
-  expect rebuild(Collection.of(input, tuning), tuning).verdicts == [:listed, :listed]
+  expect output_of(input, :list, each(Setup.all).tuning).0 == "a\nb\n"
 }
 
 test "a repeated identifier is reported with both its lines" {

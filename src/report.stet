@@ -1,122 +1,164 @@
-// Writes the trees and the reading list as text.
-import parallel
-import ./collection { no_node }
+// Writes the trees and the reading list as text. One thread lays out, judges and draws each batch
+// of conversations, so its messages are fetched from memory just once, and writing overlaps all
+// that.
+import cores
+import ./buffer { Buffer }
+import ./cover { Judged, judge }
+import ./layout { Row }
 import ./rebuild { Rebuilt }
-import ./tuning { Tuning, lookahead }
+import ./tuning { Tuning }
 
 pub type Show = both | trees | list
 
-// Only this many batches of text are held in memory at a time.
-const batches_at_once = 64
+// Text that's padded to a fixed size, so that any of several can be copied without a branch.
+data Words { bytes: [u8; 32], size: u8 }
 
-inline fn prefetch_ids(rebuilt: Rebuilt, at: Int) {
-  rows = rebuilt.rows[..]
-  if rows.get(at + 2 * lookahead) is some(row) { rebuilt.collection.prefetch_offset(row.node) }
-  if rows.get(at + lookahead) is some(row) { rebuilt.collection.bytes_from(row.node).prefetch(0) }
+fn words(text: Str) -> Words {
+  var bytes = [u8(0); 32]
+  bytes[..text.size].copy_from(text)
+  Words { bytes, size: u8(text.size) }
 }
 
-// Draws the rows from `start` to `end`, which may begin and end in the middle of a conversation.
-fn draw_trees(rebuilt: Rebuilt, start: Int, end: Int, conversations_before: Int) -> List<u8> {
-  var out = List<u8>(), conversation = conversations_before
-  for at in start..end {
-    prefetch_ids(rebuilt, at)
-    row = rebuilt.rows[at]
+inline fn add_words(edit out: Buffer, padded: Words) {
+  out.add_start(padded.bytes, padded.size, 32)
+}
+
+const bar = words("│  ")
+const last_bars = [words("│  "), words("├─ ")]
+const verdict_words = [words("read "), words("skip "), words("missing ")]
+const heading = words("\nConversation ")
+const covered_by = words(" (covered by ")
+
+// More than a row takes, apart from its identifiers and its note of a loop.
+const most_row_bytes = 256
+
+inline fn add_number(edit out: Buffer, number: u32) {
+  require number > 0
+
+  size = number.ilog10() + 1
+  var rest = number
+  for at in reverse out.size..out.size + size {
+    out.bytes[at] = '0' + u8(rest % 10)
+    rest /= 10
+  }
+
+  out.size += size
+}
+
+inline fn draw_row(edit out: Buffer, row: Row, at: Int, judged: Judged) {
+  for _ in 1..row.indent { add_words(edit out, bar) }
+  last_bar = last_bars[Int(row.role is :side_reply)]
+  out.add_start(last_bar.bytes, last_bar.size * u8(Int(row.indent > 0)), 32)
+
+  verdict = judged.verdicts[at]
+  add_words(edit out, verdict_words[Int(verdict is :covered(_)) + 2 * Int(verdict is :missing)])
+  judged.add_id(at, edit out)
+  if verdict is :covered(cover) {
+    add_words(edit out, covered_by)
+    judged.add_id(cover, edit out)
+    out.add_byte(')')
+  }
+}
+
+simd fn draw_trees(
+  rebuilt: Rebuilt,
+  rows: [Row],
+  judged: Judged,
+  conversations_before: Int,
+) -> Buffer {
+  var out = Buffer(80 * rows.size), conversation = conversations_before
+  for at, row in rows {
+    out.make_room(most_row_bytes + 2 * judged.longest_id)
     if row.is_root() {
       conversation += 1
-      out.extend(if at == 0 { "Conversation " } else { "\nConversation " })
-      out.extend_number(conversation, 10)
-      out.push('\n')
+      if conversation == 1 { out.add("Conversation ") } else { add_words(edit out, heading) }
+      add_number(edit out, u32(conversation))
+      out.add_byte('\n')
     }
 
-    for level in 1..=row.indent {
-      out.extend(if level == row.indent and row.role is :side_reply { "├─ " } else { "│  " })
-    }
-
-    verdict = rebuilt.verdicts[at]
-    out.extend(match verdict {
-      :listed => "read "
-      :covered(_) => "skip "
-      :missing => "missing "
-    })
-
-    out.extend(rebuilt.collection.id(row.node))
-    if verdict is :covered(cover) {
-      add_note(edit out, "covered by ", rebuilt.collection.id(cover))
-    }
-
+    draw_row(edit out, row, at, judged)
     if row.role is :loop_root {
-      add_note(edit out, "loop cut, replies to ", rebuilt.collection.id(rebuilt.parents[row.node]))
+      out.add(concat([
+        " (loop cut, replies to ",
+        rebuilt.collection.id(rebuilt.parents[row.node]),
+        ")",
+      ]))
     }
 
-    out.push('\n')
+    out.add_byte('\n')
   }
 
   out
 }
 
-inline fn add_note(edit out: List<u8>, words: Str, id: [u8]) {
-  out.extend(" (")
-  out.extend(words)
-  out.extend(id)
-  out.push(')')
-}
-
-fn list_ids(rebuilt: Rebuilt, start: Int, end: Int) -> List<u8> {
-  var out = List<u8>()
-  for at in start..end {
-    prefetch_ids(rebuilt, at)
-    if rebuilt.verdicts[at] is :listed {
-      out.extend(rebuilt.collection.id(rebuilt.rows[at].node))
-      out.push('\n')
+simd fn list_ids(judged: Judged) -> List<u8> {
+  var out = Buffer(0)
+  out.make_room(judged.id_bytes() + judged.verdicts.size)
+  for at, verdict in judged.verdicts {
+    if verdict is :listed {
+      judged.add_id(at, edit out)
+      out.add_byte('\n')
     }
   }
 
-  out
+  copy out.written()
 }
 
-// Makes `count` pieces of text on all cores, and passes them to `add` in order.
-pub inline fn write_pieces<E>(count: Int, make: pure fn(Int) -> List<u8>, add: fn([u8]) fails E) {
-  for first in 0..count by batches_at_once {
-    pieces = parallel.filled_by(min(batches_at_once, count - first), k => make(first + k))
-    for piece in pieces { add(piece) }
-  }
-}
+pub data Counts { listed: Int = 0, loops: Int = 0 }
 
-pub fn write<E>(rebuilt: Rebuilt, show: Show, tuning: Tuning, add: fn([u8]) fails E) {
-  rows = rebuilt.rows[..]
-  size = tuning.batch_size
-  count = rows.size.ceil_div(size)
-  if show is :both | :trees {
-    var roots_before: List<Int> = [0]
-    for batch in rows.chunks(size) {
-      roots_before.push(roots_before[roots_before.size - 1] + batch.count(row => row.is_root()))
-    }
+data Drawn { trees: Buffer, list: List<u8>, counts: Counts }
 
-    write_pieces(
-      count,
-      k => draw_trees(rebuilt, k * size, min((k + 1) * size, rows.size), roots_before[k]),
-      add,
-    )
-  }
-
-  if show is :both and count > 0 { add("\nReading list\n") }
-  if show is :both | :list {
-    write_pieces(count, k => list_ids(rebuilt, k * size, min((k + 1) * size, rows.size)), add)
+fn draw_batch(rebuilt: Rebuilt, batch: Int, show: Show, tuning: Tuning) -> Drawn {
+  rows = rebuilt.forest.rows(batch)
+  judged = judge(rows, rebuilt.collection, tuning)
+  Drawn {
+    trees: if show is :list {
+      Buffer(0)
+    } else {
+      draw_trees(rebuilt, rows, judged, rebuilt.forest.firsts[batch])
+    },
+    list: if show is :trees { [] } else { list_ids(judged) },
+    counts: Counts {
+      listed: judged.verdicts.count(verdict => verdict is :listed),
+      loops: rows.count(row => row.role is :loop_root),
+    },
   }
 }
 
-pub fn summary(rebuilt: Rebuilt) -> Text {
-  var conversations = 0, loops = 0
-  for row in rebuilt.rows {
-    if not row.is_root() { continue }
-    conversations += 1
-    if rebuilt.parents[row.node] != no_node { loops += 1 }
-  }
+// `lists` are the parts of the reading list that have to wait for the end of the trees.
+data Progress<Sink> { sink: Sink, lists: List<List<u8>> = [], counts: Counts = Counts {} }
 
-  missing = rebuilt.verdicts.count(verdict => verdict is :missing)
-  listed = rebuilt.verdicts.count(verdict => verdict is :listed)
-  "{counted(rebuilt.verdicts.size - missing, "message")} in {counted(conversations, "conversation")}: "
-    + "{listed.with_commas()} to read, {missing.with_commas()} missing, {counted(loops, "loop")} cut"
+// Passes the text to `add` in order, though not always on the same thread.
+pub inline fn write<Sink: Owned, E: Copy>(
+  rebuilt: Rebuilt,
+  show: Show,
+  tuning: Tuning,
+  take sink: Sink,
+  add: concurrent fn(edit Sink, [u8]) fails E,
+) -> (Sink, Counts) {
+  var done = cores.fold(
+    List.filled_by(rebuilt.forest.batch_count(), batch => Int(batch)),
+    :in_order,
+    Progress { sink },
+    batch => draw_batch(rebuilt, batch, show, tuning),
+    (edit progress, take drawn) => {
+      progress.counts.listed += drawn.counts.listed
+      progress.counts.loops += drawn.counts.loops
+      add(edit progress.sink, if show is :list { drawn.list[..] } else { drawn.trees.written() })
+      if show is :both { progress.lists.push(take drawn.list) }
+    },
+  )
+
+  if not done.lists.is_empty() { add(edit done.sink, "\nReading list\n") }
+  for list in done.lists { add(edit done.sink, list) }
+  (take done.sink, done.counts)
+}
+
+pub fn summary(rebuilt: Rebuilt, counts: Counts) -> Text {
+  messages = rebuilt.collection.message_count
+  missing = rebuilt.parents.size - messages
+  "{counted(messages, "message")} in {counted(rebuilt.forest.conversation_count(), "conversation")}: "
+    + "{counts.listed.with_commas()} to read, {missing.with_commas()} missing, {counted(counts.loops, "loop")} cut"
 }
 
 fn counted(count: Int, noun: Str) -> Text {

@@ -1,11 +1,7 @@
-import ./collection { Collection }
-import ./helpers { Setup, case_of }
+import ./helpers { Setup, case_of, output_of }
 
 fn written(sketch: Str, show: Show, setup: Setup) -> Text {
-  collection = Collection.of(case_of(sketch), setup.tuning)
-  var out = List<u8>()
-  write(rebuild.rebuild(collection, setup.tuning), show, setup.tuning, piece => out.extend(piece))
-  out.utf8_lossy()
+  output_of(case_of(sketch), show, setup.tuning).0
 }
 
 const sample = "a:P, b<a:Q, c<b:R, d<b:PQ, e<a x y z:S, f<g:T, g<f:T"
@@ -39,7 +35,13 @@ test "conversations are numbered across many batches" {
 }
 
 test "the summary counts placeholders apart from messages" {
-  collection = Collection.of(case_of(sample), Tuning {})
-  expect summary(rebuild.rebuild(collection, Tuning {}))
+  expect output_of(case_of(sample), each(Show.all), each(Setup.all).tuning).1
     == "7 messages in 2 conversations: 4 to read, 3 missing, 1 loop cut"
+}
+
+test "identifiers of any size are drawn whole, even three to a row" {
+  long = "x".repeat(each(63, 64, 65, 5000))
+  expect written("a{long}<b{long}:P, b{long}<a{long}:P", :both, :normal)
+    == "Conversation 1\nskip a{long} (covered by b{long}) (loop cut, replies to b{long})\n"
+      + "read b{long}\n\nReading list\nb{long}\n"
 }

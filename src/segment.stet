@@ -4,9 +4,10 @@
 // Quote marks are gone, so a reply that quotes a whole message has that message's very bytes in it.
 import leb128
 import ./bodies { Body }
+import ./buffer { Buffer }
 import ./id_table { Batch }
 import ./lines { Line, LineEnds, is_blank, is_control, read_line, window_size }
-import ./tuning { Tuning, lookahead }
+import ./tuning { Tuning }
 import ./wide { margin }
 
 // This goes before an attachment. No paragraph starts with it.
@@ -23,26 +24,9 @@ pub table Problem | explanation: Str {
   bad_attachment  | "an attachment needs a fingerprint and a name"
 }
 
-// A list that's longer than what's been written to it. Its unused end costs no memory, and saves
-// a test for room at each write.
-pub type Buffer { pub readonly bytes: List<u8>, pub readonly size: Size = 0 }
-
-pub fn Buffer.new(room: Size) -> Buffer { Buffer { bytes: List.filled(room, 0) } }
-
-fn Buffer.make_room(edit self, more: Size) { @bytes.grow_to(@size + more + margin, 0) }
-
-fn Buffer.shrink(edit self) { @bytes = copy @bytes.first_items(@size + margin) }
-
-inline fn Buffer.add_byte(edit self, byte: u8) {
-  @bytes[@size] = byte
-  @size += 1
-}
-
-inline fn Buffer.add_line(edit self, text: [u8], line: Line, step: Size = margin) {
-  size = line.value_end - line.value_start
-  wide.copy_over(text[line.value_start..], edit @bytes[@size..], size, step)
-  @size += size
-  @add_byte('\n')
+inline fn add_line(edit out: Buffer, text: [u8], line: Line, step: Size = margin) {
+  out.add_start(text[line.value_start..], line.value_end - line.value_start, step)
+  out.add_byte('\n')
 }
 
 pub data Segment {
@@ -73,18 +57,15 @@ pub inline fn Segment.record(self, position: Int) -> Record {
 
 // Makes a record with no items for each identifier, until there are `limit` bytes.
 pub fn Segment.of_ids(ids: [[u8]], limit: Size) -> Segment {
-  var bytes = List<u8>(), starts = List<u32>()
-  for at, id in ids {
-    if bytes.size >= limit { break }
-    if ids.get(at + lookahead) is some(later) { later.prefetch(0) }
-    starts.push(u32(bytes.size))
-    bytes.extend(id)
-    bytes.push('\n')
+  var records = Buffer(0), starts = List<u32>()
+  for id in ids {
+    if records.size >= limit { break }
+    starts.push(u32(records.size))
+    records.add(id)
+    records.add("\n")
   }
 
-  size = bytes.size
-  bytes.grow_by(margin, 0)
-  Segment { records: Buffer { bytes, size }, starts, references: Buffer(0) }
+  Segment { records, starts, references: Buffer(0) }
 }
 
 // Gives up the spare room, which in a small segment is rounded up to a large share.
@@ -125,7 +106,7 @@ inline fn Parser.add_message(edit self, text: [u8], line: Line) {
   @message_line = @segment.line_count
   @hashes.push(@tuning.hash(text[line.value_start..line.value_end]))
   @segment.starts.push(u32(@segment.records.size))
-  @segment.records.add_line(text, line, 64)
+  add_line(edit @segment.records, text, line, 64)
 }
 
 inline fn Parser.add_references(edit self, text: [u8], line: Line) {
@@ -134,7 +115,7 @@ inline fn Parser.add_references(edit self, text: [u8], line: Line) {
   if control < line.value_end { fail Problem.bad_references }
 
   @has_references = true
-  @segment.references.add_line(text, line)
+  add_line(edit @segment.references, text, line)
 }
 
 inline fn Parser.add_other(edit self, text: [u8], line: Line) {
@@ -145,14 +126,14 @@ inline fn Parser.add_other(edit self, text: [u8], line: Line) {
     @segment.records.add_byte(attachment_mark)
   }
 
-  if line.value_start < line.value_end { @segment.records.add_line(text, line) }
+  if line.value_start < line.value_end { add_line(edit @segment.records, text, line) }
 }
 
 // Adds the usual paragraphs that come next, which are most of a case. Their lines start at `at`,
 // and end at `window` plus each of `ends`. Returns how many there were.
-inline fn Buffer.add_paragraphs(edit self, text: [u8], at: Size, window: Size, ends: [u16]) -> Int {
-  edit bytes = @bytes[..]
-  var size = Int(@size), start = Int(at), count = 0
+inline fn add_paragraphs(edit out: Buffer, text: [u8], at: Size, window: Size, ends: [u16]) -> Int {
+  edit bytes = out.bytes[..]
+  var size = Int(out.size), start = Int(at), count = 0
   while count < ends.size {
     line_end = window + ends[count]
     is_paragraph = lines.if_usual_paragraph(text, start, line_end, (value_start, value_end) => {
@@ -166,7 +147,7 @@ inline fn Buffer.add_paragraphs(edit self, text: [u8], at: Size, window: Size, e
     count += 1
   }
 
-  @size = size
+  out.size = size
   count
 }
 
@@ -179,7 +160,7 @@ simd fn Parser.add_lines(edit self, text: [u8], start: Size, size: Size, limit: 
     count = lines.find_line_ends(text[window..], min(size - window, window_size), edit ends)
     var next = 0
     while next < count {
-      added = @segment.records.add_paragraphs(text, at, window, ends[next..count])
+      added = add_paragraphs(edit @segment.records, text, at, window, ends[next..count])
       @segment.line_count += added
       next += added
       if added > 0 { at = window + ends[next - 1] + 1 }
