@@ -1,9 +1,11 @@
 // A case's messages, in input order, packed into segments that were parsed side by side.
 import parallel
+import ./bodies { Body }
 import ./buffer { Buffer }
 import ./id_table { Batch }
-import ./segment { Record, Segment, Span }
+import ./segment { Segment, Span }
 import ./tuning { Tuning }
+import ./wide
 
 pub data BadInput { message: Text }
 
@@ -12,44 +14,58 @@ pub data BadInput { message: Text }
 pub type Node = u32
 pub const no_node: Node = u32.max_value()
 
-// Finding a node's segment starts from a note of where each run of this many nodes begins.
-const nodes_per_run = 1024
+// Where a record is. A segment's records all start in its first 4 GB.
+data Address { segment: u32, offset: u32 }
+
+// `bytes` goes on past `size`, for at least a margin.
+pub data Record { bytes: [u8], size: Size }
+
+pub inline fn Record.id(self) -> [u8] { @bytes[..wide.find_near(@bytes, 0, byte => byte == '\n')] }
+
+pub inline fn Record.body(self) -> Body {
+  id_size = @id().size
+  Body { bytes: @bytes[id_size..], size: @size - id_size }
+}
 
 pub type Collection {
-  pub readonly message_count: Size = 0,
-  pub readonly firsts: List<Int> = [0],  // each segment's first node, and then the count
-  segments: List<Segment> = [],
-  run_segments: List<Int> = [],
-  line_count: Int = 0,
+  pub readonly message_count: Size,
+  pub readonly firsts: List<Int>,  // the first message in each of `segments`, and then the count
+  segments: List<Segment>,
+  records: List<Buffer>,  // those of each segment, and then the placeholders'
+  addresses: List<Address>,
 }
 
-pub fn Collection.new() -> Collection { Collection {} }
+// Joins the segments of an input, or fails with its first bad line.
+pub fn Collection.new(take segments: List<Segment>) -> Collection {
+  var firsts: List<Int> = [0], records = List<Buffer>(), line_count = 0
+  for k in 0..segments.size {
+    line_count += segments[k].line_count
+    if segments[k].problem is some(problem) {
+      fail BadInput { message: "line {line_count + 1}: {problem.explanation}" }
+    }
 
-fn Collection.push(edit self, take segment: Segment) {
-  end = @firsts[@segments.size] + segment.starts.size
-  @run_segments.grow_to(end.ceil_div(nodes_per_run), @segments.size)
-  @firsts.push(end)
-  @segments.push(segment)
-}
-
-// Adds the next segment of the input, or fails with its bad line.
-pub fn Collection.add(edit self, take segment: Segment) {
-  @line_count += segment.line_count
-  if segment.problem is some(problem) {
-    fail BadInput { message: "line {@line_count + 1}: {problem.explanation}" }
+    firsts.push(firsts[k] + segments[k].starts.size)
+    records.push(replace(edit segments[k].records, Buffer(0)))
   }
 
-  @message_count += segment.starts.size
-  @push(segment)
+  var addresses = List.filled(firsts[segments.size], Address { segment: 0, offset: 0 })
+  parallel.parts(edit addresses, firsts, (k, edit part) => {
+    for i, offset in segments[k].starts { part[i] = Address { segment: u32(k), offset } }
+  })
+
+  for edit segment in segments { segment.starts = [] }
+  Collection { message_count: addresses.size, firsts, segments, records, addresses }
 }
 
 // Each placeholder gets a record with no items.
 pub fn Collection.add_placeholders(edit self, ids: [[u8]], tuning: Tuning) {
-  var rest = ids
-  while not rest.is_empty() {
-    segment = Segment.of_ids(rest, tuning.most_span_bytes)
-    rest = rest[segment.starts.size..]
-    @push(segment)
+  @records.push(Buffer(0))
+  for id in ids {
+    if @records[@records.size - 1].size >= tuning.most_span_bytes { @records.push(Buffer(0)) }
+    last = @records.size - 1
+    @addresses.push(Address { segment: u32(last), offset: u32(@records[last].size) })
+    @records[last].add(id)
+    @records[last].add("\n")
   }
 }
 
@@ -63,21 +79,12 @@ pub fn Collection.take_references(edit self) -> List<Buffer> {
   List.filled_by(@segments.size, k => replace(edit @segments[k].references, Buffer(0)))
 }
 
-inline fn Collection.segment_of(self, node: Node) -> Int {
-  var k = @run_segments[node / nodes_per_run]
-  while @firsts[k + 1] <= node { k += 1 }
-  k
-}
-
-pub inline fn Collection.prefetch_offset(self, node: Node) {
-  k = @segment_of(node)
-  @segments[k].starts.prefetch(node - @firsts[k])
-}
+pub inline fn Collection.prefetch_address(self, node: Node) { @addresses.prefetch(node) }
 
 // Returns the bytes from the start of a node's record to the end of its segment.
 pub inline fn Collection.bytes_from(self, node: Node) -> [u8] {
-  k = @segment_of(node)
-  @segments[k].records.bytes[@segments[k].starts[node - @firsts[k]]..]
+  Address { segment, offset } = @addresses[node]
+  @records[segment].bytes[offset..]
 }
 
 pub fn Collection.id(self, node: Node) -> [u8] {
@@ -86,8 +93,14 @@ pub fn Collection.id(self, node: Node) -> [u8] {
 }
 
 pub inline fn Collection.record(self, node: Node) -> Record {
-  k = @segment_of(node)
-  @segments[k].record(node - @firsts[k])
+  Address { segment, offset } = @addresses[node]
+  end = if @addresses.get(node + 1) is some(next) and next.segment == segment {
+    Int(next.offset)
+  } else {
+    @records[segment].size
+  }
+
+  Record { bytes: @records[segment].bytes[offset..], size: end - offset }
 }
 
 // Cuts an input into spans for `thread_count` threads. They shrink toward the end, so that there
@@ -114,15 +127,12 @@ pub fn segment_in(input: [u8], span: Span, tuning: Tuning) -> Segment {
 
 // Parses a case that's already in memory.
 pub fn Collection.of(input: [u8], tuning: Tuning) -> Collection {
-  var collection = Collection()
-  segments = parallel.map(spans_of(input.size, 4, tuning), span => segment_in(input, span, tuning))
-  for segment in take segments { collection.add(segment) }
-  collection
+  Collection(parallel.map(spans_of(input.size, 4, tuning), span => segment_in(input, span, tuning)))
 }
 
 // Lines are only counted when there's something to report.
 pub fn Collection.line_of(self, message: Node) -> Int {
-  k = @segment_of(message)
+  k = Int(@addresses[message].segment)
   @segments[..k].sum(segment => segment.line_count)
     + @segments[k].lines_before(message - @firsts[k])
     + 1

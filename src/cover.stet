@@ -4,11 +4,10 @@
 import hint
 import ./bodies { Body, has_all }
 import ./buffer { Buffer }
-import ./collection { Collection }
+import ./collection { Collection, Record }
 import ./item_numbers { ItemNumbers }
 import ./layout { Row }
 import ./listed { Listed }
-import ./segment { Record }
 import ./tuning { Tuning, lookahead }
 
 // What a reader should do with a row. A cover is known by its row.
@@ -105,7 +104,7 @@ pub simd fn judge(rows: [Row], collection: Collection, tuning: Tuning) -> Judged
   var records = List<Record>()
   records.reserve(rows.size)
   for at, row in reverse rows {
-    if rows.get(at - 2 * lookahead) is some(above) { collection.prefetch_offset(above.node) }
+    if rows.get(at - 2 * lookahead) is some(above) { collection.prefetch_address(above.node) }
     records.push(collection.record(row.node))
   }
 

@@ -6,6 +6,8 @@ import ./lines { is_blank }
 import ./tuning { Tuning, lookahead }
 import ./wide
 
+const group_size = 64
+
 pub type LinkError = repeated_id(Repeat) | too_many_ids
 
 // The messages that are present, by identifier.
@@ -18,36 +20,44 @@ fn Present.find(self, id: [u8]) -> Node? {
 }
 
 // Sets `found` to what `find` returns for each identifier, or else to `no_node`. A lookup waits for
-// memory three times: for the bucket, the record's offset and its bytes. So each pass takes a
-// different step for four identifiers, and those waits overlap.
-simd fn Present.find_all(self, ids: [[u8]], edit found: [Node]) {
-  require found.size == ids.size
+// memory three times: for the bucket, the record's address and its bytes. This takes each step for
+// all the identifiers, so those waits overlap.
+simd fn Present.find_group(self, ids: [[u8]], edit found: [Node]) {
+  require found.size == ids.size, ids.size <= group_size
   tested claim every i in 0..ids.size { found[i] == no_node or @collection.id(found[i]) == ids[i] }
 
-  var lookups = [@index.start(0); lookahead], guesses = [ids.first() else return; lookahead]
-  for i in 0..ids.size + 3 * lookahead {
-    slot = i % lookahead
-    if ids.get(i - 3 * lookahead) is some(id) and found[i - 3 * lookahead] != no_node {
-      record = guesses[slot]
-      if not (id.size < record.size and record[id.size] == '\n' and record[..id.size] == id) {
-        found[i - 3 * lookahead] = @find(id) else no_node
-      }
-    }
-
-    if found.get(i - 2 * lookahead) is some(node) and node != no_node {
-      guesses[slot] = @collection.bytes_from(node)
-      guesses[slot].prefetch(0)
-      guesses[slot].prefetch(ids[i - 2 * lookahead].size)
-    }
-
-    if 0 <= i - lookahead < ids.size {
-      guess = lookups[slot].finish(_ => true)
-      if guess is some(node) { @collection.prefetch_offset(node) }
-      found[i - lookahead] = guess else no_node
-    }
-
-    if ids.get(i) is some(id) { lookups[slot] = @index.start(@tuning.hash(id)) }
+  var lookups = [@index.start(0); group_size]
+  for i, id in ids { lookups[i] = @index.start(@tuning.hash(id)) }
+  for i in 0..ids.size {
+    found[i] = lookups[i].finish(_ => true) else no_node
+    @collection.prefetch_address(found[i])
   }
+
+  for i, id in ids {
+    if found[i] == no_node { continue }
+    bytes = @collection.bytes_from(found[i])
+    bytes.prefetch(0)
+    bytes.prefetch(id.size)
+  }
+
+  for i, id in ids {
+    if found[i] != no_node and not has_id(@collection.bytes_from(found[i]), id) {
+      found[i] = @find(id) else no_node
+    }
+  }
+}
+
+inline fn has_id(record: [u8], id: [u8]) -> Bool {
+  id.size < record.size and record[id.size] == '\n' and record[..id.size] == id
+}
+
+fn Present.find_all(self, ids: [[u8]]) -> List<Node> {
+  var found = List.filled(ids.size, no_node)
+  for k in 0..ids.size.ceil_div(group_size) {
+    @find_group(ids.chunk_up_to(k, group_size), edit found.chunk_up_to(k, group_size))
+  }
+
+  found
 }
 
 // A message whose last `size` references are missing. `ancestor` is the one before those.
@@ -67,8 +77,8 @@ fn measure_gaps(orphans: [Orphan], present: Present) -> Gaps {
     bounds.push(ids.size)
   }
 
-  var nodes = List.filled(ids.size, no_node), found = Gaps {}
-  present.find_all(ids, edit nodes)
+  nodes = present.find_all(ids)
+  var found = Gaps {}
   for k, orphan in orphans {
     var gap = Gap { message: orphan.message, size: 0, ancestor: no_node }
     for at in reverse bounds[k]..bounds[k + 1] {
@@ -100,23 +110,23 @@ inline fn last_reference(text: [u8], start: Int, end: Int) -> Int {
 // Sets the parent of each message in a segment whose parent is present, and returns the other ones.
 // `references` has a line for each message, and a margin.
 simd fn find_parents(references: [u8], first: Int, present: Present, edit parents: [Node]) -> Gaps {
-  size = min(present.tuning.batch_size, 1024)
-  var orphans = List<Orphan>(), lines = List<[u8]>(), last_ids = List<[u8]>(), at = 0
-  for start in 0..parents.size by size {
-    edit batch = parents[start..].first_items(size)
-    lines.clear()
-    last_ids.clear()
-    for _ in 0..batch.size {
+  var orphans = List<Orphan>(), at = 0
+  var lines = [references[..0]; group_size], last_ids = [references[..0]; group_size]
+  for start in 0..parents.size by group_size {
+    edit group = parents[start..].first_items(group_size)
+    for i in 0..group.size {
+      references.prefetch(at + 1024)
+      references.prefetch(at + 1088)
       end = wide.find_far(references, at, byte => byte == '\n')
-      lines.push(references[at..end])
-      last_ids.push(references[last_reference(references, at, end)..end])
+      lines[i] = references[at..end]
+      last_ids[i] = references[last_reference(references, at, end)..end]
       at = end + 1
     }
 
-    present.find_all(last_ids, edit batch)
-    for i, line in lines {
-      if (batch[i] == no_node) & (line.size > 0) {
-        orphans.push(Orphan { message: Node(first + start + i), references: line })
+    present.find_group(last_ids[..group.size], edit group)
+    for i in 0..group.size {
+      if (group[i] == no_node) & (lines[i].size > 0) {
+        orphans.push(Orphan { message: Node(first + start + i), references: lines[i] })
       }
     }
   }

@@ -93,6 +93,7 @@ fn run_make_up(count: MessageCount, options: MakeUpOptions) -> u8 {
 fn main() -> u8 {
   options = cli.read<Options>("conversations") catch e { return cli.report(e) }
   if options.threads is some(count) { cores.at_most(count) }
+  cores.use_huge_pages()
   match options.command {
     :rebuild(file, wanted) => run_rebuild(file?.path(), wanted.show)
     :make_up(count, wanted) => run_make_up(count, wanted)

@@ -18,9 +18,7 @@ fn read_file(file: io.File, tuning: Tuning) -> Collection {
     return Collection.of(file.read_all(), tuning)
   }
 
-  var collection = Collection()
-  for segment in take segments { collection.add(segment) }
-  collection
+  Collection(segments)
 }
 
 // Input that has to be read in order. `pending` starts with a message, unless it starts the case.
@@ -70,16 +68,16 @@ fn Piece.segments(self, tuning: Tuning) -> List<Segment> {
 }
 
 fn read_stream(take reader: io.Reader, tuning: Tuning) -> Collection {
-  (collection, _) = cores.fold_stream(
+  (segments, _) = cores.fold_stream(
     Stream { reader },
     (edit stream) => stream.next(tuning.least_span_bytes),
     :in_order,
-    Collection(),
+    List<Segment>(),
     (take piece) => piece.segments(tuning),
-    (edit collected, take segments) => for segment in take segments { collected.add(segment) },
+    (edit collected, take more) => collected.append(more),
   )
 
-  collection
+  Collection(segments)
 }
 
 // Reads standard input if there's no path.

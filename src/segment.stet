@@ -3,7 +3,6 @@
 // A record has the identifier and then each paragraph and attachment, with a line feed after each.
 // Quote marks are gone, so a reply that quotes a whole message has that message's very bytes in it.
 import leb128
-import ./bodies { Body }
 import ./buffer { Buffer }
 import ./id_table { Batch }
 import ./lines { Line, LineEnds, is_blank, is_control, read_line, window_size }
@@ -37,35 +36,6 @@ pub data Segment {
   line_steps: List<u8> = [],  // the lines from each message to the next, in LEB128
   line_count: Size = 0,       // the lines that were read, not counting one with a problem
   problem: Problem? = none,
-}
-
-// `bytes` goes on past `size`, for at least a margin.
-pub data Record { bytes: [u8], size: Size }
-
-pub inline fn Record.id(self) -> [u8] { @bytes[..wide.find_near(@bytes, 0, byte => byte == '\n')] }
-
-pub inline fn Record.body(self) -> Body {
-  id_size = @id().size
-  Body { bytes: @bytes[id_size..], size: @size - id_size }
-}
-
-pub inline fn Segment.record(self, position: Int) -> Record {
-  start = @starts[position]
-  end = if @starts.get(position + 1) is some(next) { Int(next) } else { @records.size }
-  Record { bytes: @records.bytes[start..], size: end - start }
-}
-
-// Makes a record with no items for each identifier, until there are `limit` bytes.
-pub fn Segment.of_ids(ids: [[u8]], limit: Size) -> Segment {
-  var records = Buffer(0), starts = List<u32>()
-  for id in ids {
-    if records.size >= limit { break }
-    starts.push(u32(records.size))
-    records.add(id)
-    records.add("\n")
-  }
-
-  Segment { records, starts, references: Buffer(0) }
 }
 
 // Gives up the spare room, which in a small segment is rounded up to a large share.
