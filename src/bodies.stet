@@ -34,7 +34,7 @@ inline fn match_run(held: Body, from: Int, wanted: Body, at: Int, edit effort: I
 
 // Looks for the item after the line feed at `at`, and returns the end of the run that it starts.
 inline fn find_run(held: Body, wanted: Body, at: Int, edit effort: Int) -> Int? {
-  span = wide.find_far(wanted.bytes, at + 1, byte => byte == '\n') - at
+  span = wide.find_near(wanted.bytes, at + 1, byte => byte == '\n') - at
   for block in 0..held.size - span by 64 {
     var places = line_feeds(held.bytes, block) & line_feeds(held.bytes, block + span)
     effort -= 64

@@ -81,6 +81,12 @@ pub fn Collection.take_references(edit self) -> List<Buffer> {
 
 pub inline fn Collection.prefetch_address(self, node: Node) { @addresses.prefetch(node) }
 
+// A record ends where the next one starts.
+pub inline fn Collection.prefetch_bounds(self, node: Node) {
+  @addresses.prefetch(node)
+  @addresses.prefetch(Int(node) + 1)
+}
+
 // Returns the bytes from the start of a node's record to the end of its segment.
 pub inline fn Collection.bytes_from(self, node: Node) -> [u8] {
   Address { segment, offset } = @addresses[node]

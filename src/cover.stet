@@ -80,8 +80,36 @@ inline fn Replies.cover_or_add(edit self, row: Int, end: Int, body: Body) -> Int
   none
 }
 
-inline fn prefetch_record(record: Record) {
-  for offset in 0..min(record.size + 63, 1024) by 64 { record.bytes.prefetch(offset) }
+// A comparison reads up to this far past a record's end.
+const overshoot = 62
+
+// Asks for four cache lines of a record, with no branch on its size.
+inline fn prefetch_lines(record: Record, first: Int) {
+  for line in first..first + 4 {
+    record.bytes.prefetch(min(64 * line, record.size + overshoot))
+  }
+}
+
+// A core stalls if it waits for too many lines at once, so they're asked for in two goes, before
+// and after record `k` is judged. A record's first line also has to have its page looked up, and
+// those lookups overlap if they come together.
+inline fn prefetch_early(records: [Record], k: Int) {
+  if k % 8 == 0 {
+    for later in records[min(k + 16, records.size)..].first_items(8) { later.bytes.prefetch(0) }
+  }
+
+  if records.get(k + 8) is some(later) { prefetch_lines(later, 1) }
+  if records.get(k + 4) is some(later) and later.size + overshoot > 8 * 64 {
+    prefetch_lines(later, 9)
+    if later.size + overshoot > 12 * 64 {
+      prefetch_lines(later, 13)
+      prefetch_lines(later, 17)
+    }
+  }
+}
+
+inline fn prefetch_late(records: [Record], k: Int) {
+  if records.get(k + 7) is some(later) { prefetch_lines(later, 5) }
 }
 
 // A verdict for each row, and its identifier, which is copied while its record is at hand.
@@ -104,7 +132,7 @@ pub simd fn judge(rows: [Row], collection: Collection, tuning: Tuning) -> Judged
   var records = List<Record>()
   records.reserve(rows.size)
   for at, row in reverse rows {
-    if rows.get(at - 2 * lookahead) is some(above) { collection.prefetch_address(above.node) }
+    if rows.get(at - 2 * lookahead) is some(above) { collection.prefetch_bounds(above.node) }
     records.push(collection.record(row.node))
   }
 
@@ -116,7 +144,7 @@ pub simd fn judge(rows: [Row], collection: Collection, tuning: Tuning) -> Judged
   }
 
   for k, record in records {
-    if records.get(k + lookahead / 2) is some(later) { prefetch_record(later) }
+    prefetch_early(records, k)
     at = rows.size - 1 - k
     body = record.body()
     id_size = record.size - body.size
@@ -130,6 +158,7 @@ pub simd fn judge(rows: [Row], collection: Collection, tuning: Tuning) -> Judged
       judged.verdicts[at] = if cover is some(below) { :covered(u32(below)) } else { :listed }
     }
 
+    prefetch_late(records, k)
     if rows[at].is_root() { replies.clear() }
   }
 

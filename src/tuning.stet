@@ -7,7 +7,7 @@ pub data Tuning {
   chunk_bytes: Positive = 1 << 18,       // how much input a thread reads at a time
   least_span_bytes: Positive = 1 << 23,  // how much it takes to pack into one segment
   most_span_bytes: Positive = 1 << 30,
-  batch_size: Positive = 1 << 13,  // about how many messages a thread takes at a time
+  batch_size: Positive = 1 << 12,  // about how many messages a thread takes at a time
   effort_per_byte: u8 = 16,        // how long to try replies one by one, before using an index
   hash_mask: u64 = u64.max_value(),
 }
