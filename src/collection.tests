@@ -1,3 +1,4 @@
+import random
 import ./helpers { take_reference_lines }
 import ./segment { Problem }
 
@@ -57,4 +58,83 @@ test parsed {
   "message a\nreferences b\u{1b}"         => "line 2: bad_references"
   "message a\nreferences\nreferences b"   => "line 3: more_references"
   "message a\nattachment contract.pdf \n" => "line 2: bad_attachment"
+}
+
+// What `parsed` should give, from a plain reading of the whole input that shares no code with it.
+fn plainly_parsed(input: Str) -> Text {
+  var messages = List<(Text, Text?, List<Text>)>()
+  for number, line in input.trim_prefix("\u{feff}").split('\n').list() {
+    word = line.trim().split_in(blanks)[0]
+    value = line.trim()[word.size..].trim_start()
+    is_paragraph = word == "text" or word.bytes.all(byte => byte == '>')
+    has_control = value.bytes.any(byte => (byte < ' ' and byte != '\t') or byte == 0x7f)
+    has_blank = value.has(' ') or value.has('\t')
+    place = "line {number + 1}"
+    if word.is_empty() { continue }
+    if word == "message" {
+      if value.is_empty() or has_blank or has_control { return "{place}: bad_id" }
+      messages.push((value, none, []))
+      continue
+    }
+
+    if not is_paragraph and word != "references" and word != "attachment" {
+      return "{place}: unknown_line"
+    }
+
+    edit message = messages.last() else return "{place}: outside_message"
+    if is_paragraph {
+      if not value.is_empty() { message.2.push("text:{value}") }
+    } else if word == "attachment" {
+      if not has_blank { return "{place}: bad_attachment" }
+      message.2.push("file:{value}")
+    } else {
+      if message.1 is not none { return "{place}: more_references" }
+      if has_control { return "{place}: bad_references" }
+      message.1 = value
+    }
+  }
+
+  messages.map(((id, references, items)) => "{id}<{references else ""}>{items.join("|")}").join(" ")
+}
+
+const blanks = ascii_set(" \t")
+
+// Mostly valid lines, with odd blanks, stray control characters and sizes on both sides of a vector
+// and a window.
+fn messy_case(edit rng: random.Rng) -> Text {
+  oddness = rng.choice([0.0, 0.02, 0.2]) else 0.0
+  odd: List<Text> = ["", " ", "\t", "\r", "\u{c}", " \r", "  ", "\t ", "\u{b}", "\u{7f}"]
+  var input = if rng.chance(0.1) { "\u{feff}" } else { "" }, has_references = false
+  for n in 0..rng.below(40) {
+    long = "x".repeat([1, 1, 1, 20, 20, 55 + rng.below(80), 4000 + rng.below(200)][rng.below(7)])
+    (word, value) = match if n == 0 and rng.chance(0.95) { 0 } else { rng.below(8) } {
+      0 | 1 => ("message", long)
+      2 if not has_references or rng.chance(oddness) => ("references", "a\t{long} b")
+      3 => ("attachment", "01 {long}")
+      4 => ("", "")
+      5 => ("text", long)
+      else => (">".repeat([1, 2, 33][rng.below(3)]), "{long} é")
+    }
+
+    has_references = word == "references" or (has_references and word != "message")
+    for (usual, text) in [
+      ("", word),
+      (if value.is_empty() { "" } else { " " }, value),
+      ("", "\n"),
+    ] {
+      input += if rng.chance(oddness) { odd[rng.below(odd.size)] } else { usual }
+      input += text
+    }
+  }
+
+  if rng.chance(0.3) { _ = input.pop() }
+  input
+}
+
+test "it agrees with a plain parser on messy cases, however they're cut" (seed: u32) {
+  var rng = random.new(seed)
+  input = messy_case(edit rng)
+  expected = plainly_parsed(input)
+  expect parsed(input, 1 << 20, 1 << 20) == expected
+  expect parsed(input, 500 + rng.below(5000), 1 + rng.below(5000)) == expected
 }

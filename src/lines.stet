@@ -41,73 +41,24 @@ const message_word = "message ".bytes.load_le64(0)
 const references_words = ("referenc".bytes.load_le64(0), "erences ".bytes.load_le64(0))
 const attachment_words = ("attachme".bytes.load_le64(0), "achment ".bytes.load_le64(0))
 
-// The functions from here on are quick for a usual line: one that isn't indented, and has one space
-// after its first word and nothing but a CR at its end. `text` needs a margin after the line feed.
-
-inline fn without_cr(text: [u8], line_end: Size) -> Int {
-  line_end - Int(text[line_end - 1] == '\r')
-}
-
-inline fn is_usual(text: [u8], head: [u8], word_size: Int, value_end: Int) -> Bool {
-  head[word_size] == ' ' and head[word_size + 1] > ' ' and text[value_end - 1] > ' '
-}
-
-// If the line from `at` to `line_end` is a usual paragraph, this passes its bounds to `found`.
-pub inline fn if_usual_paragraph(
-  text: [u8],
-  at: Size,
-  line_end: Size,
-  found: fn(Int, Int),
-) -> Bool {
-  head = text[at..][..wide.margin]
-
-  // Quotes and text come in any order, so no branch tells them apart.
-  word_size = masks.first_set_bit(wide.mask32(head, 0, byte => byte != '>') | (1 << 32))
-    + 4 * Int(head.load_le32(0) == text_word)
-  if word_size == 0 { return false }
-
-  value_end = without_cr(text, line_end)
-  if not is_usual(text, head, word_size, value_end) { return false }
-  found(at + word_size + 1, value_end)
-  true
-}
-
-// Returns what `read_line` does, and is quick for the other usual lines.
-pub inline fn read_usual_line(text: [u8], at: Size, line_end: Size) -> Line {
-  next = line_end + 1
-  if at == line_end {
-    return Line { kind: :blank, value_start: at, value_end: at, next }
-  }
-
-  head = text[at..][..wide.margin]
-  (kind, word_size) = if head.load_le64(0) == message_word {
-    (Kind.message, "message".size)
-  } else if (head.load_le64(0), head.load_le64(3)) == references_words {
-    (Kind.references, "references".size)
-  } else if (head.load_le64(0), head.load_le64(3)) == attachment_words {
-    (Kind.attachment, "attachment".size)
-  } else {
-    return read_line(text, at)
-  }
-
-  value_end = without_cr(text, line_end)
-  if not is_usual(text, head, word_size, value_end) { return read_line(text, at) }
-  Line { kind, value_start: at + word_size + 1, value_end, next }
-}
-
-// Line feeds are found for this many bytes at a time, which then stay in the nearest cache.
+// The rest of this module works in a window on the input, which starts with a line. Its fixed size
+// lets the compiler drop nearly every guard, and it stays in the nearest cache.
 pub const window_size = 4096
+pub const window_room = window_size + 2 * wide.margin
 
-pub type LineEnds = [u16; window_size + 4]
+pub type Offset = Int where 0 <= it <= window_size + 1
+pub type LineEnd = u16 where it <= window_size
+pub type LineEnds = [LineEnd; window_size + 4]
 
 // Notes where the line feeds are in the first `size` bytes, and returns their count. Finding them
 // first lets the processor work on several lines at once.
-pub inline fn find_line_ends(text: [u8], size: Int, edit ends: LineEnds) -> Int {
-  require 0 <= size <= window_size
+pub inline fn find_line_ends(window: [u8], size: Int, edit ends: LineEnds) -> Int {
+  require window.size == window_room, 0 <= size <= window_size
 
   var count = 0
-  for at in 0..size by 64 {
-    var found = wide.mask64(text, at, byte => byte == '\n')
+  for block in 0..size.ceil_div(64) {
+    at = 64 * block
+    var found = wide.mask64(window, at, byte => byte == '\n')
     more = found.count_ones()
 
     // Writing a fixed number, whether or not there are so many, saves a branch that's hard to
@@ -130,4 +81,79 @@ pub inline fn find_line_ends(text: [u8], size: Int, edit ends: LineEnds) -> Int 
 
   while count > 0 and ends[count - 1] >= size { count -= 1 }
   count
+}
+
+// A usual line isn't indented, and has one space after its first word, then a value, and then
+// nothing but a CR. This passes such a line's value to `found`, by its bounds.
+inline fn if_usual<E>(window: [u8], start: Int, end: Int, found: fn(Int, Int) fails E) -> Bool {
+  require window.size == window_room, 1 <= start <= window_size + 64, 2 <= end <= window_size
+
+  if window[start - 1] != ' ' or window[start] <= ' ' { return false }
+  var value_end = end
+  if window[end - 1] <= ' ' {
+    if window[end - 1] != '\r' or window[end - 2] <= ' ' { return false }
+    value_end -= 1
+  }
+
+  found(start, value_end)
+  true
+}
+
+// Each of these takes the line from `at` to `end`, and returns false unless it's usual and of that
+// kind. `read_line` can then say what it is.
+pub inline fn if_usual_paragraph<E>(
+  window: [u8],
+  at: Offset,
+  end: LineEnd,
+  found: fn(Int, Int) fails E,
+) -> Bool {
+  require window.size == window_room
+
+  if end < at + 3 { return false }
+
+  // Quotes and text come in any order, so no branch tells them apart.
+  word_size = masks.bitmask_x32(k => window[at + k] != '>').trailing_zeros()
+    + 4 * Int(window.load_le32(at) == text_word)
+  word_size > 0 and if_usual(window, at + word_size + 1, end, found)
+}
+
+pub inline fn if_usual_message<E>(
+  window: [u8],
+  at: Offset,
+  end: LineEnd,
+  found: fn(Int, Int) fails E,
+) -> Bool {
+  require window.size == window_room
+
+  end > at + 8 and window.load_le64(at) == message_word and if_usual(window, at + 8, end, found)
+}
+
+pub inline fn if_usual_references<E>(
+  window: [u8],
+  at: Offset,
+  end: LineEnd,
+  found: fn(Int, Int) fails E,
+) -> Bool {
+  require window.size == window_room
+
+  end > at + 11
+    and starts_with(window, at, references_words)
+    and if_usual(window, at + 11, end, found)
+}
+
+pub inline fn if_usual_attachment<E>(
+  window: [u8],
+  at: Offset,
+  end: LineEnd,
+  found: fn(Int, Int) fails E,
+) -> Bool {
+  require window.size == window_room
+
+  end > at + 11
+    and starts_with(window, at, attachment_words)
+    and if_usual(window, at + 11, end, found)
+}
+
+inline fn starts_with(window: [u8], at: Offset, words: (u64, u64)) -> Bool {
+  window.load_le64(at) == words.0 and window.load_le64(at + 3) == words.1
 }

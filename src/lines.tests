@@ -22,20 +22,23 @@ const parts: List<Text> = [
 ]
 
 fn reads_the_same(line: Str) -> Bool {
-  text = concat(["\n{line}\n", "text ".repeat(30)])
-  plain = read_line(text, 1)
-  var quick = read_usual_line(text, 1, 1 + line.size)
-  _ = if_usual_paragraph(text, 1, 1 + line.size, (value_start, value_end) => {
-    quick = Line { kind: :paragraph, value_start, value_end, next: 2 + line.size }
-  })
+  var window = concat(["\n{line}\n", "text ".repeat(1000)])
+  window.truncate(window_room)
+  plain = read_line(window, 1)
+  end = LineEnd(1 + line.size)
 
-  quick == plain
+  var found = List<(Kind, Int, Int)>()
+  _ = if_usual_paragraph(window, 1, end, (start, stop) => found.push((:paragraph, start, stop)))
+  _ = if_usual_message(window, 1, end, (start, stop) => found.push((:message, start, stop)))
+  _ = if_usual_references(window, 1, end, (start, stop) => found.push((:references, start, stop)))
+  _ = if_usual_attachment(window, 1, end, (start, stop) => found.push((:attachment, start, stop)))
+  found.all(quick => quick == (plain.kind, Int(plain.value_start), Int(plain.value_end)))
 }
 
 test "every line feed in a window is found, and none after it" {
   size = each(0, 1, 63, 64, 65, window_size - 1, window_size)
   spacing = each(1, 2, 16, 21, 64, 5000)
-  text = List.filled_by(window_size, at => if (at + 1) % spacing == 0 { u8('\n') } else { 'a' })
+  text = List.filled_by(window_room, at => if (at + 1) % spacing == 0 { u8('\n') } else { 'a' })
   var ends: LineEnds = [0; window_size + 4]
   count = find_line_ends(text, size, edit ends)
   expect ends[..count].map(at => Int(at)) == text[..size].find_all_bytes("\n")

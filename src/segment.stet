@@ -2,10 +2,13 @@
 //
 // A record has the identifier and then each paragraph and attachment, with a line feed after each.
 // Quote marks are gone, so a reply that quotes a whole message has that message's very bytes in it.
+import hint
 import leb128
 import ./buffer { Buffer }
 import ./id_table { Batch }
-import ./lines { Line, LineEnds, is_blank, is_control, read_line, window_size }
+import ./lines {
+  LineEnd, LineEnds, Offset, is_blank, is_control, read_line, window_room, window_size,
+}
 import ./tuning { Tuning }
 import ./wide { margin }
 
@@ -21,11 +24,6 @@ pub table Problem | explanation: Str {
   bad_references  | "a reference has a control character"
   more_references | "this message already has a references line"
   bad_attachment  | "an attachment needs a fingerprint and a name"
-}
-
-inline fn add_line(edit out: Buffer, text: [u8], line: Line, step: Size = margin) {
-  out.add_start(text[line.value_start..], line.value_end - line.value_start, step)
-  out.add_byte('\n')
 }
 
 pub data Segment {
@@ -66,59 +64,138 @@ inline fn Parser.end_message(edit self) {
   if not @has_references { @segment.references.add_byte('\n') }
 }
 
-inline fn Parser.add_message(edit self, text: [u8], line: Line) {
-  id_end = wide.find_near(text, line.value_start, byte => byte <= ' ' or byte == 0x7f)
-  if line.value_start == line.value_end or id_end < line.value_end { fail Problem.bad_id }
+// These take a line's value by its bounds in `text`, which has a margin after the line.
+
+inline fn add_line(edit out: Buffer, text: [u8], start: Int, end: Int, step: Size) {
+  out.add_start(text[start..], end - start, step)
+  out.add_byte('\n')
+}
+
+inline fn Parser.add_message(edit self, text: [u8], start: Int, end: Int) {
+  id_end = wide.find_near(text, start, byte => byte <= ' ' or byte == 0x7f)
+  if start == end or id_end < end { fail Problem.bad_id }
 
   @end_message()
   @has_references = false
   leb128.put(edit @segment.line_steps, u64(@segment.line_count - @message_line))
   @message_line = @segment.line_count
-  @hashes.push(@tuning.hash(text[line.value_start..line.value_end]))
+  @hashes.push(@tuning.hash(text[start..end]))
   @segment.starts.push(u32(@segment.records.size))
-  add_line(edit @segment.records, text, line, 64)
+  add_line(edit @segment.records, text, start, end, 64)
 }
 
-inline fn Parser.add_references(edit self, text: [u8], line: Line) {
+inline fn Parser.add_references(edit self, text: [u8], start: Int, end: Int) {
   if @has_references { fail Problem.more_references }
-  control = wide.find_far(text, line.value_start, byte => is_control(byte) and byte != '\t')
-  if control < line.value_end { fail Problem.bad_references }
-
-  @has_references = true
-  add_line(edit @segment.references, text, line)
-}
-
-inline fn Parser.add_other(edit self, text: [u8], line: Line) {
-  if line.kind is :unknown { fail Problem.unknown_line }
-  if line.kind is :attachment {
-    gap = wide.find_near(text, line.value_start, byte => is_blank(byte) or byte == '\n')
-    if gap >= line.value_end { fail Problem.bad_attachment }
-    @segment.records.add_byte(attachment_mark)
+  if wide.find_far(text, start, byte => is_control(byte) and byte != '\t') < end {
+    fail Problem.bad_references
   }
 
-  if line.value_start < line.value_end { add_line(edit @segment.records, text, line) }
+  @has_references = true
+  add_line(edit @segment.references, text, start, end, margin)
 }
 
-// Adds the usual paragraphs that come next, which are most of a case. Their lines start at `at`,
-// and end at `window` plus each of `ends`. Returns how many there were.
-inline fn add_paragraphs(edit out: Buffer, text: [u8], at: Size, window: Size, ends: [u16]) -> Int {
+inline fn Parser.add_attachment(edit self, text: [u8], start: Int, end: Int) {
+  gap = wide.find_near(text, start, byte => is_blank(byte) or byte == '\n')
+  if gap >= end { fail Problem.bad_attachment }
+  @segment.records.add_byte(attachment_mark)
+  add_line(edit @segment.records, text, start, end, 64)
+}
+
+// Adds any line, and returns where the next one starts, or none if it's a message at or after
+// `limit`.
+simd fn Parser.add_any_line(edit self, text: [u8], at: Size, limit: Int) -> Size? {
+  hint.no_inline()
+  line = read_line(text, at)
+  (start, end) = (line.value_start, line.value_end)
+  match line.kind {
+    :paragraph => if start < end { add_line(edit @segment.records, text, start, end, margin) }
+    :blank => {}
+    :message => if at < limit { @add_message(text, start, end) } else { return none }
+    :references => @add_references(text, start, end)
+    :attachment => @add_attachment(text, start, end)
+    :unknown => fail Problem.unknown_line
+  }
+
+  line.next
+}
+
+// Adds the usual paragraphs from line `next` on, which are most of a case, and moves past them.
+inline fn add_paragraphs(
+  edit out: Buffer,
+  window: [u8],
+  ends: [LineEnd],
+  edit next: Size,
+  edit at: Offset,
+) {
+  require window.size == window_room
+
   edit bytes = out.bytes[..]
-  var size = Int(out.size), start = Int(at), count = 0
-  while count < ends.size {
-    line_end = window + ends[count]
-    is_paragraph = lines.if_usual_paragraph(text, start, line_end, (value_start, value_end) => {
-      wide.copy_over(text[value_start..], edit bytes[size..], value_end - value_start, margin)
-      size += value_end - value_start + 1
-      bytes[size - 1] = '\n'
+  var size = Int(out.size)
+  while next < ends.size {
+    is_paragraph = lines.if_usual_paragraph(window, at, ends[next], (start, end) => {
+      wide.copy_over(window[start..], edit bytes[size..], end - start, margin)
+      size += end - start
+      bytes[size] = '\n'
+      size += 1
     })
 
     if not is_paragraph { break }
-    start = line_end + 1
-    count += 1
+    at = ends[next] + 1
+    next += 1
   }
 
   out.size = size
-  count
+}
+
+// Adds the lines that end at `ends`. Returns false if it came to a message at or after `limit`.
+inline fn Parser.add_window(edit self, window: [u8], ends: [LineEnd], limit: Int) -> Bool {
+  require window.size == window_room
+
+  first_line = @segment.line_count
+  var at: Offset = 0, next: Size = 0
+  loop {
+    add_paragraphs(edit @segment.records, window, ends, edit next, edit at)
+
+    // The other lines are tried in their usual order, which is far easier to predict than one
+    // choice among them all.
+    before = next
+    if next < ends.size and ends[next] == at { (at, next) = (at + 1, next + 1) }
+
+    @segment.line_count = first_line + next
+    if next < ends.size
+        and at < limit
+        and lines.if_usual_message(
+          window,
+          at,
+          ends[next],
+          (start, end) => @add_message(window, start, end),
+        ) {
+      (at, next) = (ends[next] + 1, next + 1)
+      @segment.line_count += 1
+    }
+
+    if next >= ends.size { return true }
+    if lines.if_usual_references(
+      window,
+      at,
+      ends[next],
+      (start, end) => @add_references(window, start, end),
+    ) {
+      (at, next) = (ends[next] + 1, next + 1)
+    }
+
+    if next > before { continue }
+    if not lines.if_usual_attachment(
+      window,
+      at,
+      ends[next],
+      (start, end) => @add_attachment(window, start, end),
+    ) {
+      if @add_any_line(window, at, limit) is none { return false }
+    }
+
+    (at, next) = (ends[next] + 1, next + 1)
+  }
 }
 
 // Adds the lines from `start` to `size`. Returns false if it came to a message at or after `limit`.
@@ -126,29 +203,15 @@ simd fn Parser.add_lines(edit self, text: [u8], start: Size, size: Size, limit: 
   @segment.records.make_room(size)
   @segment.references.make_room(size + 1)
   var at = start, ends: LineEnds = [0; window_size + 4]
-  for window in start..size by window_size {
-    count = lines.find_line_ends(text[window..], min(size - window, window_size), edit ends)
-    var next = 0
-    while next < count {
-      added = add_paragraphs(edit @segment.records, text, at, window, ends[next..count])
-      @segment.line_count += added
-      next += added
-      if added > 0 { at = window + ends[next - 1] + 1 }
-      if next == count { break }
-
-      line = lines.read_usual_line(text, at, window + ends[next])
-      if line.kind is :message {
-        if at >= limit { return false }
-        @add_message(text, line)
-      } else if line.kind is :references {
-        @add_references(text, line)
-      } else if line.kind is not :blank {
-        @add_other(text, line)
-      }
-
+  while at < size {
+    window = text[at..][..window_room]
+    count = lines.find_line_ends(window, min(size - at, window_size), edit ends)
+    if count == 0 {
+      at = @add_any_line(text, at, limit) else return false
       @segment.line_count += 1
-      at = line.next
-      next += 1
+    } else {
+      if not @add_window(window, ends[..count], limit - at) { return false }
+      at += ends[count - 1] + 1
     }
   }
 
@@ -182,7 +245,7 @@ fn read_lines<E>(
   read_at: fn(Int, edit [u8]) -> Int fails E,
 ) -> Size {
   loop {
-    room = chunk.size - margin
+    room = chunk.size - window_room
     size = read_at(offset, edit chunk[..room])
     if chunk[..size].find_last('\n') is some(last) { return last + 1 }
     if size == 0 { return 0 }
@@ -226,7 +289,7 @@ pub fn Segment.new<E>(
   read_at: fn(Int, edit [u8]) -> Int fails E,
 ) -> Segment {
   span_size = span.end - span.start
-  var chunk = List.filled(min(tuning.chunk_bytes, span_size + 1) + margin, u8(0))
+  var chunk = List.filled(min(tuning.chunk_bytes, span_size + 1) + window_room, u8(0))
   var parser = Parser {
     tuning,
     segment: Segment {
