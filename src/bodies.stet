@@ -7,18 +7,19 @@ import ./wide
 // past `size`, for at least a margin.
 pub data Body { bytes: [u8], size: Size }
 
-pub type Items { rest: [u8] }
+pub type Items { body: Body, at: Size }
 
 pub Items is Iterator {
   inline fn next(edit self) -> [u8]? {
-    size = try @rest.find('\n')
-    item = @rest[..size]
-    @rest = @rest[size + 1..]
-    item
+    if @at >= @body.size { return none }
+    start = @at
+    end = wide.find_far(@body.bytes, start, byte => byte == '\n')
+    @at = end + 1
+    @body.bytes[start..end]
   }
 }
 
-pub fn Body.items(self) -> Items { Items { rest: @bytes[1..@size] } }
+pub fn Body.items(self) -> Items { Items { body: self, at: 1 } }
 
 inline fn line_feeds(bytes: [u8], at: Int) -> u64 { wide.mask64(bytes, at, byte => byte == '\n') }
 

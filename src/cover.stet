@@ -22,6 +22,7 @@ type Replies {
   indexed_count: Size = 0,
   index: Listed = Listed(),
   numbers: ItemNumbers = ItemNumbers(),
+  hashed: List<([u8], u64)> = [],
   items: List<Int> = [],
   tuning: Tuning,
 }
@@ -37,11 +38,18 @@ inline fn Replies.clear(edit self) {
 inline fn Replies.number_items(edit self, body: Body) {
   from body
 
+  @hashed.clear()
+  for item in body.items() {
+    hash = @tuning.hash(item)
+    @numbers.prefetch(hash)
+    @hashed.push((item, hash))
+  }
+
   @items.clear()
-  for item in body.items() { @items.push(@numbers.number_of(item, @tuning.hash(item))) }
+  for (item, hash) in @hashed { @items.push(@numbers.number_of(item, hash)) }
 }
 
-fn Replies.look_up(edit self, row: Int, end: Int, body: Body) -> Int? {
+simd fn Replies.look_up(edit self, row: Int, end: Int, body: Body) -> Int? {
   from body
 
   hint.no_inline()

@@ -42,6 +42,8 @@ fn doubled(slots: [Slot]) -> List<Slot> {
   larger
 }
 
+pub inline fn ItemNumbers.prefetch(self, hash: u64) { @slots.prefetch(home_slot(@slots, hash)) }
+
 // Returns the item's number, which is the next one if it's new. Equal items need equal hashes.
 pub fn ItemNumbers.number_of(edit self, item: [u8], hash: u64) -> Int {
   // A number stands for this very item, and goes on doing so, whatever the hashes are.
