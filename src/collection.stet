@@ -3,7 +3,7 @@ import parallel
 import ./bodies { Body }
 import ./buffer { Buffer }
 import ./id_table { Batch }
-import ./segment { Segment, Span }
+import ./segment { Run, Segment, Span }
 import ./tuning { Tuning }
 import ./wide
 
@@ -29,7 +29,7 @@ pub inline fn Record.body(self) -> Body {
 
 pub type Collection {
   pub readonly message_count: Size,
-  pub readonly firsts: List<Int>,  // the first message in each of `segments`, and then the count
+  firsts: List<Int>,  // the first message in each of `segments`, and then the count
   segments: List<Segment>,
   records: List<Buffer>,  // those of each segment, and then the placeholders'
   addresses: List<Address>,
@@ -72,11 +72,23 @@ pub fn Collection.add_placeholders(edit self, ids: [[u8]], tuning: Tuning) {
 // These are only needed to find the parents, so the caller takes them, and their memory is then
 // freed.
 pub fn Collection.take_id_batches(edit self) -> List<Batch> {
-  List.filled_by(@segments.size, k => replace(edit @segments[k].ids, Batch([])))
+  var batches = List<Batch>()
+  for edit segment in @segments { batches.append(segment.ids.take()) }
+  batches
 }
 
 pub fn Collection.take_references(edit self) -> List<Buffer> {
   List.filled_by(@segments.size, k => replace(edit @segments[k].references, Buffer(0)))
+}
+
+// Returns every run in order, with the number of its segment.
+pub fn Collection.runs(self) -> List<(Int, Run)> {
+  var runs = List<(Int, Run)>()
+  for k, segment in @segments {
+    for run in segment.runs { runs.push((k, run)) }
+  }
+
+  runs
 }
 
 pub inline fn Collection.prefetch_address(self, node: Node) { @addresses.prefetch(node) }

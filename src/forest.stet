@@ -9,6 +9,9 @@ import ./tuning { Tuning }
 // The nodes are sorted in at most this many parts, side by side.
 const most_parts = 32
 
+// Batches only have to be of roughly one size, so conversations are measured by a sample.
+const sample_step = 7
+
 // A run of nodes, grouped by batch and otherwise in order.
 data Part { members: List<Member>, bounds: List<u32> }
 
@@ -46,19 +49,26 @@ pub fn Forest.rows(self, batch: Int) -> List<Row> {
   lay_out(members, @roots[@firsts[batch]..@firsts[batch + 1]])
 }
 
-// Returns each label once, in the order that they first appear, and how often each one does.
-fn tally(labels: [u32], label_count: Int) -> (List<u32>, List<u32>) {
+// Returns each label once, in the order that they first appear.
+fn first_appearances(labels: [u32], label_count: Int) -> List<u32> {
   var order = List.filled(label_count + 1, u32(0))
-  var sizes = List.filled(label_count, u32(0))
-  var seen = 0
+  var is_seen = List.filled(label_count, false)
+  var count = 0
   for label in labels {
-    order[seen] = label
-    seen += Int(sizes[label] == 0)
-    sizes[label] += 1
+    order[count] = label
+    count += Int(not is_seen[label])
+    is_seen[label] = true
   }
 
   order.truncate(label_count)
-  (order, sizes)
+  order
+}
+
+// Returns how often each label appears in a sample of one in `sample_step`.
+fn sample(labels: [u32], label_count: Int) -> List<u32> {
+  var counts = List.filled(label_count, u32(0))
+  for at in 0..labels.size by sample_step { counts[labels[at]] += 1 }
+  counts
 }
 
 // `roots` has to be what `find_roots` returns for `parents`.
@@ -70,11 +80,14 @@ pub fn Forest.new(parents: [Node], take roots: List<Node>, tuning: Tuning) -> Fo
     for edit label in part { label = distinct.rank(label) }
   })
 
-  (order, sizes) = tally(labels, distinct.size)
+  (order, (sampled, labeled_roots)) = parallel.both_complete(
+    () => first_appearances(labels, distinct.size),
+    () => (sample(labels, distinct.size), distinct.members()),
+  )
   var batches = List.filled(order.size, u32(0)), firsts: List<Int> = [0], size = 0
   for number, label in order {
     batches[label] = u32(firsts.size - 1)
-    size += sizes[label]
+    size += 1 + Int(sampled[label]) * sample_step
     if size >= tuning.batch_size or number == order.size - 1 {
       firsts.push(number + 1)
       size = 0
@@ -86,6 +99,5 @@ pub fn Forest.new(parents: [Node], take roots: List<Node>, tuning: Tuning) -> Fo
     Part(parents, k * part_size, labels.chunk_up_to(k, part_size), batches, firsts.size - 1)
   })
 
-  labeled_roots = distinct.members()
   Forest { roots: parallel.map(order, label => labeled_roots[label]), firsts, parts }
 }

@@ -7,8 +7,8 @@ import ./tuning { Tuning }
 pub table Setup | tuning: Tuning {
   normal        | Tuning {}
   tiny_batches  | Tuning { chunk_bytes: 1, most_span_bytes: 1, batch_size: 1, effort_per_byte: 1 }
-  all_collide   | Tuning { most_span_bytes: 40, batch_size: 3, effort_per_byte: 0, hash_mask: 0 }
-  some_collide  | Tuning { chunk_bytes: 30, least_span_bytes: 100, batch_size: 7, effort_per_byte: 0, hash_mask: 0x7_0000_0001 }
+  all_collide   | Tuning { most_span_bytes: 40, batch_size: 3, run_size: 2, effort_per_byte: 0, hash_mask: 0 }
+  some_collide  | Tuning { chunk_bytes: 30, least_span_bytes: 100, batch_size: 7, run_size: 1, effort_per_byte: 0, hash_mask: 0x7_0000_0001 }
 }
 
 // Expands a sketch such as "a:PQ, b<x a:Pf" into a case file. References follow the <. After the

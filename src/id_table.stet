@@ -16,7 +16,7 @@ inline fn shard_of(hash: u64) -> Int { Int(hash % shard_count) }
 data Entry { tag: u32, position: u32 }
 
 // The entries for a run of identifiers, grouped by shard and otherwise in order.
-pub type Batch { entries: List<Entry> = [], bounds: [u32; shard_count + 1] = [0; shard_count + 1] }
+pub type Batch { entries: List<Entry>, bounds: [u32; shard_count + 1] }
 
 pub fn Batch.new(hashes: [u64]) -> Batch {
   var bounds = [u32(0); shard_count + 1]
@@ -93,7 +93,11 @@ simd fn fill(
   are_same: pure fn(u32, u32) -> Bool,
 ) -> Repeat? {
   var first_repeat: Repeat? = none, start = 0
-  for batch in batches {
+  for k, batch in batches {
+    if batches.get(k + 2) is some(later) {
+      for at in 0..later.entries_for(shard).size by 8 { later.entries_for(shard).prefetch(at) }
+    }
+
     for entry in batch.entries_for(shard) {
       position = u32(start + entry.position)
       if probe(buckets, entry.tag, other => are_same(other, position)) is some(first) {

@@ -107,7 +107,7 @@ inline fn last_reference(text: [u8], start: Int, end: Int) -> Int {
   at
 }
 
-// Sets the parent of each message in a segment whose parent is present, and returns the other ones.
+// Sets the parent of each message in a run whose parent is present, and returns the other ones.
 // `references` has a line for each message, and a margin.
 simd fn find_parents(references: [u8], first: Int, present: Present, edit parents: [Node]) -> Gaps {
   var orphans = List<Orphan>(), at = 0
@@ -192,13 +192,17 @@ pub fn resolve(edit collection: Collection, tuning: Tuning) -> List<Node> {
   references = collection.take_references()
   present = Present { collection, index, tuning }
   var parents = List.filled(collection.message_count, Node(0))
-  found = parallel.map_parts(edit parents, collection.firsts, (k, edit part) => {
-    find_parents(references[k].bytes, collection.firsts[k], present, edit part)
+  runs = collection.runs()
+  var firsts: List<Int> = [0]
+  for k, (_, run) in runs { firsts.push(firsts[k] + run.count) }
+  found = parallel.map_parts(edit parents, firsts, (k, edit part) => {
+    (segment, run) = runs[k]
+    find_parents(references[segment].bytes[run.references_start..], firsts[k], present, edit part)
   })
 
-  missing = parallel.map(found, segment => segment.missing.lines()).flatten()
+  missing = parallel.map(found, run => run.missing.lines()).flatten()
   if parents.size + missing.size >= no_node { fail LinkError.too_many_ids }
-  ids = bridge_gaps(edit parents, found.flat_map(segment => segment.gaps), missing, tuning)
+  ids = bridge_gaps(edit parents, found.flat_map(run => run.gaps), missing, tuning)
   collection.add_placeholders(ids, tuning)
   parents
 }

@@ -26,11 +26,16 @@ pub table Problem | explanation: Str {
   bad_attachment  | "an attachment needs a fingerprint and a name"
 }
 
+// Some messages in a row, which one thread will find the parents of. Their references start at
+// `references_start`.
+pub data Run { count: Size, references_start: Size }
+
 pub data Segment {
   records: Buffer,
   starts: List<u32> = [],  // where each record is
   references: Buffer,      // a line for each message
-  ids: Batch = Batch([]),
+  runs: List<Run> = [],
+  ids: List<Batch> = [],      // for each run
   line_steps: List<u8> = [],  // the lines from each message to the next, in LEB128
   line_count: Size = 0,       // the lines that were read, not counting one with a problem
   problem: Problem? = none,
@@ -55,13 +60,22 @@ pub fn Segment.lines_before(self, position: Int) -> Int {
 type Parser {
   segment: Segment,
   tuning: Tuning,
-  hashes: List<u64> = [],
+  hashes: List<u64> = [],  // of the identifiers in the latest run
+  run_start: Size = 0,
   has_references: Bool = true,  // whether the latest message has its line, if there is one
   message_line: Size = 0,
 }
 
 inline fn Parser.end_message(edit self) {
   if not @has_references { @segment.references.add_byte('\n') }
+}
+
+fn Parser.end_run(edit self) {
+  hint.no_inline()
+  @segment.runs.push(Run { count: @hashes.size, references_start: @run_start })
+  @segment.ids.push(Batch(@hashes))
+  @hashes.clear()
+  @run_start = @segment.references.size
 }
 
 // These take a line's value by its bounds in `text`, which has a margin after the line.
@@ -76,6 +90,7 @@ inline fn Parser.add_message(edit self, text: [u8], start: Int, end: Int) {
   if start == end or id_end < end { fail Problem.bad_id }
 
   @end_message()
+  if @hashes.size == @tuning.run_size { @end_run() }
   @has_references = false
   leb128.put(edit @segment.line_steps, u64(@segment.line_count - @message_line))
   @message_line = @segment.line_count
@@ -322,6 +337,6 @@ pub fn Segment.new<E>(
   }
 
   parser.end_message()
-  parser.segment.ids = Batch(parser.hashes)
+  if not parser.hashes.is_empty() { parser.end_run() }
   take parser.segment
 }

@@ -8,6 +8,7 @@ pub data Tuning {
   least_span_bytes: Positive = 1 << 23,  // how much it takes to pack into one segment
   most_span_bytes: Positive = 1 << 30,
   batch_size: Positive = 1 << 12,  // about how many messages a thread takes at a time
+  run_size: Positive = 1 << 15,    // how many messages' identifiers it takes at a time
   effort_per_byte: u8 = 16,        // how long to try replies one by one, before using an index
   hash_mask: u64 = u64.max_value(),
 }
