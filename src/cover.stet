@@ -10,9 +10,6 @@ import ./layout { Row }
 import ./listed { Listed }
 import ./tuning { Tuning, lookahead }
 
-// What a reader should do with a row. A cover is known by its row.
-pub type Verdict = listed | covered(u32) | missing
-
 data Reply { row: Int, body: Body }
 
 // The listed messages of one conversation, last row first. Most covers are found by trying the
@@ -120,13 +117,17 @@ inline fn prefetch_late(records: [Record], k: Int) {
   if records.get(k + 7) is some(later) { prefetch_lines(later, 5) }
 }
 
-// A verdict for each row, and its identifier, which is copied while its record is at hand.
+// The row that covers each row, or its own if none does, and its identifier, which is copied while
+// its record is at hand.
 pub type Judged {
-  pub readonly verdicts: List<Verdict>,
+  pub readonly covers: List<u32>,
+  message_count: Size,
   pub readonly longest_id: Size = 0,
   ids: Buffer,         // last row first
   id_ends: List<Int>,  // for each row, and then a 0
 }
+
+pub inline fn Judged.is_missing(self, row: Row) -> Bool { row.node >= @message_count }
 
 pub fn Judged.id_bytes(self) -> Size { @ids.size }
 
@@ -135,7 +136,7 @@ pub inline fn Judged.add_id(self, row: Int, edit out: Buffer) {
   out.add_start(@ids.bytes[start..], @id_ends[row] - start, 64)
 }
 
-// Judges the rows of some whole conversations. A placeholder's verdict is `missing`.
+// Judges the rows of some whole conversations.
 pub simd fn judge(rows: [Row], collection: Collection, tuning: Tuning) -> Judged {
   var records = List<Record>()
   records.reserve(rows.size)
@@ -146,7 +147,8 @@ pub simd fn judge(rows: [Row], collection: Collection, tuning: Tuning) -> Judged
 
   var replies = Replies { tuning }
   var judged = Judged {
-    verdicts: List.filled(rows.size, Verdict.missing),
+    covers: List.filled(rows.size, 0),
+    message_count: collection.message_count,
     ids: Buffer(32 * rows.size),
     id_ends: List.filled(rows.size + 1, 0),
   }
@@ -161,10 +163,13 @@ pub simd fn judge(rows: [Row], collection: Collection, tuning: Tuning) -> Judged
     judged.id_ends[at] = judged.ids.size
     judged.longest_id = max(judged.longest_id, id_size)
 
-    if rows[at].node < collection.message_count {
-      cover = replies.cover_or_add(at, at + rows[at].size, body)
-      judged.verdicts[at] = if cover is some(below) { :covered(u32(below)) } else { :listed }
+    cover = if judged.is_missing(rows[at]) {
+      none
+    } else {
+      replies.cover_or_add(at, at + rows[at].size, body)
     }
+
+    judged.covers[at] = u32(cover else at)
 
     prefetch_late(records, k)
     if rows[at].is_root() { replies.clear() }

@@ -9,12 +9,17 @@ fn judged(sketch: Str, setup: Setup) -> Text {
   for batch in 0..rebuilt.forest.batch_count() {
     rows = rebuilt.forest.rows(batch)
     ids = rows.map(row => rebuilt.collection.id(row.node).utf8_lossy())
-    for at, verdict in judge(rows, rebuilt.collection, setup.tuning).verdicts {
-      described.push(match verdict {
-        :listed => ids[at]
-        :covered(cover) => "{ids[at]}={ids[cover]}"
-        :missing => "{ids[at]}?"
-      })
+    result = judge(rows, rebuilt.collection, setup.tuning)
+    for at, cover in result.covers {
+      note = if result.is_missing(rows[at]) {
+        "?"
+      } else if cover == at {
+        ""
+      } else {
+        "={ids[cover]}"
+      }
+
+      described.push(ids[at] + note)
     }
   }
 

@@ -7,6 +7,7 @@ import ./cover { Judged, judge }
 import ./layout { Row }
 import ./rebuild { Rebuilt }
 import ./tuning { Tuning }
+import ./wide
 
 pub type Show = both | trees | list
 
@@ -23,7 +24,8 @@ inline fn add_words(edit out: Buffer, padded: Words) {
   out.add_start(padded.bytes, padded.size, 32)
 }
 
-const bar = words("│  ")
+const bar_size = "│  ".size
+const bars: Text = "│  ".repeat(48)  // The deepest indent has 31, and a copy reads past its end.
 const last_bars = [words("│  "), words("├─ ")]
 const verdict_words = [words("read "), words("skip "), words("missing ")]
 const heading = words("\nConversation ")
@@ -45,19 +47,23 @@ inline fn add_number(edit out: Buffer, number: u32) {
   out.size += size
 }
 
+// Nothing about the next row can be predicted, so this writes each part and then keeps it or not.
 inline fn draw_row(edit out: Buffer, row: Row, at: Int, judged: Judged) {
-  for _ in 1..row.indent { add_words(edit out, bar) }
+  is_indented = Int(row.indent > 0)
+  out.add_start(bars, bar_size * (row.indent - is_indented), 64)
   last_bar = last_bars[Int(row.role is :side_reply)]
-  out.add_start(last_bar.bytes, last_bar.size * u8(Int(row.indent > 0)), 32)
+  out.add_start(last_bar.bytes, last_bar.size * is_indented, 32)
 
-  verdict = judged.verdicts[at]
-  add_words(edit out, verdict_words[Int(verdict is :covered(_)) + 2 * Int(verdict is :missing)])
+  cover = judged.covers[at]
+  is_covered = Int(cover != at)
+  add_words(edit out, verdict_words[is_covered + 2 * Int(judged.is_missing(row))])
   judged.add_id(at, edit out)
-  if verdict is :covered(cover) {
-    add_words(edit out, covered_by)
-    judged.add_id(cover, edit out)
-    out.add_byte(')')
-  }
+
+  size = out.size
+  add_words(edit out, covered_by)
+  judged.add_id(cover, edit out)
+  out.add_byte(')')
+  out.size = size + (out.size - size) * is_covered
 }
 
 simd fn draw_trees(
@@ -66,7 +72,7 @@ simd fn draw_trees(
   judged: Judged,
   conversations_before: Int,
 ) -> Buffer {
-  var out = Buffer(80 * rows.size), conversation = conversations_before
+  var out = Buffer(2 * judged.id_bytes() + 24 * rows.size), conversation = conversations_before
   for at, row in rows {
     out.make_room(most_row_bytes + 2 * judged.longest_id)
     if row.is_root() {
@@ -91,42 +97,42 @@ simd fn draw_trees(
   out
 }
 
-simd fn list_ids(judged: Judged) -> List<u8> {
-  var out = Buffer(0)
-  out.make_room(judged.id_bytes() + judged.verdicts.size)
-  for at, verdict in judged.verdicts {
-    if verdict is :listed {
-      judged.add_id(at, edit out)
-      out.add_byte('\n')
-    }
+// Returns the identifiers on the reading list, and their count.
+simd fn list_ids(rows: [Row], judged: Judged) -> (Buffer, Int) {
+  var out = Buffer(judged.id_bytes() + rows.size + wide.margin), count = 0
+  for at, row in rows {
+    is_listed = Int((judged.covers[at] == at) & (not judged.is_missing(row)))
+    size = out.size
+    judged.add_id(at, edit out)
+    out.add_byte('\n')
+    out.size = size + (out.size - size) * is_listed
+    count += is_listed
   }
 
-  copy out.written()
+  (out, count)
 }
 
 pub data Counts { listed: Int = 0, loops: Int = 0 }
 
-data Drawn { trees: Buffer, list: List<u8>, counts: Counts }
+data Drawn { trees: Buffer, list: Buffer, counts: Counts }
 
 fn draw_batch(rebuilt: Rebuilt, batch: Int, show: Show, tuning: Tuning) -> Drawn {
   rows = rebuilt.forest.rows(batch)
   judged = judge(rows, rebuilt.collection, tuning)
+  (list, listed) = list_ids(rows, judged)
   Drawn {
     trees: if show is :list {
       Buffer(0)
     } else {
       draw_trees(rebuilt, rows, judged, rebuilt.forest.firsts[batch])
     },
-    list: if show is :trees { [] } else { list_ids(judged) },
-    counts: Counts {
-      listed: judged.verdicts.count(verdict => verdict is :listed),
-      loops: rows.count(row => row.role is :loop_root),
-    },
+    list,
+    counts: Counts { listed, loops: rows.count(row => row.role is :loop_root) },
   }
 }
 
-// `lists` are the parts of the reading list that have to wait for the end of the trees.
-data Progress<Sink> { sink: Sink, lists: List<List<u8>> = [], counts: Counts = Counts {} }
+// `list` is the reading list, while it has to wait for the end of the trees.
+data Progress<Sink> { sink: Sink, list: List<u8> = [], counts: Counts = Counts {} }
 
 // Passes the text to `add` in order, though not always on the same thread.
 pub inline fn write<Sink: Owned, E: Copy>(
@@ -144,13 +150,19 @@ pub inline fn write<Sink: Owned, E: Copy>(
     (edit progress, take drawn) => {
       progress.counts.listed += drawn.counts.listed
       progress.counts.loops += drawn.counts.loops
-      add(edit progress.sink, if show is :list { drawn.list[..] } else { drawn.trees.written() })
-      if show is :both { progress.lists.push(take drawn.list) }
+      add(
+        edit progress.sink,
+        if show is :list { drawn.list.written() } else { drawn.trees.written() },
+      )
+      if show is :both { progress.list.extend(drawn.list.written()) }
     },
   )
 
-  if not done.lists.is_empty() { add(edit done.sink, "\nReading list\n") }
-  for list in done.lists { add(edit done.sink, list) }
+  if show is :both and rebuilt.forest.batch_count() > 0 {
+    add(edit done.sink, "\nReading list\n")
+    add(edit done.sink, done.list)
+  }
+
   (take done.sink, done.counts)
 }
 

@@ -45,3 +45,17 @@ test "identifiers of any size are drawn whole, even three to a row" {
     == "Conversation 1\nskip a{long} (covered by b{long}) (loop cut, replies to b{long})\n"
       + "read b{long}\n\nReading list\nb{long}\n"
 }
+
+test "a branch that's deeper than one vector of bars is drawn whole" {
+  depth = 14
+  var sketch: List<Text> = ["s0"]
+  for level in 0..depth {
+    // The main line of each fork has to be longer than all of its side branch.
+    last = 2.pow(depth - level - 1) * 2 - 2
+    sketch.push("s{level + 1}<s{level}")
+    sketch.push("m{level}<s{level} {List.filled_by(last, n => "x{level}.{n}").join(" ")}")
+  }
+
+  expect written(sketch.join(","), :trees, :normal)
+    .contains("\n{"│  ".repeat(depth - 1)}├─ read s{depth}\n")
+}
