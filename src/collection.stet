@@ -110,6 +110,12 @@ pub fn Collection.id(self, node: Node) -> [u8] {
   bytes[..bytes.find_or_end('\n')]
 }
 
+// Returns whether a node's record starts with just this identifier.
+pub inline fn Collection.has_id(self, node: Node, id: [u8]) -> Bool {
+  bytes = @bytes_from(node)
+  id.size < bytes.size and bytes[id.size] == '\n' and bytes[..id.size] == id
+}
+
 pub inline fn Collection.record(self, node: Node) -> Record {
   Address { segment, offset } = @addresses[node]
   end = if @addresses.get(node + 1) is some(next) and next.segment == segment {

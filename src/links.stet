@@ -14,9 +14,9 @@ pub type LinkError = repeated_id(Repeat) | too_many_ids
 type Present { collection: read Collection, index: IdTable, tuning: Tuning }
 
 fn Present.find(self, id: [u8]) -> Node? {
-  tested claim if result is some(node) { @collection.id(node) == id }
+  claim if result is some(node) { @collection.has_id(node, id) }
 
-  @index.start(@tuning.hash(id)).finish(node => @collection.id(node) == id)
+  @index.start(@tuning.hash(id)).finish(node => @collection.has_id(node, id))
 }
 
 // Sets `found` to what `find` returns for each identifier, or else to `no_node`. A lookup waits for
@@ -24,7 +24,7 @@ fn Present.find(self, id: [u8]) -> Node? {
 // all the identifiers, so those waits overlap.
 simd fn Present.find_group(self, ids: [[u8]], edit found: [Node]) {
   require found.size == ids.size, ids.size <= group_size
-  tested claim every i in 0..ids.size { found[i] == no_node or @collection.id(found[i]) == ids[i] }
+  claim every i in 0..ids.size { found[i] == no_node or @collection.has_id(found[i], ids[i]) }
 
   var lookups = [@index.start(0); group_size]
   for i, id in ids { lookups[i] = @index.start(@tuning.hash(id)) }
@@ -41,14 +41,10 @@ simd fn Present.find_group(self, ids: [[u8]], edit found: [Node]) {
   }
 
   for i, id in ids {
-    if found[i] != no_node and not has_id(@collection.bytes_from(found[i]), id) {
+    if found[i] != no_node and not @collection.has_id(found[i], id) {
       found[i] = @find(id) else no_node
     }
   }
-}
-
-inline fn has_id(record: [u8], id: [u8]) -> Bool {
-  id.size < record.size and record[id.size] == '\n' and record[..id.size] == id
 }
 
 fn Present.find_all(self, ids: [[u8]]) -> List<Node> {
@@ -136,6 +132,9 @@ simd fn find_parents(references: [u8], first: Int, present: Present, edit parent
 
 // Returns where each identifier first appears in the list.
 fn first_mentions(ids: [[u8]], tuning: Tuning) -> List<u32> {
+  claim result.size == ids.size
+  claim every at in 0..ids.size { result[at] < ids.size and ids[result[at]] == ids[at] }
+
   hashes = parallel.map(ids, id => tuning.hash(id))
   batches = parallel.map(hashes.chunks(tuning.batch_size).list(), batch => Batch(batch))
   index = IdTable(batches, (first, second) => ids[first] == ids[second])
