@@ -21,11 +21,50 @@ pub Items is Iterator {
 
 pub fn Body.items(self) -> Items { Items { body: self, at: 1 } }
 
+spec fn Body.is_line_feed(self, at: Int) -> Bool {
+  0 <= at < @size <= @bytes.size and @bytes[at] == '\n'
+}
+
+// Whether there's one item between these two line feeds.
+spec fn Body.is_item(self, start: Int, end: Int) -> Bool {
+  start < end
+    and @is_line_feed(start)
+    and @is_line_feed(end)
+    and every at in start + 1..end { @bytes[at] != '\n' }
+}
+
+// Whether `wanted`'s bytes from `start` up to and including `end` are in `held`, `shift` further
+// on.
+spec fn is_copied(held: Body, wanted: Body, start: Int, end: Int, shift: Int) -> Bool {
+  0 <= start + shift
+    and end + shift < held.size
+    and every at in start..=end { held.bytes.get(at + shift) == wanted.bytes.get(at) }
+}
+
+spec fn is_held(held: Body, wanted: Body, start: Int, end: Int) -> Bool {
+  any shift in -wanted.size..held.size { is_copied(held, wanted, start, end, shift) }
+}
+
+// Whether `held` has each item of `wanted` between two places, with a line feed on both sides.
+spec fn are_held(held: Body, wanted: Body, first: Int, last: Int) -> Bool {
+  every start in first..last {
+    every end in start + 1..=last {
+      if wanted.is_item(start, end) { is_held(held, wanted, start, end) }
+    }
+  }
+}
+
 inline fn line_feeds(bytes: [u8], at: Int) -> u64 { wide.mask64(bytes, at, byte => byte == '\n') }
 
 // Compares from a line feed in each body, and returns the last one in `wanted` that's still in
 // step.
 inline fn match_run(held: Body, from: Int, wanted: Body, at: Int, edit effort: Int) -> Int {
+  claim if wanted.is_line_feed(at) and wanted.is_line_feed(wanted.size - 1) {
+    result >= at
+      and wanted.is_line_feed(result)
+      and (result == at or is_copied(held, wanted, at, result, from - at))
+  }
+
   size = min(held.size - from, wanted.size - at)
   same = wide.common_size(held.bytes[from..], wanted.bytes[at..], size)
   effort -= same + 64
@@ -35,6 +74,12 @@ inline fn match_run(held: Body, from: Int, wanted: Body, at: Int, edit effort: I
 
 // Looks for the item after the line feed at `at`, and returns the end of the run that it starts.
 inline fn find_run(held: Body, wanted: Body, at: Int, edit effort: Int) -> Int? {
+  claim if wanted.is_line_feed(at)
+      and wanted.is_line_feed(wanted.size - 1)
+      and result is some(end) {
+    end > at and wanted.is_line_feed(end) and are_held(held, wanted, at, end)
+  }
+
   span = wide.find_near(wanted.bytes, at + 1, byte => byte == '\n') - at
   for block in 0..held.size - span by 64 {
     var places = line_feeds(held.bytes, block) & line_feeds(held.bytes, block + span)
@@ -56,6 +101,10 @@ inline fn find_run(held: Body, wanted: Body, at: Int, edit effort: Int) -> Int? 
 // Returns whether `held` has every item that `wanted` has. It takes the bytes that it looks at from
 // `effort`. If that falls below zero it may give up, and return false though the answer is true.
 pub inline fn has_all(held: Body, wanted: Body, edit effort: Int) -> Bool {
+  claim if result and wanted.is_line_feed(0) and wanted.is_line_feed(wanted.size - 1) {
+    are_held(held, wanted, 0, wanted.size - 1)
+  }
+
   var at = 0
   effort -= 64
   if held.size >= wanted.size {
@@ -63,6 +112,10 @@ pub inline fn has_all(held: Body, wanted: Body, edit effort: Int) -> Bool {
   }
 
   while at + 1 < wanted.size {
+    invariant if wanted.is_line_feed(0) and wanted.is_line_feed(wanted.size - 1) {
+      wanted.is_line_feed(at) and are_held(held, wanted, 0, at)
+    }
+
     at = find_run(held, wanted, at, edit effort) else return false
   }
 

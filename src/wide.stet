@@ -40,8 +40,13 @@ pub inline fn find_far(text: [u8], start: Int, is_wanted: fn(u8) -> Bool) -> Int
 
 // Returns how many bytes two slices start with in common, up to `limit`.
 pub inline fn common_size(first: [u8], second: [u8], limit: Int) -> Int {
+  claim min(limit, 0) <= result <= limit
+  claim every i in 0..result { first[i] == second[i] }
+
   var at = 0
   loop {
+    invariant at >= 0 and every i in 0..at { first[i] == second[i] }
+
     (left, right) = (first[at..][..64], second[at..][..64])
     same = masks.first_set_bit(masks.bitmask_x64(k => left[k] != right[k]))
     if same < 64 or at + 64 >= limit { return min(at + same, limit) }
