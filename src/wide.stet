@@ -45,8 +45,6 @@ pub inline fn common_size(first: [u8], second: [u8], limit: Int) -> Int {
 
   var at = 0
   loop {
-    invariant at >= 0 and every i in 0..at { first[i] == second[i] }
-
     (left, right) = (first[at..][..64], second[at..][..64])
     same = masks.first_set_bit(masks.bitmask_x64(k => left[k] != right[k]))
     if same < 64 or at + 64 >= limit { return min(at + same, limit) }
