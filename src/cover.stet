@@ -1,7 +1,6 @@
 // Decides which messages leave the reading list. Each conversation is judged from its last row up,
 // so a reply's verdict is known before its parent's. A message is only ever compared with listed
 // ones, so what covers it can't leave the list later.
-import hint
 import ./bodies { Body, has_all }
 import ./buffer { Buffer }
 import ./collection { Collection, Record }
@@ -49,7 +48,6 @@ inline fn Replies.number_items(edit self, body: Body) {
 simd fn Replies.look_up(edit self, row: Int, end: Int, body: Body) -> Int? {
   from body
 
-  hint.no_inline()
   while @indexed_count < @all.size {
     reply = @all[@indexed_count]
     @number_items(reply.body)

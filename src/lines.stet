@@ -1,5 +1,4 @@
 // Reads one line of a case file. Its first word says what the rest is, as README.md describes.
-import hint
 import masks
 import ./wide
 
@@ -8,7 +7,7 @@ pub type Kind = blank | message | references | paragraph | attachment | unknown
 // The value is the rest of the line after its first word, without blanks at either end.
 pub data Line { kind: Kind, value_start: Size, value_end: Size, next: Size }
 
-pub const blanks = ascii_set(" \t")
+const blanks = ascii_set(" \t")
 
 pub inline fn is_blank(byte: u8) -> Bool { byte == ' ' or byte == '\t' }
 pub inline fn is_control(byte: u8) -> Bool { byte < ' ' or byte == 0x7f }
@@ -23,7 +22,6 @@ inline fn kind_of(word: [u8]) -> Kind {
 
 // Reads the line that starts at `at`.
 pub fn read_line(text: [u8], at: Size) -> Line {
-  hint.no_inline()
   whole = text[at..at + text[at..].find_or_end('\n')]
   end = at + whole.trim_end().size
   line = text[at..end].trim_start()

@@ -2,7 +2,6 @@
 //
 // A record has the identifier and then each paragraph and attachment, with a line feed after each.
 // Quote marks are gone, so a reply that quotes a whole message has that message's very bytes in it.
-import hint
 import leb128
 import ./buffer { Buffer }
 import ./id_table { Batch }
@@ -71,7 +70,6 @@ inline fn Parser.end_message(edit self) {
 }
 
 fn Parser.end_run(edit self) {
-  hint.no_inline()
   @segment.runs.push(Run { count: @hashes.size, references_start: @run_start })
   @segment.ids.push(Batch(@hashes))
   @hashes.clear()
@@ -119,7 +117,6 @@ inline fn Parser.add_attachment(edit self, text: [u8], start: Int, end: Int) {
 // Adds any line, and returns where the next one starts, or none if it's a message at or after
 // `limit`.
 simd fn Parser.add_any_line(edit self, text: [u8], at: Size, limit: Int) -> Size? {
-  hint.no_inline()
   line = read_line(text, at)
   (start, end) = (line.value_start, line.value_end)
   match line.kind {
