@@ -1,4 +1,5 @@
-import server/scenarios { CommandResult, run_command }
+import sim
+import server/scenarios { CommandResult, run_command, write_file }
 import ./collection { BadInput, Node }
 import ./helpers { Setup, take_reference_lines }
 
@@ -55,4 +56,54 @@ test "a bad line is counted from the start of a file or a pipe" with scenarios {
 test "a pipe is cut before a message, and never at a line that's still arriving" {
   expect last_message("message a\ntext b\nmessage c\ntext d\nmessage") == 17
   expect last_message("message a\ntext b\nmessage c") is none
+}
+
+// Each paragraph is the same word, so a mix of two versions is like neither of them.
+fn version(word: Str, count: Int) -> Text {
+  List.filled_by(count, n => "message m{n}\ntext {word}\n").join("")
+}
+
+fn describe_version(word: Str, count: Int) -> Text {
+  List.filled_by(count, n => "{2 * n + 1}: m{n}<>{word}\n").join("|") + "\n"
+}
+
+// Reads a case, and rewrites it just before one of the reader's file operations. Returns none if
+// there are fewer than that.
+fn read_while_rewriting(operation: Int, before: Str, after: Str) -> CommandResult? {
+  write_file("case", before)
+  (result, rewrite) = sim.pause_at_file_operation(
+    operation,
+    1m,
+    () => run_command("normal case"),
+    _ => write_file("case", after),
+  )
+
+  rewrite.map(_ => result)
+}
+
+test "a file that changes mid-read gives its new messages, and never a mix" with scenarios {
+  before = version("old", 3) + each("", "a bad line\n")
+  (word, count) = each(("new", 3), ("new", 1), ("longer", 4), ("old", 5))
+  scenarios.run(describe_case, autostart: false, () => {
+    var operation = 1
+    while read_while_rewriting(operation, before, version(word, count)) is some(result) {
+      expect result == CommandResult { stdout: describe_version(word, count) }
+      operation += 1
+    }
+
+    expect operation > 10  // So the file was read in several spans.
+  })
+}
+
+test "a line that goes bad mid-read is refused" with scenarios {
+  after = version("old", 3).replace("text", "what")
+  scenarios.run(describe_case, autostart: false, () => {
+    var operation = 1
+    while read_while_rewriting(operation, version("old", 3), after) is some(result) {
+      expect result == CommandResult { exit_code: 1, stdout: "line 2\n" }
+      operation += 1
+    }
+
+    expect operation > 10
+  })
 }
