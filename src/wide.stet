@@ -17,8 +17,13 @@ pub inline fn mask64(text: [u8], at: Int, is_wanted: fn(u8) -> Bool) -> u64 {
 
 // Returns the first wanted position from `start` on, which has to exist, and should be near.
 pub inline fn find_near(text: [u8], start: Int, is_wanted: fn(u8) -> Bool) -> Int {
+  claim start <= result < text.size and is_wanted(text[result])
+  claim every at in start..result { not is_wanted(text[at]) }
+
   var at = start
   loop {
+    invariant at >= start and every i in start..at { not is_wanted(text[i]) }
+
     found = mask64(text, at, is_wanted)
     if found != 0 { return at + masks.first_set_bit(found) }
     at += 64
@@ -27,12 +32,18 @@ pub inline fn find_near(text: [u8], start: Int, is_wanted: fn(u8) -> Bool) -> In
 
 // The same, for a distance that's often over 64. A branch on that would be hard to predict.
 pub inline fn find_far(text: [u8], start: Int, is_wanted: fn(u8) -> Bool) -> Int {
+  claim start <= result < text.size and is_wanted(text[result])
+  claim every at in start..result { not is_wanted(text[at]) }
+
   var at = start
   loop {
+    invariant at >= start and every i in start..at { not is_wanted(text[i]) }
+
     bytes = text[at..][..128]
     near = masks.first_set_bit(mask64(bytes, 0, is_wanted))
     far = masks.first_set_bit(mask64(bytes, 64, is_wanted))
     distance = near + (far & -(near >> 6))
+    prove distance == if near < 64 { near } else { 64 + far }
     if distance < 128 { return at + distance }
     at += 128
   }
@@ -42,6 +53,7 @@ pub inline fn find_far(text: [u8], start: Int, is_wanted: fn(u8) -> Bool) -> Int
 pub inline fn common_size(first: [u8], second: [u8], limit: Int) -> Int {
   claim min(limit, 0) <= result <= limit
   claim every i in 0..result { first[i] == second[i] }
+  claim result == limit or first[result] != second[result]
 
   var at = 0
   loop {
