@@ -24,6 +24,9 @@ inline fn mix(a: u64, b: u64) -> u64 { (a *% b) ^ a.mul_high(b) }
 
 // Takes one multiplication for 16 bytes, and on a paragraph is over twice as fast as xxh64.
 pub inline fn Tuning.hash(self, bytes: [u8]) -> u64 {
+  claim never panics
+  claim terminates
+
   var hash = u64(bytes.size) ^ first_key, at = 0
   while at + 16 < bytes.size {
     hash = mix(bytes.load_le64(at) ^ second_key, bytes.load_le64(at + 8) ^ hash)
