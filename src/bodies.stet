@@ -10,16 +10,20 @@ part proofs/bodies
 pub data Body { bytes: [u8], size: Size }
   where 0 < size <= bytes.size and bytes[0] == '\n' and bytes[size - 1] == '\n'
 
-// The lines from `at` to `end`, without their line feeds.
-pub spec fn lines_in(bytes: [u8], at: Int, end: Int) -> List<List<u8>> {
-  decreases end - at
+// A text's lines, without their line feeds.
+pub spec fn lines_in(text: [u8]) -> List<List<u8>> {
+  decreases text.size
 
-  if not 0 <= at < end <= bytes.size { return [] }
-  size = bytes[at..].find_or_end('\n')
-  [bytes[at..at + size]] + lines_in(bytes, at + size + 1, end)
+  end = text.find('\n') else return []
+  [text[..end]] + lines_in(text[end + 1..])
 }
 
-pub spec fn Body.item_list(self) -> List<List<u8>> { lines_in(@bytes, 1, @size) }
+// The items that start at or after `at`.
+pub spec fn Body.items_from(self, at: Int) -> List<List<u8>> {
+  if 0 <= at <= @size { lines_in(@bytes[at..@size]) } else { [] }
+}
+
+pub spec fn Body.item_list(self) -> List<List<u8>> { @items_from(1) }
 
 // Whether it has each of another's paragraphs and attachments, byte for byte.
 pub spec fn Body.covers(self, other: Body) -> Bool {
@@ -28,7 +32,7 @@ pub spec fn Body.covers(self, other: Body) -> Bool {
 
 pub type Items { body: Body, at: Size }
 
-pub spec fn Items.remaining(self) -> List<List<u8>> { lines_in(@body.bytes, @at, @body.size) }
+pub spec fn Items.remaining(self) -> List<List<u8>> { @body.items_from(@at) }
 
 pub Items is Iterator {
   inline fn next(edit self) -> [u8]? {
@@ -41,6 +45,7 @@ pub Items is Iterator {
     if @at >= @body.size { return none }
     start = @at
     end = wide.find_far(@body.bytes, start, byte => byte == '\n')
+    proof first_item(@body, start, end)
     @at = end + 1
     @body.bytes[start..end]
   }

@@ -1,6 +1,6 @@
 // A case's messages, in input order, packed into segments that were parsed side by side.
 import parallel
-import ./bodies { Body }
+import ./bodies { Body, lines_in }
 import ./buffer { Buffer }
 import ./id_table { Batch }
 import ./segment { Run, Segment, Span }
@@ -20,10 +20,23 @@ data Address { segment: u32, offset: u32 }
 // `bytes` goes on past `size`, for at least a margin.
 pub data Record { bytes: [u8], size: Size }
 
+pub spec fn Record.text(self) -> [u8] { @bytes.first_items(@size) }
+
+// A record's first line is its identifier, and the others are its paragraphs and attachments.
+pub spec fn id_in(text: [u8]) -> [u8] { text[..text.find_or_end('\n')] }
+
+pub spec fn items_in(text: [u8]) -> List<List<u8>> {
+  if text.find('\n') is some(end) { lines_in(text[end + 1..]) } else { [] }
+}
+
 pub inline fn Record.id(self) -> [u8] { @bytes[..wide.find_near(@bytes, 0, byte => byte == '\n')] }
 
 pub inline fn Record.body(self) -> Body {
+  claim result.item_list() == items_in(@text())
+  claim result.size <= @size <= @bytes.size and @bytes[..@size - result.size] == id_in(@text())
+
   id_size = @id().size
+  prove if id_size < @size { @text().find('\n') == id_size }
   Body { bytes: @bytes[id_size..], size: @size - id_size }
 }
 
@@ -116,7 +129,31 @@ pub inline fn Collection.has_id(self, node: Node, id: [u8]) -> Bool {
   id.size < bytes.size and bytes[id.size] == '\n' and bytes[..id.size] == id
 }
 
+// A node's record, or nothing if there's no such node.
+pub spec fn Collection.text_of(self, node: Int) -> [u8] {
+  address = @addresses.get(node) else return []
+  buffer = @records.get(address.segment) else return []
+  end = if @addresses.get(node + 1) is some(next) and next.segment == address.segment {
+    Int(next.offset)
+  } else {
+    buffer.size
+  }
+
+  if address.offset <= end {
+    buffer.bytes[min(address.offset, buffer.bytes.size)..].first_items(end - address.offset)
+  } else {
+    []
+  }
+}
+
+// Whether one node has all of another's paragraphs and attachments, byte for byte.
+pub spec fn Collection.covers(self, node: Node, other: Node) -> Bool {
+  every item in items_in(@text_of(other)) { items_in(@text_of(node)).has(item) }
+}
+
 pub inline fn Collection.record(self, node: Node) -> Record {
+  claim result.text() == @text_of(node)
+
   Address { segment, offset } = @addresses[node]
   end = if @addresses.get(node + 1) is some(next) and next.segment == segment {
     Int(next.offset)

@@ -3,11 +3,13 @@
 // ones, so what covers it can't leave the list later.
 import ./bodies { Body, has_all }
 import ./buffer { Buffer }
-import ./collection { Collection, Record }
+import ./collection { Collection, Record, items_in }
 import ./item_numbers { ItemNumbers }
-import ./layout { Row }
-import ./listed { Listed }
+import ./layout { Row, are_nested }
+import ./listed { Listed, is_subset }
 import ./tuning { Tuning, lookahead }
+
+part proofs/cover
 
 data Reply { row: Int, body: Body }
 
@@ -22,8 +24,36 @@ type Replies {
   items: List<Int> = [],
   tuning: Tuning,
 }
+  claim every at, reply in @all {
+    reply.row >= 0 and every earlier in 0..at { @all[earlier].row > reply.row }
+  }
+  claim @indexed_count == @index.listings.size <= @all.size
+  claim every at, listing in @index.listings {
+    at < @all.size
+      and listing.row == @all[at].row
+      and are_numbers_of(listing.items, @numbers.items, @all[at].body)
+  }
+  claim every at in @indexed_count..@all.size { @all[at].row < @index.latest_row }
+  claim every number, item in @numbers.items { @numbers.hashes[number] == @tuning.hash(item) }
+
+// Whether every row that has been offered comes after this one.
+spec fn Replies.are_after(self, row: Int) -> Bool {
+  0 <= row < @index.latest_row and every reply in @all { reply.row > row }
+}
+
+// Whether `cover` is the first row before `end` that covers `body`, or none does.
+spec fn is_first_reply(replies: [Reply], end: Int, body: Body, cover: Int?) -> Bool {
+  (every reply in replies {
+    if reply.row < (cover else end) { not reply.body.covers(body) }
+  })
+    and if cover is some(row) {
+      row < end and any reply in replies { reply.row == row and reply.body.covers(body) }
+    }
+}
 
 inline fn Replies.clear(edit self) {
+  claim @all.size == 0 and @index.latest_row >= old @index.latest_row
+
   @all.clear()
   if @indexed_count == 0 { return }
   @indexed_count = 0
@@ -32,23 +62,42 @@ inline fn Replies.clear(edit self) {
 }
 
 inline fn Replies.number_items(edit self, body: Body) {
+  claim are_numbers_of(@items, @numbers.items, body)
   from body
 
   @hashed.clear()
   for item in body.items() {
+    invariant @hashed.map(((text, _)) => text) + _rest.remaining() == body.item_list()
+    invariant every (text, hash) in @hashed { hash == @tuning.hash(text) }
+
     hash = @tuning.hash(item)
     @numbers.prefetch(hash)
     @hashed.push((item, hash))
   }
 
   @items.clear()
-  for (item, hash) in @hashed { @items.push(@numbers.number_of(item, hash)) }
+  for at, (item, hash) in @hashed {
+    invariant @items.size == at and (old @numbers.items).is_prefix_of(@numbers.items)
+    invariant every i, number in @items {
+      0 <= number < @numbers.items.size and @numbers.items[number] == body.item_list()[i]
+    }
+
+    invariant every number, text in @numbers.items { @numbers.hashes[number] == @tuning.hash(text) }
+
+    @items.push(@numbers.number_of(item, hash))
+  }
 }
 
+// Does what `cover_or_add` does, by the index.
 simd fn Replies.look_up(edit self, row: Int, end: Int, body: Body) -> Int? {
+  proved require @are_after(row)
+  claim is_first_reply(old @all, end, body, result) and @index.latest_row >= row
+  claim @all == if result is none { old @all + [Reply { row, body }] } else { old @all }
   from body
 
   while @indexed_count < @all.size {
+    invariant @all == old @all and row < @index.latest_row
+
     reply = @all[@indexed_count]
     @number_items(reply.body)
     @index.add(reply.row, edit @items)
@@ -56,24 +105,39 @@ simd fn Replies.look_up(edit self, row: Int, end: Int, body: Body) -> Int? {
   }
 
   @number_items(body)
+  prove every at, listing in @index.listings {
+    is_subset(@items, listing.items) == @all[at].body.covers(body)
+  } by {
+    numbers_compare_as_items(@numbers.items, listing.items, @all[at].body, @items, body)
+  }
+
   cover = @index.cover_or_add(row, end, edit @items)
-  if cover is none { @indexed_count += 1 }
+  if cover is none {
+    @all.push(Reply { row, body })
+    @indexed_count += 1
+  }
+
   cover
 }
 
 // Returns the first listed row before `end` that has all of `row`'s items. If there's none, `row`
-// is listed. Each call needs a smaller `row` than the last.
+// is listed.
 inline fn Replies.cover_or_add(edit self, row: Int, end: Int, body: Body) -> Int? {
+  proved require @are_after(row)
+  claim is_first_reply(old @all, end, body, result) and @index.latest_row >= row
+  claim @all == if result is none { old @all + [Reply { row, body }] } else { old @all }
   from body
 
   var effort = Int(@tuning.effort_per_byte) * (body.size + 1024), next = @all.size - 1
   while next >= 0 and @all[next].row < end {
+    invariant -1 <= next < @all.size
+    invariant every tried in next + 1..@all.size { not @all[tried].body.covers(body) }
+
     if has_all(@all[next].body, body, edit effort) { return @all[next].row }
 
     // Once there's an index, it's the quicker way to rule out all but the nearest few.
     if effort < 0 or (@indexed_count > 0 and @all.size - next > 2) {
-      if @look_up(row, end, body) is some(cover) { return cover }
-      break
+      return @look_up(row, end, body)
     }
 
     next -= 1
@@ -119,7 +183,7 @@ inline fn prefetch_late(records: [Record], k: Int) {
 // its record is at hand.
 pub type Judged {
   pub readonly covers: List<u32>,
-  message_count: Size,
+  pub readonly message_count: Size,
   pub readonly longest_id: Size = 0,
   ids: Buffer,         // last row first
   id_ends: List<Int>,  // for each row, and then a 0
@@ -134,11 +198,68 @@ pub inline fn Judged.add_id(self, row: Int, edit out: Buffer) {
   out.add_start(@ids.bytes[start..], @id_ends[row] - start, 64)
 }
 
+// Whether a row is on the reading list.
+pub spec fn is_listed(rows: [Row], collection: Collection, covers: [u32], at: Int) -> Bool {
+  0 <= at < rows.size == covers.size
+    and rows[at].node < collection.message_count
+    and covers[at] == at
+}
+
+// Whether row `below` is a message in the branch of row `at`, with all of that one's items.
+pub spec fn is_full_reply(rows: [Row], collection: Collection, at: Int, below: Int) -> Bool {
+  0 <= at < below < rows.size
+    and below < at + rows[at].size
+    and rows[below].node < collection.message_count
+    and collection.covers(rows[below].node, rows[at].node)
+}
+
+// Rule 1: a row leaves the list only for a listed reply below it that has all its items.
+pub spec fn misses_no_text(rows: [Row], collection: Collection, covers: [u32]) -> Bool {
+  covers.size == rows.size and every at, cover in covers {
+    cover == at
+      or (rows[at].node < collection.message_count
+        and is_listed(rows, collection, covers, cover)
+        and is_full_reply(rows, collection, at, cover))
+  }
+}
+
+// Rule 2: a message stays on the list only if no reply below it, listed or not, has all its items.
+pub spec fn rereads_nothing(rows: [Row], collection: Collection, covers: [u32]) -> Bool {
+  every at in 0..rows.size {
+    if is_listed(rows, collection, covers, at) {
+      every below in at + 1..rows.size { not is_full_reply(rows, collection, at, below) }
+    }
+  }
+}
+
+// A row's cover is the first one that could be.
+pub spec fn are_first_covers(rows: [Row], collection: Collection, covers: [u32]) -> Bool {
+  every at, cover in covers {
+    every below in at + 1..cover {
+      not (is_listed(rows, collection, covers, below)
+        and is_full_reply(rows, collection, at, below))
+    }
+  }
+}
+
 // Judges the rows of some whole conversations.
 pub simd fn judge(rows: [Row], collection: Collection, tuning: Tuning) -> Judged {
+  claim misses_no_text(rows, collection, result.covers)
+  claim if are_nested(rows) {
+    rereads_nothing(rows, collection, result.covers)
+      and are_first_covers(rows, collection, result.covers)
+  }
+
+  claim result.message_count == collection.message_count
+
   var records = List<Record>()
   records.reserve(rows.size)
   for at, row in reverse rows {
+    invariant records.size == rows.size - at
+    invariant every k, record in records {
+      record.text() == collection.text_of(rows[rows.size - 1 - k].node)
+    }
+
     if rows.get(at - 2 * lookahead) is some(above) { collection.prefetch_bounds(above.node) }
     records.push(collection.record(row.node))
   }
@@ -151,7 +272,16 @@ pub simd fn judge(rows: [Row], collection: Collection, tuning: Tuning) -> Judged
     id_ends: List.filled(rows.size + 1, 0),
   }
 
+  spec var end = rows.size  // where the conversation that's being judged ends
   for k, record in records {
+    invariant judged.covers.size == rows.size and judged.message_count == collection.message_count
+    invariant replies.index.latest_row >= rows.size - k
+    invariant rows.size - k <= end <= rows.size and (end == rows.size or rows[end].is_root())
+    invariant are_replies(replies.all, rows, collection, judged.covers, rows.size - k, end)
+    invariant every done in rows.size - k..rows.size {
+      is_judged(rows, collection, judged.covers, done)
+    }
+
     prefetch_early(records, k)
     at = rows.size - 1 - k
     body = record.body()
@@ -161,6 +291,12 @@ pub simd fn judge(rows: [Row], collection: Collection, tuning: Tuning) -> Judged
     judged.id_ends[at] = judged.ids.size
     judged.longest_id = max(judged.longest_id, id_size)
 
+    prove every reply in replies.all {
+      reply.body.covers(body) == collection.covers(rows[reply.row].node, rows[at].node)
+    }
+
+    prove if are_nested(rows) { at + rows[at].size <= end }
+    spec covers_before = judged.covers
     cover = if judged.is_missing(rows[at]) {
       none
     } else {
@@ -168,10 +304,17 @@ pub simd fn judge(rows: [Row], collection: Collection, tuning: Tuning) -> Judged
     }
 
     judged.covers[at] = u32(cover else at)
+    prove is_judged(rows, collection, judged.covers, at)
+    proof verdicts_stay(rows, collection, covers_before, at, judged.covers[at])
+    prove are_replies(replies.all, rows, collection, judged.covers, at, end)
 
     prefetch_late(records, k)
-    if rows[at].is_root() { replies.clear() }
+    if rows[at].is_root() {
+      replies.clear()
+      spec end = at
+    }
   }
 
+  proof verdicts_keep_the_rules(rows, collection, judged.covers)
   judged
 }

@@ -19,6 +19,15 @@ pub data Row {
 
 pub inline fn Row.is_root(self) -> Bool { @role is :root | :loop_root }
 
+// Whether each branch is inside those that it starts in, and each root is in no other branch.
+pub spec fn are_nested(rows: [Row]) -> Bool {
+  every at, row in rows {
+    at + row.size <= rows.size and every below in at + 1..at + row.size {
+      not rows[below].is_root() and below + rows[below].size <= at + row.size
+    }
+  }
+}
+
 pub data Member { node: Node, parent: Node }
 
 // Finds a member by its node. A slot has a member's position plus one, or 0, and most are 0.

@@ -2,6 +2,8 @@
 // offered from the bottom up, so those below a row are always the ones that were added last.
 // Paragraphs and attachments are known here only by their numbers.
 
+part proofs/listed
+
 const nothing = -1
 
 // A listed message. Its items are `held[start..end]`, in ascending order.
@@ -15,17 +17,83 @@ data Holders { count: Int = 0, top_row: Int = Int.max_value(), first_holding: In
 // The first entry at or after `row` that has all of some set of items is at `found_row`.
 data Search { row: Int, found_row: Int }
 
+// What an entry stands for.
+pub spec data Listing { row: Int, items: List<Int> }
+
+pub spec fn is_subset(wanted: [Int], held: [Int]) -> Bool {
+  every item in wanted { held.has(item) }
+}
+
+// Whether `cover` is the first row before `end` that has all these items, or none has.
+pub spec fn is_first_cover(listings: [Listing], end: Int, items: [Int], cover: Int?) -> Bool {
+  if cover is some(row) {
+    row < end and has_cover_at(listings, row, items) and has_no_cover(listings, 0, row, items)
+  } else {
+    has_no_cover(listings, 0, end, items)
+  }
+}
+
+spec fn has_cover_at(listings: [Listing], row: Int, items: [Int]) -> Bool {
+  any listing in listings { listing.row == row and is_subset(items, listing.items) }
+}
+
+spec fn has_no_cover(listings: [Listing], start: Int, end: Int, items: [Int]) -> Bool {
+  every listing in listings {
+    if start <= listing.row < end { not is_subset(items, listing.items) }
+  }
+}
+
+// Whether `after` is `before` and one more row.
+pub spec fn is_added(before: [Listing], after: [Listing], row: Int, items: [Int]) -> Bool {
+  after.size == before.size + 1
+    and (every at, listing in before { after[at] == listing })
+    and after[before.size].row == row
+    and is_subset(items, after[before.size].items)
+    and is_subset(after[before.size].items, items)
+}
+
 pub type Listed {
   entries: List<Entry> = [],
   held: List<Int> = [],
   holdings: List<Holding> = [],
   holders: List<Holders> = [],  // for each item
   searches: Map<List<Int>, Search> = Map(),
+  pub readonly listings: ProofOnly<List<Listing>> = proof_only([]),       // for each entry
+  pub readonly latest_row: ProofOnly<Int> = proof_only(Int.max_value()),  // the last one offered
+  holding_items: ProofOnly<List<Int>> = proof_only([]),
+}
+  claim are_listings(@entries, @held, @listings)
+  claim every at, listing in @listings {
+    0 <= listing.row
+      and @latest_row <= listing.row
+      and every earlier in 0..at { @listings[earlier].row > listing.row }
+  }
+  claim every listing in @listings {
+    every item in listing.items { 0 <= item < @holders.size }
+  }
+  claim are_linked(@holdings, @holding_items, @listings)
+  claim every item, holders in @holders {
+    are_holders(holders, item, @holdings, @holding_items, @listings, @listings.size)
+  }
+  // A remembered search is never stale.
+  claim every items, search in @searches {
+    @latest_row <= search.row <= search.found_row
+      and has_cover_at(@listings, search.found_row, items)
+      and has_no_cover(@listings, search.row, search.found_row, items)
+  }
+
+pub fn Listed.new() -> Listed {
+  claim result.listings.size == 0 and result.latest_row == Int.max_value()
+
+  Listed {}
 }
 
-pub fn Listed.new() -> Listed { Listed {} }
-
 pub fn Listed.clear(edit self) {
+  claim @listings.size == 0 and @latest_row == Int.max_value()
+
+  @listings = proof_only([])
+  @latest_row = proof_only(Int.max_value())
+  @holding_items = proof_only([])
   @entries.clear()
   @held.clear()
   @holdings.clear()
@@ -35,8 +103,16 @@ pub fn Listed.clear(edit self) {
 
 // Sets a bit for each item. An entry that lacks one of a set's bits can't hold that set.
 fn signature_of(items: [Int]) -> u64 {
+  claim is_signature(result, items)
+
   var signature: u64 = 0
-  for item in items { signature |= u64(1) << (item & 63) }
+  for at, item in items {
+    invariant is_signature(signature, items[..at])
+
+    proof set_bit_if(signature, item & 63, true)
+    signature |= u64(1) << (item & 63)
+  }
+
   signature
 }
 
@@ -53,62 +129,99 @@ fn holds_all(held: [Int], wanted: [Int]) -> Bool {
   })
 }
 
-// Tries each holder of the rarest item. A set such as "Thanks" and a signature can come up again
-// and again, so each search is remembered, and the next one for that set stops where it began.
-fn Listed.search(edit self, row: Int, end: Int, items: [Int]) -> Int? {
+// Tries each holder of the rarest item, down to where the last search for these items began.
+fn Listed.search(self, end: Int, items: [Int]) -> Int? {
+  claim is_first_cover(@listings, end, items, result)
+
   earlier = @searches.get(items) else Search { row: end, found_row: end }
   rarest = items.min_by(item => @holders[item].count) else panic("an empty set needs no search")
 
   signature = signature_of(items)
-  var found_row = earlier.found_row, at = @holders[rarest].first_holding
+  var at = @holders[rarest].first_holding
+  spec var untried = @listings.size
   while at != nothing {
+    invariant 0 <= untried <= @listings.size
+    invariant is_next_holding(at, rarest, @holdings, @holding_items, @listings, untried)
+    invariant every tried in untried..@listings.size {
+      not is_subset(items, @listings[tried].items)
+    }
+
     entry = @entries[@holdings[at].entry]
     if entry.row >= min(earlier.row, end) { break }
+    spec untried = @holdings[at].entry
+    proof subset_has_signature(items, signature, @listings[untried].items, entry.signature)
     if (signature & ~entry.signature) == 0 and holds_all(@held[entry.start..entry.end], items) {
-      found_row = entry.row
-      break
+      return entry.row
     }
 
     at = @holdings[at].next
   }
 
-  // If none is found, this row is about to be listed.
-  @searches[copy items] = Search { row, found_row: if found_row < end { found_row } else { row } }
-  if found_row < end { found_row } else { none }
+  prove has_no_cover(@listings, 0, min(earlier.row, end), items)
+  if earlier.found_row < end { earlier.found_row } else { none }
 }
 
-// Returns the first listed row before `end` that has all these items.
-fn Listed.find_cover(edit self, row: Int, end: Int, edit items: List<Int>) -> Int? {
-  top = try @entries.last()
-  if top.row >= end { return none }
-  if items.is_empty() { return top.row }
+type Shortcut = settled(Int?) | needs_search
 
-  // Usually some item isn't below this row at all, or one reply is the nearest to have each item.
-  var nearest = end, farthest = row
-  for item in items {
+// Usually some item isn't below this row at all, or one reply is the nearest to have each item.
+inline fn Listed.try_shortcut(self, end: Int, items: [Int]) -> Shortcut {
+  claim if result is :settled(cover) { is_first_cover(@listings, end, items, cover) }
+
+  top = @entries.last() else return :settled(none)
+  if top.row >= end { return :settled(none) }
+  if items.is_empty() { return :settled(top.row) }
+
+  var nearest = end, farthest = top.row
+  for at, item in items {
+    invariant every seen in items[..at] {
+      0 <= seen < @holders.size and nearest <= @holders[seen].top_row <= farthest
+    }
+
+    invariant farthest == top.row or any seen in items[..at] { @holders[seen].top_row == farthest }
+
     nearest = min(nearest, @holders[item].top_row)
     farthest = max(farthest, @holders[item].top_row)
   }
 
-  if farthest >= end { return none }
-  if nearest == farthest { return nearest }
-
-  items.sort()
-  items.dedup()
-  @search(row, end, items)
+  prove has_no_cover(@listings, 0, farthest, items)
+  if farthest >= end { return :settled(none) }
+  if nearest == farthest { :settled(nearest) } else { :needs_search }
 }
 
 inline fn Listed.make_room(edit self, items: [Int]) {
+  claim @listings == old @listings and @latest_row == old @latest_row
+
   if items.max() is some(highest) { @holders.grow_to(highest + 1, Holders {}) }
 }
 
 // Lists a row that's known to have no cover.
 pub fn Listed.add(edit self, row: Int, edit items: List<Int>) {
+  proved require 0 <= row < @latest_row
+  claim is_added(old @listings, @listings, row, old items) and @latest_row == row
+  claim is_subset(items, old items) and is_subset(old items, items)
+
   @make_room(items)
   items.sort()
   items.dedup()
-  for item in items {
+  spec listings = @listings + [Listing { row, items }]
+  prove are_linked(@holdings, @holding_items, listings)
+  for at, item in items {
+    invariant every done in items[..at] { 0 <= done < @holders.size }
+    invariant are_linked(@holdings, @holding_items, listings)
+    invariant every other, holders in @holders {
+      are_holders(
+        holders,
+        other,
+        @holdings,
+        @holding_items,
+        listings,
+        if items[..at].has(other) { listings.size } else { listings.size - 1 },
+      )
+    }
+
+    prove not items[..at].has(item)
     @holdings.push(Holding { entry: @entries.size, next: @holders[item].first_holding })
+    @holding_items = proof_only(@holding_items + [item])
     count = @holders[item].count + 1
     @holders[item] = Holders { count, top_row: row, first_holding: @holdings.size - 1 }
   }
@@ -116,13 +229,41 @@ pub fn Listed.add(edit self, row: Int, edit items: List<Int>) {
   start = @held.size
   @entries.push(Entry { row, start, end: start + items.size, signature: signature_of(items) })
   @held.extend(items)
+  @listings = proof_only(listings)
+  @latest_row = proof_only(row)
 }
 
 // Returns the first listed row before `end` that has all of `row`'s items. If there's none, `row`
-// is listed. Each call needs a smaller `row` than the last, and may reorder `items`.
+// is listed. This may reorder `items`.
 pub fn Listed.cover_or_add(edit self, row: Int, end: Int, edit items: List<Int>) -> Int? {
+  proved require 0 <= row < @latest_row
+  claim is_first_cover(old @listings, end, old items, result) and @latest_row >= row
+  claim if result is none {
+    is_added(old @listings, @listings, row, old items)
+  } else {
+    @listings == old @listings
+  }
+
   @make_room(items)
-  cover = @find_cover(row, end, edit items)
+  if @try_shortcut(end, items) is :settled(cover) {
+    if cover is none { @add(row, edit items) }
+    return cover
+  }
+
+  items.sort()
+  items.dedup()
+  prove every listing in @listings {
+    is_subset(items, listing.items) == is_subset(old items, listing.items)
+  }
+
+  cover = @search(end, items)
   if cover is none { @add(row, edit items) }
+
+  // A set such as "Thanks" and a signature can come up again and again, so each search is
+  // remembered.
+  prove has_cover_at(@listings, cover else row, items)
+  prove has_no_cover(@listings, row, cover else row, items)
+  @searches[copy items] = Search { row, found_row: cover else row }
+  @latest_row = proof_only(row)
   cover
 }

@@ -1,12 +1,31 @@
 // Ties the positions that a comparison looks at to a body's list of items.
 part of bodies
 
+proof fn first_item(body: Body, start: Int, end: Int) {
+  require 0 <= start <= end, body.is_line_feed(end)
+  require every at in start..end { body.bytes[at] != '\n' }
+  claim body.items_from(start) == [body.bytes[start..end]] + body.items_from(end + 1)
+
+  prove body.bytes[start..body.size].find('\n') == end - start
+}
+
+// Returns the line feed after the one at `start`.
+spec fn Body.item_end(self, start: Int) -> Int {
+  require @is_line_feed(start), start + 1 < @size
+  claim @is_item(start, result)
+  claim @items_from(start + 1) == [@bytes[start + 1..result]] + @items_from(result + 1)
+
+  end = start + 1 + @bytes[start + 1..].find_or_end('\n')
+  proof first_item(self, start + 1, end)
+  end
+}
+
 proof fn item_is_listed(body: Body, from: Int, start: Int, end: Int) {
   require body.is_line_feed(from), from <= start, body.is_item(start, end)
-  claim lines_in(body.bytes, from + 1, body.size).has(body.bytes[start + 1..end])
+  claim body.items_from(from + 1).has(body.bytes[start + 1..end])
   decreases start - from
 
-  next = from + 1 + body.bytes[from + 1..].find_or_end('\n')
+  next = body.item_end(from)
   if from < start {
     prove next <= start
     item_is_listed(body, next, start, end)
@@ -32,11 +51,11 @@ proof fn copy_is_listed(held: Body, wanted: Body, start: Int, end: Int) {
 
 proof fn held_items_are_listed(held: Body, wanted: Body, from: Int) {
   require wanted.is_line_feed(from), are_held(held, wanted, from, wanted.size - 1)
-  claim every item in lines_in(wanted.bytes, from + 1, wanted.size) { held.item_list().has(item) }
+  claim every item in wanted.items_from(from + 1) { held.item_list().has(item) }
   decreases wanted.size - from
 
   if from + 1 < wanted.size {
-    next = from + 1 + wanted.bytes[from + 1..].find_or_end('\n')
+    next = wanted.item_end(from)
     prove wanted.is_item(from, next)
     copy_is_listed(held, wanted, from, next)
     held_items_are_listed(held, wanted, next)
@@ -45,12 +64,12 @@ proof fn held_items_are_listed(held: Body, wanted: Body, from: Int) {
 
 // Returns the line feed before an item that's known to come after `from`.
 spec fn place_of(body: Body, from: Int, item: [u8]) -> Int {
-  require body.is_line_feed(from), lines_in(body.bytes, from + 1, body.size).has(item)
+  require body.is_line_feed(from), body.items_from(from + 1).has(item)
   claim body.is_item(result, result + item.size + 1)
   claim body.bytes[result + 1..result + item.size + 1] == item
   decreases body.size - from
 
-  next = from + 1 + body.bytes[from + 1..].find_or_end('\n')
+  next = body.item_end(from)
   if body.bytes[from + 1..next] == item { from } else { place_of(body, next, item) }
 }
 
@@ -62,7 +81,7 @@ proof fn next_item_is_held(held: Body, wanted: Body, start: Int) {
     }
   }
 
-  end = start + 1 + wanted.bytes[start + 1..].find_or_end('\n')
+  end = wanted.item_end(start)
   prove wanted.is_item(start, end)
   item_is_listed(wanted, 0, start, end)
   if held.covers(wanted) {
