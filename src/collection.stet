@@ -146,6 +146,10 @@ pub spec fn Collection.text_of(self, node: Int) -> [u8] {
   }
 }
 
+pub spec fn Collection.ids(self) -> List<List<u8>> {
+  range_list(0, @message_count).map(message => id_in(@text_of(message)))
+}
+
 // Whether one node has all of another's paragraphs and attachments, byte for byte.
 pub spec fn Collection.covers(self, node: Node, other: Node) -> Bool {
   every item in items_in(@text_of(other)) { items_in(@text_of(node)).has(item) }

@@ -5,7 +5,11 @@ type Name = Int where 0 <= it < 30
 
 fn table_of(ids: [Text], tuning: Tuning) -> IdTable {
   batches = ids.chunks(tuning.batch_size).map(batch => Batch(batch.map(id => tuning.hash(id))))
-  IdTable(batches, (first, second) => ids[first] == ids[second])
+  IdTable(
+    batches,
+    proof_only(ids.map(id => id.bytes)),
+    (first, second) => ids[first] == ids[second],
+  )
 }
 
 fn position_of(id: Str, ids: [Text], index: IdTable, tuning: Tuning) -> Int? {

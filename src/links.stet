@@ -1,10 +1,12 @@
 // Finds each message's parent, and makes placeholders for the parents that are missing.
 import parallel
 import ./collection { Collection, Node, no_node }
-import ./id_table { Batch, IdTable, Repeat }
+import ./id_table { Batch, IdTable, Repeat, hashes_in }
 import ./lines { is_blank }
 import ./tuning { Tuning, lookahead }
 import ./wide
+
+part proofs/links
 
 const group_size = 64
 
@@ -132,12 +134,16 @@ simd fn find_parents(references: [u8], first: Int, present: Present, edit parent
 
 // Returns where each identifier first appears in the list.
 fn first_mentions(ids: [[u8]], tuning: Tuning) -> List<u32> {
+  require ids.size <= no_node
   claim result.size == ids.size
-  claim every at in 0..ids.size { result[at] < ids.size and ids[result[at]] == ids[at] }
+  claim every at in 0..ids.size { ids.find(ids[at]) == Int(result[at]) }
 
   hashes = parallel.map(ids, id => tuning.hash(id))
-  batches = parallel.map(hashes.chunks(tuning.batch_size).list(), batch => Batch(batch))
-  index = IdTable(batches, (first, second) => ids[first] == ids[second])
+  chunks = hashes.chunks(tuning.batch_size).list()
+  batches = parallel.map(chunks, batch => Batch(batch))
+  proof chunks_are_whole(batches, chunks)
+  prove hashes_in(batches) == hashes
+  index = IdTable(batches, proof_only(ids), (first, second) => ids[first] == ids[second])
   parallel.filled_by(ids.size, at => {
     index.start(hashes[at]).finish(first => ids[first] == ids[at]) else panic("it was just added")
   })
@@ -184,6 +190,7 @@ pub fn resolve(edit collection: Collection, tuning: Tuning) -> List<Node> {
   if collection.message_count >= no_node { fail LinkError.too_many_ids }
   index = IdTable(
     collection.take_id_batches(),
+    proof_only(collection.ids()),
     (first, second) => collection.id(first) == collection.id(second),
   )
   if index.first_repeat is some(repeat) { fail LinkError.repeated_id(repeat) }
