@@ -27,12 +27,15 @@ fn reads_the_same(line: Str) -> Bool {
   plain = read_line(window, 1)
   end = LineEnd(1 + line.size)
 
-  var found = List<(Kind, Int, Int)>()
-  _ = if_usual_paragraph(window, 1, end, (start, stop) => found.push((:paragraph, start, stop)))
-  _ = if_usual_message(window, 1, end, (start, stop) => found.push((:message, start, stop)))
-  _ = if_usual_references(window, 1, end, (start, stop) => found.push((:references, start, stop)))
-  _ = if_usual_attachment(window, 1, end, (start, stop) => found.push((:attachment, start, stop)))
-  found.all(quick => quick == (plain.kind, Int(plain.value_start), Int(plain.value_end)))
+  quick = [
+    (Kind.paragraph, usual_paragraph(window, 1, end)),
+    (Kind.message, usual_message(window, 1, end)),
+    (Kind.references, usual_references(window, 1, end)),
+    (Kind.attachment, usual_attachment(window, 1, end)),
+  ]
+
+  expected = Value { start: plain.value_start, end: plain.value_end }
+  quick.all(((kind, value)) => value is none or (kind == plain.kind and value == expected))
 }
 
 test "every line feed in a window is found, and none after it" {

@@ -6,7 +6,7 @@ import leb128
 import ./buffer { Buffer }
 import ./id_table { Batch }
 import ./lines {
-  LineEnd, LineEnds, Offset, is_blank, is_control, read_line, window_room, window_size,
+  LineEnd, LineEnds, Offset, Value, is_blank, is_control, read_line, window_room, window_size,
 }
 import ./tuning { Tuning }
 import ./wide { margin }
@@ -144,14 +144,11 @@ inline fn add_paragraphs(
   edit bytes = out.bytes[..]
   var size = Int(out.size)
   while next < ends.size {
-    is_paragraph = lines.if_usual_paragraph(window, at, ends[next], (start, end) => {
-      wide.copy_over(window[start..], edit bytes[size..], end - start, margin)
-      size += end - start
-      bytes[size] = '\n'
-      size += 1
-    })
-
-    if not is_paragraph { break }
+    Value { start, end } = lines.usual_paragraph(window, at, ends[next]) else break
+    wide.copy_over(window[start..], edit bytes[size..], end - start, margin)
+    size += end - start
+    bytes[size] = '\n'
+    size += 1
     at = ends[next] + 1
     next += 1
   }
@@ -174,36 +171,23 @@ inline fn Parser.add_window(edit self, window: [u8], ends: [LineEnd], limit: Int
     if next < ends.size and ends[next] == at { (at, next) = (at + 1, next + 1) }
 
     @segment.line_count = first_line + next
-    if next < ends.size
-        and at < limit
-        and lines.if_usual_message(
-          window,
-          at,
-          ends[next],
-          (start, end) => @add_message(window, start, end),
-        ) {
+    if next < ends.size and at < limit and lines.usual_message(window, at, ends[next]) is some(id) {
+      @add_message(window, id.start, id.end)
       (at, next) = (ends[next] + 1, next + 1)
       @segment.line_count += 1
     }
 
     if next >= ends.size { return true }
-    if lines.if_usual_references(
-      window,
-      at,
-      ends[next],
-      (start, end) => @add_references(window, start, end),
-    ) {
+    if lines.usual_references(window, at, ends[next]) is some(ids) {
+      @add_references(window, ids.start, ids.end)
       (at, next) = (ends[next] + 1, next + 1)
     }
 
     if next > before { continue }
-    if not lines.if_usual_attachment(
-      window,
-      at,
-      ends[next],
-      (start, end) => @add_attachment(window, start, end),
-    ) {
-      if @add_any_line(window, at, limit) is none { return false }
+    if lines.usual_attachment(window, at, ends[next]) is some(file) {
+      @add_attachment(window, file.start, file.end)
+    } else if @add_any_line(window, at, limit) is none {
+      return false
     }
 
     (at, next) = (ends[next] + 1, next + 1)
