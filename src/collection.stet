@@ -2,10 +2,14 @@
 import parallel
 import ./bodies { Body, lines_in }
 import ./buffer { Buffer }
-import ./id_table { Batch }
-import ./segment { Run, Segment, Span }
+import ./case_file { Message, joined, messages_in }
+import ./counting
+import ./id_table { Batch, hashes_in }
+import ./segment { Packed, Run, Segment, Span, are_records, hashes_of, count_in, references_of }
 import ./tuning { Tuning }
 import ./wide
+
+part proofs/collection
 
 pub data BadInput { message: Text }
 
@@ -43,22 +47,82 @@ pub inline fn Record.body(self) -> Body {
 pub type Collection {
   pub readonly message_count: Size,
   firsts: List<Int>,  // the first message in each of `segments`, and then the count
-  segments: List<Segment>,
+  segments: List<Packed>,
   records: List<Buffer>,  // those of each segment, and then the placeholders'
   addresses: List<Address>,
+  pub readonly messages: ProofOnly<List<Message>>,  // for each node
+}
+  // A node's record has just its identifier, paragraphs and attachments, each with a line feed.
+  claim are_stored(@messages, @addresses, @records)
+  claim @message_count <= @messages.size
+
+pub spec fn Collection.id_of(self, node: Int) -> [u8] { @messages.get(node)?.id else [] }
+
+pub spec fn Collection.items_of(self, node: Int) -> List<List<u8>> {
+  @messages.get(node)?.items else []
+}
+
+// Whether one node has all of another's paragraphs and attachments, byte for byte.
+pub spec fn Collection.covers(self, node: Node, other: Node) -> Bool {
+  every item in @items_of(other) { @items_of(node).has(item) }
+}
+
+// Whether it still has what's needed to find the parents.
+pub spec fn Collection.can_be_linked(self) -> Bool {
+  @message_count == @messages.size
+    and @messages == messages_of(@segments)
+    and (every message in @messages { message.is_well_formed() })
+    and every segment in @segments { segment.has_ids() and segment.has_references() }
+}
+
+pub spec fn messages_of(segments: [Packed]) -> List<Message> {
+  segments.flat_map(segment => messages_in(segment.lines))
 }
 
 // Joins the segments of an input, or fails with its first bad line.
-pub fn Collection.new(take segments: List<Segment>) -> Collection {
+pub fn Collection.new(take parsed: List<Segment>) -> Collection {
+  claim fails == any segment in old parsed { segment.packed.problem is not none }
+  claim if succeeds {
+    result.messages == messages_of((old parsed).map(segment => segment.packed))
+      and result.can_be_linked()
+  }
+
+  spec whole = parsed.map(segment => segment.packed)
+  var segments = List<Packed>()
+  for k, segment in take parsed {
+    invariant segments == whole[..k]
+
+    segments.push(segment.unwrap())
+  }
+
   var firsts: List<Int> = [0], records = List<Buffer>(), line_count = 0
   for k in 0..segments.size {
+    invariant segments.size == whole.size and firsts.size == k + 1 and records.size == k
+    invariant every done in 0..=k { firsts[done] == messages_of(whole[..done]).size }
+    invariant every done in 0..k {
+      whole[done].problem is none
+        and records[done] == whole[done].records
+        and is_same_but_for_records(segments[done], whole[done])
+    }
+
+    invariant every left in k..whole.size { segments[left] == whole[left] }
+
     line_count += segments[k].line_count
     if segments[k].problem is some(problem) {
       fail BadInput { message: "line {line_count + 1}: {problem.explanation}" }
     }
 
+    proof segment_is_in_place(whole, k)
     firsts.push(firsts[k] + segments[k].starts.size)
     records.push(replace(edit segments[k].records, Buffer(0)))
+  }
+
+  prove every k in 0..whole.size { firsts[k + 1] == firsts[k] + whole[k].starts.size } by {
+    segment_is_in_place(whole, k)
+  }
+
+  prove every later in 0..firsts.size {
+    every k in 0..later { firsts[k] <= firsts[later] }
   }
 
   var addresses = List.filled(firsts[segments.size], Address { segment: 0, offset: 0 })
@@ -66,39 +130,155 @@ pub fn Collection.new(take segments: List<Segment>) -> Collection {
     for i, offset in segments[k].starts { part[i] = Address { segment: u32(k), offset } }
   })
 
-  for edit segment in segments { segment.starts = [] }
-  Collection { message_count: addresses.size, firsts, segments, records, addresses }
+  prove are_addresses(addresses, whole, firsts)
+  proof segments_are_stored(whole, firsts, addresses, records)
+  for k in 0..segments.size {
+    invariant segments.size == whole.size
+    invariant every at, segment in segments { has_same_links(segment, whole[at]) }
+
+    segments[k].starts = []
+  }
+
+  proof all_are_well_formed(whole)
+  proof flat_map_same(
+    segments,
+    segment => messages_in(segment.lines),
+    whole,
+    segment => messages_in(segment.lines),
+  )
+  Collection {
+    message_count: addresses.size,
+    firsts,
+    segments,
+    records,
+    addresses,
+    messages: proof_only(messages_of(whole)),
+  }
 }
+
+pub spec fn placeholder(id: [u8]) -> Message { Message { id, references: none, items: [] } }
 
 // Each placeholder gets a record with no items.
 pub fn Collection.add_placeholders(edit self, ids: [[u8]], tuning: Tuning) {
+  proved require every id in ids { not id.has('\n') }
+  claim @messages == old @messages + ids.map(id => placeholder(id))
+
   @records.push(Buffer(0))
-  for id in ids {
+  for at, id in ids {
+    invariant @records.size > 0 and @records[@records.size - 1].fits()
+    invariant are_stored(@messages, @addresses, @records)
+    invariant @messages == old @messages + ids[..at].map(done => placeholder(done))
+
     if @records[@records.size - 1].size >= tuning.most_span_bytes { @records.push(Buffer(0)) }
+    prove are_stored(@messages, @addresses, @records)
+    spec before = self
     last = @records.size - 1
     @addresses.push(Address { segment: u32(last), offset: u32(@records[last].size) })
     @records[last].add(id)
     @records[last].add("\n")
+    proof record_is_added(
+      before.messages,
+      before.addresses,
+      before.records,
+      placeholder(id),
+      @addresses[@addresses.size - 1],
+      @records[last],
+    )
+    @messages = proof_only(@messages + [placeholder(id)])
   }
+}
+
+pub spec fn Collection.reference_buffers(self) -> List<Buffer> {
+  @segments.map(segment => segment.references)
+}
+
+pub spec fn messages_in_runs(runs: [(Int, Run)]) -> Int { runs.sum(((_, run)) => run.count) }
+
+// Whether a run's buffer has its lines of references, which start with line `first`.
+pub spec fn is_run_of(
+  segment: Int,
+  run: Run,
+  first: Int,
+  buffers: [Buffer],
+  references: [[u8]],
+) -> Bool {
+  buffer = buffers.get(segment) else return false
+  0 <= first <= references.size - run.count
+    and run.references_start <= buffer.bytes.size
+    and joined(references[first..first + run.count])
+      .is_prefix_of(buffer.bytes[run.references_start..])
+}
+
+pub spec fn are_runs_of(runs: [(Int, Run)], buffers: [Buffer], references: [[u8]]) -> Bool {
+  every k, (segment, run) in runs {
+    is_run_of(segment, run, messages_in_runs(runs[..k]), buffers, references)
+  }
+}
+
+pub fn Collection.is_hashed_by(self, tuning: Tuning) -> Bool {
+  @segments.all(segment => segment.hash_mask == tuning.hash_mask)
 }
 
 // These are only needed to find the parents, so the caller takes them, and their memory is then
 // freed.
-pub fn Collection.take_id_batches(edit self) -> List<Batch> {
+pub fn Collection.take_id_batches(edit self, tuning: Tuning) -> List<Batch> {
+  require @is_hashed_by(tuning)
+  claim if (old self).can_be_linked() {
+    hashes_in(result) == hashes_of(@messages, tuning.hash_mask)
+  }
+
+  claim @reference_buffers() == (old self).reference_buffers()
+
+  proof if @can_be_linked() { hashes_are_joined(@segments, tuning.hash_mask) }
   var batches = List<Batch>()
-  for edit segment in @segments { batches.append(segment.ids.take()) }
+  for k in 0..@segments.size {
+    invariant @segments.size == old @segments.size and @segments[k..] == (old @segments)[k..]
+    invariant every done in 0..k {
+      @segments[done].references == (old @segments)[done].references
+    }
+
+    invariant batches == (old @segments)[..k].flat_map(segment => segment.ids)
+
+    batches.append(@segments[k].ids.take())
+  }
+
   batches
 }
 
 pub fn Collection.take_references(edit self) -> List<Buffer> {
-  List.filled_by(@segments.size, k => replace(edit @segments[k].references, Buffer(0)))
+  claim result == (old self).reference_buffers()
+
+  var buffers = List<Buffer>()
+  for k in 0..@segments.size {
+    invariant @segments.size == old @segments.size and @segments[k..] == (old @segments)[k..]
+    invariant buffers == (old self).reference_buffers()[..k]
+
+    buffers.push(replace(edit @segments[k].references, Buffer(0)))
+  }
+
+  buffers
 }
 
 // Returns every run in order, with the number of its segment.
 pub fn Collection.runs(self) -> List<(Int, Run)> {
+  proved require @can_be_linked()
+  claim are_runs_of(result, @reference_buffers(), references_of(@messages))
+  claim messages_in_runs(result) == @message_count
+
   var runs = List<(Int, Run)>()
   for k, segment in @segments {
-    for run in segment.runs { runs.push((k, run)) }
+    invariant are_runs_of(runs, @reference_buffers(), references_of(@messages))
+    invariant messages_in_runs(runs) == messages_of(@segments[..k]).size
+
+    proof segment_is_in_place(@segments, k)
+    for at, run in segment.runs {
+      invariant are_runs_of(runs, @reference_buffers(), references_of(@messages))
+      invariant messages_in_runs(runs)
+        == messages_of(@segments[..k]).size + count_in(segment.runs[..at])
+
+      proof run_is_in_place(@segments, k, at)
+      runs.push((k, run))
+    }
   }
 
   runs
@@ -114,49 +294,32 @@ pub inline fn Collection.prefetch_bounds(self, node: Node) {
 
 // Returns the bytes from the start of a node's record to the end of its segment.
 pub inline fn Collection.bytes_from(self, node: Node) -> [u8] {
+  claim node < @messages.size
+    and result.find('\n') == @id_of(node).size
+    and result[..@id_of(node).size] == @id_of(node)
+
   Address { segment, offset } = @addresses[node]
+  proof record_is_read(@messages, @addresses, @records, node)
   @records[segment].bytes[offset..]
 }
 
 pub fn Collection.id(self, node: Node) -> [u8] {
+  claim result == @id_of(node)
+
   bytes = @bytes_from(node)
   bytes[..bytes.find_or_end('\n')]
 }
 
 // Returns whether a node's record starts with just this identifier.
 pub inline fn Collection.has_id(self, node: Node, id: [u8]) -> Bool {
+  claim node < @messages.size and (id.has('\n') or result == (@id_of(node) == id))
+
   bytes = @bytes_from(node)
   id.size < bytes.size and bytes[id.size] == '\n' and bytes[..id.size] == id
 }
 
-// A node's record, or nothing if there's no such node.
-pub spec fn Collection.text_of(self, node: Int) -> [u8] {
-  address = @addresses.get(node) else return []
-  buffer = @records.get(address.segment) else return []
-  end = if @addresses.get(node + 1) is some(next) and next.segment == address.segment {
-    Int(next.offset)
-  } else {
-    buffer.size
-  }
-
-  if address.offset <= end {
-    buffer.bytes[min(address.offset, buffer.bytes.size)..].first_items(end - address.offset)
-  } else {
-    []
-  }
-}
-
-pub spec fn Collection.ids(self) -> List<List<u8>> {
-  range_list(0, @message_count).map(message => id_in(@text_of(message)))
-}
-
-// Whether one node has all of another's paragraphs and attachments, byte for byte.
-pub spec fn Collection.covers(self, node: Node, other: Node) -> Bool {
-  every item in items_in(@text_of(other)) { items_in(@text_of(node)).has(item) }
-}
-
 pub inline fn Collection.record(self, node: Node) -> Record {
-  claim result.text() == @text_of(node)
+  claim id_in(result.text()) == @id_of(node) and items_in(result.text()) == @items_of(node)
 
   Address { segment, offset } = @addresses[node]
   end = if @addresses.get(node + 1) is some(next) and next.segment == segment {
@@ -165,6 +328,7 @@ pub inline fn Collection.record(self, node: Node) -> Record {
     @records[segment].size
   }
 
+  proof record_is_read(@messages, @addresses, @records, node)
   Record { bytes: @records[segment].bytes[offset..], size: end - offset }
 }
 
@@ -192,6 +356,8 @@ pub fn segment_in(input: [u8], span: Span, tuning: Tuning) -> Segment {
 
 // Parses a case that's already in memory.
 pub fn Collection.of(input: [u8], tuning: Tuning) -> Collection {
+  claim if succeeds { result.can_be_linked() }
+
   Collection(parallel.map(spans_of(input.size, 4, tuning), span => segment_in(input, span, tuning)))
 }
 

@@ -117,3 +117,13 @@ pub proof fn sort_makes_group(sorted: [Int], keys: [Int], key: Int) {
     if sorted[later] < sorted[place] { places_are_in_order(keys, sorted[later], sorted[place]) }
   }
 }
+
+// Returns which part a position is in, where `bounds` has each part's start, and the last one's
+// end.
+pub spec fn part_of(bounds: [Int], at: Int) -> Int {
+  require bounds.size > 0, bounds[0] <= at < bounds[bounds.size - 1]
+  claim 0 <= result < bounds.size - 1 and bounds[result] <= at < bounds[result + 1]
+
+  last = bounds.size - 2
+  if bounds[last] <= at { last } else { part_of(bounds[..last + 1], at) }
+}

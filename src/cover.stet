@@ -257,7 +257,7 @@ pub simd fn judge(rows: [Row], collection: Collection, tuning: Tuning) -> Judged
   for at, row in reverse rows {
     invariant records.size == rows.size - at
     invariant every k, record in records {
-      record.text() == collection.text_of(rows[rows.size - 1 - k].node)
+      items_in(record.text()) == collection.items_of(rows[rows.size - 1 - k].node)
     }
 
     if rows.get(at - 2 * lookahead) is some(above) { collection.prefetch_bounds(above.node) }

@@ -24,7 +24,7 @@ pub spec fn word_in(line: [u8]) -> [u8] {
 pub spec fn value_in(line: [u8]) -> [u8] {
   opaque
 
-  line.trim()[line.trim().find_in_or_end(blanks)..].trim_start()
+  line.trim()[line.trim().find_in_or_end(blanks)..].trim()
 }
 
 pub spec fn kind_named(word: [u8]) -> Kind {

@@ -1,9 +1,12 @@
 // Finds each message's parent, and makes placeholders for the parents that are missing.
 import parallel
-import ./collection { Collection, Node, no_node }
-import ./id_table { Batch, IdTable, Repeat, hashes_in }
+import ./case_file { Message, joined }
+import ./collection { Collection, Node, messages_in_runs, no_node }
+import ./counting
+import ./id_table { Batch, IdTable, Repeat, hashes_in, is_first, is_repeat }
 import ./lines { is_blank }
-import ./tuning { Tuning, lookahead }
+import ./segment { hashes_of, references_of }
+import ./tuning { Tuning, hash_of, lookahead }
 import ./wide
 
 part proofs/links
@@ -12,11 +15,32 @@ const group_size = 64
 
 pub type LinkError = repeated_id(Repeat) | too_many_ids
 
+pub spec fn ids_of(messages: [Message]) -> List<List<u8>> { messages.map(message => message.id) }
+
+// Whether `node` is the message with this identifier, or is `no_node` and there's no such message.
+spec fn is_found(messages: [Message], id: [u8], node: Node) -> Bool {
+  if node == no_node {
+    every message in messages { message.id != id }
+  } else {
+    node < messages.size and messages[node].id == id
+  }
+}
+
 // The messages that are present, by identifier.
 type Present { collection: read Collection, index: IdTable, tuning: Tuning }
+  claim @collection.messages.size < no_node
+  claim every node, message in @collection.messages {
+    @index.has(hash_of(message.id, @tuning.hash_mask), Node(node))
+  }
+  claim every hash: u64 {
+    every node: Node {
+      if @index.has(hash, node) { node < @collection.messages.size }
+    }
+  }
 
 fn Present.find(self, id: [u8]) -> Node? {
-  claim if result is some(node) { @collection.has_id(node, id) }
+  proved require not id.has('\n')
+  claim result != no_node and is_found(@collection.messages, id, result else no_node)
 
   @index.start(@tuning.hash(id)).finish(node => @collection.has_id(node, id))
 }
@@ -26,11 +50,25 @@ fn Present.find(self, id: [u8]) -> Node? {
 // all the identifiers, so those waits overlap.
 simd fn Present.find_group(self, ids: [[u8]], edit found: [Node]) {
   require found.size == ids.size, ids.size <= group_size
-  claim every i in 0..ids.size { found[i] == no_node or @collection.has_id(found[i], ids[i]) }
+  proved require every id in ids { not id.has('\n') }
+  claim every i in 0..ids.size { is_found(@collection.messages, ids[i], found[i]) }
 
   var lookups = [@index.start(0); group_size]
-  for i, id in ids { lookups[i] = @index.start(@tuning.hash(id)) }
+  for i, id in ids {
+    invariant every done in 0..i {
+      every node: Node {
+        lookups[done].has(node) == @index.has(hash_of(ids[done], @tuning.hash_mask), node)
+      }
+    }
+
+    lookups[i] = @index.start(@tuning.hash(id))
+  }
+
   for i in 0..ids.size {
+    invariant every done in 0..i {
+      found[done] != no_node or is_found(@collection.messages, ids[done], no_node)
+    }
+
     found[i] = lookups[i].finish(_ => true) else no_node
     @collection.prefetch_address(found[i])
   }
@@ -43,6 +81,10 @@ simd fn Present.find_group(self, ids: [[u8]], edit found: [Node]) {
   }
 
   for i, id in ids {
+    invariant every at in 0..ids.size {
+      if at < i or found[at] == no_node { is_found(@collection.messages, ids[at], found[at]) }
+    }
+
     if found[i] != no_node and not @collection.has_id(found[i], id) {
       found[i] = @find(id) else no_node
     }
@@ -50,8 +92,17 @@ simd fn Present.find_group(self, ids: [[u8]], edit found: [Node]) {
 }
 
 fn Present.find_all(self, ids: [[u8]]) -> List<Node> {
+  proved require every id in ids { not id.has('\n') }
+  claim result.size == ids.size
+    and every i, id in ids { is_found(@collection.messages, id, result[i]) }
+
   var found = List.filled(ids.size, no_node)
   for k in 0..ids.size.ceil_div(group_size) {
+    invariant found.size == ids.size
+    invariant every i in 0..min(k * group_size, ids.size) {
+      is_found(@collection.messages, ids[i], found[i])
+    }
+
     @find_group(ids.chunk_up_to(k, group_size), edit found.chunk_up_to(k, group_size))
   }
 
@@ -59,7 +110,7 @@ fn Present.find_all(self, ids: [[u8]]) -> List<Node> {
 }
 
 // A message whose last `size` references are missing. `ancestor` is the one before those.
-data Gap { message: Node, size: Size, ancestor: Node }
+data Gap { message: Node, size: Size, ancestor: Node, ids: ProofOnly<List<List<u8>>> }
 
 // Gaps in input order. `missing` has the identifiers of each in turn, nearest first, a line each.
 data Gaps { gaps: List<Gap> = [], missing: List<u8> = [] }
@@ -69,24 +120,53 @@ data Orphan { message: Node, references: [u8] }
 
 // Goes back through each orphan's references until one is present.
 fn measure_gaps(orphans: [Orphan], present: Present) -> Gaps {
+  proved require every orphan in orphans { is_orphan(orphan, present.collection.messages) }
+  claim result.are_right(present.collection.messages) and result.gaps.size == orphans.size
+  claim every k, orphan in orphans { result.gaps[k].message == orphan.message }
+
+  spec messages = present.collection.messages
   var ids = List<[u8]>(), bounds: List<Int> = [0]
-  for orphan in orphans {
-    for id in orphan.references.words() { ids.push(id) }
+  for k, orphan in orphans {
+    invariant bounds.size == k + 1 and bounds[k] == ids.size and every id in ids { is_word(id) }
+    invariant every done in 0..k {
+      0 <= bounds[done] < bounds[done + 1] <= ids.size
+        and orphans[done].references.word_list().last() == ids[bounds[done + 1] - 1]
+    }
+
+    spec before = ids
+    for id in orphan.references.words() {
+      invariant ids + _rest.remaining() == before + orphan.references.word_list()
+
+      ids.push(id)
+    }
+
+    prove ids == before + orphan.references.word_list()
     bounds.push(ids.size)
   }
 
   nodes = present.find_all(ids)
   var found = Gaps {}
   for k, orphan in orphans {
-    var gap = Gap { message: orphan.message, size: 0, ancestor: no_node }
+    invariant found.are_right(messages) and found.gaps.size == k
+    invariant every done in 0..k { found.gaps[done].message == orphans[done].message }
+
+    var gap = Gap { message: orphan.message, size: 0, ancestor: no_node, ids: proof_only([]) }
+    prove nodes[bounds[k + 1] - 1] == no_node
     for at in reverse bounds[k]..bounds[k + 1] {
+      invariant gap.ancestor == no_node and gap.size == gap.ids.size == bounds[k + 1] - at
+      invariant gap.size == 0 or gap.ids[0] == ids[bounds[k + 1] - 1]
+      invariant every id in gap.ids { is_word(id) and is_found(messages, id, no_node) }
+      invariant found.missing == joined(missing_in(found.gaps) + gap.ids)
+
       gap.ancestor = nodes[at]
       if gap.ancestor != no_node { break }
       found.missing.extend(ids[at])
       found.missing.push('\n')
       gap.size += 1
+      gap.ids = proof_only(gap.ids + [ids[at]])
     }
 
+    prove gap.is_right(messages)
     found.gaps.push(gap)
   }
 
@@ -95,34 +175,82 @@ fn measure_gaps(orphans: [Orphan], present: Present) -> Gaps {
 
 // Returns where the last reference starts, in the line from `start` to `end`.
 inline fn last_reference(text: [u8], start: Int, end: Int) -> Int {
+  proved require 0 <= start <= end <= text.size and (start == 0 or text[start - 1] == '\n')
+  proved require every at in start..end { text[at] >= ' ' or text[at] == '\t' }
+  claim start <= result <= end and (result == start or is_blank(text[result - 1]))
+  claim every at in result..end { text[at] > ' ' }
+
   if end >= 64 {
     separators = wide.mask64(text, end - 64, byte => byte <= ' ')
+    proof highest_bit(separators)
+    prove every at in end - 64..end { has_bit(separators, at - (end - 64)) == (text[at] <= ' ') }
     if separators != 0 { return end - separators.leading_zeros() }
   }
 
   var at = end
-  while at > start and not is_blank(text[at - 1]) { at -= 1 }
+  while at > start and not is_blank(text[at - 1]) {
+    invariant start <= at <= end and every i in at..end { text[i] > ' ' }
+
+    at -= 1
+  }
+
   at
 }
 
 // Sets the parent of each message in a run whose parent is present, and returns the other ones.
 // `references` has a line for each message, and a margin.
 simd fn find_parents(references: [u8], first: Int, present: Present, edit parents: [Node]) -> Gaps {
+  proved require 0 <= first <= present.collection.messages.size - parents.size
+  proved require every message in present.collection.messages { message.is_well_formed() }
+  proved require joined(references_of(present.collection.messages)[first..first + parents.size])
+    .is_prefix_of(references)
+  claim result.are_right(present.collection.messages)
+  claim every i, parent in parents {
+    is_linked(present.collection.messages, first + i, parent, result.gaps)
+  }
+
+  spec messages = present.collection.messages
+  spec own = references_of(messages)[first..first + parents.size]
   var orphans = List<Orphan>(), at = 0
   var lines = [references[..0]; group_size], last_ids = [references[..0]; group_size]
   for start in 0..parents.size by group_size {
+    invariant at == joined(own.first_items(start)).size
+    invariant every orphan in orphans { is_orphan(orphan, messages) }
+    invariant every done in 0..min(start, parents.size) {
+      is_linked_or_orphan(messages, first + done, parents[done], orphans)
+    }
+
     edit group = parents[start..].first_items(group_size)
     for i in 0..group.size {
+      invariant at == joined(own[..start + i]).size
+      invariant every done in 0..i {
+        lines[done] == own[start + done]
+          and is_last_id(last_ids[done], messages[first + start + done])
+      }
+
       references.prefetch(at + 1024)
       references.prefetch(at + 1088)
+      proof line_is_in_place(own, start + i, references)
+      prove messages[first + start + i].is_well_formed()
       end = wide.find_far(references, at, byte => byte == '\n')
+      prove end == at + own[start + i].size
       lines[i] = references[at..end]
-      last_ids[i] = references[last_reference(references, at, end)..end]
+      id_start = last_reference(references, at, end)
+      last_ids[i] = references[id_start..end]
+      prove last_ids[i] == own[start + i][id_start - at..]
+      proof last_id_is_parent(messages[first + start + i], id_start - at)
       at = end + 1
     }
 
     present.find_group(last_ids[..group.size], edit group)
+    spec earlier = orphans
     for i in 0..group.size {
+      invariant earlier.is_prefix_of(orphans)
+        and every orphan in orphans { is_orphan(orphan, messages) }
+      invariant every done in 0..i {
+        is_linked_or_orphan(messages, first + start + done, group[done], orphans)
+      }
+
       if (group[i] == no_node) & (lines[i].size > 0) {
         orphans.push(Orphan { message: Node(first + start + i), references: lines[i] })
       }
@@ -156,27 +284,51 @@ fn bridge_gaps(
   edit parents: List<Node>,
   gaps: [Gap],
   missing: [[u8]],
+  messages: ProofOnly<List<Message>>,
   tuning: Tuning,
 ) -> List<[u8]> {
+  proved require missing == missing_in(gaps) and every gap in gaps { gap.is_right(messages) }
+  proved require parents.size == messages.size and parents.size + missing.size < no_node
+  proved require every node, parent in parents { is_linked(messages, node, parent, gaps) }
+  claim are_parents(parents, messages, ids_of(messages) + result)
+  claim result.all_distinct(id => id) and every id in result { missing.has(id) }
   from missing
 
   mentions = first_mentions(missing, tuning)
   var ids = List<[u8]>(), placeholders = List.filled(missing.size, no_node), gap_start = 0
   for k, gap in gaps {
+    invariant gap_start == missing_in(gaps[..k]).size and ids.size <= gap_start
+    invariant are_placeholders(placeholders, missing, ids, messages.size)
+    invariant are_bridged(parents, messages, ids, gaps, k)
+
     if gaps.get(k + lookahead) is some(later) { parents.prefetch(later.message) }
+    proof gap_is_in_place(gaps, k)
     var child = gap.message
-    for mention in mentions[gap_start..gap_start + gap.size] {
+    for step, mention in mentions[gap_start..gap_start + gap.size] {
+      invariant ids.size <= gap_start + step
+        and are_placeholders(placeholders, missing, ids, messages.size)
+      invariant are_bridged(parents, messages, ids, gaps, k)
+      invariant if step == 0 {
+        child == gap.message
+      } else {
+        child >= messages.size and parents[gap.message] != no_node
+      }
+
       if parents[child] != no_node { break }
+      prove missing[mention] == gap.ids[step] and is_first(missing, mention)
       if placeholders[mention] == no_node {
         placeholders[mention] = Node(parents.size)
         ids.push(missing[mention])
         parents.push(no_node)
       }
 
+      prove are_placeholders(placeholders, missing, ids, messages.size)
+      prove are_bridged(parents, messages, ids, gaps, k)
       parents[child] = placeholders[mention]
       child = placeholders[mention]
     }
 
+    prove parents[gap.message] != no_node
     if parents[child] == no_node { parents[child] = gap.ancestor }
     gap_start += gap.size
   }
@@ -184,13 +336,36 @@ fn bridge_gaps(
   ids
 }
 
+// Rule 4: a message's parent is the node that its last reference names, if it has one. `ids` has
+// each node's identifier.
+pub spec fn are_parents(parents: [Node], messages: [Message], ids: [[u8]]) -> Bool {
+  messages.size <= parents.size == ids.size
+    and parents.size < no_node
+    and (every parent in parents { parent == no_node or parent < parents.size })
+    and every node, message in messages { ids.get(parents[node]) == message.parent_id() }
+}
+
 // Adds the placeholders to the collection, and returns each node's parent, which may be `no_node`.
 // The parents can form loops.
 pub fn resolve(edit collection: Collection, tuning: Tuning) -> List<Node> {
+  proved require collection.can_be_linked()
+  claim (old collection.messages).is_prefix_of(collection.messages)
+  claim if succeeds {
+    are_parents(result, old collection.messages, ids_of(collection.messages))
+  }
+
+  // No repeat gets through, no present message gets a placeholder, and no missing one gets two.
+  claim if succeeds { ids_of(collection.messages).all_distinct(id => id) }
+  claim if fails LinkError.repeated_id(repeat) {
+    is_repeat(repeat, ids_of(old collection.messages))
+  }
+
   if collection.message_count >= no_node { fail LinkError.too_many_ids }
+  spec messages = collection.messages
+  runs = collection.runs()
   index = IdTable(
-    collection.take_id_batches(),
-    proof_only(collection.ids()),
+    collection.take_id_batches(tuning),
+    proof_only(ids_of(messages)),
     (first, second) => collection.id(first) == collection.id(second),
   )
   if index.first_repeat is some(repeat) { fail LinkError.repeated_id(repeat) }
@@ -198,17 +373,43 @@ pub fn resolve(edit collection: Collection, tuning: Tuning) -> List<Node> {
   references = collection.take_references()
   present = Present { collection, index, tuning }
   var parents = List.filled(collection.message_count, Node(0))
-  runs = collection.runs()
   var firsts: List<Int> = [0]
-  for k, (_, run) in runs { firsts.push(firsts[k] + run.count) }
+  for k, (_, run) in runs {
+    invariant firsts.size == k + 1
+      and every done in 0..=k { firsts[done] == messages_in_runs(runs[..done]) }
+    invariant every done in 0..k { firsts[done + 1] == firsts[done] + runs[done].1.count }
+    invariant every later in 0..=k {
+      every done in 0..later { firsts[done] <= firsts[later] }
+    }
+
+    firsts.push(firsts[k] + run.count)
+  }
+
   found = parallel.map_parts(edit parents, firsts, (k, edit part) => {
     (segment, run) = runs[k]
     find_parents(references[segment].bytes[run.references_start..], firsts[k], present, edit part)
   })
 
-  missing = parallel.map(found, run => run.missing.lines()).flatten()
+  prove every run in found { run.are_right(messages) }
+  prove every k, run in found {
+    every node in firsts[k]..firsts[k + 1] { is_linked(messages, node, parents[node], run.gaps) }
+  }
+
+  missing_in_runs = parallel.map(found, run => run.missing.lines())
+  missing = missing_in_runs.flatten()
   if parents.size + missing.size >= no_node { fail LinkError.too_many_ids }
-  ids = bridge_gaps(edit parents, found.flat_map(run => run.gaps), missing, tuning)
+  gaps = found.flat_map(run => run.gaps)
+  proof gaps_are_joined(found, missing_in_runs, messages)
+  prove every node, parent in parents { is_linked(messages, node, parent, gaps) } by {
+    k = counting.part_of(firsts, node)
+    prove is_linked(messages, node, parent, found[k].gaps)
+  }
+
+  ids = bridge_gaps(edit parents, gaps, missing, proof_only(messages), tuning)
+  proof missing_are_absent(gaps, messages)
+  prove every id in ids { is_word(id) and is_found(messages, id, no_node) }
+  prove ids_of(messages).all_distinct(id => id)
   collection.add_placeholders(ids, tuning)
+  prove ids_of(collection.messages) == ids_of(messages) + ids
   parents
 }

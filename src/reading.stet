@@ -7,6 +7,8 @@ import ./segment { Segment, Span }
 import ./tuning { Tuning }
 
 fn read_file(file: io.File, tuning: Tuning) -> Collection {
+  claim if succeeds { result.can_be_linked() }
+
   // A small file isn't worth the threads, and some, as in /proc, don't report their true size.
   if file.size() <= tuning.least_span_bytes { return Collection.of(file.read_all(), tuning) }
 
@@ -68,6 +70,8 @@ fn Piece.segments(self, tuning: Tuning) -> List<Segment> {
 }
 
 fn read_stream(take reader: io.Reader, tuning: Tuning) -> Collection {
+  claim if succeeds { result.can_be_linked() }
+
   (segments, _) = cores.fold_stream(
     Stream { reader },
     (edit stream) => stream.next(tuning.least_span_bytes),
@@ -82,6 +86,8 @@ fn read_stream(take reader: io.Reader, tuning: Tuning) -> Collection {
 
 // Reads standard input if there's no path.
 pub fn read_case(path: Path?, tuning: Tuning) -> Collection {
+  claim if succeeds { result.can_be_linked() }
+
   if path is some(named) {
     if io.stat(named)?.kind is some(:file) { return read_file(io.open(named), tuning) }
   } else if io.open_stdin() is some(file) {

@@ -20,6 +20,8 @@ fn explain(error: links.LinkError, collection: Collection) -> Text {
 }
 
 pub fn rebuild(take collection: Collection, tuning: Tuning) -> Rebuilt {
+  proved require collection.can_be_linked()
+
   parents = links.resolve(edit collection, tuning) catch error {
     fail BadInput { message: explain(error, collection) }
   }

@@ -23,7 +23,7 @@ const second_key: u64 = 0xbf58_476d_1ce4_e5b9
 inline fn mix(a: u64, b: u64) -> u64 { (a *% b) ^ a.mul_high(b) }
 
 // Takes one multiplication for 16 bytes, and on a paragraph is over twice as fast as xxh64.
-pub inline fn Tuning.hash(self, bytes: [u8]) -> u64 {
+pub inline fn full_hash(bytes: [u8]) -> u64 {
   claim never panics
   claim terminates
 
@@ -36,7 +36,14 @@ pub inline fn Tuning.hash(self, bytes: [u8]) -> u64 {
   // The last two words may overlap each other, and those before them.
   low = bytes.last_items(16).load_le64_padded()
   high = bytes.last_items(8).load_le64_padded()
-  mix(mix(low ^ second_key, high ^ hash), first_key) & @hash_mask
+  mix(mix(low ^ second_key, high ^ hash), first_key)
+}
+
+pub inline fn Tuning.hash(self, bytes: [u8]) -> u64 { full_hash(bytes) & @hash_mask }
+
+// The hash of any text that the program can hold.
+pub spec fn hash_of(bytes: [u8], mask: u64) -> u64 {
+  if bytes.size <= 1 << 48 { full_hash(bytes) & mask } else { 0 }
 }
 
 test "every byte changes the hash" {

@@ -66,9 +66,13 @@ pub inline fn common_size(first: [u8], second: [u8], limit: Int) -> Int {
 
 // Copies at least `size` bytes, `step` at a time.
 pub inline fn copy_over(from: [u8], edit to: [u8], size: Int, step: Size) {
+  claim size <= from.size and size <= to.size and every i in 0..size { to[i] == from[i] }
+
   to[..step].copy_from(from[..step])
   var at = step
   loop {
+    invariant at <= from.size and at <= to.size and every i in 0..at { to[i] == from[i] }
+
     if at >= size { return }
     to[at..][..step].copy_from(from[at..][..step])
     at += step

@@ -38,7 +38,7 @@ spec fn are_replies(
   (every reply in replies {
     start <= reply.row < end
       and is_listed(rows, collection, covers, reply.row)
-      and reply.body.item_list() == items_in(collection.text_of(rows[reply.row].node))
+      and reply.body.item_list() == collection.items_of(rows[reply.row].node)
   })
     and every at in start..end {
       if is_listed(rows, collection, covers, at) {

@@ -47,5 +47,5 @@ proof fn usual_line_is_read(window: [u8], at: Int, start: Int, value_end: Int, e
   prove start < value_end
   prove line.trim() == window[at..value_end]
   prove line.trim().find_in_or_end(blanks) == start - 1 - at
-  prove window[start - 1..value_end].trim_start() == window[start..value_end]
+  prove window[start - 1..value_end].trim() == window[start..value_end]
 }

@@ -5,3 +5,189 @@ proof fn chunks_are_whole(batches: [Batch], chunks: [[u64]]) {
   require batches.size == chunks.size, every k, batch in batches { batch.hashes == chunks[k] }
   claim hashes_in(batches) == chunks.flat_map(chunk => chunk)
 }
+
+spec fn is_word(id: [u8]) -> Bool { not id.has('\n') and not id.has('\r') }
+
+spec fn is_orphan(orphan: Orphan, messages: [Message]) -> Bool {
+  message = messages.get(orphan.message) else return false
+  orphan.references == (message.references else [])
+    and message.parent_id() is some(id)
+    and is_found(messages, id, no_node)
+}
+
+spec fn Gap.is_right(self, messages: [Message]) -> Bool {
+  message = messages.get(@message) else return false
+  0 < @size == @ids.size
+    and message.parent_id() == @ids[0]
+    and (@ancestor == no_node or @ancestor < messages.size)
+    and every id in @ids { is_word(id) and is_found(messages, id, no_node) }
+}
+
+spec fn missing_in(gaps: [Gap]) -> List<List<u8>> { gaps.flat_map(gap => gap.ids) }
+
+spec fn Gaps.are_right(self, messages: [Message]) -> Bool {
+  @missing == joined(missing_in(@gaps)) and every gap in @gaps { gap.is_right(messages) }
+}
+
+// Whether a message has its parent, if that's present.
+spec fn has_present_parent(messages: [Message], node: Int, parent: Node) -> Bool {
+  message = messages.get(node) else return false
+  if parent == no_node {
+    message.parent_id() is none
+  } else {
+    parent < messages.size and message.parent_id() == messages[parent].id
+  }
+}
+
+spec fn is_linked_or_orphan(
+  messages: [Message],
+  node: Int,
+  parent: Node,
+  orphans: [Orphan],
+) -> Bool {
+  has_present_parent(messages, node, parent)
+    or (parent == no_node and any orphan in orphans { orphan.message == node })
+}
+
+spec fn is_linked(messages: [Message], node: Int, parent: Node, gaps: [Gap]) -> Bool {
+  has_present_parent(messages, node, parent)
+    or (parent == no_node and any gap in gaps { gap.message == node })
+}
+
+// Whether this is a message's last reference, or is empty because it has none.
+spec fn is_last_id(id: [u8], message: Message) -> Bool {
+  not id.has('\n')
+    and (id.size == 0) == ((message.references else []).size == 0)
+    and message.parent_id() == if id.size == 0 { none } else { some(id) }
+}
+
+proof fn highest_bit(mask: u64) {
+  claim mask == 0 or has_bit(mask, 63 - mask.leading_zeros())
+  claim every k in 0..64 { k < 64 - mask.leading_zeros() or not has_bit(mask, k) }
+}
+
+proof fn line_is_in_place(all: [[u8]], k: Int, text: [u8]) {
+  require 0 <= k < all.size, joined(all).is_prefix_of(text)
+  claim joined(all[..k + 1]).size == joined(all[..k]).size + all[k].size + 1 <= text.size
+  claim every at in joined(all[..k]).size..joined(all[..k]).size + all[k].size {
+    text[at] == all[k][at - joined(all[..k]).size]
+  }
+
+  claim text[joined(all[..k]).size + all[k].size] == '\n'
+  claim k == 0 or (joined(all[..k]).size > 0 and text[joined(all[..k]).size - 1] == '\n')
+
+  prove joined(all) == joined(all[..k]) + all[k] + ['\n'] + joined(all[k + 1..])
+
+  if k > 0 {
+    prove joined(all[..k]) == joined(all[..k - 1]) + all[k - 1] + ['\n']
+  }
+}
+
+proof fn last_word(line: [u8], start: Int) {
+  require 0 <= start < line.size, start == 0 or is_blank(line[start - 1])
+  require every at in start..line.size { line[at] > ' ' }
+  claim line.word_list().last() == line[start..]
+  decreases line.size
+
+  first = line.word_start(0)
+  end = line.word_end(first + 1)
+  if first < start {
+    prove end < start
+    last_word(line[end..], start - end)
+  } else {
+    prove first == start and end == line.size
+  }
+}
+
+proof fn last_id_is_parent(message: Message, start: Int) {
+  require message.is_well_formed(), 0 <= start <= (message.references else []).size
+  require start == 0 or is_blank((message.references else [])[start - 1])
+  require every byte in (message.references else [])[start..] { byte > ' ' }
+  claim is_last_id((message.references else [])[start..], message)
+
+  line = message.references else []
+  if line.size > 0 { last_word(line, start) }
+}
+
+proof fn words_are_lines(ids: [[u8]]) {
+  require every id in ids { is_word(id) }
+  claim joined(ids).line_list() == ids
+
+  if ids.size > 0 {
+    words_are_lines(ids[1..])
+    prove joined(ids) == ids[0] + ['\n'] + joined(ids[1..])
+    prove joined(ids).find_or_end('\n') == ids[0].size
+    prove joined(ids)[ids[0].size + 1..] == joined(ids[1..])
+  }
+}
+
+proof fn gaps_are_joined(found: [Gaps], missing: [List<List<u8>>], messages: [Message]) {
+  require found.size == missing.size
+  require every k, run in found {
+    run.are_right(messages) and missing[k] == run.missing.line_list()
+  }
+
+  claim missing.flat_map(ids => ids) == missing_in(found.flat_map(run => run.gaps))
+  decreases found.size
+
+  if found.size > 0 {
+    last = found.size - 1
+    gaps_are_joined(found[..last], missing[..last], messages)
+    words_are_lines(missing_in(found[last].gaps))
+  }
+}
+
+proof fn gap_is_in_place(gaps: [Gap], k: Int) {
+  require 0 <= k < gaps.size
+  claim missing_in(gaps[..k + 1]).size
+    == missing_in(gaps[..k]).size + gaps[k].ids.size
+    <= missing_in(gaps).size
+  claim every at, id in gaps[k].ids { missing_in(gaps)[missing_in(gaps[..k]).size + at] == id }
+
+  prove missing_in(gaps) == missing_in(gaps[..k]) + gaps[k].ids + missing_in(gaps[k + 1..])
+}
+
+// Whether each placeholder so far is noted at the first mention of its identifier, and only there.
+spec fn are_placeholders(
+  placeholders: [Node],
+  missing: [[u8]],
+  ids: [[u8]],
+  message_count: Int,
+) -> Bool {
+  placeholders.size == missing.size
+    and (every mention, node in placeholders {
+      node == no_node or ids.get(node - message_count) == missing[mention]
+    })
+    and every at, id in ids {
+      missing.find(id) is some(mention) and placeholders[mention] == message_count + at
+    }
+}
+
+// Whether each message has its parent, unless it's waiting in a gap from `next` on.
+spec fn are_bridged(
+  parents: [Node],
+  messages: [Message],
+  ids: [[u8]],
+  gaps: [Gap],
+  next: Int,
+) -> Bool {
+  parents.size == messages.size + ids.size
+    and (every parent in parents { parent == no_node or parent < parents.size })
+    and every node, message in messages {
+      parent = parents[node]
+      if parent == no_node {
+        message.parent_id() is none or any k in max(next, 0)..gaps.size { gaps[k].message == node }
+      } else if parent < messages.size {
+        message.parent_id() == messages[parent].id
+      } else {
+        message.parent_id() == ids[parent - messages.size]
+      }
+    }
+}
+
+proof fn missing_are_absent(gaps: [Gap], messages: [Message]) {
+  require every gap in gaps { gap.is_right(messages) }
+  claim every id in missing_in(gaps) { is_word(id) and is_found(messages, id, no_node) }
+
+  if gaps.size > 0 { missing_are_absent(gaps[..gaps.size - 1], messages) }
+}

@@ -1,0 +1,108 @@
+// What a case file means, as README.md describes it. This is only for claims, and is never run.
+import ./bodies { lines_in }
+import ./lines { is_blank, is_control, kind_named, value_in, word_in }
+
+// An item is a paragraph, or a space and then an attachment.
+pub spec data Message { id: List<u8>, references: List<u8>?, items: List<List<u8>> }
+
+// Whether a line can come after these messages.
+pub spec fn is_allowed(messages: [Message], line: [u8]) -> Bool {
+  value = value_in(line)
+  match kind_named(word_in(line)) {
+    :blank => true
+    :message => value.size > 0
+      and every byte in value { not is_blank(byte) and not is_control(byte) }
+    :references => (messages.last() is some(latest) and latest.references is none)
+      and every byte in value { is_blank(byte) or not is_control(byte) }
+    :paragraph => messages.size > 0
+    :attachment => messages.size > 0 and any byte in value { is_blank(byte) }
+    :unknown => false
+  }
+}
+
+// The messages, once another line has been read.
+pub spec fn after_line(messages: [Message], line: [u8]) -> List<Message> {
+  (kind, value) = (kind_named(word_in(line)), value_in(line))
+  if kind is :message {
+    return messages + [Message { id: value, references: none, items: [] }]
+  }
+
+  latest = messages.last() else return messages
+  messages.with_item_at(messages.size - 1, match kind {
+    :references => Message { ..latest, references: value }
+    :paragraph if value.size > 0 => Message { ..latest, items: latest.items + [value] }
+    :attachment => Message { ..latest, items: latest.items + [[' '] + value] }
+    else => latest
+  })
+}
+
+pub spec fn messages_in(lines: [[u8]]) -> List<Message> {
+  opaque
+
+  last = lines.last() else return []
+  after_line(messages_in(lines[..lines.size - 1]), last)
+}
+
+pub spec fn are_allowed(lines: [[u8]]) -> Bool {
+  opaque
+
+  last = lines.last() else return true
+  earlier = lines[..lines.size - 1]
+  are_allowed(earlier) and not last.has('\n') and is_allowed(messages_in(earlier), last)
+}
+
+// The identifier of the message that it replies to, which is its last reference.
+pub spec fn Message.parent_id(self) -> List<u8>? { (@references else []).word_list().last() }
+
+// These lines, with a line feed after each.
+pub spec fn joined(lines: [[u8]]) -> List<u8> { lines.flat_map(line => line + ['\n']) }
+
+pub spec fn Message.record(self) -> List<u8> { @id + ['\n'] + joined(@items) }
+
+pub proof fn one_more_line(lines: [[u8]], line: [u8]) {
+  claim messages_in(lines + [line]) == after_line(messages_in(lines), line)
+  claim are_allowed(lines + [line])
+    == (are_allowed(lines) and not line.has('\n') and is_allowed(messages_in(lines), line))
+  claim joined(lines + [line]) == joined(lines) + line + ['\n']
+}
+
+pub proof fn joined_lines_split(lines: [[u8]]) {
+  require every line in lines { not line.has('\n') }
+  claim lines_in(joined(lines)) == lines
+
+  if lines.size > 0 {
+    joined_lines_split(lines[1..])
+    prove joined(lines) == lines[0] + ['\n'] + joined(lines[1..])
+    prove joined(lines).find('\n') == lines[0].size
+    prove joined(lines)[lines[0].size + 1..] == joined(lines[1..])
+  }
+}
+
+// What every message that's read from allowed lines is like.
+pub spec fn Message.is_well_formed(self) -> Bool {
+  references = @references else []
+  @id.size > 0
+    and (every byte in @id { byte > ' ' })
+    and (every item in @items { not item.has('\n') })
+    and (every byte in references { byte >= ' ' or byte == '\t' })
+    and (references.size == 0 or references[references.size - 1] > ' ')
+}
+
+pub proof fn messages_are_well_formed(lines: [[u8]]) {
+  require are_allowed(lines)
+  claim every message in messages_in(lines) { message.is_well_formed() }
+
+  if lines.last() is some(last) {
+    earlier = lines[..lines.size - 1]
+    prove lines == earlier + [last]
+    one_more_line(earlier, last)
+    messages_are_well_formed(earlier)
+    value_is_trimmed(last)
+  }
+}
+
+proof fn value_is_trimmed(line: [u8]) {
+  claim line.has('\n') or not value_in(line).has('\n')
+  claim value_in(line).last() is none
+    or (value_in(line).last() is some(byte) and not is_blank(byte))
+}
