@@ -1,10 +1,13 @@
 // Finds each node's root by pointer jumping. In each round every node adopts its ancestor's
 // ancestor, so a chain of a million replies takes 20 rounds, each of which runs on all cores.
 import parallel
+import ./climbing { Steps, are_nodes, are_roots, climb, is_root_of, is_top }
 import ./collection { Node, no_node }
 import ./loops { lowest_in_loops }
 import ./node_set { NodeSet }
 import ./tuning { Tuning, lookahead }
+
+part proofs/roots
 
 // A node that hasn't reached a root yet.
 data Jumper { node: Node, ancestor: Node }
@@ -17,12 +20,25 @@ fn start_jumpers(
   tops: NodeSet,
   edit ancestors: [Node],
 ) -> List<Jumper> {
+  proved require are_nodes(parents) and are_tops(tops, parents) and first >= 0
+  claim every i, ancestor in ancestors { ancestor == climb(parents, first + i, 1) }
+  claim are_jumpers(result, parents, first, first + ancestors.size, 1, 1)
+
   var jumpers = List.filled(ancestors.size, Jumper { node: 0, ancestor: 0 }), count = 0
   for i in 0..ancestors.size {
+    invariant 0 <= count <= i and jumpers.size == ancestors.size
+    invariant every done in 0..i { ancestors[done] == climb(parents, first + done, 1) }
+    invariant are_jumpers(jumpers[..count], parents, first, first + i, 1, 1)
+
+    spec before = jumpers[..count]
     node = Node(first + i)
     ancestors[i] = [parents[node], node][Int(parents[node] == no_node)]
+    prove ancestors[i] == climb(parents, node, 1) and climb(parents, node, 0) == node
     jumpers[count] = Jumper { node, ancestor: ancestors[i] }
     count += Int(not tops.has(ancestors[i]))
+    prove jumpers[..count]
+      == before
+        + if is_top(parents, ancestors[i]) { [] } else { [Jumper { node, ancestor: ancestors[i] }] }
   }
 
   jumpers.truncate(count)
@@ -30,6 +46,8 @@ fn start_jumpers(
 }
 
 fn jump(edit jumpers: [Jumper], ancestors: [Node]) {
+  claim has_jumped(old jumpers, jumpers, ancestors)
+
   for i in 0..jumpers.size {
     if jumpers.get(i + 4 * lookahead) is some(later) { ancestors.prefetch(later.ancestor) }
     jumpers[i].ancestor = ancestors[jumpers[i].ancestor]
@@ -38,8 +56,21 @@ fn jump(edit jumpers: [Jumper], ancestors: [Node]) {
 
 // Copies a batch's jumps to its part of the shared list, and drops the nodes that have arrived.
 fn publish(edit jumpers: List<Jumper>, first: Int, tops: NodeSet, edit ancestors: [Node]) {
+  claim jumpers == still_jumping(old jumpers, tops)
+  claim every i, ancestor in ancestors {
+    is_published(old jumpers, first + i, (old ancestors)[i], ancestor)
+  }
+
   var count = 0
   for i in 0..jumpers.size {
+    invariant 0 <= count <= i
+      and jumpers.size == old jumpers.size
+      and jumpers[i..] == (old jumpers)[i..]
+    invariant jumpers[..count] == still_jumping((old jumpers)[..i], tops)
+    invariant every at, ancestor in ancestors {
+      is_published((old jumpers)[..i], first + at, (old ancestors)[at], ancestor)
+    }
+
     jumper = jumpers[i]
     ancestors[jumper.node - first] = jumper.ancestor
     jumpers[count] = jumper
@@ -51,39 +82,120 @@ fn publish(edit jumpers: List<Jumper>, first: Int, tops: NodeSet, edit ancestors
 
 // Gives a root to the nodes that lead into loops, which are `stuck`, in ascending order.
 fn cut_loops(stuck: [Jumper], parents: [Node], tuning: Tuning, edit roots: [Node]) {
-  for jumper in stuck { roots[jumper.node] = no_node }
+  proved require are_nodes(parents)
+    and roots.size == parents.size
+    and are_stuck(nodes_of(stuck), parents)
+  proved require every node, root in roots {
+    root != no_node and (nodes_of(stuck).has(node) or is_root_of(parents, node, root))
+  }
+
+  claim are_roots(parents, roots)
+
+  spec nodes = nodes_of(stuck)
+  for i, jumper in stuck {
+    invariant every node, root in roots {
+      root == if nodes[..i].has(node) { no_node } else { (old roots)[node] }
+    }
+
+    roots[jumper.node] = no_node
+  }
+
   members = NodeSet(roots, (_, root) => root == no_node)
-  lowest =
-    lowest_in_loops(parallel.map(stuck, jumper => members.rank(parents[jumper.node])), tuning)
-  for i, jumper in stuck { roots[jumper.node] = stuck[lowest[i]].node }
+  proof same_members_sorted(members.list(), nodes, (a, b) => a < b)
+  ranks = parallel.map(stuck, jumper => members.rank(parents[jumper.node]))
+  proof pigeonhole_in_range(nodes, node => node, 0, parents.size)
+  prove is_renumbered(parents, nodes, ranks)
+  lowest = lowest_in_loops(ranks, tuning)
+  for i, jumper in stuck {
+    invariant every node, root in roots { nodes[i..].has(node) or is_root_of(parents, node, root) }
+
+    proof root_is_renumbered(parents, nodes, ranks, i, lowest[i])
+    roots[jumper.node] = stuck[lowest[i]].node
+  }
 }
 
 // A loop has no root, so its lowest-numbered node is made one.
 pub fn find_roots(parents: [Node], tuning: Tuning) -> List<Node> {
+  proved require are_nodes(parents)
+  claim are_roots(parents, result)
+
   size = tuning.batch_size
   tops = NodeSet(parents, (_, parent) => parent == no_node)
   var ancestors = List.filled(parents.size, Node(0))
   var batches = List.filled(parents.size.ceil_div(size), List<Jumper>())
+  spec bounds = range_list(0, batches.size + 1).map(k => min(k * size, parents.size))
+  prove are_bounds(bounds, batches.size, parents.size)
   parallel.each_index(batches.size, k => {
+    invariant ancestors.size == parents.size and batches.size == bounds.size - 1
+    invariant every done in 0..k {
+      are_jumpers(batches[done], parents, bounds[done], bounds[done + 1], 1, 1)
+    }
+
+    invariant every node in 0..bounds[k] { ancestors[node] == climb(parents, node, 1) }
+
+    prove bounds[k] == k * size and bounds[k + 1] == min(k * size + size, parents.size)
     batches[k] = start_jumpers(parents, k * size, tops, edit ancestors.chunk_up_to(k, size))
   })
 
   // While any node is on its way to a root, the nearest of them arrives in each round.
   var left = batches.sum(batch => batch.size)
+  spec var length = 1
   while left > 0 {
+    invariant length >= 1 and left == batches.sum(batch => batch.size)
+    invariant are_climbs(ancestors, parents, length)
+      and are_batches(batches, bounds, parents, length, length)
+
     // All reading ends before any writing starts, so no thread's timing can change a round.
+    spec (waiting, earlier) = (batches, ancestors)
     batches.parallel_each((_, edit batch) => jump(edit batch, ancestors))
+    spec jumped = batches
+    prove every k, batch in jumped {
+      are_jumpers(batch, parents, bounds[k], bounds[k + 1], length, 2 * length)
+    } by {
+      jumps_are_doubled(waiting[k], batch, earlier, parents, bounds[k], bounds[k + 1], length)
+    }
+
     parallel.each_index(batches.size, k => {
+      invariant ancestors.size == parents.size and batches.size == jumped.size
+      invariant every at, batch in batches {
+        batch == if at < k { still_jumping(jumped[at], tops) } else { jumped[at] }
+      }
+
+      invariant every node, ancestor in ancestors {
+        ancestor == climb(parents, node, if node < bounds[k] { 2 * length } else { length })
+      }
+
+      prove bounds[k] == k * size and bounds[k + 1] == min(k * size + size, parents.size)
+      proof published_are_doubled(jumped[k], parents, bounds[k], bounds[k + 1], length)
       publish(edit batches[k], k * size, tops, edit ancestors.chunk_up_to(k, size))
     })
+
+    prove every k, batch in batches {
+      are_jumpers(batch, parents, bounds[k], bounds[k + 1], 2 * length, 2 * length)
+    } by {
+      arrivals_are_dropped(jumped[k], tops, parents, bounds[k], bounds[k + 1], length)
+    }
 
     before = left
     left = batches.sum(batch => batch.size)
     if left == before {
+      prove every k, batch in batches { batch.size <= waiting[k].size }
+      proof no_batch_shrinks(waiting, batches)
+      prove every k, batch in batches { batch == jumped[k] }
+      proof batches_are_joined(batches, bounds, parents, length, 2 * length)
+      proof batches_are_joined(batches, bounds, parents, 2 * length, 2 * length)
+      proof none_will_arrive(batches.flat_map(batch => batch), parents, length)
+      proof arrivals_are_roots(ancestors, parents, 2 * length)
       cut_loops(batches.flatten(), parents, tuning, edit ancestors)
-      break
+      return ancestors
     }
+
+    spec length *= 2
   }
 
+  proof batches_are_joined(batches, bounds, parents, length, length)
+  proof arrivals_are_roots(ancestors, parents, length)
+  prove every batch in batches { batch.size == 0 }
+  prove batches.flat_map(batch => batch).size == 0
   ancestors
 }

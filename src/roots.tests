@@ -1,7 +1,7 @@
 import ./helpers { Setup }
 
 // Climbs one step at a time, until there's no parent or a node comes up again.
-fn climb(parents: [Node], start: Node) -> Node {
+fn climbed_root(parents: [Node], start: Node) -> Node {
   var path: List<Node> = [start]
   loop {
     top = path[path.size - 1]
@@ -12,7 +12,8 @@ fn climb(parents: [Node], start: Node) -> Node {
 }
 
 fn agrees_with_climbing(parents: [Node], tuning: Tuning) -> Bool {
-  find_roots(parents, tuning) == List.filled_by(parents.size, node => climb(parents, Node(node)))
+  find_roots(parents, tuning)
+    == List.filled_by(parents.size, node => climbed_root(parents, Node(node)))
 }
 
 test "it agrees with climbing for every choice of parents among up to five nodes" {
