@@ -153,3 +153,102 @@ pub spec fn first_pass(parents: [Node], node: Int, steps: Int, later: Int) -> In
     else 0
   first_pass(parents, node, steps, earlier)
 }
+
+// Returns a number of steps, of at least `least`, that goes around a loop a whole number of times.
+spec fn whole_laps(parents: [Node], node: Int, lap: Int, least: Int) -> Int {
+  require lap >= 1, climb(parents, node, lap) == node
+  claim result >= max(least, 0) and climb(parents, node, result) == node
+  decreases least
+
+  if least <= 0 { return 0 }
+  fewer = whole_laps(parents, node, lap, least - 1)
+  proof climbs_add(parents, node, fewer, lap)
+  fewer + lap
+}
+
+// Returns how far a node is below its root.
+pub spec fn depth_of(parents: [Node], node: Int, root: Int) -> Int {
+  opaque
+
+  claim result >= 0
+  claim if result < parents.size { climb(parents, node, result) == root }
+  claim every steps in 0..result { climb(parents, node, steps) != root }
+
+  range_list(0, parents.size).find_where(steps => climb(parents, node, steps) == root)
+    else parents.size
+}
+
+proof fn root_has_depth(parents: [Node], node: Int, root: Int) {
+  require are_nodes(parents), 0 <= node < parents.size, is_root_of(parents, node, root)
+  claim depth_of(parents, node, root) < parents.size
+
+  long_climbs_lap(parents, node, parents.size)
+  prove every steps: Steps {
+    if steps.count >= 0 and climb(parents, node, steps.count) == root {
+      depth_of(parents, node, root) < parents.size
+    }
+  } by {
+    prove climb(parents, node, first_pass(parents, node, parents.size, steps.count)) == root
+  }
+}
+
+// So the claim on `find_roots` allows only one answer.
+pub proof fn root_is_unique(parents: [Node], node: Int, first: Int, second: Int) {
+  require are_nodes(parents), 0 <= node < parents.size
+  require is_root_of(parents, node, first), is_root_of(parents, node, second)
+  claim first == second
+
+  root_is_lowest(parents, node, first, second)
+  root_is_lowest(parents, node, second, first)
+}
+
+proof fn root_is_lowest(parents: [Node], node: Int, root: Int, other: Int) {
+  require are_nodes(parents), 0 <= node < parents.size
+  require is_root_of(parents, node, root), is_root_of(parents, node, other)
+  claim root <= other
+
+  root_has_depth(parents, node, root)
+  root_has_depth(parents, node, other)
+  (depth, other_depth) = (depth_of(parents, node, root), depth_of(parents, node, other))
+  prove is_root(parents, root) and is_root(parents, other)
+  prove every lap: Steps {
+    if lap.count >= 1 and climb(parents, other, lap.count) == other { root <= other }
+  } by {
+    laps = whole_laps(parents, other, lap.count, depth)
+    onward = Steps { count: other_depth + laps - depth }
+    climbs_add(parents, node, other_depth, laps)
+    climbs_add(parents, node, depth, onward.count)
+    prove climb(parents, root, onward.count) >= root
+  }
+}
+
+// Whether a node is its own root, or has its parent's and is further from it.
+pub spec fn is_in_tree(parents: [Node], roots: [Node], node: Int) -> Bool {
+  root = roots.get(node) else return false
+  parent = parents.get(node) else return false
+  roots.get(root) == root
+    and (root == node
+      or (roots.get(parent) == root
+        and depth_of(parents, parent, root) < depth_of(parents, node, root)))
+}
+
+// Once the loops are cut, the nodes make trees.
+pub proof fn roots_make_trees(parents: [Node], roots: [Node], node: Int) {
+  require are_nodes(parents), are_roots(parents, roots), 0 <= node < parents.size
+  claim is_in_tree(parents, roots, node)
+
+  root = roots[node]
+  root_has_depth(parents, node, root)
+  depth = depth_of(parents, node, root)
+  prove is_root(parents, root) and climb(parents, node, 0) == node
+  reached(parents, root, Steps { count: 0 })
+  root_is_unique(parents, root, root, roots[root])
+  if root != node {
+    if is_top(parents, node) { top_stays(parents, node, 0, depth) }
+    parent = parents[node]
+    climbs_add(parents, node, 1, depth - 1)
+    prove climb(parents, parent, depth - 1) == root
+    reached(parents, parent, Steps { count: depth - 1 })
+    root_is_unique(parents, parent, root, roots[parent])
+  }
+}
