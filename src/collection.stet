@@ -63,7 +63,7 @@ pub spec fn Collection.items_of(self, node: Int) -> List<List<u8>> {
 }
 
 // Whether one node has all of another's paragraphs and attachments, byte for byte.
-pub spec fn Collection.covers(self, node: Node, other: Node) -> Bool {
+pub spec fn Collection.covers(self, node: Int, other: Int) -> Bool {
   every item in @items_of(other) { @items_of(node).has(item) }
 }
 

@@ -3,7 +3,7 @@
 // ones, so what covers it can't leave the list later.
 import ./bodies { Body, has_all }
 import ./buffer { Buffer }
-import ./collection { Collection, Record, items_in }
+import ./collection { Collection, Record, id_in, items_in }
 import ./item_numbers { ItemNumbers }
 import ./layout { Row, are_nested }
 import ./listed { Listed, is_subset }
@@ -193,7 +193,13 @@ pub inline fn Judged.is_missing(self, row: Row) -> Bool { row.node >= @message_c
 
 pub fn Judged.id_bytes(self) -> Size { @ids.size }
 
+pub spec fn Judged.id_of(self, row: Int) -> List<u8>? {
+  @ids.text().slice(try @id_ends.get(row + 1), try @id_ends.get(row))
+}
+
 pub inline fn Judged.add_id(self, row: Int, edit out: Buffer) {
+  claim if @id_of(row) is some(id) { out.fits() and out.text() == (old out).text() + id }
+
   start = @id_ends[row + 1]
   out.add_start(@ids.bytes[start..], @id_ends[row] - start, 64)
 }
@@ -251,13 +257,16 @@ pub simd fn judge(rows: [Row], collection: Collection, tuning: Tuning) -> Judged
   }
 
   claim result.message_count == collection.message_count
+  claim every at, row in rows { result.id_of(at) == collection.id_of(row.node) }
 
   var records = List<Record>()
   records.reserve(rows.size)
   for at, row in reverse rows {
     invariant records.size == rows.size - at
     invariant every k, record in records {
-      items_in(record.text()) == collection.items_of(rows[rows.size - 1 - k].node)
+      node = rows[rows.size - 1 - k].node
+      id_in(record.text()) == collection.id_of(node)
+        and items_in(record.text()) == collection.items_of(node)
     }
 
     if rows.get(at - 2 * lookahead) is some(above) { collection.prefetch_bounds(above.node) }
@@ -282,12 +291,21 @@ pub simd fn judge(rows: [Row], collection: Collection, tuning: Tuning) -> Judged
       is_judged(rows, collection, judged.covers, done)
     }
 
+    invariant judged.id_ends.size == rows.size + 1
+      and judged.ids.fits()
+      and judged.id_ends[rows.size - k] == judged.ids.size
+    invariant every done in rows.size - k..rows.size {
+      judged.id_of(done) == collection.id_of(rows[done].node)
+    }
+
     prefetch_early(records, k)
     at = rows.size - 1 - k
     body = record.body()
     id_size = record.size - body.size
+    spec ids_before = judged.ids.text()
     judged.ids.make_room(id_size)
     judged.ids.add_start(record.bytes, id_size, 64)
+    prove judged.ids.text() == ids_before + collection.id_of(rows[at].node)
     judged.id_ends[at] = judged.ids.size
     judged.longest_id = max(judged.longest_id, id_size)
 

@@ -1,11 +1,25 @@
 // Runs the stages that need the whole case, from its messages to its conversations.
+import ./climbing { are_roots }
 import ./collection { BadInput, Collection, Node, no_node }
 import ./forest { Forest }
-import ./links
+import ./links { are_parents, ids_of }
 import ./roots { find_roots }
 import ./tuning { Tuning }
 
-pub data Rebuilt { collection: Collection, parents: List<Node>, forest: Forest }
+pub type Rebuilt {
+  pub readonly collection: Collection,
+  pub readonly parents: List<Node>,
+  pub readonly forest: Forest,
+}
+  // Each identifier is one node's, and each message's parent is the node that it names.
+  claim ids_of(@collection.messages).all_distinct(id => id)
+  claim are_parents(
+    @parents,
+    @collection.messages[..@collection.message_count],
+    ids_of(@collection.messages),
+  )
+  // The forest is made of those parents, with each loop cut at its lowest node.
+  claim @forest.parents == @parents and are_roots(@parents, @forest.node_roots)
 
 fn explain(error: links.LinkError, collection: Collection) -> Text {
   match error {
@@ -21,6 +35,9 @@ fn explain(error: links.LinkError, collection: Collection) -> Text {
 
 pub fn rebuild(take collection: Collection, tuning: Tuning) -> Rebuilt {
   proved require collection.can_be_linked()
+  claim if succeeds {
+    result.collection.messages[..result.collection.message_count] == old collection.messages
+  }
 
   parents = links.resolve(edit collection, tuning) catch error {
     fail BadInput { message: explain(error, collection) }

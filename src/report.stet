@@ -3,7 +3,8 @@
 // that.
 import cores
 import ./buffer { Buffer }
-import ./cover { Judged, judge }
+import ./case_file { joined }
+import ./cover { Judged, is_full_reply, judge }
 import ./layout { Row }
 import ./rebuild { Rebuilt }
 import ./tuning { Tuning }
@@ -97,16 +98,40 @@ simd fn draw_trees(
   out
 }
 
+// The rows before `end` that are on the reading list.
+spec fn listed_rows(rows: [Row], judged: Judged, end: Int) -> List<Int> {
+  range_list(0, min(end, rows.size)).filter(
+    at => (judged.covers.get(at) is some(cover) and cover == at) and not judged.is_missing(rows[at])
+  )
+}
+
+spec fn ids_at(listed: [Int], judged: Judged) -> List<List<u8>> {
+  listed.map(at => judged.id_of(at) else [])
+}
+
 // Returns the identifiers on the reading list, and their count.
 simd fn list_ids(rows: [Row], judged: Judged) -> (Buffer, Int) {
+  proved require every at in 0..rows.size { judged.id_of(at) is not none }
+  claim result.0.fits()
+    and result.0.text() == joined(ids_at(listed_rows(rows, judged, rows.size), judged))
+  claim result.1 == listed_rows(rows, judged, rows.size).size
+
   var out = Buffer(judged.id_bytes() + rows.size + wide.margin), count = 0
   for at, row in rows {
+    invariant out.fits() and out.text() == joined(ids_at(listed_rows(rows, judged, at), judged))
+    invariant count == listed_rows(rows, judged, at).size
+
+    spec before = out.text()
     is_listed = Int((judged.covers[at] == at) & (not judged.is_missing(row)))
     size = out.size
     judged.add_id(at, edit out)
     out.add_byte('\n')
     out.size = size + (out.size - size) * is_listed
     count += is_listed
+    prove out.text()
+      == if is_listed == 1 { before + (judged.id_of(at) else []) + ['\n'] } else { before }
+    prove listed_rows(rows, judged, at + 1)
+      == listed_rows(rows, judged, at) + if is_listed == 1 { [at] } else { [] }
   }
 
   (out, count)
@@ -114,13 +139,65 @@ simd fn list_ids(rows: [Row], judged: Judged) -> (Buffer, Int) {
 
 pub data Counts { listed: Int = 0, loops: Int = 0 }
 
-data Drawn { trees: Buffer, list: Buffer, counts: Counts }
+data Drawn {
+  trees: Buffer,
+  list: Buffer,
+  counts: Counts,
+  rows: ProofOnly<List<Row>>,
+  listed: ProofOnly<List<Int>>,
+}
 
 fn draw_batch(rebuilt: Rebuilt, batch: Int, show: Show, tuning: Tuning) -> Drawn {
+  // The list has a line for each of some messages' rows.
+  claim rebuilt.forest.are_rows_of(batch, result.rows)
+  claim every at in result.listed {
+    result.rows.get(at) is some(row) and row.node < rebuilt.collection.message_count
+  }
+
+  claim result.list.fits()
+    and result.list.text()
+      == joined(result.listed.map(at => rebuilt.collection.id_of(result.rows.get(at)?.node else 0)))
+
+  // Whoever reads those messages sees all that's in any message of the batch.
+  claim every node in 0..rebuilt.collection.message_count {
+    if rebuilt.forest.node_batches.get(node) == batch {
+      any at in result.listed {
+        result.rows.get(at) is some(row) and rebuilt.collection.covers(row.node, node)
+      }
+    }
+  }
+
+  // They never read one that a reply below it has in full.
+  claim every at in result.listed {
+    every below in 0..result.rows.size {
+      not is_full_reply(result.rows, rebuilt.collection, at, below)
+    }
+  }
+
   rows = rebuilt.forest.rows(batch)
   judged = judge(rows, rebuilt.collection, tuning)
   (list, listed) = list_ids(rows, judged)
+  spec positions = listed_rows(rows, judged, rows.size)
+  prove every at, row in rows {
+    row.node >= rebuilt.collection.message_count or positions.has(judged.covers[at])
+  }
+
+  prove every at, row in rows {
+    if row.node < rebuilt.collection.message_count {
+      any cover in positions {
+        rows.get(cover) is some(reply) and rebuilt.collection.covers(reply.node, row.node)
+      }
+    }
+  } by {
+    own = judged.covers[at]
+    prove positions.has(own) and rebuilt.collection.covers(rows[own].node, row.node)
+  }
+
+  prove ids_at(positions, judged)
+    == positions.map(at => rebuilt.collection.id_of(rows.get(at)?.node else 0))
   Drawn {
+    rows: proof_only(rows),
+    listed: proof_only(positions),
     trees: if show is :list {
       Buffer(0)
     } else {
