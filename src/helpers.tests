@@ -1,3 +1,4 @@
+import random
 import ./collection { Collection }
 import ./rebuild { rebuild }
 import ./report { Show }
@@ -39,4 +40,36 @@ pub fn output_of(input: [u8], show: Show, tuning: Tuning) -> (Text, Text) {
   (out, counts) =
     report.write(rebuilt, show, tuning, List<u8>(), (edit sink, text) => sink.extend(text))
   (out.utf8_lossy(), report.summary(rebuilt, counts))
+}
+
+// Mostly valid lines, with odd blanks, stray control characters and sizes on both sides of a vector
+// and a window.
+pub fn messy_case(edit rng: random.Rng) -> Text {
+  oddness = rng.choice([0.0, 0.02, 0.2]) else 0.0
+  odd: List<Text> = ["", " ", "\t", "\r", "\u{c}", " \r", "  ", "\t ", "\u{b}", "\u{7f}"]
+  var input = if rng.chance(0.1) { "\u{feff}" } else { "" }, has_references = false
+  for n in 0..rng.below(40) {
+    long = "x".repeat([1, 1, 1, 20, 20, 55 + rng.below(80), 4000 + rng.below(200)][rng.below(7)])
+    (word, value) = match if n == 0 and rng.chance(0.95) { 0 } else { rng.below(8) } {
+      0 | 1 => ("message", long)
+      2 if not has_references or rng.chance(oddness) => ("references", "a\t{long} b")
+      3 => ("attachment", "01 {long}")
+      4 => ("", "")
+      5 => ("text", long)
+      else => (">".repeat([1, 2, 33][rng.below(3)]), "{long} é")
+    }
+
+    has_references = word == "references" or (has_references and word != "message")
+    for (usual, text) in [
+      ("", word),
+      (if value.is_empty() { "" } else { " " }, value),
+      ("", "\n"),
+    ] {
+      input += if rng.chance(oddness) { odd[rng.below(odd.size)] } else { usual }
+      input += text
+    }
+  }
+
+  if rng.chance(0.3) { _ = input.pop() }
+  input
 }

@@ -46,6 +46,8 @@ test "bad input is refused, and nothing is printed" with scenarios {
     expect run_command("rebuild absent") == refusal(2, "\"absent\": no such file or folder")
     expect run_command("rebuild", input: "message a\nattachment x")
       == refusal(1, "line 2: an attachment needs a fingerprint and a name")
+    expect run_command("rebuild", input: "message a\nmessage b\nmessage a")
+      == refusal(1, "line 3: the message at line 1 already has this identifier")
     expect run_command("rebuild case --threads 0").exit_code == 2
   })
 }

@@ -1,7 +1,9 @@
+import random
 import sim
+import system { FakeDisk, FakeStdin }
 import server/scenarios { CommandResult, run_command, write_file }
 import ./collection { BadInput, Node }
-import ./helpers { Setup, take_reference_lines }
+import ./helpers { Setup, messy_case, take_reference_lines }
 
 fn describe(take collection: Collection) -> Text {
   references = take_reference_lines(edit collection)
@@ -51,6 +53,46 @@ test "a bad line is counted from the start of a file or a pipe" with scenarios {
     expect run_command("{setup.name} case") == refusal
     expect run_command(setup.name, input: input) == refusal
   })
+}
+
+// Describes the messages in a file or on standard input, or the bad line.
+fn read_or_refuse(path: Path?, tuning: Tuning) -> Text {
+  describe(read_case(path, tuning) catch BadInput(bad) { return bad.message })
+}
+
+// collection.tests compares this with a plain parser.
+fn parse_or_refuse(input: [u8]) -> Text {
+  describe(Collection.of(input, Tuning {}) catch bad { return bad.message })
+}
+
+fn random_tuning(edit rng: random.Rng) -> Tuning {
+  Tuning {
+    chunk_bytes: 1 + rng.below(3000),
+    least_span_bytes: 1 + rng.below([30, 3000][rng.below(2)]),
+    most_span_bytes: 300 + rng.below(5000),
+  }
+}
+
+test "a messy case reads the same from a pipe, in whatever pieces it arrives" (seed: u32)
+    with Stdin = FakeStdin.new([]), Fs, Disk, FileInfo, FileControl = FakeDisk.new() {
+  var rng = random.new(seed)
+  input = messy_case(edit rng)
+  var rest = input.bytes, time = 1ms
+  while not rest.is_empty() {
+    piece = rest.first_items(1 + rng.below([3, 40, 5000][rng.below(3)]))
+    Stdin.after(time, piece)
+    (rest, time) = (rest[piece.size..], time + 1ms)
+  }
+
+  expect read_or_refuse(none, random_tuning(edit rng)) == parse_or_refuse(input)
+}
+
+test "a messy case reads the same from a file, wherever its spans end" (seed: u32)
+    with Stdin = FakeStdin.new([]), Fs, Disk, FileInfo, FileControl = FakeDisk.new() {
+  var rng = random.new(seed)
+  input = messy_case(edit rng)
+  Fs.files["case"] = copy input.bytes
+  expect read_or_refuse("case", random_tuning(edit rng)) == parse_or_refuse(input)
 }
 
 test "a pipe is cut before a message, and never at a line that's still arriving" {

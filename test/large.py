@@ -42,6 +42,9 @@ def check(case):
         file.write(case)
     for threads in ["1", "3", "64"]:
         assert run("rebuild", "case", "--threads", threads) == output, "a file and a pipe differ"
+    with open("case", "rb") as file:
+        redirected = subprocess.run([PROGRAM, "rebuild"], stdin=file, capture_output=True, check=True)
+    assert redirected.stdout == output, "redirected input and a pipe differ"
 
     parents, items = read_case(case)
     trees, reading_list = output.decode().split("\nReading list\n")
