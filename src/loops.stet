@@ -21,6 +21,8 @@ spec fn Jumper.doubled(self, jumps: [Jump]) -> Jumper {
 }
 
 fn double_jumps(edit jumpers: [Jumper], jumps: [Jump]) {
+  proved require every jumper in jumpers { jumper.jump.ancestor < jumps.size }
+  claim never panics
   claim every i, jumper in jumpers { jumper == (old jumpers)[i].doubled(jumps) }
 
   for i in 0..jumpers.size {
@@ -52,6 +54,8 @@ fn publish_jumps(edit jumpers: List<Jumper>, edit jumps: [Jump], first: Int) {
 pub fn lowest_in_loops(parents: [Node], tuning: Tuning) -> List<Node> {
   proved require are_nodes(parents) and every parent in parents { parent < parents.size }
   claim are_roots(parents, result)
+  claim never panics
+  claim terminates
 
   var jumps =
     parallel.filled_by(parents.size, node => Jump { ancestor: parents[node], lowest: Node(node) })
@@ -62,7 +66,9 @@ pub fn lowest_in_loops(parents: [Node], tuning: Tuning) -> List<Node> {
 
   size = tuning.batch_size
   var batches = parallel.filled_by(parents.size.ceil_div(size), k => {
+    prove 0 <= k * size < parents.size
     own = jumps.chunk_up_to(k, size)
+    prove k * size + own.size <= parents.size
     List.filled_by(own.size, i => Jumper {
       node: Node(k * size + i),
       jump: own[i],
@@ -76,6 +82,16 @@ pub fn lowest_in_loops(parents: [Node], tuning: Tuning) -> List<Node> {
   // ends in its loop, and a jump from there passes the whole loop.
   var length = 1
   while length < parents.size and batches.any(batch => not batch.is_empty()) {
+    decreases parents.size - length
+    invariant every jump in jumps { jump.ancestor < parents.size }
+    invariant every batch in batches {
+      every jumper in batch { jumper.jump.ancestor < parents.size }
+    }
+
+    invariant every k, batch in batches {
+      every jumper in batch { k * size <= jumper.node < min(k * size + size, parents.size) }
+    }
+
     invariant length >= 1
       and jumps.size == parents.size
       and batches.size == parents.size.ceil_div(size)
@@ -89,7 +105,15 @@ pub fn lowest_in_loops(parents: [Node], tuning: Tuning) -> List<Node> {
 
     // All reading ends before any writing starts, so no thread's timing can change a round.
     spec (before, earlier_jumps) = (batches, jumps)
-    batches.parallel_each((_, edit batch) => double_jumps(edit batch, jumps))
+    batches.parallel_each((k, edit batch) => {
+      invariant batches.size == before.size
+      invariant every at, other in batches {
+        if at < k { is_doubled(before[at], other, jumps) } else { other == before[at] }
+      }
+
+      double_jumps(edit batch, jumps)
+    })
+
     spec doubled = batches
     prove every k, batch in doubled { is_doubled(before[k], batch, earlier_jumps) }
     parallel.each_index(batches.size, k => {
@@ -154,5 +178,5 @@ pub fn lowest_in_loops(parents: [Node], tuning: Tuning) -> List<Node> {
     lowest_is_root(parents, node, jump, jumps[jump.ancestor])
   }
 
-  parallel.map(jumps, jump => jumps[jump.ancestor].lowest)
+  parallel.filled_by(jumps.size, node => jumps[jumps[node].ancestor].lowest)
 }

@@ -18,6 +18,9 @@ pub spec fn NodeSet.list(self) -> List<Int> {
   bits_below(@words, 64 * @words.size)
 }
 
+// It can be asked about the nodes below this.
+pub spec fn NodeSet.room(self) -> Int { 64 * @words.size }
+
 simd fn fill_words(
   edit words: [u64],
   first: Int,
@@ -51,6 +54,10 @@ simd fn fill_words(
 
 // `is_member` is given each node, and its item in `nodes`.
 pub fn NodeSet.new(nodes: [Node], is_member: pure fn(Int, Node) -> Bool) -> NodeSet {
+  require nodes.size <= u32.max_value()
+  claim never panics
+  claim terminates
+  claim result.room() >= nodes.size
   claim every node in result.list() { 0 <= node < nodes.size }
   claim every node, item in nodes { result.list().has(node) == is_member(node, item) }
 
@@ -69,6 +76,7 @@ pub fn NodeSet.new(nodes: [Node], is_member: pure fn(Int, Node) -> Bool) -> Node
     invariant every done in 0..k { before[done] == bits_below(words, 64 * done).size }
 
     proof bits_are_counted(words, k, 64)
+    prove size <= 64 * k < nodes.size
     before[k] = u32(size)
     size += word.count_ones()
   }
@@ -77,19 +85,22 @@ pub fn NodeSet.new(nodes: [Node], is_member: pure fn(Int, Node) -> Bool) -> Node
 }
 
 pub inline fn NodeSet.has(self, node: Node) -> Bool {
+  proved require node < @room()
   claim result == @list().has(node)
+  claim never panics
 
   ((@words[node / 64] >> (node % 64)) & 1) == 1
 }
 
 // Returns how many members are lower than a node.
 pub inline fn NodeSet.rank(self, node: Node) -> u32 {
-  claim if @list().has(node) { @list().get(result) == Int(node) }
+  proved require @list().has(node)
+  claim @list().get(result) == Int(node)
+  claim never panics
 
-  proof if node / 64 < @words.size {
-    bits_are_counted(@words, node / 64, node % 64)
-    bit_is_at_its_rank(@words, node, 64 * @words.size)
-  }
+  prove node / 64 < @words.size
+  proof bits_are_counted(@words, node / 64, node % 64)
+  proof bit_is_at_its_rank(@words, node, 64 * @words.size)
 
   @before[node / 64] + u32((@words[node / 64] & ~(u64.max_value() <<% (node % 64))).count_ones())
 }

@@ -20,7 +20,10 @@ fn start_jumpers(
   tops: NodeSet,
   edit ancestors: [Node],
 ) -> List<Jumper> {
-  proved require are_nodes(parents) and are_tops(tops, parents) and first >= 0
+  proved require are_nodes(parents)
+    and are_tops(tops, parents)
+    and 0 <= first <= parents.size - ancestors.size
+  claim never panics
   claim every i, ancestor in ancestors { ancestor == climb(parents, first + i, 1) }
   claim are_jumpers(result, parents, first, first + ancestors.size, 1, 1)
 
@@ -46,6 +49,8 @@ fn start_jumpers(
 }
 
 fn jump(edit jumpers: [Jumper], ancestors: [Node]) {
+  proved require every jumper in jumpers { jumper.ancestor < ancestors.size }
+  claim never panics
   claim has_jumped(old jumpers, jumpers, ancestors)
 
   for i in 0..jumpers.size {
@@ -56,6 +61,11 @@ fn jump(edit jumpers: [Jumper], ancestors: [Node]) {
 
 // Copies a batch's jumps to its part of the shared list, and drops the nodes that have arrived.
 fn publish(edit jumpers: List<Jumper>, first: Int, tops: NodeSet, edit ancestors: [Node]) {
+  proved require first >= 0 and every jumper in jumpers {
+    first <= jumper.node < first + ancestors.size and jumper.ancestor < tops.room()
+  }
+
+  claim never panics
   claim jumpers == still_jumping(old jumpers, tops)
   claim every i, ancestor in ancestors {
     is_published(old jumpers, first + i, (old ancestors)[i], ancestor)
@@ -90,6 +100,8 @@ fn cut_loops(stuck: [Jumper], parents: [Node], tuning: Tuning, edit roots: [Node
   }
 
   claim are_roots(parents, roots)
+  claim never panics
+  claim terminates
 
   spec nodes = nodes_of(stuck)
   for i, jumper in stuck {
@@ -102,7 +114,11 @@ fn cut_loops(stuck: [Jumper], parents: [Node], tuning: Tuning, edit roots: [Node
 
   members = NodeSet(roots, (_, root) => root == no_node)
   proof same_members_sorted(members.list(), nodes, (a, b) => a < b)
-  ranks = parallel.map(stuck, jumper => members.rank(parents[jumper.node]))
+  prove every i, jumper in stuck {
+    jumper.node == nodes[i] and jumper.node < parents.size and nodes.has(parents[jumper.node])
+  }
+
+  ranks = parallel.filled_by(stuck.size, i => members.rank(parents[stuck[i].node]))
   proof pigeonhole_in_range(nodes, node => node, 0, parents.size)
   prove is_renumbered(parents, nodes, ranks)
   lowest = lowest_in_loops(ranks, tuning)
@@ -118,6 +134,8 @@ fn cut_loops(stuck: [Jumper], parents: [Node], tuning: Tuning, edit roots: [Node
 pub fn find_roots(parents: [Node], tuning: Tuning) -> List<Node> {
   proved require are_nodes(parents)
   claim are_roots(parents, result)
+  claim never panics
+  claim terminates
 
   size = tuning.batch_size
   tops = NodeSet(parents, (_, parent) => parent == no_node)
@@ -138,16 +156,34 @@ pub fn find_roots(parents: [Node], tuning: Tuning) -> List<Node> {
   })
 
   // While any node is on its way to a root, the nearest of them arrives in each round.
+  prove every k, batch in batches { batch.size <= bounds[k + 1] - bounds[k] } by {
+    jumpers_are_few(batch, parents, bounds[k], bounds[k + 1], 1)
+  }
+
+  proof batches_are_small(batches, bounds)
   var left = batches.sum(batch => batch.size)
   spec var length = 1
   while left > 0 {
+    decreases left
     invariant length >= 1 and left == batches.sum(batch => batch.size)
     invariant are_climbs(ancestors, parents, length)
       and are_batches(batches, bounds, parents, length, length)
 
     // All reading ends before any writing starts, so no thread's timing can change a round.
     spec (waiting, earlier) = (batches, ancestors)
-    batches.parallel_each((_, edit batch) => jump(edit batch, ancestors))
+    prove every batch in batches {
+      every jumper in batch { jumper.ancestor < ancestors.size }
+    }
+
+    batches.parallel_each((k, edit batch) => {
+      invariant batches.size == waiting.size
+      invariant every at, other in batches {
+        if at < k { has_jumped(waiting[at], other, ancestors) } else { other == waiting[at] }
+      }
+
+      jump(edit batch, ancestors)
+    })
+
     spec jumped = batches
     prove every k, batch in jumped {
       are_jumpers(batch, parents, bounds[k], bounds[k + 1], length, 2 * length)
@@ -176,11 +212,16 @@ pub fn find_roots(parents: [Node], tuning: Tuning) -> List<Node> {
       arrivals_are_dropped(jumped[k], tops, parents, bounds[k], bounds[k + 1], length)
     }
 
+    prove every k, batch in batches { batch.size <= waiting[k].size }
+    proof no_batch_shrinks(waiting, batches)
+    prove every k, batch in batches { batch.size <= bounds[k + 1] - bounds[k] } by {
+      jumpers_are_few(batch, parents, bounds[k], bounds[k + 1], 2 * length)
+    }
+
+    proof batches_are_small(batches, bounds)
     before = left
     left = batches.sum(batch => batch.size)
     if left == before {
-      prove every k, batch in batches { batch.size <= waiting[k].size }
-      proof no_batch_shrinks(waiting, batches)
       prove every k, batch in batches { batch == jumped[k] }
       proof batches_are_joined(batches, bounds, parents, length, 2 * length)
       proof batches_are_joined(batches, bounds, parents, 2 * length, 2 * length)

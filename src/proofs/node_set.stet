@@ -7,6 +7,7 @@ spec fn is_set(words: [u64], node: Int) -> Bool {
 
 spec fn bits_below(words: [u64], end: Int) -> List<Int> {
   claim result.strictly_sorted((a, b) => a < b)
+  claim result.size <= max(end, 0)
   claim every node in result { 0 <= node < end and is_set(words, node) }
   claim every node in 0..end {
     if is_set(words, node) { result.has(node) }

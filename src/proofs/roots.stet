@@ -2,7 +2,8 @@
 part of roots
 
 spec fn are_tops(tops: NodeSet, parents: [Node]) -> Bool {
-  every node in 0..parents.size { tops.list().has(node) == is_top(parents, node) }
+  tops.room() >= parents.size
+    and every node in 0..parents.size { tops.list().has(node) == is_top(parents, node) }
 }
 
 spec fn are_climbs(ancestors: [Node], parents: [Node], length: Int) -> Bool {
@@ -248,5 +249,24 @@ proof fn root_is_renumbered(parents: [Node], nodes: [Int], ranks: [Node], i: Int
 
   prove every steps: Steps { climb(parents, nodes[root], steps.count) >= nodes[root] } by {
     prove climb(ranks, root, steps.count) >= root
+  }
+}
+
+proof fn jumpers_are_few(jumpers: [Jumper], parents: [Node], start: Int, end: Int, length: Int) {
+  require start <= end, are_jumpers(jumpers, parents, start, end, length, length)
+  claim jumpers.size <= end - start
+
+  pigeonhole_in_range(jumpers, jumper => Int(jumper.node), start, end)
+}
+
+// So adding up their sizes can't overflow.
+proof fn batches_are_small(batches: [List<Jumper>], bounds: [Int]) {
+  require bounds.size == batches.size + 1,
+    every k, batch in batches { batch.size <= bounds[k + 1] - bounds[k] }
+  claim batches.sum(batch => batch.size) <= bounds[batches.size] - bounds[0]
+  claim batches.flat_map(batch => batch).size == batches.sum(batch => batch.size)
+
+  if batches.size > 0 {
+    batches_are_small(batches[..batches.size - 1], bounds[..batches.size])
   }
 }
