@@ -45,7 +45,6 @@ pub Items is Iterator {
     if @at >= @body.size { return none }
     start = @at
     end = wide.find_far(@body.bytes, start, byte => byte == '\n')
-    proof first_item(@body, start, end)
     @at = end + 1
     @body.bytes[start..end]
   }
@@ -132,9 +131,6 @@ inline fn find_run(held: Body, wanted: Body, at: Int, edit effort: Int) -> Int? 
   }
 
   span = wide.find_near(wanted.bytes, at + 1, byte => byte == '\n') - at
-  prove every end in at + 1..wanted.size {
-    if wanted.is_item(at, end) { end == at + span }
-  }
 
   for block in 0..held.size - span by 64 {
     invariant is_absent(held, wanted, at, at + span, block)
@@ -158,7 +154,6 @@ inline fn find_run(held: Body, wanted: Body, at: Int, edit effort: Int) -> Int? 
       spec tried = from - block + 1
     }
 
-    prove is_absent(held, wanted, at, at + span, block + 64)
     if effort < 0 { return none }
   }
 
@@ -177,6 +172,7 @@ pub inline fn has_all(held: Body, wanted: Body, edit effort: Int) -> Bool {
   }
 
   while at + 1 < wanted.size {
+    // Every item so far has been found.
     invariant wanted.is_line_feed(at) and are_held(held, wanted, 0, at)
 
     proof next_item_is_held(held, wanted, at)

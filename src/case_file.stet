@@ -73,8 +73,6 @@ pub proof fn joined_lines_split(lines: [[u8]]) {
   if lines.size > 0 {
     joined_lines_split(lines[1..])
     prove joined(lines) == lines[0] + ['\n'] + joined(lines[1..])
-    prove joined(lines).find('\n') == lines[0].size
-    prove joined(lines)[lines[0].size + 1..] == joined(lines[1..])
   }
 }
 
@@ -94,8 +92,6 @@ pub proof fn messages_are_well_formed(lines: [[u8]]) {
 
   if lines.last() is some(last) {
     earlier = lines[..lines.size - 1]
-    prove lines == earlier + [last]
-    one_more_line(earlier, last)
     messages_are_well_formed(earlier)
     value_is_trimmed(last)
   }

@@ -71,34 +71,11 @@ pub proof fn root_is_reached(parents: [Node], node: Int, steps: Int, lap: Int) {
   }
 
   claim is_root_of(parents, node, climb(parents, node, steps))
-
-  root = climb(parents, node, steps)
-  prove climb(parents, node, Steps { count: steps }.count) == root
-  prove climb(parents, root, Steps { count: lap }.count) == root
-  reached(parents, node, Steps { count: steps })
-  returns_to(parents, root, Steps { count: lap })
-}
-
-proof fn reached(parents: [Node], node: Int, steps: Steps) {
-  require steps.count >= 0
-  claim reaches(parents, node, climb(parents, node, steps.count))
-}
-
-proof fn returns_to(parents: [Node], node: Int, lap: Steps) {
-  require lap.count >= 1, climb(parents, node, lap.count) == node
-  claim any steps: Steps {
-    steps.count >= 1 and climb(parents, node, steps.count) == node
-  }
 }
 
 pub proof fn top_is_root(parents: [Node], node: Int, steps: Int) {
   require steps >= 0, is_top(parents, climb(parents, node, steps))
   claim is_root_of(parents, node, climb(parents, node, steps))
-
-  top = climb(parents, node, steps)
-  prove every more: Steps { climb(parents, top, more.count) == top } by {
-    if more.count > 0 { top_stays(parents, top, 0, more.count) }
-  }
 
   root_is_reached(parents, node, steps, 1)
 }
@@ -208,9 +185,7 @@ proof fn root_is_lowest(parents: [Node], node: Int, root: Int, other: Int) {
   claim root <= other
 
   root_has_depth(parents, node, root)
-  root_has_depth(parents, node, other)
   (depth, other_depth) = (depth_of(parents, node, root), depth_of(parents, node, other))
-  prove is_root(parents, root) and is_root(parents, other)
   prove every lap: Steps {
     if lap.count >= 1 and climb(parents, other, lap.count) == other { root <= other }
   } by {
@@ -218,7 +193,6 @@ proof fn root_is_lowest(parents: [Node], node: Int, root: Int, other: Int) {
     onward = Steps { count: other_depth + laps - depth }
     climbs_add(parents, node, other_depth, laps)
     climbs_add(parents, node, depth, onward.count)
-    prove climb(parents, root, onward.count) >= root
   }
 }
 
@@ -240,15 +214,10 @@ pub proof fn roots_make_trees(parents: [Node], roots: [Node], node: Int) {
   root = roots[node]
   root_has_depth(parents, node, root)
   depth = depth_of(parents, node, root)
-  prove is_root(parents, root) and climb(parents, node, 0) == node
-  reached(parents, root, Steps { count: 0 })
   root_is_unique(parents, root, root, roots[root])
   if root != node {
-    if is_top(parents, node) { top_stays(parents, node, 0, depth) }
     parent = parents[node]
     climbs_add(parents, node, 1, depth - 1)
-    prove climb(parents, parent, depth - 1) == root
-    reached(parents, parent, Steps { count: depth - 1 })
     root_is_unique(parents, parent, root, roots[parent])
   }
 }

@@ -40,7 +40,6 @@ pub inline fn Record.body(self) -> Body {
   claim result.size <= @size <= @bytes.size and @bytes[..@size - result.size] == id_in(@text())
 
   id_size = @id().size
-  prove if id_size < @size { @text().find('\n') == id_size }
   Body { bytes: @bytes[id_size..], size: @size - id_size }
 }
 
@@ -99,11 +98,6 @@ pub fn Collection.new(take parsed: List<Segment>) -> Collection {
   for k in 0..segments.size {
     invariant segments.size == whole.size and firsts.size == k + 1 and records.size == k
     invariant every done in 0..=k { firsts[done] == messages_of(whole[..done]).size }
-    invariant every done in 0..k {
-      whole[done].problem is none
-        and records[done] == whole[done].records
-        and is_same_but_for_records(segments[done], whole[done])
-    }
 
     invariant every left in k..whole.size { segments[left] == whole[left] }
 
@@ -117,9 +111,7 @@ pub fn Collection.new(take parsed: List<Segment>) -> Collection {
     records.push(replace(edit segments[k].records, Buffer(0)))
   }
 
-  prove every k in 0..whole.size { firsts[k + 1] == firsts[k] + whole[k].starts.size } by {
-    segment_is_in_place(whole, k)
-  }
+  prove every k in 0..whole.size { firsts[k + 1] == firsts[k] + whole[k].starts.size }
 
   prove every later in 0..firsts.size {
     every k in 0..later { firsts[k] <= firsts[later] }
@@ -130,14 +122,8 @@ pub fn Collection.new(take parsed: List<Segment>) -> Collection {
     for i, offset in segments[k].starts { part[i] = Address { segment: u32(k), offset } }
   })
 
-  prove are_addresses(addresses, whole, firsts)
   proof segments_are_stored(whole, firsts, addresses, records)
-  for k in 0..segments.size {
-    invariant segments.size == whole.size
-    invariant every at, segment in segments { has_same_links(segment, whole[at]) }
-
-    segments[k].starts = []
-  }
+  for edit segment in segments { segment.starts = [] }
 
   proof all_are_well_formed(whole)
   proof flat_map_same(
@@ -164,13 +150,8 @@ pub fn Collection.add_placeholders(edit self, ids: [[u8]], tuning: Tuning) {
   claim @messages == old @messages + ids.map(id => placeholder(id))
 
   @records.push(Buffer(0))
-  for at, id in ids {
-    invariant @records.size > 0 and @records[@records.size - 1].fits()
-    invariant are_stored(@messages, @addresses, @records)
-    invariant @messages == old @messages + ids[..at].map(done => placeholder(done))
-
+  for id in ids {
     if @records[@records.size - 1].size >= tuning.most_span_bytes { @records.push(Buffer(0)) }
-    prove are_stored(@messages, @addresses, @records)
     spec before = self
     last = @records.size - 1
     @addresses.push(Address { segment: u32(last), offset: u32(@records[last].size) })
@@ -232,11 +213,6 @@ pub fn Collection.take_id_batches(edit self, tuning: Tuning) -> List<Batch> {
   proof if @can_be_linked() { hashes_are_joined(@segments, tuning.hash_mask) }
   var batches = List<Batch>()
   for k in 0..@segments.size {
-    invariant @segments.size == old @segments.size and @segments[k..] == (old @segments)[k..]
-    invariant every done in 0..k {
-      @segments[done].references == (old @segments)[done].references
-    }
-
     invariant batches == (old @segments)[..k].flat_map(segment => segment.ids)
 
     batches.append(@segments[k].ids.take())
@@ -270,9 +246,7 @@ pub fn Collection.runs(self) -> List<(Int, Run)> {
     invariant are_runs_of(runs, @reference_buffers(), references_of(@messages))
     invariant messages_in_runs(runs) == messages_of(@segments[..k]).size
 
-    proof segment_is_in_place(@segments, k)
     for at, run in segment.runs {
-      invariant are_runs_of(runs, @reference_buffers(), references_of(@messages))
       invariant messages_in_runs(runs)
         == messages_of(@segments[..k]).size + count_in(segment.runs[..at])
 
@@ -299,7 +273,6 @@ pub inline fn Collection.bytes_from(self, node: Node) -> [u8] {
     and result[..@id_of(node).size] == @id_of(node)
 
   Address { segment, offset } = @addresses[node]
-  proof record_is_read(@messages, @addresses, @records, node)
   @records[segment].bytes[offset..]
 }
 

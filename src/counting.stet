@@ -27,8 +27,6 @@ pub proof fn place_is_in_group(keys: [Int], at: Int) {
     <= place_of(keys, at)
     < start_of(keys, keys[at] + 1)
     <= keys.size
-
-  groups_adjoin(keys, keys[at])
 }
 
 pub proof fn places_are_in_order(keys: [Int], at: Int, later: Int) {
@@ -37,9 +35,7 @@ pub proof fn places_are_in_order(keys: [Int], at: Int, later: Int) {
   claim (place_of(keys, at) < place_of(keys, later)) == (keys[at] <= keys[later])
 
   place_is_in_group(keys, at)
-  place_is_in_group(keys, later)
   if keys[at] < keys[later] { groups_are_in_order(keys, keys[at] + 1, keys[later]) }
-  if keys[at] > keys[later] { groups_are_in_order(keys, keys[later] + 1, keys[at]) }
 }
 
 pub proof fn places_differ(keys: [Int], at: Int) {
@@ -91,24 +87,13 @@ pub proof fn sort_makes_group(sorted: [Int], keys: [Int], key: Int) {
   claim is_group(sorted[start_of(keys, key)..start_of(keys, key + 1)], keys, key)
 
   (start, end) = (start_of(keys, key), start_of(keys, key + 1))
-  groups_are_in_order(keys, key, key + 1)
   places_are_filled(keys)
   prove every place in start..end {
     0 <= sorted[place] < keys.size and place_of(keys, sorted[place]) == place
   }
 
   prove every place in start..end { keys[sorted[place]] == key } by {
-    other = keys[sorted[place]]
     place_is_in_group(keys, sorted[place])
-    if other < key { groups_are_in_order(keys, other + 1, key) }
-    if other > key { groups_are_in_order(keys, key + 1, other) }
-  }
-
-  prove every at, other in keys {
-    if other == key { sorted[start..end].has(at) }
-  } by {
-    place_is_in_group(keys, at)
-    prove sorted[start..end][place_of(keys, at) - start] == at
   }
 
   prove every later in start..end {

@@ -82,8 +82,6 @@ inline fn Replies.number_items(edit self, body: Body) {
       0 <= number < @numbers.items.size and @numbers.items[number] == body.item_list()[i]
     }
 
-    invariant every number, text in @numbers.items { @numbers.hashes[number] == @tuning.hash(text) }
-
     @items.push(@numbers.number_of(item, hash))
   }
 }
@@ -96,8 +94,6 @@ simd fn Replies.look_up(edit self, row: Int, end: Int, body: Body) -> Int? {
   from body
 
   while @indexed_count < @all.size {
-    invariant @all == old @all and row < @index.latest_row
-
     reply = @all[@indexed_count]
     @number_items(reply.body)
     @index.add(reply.row, edit @items)
@@ -130,8 +126,9 @@ inline fn Replies.cover_or_add(edit self, row: Int, end: Int, body: Body) -> Int
 
   var effort = Int(@tuning.effort_per_byte) * (body.size + 1024), next = @all.size - 1
   while next >= 0 and @all[next].row < end {
-    invariant -1 <= next < @all.size
-    invariant every tried in next + 1..@all.size { not @all[tried].body.covers(body) }
+    // No nearer reply covers it, so the first that does is the answer.
+    invariant next < @all.size
+      and every tried in max(next + 1, 0)..@all.size { not @all[tried].body.covers(body) }
 
     if has_all(@all[next].body, body, edit effort) { return @all[next].row }
 
@@ -283,7 +280,6 @@ pub simd fn judge(rows: [Row], collection: Collection, tuning: Tuning) -> Judged
 
   spec var end = rows.size  // where the conversation that's being judged ends
   for k, record in records {
-    invariant judged.covers.size == rows.size and judged.message_count == collection.message_count
     invariant replies.index.latest_row >= rows.size - k
     invariant rows.size - k <= end <= rows.size and (end == rows.size or rows[end].is_root())
     invariant are_replies(replies.all, rows, collection, judged.covers, rows.size - k, end)
@@ -302,10 +298,8 @@ pub simd fn judge(rows: [Row], collection: Collection, tuning: Tuning) -> Judged
     at = rows.size - 1 - k
     body = record.body()
     id_size = record.size - body.size
-    spec ids_before = judged.ids.text()
     judged.ids.make_room(id_size)
     judged.ids.add_start(record.bytes, id_size, 64)
-    prove judged.ids.text() == ids_before + collection.id_of(rows[at].node)
     judged.id_ends[at] = judged.ids.size
     judged.longest_id = max(judged.longest_id, id_size)
 
@@ -313,8 +307,8 @@ pub simd fn judge(rows: [Row], collection: Collection, tuning: Tuning) -> Judged
       reply.body.covers(body) == collection.covers(rows[reply.row].node, rows[at].node)
     }
 
+    // Clearing the replies at each root loses none that are in this row's branch.
     prove if are_nested(rows) { at + rows[at].size <= end }
-    spec covers_before = judged.covers
     cover = if judged.is_missing(rows[at]) {
       none
     } else {
@@ -322,9 +316,6 @@ pub simd fn judge(rows: [Row], collection: Collection, tuning: Tuning) -> Judged
     }
 
     judged.covers[at] = u32(cover else at)
-    prove is_judged(rows, collection, judged.covers, at)
-    proof verdicts_stay(rows, collection, covers_before, at, judged.covers[at])
-    prove are_replies(replies.all, rows, collection, judged.covers, at, end)
 
     prefetch_late(records, k)
     if rows[at].is_root() {

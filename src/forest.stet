@@ -27,27 +27,15 @@ fn Part.new(parents: [Node], first: Int, labels: [u32], batches: [u32], batch_co
   spec keys = batches_of(labels, batches)
   prove keys.size == own_batches.size and every i, batch in own_batches { keys[i] == batch }
   var bounds = List.filled(batch_count + 1, u32(0))
-  for at, batch in own_batches {
-    invariant bounds.size == batch_count + 1
-      and every other, bound in bounds { bound == keys[..at].count(key => key == other) }
+  for batch in own_batches { bounds[batch] += 1 }
 
-    bounds[batch] += 1
-  }
-
-  proof counting.groups_adjoin(keys, 0)
   for batch in 0..batch_count {
-    invariant bounds.size == batch_count + 1
     invariant every done in 0..=batch { bounds[done] == start_of(keys, done + 1) }
     invariant every left in batch + 1..=batch_count {
       bounds[left] == keys.count(key => key == left)
     }
 
-    proof counting.groups_adjoin(keys, batch + 1)
     bounds[batch + 1] += bounds[batch]
-  }
-
-  prove every batch, bound in bounds { bound == cursor_of(keys, batch, keys.size) } by {
-    counting.groups_adjoin(keys, batch)
   }
 
   // Each batch is filled from its end, which leaves its bound at its start.
@@ -63,7 +51,6 @@ fn Part.new(parents: [Node], first: Int, labels: [u32], batches: [u32], batch_co
 
     proof counting.places_differ(keys, i)
     bounds[batch] -= 1
-    prove bounds[batch] == place_of(keys, i)
     members[bounds[batch]] = Member { node: Node(first + i), parent: parents[first + i] }
   }
 
@@ -136,11 +123,7 @@ pub fn Forest.rows(self, batch: Int) -> List<Row> {
   root_nodes = @roots[@firsts[batch]..@firsts[batch + 1]]
   spec depths =
     range_list(0, @parents.size).map(node => depth_of(@parents, node, @node_roots.get(node) else 0))
-  prove every member in members {
-    root_nodes.has(member.node) == (@node_roots[member.node] == member.node)
-  }
 
-  prove every member in members { is_in_tree(@parents, @node_roots, member.node) }
   lay_out(members, root_nodes, proof_only(depths))
 }
 
@@ -155,11 +138,10 @@ fn first_appearances(labels: [u32], label_count: Int) -> List<u32> {
   var order = List.filled(label_count + 1, u32(0))
   var is_seen = List.filled(label_count, false)
   var count = 0
-  for at, label in labels {
+  for label in labels {
     invariant order.size == label_count + 1
       and is_seen.size == label_count
       and count == is_seen.count(seen => seen)
-    invariant every done in labels[..at] { is_seen.get(done) == true }
     invariant every turn in 0..count {
       is_seen.get(order[turn]) == true
         and every earlier in 0..turn { order[earlier] != order[turn] }

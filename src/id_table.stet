@@ -45,27 +45,15 @@ pub fn Batch.new(hashes: [u64]) -> Batch {
 
   spec keys = shards_of(hashes)
   var bounds = [u32(0); shard_count + 1]
-  for at, hash in hashes {
-    invariant every shard in 0..=shard_count {
-      bounds[shard] == keys[..at].count(key => key == shard)
-    }
+  for hash in hashes { bounds[shard_of(hash)] += 1 }
 
-    bounds[shard_of(hash)] += 1
-  }
-
-  proof counting.groups_adjoin(keys, 0)
   for shard in 0..shard_count {
     invariant every done in 0..=shard { bounds[done] == start_of(keys, done + 1) }
     invariant every left in shard + 1..=shard_count {
       bounds[left] == keys.count(key => key == left)
     }
 
-    proof counting.groups_adjoin(keys, shard + 1)
     bounds[shard + 1] += bounds[shard]
-  }
-
-  prove every shard in 0..=shard_count { bounds[shard] == cursor_of(keys, shard, keys.size) } by {
-    counting.groups_adjoin(keys, shard)
   }
 
   // Each shard is filled from its end, which leaves its bound at its start.
@@ -194,7 +182,6 @@ inline fn insert(edit buckets: [Bucket], entry: Entry) {
   slot = masks.first_set_bit(buckets[at].slots_with(empty))
   buckets[at].tags[slot] = entry.tag
   buckets[at].positions[slot] = entry.position
-  prove stores(buckets, entry.tag, entry.position)
 }
 
 // An identifier that's at two positions.
@@ -258,30 +245,17 @@ simd fn fill(
 
       position = u32(start + entry.position)
       proof skip_other_shards(entries, at, batch.hashes, shard)
-      prove every skipped in done..position { shard_of(hashes[skipped]) != shard } by {
-        prove hashes[skipped] == batch.hashes[skipped - start]
-      }
 
       prove is_filled(buckets, first_repeat, hashes, ids, shard, position)
-      prove shard_of(hashes[position]) == shard and entry.tag == tag_of(hashes[position])
       spec earliest = ids.find(ids[position]) else 0
       prove is_first(ids, earliest) and hashes[earliest] == hashes[position]
       prove if earliest < position { stores(buckets, entry.tag, u32(earliest)) }
       spec done = position + 1
       if probe(buckets, entry.tag, other => are_same(other, position)) is some(first) {
-        prove first == earliest and earliest < position
         if first_repeat is none { first_repeat = Repeat { first, again: position } }
       } else {
-        prove is_first(ids, position)
         insert(edit buckets, Entry { tag: entry.tag, position })
       }
-    }
-
-    proof skip_other_shards(entries, entries.size, batch.hashes, shard)
-    prove every skipped in done..start + batch.hashes.size {
-      shard_of(hashes[skipped]) != shard
-    } by {
-      prove hashes[skipped] == batch.hashes[skipped - start]
     }
 
     start += batch.entries.size
@@ -369,9 +343,6 @@ pub fn IdTable.new(
   }
 
   first_repeat = repeats.filter_map(repeat => repeat).min_by(repeat => repeat.again)
-  prove every repeat in repeats {
-    if repeat is some(one) { first_repeat is some(first) and first.again <= one.again }
-  }
 
   prove every at, hash in hashes_in(batches) {
     is_first(ids, at) or (repeats[shard_of(hash)] is some(repeat) and repeat.again <= at)

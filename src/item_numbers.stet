@@ -78,7 +78,6 @@ inline fn probe(slots: [Slot], hash: u64, is_wanted: fn(Int) -> Bool) -> Int {
 
   var at = home_slot(slots.size, hash)
   while slots[at].number != unused {
-    invariant 0 <= at < slots.size and is_reached(slots, home_slot(slots.size, hash), at)
     invariant every other, slot in slots {
       if slot.number != unused and slot.hash == hash and is_wanted(slot.number) {
         is_reached(slots, at, other)
@@ -99,11 +98,7 @@ fn doubled(slots: [Slot]) -> List<Slot> {
   claim every slot in result { slot.number == unused or slots.has(slot) }
 
   var larger = List.filled(slots.size * 2, Slot {})
-  for at, slot in slots {
-    invariant is_probed(larger)
-    invariant every moved in slots[..at] { moved.number == unused or larger.has(moved) }
-    invariant every moved in larger { moved.number == unused or slots.has(moved) }
-
+  for slot in slots {
     if slot.number != unused { larger[probe(larger, slot.hash, _ => false)] = slot }
   }
 

@@ -123,16 +123,10 @@ fn link(members: [Member], roots: [u32], positions: Positions) -> List<Place> {
 
   var places = List.filled(members.size + 1, Place {})
   for at, member in members {
-    invariant places.size == members.size + 1
-      and every place in places { place == Place { parent: place.parent } }
-    invariant every done in 0..at { is_parent(members, done, places[done].parent) }
-
     places[at].parent = positions.of([member.parent, member.node][Int(member.parent == no_node)])
   }
 
   for k, root in roots {
-    invariant places.size == members.size + 1
-      and every place in places { place == Place { parent: place.parent } }
     invariant every at in 0..members.size {
       if any done in roots[..k] { done == at } {
         places[at].parent == members.size
@@ -146,7 +140,6 @@ fn link(members: [Member], roots: [u32], positions: Positions) -> List<Place> {
 
   spec up = parents_in(places)
   for at in 0..members.size {
-    invariant places.size == members.size + 1 and parents_in(places) == up
     invariant every other, place in places {
       place == Place { parent: place.parent, waiting: place.waiting }
         and place.waiting == share(up, ones(up), other, at)
@@ -171,7 +164,6 @@ fn measure(edit places: [Place], levels: ProofOnly<List<Int>>) -> List<u32> {
   spec var turns = range_list(0, count + 1).map(_ => -1)
   var order = List.filled(count + 1, u32(0)), ready = 0
   for at in 0..count {
-    invariant 0 <= ready <= at and is_queue(order, ready, turns, count)
     invariant every other in 0..=count {
       (turns[other] >= 0) == (other < at and places[other].waiting == 0)
     }
@@ -182,13 +174,6 @@ fn measure(edit places: [Place], levels: ProofOnly<List<Int>>) -> List<u32> {
   }
 
   spec var sizes = up.map(_ => 0), pending = ones(up)
-  prove every at in 0..=count { share(up, sizes, at, count) == 0 } by {
-    _ = heavy_reply(up, sizes, at, count)
-  }
-
-  prove every at, parent in up { share(up, pending, parent, count) >= 1 } by {
-    share_has(up, pending, at, 0, count)
-  }
 
   for next in 0..count {
     invariant parents_in(places) == up and is_queue(order, ready, turns, count) and next <= ready
@@ -235,7 +220,6 @@ fn measure(edit places: [Place], levels: ProofOnly<List<Int>>) -> List<u32> {
     }
   }
 
-  prove every at in 0..count { pending[at] == 0 }
   prove sizes == sizes_in(places)
   spec whole_order = order
   order.truncate(count)
@@ -265,8 +249,6 @@ fn space_replies(edit places: [Place]) {
     edit above = places[places[at].parent]
     is_side = u32(Int(u32.wrap(above.largest) != at))
     row = 1 + is_side * above.side_rows + (1 - is_side) * (above.below - size)
-    prove row == if is_side == 1 { 1 + above.side_rows } else { 1 + above.below - size }
-    prove is_side * size == sides[at]
     above.side_rows += is_side * size
     places[at].row = row
     places[at].is_side = u8(is_side)
@@ -294,20 +276,14 @@ pub fn lay_out(members: [Member], root_nodes: [Node], depths: ProofOnly<List<Int
   roots = root_nodes.map(node => positions.of(node))
   var places = link(members, roots, positions)
   spec (count, up) = (members.size, parents_in(places))
-  prove every k, root in roots { root < count and members[root].node == root_nodes[k] }
   prove every at, member in members { (up[at] == count) == root_nodes.has(member.node) }
-  prove every at in 0..count {
-    (up[at] == count) == any root in roots { root == at }
-  }
 
-  prove every at, member in members { up[at] == count or members[up[at]].node == member.parent }
   order = measure(edit places, proof_only(members.map(member => depths.get(member.node) else 0)))
   space_replies(edit places)
 
   spec spaced = places
   var next_row: u32 = 0
   for k, root in roots {
-    invariant places.size == spaced.size
     invariant every at, place in places {
       if any done in roots[..k] { done == at } {
         place == Place { ..spaced[at], row: place.row, is_side: 0 }
@@ -317,13 +293,6 @@ pub fn lay_out(members: [Member], root_nodes: [Node], depths: ProofOnly<List<Int
       }
     }
 
-    invariant every later in 0..k {
-      every earlier in 0..later {
-        places[roots[earlier]].row + places[roots[earlier]].below < places[roots[later]].row
-      }
-    }
-
-    prove not roots[..k].has(root)
     places[root].row = next_row
     places[root].is_side = 0
     next_row += places[root].below + 1
@@ -351,7 +320,6 @@ pub fn lay_out(members: [Member], root_nodes: [Node], depths: ProofOnly<List<Int
     }
 
     prove every done in turn + 1..count { order[done] != at and up[order[done]] != at }
-    prove up[at] != at and up[at] == places[at].parent
     Place { row, indent, .. } = places[places[at].parent]
     edit place = places[at]
     place.row += row
@@ -373,11 +341,9 @@ pub fn lay_out(members: [Member], root_nodes: [Node], depths: ProofOnly<List<Int
       and places[at].below < u32.max_value()
   }
 
-  proof placed_are_a_layout(places, relative)
   proof rows_are_distinct(places)
   prove every at in 0..count { rows[places[at].row] == row_for(members[at], places[at]) }
   for k, root in roots {
-    invariant rows.size == count
     invariant every at, member in members {
       rows[places[at].row]
         == if any done in roots[..k] { done == at } {
@@ -390,7 +356,6 @@ pub fn lay_out(members: [Member], root_nodes: [Node], depths: ProofOnly<List<Int
     rows[places[root].row].role = if members[root].parent == no_node { :root } else { :loop_root }
   }
 
-  prove are_rows_for(rows, members, places)
   proof rows_are_nested(rows, members, places)
   proof rows_are_in_place(rows, members, places)
   rows

@@ -77,8 +77,8 @@ pub fn read_line(text: [u8], at: Size) -> Line {
   line = text[at..end].trim_start()
   word_end = line.find_in_or_end(blanks)
   prove line == whole.trim()
-  prove word_in(whole) == line[..word_end] by { unfold word_in(whole) 1 }
-  prove value_in(whole) == line[word_end..].trim_start() by { unfold value_in(whole) 1 }
+  prove word_in(whole) == line[..word_end]
+  prove value_in(whole) == line[word_end..].trim_start()
   Line {
     kind: kind_of(line[..word_end]),
     value_start: end - line[word_end..].trim_start().size,
@@ -205,12 +205,7 @@ pub inline fn usual_paragraph(window: [u8], at: Offset, end: LineEnd) -> Value? 
   if word_size == 0 { return none }
   value = try usual_value(window, at + word_size + 1, end)
   prove every k in 0..mark_count { window[at + k] == '>' }
-  proof loads_32(window, at)
-  prove if window.load_le32(at) == text_word {
-    mark_count == 0 and window[at..at + 4] == "text".bytes
-  }
 
-  prove kind_named(window[at..at + word_size]) is :paragraph
   proof usual_line_is_read(window, at, value.start, value.end, end)
   value
 }
@@ -224,9 +219,6 @@ pub inline fn usual_message(window: [u8], at: Offset, end: LineEnd) -> Value? {
 
   if end <= at + 8 or window.load_le64(at) != message_word { return none }
   value = try usual_value(window, at + 8, end)
-  proof loaded_word_has_bytes(window, at)
-  prove window[at..at + 7] == "message".bytes
-  proof usual_line_is_read(window, at, value.start, value.end, end)
   value
 }
 
@@ -239,9 +231,6 @@ pub inline fn usual_references(window: [u8], at: Offset, end: LineEnd) -> Value?
 
   if end <= at + 11 or not starts_with(window, at, references_words) { return none }
   value = try usual_value(window, at + 11, end)
-  proof loaded_word_has_bytes(window, at)
-  proof loaded_word_has_bytes(window, at + 3)
-  prove window[at..at + 10] == "references".bytes
   proof usual_line_is_read(window, at, value.start, value.end, end)
   value
 }
@@ -255,9 +244,6 @@ pub inline fn usual_attachment(window: [u8], at: Offset, end: LineEnd) -> Value?
 
   if end <= at + 11 or not starts_with(window, at, attachment_words) { return none }
   value = try usual_value(window, at + 11, end)
-  proof loaded_word_has_bytes(window, at)
-  proof loaded_word_has_bytes(window, at + 3)
-  prove window[at..at + 10] == "attachment".bytes
   proof usual_line_is_read(window, at, value.start, value.end, end)
   value
 }

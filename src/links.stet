@@ -81,10 +81,6 @@ simd fn Present.find_group(self, ids: [[u8]], edit found: [Node]) {
   }
 
   for i, id in ids {
-    invariant every at in 0..ids.size {
-      if at < i or found[at] == no_node { is_found(@collection.messages, ids[at], found[at]) }
-    }
-
     if found[i] != no_node and not @collection.has_id(found[i], id) {
       found[i] = @find(id) else no_node
     }
@@ -98,11 +94,6 @@ fn Present.find_all(self, ids: [[u8]]) -> List<Node> {
 
   var found = List.filled(ids.size, no_node)
   for k in 0..ids.size.ceil_div(group_size) {
-    invariant found.size == ids.size
-    invariant every i in 0..min(k * group_size, ids.size) {
-      is_found(@collection.messages, ids[i], found[i])
-    }
-
     @find_group(ids.chunk_up_to(k, group_size), edit found.chunk_up_to(k, group_size))
   }
 
@@ -140,7 +131,6 @@ fn measure_gaps(orphans: [Orphan], present: Present) -> Gaps {
       ids.push(id)
     }
 
-    prove ids == before + orphan.references.word_list()
     bounds.push(ids.size)
   }
 
@@ -151,11 +141,9 @@ fn measure_gaps(orphans: [Orphan], present: Present) -> Gaps {
     invariant every done in 0..k { found.gaps[done].message == orphans[done].message }
 
     var gap = Gap { message: orphan.message, size: 0, ancestor: no_node, ids: proof_only([]) }
-    prove nodes[bounds[k + 1] - 1] == no_node
     for at in reverse bounds[k]..bounds[k + 1] {
       invariant gap.ancestor == no_node and gap.size == gap.ids.size == bounds[k + 1] - at
       invariant gap.size == 0 or gap.ids[0] == ids[bounds[k + 1] - 1]
-      invariant every id in gap.ids { is_word(id) and is_found(messages, id, no_node) }
       invariant found.missing == joined(missing_in(found.gaps) + gap.ids)
 
       gap.ancestor = nodes[at]
@@ -183,16 +171,11 @@ inline fn last_reference(text: [u8], start: Int, end: Int) -> Int {
   if end >= 64 {
     separators = wide.mask64(text, end - 64, byte => byte <= ' ')
     proof highest_bit(separators)
-    prove every at in end - 64..end { has_bit(separators, at - (end - 64)) == (text[at] <= ' ') }
     if separators != 0 { return end - separators.leading_zeros() }
   }
 
   var at = end
-  while at > start and not is_blank(text[at - 1]) {
-    invariant start <= at <= end and every i in at..end { text[i] > ' ' }
-
-    at -= 1
-  }
+  while at > start and not is_blank(text[at - 1]) { at -= 1 }
 
   at
 }
@@ -214,8 +197,6 @@ simd fn find_parents(references: [u8], first: Int, present: Present, edit parent
   var orphans = List<Orphan>(), at = 0
   var lines = [references[..0]; group_size], last_ids = [references[..0]; group_size]
   for start in 0..parents.size by group_size {
-    invariant at == joined(own.first_items(start)).size
-    invariant every orphan in orphans { is_orphan(orphan, messages) }
     invariant every done in 0..min(start, parents.size) {
       is_linked_or_orphan(messages, first + done, parents[done], orphans)
     }
@@ -231,13 +212,10 @@ simd fn find_parents(references: [u8], first: Int, present: Present, edit parent
       references.prefetch(at + 1024)
       references.prefetch(at + 1088)
       proof line_is_in_place(own, start + i, references)
-      prove messages[first + start + i].is_well_formed()
       end = wide.find_far(references, at, byte => byte == '\n')
-      prove end == at + own[start + i].size
       lines[i] = references[at..end]
       id_start = last_reference(references, at, end)
       last_ids[i] = references[id_start..end]
-      prove last_ids[i] == own[start + i][id_start - at..]
       proof last_id_is_parent(messages[first + start + i], id_start - at)
       at = end + 1
     }
@@ -270,7 +248,6 @@ fn first_mentions(ids: [[u8]], tuning: Tuning) -> List<u32> {
   chunks = hashes.chunks(tuning.batch_size).list()
   batches = parallel.map(chunks, batch => Batch(batch))
   proof chunks_are_whole(batches, chunks)
-  prove hashes_in(batches) == hashes
   index = IdTable(batches, proof_only(ids), (first, second) => ids[first] == ids[second])
   parallel.filled_by(ids.size, at => {
     index.start(hashes[at]).finish(first => ids[first] == ids[at]) else panic("it was just added")
@@ -299,14 +276,11 @@ fn bridge_gaps(
   for k, gap in gaps {
     invariant gap_start == missing_in(gaps[..k]).size and ids.size <= gap_start
     invariant are_placeholders(placeholders, missing, ids, messages.size)
-    invariant are_bridged(parents, messages, ids, gaps, k)
 
     if gaps.get(k + lookahead) is some(later) { parents.prefetch(later.message) }
     proof gap_is_in_place(gaps, k)
     var child = gap.message
     for step, mention in mentions[gap_start..gap_start + gap.size] {
-      invariant ids.size <= gap_start + step
-        and are_placeholders(placeholders, missing, ids, messages.size)
       invariant are_bridged(parents, messages, ids, gaps, k)
       invariant if step == 0 {
         child == gap.message
@@ -315,20 +289,16 @@ fn bridge_gaps(
       }
 
       if parents[child] != no_node { break }
-      prove missing[mention] == gap.ids[step] and is_first(missing, mention)
       if placeholders[mention] == no_node {
         placeholders[mention] = Node(parents.size)
         ids.push(missing[mention])
         parents.push(no_node)
       }
 
-      prove are_placeholders(placeholders, missing, ids, messages.size)
-      prove are_bridged(parents, messages, ids, gaps, k)
       parents[child] = placeholders[mention]
       child = placeholders[mention]
     }
 
-    prove parents[gap.message] != no_node
     if parents[child] == no_node { parents[child] = gap.ancestor }
     gap_start += gap.size
   }

@@ -106,12 +106,7 @@ fn signature_of(items: [Int]) -> u64 {
   claim is_signature(result, items)
 
   var signature: u64 = 0
-  for at, item in items {
-    invariant is_signature(signature, items[..at])
-
-    proof set_bit_if(signature, item & 63, true)
-    signature |= u64(1) << (item & 63)
-  }
+  for item in items { signature |= u64(1) << (item & 63) }
 
   signature
 }
@@ -140,7 +135,6 @@ fn Listed.search(self, end: Int, items: [Int]) -> Int? {
   var at = @holders[rarest].first_holding
   spec var untried = @listings.size
   while at != nothing {
-    invariant 0 <= untried <= @listings.size
     invariant is_next_holding(at, rarest, @holdings, @holding_items, @listings, untried)
     invariant every tried in untried..@listings.size {
       not is_subset(items, @listings[tried].items)
@@ -149,7 +143,6 @@ fn Listed.search(self, end: Int, items: [Int]) -> Int? {
     entry = @entries[@holdings[at].entry]
     if entry.row >= min(earlier.row, end) { break }
     spec untried = @holdings[at].entry
-    proof subset_has_signature(items, signature, @listings[untried].items, entry.signature)
     if (signature & ~entry.signature) == 0 and holds_all(@held[entry.start..entry.end], items) {
       return entry.row
     }
@@ -157,7 +150,6 @@ fn Listed.search(self, end: Int, items: [Int]) -> Int? {
     at = @holdings[at].next
   }
 
-  prove has_no_cover(@listings, 0, min(earlier.row, end), items)
   if earlier.found_row < end { earlier.found_row } else { none }
 }
 
@@ -183,6 +175,7 @@ inline fn Listed.try_shortcut(self, end: Int, items: [Int]) -> Shortcut {
     farthest = max(farthest, @holders[item].top_row)
   }
 
+  // A cover has every item, so it can't come before any item's nearest holder.
   prove has_no_cover(@listings, 0, farthest, items)
   if farthest >= end { return :settled(none) }
   if nearest == farthest { :settled(nearest) } else { :needs_search }
@@ -204,7 +197,6 @@ pub fn Listed.add(edit self, row: Int, edit items: List<Int>) {
   items.sort()
   items.dedup()
   spec listings = @listings + [Listing { row, items }]
-  prove are_linked(@holdings, @holding_items, listings)
   for at, item in items {
     invariant every done in items[..at] { 0 <= done < @holders.size }
     invariant are_linked(@holdings, @holding_items, listings)

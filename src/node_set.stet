@@ -35,13 +35,6 @@ simd fn fill_words(
   }
 
   for k in 0..words.size {
-    invariant every done in 0..k {
-      every bit in 0..64 {
-        node = 64 * (first + done) + bit
-        has_bit(words[done], bit) == (0 <= node < nodes.size and is_member(node, nodes[node]))
-      }
-    }
-
     start = 64 * (first + k)
     values = nodes[start..].first_items(64)
     words[k] = if values.size == 64 {
@@ -76,7 +69,6 @@ pub fn NodeSet.new(nodes: [Node], is_member: pure fn(Int, Node) -> Bool) -> Node
     invariant every done in 0..k { before[done] == bits_below(words, 64 * done).size }
 
     proof bits_are_counted(words, k, 64)
-    prove size <= 64 * k < nodes.size
     before[k] = u32(size)
     size += word.count_ones()
   }
@@ -98,7 +90,6 @@ pub inline fn NodeSet.rank(self, node: Node) -> u32 {
   claim @list().get(result) == Int(node)
   claim never panics
 
-  prove node / 64 < @words.size
   proof bits_are_counted(@words, node / 64, node % 64)
   proof bit_is_at_its_rank(@words, node, 64 * @words.size)
 

@@ -29,19 +29,12 @@ fn start_jumpers(
 
   var jumpers = List.filled(ancestors.size, Jumper { node: 0, ancestor: 0 }), count = 0
   for i in 0..ancestors.size {
-    invariant 0 <= count <= i and jumpers.size == ancestors.size
-    invariant every done in 0..i { ancestors[done] == climb(parents, first + done, 1) }
     invariant are_jumpers(jumpers[..count], parents, first, first + i, 1, 1)
 
-    spec before = jumpers[..count]
     node = Node(first + i)
     ancestors[i] = [parents[node], node][Int(parents[node] == no_node)]
-    prove ancestors[i] == climb(parents, node, 1) and climb(parents, node, 0) == node
     jumpers[count] = Jumper { node, ancestor: ancestors[i] }
     count += Int(not tops.has(ancestors[i]))
-    prove jumpers[..count]
-      == before
-        + if is_top(parents, ancestors[i]) { [] } else { [Jumper { node, ancestor: ancestors[i] }] }
   }
 
   jumpers.truncate(count)
@@ -73,14 +66,6 @@ fn publish(edit jumpers: List<Jumper>, first: Int, tops: NodeSet, edit ancestors
 
   var count = 0
   for i in 0..jumpers.size {
-    invariant 0 <= count <= i
-      and jumpers.size == old jumpers.size
-      and jumpers[i..] == (old jumpers)[i..]
-    invariant jumpers[..count] == still_jumping((old jumpers)[..i], tops)
-    invariant every at, ancestor in ancestors {
-      is_published((old jumpers)[..i], first + at, (old ancestors)[at], ancestor)
-    }
-
     jumper = jumpers[i]
     ancestors[jumper.node - first] = jumper.ancestor
     jumpers[count] = jumper

@@ -272,7 +272,6 @@ inline fn Parser.add_attachment(
   proof item_is_packed(@segment.records.text(), @segment.starts, @messages(), line)
   @segment.records.add_byte(attachment_mark)
   add_line(edit @segment.records, text, start, end, 64)
-  prove @segment.records.text() == (old self).segment.records.text() + packed_item(line)
   @note_line(line)
 }
 
@@ -304,9 +303,7 @@ simd fn Parser.add_any_line(edit self, text: [u8], at: Size, limit: Int) -> Size
         add_line(edit @segment.records, text, start, end, margin)
       }
 
-      prove @segment.records.text() == (old self).segment.records.text() + packed_item(whole)
       @note_line(whole)
-      prove @is_packed()
     }
     :message => if at < limit { @add_message(text, start, end, whole) } else { return none }
     :references => @add_references(text, start, end, whole)
@@ -336,24 +333,17 @@ inline fn add_paragraphs(
     and out.text() == (old out).text() + packed_items(lines_of(window, ends)[old next..next])
 
   spec all = lines_of(window, ends)
-  spec before = out.text()
   edit bytes = out.bytes[..]
   var size = Int(out.size)
   while next < ends.size {
     invariant old next <= next <= ends.size and at == line_start(ends, next)
-    invariant are_paragraphs(all[old next..next])
-    invariant 0 <= size <= bytes.size
-      and bytes[..size] == before + packed_items(all[old next..next])
 
     Value { start, end } = lines.usual_paragraph(window, at, ends[next]) else break
-    spec written = bytes[..size]
     prove packed_item(all[next]) == window[start..end] + ['\n']
     wide.copy_over(window[start..], edit bytes[size..], end - start, margin)
     size += end - start
     bytes[size] = '\n'
     size += 1
-    prove bytes[..size] == written + window[start..end] + ['\n']
-    prove all[old next..next + 1] == all[old next..next] + [all[next]]
     at = ends[next] + 1
     next += 1
   }
@@ -512,9 +502,6 @@ fn Parser.skip_to_message(edit self, text: [u8], start: Size, size: Size, is_fir
 
   var at = start
   while at < size {
-    invariant start <= at <= size
-
-    prove text[at..][size - 1 - at] == '\n'
     line = read_line(text, at)
     if line.kind is :message { return at }
     if is_first {
@@ -582,7 +569,6 @@ fn Parser.finish(take self) -> Segment {
 
   var parser = take self
   spec is_packed = parser.is_packed()
-  proof if is_packed { references_are_ended(parser) }
   parser.end_message()
   if not parser.hashes.is_empty() {
     proof if is_packed {

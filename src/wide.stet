@@ -71,8 +71,6 @@ pub inline fn copy_over(from: [u8], edit to: [u8], size: Int, step: Size) {
   to[..step].copy_from(from[..step])
   var at = step
   loop {
-    invariant at <= from.size and at <= to.size and every i in 0..at { to[i] == from[i] }
-
     if at >= size { return }
     to[at..][..step].copy_from(from[at..][..step])
     at += step

@@ -5,8 +5,6 @@ proof fn first_item(body: Body, start: Int, end: Int) {
   require 0 <= start <= end, body.is_line_feed(end)
   require every at in start..end { body.bytes[at] != '\n' }
   claim body.items_from(start) == [body.bytes[start..end]] + body.items_from(end + 1)
-
-  prove body.bytes[start..body.size].find('\n') == end - start
 }
 
 // Returns the line feed after the one at `start`.
@@ -26,12 +24,7 @@ proof fn item_is_listed(body: Body, from: Int, start: Int, end: Int) {
   decreases start - from
 
   next = body.item_end(from)
-  if from < start {
-    prove next <= start
-    item_is_listed(body, next, start, end)
-  } else {
-    prove next == end
-  }
+  if from < start { item_is_listed(body, next, start, end) }
 }
 
 proof fn copy_is_listed(held: Body, wanted: Body, start: Int, end: Int) {
@@ -43,8 +36,6 @@ proof fn copy_is_listed(held: Body, wanted: Body, start: Int, end: Int) {
       held.item_list().has(wanted.bytes[start + 1..end])
     }
   } by {
-    prove every at in start + shift..=end + shift { held.bytes[at] == wanted.bytes[at - shift] }
-    prove held.bytes[start + shift + 1..end + shift] == wanted.bytes[start + 1..end]
     item_is_listed(held, 0, start + shift, end + shift)
   }
 }
@@ -56,7 +47,6 @@ proof fn held_items_are_listed(held: Body, wanted: Body, from: Int) {
 
   if from + 1 < wanted.size {
     next = wanted.item_end(from)
-    prove wanted.is_item(from, next)
     copy_is_listed(held, wanted, from, next)
     held_items_are_listed(held, wanted, next)
   }
@@ -82,7 +72,6 @@ proof fn next_item_is_held(held: Body, wanted: Body, start: Int) {
   }
 
   end = wanted.item_end(start)
-  prove wanted.is_item(start, end)
   item_is_listed(wanted, 0, start, end)
   if held.covers(wanted) {
     place = place_of(held, 0, wanted.bytes[start + 1..end])

@@ -38,12 +38,7 @@ proof fn record_is_read(messages: [Message], addresses: [Address], records: [Buf
     and items_in(messages[node].record()) == messages[node].items
 
   message = messages[node]
-  bytes = records[addresses[node].segment].bytes[addresses[node].offset..]
   case_file.joined_lines_split(message.items)
-  prove bytes[..message.record().size] == message.record()
-  prove every at in 0..=message.id.size { bytes[at] == message.record()[at] }
-  prove message.record().find('\n') == message.id.size
-  prove message.record()[message.id.size + 1..] == joined(message.items)
 }
 
 proof fn record_is_added(
@@ -66,36 +61,6 @@ proof fn record_is_added(
     addresses + [address],
     records.with_item_at(address.segment, last),
   )
-
-  grown = records.with_item_at(address.segment, last)
-  prove every node, earlier in messages {
-    is_stored(earlier, addresses + [address], grown, node)
-  } by {
-    end = record_end(addresses, records, node)
-    prove is_stored(earlier, addresses, records, node)
-    prove addresses[node].segment < address.segment
-      or node + 1 == addresses.size
-      or addresses[node + 1].segment == address.segment
-    prove record_end(addresses + [address], grown, node) == end
-    if addresses[node].segment == address.segment {
-      prove last.bytes[addresses[node].offset..end] == last.text()[addresses[node].offset..end]
-    }
-  }
-
-  prove last.bytes[address.offset..last.size] == last.text()[address.offset..]
-  prove is_stored(message, addresses + [address], grown, messages.size)
-}
-
-spec fn has_same_links(segment: Packed, other: Packed) -> Bool {
-  segment.lines == other.lines
-    and segment.ids == other.ids
-    and segment.hash_mask == other.hash_mask
-    and segment.references == other.references
-    and segment.runs == other.runs
-}
-
-spec fn is_same_but_for_records(segment: Packed, other: Packed) -> Bool {
-  has_same_links(segment, other) and segment.starts == other.starts
 }
 
 proof fn segment_is_in_place(segments: [Packed], k: Int) {
@@ -106,9 +71,6 @@ proof fn segment_is_in_place(segments: [Packed], k: Int) {
   claim every at, message in messages_in(segments[k].lines) {
     messages_of(segments)[messages_of(segments[..k]).size + at] == message
   }
-
-  prove messages_of(segments)
-    == messages_of(segments[..k]) + messages_in(segments[k].lines) + messages_of(segments[k + 1..])
 }
 
 spec fn are_addresses(addresses: [Address], segments: [Packed], firsts: [Int]) -> Bool {
@@ -151,14 +113,7 @@ proof fn segments_are_stored(
     if node + 1 < addresses.size {
       next = counting.part_of(firsts, node + 1)
       segment_is_in_place(segments, next)
-      prove addresses[node + 1].segment == next
-        and addresses[node + 1].offset == segments[next].starts[node + 1 - firsts[next]]
-      prove next >= k and (next == k) == (node + 1 < firsts[k + 1])
     }
-
-    end = record_end(addresses, records, node)
-    prove addresses[node].offset <= end <= records[k].size
-      and records[k].text()[addresses[node].offset..end] == message.record()
   }
 }
 
@@ -196,10 +151,7 @@ proof fn run_is_in_place(segments: [Packed], k: Int, at: Int) {
   (before, start) = (messages_of(segments[..k]).size, count_in(packed.runs[..at]))
   end = start + run.count
   segment_is_in_place(segments, k)
-  prove 0 <= start and end == count_in(packed.runs[..at + 1]) and end <= own.size
   prove run.references_start == joined(own[..start]).size
   prove references_of(messages_of(segments))[before + start..before + end] == own[start..end]
   prove own == own[..start] + own[start..end] + own[end..]
-  prove joined(own) == joined(own[..start]) + joined(own[start..end]) + joined(own[end..])
-  prove joined(own[start..end]).is_prefix_of(packed.references.text()[run.references_start..])
 }

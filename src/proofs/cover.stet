@@ -65,14 +65,6 @@ spec fn is_judged(rows: [Row], collection: Collection, covers: [u32], at: Int) -
     }
 }
 
-proof fn verdicts_stay(rows: [Row], collection: Collection, covers: [u32], at: Int, cover: u32) {
-  require 0 <= at < covers.size
-  require every done in at + 1..rows.size { is_judged(rows, collection, covers, done) }
-  claim every done in at + 1..rows.size {
-    is_judged(rows, collection, covers.with_item_at(at, cover), done)
-  }
-}
-
 proof fn verdicts_keep_the_rules(rows: [Row], collection: Collection, covers: [u32]) {
   require covers.size == rows.size,
     every at in 0..rows.size { is_judged(rows, collection, covers, at) }

@@ -73,14 +73,6 @@ proof fn parts_are_joined(
     parts_are_joined(parts[..last], bounds[..last + 1], parents, node_batches, batch, batch_count)
     prove is_group(group, node_batches[first..end], batch)
     prove group.size == own.size and every i, member in own { group[i] == member.node - first }
-    prove every node in first..end {
-      if node_batches[node] == batch {
-        any member in own { member.node == node }
-      }
-    } by {
-      prove node_batches[first..end][node - first] == batch
-      prove group.has(node - first)
-    }
 
     prove members_in(parts, batch) == members_in(parts[..last], batch) + own
   }
@@ -154,9 +146,5 @@ proof fn roots_are_batched(
     batch = batches[label]
     batch < firsts.size - 1
       and any at in firsts[batch]..firsts[batch + 1] { roots.get(at) == node_roots[node] }
-  } by {
-    prove order.has(label)
-    number = order.find(label) else 0
-    prove roots.get(number) == node_roots[node]
   }
 }

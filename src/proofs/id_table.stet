@@ -59,9 +59,6 @@ proof fn batch_is_in_place(batches: [Batch], k: Int) {
   claim every at, hash in batches[k].hashes {
     hashes_in(batches)[hashes_in(batches[..k]).size + at] == hash
   }
-
-  prove hashes_in(batches)
-    == hashes_in(batches[..k]) + batches[k].hashes + hashes_in(batches[k + 1..])
 }
 
 // Between a shard's entries, all the identifiers are in other shards.

@@ -34,25 +34,12 @@ spec fn share(up: [Int], weights: [Int], parent: Int, end: Int) -> Int {
     + if up.get(end - 1) == parent { weights.get(end - 1) else 0 } else { 0 }
 }
 
-proof fn share_grows(up: [Int], weights: [Int], parent: Int, start: Int, end: Int) {
-  require start <= end, every weight in weights { weight >= 0 }
-  claim 0 <= share(up, weights, parent, start) <= share(up, weights, parent, end)
-  decreases end
-
-  if end > 0 {
-    share_grows(up, weights, parent, min(start, end - 1), end - 1)
-  }
-}
-
 proof fn share_has(up: [Int], weights: [Int], at: Int, start: Int, end: Int) {
   require 0 <= start <= at < end <= up.size,
     weights.size == up.size,
     every weight in weights { weight >= 0 }
   claim 0 <= share(up, weights, up[at], start)
     and share(up, weights, up[at], start) + weights[at] <= share(up, weights, up[at], end)
-
-  share_grows(up, weights, up[at], start, at)
-  share_grows(up, weights, up[at], at + 1, end)
 }
 
 proof fn share_changes(up: [Int], weights: [Int], at: Int, weight: Int, end: Int) {
@@ -152,7 +139,6 @@ proof fn top_is_waiting(up: [Int], levels: [Int], pending: [Int], turns: [Int], 
   claim turns[up.size] < 0
   decreases levels[at]
 
-  share_has(up, pending, at, 0, up.size)
   if up[at] < up.size { top_is_waiting(up, levels, pending, turns, up[at]) }
 }
 
@@ -165,8 +151,6 @@ proof fn pending_has_ends(up: [Int], levels: [Int], pending: [Int], turns: [Int]
   require every other, turn in turns { turn < 0 or share(up, pending, other, up.size) == 0 }
   claim turns[up.size] < 0
   claim any at in 0..up.size { pending[at] == 1 and share(up, pending, at, up.size) == 0 }
-
-  prove pending.has(1)
 
   at = pending.find(1) else 0
   top_is_waiting(up, levels, pending, turns, at)
@@ -196,8 +180,6 @@ proof fn queue_is_bottom_up(order: [u32], ready: Int, turns: [Int], up: [Int]) {
   claim is_bottom_up(order[..up.size], up)
 
   pigeonhole_in_range(range_list(0, up.size), at => turns.get(at) else 0, 0, up.size)
-  prove every turn in 0..up.size { order[turn] < up.size }
-  prove every at in 0..up.size { order[..up.size][turns[at]] == at }
 }
 
 spec fn is_side(places: [Place], at: Int) -> Bool {
@@ -292,12 +274,9 @@ proof fn reply_has_room(measured: [Place], places: [Place], at: Int) {
   }
 
   (up, count, parent) = (parents_in(measured), places.size - 1, places[at].parent)
-  prove up[at] == parent
   share_has(up, sizes_in(measured), at, at, count)
   share_has(up, side_sizes_in(measured), at, at, count)
   sides_leave_room(measured, parent, count)
-  main = u32.wrap(measured[parent].largest)
-  prove up[main] == parent and not is_side(measured, main)
 }
 
 proof fn replies_are_spaced(measured: [Place], places: [Place]) {
@@ -311,16 +290,6 @@ proof fn replies_are_spaced(measured: [Place], places: [Place]) {
       and places[at].row + places[at].below <= places[places[at].parent].below
   } by {
     reply_has_room(measured, places, at)
-  }
-
-  prove every at in 0..count {
-    places[at].below == 0
-      or any reply in 0..count { places[reply].parent == at and places[reply].is_side == 0 }
-  } by {
-    main = u32.wrap(measured[at].largest)
-    if places[at].below > 0 {
-      prove up[main] == at and places[main].parent == at and places[main].is_side == 0
-    }
   }
 
   prove every later in 0..count {
@@ -400,17 +369,6 @@ spec fn is_layout(places: [Place]) -> Bool {
           and (place.is_side == 1 or last_row(place) == last_row(above))
       }
   }
-}
-
-proof fn placed_are_a_layout(places: [Place], relative: [Place]) {
-  require are_relative(relative),
-    places.size == relative.size,
-    places[places.size - 1] == relative[places.size - 1]
-  require every at in 0..places.size - 1 {
-    is_placed(places, relative, at) and places[at].row < places.size - 1
-  }
-
-  claim is_layout(places)
 }
 
 // Whether a member's parent is `outer`, or is in its branch.
@@ -561,11 +519,6 @@ proof fn rows_are_in_place(rows: [Row], members: [Member], places: [Place]) {
   } by {
     owner = owner_of(places, row)
     parent = places[owner].parent
-    if parent < members.size {
-      reply_is_in_place(rows, members, places, owner)
-      prove rows[places[parent].row].node == members[owner].parent
-    }
-
-    prove is_in_place(rows, row, members[owner].parent, parent == members.size)
+    if parent < members.size { reply_is_in_place(rows, members, places, owner) }
   }
 }

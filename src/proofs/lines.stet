@@ -42,10 +42,4 @@ proof fn usual_line_is_read(window: [u8], at: Int, start: Int, value_end: Int, e
   claim start < value_end
   claim word_in(window[at..end]) == window[at..start - 1]
   claim value_in(window[at..end]) == window[start..value_end]
-
-  line = window[at..end]
-  prove start < value_end
-  prove line.trim() == window[at..value_end]
-  prove line.trim().find_in_or_end(blanks) == start - 1 - at
-  prove window[start - 1..value_end].trim() == window[start..value_end]
 }

@@ -75,12 +75,6 @@ proof fn line_is_in_place(all: [[u8]], k: Int, text: [u8]) {
 
   claim text[joined(all[..k]).size + all[k].size] == '\n'
   claim k == 0 or (joined(all[..k]).size > 0 and text[joined(all[..k]).size - 1] == '\n')
-
-  prove joined(all) == joined(all[..k]) + all[k] + ['\n'] + joined(all[k + 1..])
-
-  if k > 0 {
-    prove joined(all[..k]) == joined(all[..k - 1]) + all[k - 1] + ['\n']
-  }
 }
 
 proof fn last_word(line: [u8], start: Int) {
@@ -91,12 +85,7 @@ proof fn last_word(line: [u8], start: Int) {
 
   first = line.word_start(0)
   end = line.word_end(first + 1)
-  if first < start {
-    prove end < start
-    last_word(line[end..], start - end)
-  } else {
-    prove first == start and end == line.size
-  }
+  if first < start { last_word(line[end..], start - end) }
 }
 
 proof fn last_id_is_parent(message: Message, start: Int) {
@@ -116,8 +105,6 @@ proof fn words_are_lines(ids: [[u8]]) {
   if ids.size > 0 {
     words_are_lines(ids[1..])
     prove joined(ids) == ids[0] + ['\n'] + joined(ids[1..])
-    prove joined(ids).find_or_end('\n') == ids[0].size
-    prove joined(ids)[ids[0].size + 1..] == joined(ids[1..])
   }
 }
 
@@ -143,8 +130,6 @@ proof fn gap_is_in_place(gaps: [Gap], k: Int) {
     == missing_in(gaps[..k]).size + gaps[k].ids.size
     <= missing_in(gaps).size
   claim every at, id in gaps[k].ids { missing_in(gaps)[missing_in(gaps[..k]).size + at] == id }
-
-  prove missing_in(gaps) == missing_in(gaps[..k]) + gaps[k].ids + missing_in(gaps[k + 1..])
 }
 
 // Whether each placeholder so far is noted at the first mention of its identifier, and only there.

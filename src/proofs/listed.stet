@@ -7,21 +7,6 @@ spec fn is_signature(signature: u64, items: [Int]) -> Bool {
   }
 }
 
-proof fn subset_has_signature(wanted: [Int], wanted_bits: u64, held: [Int], held_bits: u64) {
-  require is_signature(wanted_bits, wanted), is_signature(held_bits, held)
-  claim if is_subset(wanted, held) { (wanted_bits & ~held_bits) == 0 }
-
-  if is_subset(wanted, held) { bits_are_within(wanted_bits, held_bits) }
-}
-
-proof fn bits_are_within(part: u64, whole: u64) {
-  require every bit in 0..64 {
-    if has_bit(part, bit) { has_bit(whole, bit) }
-  }
-
-  claim (part & ~whole) == 0 by bits
-}
-
 spec fn are_listings(entries: [Entry], held: [Int], listings: [Listing]) -> Bool {
   entries.size == listings.size and every at, entry in entries {
     entry.row == listings[at].row

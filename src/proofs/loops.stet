@@ -53,7 +53,6 @@ proof fn lapped_jump_is_long(parents: [Node], node: Int, jump: Jump, length: Int
     }
   } by {
     if steps.count >= length { climbing.long_climbs_lap(parents, node, steps.count) }
-    jumped(parents, node, jump, steps, other)
   }
 }
 
@@ -73,12 +72,6 @@ proof fn climbs_join(parents: [Node], node: Int, first: Jump, steps: Int, second
 
   prove every passed in 0..=more {
     climb(parents, first.ancestor, passed) == climb(parents, node, steps + passed)
-  } by {
-    climbing.climbs_add(parents, node, steps, passed)
-  }
-
-  prove every passed in steps..steps + more {
-    climb(parents, node, passed) == climb(parents, first.ancestor, passed - steps)
   }
 
   if has_lapped(parents, node, steps) { climbing.laps_go_on(parents, node, steps, steps + more) }
@@ -96,9 +89,7 @@ proof fn jump_is_doubled(parents: [Node], jumper: Jumper, jumps: [Jump], length:
   require every node, jump in jumps { has_jumped(parents, node, jump, length) }
   claim is_jumping(parents, jumper.doubled(jumps), 2 * length)
 
-  jump_lands(parents, jumper.node, jumper.jump, length)
   (next, doubled) = (jumps[jumper.jump.ancestor], jumper.doubled(jumps))
-  prove has_jumped(parents, jumper.jump.ancestor, next, length)
   prove every steps: Steps {
     every more: Steps {
       if is_long_climb(parents, jumper.node, jumper.jump, steps.count, length)
@@ -108,11 +99,6 @@ proof fn jump_is_doubled(parents: [Node], jumper: Jumper, jumps: [Jump], length:
     }
   } by {
     climbs_join(parents, jumper.node, jumper.jump, steps.count, next, more.count)
-    both = Steps { count: steps.count + more.count }
-    jumped(parents, jumper.node, doubled.jump, both, 2 * length)
-    if doubled.has_arrived {
-      jumped(parents, jumper.node, doubled.jump, both, parents.size)
-    }
   }
 }
 
@@ -171,7 +157,6 @@ proof fn round_is_published(
   )
 
   if every jumper in doubled { jumper.node != node } {
-    prove every i, jumper in before { jumper.node == doubled[i].node }
     lapped_jump_is_long(parents, node, jump, parents.size, 2 * length)
   }
 }
@@ -200,7 +185,6 @@ proof fn lowest_of_lap_is_root(
   claim is_root_of(parents, node, next.lowest)
 
   (landing, lap) = (climb(parents, node, steps), steps - earlier)
-  climbing.climbs_add(parents, node, steps, passed)
   climbing.climbs_add(parents, node, earlier, passed)
   climbing.climbs_add(parents, node, earlier + passed, lap)
   prove every later: Steps { climb(parents, next.lowest, later.count) >= next.lowest } by {
@@ -209,8 +193,6 @@ proof fn lowest_of_lap_is_root(
       lapped_jump_has_lowest(parents, landing, next, more, passed + later.count)
     }
   }
-
-  climbing.root_is_reached(parents, node, steps + passed, lap)
 }
 
 proof fn lowest_is_root(parents: [Node], node: Int, jump: Jump, next: Jump) {
@@ -228,7 +210,6 @@ proof fn lowest_is_root(parents: [Node], node: Int, jump: Jump, next: Jump) {
     }
   } by {
     if steps.count >= parents.size { climbing.long_climbs_lap(parents, node, steps.count) }
-    if more.count >= parents.size { climbing.long_climbs_lap(parents, jump.ancestor, more.count) }
     earlier = climbing.first_pass(parents, node, steps.count, steps.count)
     passed = range_list(0, more.count)
         .first_where(count => climb(parents, jump.ancestor, count) == next.lowest)

@@ -87,8 +87,6 @@ proof fn jumps_are_doubled(
     prove before[i].ancestor == climb(parents, jumper.node, length)
     climbing.climbs_add(parents, jumper.node, length, length)
   }
-
-  prove every i, jumper in before { after[i].node == jumper.node }
 }
 
 // A node that's no longer in its batch is at a top, where a longer climb ends too.
@@ -168,9 +166,6 @@ proof fn batches_are_joined(
   if batches.size > 0 {
     last = batches.size - 1
     batches_are_joined(batches[..last], bounds[..last + 1], parents, tried, length)
-    prove batches.flat_map(batch => batch)
-      == batches[..last].flat_map(batch => batch) + batches[last]
-    prove are_jumpers(batches[last], parents, bounds[last], bounds[last + 1], tried, length)
   }
 }
 
@@ -178,12 +173,6 @@ proof fn arrivals_are_roots(ancestors: [Node], parents: [Node], length: Int) {
   require are_climbs(ancestors, parents, length), length >= 1
   claim every node, ancestor in ancestors {
     if is_top(parents, ancestor) { is_root_of(parents, node, ancestor) }
-  }
-
-  prove every node, ancestor in ancestors {
-    if is_top(parents, ancestor) { is_root_of(parents, node, ancestor) }
-  } by {
-    climbing.top_is_root(parents, node, length)
   }
 }
 
@@ -206,11 +195,6 @@ proof fn none_will_arrive(jumpers: [Jumper], parents: [Node], length: Int) {
     prove climb(parents, jumper.node, 0) == jumper.node
     if is_top(parents, jumper.node) { climbing.top_stays(parents, jumper.node, 0, length) }
     climbing.climbs_add(parents, jumper.node, 1, length)
-    if is_top(parents, climb(parents, jumper.node, length + 1)) {
-      climbing.top_stays(parents, jumper.node, length + 1, 2 * length)
-    }
-
-    prove not is_top(parents, climb(parents, parents[jumper.node], length))
   }
 }
 
@@ -234,21 +218,10 @@ proof fn root_is_renumbered(parents: [Node], nodes: [Int], ranks: [Node], i: Int
   require is_renumbered(parents, nodes, ranks), 0 <= i < nodes.size, is_root_of(ranks, i, root)
   claim 0 <= root < nodes.size and is_root_of(parents, nodes[i], nodes[root])
 
-  prove 0 <= root < nodes.size
   prove every steps: Steps {
     nodes[climb(ranks, i, steps.count)] == climb(parents, nodes[i], steps.count)
   } by {
     climb_is_renumbered(parents, nodes, ranks, i, steps.count)
-  }
-
-  prove every steps: Steps {
-    nodes[climb(ranks, root, steps.count)] == climb(parents, nodes[root], steps.count)
-  } by {
-    climb_is_renumbered(parents, nodes, ranks, root, steps.count)
-  }
-
-  prove every steps: Steps { climb(parents, nodes[root], steps.count) >= nodes[root] } by {
-    prove climb(ranks, root, steps.count) >= root
   }
 }
 

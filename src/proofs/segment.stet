@@ -110,8 +110,6 @@ proof fn paragraphs_are_packed(records: [u8], starts: [u32], read: [[u8]], more:
     earlier = more[..more.size - 1]
     paragraphs_are_packed(records, starts, read, earlier)
     item_is_packed(records + packed_items(earlier), starts, messages_in(read + earlier), last)
-    case_file.one_more_line(read + earlier, last)
-    prove read + more == read + earlier + [last]
     prove records + packed_items(more) == records + packed_items(earlier) + packed_item(last)
   }
 }
@@ -141,8 +139,6 @@ proof fn runs_stay(runs: [Run], next_start: Int, references: [[u8]], changed: [[
 
   prove every k in 0..runs.size {
     changed.first_items(count_in(runs[..k])) == references.first_items(count_in(runs[..k]))
-  } by {
-    prove 0 <= count_in(runs[..k]) <= count_in(runs)
   }
 }
 
@@ -180,9 +176,6 @@ proof fn first_line_is_split(text: [u8], at: Int, size: Int) {
     and at + line_at(text, at).size < size
   claim lines_in(text[at..size])
     == [line_at(text, at)] + lines_in(text[at + line_at(text, at).size + 1..size])
-
-  prove text[at..][size - 1 - at] == '\n'
-  prove text[at..size].find('\n') == line_at(text, at).size
 }
 
 proof fn window_is_split(text: [u8], at: Int, size: Int, ends: [LineEnd]) {
@@ -193,18 +186,8 @@ proof fn window_is_split(text: [u8], at: Int, size: Int, ends: [LineEnd]) {
       + lines_in(text[at + line_start(ends, ends.size)..size])
   decreases ends.size
 
-  window = text[at..][..window_room]
   if ends.last() is some(end) {
     earlier = ends[..ends.size - 1]
-    start = line_start(ends, earlier.size)
     window_is_split(text, at, size, earlier)
-    prove is_line(window, start, end)
-    prove is_line(text, at + start, at + end) by {
-      prove every i in at + start..=at + end { text[i] == window[i - at] }
-    }
-
-    first_line_is_split(text, at + start, size)
-    prove line_at(text, at + start) == window[start..end]
-    prove lines_of(window, ends) == lines_of(window, earlier) + [window[start..end]]
   }
 }
