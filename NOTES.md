@@ -22,5 +22,6 @@
 - An empty paragraph doesn't count. A message with nothing in it is covered by any reply, and is listed if it has none.
 - The order of a message's paragraphs, and how often each appears, don't affect what it covers.
 - Lines may end in CR LF, the file may start with a byte-order mark, and text needn't be UTF-8. Identifiers can't hold ASCII control characters.
+- A file that changes while it's being read is read again. A change is noticed by the file's size and modification time.
 - Nothing is printed on standard output for a case that's refused, or for an empty one.
 - A case can have at most 4,294,967,294 messages and missing references together, since they're numbered in 32 bits.
