@@ -69,6 +69,12 @@ test "a changed quote or attachment doesn't cover the original" {
   expect output_of(input, :list, each(Setup.all).tuning).0 == "a\nb\n"
 }
 
+test "an attachment is the same whatever blanks come before its name" {
+  (original, reply) = each(("9f deal.pdf", "9f\tdeal.pdf"), ("9f  deal.pdf", "9f deal.pdf"))
+  input = "message a\nattachment {original}\nmessage b\nreferences a\nattachment {reply}\n"
+  expect output_of(input, :list, each(Setup.all).tuning).0 == "b\n"
+}
+
 test "a repeated identifier is reported with both its lines" {
   expect judged("a:P, b, a:P", each(Setup.all)) fails BadInput {
     message: "line 6: the message at line 1 already has this identifier",
