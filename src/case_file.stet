@@ -20,6 +20,11 @@ pub spec fn is_allowed(messages: [Message], line: [u8]) -> Bool {
   }
 }
 
+// An attachment is its fingerprint and its name, however they were spaced.
+pub spec fn attachment_item(value: [u8]) -> List<u8> {
+  [' '] + word_in(value) + [' '] + value_in(value)
+}
+
 // The messages, once another line has been read.
 pub spec fn after_line(messages: [Message], line: [u8]) -> List<Message> {
   (kind, value) = (kind_named(word_in(line)), value_in(line))
@@ -31,7 +36,7 @@ pub spec fn after_line(messages: [Message], line: [u8]) -> List<Message> {
   messages.with_item_at(messages.size - 1, match kind {
     :references => Message { ..latest, references: value }
     :paragraph if value.size > 0 => Message { ..latest, items: latest.items + [value] }
-    :attachment => Message { ..latest, items: latest.items + [[' '] + value] }
+    :attachment => Message { ..latest, items: latest.items + [attachment_item(value)] }
     else => latest
   })
 }

@@ -86,7 +86,8 @@ fn plainly_parsed(input: Str) -> Text {
       if not value.is_empty() { message.2.push("text:{value}") }
     } else if word == "attachment" {
       if not has_blank { return "{place}: bad_attachment" }
-      message.2.push("file:{value}")
+      fingerprint = value.split_in(blanks)[0]
+      message.2.push("file:{fingerprint} {value[fingerprint.size..].trim_start()}")
     } else {
       if message.1 is not none { return "{place}: more_references" }
       if has_control { return "{place}: bad_references" }

@@ -42,6 +42,14 @@ pub fn output_of(input: [u8], show: Show, tuning: Tuning) -> (Text, Text) {
   (out.utf8_lossy(), report.summary(rebuilt, counts))
 }
 
+pub fn random_blanks(edit rng: random.Rng) -> Text { [" ", " ", "\t", "  ", " \t "][rng.below(5)] }
+
+fn messy_attachment(long: Str, odd: [Text], edit rng: random.Rng) -> Text {
+  (fingerprint, name) = if rng.chance(0.8) { ("01", long) } else { (long, "my \t file") }
+  stray = if rng.chance(0.2) { odd[rng.below(odd.size)] } else { "" }
+  "{fingerprint}{random_blanks(edit rng)}{stray}{name}"
+}
+
 // Mostly valid lines, with odd blanks, stray control characters and sizes on both sides of a vector
 // and a window.
 pub fn messy_case(edit rng: random.Rng) -> Text {
@@ -53,7 +61,7 @@ pub fn messy_case(edit rng: random.Rng) -> Text {
     (word, value) = match if n == 0 and rng.chance(0.95) { 0 } else { rng.below(8) } {
       0 | 1 => ("message", long)
       2 if not has_references or rng.chance(oddness) => ("references", "a\t{long} b")
-      3 => ("attachment", "01 {long}")
+      3 => ("attachment", messy_attachment(long, odd, edit rng))
       4 => ("", "")
       5 => ("text", long)
       else => (">".repeat([1, 2, 33][rng.below(3)]), "{long} é")

@@ -1,7 +1,7 @@
 // A slow, plain version of the whole program, written from README.md. It works on names and lists,
 // and calls none of the program's code.
 import random
-import ./helpers { Setup, output_of }
+import ./helpers { Setup, output_of, random_blanks }
 
 // An item that starts with "attachment" is one, and the others are paragraphs.
 data Email { id: Text, references: List<Text>, items: List<Text> }
@@ -136,7 +136,7 @@ fn random_emails(seed: u32) -> List<Email> {
   })
 }
 
-fn program_output(emails: [Email], setup: Setup) -> Text {
+fn case_text(emails: [Email]) -> Text {
   var input = ""
   for email in emails {
     input += "message {email.id}\nreferences {email.references.join(" ")}\n"
@@ -145,13 +145,31 @@ fn program_output(emails: [Email], setup: Setup) -> Text {
     }
   }
 
-  output_of(input, :both, setup.tuning).0
+  input
+}
+
+fn program_output(emails: [Email], setup: Setup) -> Text {
+  output_of(case_text(emails), :both, setup.tuning).0
 }
 
 test "the whole output is the model's, however the work is divided" (seed: u32) {
   emails = random_emails(seed)
   expected = Model(emails).output()
   for setup in Setup.all { expect program_output(emails, setup) == expected }
+}
+
+test "the blanks between a line's fields never change the output" (seed: u32, setup: Setup) {
+  emails = random_emails(seed)
+  var rng = random.new(seed), input = ""
+  for line in case_text(emails).lines() {
+    (word, rest) = line.cut(' ')
+    is_paragraph = word == "text" or word.starts_with(">")
+    fields: List<Str> = if is_paragraph { [word, rest else ""] } else { line.words().list() }
+    for field in fields { input += "{field}{random_blanks(edit rng)}" }
+    input += "\n"
+  }
+
+  expect output_of(input, :both, setup.tuning).0 == Model(emails).output()
 }
 
 // This reads only the output, so it doesn't share the model's idea of the rules.

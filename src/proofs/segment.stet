@@ -60,7 +60,7 @@ spec fn are_paragraphs(all: [[u8]]) -> Bool {
 spec fn packed_item(line: [u8]) -> List<u8> {
   match kind_named(word_in(line)) {
     :paragraph if value_in(line).size > 0 => value_in(line) + ['\n']
-    :attachment => [attachment_mark] + value_in(line) + ['\n']
+    :attachment => case_file.attachment_item(value_in(line)) + ['\n']
     else => []
   }
 }
