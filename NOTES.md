@@ -20,6 +20,7 @@
 - A message that refers to itself is a loop of one. A loop of only placeholders is cut at the one that was needed first.
 - Once a message's references reach a placeholder that already has a parent, its earlier ones are ignored.
 - An empty paragraph doesn't count. A message with nothing in it is covered by any reply, and is listed if it has none.
+- The blanks between an attachment's fingerprint and its name don't count, but those inside its name do.
 - The order of a message's paragraphs, and how often each appears, don't affect what it covers.
 - Lines may end in CR LF, the file may start with a byte-order mark, and text needn't be UTF-8. Identifiers can't hold ASCII control characters.
 - A file that changes while it's being read is read again. A change is noticed by the file's size and modification time.

@@ -62,6 +62,8 @@ test "a changed quote or attachment doesn't cover the original" {
     ("text Pay 5", "> Pay 50"),
     ("text > 5 million", "> 5 million"),
     ("attachment 01 deal.pdf", "attachment 02 deal.pdf"),
+    ("attachment 01 deal.pdf", "attachment 01d eal.pdf"),
+    ("attachment 01 my deal.pdf", "attachment 01 my  deal.pdf"),
     ("attachment 01 deal.pdf", "> 01 deal.pdf"),
   )
 

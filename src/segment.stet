@@ -16,7 +16,8 @@ import ./wide { margin }
 
 part proofs/segment
 
-// This goes before an attachment. No paragraph starts with it.
+// An attachment is packed as this mark, its fingerprint, one space and its name. No paragraph
+// starts with the mark.
 const attachment_mark: u8 = ' '
 
 const byte_order_mark: [u8; 3] = [0xef, 0xbb, 0xbf]
@@ -269,9 +270,14 @@ inline fn Parser.add_attachment(
 
   gap = wide.find_near(text, start, byte => is_blank(byte) or byte == '\n')
   if gap >= end { fail Problem.bad_attachment }
+  name_start = end - text[gap..end].trim().size
+  proof attachment_is_split(line, text, start, gap, end)
   proof item_is_packed(@segment.records.text(), @segment.starts, @messages(), line)
   @segment.records.add_byte(attachment_mark)
-  add_line(edit @segment.records, text, start, end, 64)
+  @segment.records.add_start(text[start..], gap - start, 64)
+  @segment.records.add_byte(' ')
+  add_line(edit @segment.records, text, name_start, end, 64)
+  prove @segment.records.text() == (old @segment.records).text() + packed_item(line)
   @note_line(line)
 }
 

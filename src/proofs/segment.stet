@@ -99,6 +99,18 @@ proof fn item_is_packed(records: [u8], starts: [u32], messages: [Message], line:
   prove (records + packed_item(line))[starts[last]..] == records[starts[last]..] + packed_item(line)
 }
 
+proof fn attachment_is_split(line: [u8], text: [u8], start: Int, gap: Int, end: Int) {
+  require is_value_of(line, :attachment, text, start, end), start <= gap < end
+  require is_blank(text[gap]), every at in start..gap { not is_blank(text[at]) }
+  claim word_in(value_in(line)) == text[start..gap]
+  claim value_in(value_in(line)) == text[gap..end].trim()
+  claim text[gap..end].trim() == text[end - text[gap..end].trim().size..end]
+
+  value = value_in(line)
+  prove value.trim() == value
+  prove value[gap - start..] == text[gap..end]
+}
+
 proof fn paragraphs_are_packed(records: [u8], starts: [u32], read: [[u8]], more: [[u8]]) {
   require are_records(records, starts, messages_in(read)), are_allowed(read), are_paragraphs(more)
   require more.size == 0 or messages_in(read).size > 0
