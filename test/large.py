@@ -14,8 +14,9 @@ ROW = re.compile(
 )
 
 
-def run(*arguments, case=b""):
-    return subprocess.run([PROGRAM, *arguments], input=case, capture_output=True, check=True).stdout
+def run(*arguments, case=b"", timeout=None):
+    command = [PROGRAM, *arguments]
+    return subprocess.run(command, input=case, capture_output=True, check=True, timeout=timeout).stdout
 
 
 def read_case(case):
@@ -89,3 +90,7 @@ check(messages(COUNT, lambda n: f"m{n // 2}", lambda n: n % 50))  # Every messag
 check(messages(COUNT, lambda n: f"y{n % 999} x{n // 2}", lambda n: n))  # No parent is present.
 check(messages(COUNT, lambda n: f"m{n // 3 * 3 + (n + 1) % 3}", lambda n: "Hi"))  # All are in loops.
 check(messages(1, lambda _: " ".join(f"x{n}" for n in range(COUNT)), lambda _: "Hi"))
+
+# A long paragraph with a million short replies takes about a second, or minutes if it's scanned for each.
+case = messages(1_000_000, lambda n: "m0" if n else "", lambda n: "OK" if n else "x" * 8_000_000)
+assert run("rebuild", "--show", "list", case=case, timeout=30).count(b"\n") == 1_000_000
