@@ -138,6 +138,7 @@ inline fn find_run(held: Body, wanted: Body, at: Int, edit effort: Int) -> Int? 
   claim cost.steps() < 2 * (old effort - effort)
 
   span = wide.find_near(wanted.bytes, at + 1, byte => byte == '\n') - at
+  effort -= span + 64
 
   for block in 0..held.size - span by 64 {
     invariant is_absent(held, wanted, at, at + span, block)
