@@ -5,12 +5,7 @@ import masks
 
 pub const margin = 128
 
-// Returns a bit for each of the 32 bytes from `at`.
-pub inline fn mask32(text: [u8], at: Int, is_wanted: fn(u8) -> Bool) -> u64 {
-  bytes = text[at..][..32]
-  u64(masks.bitmask_x32(k => is_wanted(bytes[k])))
-}
-
+// Returns a bit for each of the 64 bytes from `at`.
 pub inline fn mask64(text: [u8], at: Int, is_wanted: fn(u8) -> Bool) -> u64 {
   bytes = text[at..][..64]
   masks.bitmask_x64(k => is_wanted(bytes[k]))
