@@ -48,7 +48,6 @@ pub proof fn places_differ(keys: [Int], at: Int) {
     0 <= place_of(keys, later) < keys.size and place_of(keys, later) != place_of(keys, at)
   } by {
     place_is_in_group(keys, later)
-    places_are_in_order(keys, at, later)
   }
 }
 
@@ -63,8 +62,6 @@ pub proof fn places_are_filled(keys: [Int]) {
 
   prove every later in 0..keys.size {
     every at in 0..later { place_of(keys, at) != place_of(keys, later) }
-  } by {
-    places_are_in_order(keys, at, later)
   }
 
   pigeonhole_in_range(range_list(0, keys.size), at => place_of(keys, at), 0, keys.size)

@@ -68,7 +68,6 @@ pub fn Batch.new(hashes: [u64]) -> Batch {
 
     proof counting.places_differ(keys, position)
     bounds[shard_of(hash)] -= 1
-    prove bounds[shard_of(hash)] == place_of(keys, position)
     entries[bounds[shard_of(hash)]] = Entry { tag: tag_of(hash), position: u32(position) }
   }
 

@@ -77,7 +77,6 @@ pub fn read_line(text: [u8], at: Size) -> Line {
   line = text[at..end].trim_start()
   word_end = line.find_in_or_end(blanks)
   prove line == whole.trim()
-  prove word_in(whole) == line[..word_end]
   prove value_in(whole) == line[word_end..].trim_start()
   Line {
     kind: kind_of(line[..word_end]),
@@ -231,7 +230,6 @@ pub inline fn usual_references(window: [u8], at: Offset, end: LineEnd) -> Value?
 
   if end <= at + 11 or not starts_with(window, at, references_words) { return none }
   value = try usual_value(window, at + 11, end)
-  proof usual_line_is_read(window, at, value.start, value.end, end)
   value
 }
 
@@ -244,7 +242,6 @@ pub inline fn usual_attachment(window: [u8], at: Offset, end: LineEnd) -> Value?
 
   if end <= at + 11 or not starts_with(window, at, attachment_words) { return none }
   value = try usual_value(window, at + 11, end)
-  proof usual_line_is_read(window, at, value.start, value.end, end)
   value
 }
 

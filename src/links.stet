@@ -138,7 +138,6 @@ fn measure_gaps(orphans: [Orphan], present: Present) -> Gaps {
   var found = Gaps {}
   for k, orphan in orphans {
     invariant found.are_right(messages) and found.gaps.size == k
-    invariant every done in 0..k { found.gaps[done].message == orphans[done].message }
 
     var gap = Gap { message: orphan.message, size: 0, ancestor: no_node, ids: proof_only([]) }
     for at in reverse bounds[k]..bounds[k + 1] {

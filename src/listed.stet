@@ -169,6 +169,7 @@ inline fn Listed.try_shortcut(self, end: Int, items: [Int]) -> Shortcut {
       0 <= seen < @holders.size and nearest <= @holders[seen].top_row <= farthest
     }
 
+    // Unless `farthest` is still the top row, some item has no holder before it.
     invariant farthest == top.row or any seen in items[..at] { @holders[seen].top_row == farthest }
 
     nearest = min(nearest, @holders[item].top_row)

@@ -104,12 +104,8 @@ proof fn segments_are_stored(
     is_stored(message, addresses, records, node)
   } by {
     k = counting.part_of(firsts, node)
-    i = node - firsts[k]
     segment_is_in_place(segments, k)
     case_file.messages_are_well_formed(segments[k].lines)
-    prove message == messages_in(segments[k].lines)[i]
-      and addresses[node].segment == k
-      and addresses[node].offset == segments[k].starts[i]
     if node + 1 < addresses.size {
       next = counting.part_of(firsts, node + 1)
       segment_is_in_place(segments, next)
