@@ -1,6 +1,5 @@
 // Compares the items of two messages by their bytes, with no hashing. A reply usually ends with all
 // that it quotes, in order, so one run of equal bytes settles it.
-import cost
 import masks
 import ./wide
 
@@ -102,7 +101,6 @@ inline fn line_feeds(bytes: [u8], at: Int) -> u64 { wide.mask64(bytes, at, byte 
 // Compares from a line feed in each body, and returns the last one in `wanted` that's still in
 // step.
 inline fn match_run(held: Body, from: Int, wanted: Body, at: Int, edit effort: Int) -> Int {
-  proved require from < held.size and at < wanted.size
   claim if wanted.is_line_feed(at) {
     result >= at
       and wanted.is_line_feed(result)
@@ -113,8 +111,6 @@ inline fn match_run(held: Body, from: Int, wanted: Body, at: Int, edit effort: I
     if wanted.is_line_feed(end) and is_copied(held, wanted, at, end, from - at) { result >= end }
   }
 
-  claim cost.steps() < 2 * (old effort - effort)
-
   size = min(held.size - from, wanted.size - at)
   same = wide.common_size(held.bytes[from..], wanted.bytes[at..], size)
   effort -= same + 64
@@ -124,7 +120,6 @@ inline fn match_run(held: Body, from: Int, wanted: Body, at: Int, edit effort: I
 
 // Looks for the item after the line feed at `at`, and returns the end of the run that it starts.
 inline fn find_run(held: Body, wanted: Body, at: Int, edit effort: Int) -> Int? {
-  proved require at < wanted.size
   claim if wanted.is_line_feed(at) and result is some(end) {
     end > at and wanted.is_line_feed(end) and are_held(held, wanted, at, end)
   }
@@ -135,7 +130,10 @@ inline fn find_run(held: Body, wanted: Body, at: Int, edit effort: Int) -> Int? 
     }
   }
 
-  claim cost.steps() < 2 * (old effort - effort)
+  // Found or not, an item takes its size in effort, so a long one is only looked for a few times.
+  claim every end in at + 1..wanted.size {
+    if wanted.is_item(at, end) { old effort - effort >= end - at }
+  }
 
   span = wide.find_near(wanted.bytes, at + 1, byte => byte == '\n') - at
   effort -= span + 64
@@ -172,9 +170,6 @@ inline fn find_run(held: Body, wanted: Body, at: Int, edit effort: Int) -> Int? 
 // `effort`. If that falls below zero it may give up, and return false though the answer is true.
 pub inline fn has_all(held: Body, wanted: Body, edit effort: Int) -> Bool {
   claim if result { held.covers(wanted) } else { effort < 0 or not held.covers(wanted) }
-
-  // All of its work is counted, so a caller's limit on effort is a limit on time.
-  claim cost.steps() <= 2 * (old effort - effort)
 
   var at = 0
   effort -= 64

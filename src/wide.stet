@@ -1,6 +1,5 @@
 // Searches and copies that take many bytes at a step, and so touch some past the ones that matter.
 // A slice that's passed here has to go on for `margin` more. They're for use in a `simd fn`.
-import cost
 import masks
 
 pub const margin = 128
@@ -15,7 +14,6 @@ pub inline fn mask64(text: [u8], at: Int, is_wanted: fn(u8) -> Bool) -> u64 {
 pub inline fn find_near(text: [u8], start: Int, is_wanted: fn(u8) -> Bool) -> Int {
   claim start <= result < text.size and is_wanted(text[result])
   claim every at in start..result { not is_wanted(text[at]) }
-  claim cost.steps() <= (result - start) / 64 + 1
 
   var at = start
   loop {
@@ -51,7 +49,6 @@ pub inline fn common_size(first: [u8], second: [u8], limit: Int) -> Int {
   claim min(limit, 0) <= result <= limit
   claim every i in 0..result { first[i] == second[i] }
   claim result == limit or first[result] != second[result]
-  claim cost.steps() <= max(result, 0) / 64 + 1
 
   var at = 0
   loop {

@@ -94,3 +94,21 @@ check(messages(1, lambda _: " ".join(f"x{n}" for n in range(COUNT)), lambda _: "
 # A long paragraph with a million short replies takes about a second, or minutes if it's scanned for each.
 case = messages(1_000_000, lambda n: "m0" if n else "", lambda n: "OK" if n else "x" * 8_000_000)
 assert run("rebuild", "--show", "list", case=case, timeout=30).count(b"\n") == 1_000_000
+
+# Nor may any other part of a huge message be scanned for each small one, wherever it is in the tree.
+LONG, SMALL_COUNT = "x" * 8_000_000, 200_000
+HUGE_PARTS = [
+    f"text {LONG}\n",
+    f"text OK\ntext {LONG}\n",
+    f"attachment {LONG} name\n",
+    f"attachment 01 {LONG}\n",
+    "".join(f"text {n}\n" for n in range(1_000_000)),
+    "text OK\n" * 1_000_000 + "text Bye\n",
+]
+for parent in [lambda _: 0, lambda n: n - 1, lambda n: n // 2]:
+    small = messages(SMALL_COUNT, lambda n: f"m{parent(n)}", lambda n: f"OK\ntext {n}")
+    for place in [0, SMALL_COUNT // 2, SMALL_COUNT - 1]:
+        line = f"message m{place}\n".encode()
+        for part in HUGE_PARTS:
+            listed = run("rebuild", "--show", "list", case=small.replace(line, line + part.encode()), timeout=30)
+            assert f"m{place}".encode() in listed.split()
