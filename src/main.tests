@@ -1,5 +1,5 @@
 // These tests run the real main on a simulated machine.
-import server/scenarios { CommandResult, run_command }
+import server/scenarios { CommandResult, run_command, write_file }
 
 const sample = """
   message a
@@ -49,6 +49,18 @@ test "bad input is refused, and nothing is printed" with scenarios {
     expect run_command("rebuild", input: "message a\nmessage b\nmessage a")
       == refusal(1, "line 3: the message at line 1 already has this identifier")
     expect run_command("rebuild case --threads 0").exit_code == 2
+  })
+}
+
+test "a case that's cut short is refused, and no message is skipped for it" with scenarios {
+  advice = "the case may be cut short, since its last line needs a line feed"
+  with_tool(() => {
+    input = "message b\nreferences a\n> We accept\nmessage a\ntext We accept"
+    expect run_command("rebuild", input: input) == refusal(1, "line 5: {advice}")
+
+    // It's reported before a repeated identifier, and a carriage return doesn't end a line.
+    write_file("case", "message a\r\ntext One\r\nmessage a\r\ntext Two\r")
+    expect run_command("rebuild case") == refusal(1, "line 4: {advice}")
   })
 }
 
