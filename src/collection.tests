@@ -30,7 +30,7 @@ fn parsed(input: [u8], span_bytes: Int = 1000, chunk_bytes: Int = 1000) -> Text 
 
 test "every kind of line is read, wherever the input is cut" {
   input = "\nmessage a\ntext message b\n\nmessage b\n>> One  two \nreferences x\ta\n"
-    + "attachment 9f my file.pdf\n> > 5 million\n>\ntext\n  message\tc"
+    + "attachment 9f my file.pdf\n> > 5 million\n>\ntext\n  message\tc\n"
   expect parsed(input, each(1..130), each(1, 20, 1000))
     == "a<>text:message b b<x\ta>text:One  two|file:9f my file.pdf|text:> 5 million c<>"
 }
@@ -48,22 +48,29 @@ test "the first bad line is the one reported, wherever the input is cut" {
 test parsed {
   ""                                      => ""
   "\n \n"                                 => ""
-  "From: ann"                             => "line 1: unknown_line"
-  "message a\n>quote"                     => "line 2: unknown_line"
-  "message a\nmessages b"                 => "line 2: unknown_line"
-  "\ntext Hi\nmessage a"                  => "line 2: outside_message"
-  "message"                               => "line 1: bad_id"
-  "message a b"                           => "line 1: bad_id"
-  "message a\rtext Hi"                    => "line 1: bad_id"
-  "message a\nreferences b\u{1b}"         => "line 2: bad_references"
-  "message a\nreferences\nreferences b"   => "line 3: more_references"
+  "From: ann\n"                           => "line 1: unknown_line"
+  "message a\n>quote\n"                   => "line 2: unknown_line"
+  "message a\nmessages b\n"               => "line 2: unknown_line"
+  "\ntext Hi\nmessage a\n"                => "line 2: outside_message"
+  "message\n"                             => "line 1: bad_id"
+  "message a b\n"                         => "line 1: bad_id"
+  "message a\rtext Hi\n"                  => "line 1: bad_id"
+  "message a\nreferences b\u{1b}\n"       => "line 2: bad_references"
+  "message a\nreferences\nreferences b\n" => "line 3: more_references"
   "message a\nattachment contract.pdf \n" => "line 2: bad_attachment"
+  "message a\n \t\r\u{c}"                 => "a<>"
+  "\u{feff}"                              => ""
+  "message a"                             => "line 1: cut_short"
+  "message a\n\nmess"                     => "line 3: cut_short"
+  "\ntext Hi"                             => "line 2: cut_short"
+  "what\nmessage a"                       => "line 1: unknown_line"
 }
 
 // What `parsed` should give, from a plain reading of the whole input that shares no code with it.
 fn plainly_parsed(input: Str) -> Text {
   var messages = List<(Text, Text?, List<Text>)>()
-  for number, line in input.trim_prefix("\u{feff}").split('\n').list() {
+  all = input.trim_prefix("\u{feff}").split('\n').list()
+  for number, line in all {
     word = line.trim().split_in(blanks)[0]
     value = line.trim()[word.size..].trim_start()
     is_paragraph = word == "text" or word.bytes.all(byte => byte == '>')
@@ -71,6 +78,7 @@ fn plainly_parsed(input: Str) -> Text {
     has_blank = value.has(' ') or value.has('\t')
     place = "line {number + 1}"
     if word.is_empty() { continue }
+    if number == all.size - 1 { return "{place}: cut_short" }
     if word == "message" {
       if value.is_empty() or has_blank or has_control { return "{place}: bad_id" }
       messages.push((value, none, []))

@@ -51,7 +51,7 @@ fn messy_attachment(long: Str, odd: [Text], edit rng: random.Rng) -> Text {
 }
 
 // Mostly valid lines, with odd blanks, stray control characters and sizes on both sides of a vector
-// and a window.
+// and a window. Some are cut short.
 pub fn messy_case(edit rng: random.Rng) -> Text {
   oddness = rng.choice([0.0, 0.02, 0.2]) else 0.0
   odd: List<Text> = ["", " ", "\t", "\r", "\u{c}", " \r", "  ", "\t ", "\u{b}", "\u{7f}"]
@@ -78,6 +78,9 @@ pub fn messy_case(edit rng: random.Rng) -> Text {
     }
   }
 
-  if rng.chance(0.3) { _ = input.pop() }
+  if rng.chance(0.3) {
+    for _ in 0..=rng.below([1, 10, 5000][rng.below(3)]) { _ = input.pop() }
+  }
+
   input
 }

@@ -11,6 +11,7 @@ const sample = """
   text Thanks
   > Hi
   attachment 9f deal.pdf
+
   """
 
 fn with_tool(scene: fn()) {
@@ -44,9 +45,9 @@ test "an empty case has no conversations" with scenarios {
 test "bad input is refused, and nothing is printed" with scenarios {
   with_tool(() => {
     expect run_command("rebuild absent") == refusal(2, "\"absent\": no such file or folder")
-    expect run_command("rebuild", input: "message a\nattachment x")
+    expect run_command("rebuild", input: "message a\nattachment x\n")
       == refusal(1, "line 2: an attachment needs a fingerprint and a name")
-    expect run_command("rebuild", input: "message a\nmessage b\nmessage a")
+    expect run_command("rebuild", input: "message a\nmessage b\nmessage a\n")
       == refusal(1, "line 3: the message at line 1 already has this identifier")
     expect run_command("rebuild case --threads 0").exit_code == 2
   })

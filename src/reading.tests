@@ -33,11 +33,11 @@ fn describe_case() -> u8 {
 }
 
 const sample = "\u{feff}\nmessage a\ntext A paragraph that's longer than a span or a chunk\n\n"
-  + "message b\nreferences a\n> message c\n message d\ntext No line feed"
+  + "message b\nreferences a\n> message c\n message d\ntext The end\n"
 
 test "a file and a pipe give the same messages, however they're cut" with scenarios {
   stdout = "2: a<>A paragraph that's longer than a span or a chunk\n"
-    + "|5: b<a>message c\n|8: d<>No line feed\n\n"
+    + "|5: b<a>message c\n|8: d<>The end\n\n"
   setup = each(Setup.all)
   scenarios.run(describe_case, autostart: false, files: [("case", sample)], () => {
     expect run_command("{setup.name} case") == CommandResult { stdout }
@@ -46,7 +46,7 @@ test "a file and a pipe give the same messages, however they're cut" with scenar
 }
 
 test "a bad line is counted from the start of a file or a pipe" with scenarios {
-  input = "{sample}\nwhat\nmessage\n"
+  input = "{sample}what\nmessage\n"
   refusal = CommandResult { exit_code: 1, stdout: "line 10\n" }
   setup = each(Setup.all)
   scenarios.run(describe_case, autostart: false, files: [("case", input)], () => {
@@ -93,6 +93,26 @@ test "a messy case reads the same from a file, wherever its spans end" (seed: u3
   input = messy_case(edit rng)
   Fs.files["case"] = copy input.bytes
   expect read_or_refuse("case", random_tuning(edit rng)) == parse_or_refuse(input)
+}
+
+test "a case is refused wherever it stops partway through a line, and accepted between lines"
+    with Stdin = FakeStdin.new([]), Fs, Disk, FileInfo, FileControl = FakeDisk.new() {
+  whole = "message a\r\ntext We accept, café\n\n  message b\nreferences x a\n>> We accept\t\r\n"
+    + "attachment 9f deal.pdf\nmessage c\n"
+  input = whole.bytes[..each(1..=whole.size)]
+  lines = input.split('\n').list()
+  last = lines[lines.size - 1]
+  expected = if last.trim().is_empty() {
+    parse_or_refuse(input[..input.size - last.size])
+  } else {
+    "line {lines.size}: the case may be cut short, since its last line needs a line feed"
+  }
+
+  tuning = Tuning { ..each(Setup.all).tuning, least_span_bytes: each(1, 20, 1000) }
+  Fs.files["case"] = copy input
+  expect read_or_refuse("case", tuning) == expected
+  for at in 0..input.size { Stdin.after(1ms * (at + 1), input[at..at + 1]) }
+  expect read_or_refuse(none, tuning) == expected
 }
 
 test "a pipe is cut before a message, and never at a line that's still arriving" {

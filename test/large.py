@@ -75,6 +75,18 @@ def check(case):
         assert drawn[name] not in on_list or not items[drawn[name]] <= items[name], f"{name} was missed"
 
 
+def check_refused(case, line, words):
+    """Checks that a file and a pipe are both refused at this line, at any thread count."""
+    with open("case", "wb") as file:
+        file.write(case)
+    for threads in ["1", "3", "64"]:
+        for name, piped in [("case", b""), ("-", case)]:
+            command = [PROGRAM, "rebuild", name, "--threads", threads]
+            ended = subprocess.run(command, input=piped, capture_output=True)
+            assert (ended.returncode, ended.stdout) == (1, b""), f"line {line} was accepted"
+            assert f": line {line}: ".encode() in ended.stderr and words in ended.stderr, ended.stderr
+
+
 def messages(count, references, text):
     return "".join(
         f"message m{n}\nreferences {references(n)}\ntext {text(n)}\n" for n in range(count)
@@ -83,6 +95,13 @@ def messages(count, references, text):
 
 for shape in ["office", "mixed", "chain", "ring"]:
     check(run("make-up", "100000", "--shape", shape))
+
+# A case is divided among threads in stretches of 8 MB, so these places are around their ends.
+office = run("make-up", "100000")
+PLACES = [5, *((count << 23) + step for count in [1, 3] for step in [-1, 0, 1, 2]), len(office) - 3]
+for place in PLACES:
+    cut = office[:place].rstrip()
+    check_refused(cut, cut.count(b"\n") + 1, b"cut short")
 
 COUNT = 60_000
 check(messages(COUNT, lambda n: "m0", lambda n: n))  # Everyone replies to one message.
