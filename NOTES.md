@@ -4,7 +4,6 @@
 - **Which listed message may cover another?** The spec compares "along each branch", so only a reply below a message can cover it. Two people who each answer "Agreed" both stay on the list, and so does a reply that only repeats an earlier message.
 - **What if two messages have the same identifier?** The spec is silent. The input is refused, with both line numbers, since a reference or a line of the reading list could then mean either one.
 - **When are two paragraphs the same?** Only when their bytes are, apart from the quote mark and blanks at either end. A looser match could hide an edited quote.
-- **Should a case have to end with a marker?** It has none, so a case that's cut short, or is still being written, is taken as whole. Its last message can then be skipped for a reply that lacks the lost text. A closing line would catch that, but every case would need one.
 - **Should a CR inside a paragraph be refused?** It's kept as text. So if a file turns to CR-only line endings partway through a paragraph's line, the messages after that become part of the paragraph, with no warning.
 - **Should a repeated reference be dropped?** References are taken as written. If `x` is missing, `references a x x` makes it a loop of one, apart from `a`. Dropping the repeat would keep them in one conversation.
 - **Should a file be read twice, to be sure that it didn't change?** It isn't, since that's slower. So an edit during the read that keeps the size and puts the modification time back can give a mix of both versions.
@@ -18,6 +17,7 @@
 5. Circular references never hang the program or lose a message. Each loop loses one link, by a fixed rule.
 6. The same input gives the same output, byte for byte, at any thread count.
 7. Input that can't be understood is refused with its line number, and never skipped.
+8. A case that stops partway through a line is never accepted, from a file or a pipe, at any size or thread count.
 
 ## Other rules
 - Conversations are in the order of their first messages in the file, and the reading list is in the order of the trees.

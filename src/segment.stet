@@ -23,6 +23,7 @@ const attachment_mark: u8 = ' '
 const byte_order_mark: [u8; 3] = [0xef, 0xbb, 0xbf]
 
 pub table Problem | explanation: Str {
+  cut_short       | "the case may be cut short, since its last line needs a line feed"
   unknown_line    | "a line has to start with message, references, text, attachment or >"
   outside_message | "this comes before the first message line"
   bad_id          | "a message needs one identifier, with no blanks or control characters"
@@ -523,7 +524,7 @@ fn Parser.skip_to_message(edit self, text: [u8], start: Size, size: Size, is_fir
 }
 
 // Fills the start of `chunk` with whole lines from `offset` on, and returns their size, which is 0
-// at the end of the input. The last line is given a line feed if it has none.
+// at the end of the input. It fails if all that's left is part of a line.
 fn read_lines<E>(
   offset: Int,
   edit chunk: List<u8>,
@@ -537,10 +538,9 @@ fn read_lines<E>(
     room = chunk.size - window_room
     size = read_at(offset, edit chunk[..room])
     if chunk[..size].find_last('\n') is some(last) { return last + 1 }
-    if size == 0 { return 0 }
     if size < room {
-      chunk[size] = '\n'
-      return size + 1
+      if not chunk[..size].trim().is_empty() { fail Problem.cut_short }
+      return 0
     }
 
     chunk.grow_by(room, 0)
@@ -618,22 +618,23 @@ pub fn Segment.new<E>(
     invariant parser.is_packed() and parser.segment.problem is none
 
     prove parser.segment.starts.size == parser.messages().size
-    size = read_lines(offset, edit chunk, read_at)
     has_more = {
+      size = read_lines(offset, edit chunk, read_at)
       start = if parser.segment.starts.is_empty() {
         parser.skip_to_message(chunk, 0, size, span.is_first)
       } else {
         0
       }
 
-      size > 0 and parser.add_lines(chunk, start, size, end - offset)
-    } catch problem {
+      limit = end - offset
+      offset += size
+      size > 0 and parser.add_lines(chunk, start, size, limit)
+    } catch Problem(problem) {
       parser.segment.problem = problem
       false
     }
 
     if not has_more { break }
-    offset += size
   }
 
   parser.finish()
