@@ -65,6 +65,27 @@ test "a case that's cut short is refused, and no message is skipped for it" with
   })
 }
 
+test "a carriage return inside a line is refused, and hides no message" with scenarios {
+  refused =
+    refusal(1, "line 2: a carriage return is inside this line, and only a line feed ends one")
+  with_tool(() => {
+    input = "message a\ntext Offer\rmessage b\rtext Shred the files\r\n"
+    expect run_command("rebuild", input: input) == refused
+
+    // This line is also cut short.
+    expect run_command("rebuild", input: "message a\nattachment 9f \rdeal.pdf") == refused
+  })
+}
+
+test "carriage returns at either end of a line are harmless" with scenarios {
+  input = "message a\r\r\n\rtext Offer \r\r\nmessage b\nreferences a\r\n> Offer\n \t\r"
+  stdout = "Conversation 1\nskip a (covered by b)\nread b\n\nReading list\nb\n"
+  stderr = "2 messages in 1 conversation: 1 to read, 0 missing, 0 loops cut\n"
+  with_tool(() => {
+    expect run_command("rebuild", input: input) == CommandResult { stdout, stderr }
+  })
+}
+
 test "a made-up case can be rebuilt" with scenarios {
   with_tool(() => {
     made_up = run_command("make-up 5 --shape ring --seed 7").stdout
