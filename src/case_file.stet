@@ -1,12 +1,13 @@
 // What a case file means, as README.md describes it. This is only for claims, and is never run.
 import ./bodies { lines_in }
-import ./lines { is_blank, is_control, kind_named, value_in, word_in }
+import ./lines { has_inner_return, is_blank, is_control, kind_named, value_in, word_in }
 
 // An item is a paragraph, or a space and then an attachment.
 pub spec data Message { id: List<u8>, references: List<u8>?, items: List<List<u8>> }
 
 // Whether a line can come after these messages.
 pub spec fn is_allowed(messages: [Message], line: [u8]) -> Bool {
+  if has_inner_return(line) { return false }
   value = value_in(line)
   match kind_named(word_in(line)) {
     :blank => true
@@ -81,12 +82,13 @@ pub proof fn joined_lines_split(lines: [[u8]]) {
   }
 }
 
-// What every message that's read from allowed lines is like.
+// What every message that's read from allowed lines is like. No part of it has a line ending of
+// either kind, so no other message can be hidden in it.
 pub spec fn Message.is_well_formed(self) -> Bool {
   references = @references else []
   @id.size > 0
     and (every byte in @id { byte > ' ' })
-    and (every item in @items { not item.has('\n') })
+    and (every item in @items { not item.has('\n') and not item.has('\r') })
     and (every byte in references { byte >= ' ' or byte == '\t' })
     and (references.size == 0 or references[references.size - 1] > ' ')
 }

@@ -54,7 +54,7 @@ test parsed {
   "\ntext Hi\nmessage a\n"                => "line 2: outside_message"
   "message\n"                             => "line 1: bad_id"
   "message a b\n"                         => "line 1: bad_id"
-  "message a\rtext Hi\n"                  => "line 1: bad_id"
+  "message a\u{c}b\n"                     => "line 1: bad_id"
   "message a\nreferences b\u{1b}\n"       => "line 2: bad_references"
   "message a\nreferences\nreferences b\n" => "line 3: more_references"
   "message a\nattachment contract.pdf \n" => "line 2: bad_attachment"
@@ -64,6 +64,15 @@ test parsed {
   "message a\n\nmess"                     => "line 3: cut_short"
   "\ntext Hi"                             => "line 2: cut_short"
   "what\nmessage a"                       => "line 1: unknown_line"
+  "message a\rtext Hi\n"                  => "line 1: inner_return"
+  "message\ra\n"                          => "line 1: inner_return"
+  "message a\nmessage \rb\n"              => "line 2: inner_return"
+  "message a\nreferences \rb\n"           => "line 2: inner_return"
+  "message a\n> \r Hi\n"                  => "line 2: inner_return"
+  "\r\r\ntext Hi\rmessage a\n"            => "line 2: inner_return"
+  "message a\rtext Hi\r"                  => "line 1: inner_return"
+  "message a\nwhat\ntext a\rb\n"          => "line 2: unknown_line"
+  "\u{feff}\r message a\r\u{c}\t\r\n"     => "a<>"
 }
 
 // What `parsed` should give, from a plain reading of the whole input that shares no code with it.
@@ -78,6 +87,10 @@ fn plainly_parsed(input: Str) -> Text {
     has_blank = value.has(' ') or value.has('\t')
     place = "line {number + 1}"
     if word.is_empty() { continue }
+    if line.split('\r').filter(part => not part.trim().is_empty()).size > 1 {
+      return "{place}: inner_return"
+    }
+
     if number == all.size - 1 { return "{place}: cut_short" }
     if word == "message" {
       if value.is_empty() or has_blank or has_control { return "{place}: bad_id" }
@@ -107,6 +120,16 @@ fn plainly_parsed(input: Str) -> Text {
 }
 
 const blanks = ascii_set(" \t")
+
+test "a carriage return is refused or harmless, wherever it's put in a messy case" (seed: u32) {
+  var rng = random.new(seed)
+  var input = messy_case(edit rng)
+  places = input.bytes.find_all_bytes(["\n", " ", "x"][rng.below(3)])
+  input.insert(rng.choice(places) else 0, "\r")
+  expected = plainly_parsed(input)
+  expect parsed(input, 1 << 20, 1 << 20) == expected
+  expect parsed(input, 500 + rng.below(5000), 1 + rng.below(5000)) == expected
+}
 
 test "it agrees with a plain parser on messy cases, however they're cut" (seed: u32) {
   var rng = random.new(seed)

@@ -27,6 +27,13 @@ pub spec fn value_in(line: [u8]) -> [u8] {
   line.trim()[line.trim().find_in_or_end(blanks)..].trim()
 }
 
+// Whether a carriage return has something other than blanks on both sides of it.
+pub spec fn has_inner_return(line: [u8]) -> Bool {
+  opaque
+
+  line.trim().has('\r')
+}
+
 pub spec fn kind_named(word: [u8]) -> Kind {
   if word.size == 0 { return :blank }
   if word == "message".bytes { return :message }

@@ -77,6 +77,22 @@ test "an attachment is the same whatever blanks come before its name" {
   expect output_of(input, :list, each(Setup.all).tuning).0 == "b\n"
 }
 
+test "no message is hidden, whichever line feeds turn into carriage returns" {
+  var input = ""
+  for line in [
+    "message a", "text Hi", "", "message b", "attachment 9f x", "message c", "> Hi", "message d",
+  ] {
+    input += line + each("\n", "\r")
+  }
+
+  (list, _) = output_of(input + "\n", :list, each(Setup.all).tuning) catch BadInput(bad) {
+    expect bad.message.contains("carriage return")
+    return
+  }
+
+  expect list == "a\nb\nc\nd\n"
+}
+
 test "a repeated identifier is reported with both its lines" {
   expect judged("a:P, b, a:P", each(Setup.all)) fails BadInput {
     message: "line 6: the message at line 1 already has this identifier",

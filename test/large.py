@@ -102,6 +102,7 @@ PLACES = [5, *((count << 23) + step for count in [1, 3] for step in [-1, 0, 1, 2
 for place in PLACES:
     cut = office[:place].rstrip()
     check_refused(cut, cut.count(b"\n") + 1, b"cut short")
+    check_refused(cut + b"\rmessage b" + office[len(cut):], cut.count(b"\n") + 1, b"carriage return")
 
 COUNT = 60_000
 check(messages(COUNT, lambda n: "m0", lambda n: n))  # Everyone replies to one message.
