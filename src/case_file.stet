@@ -101,11 +101,17 @@ pub proof fn messages_are_well_formed(lines: [[u8]]) {
     earlier = lines[..lines.size - 1]
     messages_are_well_formed(earlier)
     value_is_trimmed(last)
+    value_is_one_line(last)
   }
 }
 
+proof fn value_is_one_line(line: [u8]) {
+  require not line.has('\n'), not has_inner_return(line)
+  claim not value_in(line).has('\n') and not attachment_item(value_in(line)).has('\n')
+  claim not value_in(line).has('\r') and not attachment_item(value_in(line)).has('\r')
+}
+
 proof fn value_is_trimmed(line: [u8]) {
-  claim line.has('\n') or not value_in(line).has('\n')
   claim value_in(line).last() is none
     or (value_in(line).last() is some(byte) and not is_blank(byte))
 }

@@ -7,7 +7,7 @@ part proofs/lines
 pub type Kind = blank | message | references | paragraph | attachment | unknown
 
 // The value is the rest of the line after its first word, without blanks at either end.
-pub data Line { kind: Kind, value_start: Size, value_end: Size, next: Size }
+pub data Line { kind: Kind, value_start: Size, value_end: Size, next: Size, has_inner_return: Bool }
 
 const blanks = ascii_set(" \t")
 
@@ -77,6 +77,7 @@ inline fn kind_of(word: [u8]) -> Kind {
 pub fn read_line(text: [u8], at: Size) -> Line {
   claim if text[at..].has('\n') {
     is_read_as(text, at, result.next - 1, result.kind, result.value_start, result.value_end)
+      and result.has_inner_return == has_inner_return(text[at..result.next - 1])
   }
 
   whole = text[at..at + text[at..].find_or_end('\n')]
@@ -90,6 +91,7 @@ pub fn read_line(text: [u8], at: Size) -> Line {
     value_start: end - line[word_end..].trim_start().size,
     value_end: end,
     next: at + whole.size + 1,
+    has_inner_return: line.has('\r'),
   }
 }
 
@@ -115,6 +117,11 @@ pub spec fn line_start(ends: [LineEnd], k: Int) -> Int {
 // Whether these are the ends of a window's first lines, with none left out.
 pub spec fn are_line_ends(window: [u8], ends: [LineEnd]) -> Bool {
   every k, end in ends { is_line(window, line_start(ends, k), end) }
+}
+
+// Whether each carriage return in the first `size` bytes has a line feed right after it.
+pub spec fn are_returns_paired(window: [u8], size: Int) -> Bool {
+  size < window.size and every at in 0..size { window[at] != '\r' or window[at + 1] == '\n' }
 }
 
 // Notes where the line feeds are in the first `size` bytes, and returns their count. Finding them
@@ -175,6 +182,22 @@ pub inline fn find_line_ends(window: [u8], size: Int, edit ends: LineEnds) -> In
 
   proof line_ends_ascend(window, ends[..count])
   count
+}
+
+// Returns true if a carriage return in the first `size` bytes has no line feed right after it. One
+// that's a little further on may count too.
+pub inline fn has_lone_return(window: [u8], size: Int) -> Bool {
+  require window.size == window_room, 0 <= size <= window_size
+  claim result or are_returns_paired(window, size)
+
+  for block in 0..size.ceil_div(64) {
+    invariant are_returns_paired(window, 64 * block)
+
+    bytes = window[64 * block..][..65]
+    if masks.bitmask_x64(k => (bytes[k] == '\r') & (bytes[k + 1] != '\n')) != 0 { return true }
+  }
+
+  false
 }
 
 // The bounds of a line's value.

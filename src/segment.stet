@@ -8,8 +8,9 @@ import ./buffer { Buffer }
 import ./case_file { Message, after_line, are_allowed, is_allowed, joined, messages_in }
 import ./id_table { Batch, hashes_in }
 import ./lines {
-  Kind, LineEnd, LineEnds, Offset, Value, are_line_ends, is_blank, is_control, is_line, is_read_as,
-  kind_named, line_start, read_line, value_in, window_room, window_size, word_in,
+  Kind, LineEnd, LineEnds, Offset, Value, are_line_ends, has_inner_return, is_blank, is_control,
+  is_line, is_read_as, kind_named, line_start, read_line, value_in, window_room, window_size,
+  word_in,
 }
 import ./tuning { Tuning, hash_of }
 import ./wide { margin }
@@ -23,6 +24,7 @@ const attachment_mark: u8 = ' '
 const byte_order_mark: [u8; 3] = [0xef, 0xbb, 0xbf]
 
 pub table Problem | explanation: Str {
+  inner_return    | "a carriage return is inside this line, and only a line feed ends one"
   cut_short       | "the case may be cut short, since its last line needs a line feed"
   unknown_line    | "a line has to start with message, references, text, attachment or >"
   outside_message | "this comes before the first message line"
@@ -302,6 +304,7 @@ simd fn Parser.add_any_line(edit self, text: [u8], at: Size, limit: Int) -> Size
   line = read_line(text, at)
   (start, end) = (line.value_start, line.value_end)
   prove line_at(text, at) == text[at..line.next - 1]
+  if line.has_inner_return { fail Problem.inner_return }
   whole: ProofOnly<List<u8>> = proof_only(line_at(text, at))
   match line.kind {
     :paragraph | :blank => {
@@ -362,6 +365,7 @@ inline fn add_paragraphs(
 inline fn Parser.add_window(edit self, window: [u8], ends: [LineEnd], limit: Int) -> Bool {
   require window.size == window_room
   proved require @is_packed() and are_line_ends(window, ends)
+  proved require every line in lines_of(window, ends) { not has_inner_return(line) }
   proved require ends.size > 0 and @can_start(lines_of(window, ends)[0])
   claim @has_stopped(
     old self,
@@ -464,7 +468,7 @@ simd fn Parser.add_lines(edit self, text: [u8], start: Size, size: Size, limit: 
 
   @segment.records.make_room(size)
   @segment.references.make_room(size + 1)
-  var at = start, ends: LineEnds = [0; window_size + 4]
+  var at = start, plain_until = start, ends: LineEnds = [0; window_size + 4]
   spec all = lines_in(text[start..size])
   spec var done = 0
   while at < size {
@@ -475,8 +479,11 @@ simd fn Parser.add_lines(edit self, text: [u8], start: Size, size: Size, limit: 
       and @segment.line_count == old @segment.line_count + done
     invariant (done == 0 and at == start) or @messages().size > 0
 
-    window = text[at..][..window_room]
-    count = lines.find_line_ends(window, min(size - at, window_size), edit ends)
+    // The quick readers don't look inside a line, so they only get a window whose carriage returns
+    // all end lines.
+    (window, used) = (text[at..][..window_room], min(size - at, window_size))
+    if at >= plain_until and lines.has_lone_return(window, used) { plain_until = at + used }
+    count = if at < plain_until { 0 } else { lines.find_line_ends(window, used, edit ends) }
     proof first_line_is_split(text, at, size)
     prove all[done] == line_at(text, at)
     if count == 0 {
@@ -485,6 +492,7 @@ simd fn Parser.add_lines(edit self, text: [u8], start: Size, size: Size, limit: 
       spec done += 1
     } else {
       proof window_is_split(text, at, size, ends[..count])
+      proof returns_end_lines(window, used, ends[..count])
       prove every taken in 0..=count {
         all[..done + taken] == all[..done] + lines_of(window, ends[..count])[..taken]
       }
@@ -512,6 +520,7 @@ fn Parser.skip_to_message(edit self, text: [u8], start: Size, size: Size, is_fir
     line = read_line(text, at)
     if line.kind is :message { return at }
     if is_first {
+      if line.has_inner_return { fail Problem.inner_return }
       if line.kind is :unknown { fail Problem.unknown_line }
       if line.kind is not :blank { fail Problem.outside_message }
       @segment.line_count += 1
@@ -539,7 +548,9 @@ fn read_lines<E>(
     size = read_at(offset, edit chunk[..room])
     if chunk[..size].find_last('\n') is some(last) { return last + 1 }
     if size < room {
-      if not chunk[..size].trim().is_empty() { fail Problem.cut_short }
+      rest = read_line(chunk[..size], 0)
+      if rest.has_inner_return { fail Problem.inner_return }
+      if rest.kind is not :blank { fail Problem.cut_short }
       return 0
     }
 

@@ -45,6 +45,7 @@ spec fn lines_of(window: [u8], ends: [LineEnd]) -> List<List<u8>> {
 spec fn is_value_of(line: [u8], kind: Kind, text: [u8], start: Int, end: Int) -> Bool {
   0 <= start <= end <= text.size
     and not line.has('\n')
+    and not has_inner_return(line)
     and not text[start..end].has('\n')
     and kind_named(word_in(line)) == kind
     and value_in(line) == text[start..end]
@@ -113,6 +114,7 @@ proof fn attachment_is_split(line: [u8], text: [u8], start: Int, gap: Int, end: 
 
 proof fn paragraphs_are_packed(records: [u8], starts: [u32], read: [[u8]], more: [[u8]]) {
   require are_records(records, starts, messages_in(read)), are_allowed(read), are_paragraphs(more)
+  require every line in more { not has_inner_return(line) }
   require more.size == 0 or messages_in(read).size > 0
   claim are_records(records + packed_items(more), starts, messages_in(read + more))
   claim are_allowed(read + more) and have_same_heads(messages_in(read), messages_in(read + more))
@@ -188,6 +190,22 @@ proof fn first_line_is_split(text: [u8], at: Int, size: Int) {
     and at + line_at(text, at).size < size
   claim lines_in(text[at..size])
     == [line_at(text, at)] + lines_in(text[at + line_at(text, at).size + 1..size])
+}
+
+proof fn returns_end_lines(window: [u8], size: Int, ends: [LineEnd]) {
+  require lines.are_returns_paired(window, size)
+  require are_line_ends(window, ends), every end in ends { end < size }
+  claim every line in lines_of(window, ends) { not has_inner_return(line) }
+
+  prove every k, line in lines_of(window, ends) { not has_inner_return(line) } by {
+    prove line == window[line_start(ends, k)..ends[k]]
+    last_return_is_trimmed(line)
+  }
+}
+
+proof fn last_return_is_trimmed(line: [u8]) {
+  require every at in 0..line.size - 1 { line[at] != '\r' }
+  claim not has_inner_return(line)
 }
 
 proof fn window_is_split(text: [u8], at: Int, size: Int, ends: [LineEnd]) {
