@@ -99,6 +99,20 @@ test "a repeated identifier is reported with both its lines" {
   }
 }
 
+test "a repeated reference counts only at its last place" {
+  (references, missing) = each(("a x x", "missing x\n"), ("a x y x", "missing y\nmissing x\n"))
+  input = "message a\ntext Offer\nmessage b\nreferences {references}\ntext Agreed\n> Offer\n"
+  expect output_of(input, :both, each(Setup.all).tuning).0
+    == "Conversation 1\nskip a (covered by b)\n{missing}read b\n\nReading list\nb\n"
+}
+
+test "a real loop is cut, though its references are repeated" {
+  input = "message a\nreferences a a\ntext One\nmessage b\nreferences b x x\ntext Two\n"
+  expect output_of(input, :both, each(Setup.all).tuning).0
+    == "Conversation 1\nread a (loop cut, replies to a)\n\n"
+      + "Conversation 2\nread b (loop cut, replies to x)\nmissing x\n\nReading list\na\nb\n"
+}
+
 test "a cover is found at the far end of a long conversation" {
   replies = List.filled_by(100, n => "m{n + 1}<m{n}:R")
   verdicts = judged("m0:PQ, {replies.join(", ")}, last<m100:QP", each(Setup.all))
