@@ -34,7 +34,7 @@ test "the first message that gives a placeholder a parent wins" {
 }
 
 test "loops are left as they are" {
-  expect linked("a<a, b<x y x", each(Setup.all)) == "a>a b>x x>y y>x"
+  expect linked("a<a, b<y x, c<x y", each(Setup.all)) == "a>a b>x c>y x>y y>x"
 }
 
 test "the earliest repeated identifier is refused" {

@@ -14,7 +14,8 @@ fn Model.new(emails: [Email]) -> Model {
   for email in emails { parents[email.id] = none }
   for email in emails {
     var child = email.id
-    for reference in reverse email.references {
+    for at, reference in reverse email.references {
+      if email.references[at + 1..].has(reference) { continue }
       if parents.get(child) is some(some(_)) { break }
       parents[child] = reference
       if emails.any(other => other.id == reference) { break }
@@ -170,6 +171,41 @@ test "the blanks between a line's fields never change the output" (seed: u32, se
   }
 
   expect output_of(input, :both, setup.tuning).0 == Model(emails).output()
+}
+
+// Puts copies of some references at earlier places in their lines.
+fn add_repeats(edit emails: [Email], edit rng: random.Rng) {
+  for edit email in emails {
+    while not email.references.is_empty() and rng.chance(0.6) {
+      at = rng.below(email.references.size)
+      email.references.insert(rng.below(at + 1), email.references[at])
+    }
+  }
+}
+
+test "an extra copy of a reference, earlier in its line, never changes the output" (
+  seed: u32,
+  setup: Setup,
+) {
+  var emails = random_emails(seed), rng = random.new(seed)
+  expected = output_of(case_text(emails), :both, setup.tuning)
+  add_repeats(edit emails, edit rng)
+  expect output_of(case_text(emails), :both, setup.tuning) == expected
+}
+
+// Each message replies to an earlier one, and names all of its ancestors.
+test "a real conversation is never split, whatever is lost or repeated" (seed: u32, setup: Setup) {
+  var rng = random.new(seed), emails = [Email { id: "m0", references: [], items: [] }].list()
+  for n in 1..20 {
+    parent = emails[rng.below(n)]
+    emails.push(Email { id: "m{n}", references: parent.references + [parent.id], items: [] })
+  }
+
+  rng.shuffle(edit emails)
+  emails.truncate(1 + rng.below(emails.size))
+  add_repeats(edit emails, edit rng)
+  (_, summary) = output_of(case_text(emails), :both, setup.tuning)
+  expect summary.contains(" in 1 conversation: ") and summary.ends_with(" 0 loops cut")
 }
 
 // This reads only the output, so it doesn't share the model's idea of the rules.

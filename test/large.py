@@ -111,6 +111,14 @@ check(messages(COUNT, lambda n: f"y{n % 999} x{n // 2}", lambda n: n))  # No par
 check(messages(COUNT, lambda n: f"m{n // 3 * 3 + (n + 1) % 3}", lambda n: "Hi"))  # All are in loops.
 check(messages(1, lambda _: " ".join(f"x{n}" for n in range(COUNT)), lambda _: "Hi"))
 
+# A line of a million references is quick, however many of them are repeats.
+for distinct in [1, 1000, 500_000, 1_000_000]:
+    line = " ".join(f"x{n % distinct}" for n in range(1_000_000))
+    case = messages(2, lambda n: f"m0 {line}" if n else "", lambda _: "Hi")
+    missing = "".join(f"missing x{n}\n" for n in range(distinct))
+    trees = run("rebuild", "--show", "trees", case=case, timeout=30)
+    assert trees.decode() == f"Conversation 1\nskip m0 (covered by m1)\n{missing}read m1\n"
+
 # A long paragraph with a million short replies takes about a second, or minutes if it's scanned for each.
 case = messages(1_000_000, lambda n: "m0" if n else "", lambda n: "OK" if n else "x" * 8_000_000)
 assert run("rebuild", "--show", "list", case=case, timeout=30).count(b"\n") == 1_000_000
