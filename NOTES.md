@@ -4,7 +4,6 @@
 - **Which listed message may cover another?** The spec compares "along each branch", so only a reply below a message can cover it. Two people who each answer "Agreed" both stay on the list, and so does a reply that only repeats an earlier message.
 - **What if two messages have the same identifier?** The spec is silent. The input is refused, with both line numbers, since a reference or a line of the reading list could then mean either one.
 - **When are two paragraphs the same?** Only when their bytes are, apart from the quote mark and blanks at either end. A looser match could hide an edited quote.
-- **Should a repeated reference be dropped?** References are taken as written. If `x` is missing, `references a x x` makes it a loop of one, apart from `a`. Dropping the repeat would keep them in one conversation.
 - **Should a file be read twice, to be sure that it didn't change?** It isn't, since that's slower. So an edit during the read that keeps the size and puts the modification time back can give a mix of both versions.
 - **Do the slow cases in README.md matter?** They're left slow. An index with an array for each paragraph, and a hash with a random key, should help, but may slow ordinary cases.
 
@@ -18,6 +17,7 @@
 7. Input that can't be understood is refused with its line number, and never skipped.
 8. A case that stops partway through a line is never accepted, from a file or a pipe, at any size or thread count.
 9. No message is ever hidden inside another's paragraph or attachment by a carriage return.
+10. Putting an extra copy of a reference earlier in its line never changes the output.
 
 ## Other rules
 - Conversations are in the order of their first messages in the file, and the reading list is in the order of the trees.
@@ -33,4 +33,4 @@
 - Only one of a line's faults is named: a carriage return if it has one inside it, then a missing line feed, and then any other.
 - At either end of a line, and after the last line feed, the blanks are spaces, tabs, carriage returns and form feeds.
 - Nothing is printed on standard output for a case that's refused, or for an empty one.
-- A case can have at most 4,294,967,294 messages and missing references together, since they're numbered in 32 bits.
+- A case can have at most 4,294,967,294 messages and missing references together, since they're numbered in 32 bits. Each mention of a missing one counts.

@@ -272,9 +272,11 @@ fn bridge_gaps(
 
   mentions = first_mentions(missing, tuning)
   var ids = List<[u8]>(), placeholders = List.filled(missing.size, no_node), gap_start = 0
+  var latest_gaps = List.filled(missing.size, -1)  // the last gap that came to each identifier
   for k, gap in gaps {
     invariant gap_start == missing_in(gaps[..k]).size and ids.size <= gap_start
     invariant are_placeholders(placeholders, missing, ids, messages.size)
+    invariant every latest in latest_gaps { latest < k }
 
     if gaps.get(k + lookahead) is some(later) { parents.prefetch(later.message) }
     proof gap_is_in_place(gaps, k)
@@ -282,12 +284,16 @@ fn bridge_gaps(
     for step, mention in mentions[gap_start..gap_start + gap.size] {
       invariant are_bridged(parents, messages, ids, gaps, k)
       invariant if step == 0 {
-        child == gap.message
+        child == gap.message and every latest in latest_gaps { latest < k }
       } else {
         child >= messages.size and parents[gap.message] != no_node
       }
 
       if parents[child] != no_node { break }
+
+      // This goes back along the line, so a repeated reference counts only at its last place.
+      if latest_gaps[mention] == k { continue }
+      latest_gaps[mention] = k
       if placeholders[mention] == no_node {
         placeholders[mention] = Node(parents.size)
         ids.push(missing[mention])
