@@ -1,11 +1,7 @@
 # Notes
 
 ## Open questions about the spec
-- **Which listed message may cover another?** The spec compares "along each branch", so only a reply below a message can cover it. Two people who each answer "Agreed" both stay on the list, and so does a reply that only repeats an earlier message.
-- **What if two messages have the same identifier?** The spec is silent. The input is refused, with both line numbers, since a reference or a line of the reading list could then mean either one.
-- **When are two paragraphs the same?** Only when their bytes are, apart from the quote mark and blanks at either end. A looser match could hide an edited quote.
-- **Should a file be read twice, to be sure that it didn't change?** It isn't, since that's slower. So an edit during the read that keeps the size and puts the modification time back can give a mix of both versions.
-- **Do the slow cases in README.md matter?** They're left slow. An index with an array for each paragraph, and a hash with a random key, should help, but may slow ordinary cases.
+None.
 
 ## Rules that must always hold
 1. I never miss any text: a message leaves the reading list only if one listed message has all its paragraphs and attachments.
@@ -20,6 +16,9 @@
 10. Putting an extra copy of a reference earlier in its line never changes the output.
 
 ## Other rules
+- Only a reply below a message covers it. Two people who each answer "Agreed" both stay on the list, and so does a reply that only repeats an earlier message.
+- Two messages with one identifier are refused, with both line numbers.
+- Two paragraphs are the same only when their bytes are, apart from the quote mark and blanks at either end.
 - Conversations are in the order of their first messages in the file, and the reading list is in the order of the trees.
 - Side branches are in file order, with placeholders after messages. Of equally large branches, the last is the main one.
 - A message that refers to itself is a loop of one. A loop of only placeholders is cut at the one that was needed first.
@@ -28,7 +27,7 @@
 - The blanks between an attachment's fingerprint and its name don't count, but those inside its name do.
 - The order of a message's paragraphs, and how often each appears, don't affect what it covers.
 - Lines may end in CR LF, the file may start with a byte-order mark, and text needn't be UTF-8. Identifiers can't hold ASCII control characters.
-- A file that changes while it's being read is read again, though what's only added at its end may be left out. A change is noticed by the file's size and modification time.
+- A file that changes while it's being read is read again, though what's only added at its end may be left out.
 - The first bad line is the one reported, and it comes before a repeated identifier, even one that's earlier in the file.
 - Only one of a line's faults is named: a carriage return if it has one inside it, then a missing line feed, and then any other.
 - At either end of a line, and after the last line feed, the blanks are spaces, tabs, carriage returns and form feeds.
