@@ -139,6 +139,7 @@ inline fn find_run(held: Body, wanted: Body, at: Int, edit effort: Int) -> Int? 
   effort -= span + 64
 
   for block in 0..held.size - span by 64 {
+    // No copy of the item starts in an earlier block.
     invariant is_absent(held, wanted, at, at + span, block)
 
     var places = line_feeds(held.bytes, block) & line_feeds(held.bytes, block + span)

@@ -49,6 +49,8 @@ pub fn Batch.new(hashes: [u64]) -> Batch {
 
   for shard in 0..shard_count {
     invariant every done in 0..=shard { bounds[done] == start_of(keys, done + 1) }
+
+    // The later bounds are still just counts.
     invariant every left in shard + 1..=shard_count {
       bounds[left] == keys.count(key => key == left)
     }

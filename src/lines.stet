@@ -191,8 +191,6 @@ pub inline fn has_lone_return(window: [u8], size: Int) -> Bool {
   claim result or are_returns_paired(window, size)
 
   for block in 0..size.ceil_div(64) {
-    invariant are_returns_paired(window, 64 * block)
-
     bytes = window[64 * block..][..65]
     if masks.bitmask_x64(k => (bytes[k] == '\r') & (bytes[k + 1] != '\n')) != 0 { return true }
   }

@@ -279,7 +279,6 @@ fn bridge_gaps(
     invariant every latest in latest_gaps { latest < k }
 
     if gaps.get(k + lookahead) is some(later) { parents.prefetch(later.message) }
-    proof gap_is_in_place(gaps, k)
     var child = gap.message
     for step, mention in mentions[gap_start..gap_start + gap.size] {
       invariant are_bridged(parents, messages, ids, gaps, k)

@@ -124,14 +124,6 @@ proof fn gaps_are_joined(found: [Gaps], missing: [List<List<u8>>], messages: [Me
   }
 }
 
-proof fn gap_is_in_place(gaps: [Gap], k: Int) {
-  require 0 <= k < gaps.size
-  claim missing_in(gaps[..k + 1]).size
-    == missing_in(gaps[..k]).size + gaps[k].ids.size
-    <= missing_in(gaps).size
-  claim every at, id in gaps[k].ids { missing_in(gaps)[missing_in(gaps[..k]).size + at] == id }
-}
-
 // Whether each placeholder so far is noted at the first mention of its identifier, and only there.
 spec fn are_placeholders(
   placeholders: [Node],

@@ -196,16 +196,6 @@ proof fn returns_end_lines(window: [u8], size: Int, ends: [LineEnd]) {
   require lines.are_returns_paired(window, size)
   require are_line_ends(window, ends), every end in ends { end < size }
   claim every line in lines_of(window, ends) { not has_inner_return(line) }
-
-  prove every k, line in lines_of(window, ends) { not has_inner_return(line) } by {
-    prove line == window[line_start(ends, k)..ends[k]]
-    last_return_is_trimmed(line)
-  }
-}
-
-proof fn last_return_is_trimmed(line: [u8]) {
-  require every at in 0..line.size - 1 { line[at] != '\r' }
-  claim not has_inner_return(line)
 }
 
 proof fn window_is_split(text: [u8], at: Int, size: Int, ends: [LineEnd]) {
