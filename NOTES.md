@@ -11,7 +11,7 @@ None.
 5. Circular references never hang the program or lose a message. Each loop loses one link, by a fixed rule.
 6. The same input gives the same output, byte for byte, at any thread count.
 7. Input that can't be understood is refused with its line number, and never skipped.
-8. A case that stops partway through a line is never accepted, from a file or a pipe, at any size or thread count.
+8. A case that stops partway through a line is never accepted, from a file or a pipe, at any size or thread count. Blanks after the last line feed don't count as a line.
 9. No message is ever hidden inside another's paragraph or attachment by a carriage return.
 10. Putting an extra copy of a reference earlier in its line never changes the output.
 
