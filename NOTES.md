@@ -5,19 +5,30 @@ None.
 
 ## Rules that must always hold
 1. I never miss any text: a message leaves the reading list only if one listed message has all its paragraphs and attachments.
-2. I don't reread: a message leaves the list whenever a reply below it has all of those.
+2. I don't reread: a message leaves the list whenever a reply below it, or a later row of its own email, has all of those.
 3. Every message appears exactly once, in exactly one tree.
-4. A message sits under the one that it replies to, or under a placeholder if that one is missing.
+4. A message sits under the one that it replies to, or under a placeholder if that one is missing. With `--copies` that goes for each email, which has the references of its first copy that has any.
 5. Circular references never hang the program or lose a message. Each loop loses one link, by a fixed rule.
 6. The same input gives the same output, byte for byte, at any thread count.
 7. Input that can't be understood is refused with its line number, and never skipped.
 8. A case that stops partway through a line is never accepted, from a file or a pipe, at any size or thread count. Blanks after the last line feed don't count as a line.
 9. No message is ever hidden inside another's paragraph or attachment by a carriage return.
 10. Putting an extra copy of a reference earlier in its line never changes the output.
+11. With `--copies`, adding a word-for-word copy of any message at the end of a case never changes the reading list.
+12. No copy's text is lost: each has exactly one row, and is skipped only if one listed message has all its paragraphs and attachments.
+13. A case with no copies gives the same trees and list with `--copies` as without it.
 
 ## Other rules
-- Only a reply below a message covers it. Two people who each answer "Agreed" both stay on the list, and so does a reply that only repeats an earlier message.
-- Two messages with one identifier are refused, with both line numbers.
+- Only a reply below a message covers it, or with `--copies` a later row of its own email. Two people who each answer "Agreed" both stay on the list, and so does a reply that only repeats an earlier message.
+- Without `--copies`, two messages with one identifier are refused, with both line numbers and a suggestion to use it.
+- A `sent` line that's empty, or is a message's second, is a bad line, with or without `--copies`.
+- Messages are copies of one email if they share an identifier, or have the same `sent` text and just the same paragraphs and attachments. So are copies of copies. Two with nothing in them and the same `sent` text are copies.
+- An email stands where its first copy does in the file, and counts as one toward a branch's size.
+- An empty `references` line doesn't count as having any. The references that are ignored get no placeholders.
+- An email that refers to one of its own copies is a loop of one.
+- An email's rows go from the fewest different paragraphs and attachments to the most. Of equals, the later in the file comes first.
+- A later message with an identifier is shown as `ID at line N`. The note of a cut loop names the reference as it was written.
+- With `--copies`, the summary counts every copy as a message, and ends with how many are beyond their emails' first.
 - Two paragraphs are the same only when their bytes are, apart from the quote mark and blanks at either end.
 - Conversations are in the order of their first messages in the file, and the reading list is in the order of the trees.
 - Side branches are in file order, with placeholders after messages. Of equally large branches, the last is the main one.
