@@ -3,7 +3,12 @@ import ./bodies { lines_in }
 import ./lines { has_inner_return, is_blank, is_control, kind_named, value_in, word_in }
 
 // An item is a paragraph, or a space and then an attachment.
-pub spec data Message { id: List<u8>, references: List<u8>?, items: List<List<u8>> }
+pub spec data Message {
+  id: List<u8>,
+  references: List<u8>?,
+  sent: List<u8>?,
+  items: List<List<u8>>,
+}
 
 // Whether a line can come after these messages.
 pub spec fn is_allowed(messages: [Message], line: [u8]) -> Bool {
@@ -15,6 +20,7 @@ pub spec fn is_allowed(messages: [Message], line: [u8]) -> Bool {
       and every byte in value { not is_blank(byte) and not is_control(byte) }
     :references => (messages.last() is some(latest) and latest.references is none)
       and every byte in value { is_blank(byte) or not is_control(byte) }
+    :sent => value.size > 0 and messages.last() is some(latest) and latest.sent is none
     :paragraph => messages.size > 0
     :attachment => messages.size > 0 and any byte in value { is_blank(byte) }
     :unknown => false
@@ -30,12 +36,13 @@ pub spec fn attachment_item(value: [u8]) -> List<u8> {
 pub spec fn after_line(messages: [Message], line: [u8]) -> List<Message> {
   (kind, value) = (kind_named(word_in(line)), value_in(line))
   if kind is :message {
-    return messages + [Message { id: value, references: none, items: [] }]
+    return messages + [Message { id: value, references: none, sent: none, items: [] }]
   }
 
   latest = messages.last() else return messages
   messages.with_item_at(messages.size - 1, match kind {
     :references => Message { ..latest, references: value }
+    :sent => Message { ..latest, sent: value }
     :paragraph if value.size > 0 => Message { ..latest, items: latest.items + [value] }
     :attachment => Message { ..latest, items: latest.items + [attachment_item(value)] }
     else => latest

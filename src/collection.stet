@@ -142,7 +142,9 @@ pub fn Collection.new(take parsed: List<Segment>) -> Collection {
   }
 }
 
-pub spec fn placeholder(id: [u8]) -> Message { Message { id, references: none, items: [] } }
+pub spec fn placeholder(id: [u8]) -> Message {
+  Message { id, references: none, sent: none, items: [] }
+}
 
 // Each placeholder gets a record with no items.
 pub fn Collection.add_placeholders(edit self, ids: [[u8]], tuning: Tuning) {
@@ -256,6 +258,16 @@ pub fn Collection.runs(self) -> List<(Int, Run)> {
   }
 
   runs
+}
+
+// Returns the messages that have a sent line, in order, and the text of each.
+pub fn Collection.sent_lines(self) -> (List<Node>, List<[u8]>) {
+  var messages = List<Node>()
+  for k, segment in @segments {
+    for position in segment.sent_messages { messages.push(Node(@firsts[k] + position)) }
+  }
+
+  (messages, parallel.map(@segments, segment => segment.sent_texts.lines()).flatten())
 }
 
 pub inline fn Collection.prefetch_address(self, node: Node) { @addresses.prefetch(node) }

@@ -1,5 +1,5 @@
 import random
-import ./helpers { messy_case, take_reference_lines }
+import ./helpers { messy_case, sent_notes, take_reference_lines }
 import ./segment { Problem }
 
 fn items_of(record: Record) -> List<Text> {
@@ -20,10 +20,11 @@ fn parsed(input: [u8], span_bytes: Int = 1000, chunk_bytes: Int = 1000) -> Text 
   }
 
   references = take_reference_lines(edit collection)
+  sent = sent_notes(collection)
   List
     .filled_by(collection.message_count, n => {
       record = collection.record(Node(n))
-      "{record.id().utf8_lossy()}<{references[n]}>{items_of(record).join("|")}"
+      "{record.id().utf8_lossy()}<{references[n]}>{sent[n]}{items_of(record).join("|")}"
     })
     .join(" ")
 }
@@ -33,6 +34,12 @@ test "every kind of line is read, wherever the input is cut" {
     + "attachment 9f my file.pdf\n> > 5 million\n>\ntext\n  message\tc\n"
   expect parsed(input, each(1..130), each(1, 20, 1000))
     == "a<>text:message b b<x\ta>text:One  two|file:9f my file.pdf|text:> 5 million c<>"
+}
+
+test "a sent line belongs to its message and isn't a paragraph, wherever the input is cut" {
+  input = "message a\nsent ann  9:00\nmessage b\nmessage c\ntext Hi\n sent \t bo \r\n> sent cy\n"
+  expect parsed(input, each(1..80), each(1, 20, 1000))
+    == "a<>[ann  9:00] b<> c<>[bo]text:Hi|text:sent cy"
 }
 
 test "Windows line endings and a byte-order mark are ignored" {
@@ -57,6 +64,10 @@ test parsed {
   "message a\u{c}b\n"                     => "line 1: bad_id"
   "message a\nreferences b\u{1b}\n"       => "line 2: bad_references"
   "message a\nreferences\nreferences b\n" => "line 3: more_references"
+  "message a\nsent \t\n"                  => "line 2: empty_sent"
+  "message a\nsent b\ntext c\nsent b\n"   => "line 4: more_sent"
+  "sent ann\nmessage a\n"                 => "line 1: outside_message"
+  "message a\nsent ann\rmessage b\n"      => "line 2: inner_return"
   "message a\nattachment contract.pdf \n" => "line 2: bad_attachment"
   "message a\n \t\r\u{c}"                 => "a<>"
   "\u{feff}"                              => ""
@@ -77,7 +88,7 @@ test parsed {
 
 // What `parsed` should give, from a plain reading of the whole input that shares no code with it.
 fn plainly_parsed(input: Str) -> Text {
-  var messages = List<(Text, Text?, List<Text>)>()
+  var messages = List<(Text, Text?, List<Text>, Text)>()
   all = input.trim_prefix("\u{feff}").split('\n').list()
   for number, line in all {
     word = line.trim().split_in(blanks)[0]
@@ -94,11 +105,11 @@ fn plainly_parsed(input: Str) -> Text {
     if number == all.size - 1 { return "{place}: cut_short" }
     if word == "message" {
       if value.is_empty() or has_blank or has_control { return "{place}: bad_id" }
-      messages.push((value, none, []))
+      messages.push((value, none, [], ""))
       continue
     }
 
-    if not is_paragraph and word != "references" and word != "attachment" {
+    if not is_paragraph and word != "references" and word != "sent" and word != "attachment" {
       return "{place}: unknown_line"
     }
 
@@ -109,6 +120,10 @@ fn plainly_parsed(input: Str) -> Text {
       if not has_blank { return "{place}: bad_attachment" }
       fingerprint = value.split_in(blanks)[0]
       message.2.push("file:{fingerprint} {value[fingerprint.size..].trim_start()}")
+    } else if word == "sent" {
+      if not message.3.is_empty() { return "{place}: more_sent" }
+      if value.is_empty() { return "{place}: empty_sent" }
+      message.3 = "[{value}]"
     } else {
       if message.1 is not none { return "{place}: more_references" }
       if has_control { return "{place}: bad_references" }
@@ -116,7 +131,9 @@ fn plainly_parsed(input: Str) -> Text {
     }
   }
 
-  messages.map(((id, references, items)) => "{id}<{references else ""}>{items.join("|")}").join(" ")
+  messages
+    .map(((id, references, items, sent)) => "{id}<{references else ""}>{sent}{items.join("|")}")
+    .join(" ")
 }
 
 const blanks = ascii_set(" \t")

@@ -34,6 +34,14 @@ pub fn take_reference_lines(edit collection: Collection) -> List<Text> {
     .flat_map(buffer => buffer.written().lines().map(line => line.utf8_lossy()))
 }
 
+// Returns each message's sent text in brackets, or nothing if it has none.
+pub fn sent_notes(collection: Collection) -> List<Text> {
+  var notes = List<Text>.filled(collection.message_count, "")
+  (messages, texts) = collection.sent_lines()
+  for k, message in messages { notes[message] = "[{texts[k].utf8_lossy()}]" }
+  notes
+}
+
 // Returns all that the program writes for a case, and its summary.
 pub fn output_of(input: [u8], show: Show, tuning: Tuning) -> (Text, Text) {
   rebuilt = rebuild(Collection.of(input, tuning), tuning)
@@ -56,18 +64,21 @@ pub fn messy_case(edit rng: random.Rng) -> Text {
   oddness = rng.choice([0.0, 0.02, 0.2]) else 0.0
   odd: List<Text> = ["", " ", "\t", "\r", "\u{c}", " \r", "  ", "\t ", "\u{b}", "\u{7f}"]
   var input = if rng.chance(0.1) { "\u{feff}" } else { "" }, has_references = false
+  var has_sent = false
   for n in 0..rng.below(40) {
     long = "x".repeat([1, 1, 1, 20, 20, 55 + rng.below(80), 4000 + rng.below(200)][rng.below(7)])
-    (word, value) = match if n == 0 and rng.chance(0.95) { 0 } else { rng.below(8) } {
+    (word, value) = match if n == 0 and rng.chance(0.95) { 0 } else { rng.below(9) } {
       0 | 1 => ("message", long)
       2 if not has_references or rng.chance(oddness) => ("references", "a\t{long} b")
       3 => ("attachment", messy_attachment(long, odd, edit rng))
       4 => ("", "")
       5 => ("text", long)
+      6 if not has_sent or rng.chance(oddness) => ("sent", "ann \t{long}")
       else => (">".repeat([1, 2, 33][rng.below(3)]), "{long} é")
     }
 
     has_references = word == "references" or (has_references and word != "message")
+    has_sent = word == "sent" or (has_sent and word != "message")
     for (usual, text) in [
       ("", word),
       (if value.is_empty() { "" } else { " " }, value),

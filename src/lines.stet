@@ -4,7 +4,7 @@ import ./wide
 
 part proofs/lines
 
-pub type Kind = blank | message | references | paragraph | attachment | unknown
+pub type Kind = blank | message | references | sent | paragraph | attachment | unknown
 
 // The value is the rest of the line after its first word, without blanks at either end.
 pub data Line { kind: Kind, value_start: Size, value_end: Size, next: Size, has_inner_return: Bool }
@@ -38,6 +38,7 @@ pub spec fn kind_named(word: [u8]) -> Kind {
   if word.size == 0 { return :blank }
   if word == "message".bytes { return :message }
   if word == "references".bytes { return :references }
+  if word == "sent".bytes { return :sent }
   if word == "attachment".bytes { return :attachment }
   if word == "text".bytes or every byte in word { byte == '>' } { :paragraph } else { :unknown }
 }
@@ -70,6 +71,7 @@ inline fn kind_of(word: [u8]) -> Kind {
   if word == "text" or word.all(byte => byte == '>') { return :paragraph }
   if word == "message" { return :message }
   if word == "references" { return :references }
+  if word == "sent" { return :sent }
   if word == "attachment" { :attachment } else { :unknown }
 }
 

@@ -86,6 +86,19 @@ test "carriage returns at either end of a line are harmless" with scenarios {
   })
 }
 
+test "a sent line is checked, and by itself changes nothing" with scenarios {
+  input = "message a\nsent ann 09:00\ntext Offer\nmessage a2\nsent ann 09:00\ntext Offer\n"
+    + "message b\nreferences a\n> Offer\nsent bo 10:00\n"
+  stdout = "Conversation 1\nskip a (covered by b)\nread b\n\nConversation 2\nread a2\n\n"
+    + "Reading list\nb\na2\n"
+  stderr = "3 messages in 2 conversations: 2 to read, 0 missing, 0 loops cut\n"
+  with_tool(() => {
+    expect run_command("rebuild", input: input) == CommandResult { stdout, stderr }
+    expect run_command("rebuild", input: "{input}sent bo 10:00\n")
+      == refusal(1, "line 11: this message already has a sent line")
+  })
+}
+
 test "a made-up case can be rebuilt" with scenarios {
   with_tool(() => {
     made_up = run_command("make-up 5 --shape ring --seed 7").stdout

@@ -3,15 +3,16 @@ import sim
 import system { FakeDisk, FakeStdin }
 import server/scenarios { CommandResult, run_command, write_file }
 import ./collection { BadInput, Node }
-import ./helpers { Setup, messy_case, take_reference_lines }
+import ./helpers { Setup, messy_case, sent_notes, take_reference_lines }
 
 fn describe(take collection: Collection) -> Text {
   references = take_reference_lines(edit collection)
+  sent = sent_notes(collection)
   List
     .filled_by(collection.message_count, n => {
       record = collection.record(Node(n))
       items = record.body().bytes[1..record.body().size].utf8_lossy()
-      "{collection.line_of(Node(n))}: {record.id().utf8_lossy()}<{references[n]}>{items}"
+      "{collection.line_of(Node(n))}: {record.id().utf8_lossy()}<{references[n]}>{sent[n]}{items}"
     })
     .join("|")
 }

@@ -26,11 +26,13 @@ const byte_order_mark: [u8; 3] = [0xef, 0xbb, 0xbf]
 pub table Problem | explanation: Str {
   inner_return    | "a carriage return is inside this line, and only a line feed ends one"
   cut_short       | "the case may be cut short, since its last line needs a line feed"
-  unknown_line    | "a line has to start with message, references, text, attachment or >"
+  unknown_line    | "a line has to start with message, references, sent, text, attachment or >"
   outside_message | "this comes before the first message line"
   bad_id          | "a message needs one identifier, with no blanks or control characters"
   bad_references  | "a reference has a control character"
   more_references | "this message already has a references line"
+  empty_sent      | "a sent line has to say who sent the message, and when"
+  more_sent       | "this message already has a sent line"
   bad_attachment  | "an attachment needs a fingerprint and a name"
 }
 
@@ -40,8 +42,10 @@ pub data Run { count: Size, references_start: Size }
 
 pub data Packed {
   records: Buffer,
-  starts: List<u32> = [],  // where each record is
-  references: Buffer,      // a line for each message
+  starts: List<u32> = [],         // where each record is
+  references: Buffer,             // a line for each message
+  sent_texts: List<u8> = [],      // a line for each message that has one
+  sent_messages: List<u32> = [],  // those messages' positions
   runs: List<Run> = [],
   ids: List<Batch> = [],      // for each run
   line_steps: List<u8> = [],  // the lines from each message to the next, in LEB128
@@ -129,6 +133,7 @@ type Parser {
   hashes: List<u64> = [],  // of the identifiers in the latest run
   run_start: Size = 0,
   has_references: Bool = true,  // whether the latest message has its line, if there is one
+  has_sent: Bool = true,        // the same, for its sent line
   message_line: Size = 0,
 }
 
@@ -208,10 +213,11 @@ inline fn Parser.add_message(
 
   prove are_runs_open(@segment.runs, @run_start, references_of(@messages()))
   @has_references = false
+  @has_sent = false
   leb128.put(edit @segment.line_steps, u64(@segment.line_count - @message_line))
   @message_line = @segment.line_count
   @hashes.push(@tuning.hash(text[start..end]))
-  spec message = Message { id: text[start..end], references: none, items: [] }
+  spec message = Message { id: text[start..end], references: none, sent: none, items: [] }
   proof record_is_started(@segment.records.text(), @segment.starts, @messages(), message)
   proof runs_stay(
     @segment.runs,
@@ -251,6 +257,24 @@ inline fn Parser.add_references(
   proof references_are_packed(self, line)
   @has_references = true
   add_line(edit @segment.references, text, start, end, margin)
+  @note_line(line)
+}
+
+fn Parser.add_sent(edit self, text: [u8], start: Int, end: Int, line: ProofOnly<List<u8>>) {
+  proved require @is_packed() and is_value_of(line, :sent, text, start, end)
+  claim succeeds == is_allowed((old self).messages(), line)
+  claim if succeeds {
+    @has_read(old self, [line]) and @messages().size > 0
+  } else {
+    @segment.lines == old @segment.lines
+  }
+
+  if @has_sent { fail Problem.more_sent }
+  if start == end { fail Problem.empty_sent }
+  @has_sent = true
+  @segment.sent_messages.push(u32(@segment.starts.size - 1))
+  @segment.sent_texts.extend(text[start..end])
+  @segment.sent_texts.push('\n')
   @note_line(line)
 }
 
@@ -317,6 +341,7 @@ simd fn Parser.add_any_line(edit self, text: [u8], at: Size, limit: Int) -> Size
     }
     :message => if at < limit { @add_message(text, start, end, whole) } else { return none }
     :references => @add_references(text, start, end, whole)
+    :sent => @add_sent(text, start, end, whole)
     :attachment => @add_attachment(text, start, end, whole)
     :unknown => fail Problem.unknown_line
   }

@@ -20,6 +20,7 @@ spec fn Parser.is_packed(self) -> Bool {
     and hashes_in(@segment.ids) + @hashes == hashes_of(messages, @segment.hash_mask)
     and @has_references
       == (messages.size == 0 or messages[messages.size - 1].references is not none)
+    and @has_sent == (messages.size == 0 or messages[messages.size - 1].sent is not none)
     and @segment.references.fits()
     and @segment.references.text() == joined(@ended_references())
     and count_in(@segment.runs) + @hashes.size == messages.size
