@@ -13,13 +13,16 @@ pub table Setup | tuning: Tuning {
 }
 
 // Expands a sketch such as "a:PQ, b<x a:Pf" into a case file. References follow the <. After the
-// colon, each capital is a paragraph and each small letter is an attachment.
+// colon, each capital is a paragraph and each small letter is an attachment. An @ starts the sent
+// text.
 pub fn case_of(sketch: Str) -> Text {
   var input = ""
   for message in sketch.split(',') {
-    (head, items) = message.cut(':')
+    (rest, sent) = message.cut('@')
+    (head, items) = rest.cut(':')
     (id, references) = head.cut('<')
     input.add("message {id}\nreferences {references else ""}\n")
+    if sent is some(text) { input.add("sent {text}\n") }
     for item in (items else "").chars {
       input.add(if item is 'A'..='Z' { "text {item}\n" } else { "attachment 01 {item}\n" })
     }

@@ -4,6 +4,7 @@
 import masks
 import parallel
 import ./counting { cursor_of, is_group, place_of, start_of }
+import ./tuning { Tuning }
 
 part proofs/id_table
 
@@ -378,4 +379,20 @@ pub inline fn Lookup.finish(self, is_wanted: fn(u32) -> Bool) -> u32? {
   }
 
   probe(@buckets, @tag, is_wanted)
+}
+
+// Returns where each identifier first appears in the list.
+pub fn first_mentions(ids: [[u8]], tuning: Tuning) -> List<u32> {
+  require ids.size <= u32.max_value()
+  claim result.size == ids.size
+  claim every at in 0..ids.size { ids.find(ids[at]) == Int(result[at]) }
+
+  hashes = parallel.map(ids, id => tuning.hash(id))
+  chunks = hashes.chunks(tuning.batch_size).list()
+  batches = parallel.map(chunks, batch => Batch(batch))
+  proof chunks_are_whole(batches, chunks)
+  index = IdTable(batches, proof_only(ids), (first, second) => ids[first] == ids[second])
+  parallel.filled_by(ids.size, at => {
+    index.start(hashes[at]).finish(first => ids[first] == ids[at]) else panic("it was just added")
+  })
 }

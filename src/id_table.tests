@@ -1,5 +1,4 @@
 import ./helpers { Setup }
-import ./tuning { Tuning }
 
 type Name = Int where 0 <= it < 30
 

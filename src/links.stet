@@ -3,7 +3,7 @@ import parallel
 import ./case_file { Message, joined }
 import ./collection { Collection, Node, messages_in_runs, no_node }
 import ./counting
-import ./id_table { Batch, IdTable, Repeat, hashes_in, is_first, is_repeat }
+import ./id_table { IdTable, Repeat, first_mentions, is_first, is_repeat }
 import ./lines { is_blank }
 import ./segment { hashes_of, references_of }
 import ./tuning { Tuning, hash_of, lookahead }
@@ -235,22 +235,6 @@ simd fn find_parents(references: [u8], first: Int, present: Present, edit parent
   }
 
   measure_gaps(orphans, present)
-}
-
-// Returns where each identifier first appears in the list.
-fn first_mentions(ids: [[u8]], tuning: Tuning) -> List<u32> {
-  require ids.size <= no_node
-  claim result.size == ids.size
-  claim every at in 0..ids.size { ids.find(ids[at]) == Int(result[at]) }
-
-  hashes = parallel.map(ids, id => tuning.hash(id))
-  chunks = hashes.chunks(tuning.batch_size).list()
-  batches = parallel.map(chunks, batch => Batch(batch))
-  proof chunks_are_whole(batches, chunks)
-  index = IdTable(batches, proof_only(ids), (first, second) => ids[first] == ids[second])
-  parallel.filled_by(ids.size, at => {
-    index.start(hashes[at]).finish(first => ids[first] == ids[at]) else panic("it was just added")
-  })
 }
 
 // Bridges each gap with placeholders, and returns their identifiers. If messages disagree about a

@@ -71,3 +71,8 @@ proof fn skip_other_shards(entries: [Entry], at: Int, hashes: [u64], shard: Int)
     }
   }
 }
+
+proof fn chunks_are_whole(batches: [Batch], chunks: [[u64]]) {
+  require batches.size == chunks.size, every k, batch in batches { batch.hashes == chunks[k] }
+  claim hashes_in(batches) == chunks.flat_map(chunk => chunk)
+}

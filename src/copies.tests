@@ -1,0 +1,33 @@
+import ./helpers { Setup, case_of }
+
+fn copies_in(input: Str, setup: Setup) -> Copies {
+  Copies(Collection.of(input, setup.tuning), setup.tuning)
+}
+
+fn emails_in(sketch: Str) -> List<Email> { copies_in(case_of(sketch), each(Setup.all)).emails }
+
+test "messages with one identifier are copies, whatever else differs" {
+  expect emails_in("a:P@ann, b:P, a<b:Qf@bo, b, a") == [0, 1, 0, 1, 0]
+}
+
+test "so are those with the same sent text and items, in any order and however often" {
+  expect emails_in("a:PQf@ann, b<x:fQPQf@ ann, c@bo, d@bo") == [0, 0, 1, 1]
+}
+
+test "other messages aren't copies" {
+  other = each("b:PQ", "b:PQ@bo", "b:PQ@Ann", "b:P@ann", "b:PQR@ann", "b:PQf@ann", "b@ann")
+  expect emails_in("a:PQ@ann, {other}") == [0, 1]
+  expect emails_in("a:PQ, b:PQ, c, d") == [0, 1, 2, 3]
+}
+
+test "items that differ only in where they're divided or in their kind aren't the same" {
+  (one, other) = each(("text a\ntext b", "text ab"), ("attachment 01 a", "text 01 a"))
+  input = "message a\nsent ann\n{one}\nmessage b\nsent ann\n{other}\n"
+  expect copies_in(input, each(Setup.all)).emails == [0, 1]
+}
+
+test "copies of copies are one email, even if only a later one joins them" {
+  sketch = "a:P@ann, b:Q@bo, c:R@cy, d:R@cy, e, d:Q@bo, b:P@ann"
+  copies = copies_in(case_of(sketch), each(Setup.all))
+  expect copies.emails == [0, 0, 0, 0, 1, 0, 0] and copies.count == 5
+}
