@@ -1,8 +1,10 @@
-// Finds the messages that are copies of one email.
+// Finds the messages that are copies of one email. The trees are then made of emails, and each
+// email's row is expanded into a row for each copy.
 import graph { UnionFind }
 import parallel
 import ./collection { Collection, Node, no_node }
 import ./id_table { first_mentions }
+import ./layout { Row }
 import ./tuning { Tuning }
 
 // A message's paragraphs and attachments, once each, and in an order that depends only on them.
@@ -54,7 +56,7 @@ fn first_copies(namesakes: [Node], matches: [Match]) -> List<Size> {
   sets.labels(namesakes.size)
 }
 
-// Emails are numbered in the order of their first copies.
+// Emails are numbered in the order of their first copies, and then each placeholder counts as one.
 pub type Email = u32
 
 // Returns each message's email, and how many there are.
@@ -68,9 +70,38 @@ fn number_emails(firsts: [Size]) -> (List<Email>, Size) {
   (emails, count)
 }
 
+data Ranked { email: Email, message: Node, item_count: Size }
+
+// Sorts the messages by email, and each email's into the order of their rows.
+fn rank(emails: [Email], email_count: Size, collection: Collection) -> List<Ranked> {
+  var sizes = List.filled(email_count, u32(0))
+  for email in emails { sizes[email] += 1 }
+
+  var ranked = parallel.filled_by(emails.size, at => {
+    (email, message) = (emails[at], Node(at))
+    item_count = if sizes[email] > 1 { different_items(collection, message).size } else { 0 }
+    Ranked { email, message, item_count }
+  })
+
+  parallel.sort_by(edit ranked, one => (one.email, one.item_count, -Int(one.message)))
+  ranked
+}
+
+// Returns where each email's messages start, and where the last one's end.
+fn bounds_of(ranked: [Ranked]) -> List<u32> {
+  var bounds = List<u32>()
+  for at, one in ranked {
+    if one.email == bounds.size { bounds.push(u32(at)) }
+  }
+
+  bounds.push(u32(ranked.size))
+  bounds
+}
+
 pub type Copies {
-  pub readonly emails: List<Email>,  // for each message
-  pub readonly count: Size,          // the messages beyond each email's first
+  pub readonly emails: List<Email>,  // for each node
+  nodes: List<Node>,                 // those of each email in turn, in the order of their rows
+  bounds: List<u32>,                 // where each email's start, and where the last one's end
 }
 
 pub fn Copies.new(collection: Collection, tuning: Tuning) -> Copies {
@@ -80,5 +111,37 @@ pub fn Copies.new(collection: Collection, tuning: Tuning) -> Copies {
   namesakes = first_mentions(ids, tuning)
   (emails, email_count) =
     number_emails(first_copies(namesakes, content_matches(collection, tuning)))
-  Copies { count: emails.size - email_count, emails }
+  ranked = rank(emails, email_count, collection)
+  Copies { emails, nodes: ranked.map(one => one.message), bounds: bounds_of(ranked) }
+}
+
+pub fn Copies.email_count(self) -> Int { @bounds.size - 1 }
+
+// Returns how many messages are beyond their emails' first.
+pub fn Copies.count(self) -> Int { @emails.size - @email_count() }
+
+// Returns an email's copies, in the order of their rows.
+pub fn Copies.nodes_of(self, email: Int) -> [Node] { @nodes[@bounds[email]..@bounds[email + 1]] }
+
+// Turns each email's row into a column of its copies. A copy's branch has the later copies and all
+// the replies, which are just the rows that can cover it.
+pub fn Copies.expand(self, email_rows: [Row]) -> List<Row> {
+  var starts: List<Int> = [0]
+  for at, row in email_rows { starts.push(starts[at] + @nodes_of(row.node).size) }
+
+  var rows = List<Row>()
+  rows.reserve(starts[email_rows.size])
+  for at, row in email_rows {
+    for k, node in @nodes_of(row.node) {
+      size = u32(starts[at + row.size] - rows.size)
+      rows.push(Row {
+        node,
+        size,
+        indent: row.indent,
+        role: if k == 0 { row.role } else { :same_email },
+      })
+    }
+  }
+
+  rows
 }

@@ -29,5 +29,27 @@ test "items that differ only in where they're divided or in their kind aren't th
 test "copies of copies are one email, even if only a later one joins them" {
   sketch = "a:P@ann, b:Q@bo, c:R@cy, d:R@cy, e, d:Q@bo, b:P@ann"
   copies = copies_in(case_of(sketch), each(Setup.all))
-  expect copies.emails == [0, 0, 0, 0, 1, 0, 0] and copies.count == 5
+  expect copies.emails == [0, 0, 0, 0, 1, 0, 0] and copies.count() == 5
+}
+
+test "the copy with the fewest different items comes first, and of equals the later" {
+  copies = copies_in(case_of("a:PQ, b, a:PPPP, a:Pfg, a:RS, a"), each(Setup.all))
+  expect copies.nodes_of(0) == [5, 2, 4, 0, 3] and copies.nodes_of(1) == [1]
+}
+
+test "an email's copies stand in its column, and its replies are below them all" {
+  copies = copies_in(case_of("a, b, c, b, a"), each(Setup.all))
+  rows = copies.expand([
+    Row { node: 0, size: 3, indent: 0, role: :loop_root },
+    Row { node: 1, size: 1, indent: 1, role: :side_reply },
+    Row { node: 2, size: 1, indent: 0, role: :main_reply },
+  ])
+
+  expect rows.map(row => (Int(row.node), Int(row.size), Int(row.indent), row.role)) == [
+    (4, 5, 0, :loop_root),
+    (0, 4, 0, :same_email),
+    (3, 2, 1, :side_reply),
+    (1, 1, 1, :same_email),
+    (2, 1, 0, :main_reply),
+  ]
 }

@@ -9,8 +9,8 @@ part proofs/layout
 
 // A node's largest reply comes last and continues its line. The others start side branches, each of
 // which has under half of its rows. So `indent` stays below 32, however deep the tree is. A loop's
-// root has a parent, whose link is cut.
-pub type Role = main_reply | side_reply | root | loop_root
+// root has a parent, whose link is cut. The rows for an email's further copies are added later.
+pub type Role = main_reply | side_reply | root | loop_root | same_email
 
 pub data Row {
   node: Node,
@@ -50,7 +50,7 @@ pub spec fn is_in_place(rows: [Row], at: Int, parent: Node, is_root: Bool) -> Bo
     return row.indent == 0 and row.role == if parent == no_node { :root } else { :loop_root }
   }
 
-  not row.is_root()
+  row.role is :main_reply | :side_reply
     and any above in 0..at { rows[above].node == parent and is_reply_to(rows, at, above) }
 }
 
