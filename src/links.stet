@@ -2,6 +2,7 @@
 import parallel
 import ./case_file { Message, joined }
 import ./collection { Collection, Node, messages_in_runs, no_node }
+import ./copies { Copies }
 import ./counting
 import ./id_table { IdTable, Repeat, first_mentions, is_first, is_repeat }
 import ./lines { is_blank }
@@ -237,6 +238,52 @@ simd fn find_parents(references: [u8], first: Int, present: Present, edit parent
   measure_gaps(orphans, present)
 }
 
+// Returns whether each message is the first copy of its email that has references.
+fn find_heeded(parents: [Node], gaps: [Gap], copies: Copies) -> List<Bool> {
+  var has_references = parents.map(parent => parent != no_node)
+  for gap in gaps { has_references[gap.message] = true }
+
+  var is_heeded = List<Bool>(), is_settled = List.filled(copies.email_count(), false)
+  for message, email in copies.emails {
+    is_heeded.push(has_references[message] and not is_settled[email])
+    if has_references[message] { is_settled[email] = true }
+  }
+
+  is_heeded
+}
+
+// Returns the gaps at these positions, and the identifiers that they're missing.
+fn pick_gaps(gaps: [Gap], missing: [[u8]], positions: [Int]) -> (List<Gap>, List<[u8]>) {
+  var starts: List<Int> = [0]
+  for k, gap in gaps { starts.push(starts[k] + gap.size) }
+
+  var picked = List<Gap>(), ids = List<[u8]>()
+  for k in positions {
+    picked.push(gaps[k])
+    ids.extend(missing[starts[k]..starts[k + 1]])
+  }
+
+  (picked, ids)
+}
+
+// Unlinks the copies whose references are ignored. The gaps that are left go in the order of their
+// emails, since an email stands where its first copy does, whichever one has its references.
+fn link_emails_once(
+  edit parents: [Node],
+  gaps: [Gap],
+  missing: [[u8]],
+  copies: Copies,
+) -> (List<Gap>, List<[u8]>) {
+  is_heeded = find_heeded(parents, gaps, copies)
+  for message in 0..parents.size {
+    if not is_heeded[message] { parents[message] = no_node }
+  }
+
+  var positions = List.filled_by(gaps.size, k => Int(k)).filter(k => is_heeded[gaps[k].message])
+  positions.sort_by_int(k => copies.emails[gaps[k].message])
+  pick_gaps(gaps, missing, positions)
+}
+
 // Bridges each gap with placeholders, and returns their identifiers. If messages disagree about a
 // placeholder's parent, the first one wins, so this goes in order. The lookups, which cost far
 // more, are done on all cores first.
@@ -304,8 +351,8 @@ pub spec fn are_parents(parents: [Node], messages: [Message], ids: [[u8]]) -> Bo
 }
 
 // Adds the placeholders to the collection, and returns each node's parent, which may be `no_node`.
-// The parents can form loops.
-pub fn resolve(edit collection: Collection, tuning: Tuning) -> List<Node> {
+// The parents can form loops. With `copies`, at most one copy of each email has a parent.
+pub fn resolve(edit collection: Collection, copies: Copies?, tuning: Tuning) -> List<Node> {
   proved require collection.can_be_linked()
   claim (old collection.messages).is_prefix_of(collection.messages)
   claim if succeeds {
@@ -326,7 +373,7 @@ pub fn resolve(edit collection: Collection, tuning: Tuning) -> List<Node> {
     proof_only(ids_of(messages)),
     (first, second) => collection.id(first) == collection.id(second),
   )
-  if index.first_repeat is some(repeat) { fail LinkError.repeated_id(repeat) }
+  if copies is none and index.first_repeat is some(repeat) { fail LinkError.repeated_id(repeat) }
 
   references = collection.take_references()
   present = Present { collection, index, tuning }
@@ -354,15 +401,18 @@ pub fn resolve(edit collection: Collection, tuning: Tuning) -> List<Node> {
   }
 
   missing_in_runs = parallel.map(found, run => run.missing.lines())
-  missing = missing_in_runs.flatten()
-  if parents.size + missing.size >= no_node { fail LinkError.too_many_ids }
-  gaps = found.flat_map(run => run.gaps)
+  var missing = missing_in_runs.flatten(), gaps = found.flat_map(run => run.gaps)
   proof gaps_are_joined(found, missing_in_runs, messages)
   prove every node, parent in parents { is_linked(messages, node, parent, gaps) } by {
     k = counting.part_of(firsts, node)
     prove is_linked(messages, node, parent, found[k].gaps)
   }
 
+  if copies is some(known) {
+    (gaps, missing) = link_emails_once(edit parents, gaps, missing, known)
+  }
+
+  if parents.size + missing.size >= no_node { fail LinkError.too_many_ids }
   ids = bridge_gaps(edit parents, gaps, missing, proof_only(messages), tuning)
   proof missing_are_absent(gaps, messages)
   prove every id in ids { is_word(id) and is_found(messages, id, no_node) }

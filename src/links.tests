@@ -1,9 +1,10 @@
 import ./helpers { Setup, case_of }
 
 // Describes each node as "child>parent".
-fn linked(sketch: Str, setup: Setup) -> Text {
+fn linked(sketch: Str, setup: Setup, with_copies: Bool = false) -> Text {
   var collection = Collection.of(case_of(sketch), setup.tuning)
-  parents = resolve(edit collection, setup.tuning)
+  copies = if with_copies { some(Copies(collection, setup.tuning)) } else { none }
+  parents = resolve(edit collection, copies, setup.tuning)
   List
     .filled_by(parents.size, node => {
       parent_id = if parents[node] == no_node {
@@ -48,4 +49,14 @@ test "references are taken from the end, whatever their size and the blanks betw
   long = "x".repeat(each(1, 63, 64, 65, 200))
   expect linked("a, {long}<a, b<a \t {long}, c<{long}\ta, d<{long}\t{long}y", each(Setup.all))
     == "a> {long}>a b>{long} c>a d>{long}y {long}y>{long}"
+}
+
+test "an email has the references of its first copy that has any, and the others get no placeholders" {
+  expect linked("a, b, b<a, b<x, c<y, c<a", each(Setup.all), with_copies: true)
+    == "a> b> b>a b> c>y c> y>"
+}
+
+test "an email's first copy sets its turn to make placeholders and give them parents" {
+  expect linked("a, b<s m, c<z, a<r m", each(Setup.all), with_copies: true)
+    == "a> b>m c>z a>m m>r r> z>"
 }

@@ -39,7 +39,7 @@ pub fn rebuild(take collection: Collection, tuning: Tuning) -> Rebuilt {
     result.collection.messages[..result.collection.message_count] == old collection.messages
   }
 
-  parents = links.resolve(edit collection, tuning) catch error {
+  parents = links.resolve(edit collection, none, tuning) catch error {
     fail BadInput { message: explain(error, collection) }
   }
 
