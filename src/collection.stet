@@ -346,10 +346,13 @@ pub fn Collection.of(input: [u8], tuning: Tuning) -> Collection {
   Collection(parallel.map(spans_of(input.size, 4, tuning), span => segment_in(input, span, tuning)))
 }
 
-// Lines are only counted when there's something to report.
-pub fn Collection.line_of(self, message: Node) -> Int {
-  k = Int(@addresses[message].segment)
-  @segments[..k].sum(segment => segment.line_count)
-    + @segments[k].lines_before(message - @firsts[k])
-    + 1
+// Returns the number of each message's line. They're only worked out when some are to be shown.
+pub fn Collection.message_lines(self) -> List<Int> {
+  var numbers = List<Int>(), first_line = 1
+  for segment in @segments {
+    segment.add_message_lines(first_line, edit numbers)
+    first_line += segment.line_count
+  }
+
+  numbers
 }

@@ -102,6 +102,7 @@ pub type Copies {
   pub readonly emails: List<Email>,  // for each node
   nodes: List<Node>,                 // those of each email in turn, in the order of their rows
   bounds: List<u32>,                 // where each email's start, and where the last one's end
+  name_lines: List<Int>,             // for each node, its line if that's in its name, or else 0
 }
 
 pub fn Copies.new(collection: Collection, tuning: Tuning) -> Copies {
@@ -112,13 +113,23 @@ pub fn Copies.new(collection: Collection, tuning: Tuning) -> Copies {
   (emails, email_count) =
     number_emails(first_copies(namesakes, content_matches(collection, tuning)))
   ranked = rank(emails, email_count, collection)
-  Copies { emails, nodes: ranked.map(one => one.message), bounds: bounds_of(ranked) }
+  var name_lines = collection.message_lines()
+  for message, first in namesakes {
+    if first == message { name_lines[message] = 0 }
+  }
+
+  Copies { emails, nodes: ranked.map(one => one.message), bounds: bounds_of(ranked), name_lines }
 }
 
 pub fn Copies.email_count(self) -> Int { @bounds.size - 1 }
 
 // Returns how many messages are beyond their emails' first.
 pub fn Copies.count(self) -> Int { @emails.size - @email_count() }
+
+// Returns what follows a node's identifier in its name.
+pub fn Copies.name_ending(self, node: Node) -> Text {
+  if @name_lines[node] == 0 { "" } else { " at line {@name_lines[node]}" }
+}
 
 // Returns an email's copies, in the order of their rows.
 pub fn Copies.nodes_of(self, email: Int) -> [Node] { @nodes[@bounds[email]..@bounds[email + 1]] }

@@ -53,3 +53,10 @@ test "an email's copies stand in its column, and its replies are below them all"
     (2, 1, 0, :main_reply),
   ]
 }
+
+test "only a later message with an identifier has its line in its name" {
+  input = "\n\nmessage a\nsent x\nmessage b\nsent x\n\nmessage b\r\n{"\n".repeat(1000)}message a\n"
+  copies = copies_in(input, each(Setup.all))
+  expect List.filled_by(4, node => copies.name_ending(Node(node)))
+    == ["", "", " at line 8", " at line 1009"]
+}

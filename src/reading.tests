@@ -8,11 +8,12 @@ import ./helpers { Setup, messy_case, sent_notes, take_reference_lines }
 fn describe(take collection: Collection) -> Text {
   references = take_reference_lines(edit collection)
   sent = sent_notes(collection)
+  line_numbers = collection.message_lines()
   List
     .filled_by(collection.message_count, n => {
       record = collection.record(Node(n))
       items = record.body().bytes[1..record.body().size].utf8_lossy()
-      "{collection.line_of(Node(n))}: {record.id().utf8_lossy()}<{references[n]}>{sent[n]}{items}"
+      "{line_numbers[n]}: {record.id().utf8_lossy()}<{references[n]}>{sent[n]}{items}"
     })
     .join("|")
 }

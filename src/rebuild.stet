@@ -26,8 +26,8 @@ fn explain(error: links.LinkError, collection: Collection) -> Text {
     :too_many_ids =>
       "there are more than {Int(no_node - 1).with_commas()} messages and missing references"
     :repeated_id(repeat) => {
-      first = collection.line_of(repeat.first)
-      again = collection.line_of(repeat.again)
+      lines = collection.message_lines()
+      (first, again) = (lines[repeat.first], lines[repeat.again])
       "line {again}: the message at line {first} already has this identifier"
     }
   }

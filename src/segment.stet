@@ -117,14 +117,13 @@ pub fn Segment.shrink(edit self) {
   @packed.references.shrink()
 }
 
-// Returns how many of the segment's lines come before a message.
-pub fn Packed.lines_before(self, position: Int) -> Int {
-  var lines = 0, at = 0
-  for _ in 0..=position {
-    lines += Int(leb128.read(@line_steps, edit at) else panic("each message has a step"))
+// Adds the number of each message's line, given that of the segment's first line.
+pub fn Packed.add_message_lines(self, first_line: Int, edit numbers: List<Int>) {
+  var number = first_line, at = 0
+  while leb128.read(@line_steps, edit at) is some(step) {
+    number += Int(step)
+    numbers.push(number)
   }
-
-  lines
 }
 
 type Parser {
