@@ -121,6 +121,16 @@ pub fn Copies.new(collection: Collection, tuning: Tuning) -> Copies {
   Copies { emails, nodes: ranked.map(one => one.message), bounds: bounds_of(ranked), name_lines }
 }
 
+// Makes each node that has been added since, up to `node_count`, an email of its own.
+pub fn Copies.add_placeholders(edit self, node_count: Size) {
+  for node in @emails.size..node_count {
+    @emails.push(Email(@bounds.size - 1))
+    @nodes.push(Node(node))
+    @bounds.push(u32(node + 1))
+    @name_lines.push(0)
+  }
+}
+
 pub fn Copies.email_count(self) -> Int { @bounds.size - 1 }
 
 // Returns how many messages are beyond their emails' first.
@@ -133,6 +143,20 @@ pub fn Copies.name_ending(self, node: Node) -> Text {
 
 // Returns an email's copies, in the order of their rows.
 pub fn Copies.nodes_of(self, email: Int) -> [Node] { @nodes[@bounds[email]..@bounds[email + 1]] }
+
+// Returns the node that an email refers to, given that at most one of its copies has a parent.
+pub fn Copies.reference_of(self, email: Int, parents: [Node]) -> Node {
+  referrer = @nodes_of(email).first_where(node => parents[node] != no_node) else return no_node
+  parents[referrer]
+}
+
+// Returns the email that each email replies to, or `no_node`.
+pub fn Copies.email_parents(self, parents: [Node]) -> List<Email> {
+  parallel.filled_by(@email_count(), email => {
+    reference = @reference_of(email, parents)
+    if reference == no_node { no_node } else { @emails[reference] }
+  })
+}
 
 // Turns each email's row into a column of its copies. A copy's branch has the later copies and all
 // the replies, which are just the rows that can cover it.

@@ -4,6 +4,7 @@
 import ./bodies { Body, has_all }
 import ./buffer { Buffer }
 import ./collection { Collection, Record, id_in, items_in }
+import ./copies { Copies }
 import ./item_numbers { ItemNumbers }
 import ./layout { Row, are_nested }
 import ./listed { Listed, is_subset }
@@ -176,29 +177,29 @@ inline fn prefetch_late(records: [Record], k: Int) {
   if records.get(k + 7) is some(later) { prefetch_lines(later, 5) }
 }
 
-// The row that covers each row, or its own if none does, and its identifier, which is copied while
+// The row that covers each row, or its own if none does, and its name, which is copied while
 // its record is at hand.
 pub type Judged {
   pub readonly covers: List<u32>,
   pub readonly message_count: Size,
-  pub readonly longest_id: Size = 0,
-  ids: Buffer,         // last row first
-  id_ends: List<Int>,  // for each row, and then a 0
+  pub readonly longest_name: Size = 0,
+  names: Buffer,         // last row first
+  name_ends: List<Int>,  // for each row, and then a 0
 }
 
 pub inline fn Judged.is_missing(self, row: Row) -> Bool { row.node >= @message_count }
 
-pub fn Judged.id_bytes(self) -> Size { @ids.size }
+pub fn Judged.name_bytes(self) -> Size { @names.size }
 
-pub spec fn Judged.id_of(self, row: Int) -> List<u8>? {
-  @ids.text().slice(try @id_ends.get(row + 1), try @id_ends.get(row))
+pub spec fn Judged.name_of(self, row: Int) -> List<u8>? {
+  @names.text().slice(try @name_ends.get(row + 1), try @name_ends.get(row))
 }
 
-pub inline fn Judged.add_id(self, row: Int, edit out: Buffer) {
-  claim if @id_of(row) is some(id) { out.fits() and out.text() == (old out).text() + id }
+pub inline fn Judged.add_name(self, row: Int, edit out: Buffer) {
+  claim if @name_of(row) is some(name) { out.fits() and out.text() == (old out).text() + name }
 
-  start = @id_ends[row + 1]
-  out.add_start(@ids.bytes[start..], @id_ends[row] - start, 64)
+  start = @name_ends[row + 1]
+  out.add_start(@names.bytes[start..], @name_ends[row] - start, 64)
 }
 
 // Whether a row is on the reading list.
@@ -246,7 +247,7 @@ pub spec fn are_first_covers(rows: [Row], collection: Collection, covers: [u32])
 }
 
 // Judges the rows of some whole conversations.
-pub simd fn judge(rows: [Row], collection: Collection, tuning: Tuning) -> Judged {
+pub simd fn judge(rows: [Row], collection: Collection, copies: Copies?, tuning: Tuning) -> Judged {
   claim misses_no_text(rows, collection, result.covers)
   claim if are_nested(rows) {
     rereads_nothing(rows, collection, result.covers)
@@ -254,7 +255,7 @@ pub simd fn judge(rows: [Row], collection: Collection, tuning: Tuning) -> Judged
   }
 
   claim result.message_count == collection.message_count
-  claim every at, row in rows { result.id_of(at) == collection.id_of(row.node) }
+  claim every at, row in rows { result.name_of(at) == collection.id_of(row.node) }
 
   var records = List<Record>()
   records.reserve(rows.size)
@@ -274,8 +275,8 @@ pub simd fn judge(rows: [Row], collection: Collection, tuning: Tuning) -> Judged
   var judged = Judged {
     covers: List.filled(rows.size, 0),
     message_count: collection.message_count,
-    ids: Buffer(32 * rows.size),
-    id_ends: List.filled(rows.size + 1, 0),
+    names: Buffer(32 * rows.size),
+    name_ends: List.filled(rows.size + 1, 0),
   }
 
   spec var end = rows.size  // where the conversation that's being judged ends
@@ -287,21 +288,22 @@ pub simd fn judge(rows: [Row], collection: Collection, tuning: Tuning) -> Judged
       is_judged(rows, collection, judged.covers, done)
     }
 
-    invariant judged.id_ends.size == rows.size + 1
-      and judged.ids.fits()
-      and judged.id_ends[rows.size - k] == judged.ids.size
+    invariant judged.name_ends.size == rows.size + 1
+      and judged.names.fits()
+      and judged.name_ends[rows.size - k] == judged.names.size
     invariant every done in rows.size - k..rows.size {
-      judged.id_of(done) == collection.id_of(rows[done].node)
+      judged.name_of(done) == collection.id_of(rows[done].node)
     }
 
     prefetch_early(records, k)
     at = rows.size - 1 - k
     body = record.body()
     id_size = record.size - body.size
-    judged.ids.make_room(id_size)
-    judged.ids.add_start(record.bytes, id_size, 64)
-    judged.id_ends[at] = judged.ids.size
-    judged.longest_id = max(judged.longest_id, id_size)
+    judged.names.make_room(id_size)
+    judged.names.add_start(record.bytes, id_size, 64)
+    if copies is some(known) { judged.names.add(known.name_ending(rows[at].node)) }
+    judged.name_ends[at] = judged.names.size
+    judged.longest_name = max(judged.longest_name, judged.names.size - judged.name_ends[at + 1])
 
     prove every reply in replies.all {
       reply.body.covers(body) == collection.covers(rows[reply.row].node, rows[at].node)

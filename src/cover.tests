@@ -35,6 +35,6 @@ test "it agrees with a scan of the rows below, whenever it turns to the index" (
   var rng = random.new(seed)
   rebuilt = rebuild(Collection.of(case_of(random_sketch(edit rng)), Tuning {}), Tuning {})
   rows = rebuilt.forest.rows(0)
-  expect judge(rows, rebuilt.collection, setup.tuning).covers
+  expect judge(rows, rebuilt.collection, none, setup.tuning).covers
     == plain_covers(rows, rebuilt.collection)
 }

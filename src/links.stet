@@ -353,7 +353,7 @@ pub spec fn are_parents(parents: [Node], messages: [Message], ids: [[u8]]) -> Bo
 // Adds the placeholders to the collection, and returns each node's parent, which may be `no_node`.
 // The parents can form loops. With `copies`, at most one copy of each email has a parent.
 pub fn resolve(edit collection: Collection, copies: Copies?, tuning: Tuning) -> List<Node> {
-  proved require collection.can_be_linked()
+  proved require collection.can_be_linked() and collection.message_count < no_node
   claim (old collection.messages).is_prefix_of(collection.messages)
   claim if succeeds {
     are_parents(result, old collection.messages, ids_of(collection.messages))
@@ -365,7 +365,6 @@ pub fn resolve(edit collection: Collection, copies: Copies?, tuning: Tuning) -> 
     is_repeat(repeat, ids_of(old collection.messages))
   }
 
-  if collection.message_count >= no_node { fail LinkError.too_many_ids }
   spec messages = collection.messages
   runs = collection.runs()
   index = IdTable(

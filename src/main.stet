@@ -22,6 +22,7 @@ type Command =
 
 data RebuildOptions {
   show: Show = :both,  // what to print
+  copies: Bool,        // take copies of an email for one, and accept repeated identifiers
 }
 
 data MakeUpOptions {
@@ -56,7 +57,7 @@ const closed_pipe_code = 141
 
 type StandardOutput {}
 
-fn run_rebuild(path: Path?, show: Show) -> u8 {
+fn run_rebuild(path: Path?, options: RebuildOptions) -> u8 {
   collection = read_case(path, Tuning {}) catch e {
     return match e {
       io.Error(error) => report_error(:unreadable, "{error}")
@@ -64,13 +65,13 @@ fn run_rebuild(path: Path?, show: Show) -> u8 {
     }
   }
 
-  rebuilt = rebuild(collection, Tuning {}) catch bad {
+  rebuilt = rebuild(collection, Tuning {}, options.copies) catch bad {
     return report_error(:bad_input, bad.message)
   }
 
   (_, counts) = report.write(
     rebuilt,
-    show,
+    options.show,
     Tuning {},
     StandardOutput {},
     (edit _, text) => io.write_stdout(text),
@@ -95,7 +96,7 @@ fn main() -> u8 {
   if options.threads is some(count) { cores.at_most(count) }
   cores.use_huge_pages()
   match options.command {
-    :rebuild(file, wanted) => run_rebuild(file?.path(), wanted.show)
+    :rebuild(file, wanted) => run_rebuild(file?.path(), wanted)
     :make_up(count, wanted) => run_make_up(count, wanted)
   }
 }

@@ -14,6 +14,8 @@ const sample = """
 
   """
 
+const use_copies = "If they're copies of one email, use --copies"
+
 fn with_tool(scene: fn()) {
   scenarios.run(main, autostart: false, files: [("case", sample)], scene)
 }
@@ -48,7 +50,7 @@ test "bad input is refused, and nothing is printed" with scenarios {
     expect run_command("rebuild", input: "message a\nattachment x\n")
       == refusal(1, "line 2: an attachment needs a fingerprint and a name")
     expect run_command("rebuild", input: "message a\nmessage b\nmessage a\n")
-      == refusal(1, "line 3: the message at line 1 already has this identifier")
+      == refusal(1, "line 3: the message at line 1 already has this identifier. {use_copies}")
     expect run_command("rebuild case --threads 0").exit_code == 2
   })
 }
@@ -96,6 +98,140 @@ test "a sent line is checked, and by itself changes nothing" with scenarios {
     expect run_command("rebuild", input: input) == CommandResult { stdout, stderr }
     expect run_command("rebuild", input: "{input}sent bo 10:00\n")
       == refusal(1, "line 11: this message already has a sent line")
+  })
+}
+
+test "repeated identifiers are accepted only with --copies" with scenarios {
+  reply = "message reply\nreferences offer\ntext Agreed\n> Rent is 4,000\n"
+  offer = "message offer\ntext Rent is 4,000\n"
+  input = "{offer}{reply}{offer}attachment 9f2c lease.pdf\n{reply}"
+  stdout = """
+    Conversation 1
+    skip offer (covered by offer at line 7)
+    read offer at line 7 (same email as above)
+    skip reply at line 10 (covered by reply)
+    read reply (same email as above)
+
+    Reading list
+    offer at line 7
+    reply
+
+    """
+  stderr = "4 messages in 1 conversation: 2 to read, 0 missing, 0 loops cut, 2 copies\n"
+  with_tool(() => {
+    expect run_command("rebuild --copies", input: input) == CommandResult { stdout, stderr }
+    expect run_command("rebuild --copies --show list", input: input)
+      == CommandResult { stdout: "offer at line 7\nreply\n", stderr }
+    expect run_command("rebuild", input: input)
+      == refusal(1, "line 7: the message at line 1 already has this identifier. {use_copies}")
+  })
+}
+
+test "a copy under a new identifier is known by its sent text and contents" with scenarios {
+  input = "message a\nsent ann 09:00\ntext Offer\ntext Terms\n"
+    + "message a2\nsent \t ann 09:00 \n> Terms\ntext Offer\ntext Offer\n"
+    + "message b\nsent bo 10:00\nreferences a2\ntext Agreed\n> Offer\n> Terms\n"
+    + "message c\nsent cy 10:00\nreferences a\ntext Agreed\n> Offer\n> Terms\n"
+    + "message d\nsent ann 09:00\ntext Offer\n"
+  stdout = """
+    Conversation 1
+    skip a2 (covered by b)
+    skip a (covered by b) (same email as above)
+    ├─ read b
+    read c
+
+    Conversation 2
+    read d
+
+    Reading list
+    b
+    c
+    d
+
+    """
+  stderr = "5 messages in 2 conversations: 3 to read, 0 missing, 0 loops cut, 1 copy\n"
+  with_tool(() => {
+    write_file("case.txt", input)
+    expect run_command("rebuild --copies case.txt") == CommandResult { stdout, stderr }
+  })
+}
+
+test "copies aren't pooled, and count as one toward a branch's size" with scenarios {
+  input = "message r\ntext Q\nmessage x\ntext A\ntext A\ntext A\ntext Banner\n"
+    + "message y\nreferences r\ntext B\n"
+    + "message x\nreferences r\ntext A\nattachment 1 f.pdf\nattachment 2 g.pdf\n"
+    + "message x\nreferences gone\ntext A\n"
+  stdout = """
+    Conversation 1
+    read r
+    ├─ skip x at line 16 (covered by x)
+    │  read x (same email as above)
+    │  read x at line 11 (same email as above)
+    read y
+
+    Reading list
+    r
+    x
+    x at line 11
+    y
+
+    """
+  stderr = "5 messages in 1 conversation: 4 to read, 0 missing, 0 loops cut, 2 copies\n"
+  with_tool(() => {
+    expect run_command("--threads 3 rebuild --copies", input: input)
+      == CommandResult { stdout, stderr }
+  })
+}
+
+test "a cut loop is noted on an email's first row, with the reference as written" with scenarios {
+  input = "message p\nsent ann 1\nreferences q2\ntext Ping\n"
+    + "message q\nsent bo 2\nreferences p\ntext Pong\n> Ping\n"
+    + "message q2\nsent bo 2\ntext Pong\n> Ping\n"
+    + "message p\ntext Ping\ntext Banner\nmessage q2\ntext Pong\n"
+  stdout = """
+    Conversation 1
+    skip p (covered by p at line 14) (loop cut, replies to q2)
+    read p at line 14 (same email as above)
+    skip q2 at line 17 (covered by q)
+    skip q2 (covered by q) (same email as above)
+    read q (same email as above)
+
+    """
+  stderr = "5 messages in 1 conversation: 2 to read, 0 missing, 1 loop cut, 3 copies\n"
+  with_tool(() => {
+    expect run_command("rebuild --copies --show trees", input: input)
+      == CommandResult { stdout, stderr }
+  })
+}
+
+test "an email stands where its first copy does, though a later one has its references"
+    with scenarios {
+  input =
+    "message a\ntext A\nmessage b\nreferences s m\ntext B\nmessage a\nreferences r m\ntext A\n"
+  stdout = """
+    Conversation 1
+    missing r
+    missing m
+    ├─ skip a at line 6 (covered by a)
+    │  read a (same email as above)
+    read b
+
+    """
+  stderr = "3 messages in 1 conversation: 2 to read, 2 missing, 0 loops cut, 1 copy\n"
+  with_tool(() => {
+    expect run_command("rebuild --copies --show trees", input: input)
+      == CommandResult { stdout, stderr }
+  })
+}
+
+test "with --copies, a bad line is still refused, and an empty case has none" with scenarios {
+  input = "message a\nsent ann 09:00\nmessage a\nsent ann 09:00\ntext Offer\nsent ann 09:00\n"
+    + "message b\nsent\n"
+  stderr = "0 messages in 0 conversations: 0 to read, 0 missing, 0 loops cut, 0 copies\n"
+  with_tool(() => {
+    expect run_command("rebuild --copies", input: input)
+      == refusal(1, "line 6: this message already has a sent line")
+    expect run_command("rebuild --copies", input: "") == CommandResult { stderr }
   })
 }
 

@@ -1,13 +1,17 @@
 // Runs the stages that need the whole case, from its messages to its conversations.
 import ./climbing { are_roots }
 import ./collection { BadInput, Collection, Node, no_node }
+import ./copies { Copies }
 import ./forest { Forest }
+import ./layout { Row }
 import ./links { are_parents, ids_of }
 import ./roots { find_roots }
 import ./tuning { Tuning }
 
+// The forest is made of emails. Without `copies`, each node is one, and has the same number.
 pub type Rebuilt {
   pub readonly collection: Collection,
+  pub readonly copies: Copies?,
   pub readonly parents: List<Node>,
   pub readonly forest: Forest,
 }
@@ -28,21 +32,49 @@ fn explain(error: links.LinkError, collection: Collection) -> Text {
     :repeated_id(repeat) => {
       lines = collection.message_lines()
       (first, again) = (lines[repeat.first], lines[repeat.again])
-      "line {again}: the message at line {first} already has this identifier"
+      "line {again}: the message at line {first} already has this identifier. "
+        + "If they're copies of one email, use --copies"
     }
   }
 }
 
-pub fn rebuild(take collection: Collection, tuning: Tuning) -> Rebuilt {
+fn forest_of(parents: [Node], tuning: Tuning) -> Forest {
+  Forest(parents, find_roots(parents, tuning), tuning)
+}
+
+pub fn rebuild(take collection: Collection, tuning: Tuning, with_copies: Bool = false) -> Rebuilt {
   proved require collection.can_be_linked()
   claim if succeeds {
     result.collection.messages[..result.collection.message_count] == old collection.messages
   }
 
-  parents = links.resolve(edit collection, none, tuning) catch error {
+  if collection.message_count >= no_node {
+    fail BadInput { message: explain(:too_many_ids, collection) }
+  }
+
+  var copies = if with_copies { some(Copies(collection, tuning)) } else { none }
+  parents = links.resolve(edit collection, copies, tuning) catch error {
     fail BadInput { message: explain(error, collection) }
   }
 
-  forest = Forest(parents, find_roots(parents, tuning), tuning)
-  Rebuilt { collection, parents, forest }
+  forest = if edit copies is some(known) {
+    known.add_placeholders(parents.size)
+    forest_of(known.email_parents(parents), tuning)
+  } else {
+    forest_of(parents, tuning)
+  }
+
+  Rebuilt { collection, copies, parents, forest }
+}
+
+// Returns a row for each message and placeholder in a batch.
+pub fn Rebuilt.rows(self, batch: Int) -> List<Row> {
+  email_rows = @forest.rows(batch)
+  if @copies is some(known) { known.expand(email_rows) } else { email_rows }
+}
+
+// Returns the last reference of a node's email, as it was written.
+pub fn Rebuilt.parent_id(self, node: Node) -> [u8] {
+  known = @copies else return @collection.id(@parents[node])
+  @collection.id(known.reference_of(known.emails[node], @parents))
 }

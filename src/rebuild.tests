@@ -9,7 +9,7 @@ fn judged(sketch: Str, setup: Setup) -> Text {
   for batch in 0..rebuilt.forest.batch_count() {
     rows = rebuilt.forest.rows(batch)
     ids = rows.map(row => rebuilt.collection.id(row.node).utf8_lossy())
-    result = judge(rows, rebuilt.collection, setup.tuning)
+    result = judge(rows, rebuilt.collection, none, setup.tuning)
     for at, cover in result.covers {
       note = if result.is_missing(rows[at]) {
         "?"
@@ -95,7 +95,8 @@ test "no message is hidden, whichever line feeds turn into carriage returns" {
 
 test "a repeated identifier is reported with both its lines" {
   expect judged("a:P, b, a:P", each(Setup.all)) fails BadInput {
-    message: "line 6: the message at line 1 already has this identifier",
+    message: "line 6: the message at line 1 already has this identifier. "
+      + "If they're copies of one email, use --copies",
   }
 }
 

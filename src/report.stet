@@ -32,7 +32,7 @@ const verdict_words = [words("read "), words("skip "), words("missing ")]
 const heading = words("\nConversation ")
 const covered_by = words(" (covered by ")
 
-// More than a row takes, apart from its identifiers and its note of a loop.
+// More than a row takes, apart from its names and its note of a loop or a copy.
 const most_row_bytes = 256
 
 inline fn add_number(edit out: Buffer, number: u32) {
@@ -58,11 +58,11 @@ inline fn draw_row(edit out: Buffer, row: Row, at: Int, judged: Judged) {
   cover = judged.covers[at]
   is_covered = Int(cover != at)
   add_words(edit out, verdict_words[is_covered + 2 * Int(judged.is_missing(row))])
-  judged.add_id(at, edit out)
+  judged.add_name(at, edit out)
 
   size = out.size
   add_words(edit out, covered_by)
-  judged.add_id(cover, edit out)
+  judged.add_name(cover, edit out)
   out.add_byte(')')
   out.size = size + (out.size - size) * is_covered
 }
@@ -73,9 +73,9 @@ simd fn draw_trees(
   judged: Judged,
   conversations_before: Int,
 ) -> Buffer {
-  var out = Buffer(2 * judged.id_bytes() + 24 * rows.size), conversation = conversations_before
+  var out = Buffer(2 * judged.name_bytes() + 24 * rows.size), conversation = conversations_before
   for at, row in rows {
-    out.make_room(most_row_bytes + 2 * judged.longest_id)
+    out.make_room(most_row_bytes + 2 * judged.longest_name)
     if row.is_root() {
       conversation += 1
       if conversation == 1 { out.add("Conversation ") } else { add_words(edit out, heading) }
@@ -85,11 +85,9 @@ simd fn draw_trees(
 
     draw_row(edit out, row, at, judged)
     if row.role is :loop_root {
-      out.add(concat([
-        " (loop cut, replies to ",
-        rebuilt.collection.id(rebuilt.parents[row.node]),
-        ")",
-      ]))
+      out.add(concat([" (loop cut, replies to ", rebuilt.parent_id(row.node), ")"]))
+    } else if row.role is :same_email {
+      out.add(" (same email as above)")
     }
 
     out.add_byte('\n')
@@ -105,31 +103,31 @@ spec fn listed_rows(rows: [Row], judged: Judged, end: Int) -> List<Int> {
   )
 }
 
-spec fn ids_at(listed: [Int], judged: Judged) -> List<List<u8>> {
-  listed.map(at => judged.id_of(at) else [])
+spec fn names_at(listed: [Int], judged: Judged) -> List<List<u8>> {
+  listed.map(at => judged.name_of(at) else [])
 }
 
-// Returns the identifiers on the reading list, and their count.
-simd fn list_ids(rows: [Row], judged: Judged) -> (Buffer, Int) {
-  proved require every at in 0..rows.size { judged.id_of(at) is not none }
+// Returns the names on the reading list, and their count.
+simd fn list_names(rows: [Row], judged: Judged) -> (Buffer, Int) {
+  proved require every at in 0..rows.size { judged.name_of(at) is not none }
   claim result.0.fits()
-    and result.0.text() == joined(ids_at(listed_rows(rows, judged, rows.size), judged))
+    and result.0.text() == joined(names_at(listed_rows(rows, judged, rows.size), judged))
   claim result.1 == listed_rows(rows, judged, rows.size).size
 
-  var out = Buffer(judged.id_bytes() + rows.size + wide.margin), count = 0
+  var out = Buffer(judged.name_bytes() + rows.size + wide.margin), count = 0
   for at, row in rows {
-    invariant out.fits() and out.text() == joined(ids_at(listed_rows(rows, judged, at), judged))
+    invariant out.fits() and out.text() == joined(names_at(listed_rows(rows, judged, at), judged))
     invariant count == listed_rows(rows, judged, at).size
 
     spec before = out.text()
     is_listed = Int((judged.covers[at] == at) & (not judged.is_missing(row)))
     size = out.size
-    judged.add_id(at, edit out)
+    judged.add_name(at, edit out)
     out.add_byte('\n')
     out.size = size + (out.size - size) * is_listed
     count += is_listed
     prove out.text()
-      == if is_listed == 1 { before + (judged.id_of(at) else []) + ['\n'] } else { before }
+      == if is_listed == 1 { before + (judged.name_of(at) else []) + ['\n'] } else { before }
     prove listed_rows(rows, judged, at + 1)
       == listed_rows(rows, judged, at) + if is_listed == 1 { [at] } else { [] }
   }
@@ -174,9 +172,9 @@ fn draw_batch(rebuilt: Rebuilt, batch: Int, show: Show, tuning: Tuning) -> Drawn
     }
   }
 
-  rows = rebuilt.forest.rows(batch)
-  judged = judge(rows, rebuilt.collection, tuning)
-  (list, listed) = list_ids(rows, judged)
+  rows = rebuilt.rows(batch)
+  judged = judge(rows, rebuilt.collection, rebuilt.copies, tuning)
+  (list, listed) = list_names(rows, judged)
   spec positions = listed_rows(rows, judged, rows.size)
   prove every at, row in rows {
     row.node >= rebuilt.collection.message_count or positions.has(judged.covers[at])
@@ -193,7 +191,7 @@ fn draw_batch(rebuilt: Rebuilt, batch: Int, show: Show, tuning: Tuning) -> Drawn
     prove positions.has(own) and rebuilt.collection.covers(rows[own].node, row.node)
   }
 
-  prove ids_at(positions, judged)
+  prove names_at(positions, judged)
     == positions.map(at => rebuilt.collection.id_of(rows.get(at)?.node else 0))
   Drawn {
     rows: proof_only(rows),
@@ -246,10 +244,18 @@ pub inline fn write<Sink: Owned, E: Copy>(
 pub fn summary(rebuilt: Rebuilt, counts: Counts) -> Text {
   messages = rebuilt.collection.message_count
   missing = rebuilt.parents.size - messages
-  "{counted(messages, "message")} in {counted(rebuilt.forest.conversation_count(), "conversation")}: "
-    + "{counts.listed.with_commas()} to read, {missing.with_commas()} missing, {counted(counts.loops, "loop")} cut"
+  conversations = rebuilt.forest.conversation_count()
+  "{counted(messages, "message", "messages")} in "
+    + "{counted(conversations, "conversation", "conversations")}: "
+    + "{counts.listed.with_commas()} to read, {missing.with_commas()} missing, "
+    + "{counted(counts.loops, "loop", "loops")} cut"
+    + if rebuilt.copies is some(known) {
+      ", {counted(known.count(), "copy", "copies")}"
+    } else {
+      ""
+    }
 }
 
-fn counted(count: Int, noun: Str) -> Text {
-  "{count.with_commas()} {noun}{if count == 1 { "" } else { "s" }}"
+fn counted(count: Int, one: Str, many: Str) -> Text {
+  "{count.with_commas()} {if count == 1 { one } else { many }}"
 }
