@@ -46,8 +46,13 @@ pub fn sent_notes(collection: Collection) -> List<Text> {
 }
 
 // Returns all that the program writes for a case, and its summary.
-pub fn output_of(input: [u8], show: Show, tuning: Tuning) -> (Text, Text) {
-  rebuilt = rebuild(Collection.of(input, tuning), tuning)
+pub fn output_of(
+  input: [u8],
+  show: Show,
+  tuning: Tuning,
+  with_copies: Bool = false,
+) -> (Text, Text) {
+  rebuilt = rebuild(Collection.of(input, tuning), tuning, with_copies)
   (out, counts) =
     report.write(rebuilt, show, tuning, List<u8>(), (edit sink, text) => sink.extend(text))
   (out.utf8_lossy(), report.summary(rebuilt, counts))

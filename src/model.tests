@@ -2,14 +2,57 @@
 // and calls none of the program's code.
 import random
 import ./helpers { Setup, output_of, random_blanks }
+import ./report { Show }
 
 // An item that starts with "attachment" is one, and the others are paragraphs.
-data Email { id: Text, references: List<Text>, items: List<Text> }
+data Message { id: Text, references: List<Text>, items: List<Text>, sent: Text? = none }
 
-// `parents` has every message, in order, and then every placeholder.
+fn Message.covers(self, other: Message) -> Bool { other.items.all(item => @items.has(item)) }
+
+fn are_copies(a: Message, b: Message) -> Bool {
+  a.id == b.id or (a.sent is not none and a.sent == b.sent and a.covers(b) and b.covers(a))
+}
+
+data Named { name: Text, message: Message }
+
+fn named(messages: [Message], at: Int) -> Named {
+  message = messages[at]
+  if messages[..at].all(other => other.id != message.id) {
+    return Named { name: message.id, message }
+  }
+
+  Named { name: "{message.id} at line {case_text(messages[..at]).count("\n") + 1}", message }
+}
+
+// An email is known by its first copy's identifier. `copies` is in the order of their rows.
+data Email { id: Text, references: List<Text>, copies: List<Named> }
+
+fn emails_of(messages: [Message]) -> List<Email> {
+  var emails = List<Email>(), left = List.filled_by(messages.size, at => Int(at))
+  while not left.is_empty() {
+    var group: List<Int> = [left.remove(0)]
+    while left.find_where(at => group.any(member => are_copies(messages[at], messages[member])))
+        is some(k) {
+      group.push(left.remove(k))
+    }
+
+    referrer = group.filter(at => not messages[at].references.is_empty()).min() else group[0]
+    rows = group.sorted_by(at => (Set.of(messages[at].items).size, -at))
+    emails.push(Email {
+      id: messages[group[0]].id,
+      references: messages[referrer].references,
+      copies: rows.map(at => named(messages, at)),
+    })
+  }
+
+  emails
+}
+
+// `parents` has every email, in order, and then every placeholder.
 data Model { emails: List<Email>, parents: Map<Text, Text?> }
 
-fn Model.new(emails: [Email]) -> Model {
+fn Model.new(messages: [Message]) -> Model {
+  emails = emails_of(messages)
   var parents = Map<Text, Text?>()
   for email in emails { parents[email.id] = none }
   for email in emails {
@@ -17,14 +60,15 @@ fn Model.new(emails: [Email]) -> Model {
     for at, reference in reverse email.references {
       if email.references[at + 1..].has(reference) { continue }
       if parents.get(child) is some(some(_)) { break }
-      parents[child] = reference
-      if emails.any(other => other.id == reference) { break }
+      present = emails.first_where(other => other.copies.any(one => one.message.id == reference))
+      parents[child] = present?.id else reference
+      if present is not none { break }
       if not parents.has(reference) { parents[reference] = none }
       child = reference
     }
   }
 
-  Model { emails: copy emails, parents }
+  Model { emails, parents }
 }
 
 fn Model.stated_parent(self, id: Str) -> Text? { @parents.get(id) else panic("{id} is unknown") }
@@ -62,38 +106,43 @@ fn Model.is_below(self, node: Str, ancestor: Str) -> Bool {
 
 fn Model.below(self, id: Str) -> List<Text> { @parents.keys().filter(node => @is_below(node, id)) }
 
-fn Model.drawing_order(self, id: Str) -> List<Text> {
-  var order: List<Text> = [id]
-  for reply in @replies(id) { order.append(@drawing_order(reply)) }
-  order
+fn Model.email(self, id: Str) -> Email? { @emails.first_where(email => email.id == id) }
+
+// The messages in a node's branch, in the order that they're drawn.
+fn Model.rows(self, id: Str) -> List<Named> {
+  var rows = @email(id)?.copies else []
+  for reply in @replies(id) { rows.append(@rows(reply)) }
+  rows
 }
 
-fn Model.covers(self, reply: Str, id: Str) -> Bool {
-  cover = @emails.first_where(email => email.id == reply) else return false
-  covered = @emails.first_where(email => email.id == id) else return false
-  covered.items.all(item => cover.items.has(item))
+// The later rows of a message's own email, and those of its replies, that have all its items.
+fn Model.covers_of(self, row: Named) -> List<Named> {
+  email = @emails.first_where(email => email.copies.has(row)) else panic("it's a copy of one")
+  rows = @rows(email.id)
+  at = rows.find(row) else panic("it's in its own branch")
+  rows[at + 1..].filter(later => later.message.covers(row.message))
 }
 
-fn Model.is_listed(self, id: Str) -> Bool {
-  @emails.any(email => email.id == id) and not @below(id).any(reply => @covers(reply, id))
+fn Model.is_listed(self, row: Named) -> Bool { @covers_of(row).is_empty() }
+
+fn Model.own_lines(self, id: Str) -> List<Text> {
+  email = @email(id) else return ["missing {id}"]
+  email.copies.map(row => {
+    cover = @covers_of(row).first_where(later => @is_listed(later)) else return "read {row.name}"
+    "skip {row.name} (covered by {cover.name})"
+  })
 }
 
 fn Model.draw(self, id: Str, first_margin: Str, margin: Str) -> Text {
-  var text = first_margin
-    + if @is_listed(id) {
-      "read {id}"
-    } else if @drawing_order(id).first_where(node => @covers(node, id) and @is_listed(node))
-        is some(cover) {
-          "skip {id} (covered by {cover})"
-        } else {
-          "missing {id}"
-        }
-
+  lines = @own_lines(id)
+  var text = first_margin + lines[0]
   if @root(id) == id and @stated_parent(id) is some(parent) {
-    text += " (loop cut, replies to {parent})"
+    text += " (loop cut, replies to {(@email(id)?.references else []).last() else parent})"
   }
 
   text += "\n"
+  for line in lines[1..] { text += "{margin}{line} (same email as above)\n" }
+
   replies = @replies(id)
   for at, reply in replies {
     is_last = at == replies.size - 1
@@ -113,8 +162,8 @@ fn Model.output(self) -> Text {
   for email in @emails { roots.push_unique(@root(email.id)) }
   for at, root in roots {
     trees += "Conversation {at + 1}\n{@draw(root, "", "")}\n"
-    for id in @drawing_order(root) {
-      if @is_listed(id) { list += "{id}\n" }
+    for row in @rows(root) {
+      if @is_listed(row) { list += "{row.name}\n" }
     }
   }
 
@@ -122,11 +171,11 @@ fn Model.output(self) -> Text {
 }
 
 // Few names and paragraphs, so that gaps, loops and partial quotes are all common.
-fn random_emails(seed: u32) -> List<Email> {
+fn random_messages(seed: u32) -> List<Message> {
   var rng = random.new(seed)
   count = rng.below(13)
   item_count = 1 + rng.below(5)
-  List.filled_by(count, n => Email {
+  List.filled_by(count, n => Message {
     id: "m{n}",
     references: List.filled_by(rng.below(4), _ => {
       if rng.chance(0.3) { "x{rng.below(4)}" } else { "m{rng.below(count)}" }
@@ -137,11 +186,12 @@ fn random_emails(seed: u32) -> List<Email> {
   })
 }
 
-fn case_text(emails: [Email]) -> Text {
+fn case_text(messages: [Message]) -> Text {
   var input = ""
-  for email in emails {
-    input += "message {email.id}\nreferences {email.references.join(" ")}\n"
-    for at, item in email.items {
+  for message in messages {
+    input += "message {message.id}\nreferences {message.references.join(" ")}\n"
+    if message.sent is some(text) { input += "sent {text}\n" }
+    for at, item in message.items {
       input += if at == 0 { "{item}\n" } else { "{item.replace("text", ">".repeat(at))}\n" }
     }
   }
@@ -149,20 +199,20 @@ fn case_text(emails: [Email]) -> Text {
   input
 }
 
-fn program_output(emails: [Email], setup: Setup) -> Text {
-  output_of(case_text(emails), :both, setup.tuning).0
+fn program_output(messages: [Message], setup: Setup) -> Text {
+  output_of(case_text(messages), :both, setup.tuning).0
 }
 
 test "the whole output is the model's, however the work is divided" (seed: u32) {
-  emails = random_emails(seed)
-  expected = Model(emails).output()
-  for setup in Setup.all { expect program_output(emails, setup) == expected }
+  messages = random_messages(seed)
+  expected = Model(messages).output()
+  for setup in Setup.all { expect program_output(messages, setup) == expected }
 }
 
 test "the blanks between a line's fields never change the output" (seed: u32, setup: Setup) {
-  emails = random_emails(seed)
+  messages = random_messages(seed)
   var rng = random.new(seed), input = ""
-  for line in case_text(emails).lines() {
+  for line in case_text(messages).lines() {
     (word, rest) = line.cut(' ')
     is_paragraph = word == "text" or word.starts_with(">")
     fields: List<Str> = if is_paragraph { [word, rest else ""] } else { line.words().list() }
@@ -170,15 +220,15 @@ test "the blanks between a line's fields never change the output" (seed: u32, se
     input += "\n"
   }
 
-  expect output_of(input, :both, setup.tuning).0 == Model(emails).output()
+  expect output_of(input, :both, setup.tuning).0 == Model(messages).output()
 }
 
 // Puts copies of some references at earlier places in their lines.
-fn add_repeats(edit emails: [Email], edit rng: random.Rng) {
-  for edit email in emails {
-    while not email.references.is_empty() and rng.chance(0.6) {
-      at = rng.below(email.references.size)
-      email.references.insert(rng.below(at + 1), email.references[at])
+fn add_repeats(edit messages: [Message], edit rng: random.Rng) {
+  for edit message in messages {
+    while not message.references.is_empty() and rng.chance(0.6) {
+      at = rng.below(message.references.size)
+      message.references.insert(rng.below(at + 1), message.references[at])
     }
   }
 }
@@ -187,38 +237,119 @@ test "an extra copy of a reference, earlier in its line, never changes the outpu
   seed: u32,
   setup: Setup,
 ) {
-  var emails = random_emails(seed), rng = random.new(seed)
-  expected = output_of(case_text(emails), :both, setup.tuning)
-  add_repeats(edit emails, edit rng)
-  expect output_of(case_text(emails), :both, setup.tuning) == expected
+  var messages = random_messages(seed), rng = random.new(seed)
+  expected = output_of(case_text(messages), :both, setup.tuning)
+  add_repeats(edit messages, edit rng)
+  expect output_of(case_text(messages), :both, setup.tuning) == expected
 }
 
 // Each message replies to an earlier one, and names all of its ancestors.
 test "a real conversation is never split, whatever is lost or repeated" (seed: u32, setup: Setup) {
-  var rng = random.new(seed), emails = [Email { id: "m0", references: [], items: [] }].list()
+  var rng = random.new(seed), messages = [Message { id: "m0", references: [], items: [] }].list()
   for n in 1..20 {
-    parent = emails[rng.below(n)]
-    emails.push(Email { id: "m{n}", references: parent.references + [parent.id], items: [] })
+    parent = messages[rng.below(n)]
+    messages.push(Message { id: "m{n}", references: parent.references + [parent.id], items: [] })
   }
 
-  rng.shuffle(edit emails)
-  emails.truncate(1 + rng.below(emails.size))
-  add_repeats(edit emails, edit rng)
-  (_, summary) = output_of(case_text(emails), :both, setup.tuning)
+  rng.shuffle(edit messages)
+  messages.truncate(1 + rng.below(messages.size))
+  add_repeats(edit messages, edit rng)
+  (_, summary) = output_of(case_text(messages), :both, setup.tuning)
   expect summary.contains(" in 1 conversation: ") and summary.ends_with(" 0 loops cut")
 }
 
 // This reads only the output, so it doesn't share the model's idea of the rules.
 test "no message is lost, and a reader of the list sees everything" (seed: u32, setup: Setup) {
-  emails = random_emails(seed)
-  output = program_output(emails, setup)
+  messages = random_messages(seed)
+  output = program_output(messages, setup)
   (trees, list) = output.cut_text("Reading list\n")
-  listed = emails.filter(email => (list else "").lines().has(email.id))
-  for email in emails {
-    expect trees.count("read {email.id}\n")
-        + trees.count("read {email.id} ")
-        + trees.count("skip {email.id} ")
+  listed = messages.filter(message => (list else "").lines().has(message.id))
+  for message in messages {
+    expect trees.count("read {message.id}\n")
+        + trees.count("read {message.id} ")
+        + trees.count("skip {message.id} ")
       == 1
-    expect listed.any(other => email.items.all(item => other.items.has(item)))
+    expect listed.any(other => message.items.all(item => other.items.has(item)))
+  }
+}
+
+// Some messages take another's identifier, and some its sent text or its items.
+fn random_copies(seed: u32) -> List<Message> {
+  var messages = random_messages(seed), rng = random.stream(seed, 1)
+  for at in 0..messages.size {
+    other = messages[rng.below(messages.size)]
+    if rng.chance(0.25) { messages[at].id = other.id }
+    if rng.chance(0.3) {
+      messages[at].items = other.items.reversed() + other.items.first_items(1)
+    }
+
+    if rng.chance(0.6) { messages[at].sent = "ann {rng.below(2)}" }
+  }
+
+  messages
+}
+
+fn output_with_copies(messages: [Message], show: Show, setup: Setup) -> (Text, Text) {
+  output_of(case_text(messages), show, setup.tuning, with_copies: true)
+}
+
+test "with copies, the whole output is the model's, however the work is divided" (seed: u32) {
+  messages = random_copies(seed)
+  model = Model(messages)
+  expected = model.output()
+  for setup in Setup.all {
+    (output, summary) = output_with_copies(messages, :both, setup)
+    expect output == expected
+    expect summary.starts_with("{messages.size} message")
+    expect summary.contains(", {model.parents.size - model.emails.size} missing")
+    expect summary.contains(" cut, {messages.size - model.emails.size} cop")
+  }
+}
+
+test "a word-for-word copy at the end of a case never changes the reading list" (
+  seed: u32,
+  setup: Setup,
+) {
+  messages = random_copies(seed)
+  (expected, _) = output_with_copies(messages, :list, setup)
+  for message in messages {
+    expect output_with_copies(messages + [message], :list, setup).0 == expected
+  }
+}
+
+test "a case with no copies gives the same output with the option as without it" (
+  seed: u32,
+  setup: Setup,
+) {
+  var messages = List<Message>()
+  for message in random_copies(seed) {
+    if not messages.any(other => are_copies(other, message)) { messages.push(message) }
+  }
+
+  (output, summary) = output_of(case_text(messages), :both, setup.tuning)
+  expect output_with_copies(messages, :both, setup) == (output, "{summary}, 0 copies")
+}
+
+test "with copies too, an extra copy of a reference never changes the output" (
+  seed: u32,
+  setup: Setup,
+) {
+  var messages = random_copies(seed), rng = random.new(seed)
+  expected = output_with_copies(messages, :both, setup)
+  add_repeats(edit messages, edit rng)
+  expect output_with_copies(messages, :both, setup) == expected
+}
+
+// Of the model, this uses only the names.
+test "no copy is lost, and a reader of the list sees all its text" (seed: u32, setup: Setup) {
+  messages = random_copies(seed)
+  all = List.filled_by(messages.size, at => named(messages, at))
+  (trees, _) = output_with_copies(messages, :trees, setup)
+  (list, _) = output_with_copies(messages, :list, setup)
+  rows = trees.lines().map(line => line.cut_text(" (").0)
+  listed = all.filter(one => list.lines().has(one.name))
+  for Named { name, message } in all {
+    expect rows.count(row => row.ends_with("read {name}") or row.ends_with("skip {name}")) == 1
+    expect listed.any(one => one.message.covers(message))
   }
 }
