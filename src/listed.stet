@@ -4,15 +4,37 @@
 
 part proofs/listed
 
-const nothing = -1
-
 // A listed message. Its items are `held[start..end]`, in ascending order.
-data Entry { row: Int, start: Int, end: Int, signature: u64 }
+data Entry { row: Int, start: Int, end: Int }
 
-// A link in the list of entries that hold one item, which goes down the rows.
-data Holding { entry: Int, next: Int }
+// An entry that holds some item. This has enough to rule most out, so that a search reads memory in
+// order.
+data Holding { entry: u32, row: u32, signature: u64 }
 
-data Holders { count: Int = 0, top_row: Int = Int.max_value(), first_holding: Int = nothing }
+// The entries that hold one item, last row first. Most items have one, which needs no allocation.
+type Holders = nobody | one([Holding; 1]) | several(List<Holding>)
+
+inline fn Holders.holdings(self) -> [Holding] {
+  match self {
+    :nobody => []
+    :one(only) => only[..]
+    :several(all) => all[..]
+  }
+}
+
+inline fn Holders.top_row(self) -> Int {
+  if @holdings().last() is some(top) { Int(top.row) } else { Int.max_value() }
+}
+
+inline fn Holders.push(edit self, holding: Holding) {
+  claim @holdings() == (old self).holdings() + [holding]
+
+  match edit self {
+    :nobody => self = :one([holding])
+    :one(only) => self = :several([only[0], holding])
+    :several(all) => all.push(holding)
+  }
+}
 
 // The first entry at or after `row` that has all of some set of items is at `found_row`.
 data Search { row: Int, found_row: Int }
@@ -55,12 +77,10 @@ pub spec fn is_added(before: [Listing], after: [Listing], row: Int, items: [Int]
 pub type Listed {
   entries: List<Entry> = [],
   held: List<Int> = [],
-  holdings: List<Holding> = [],
   holders: List<Holders> = [],  // for each item
   searches: Map<List<Int>, Search> = Map(),
   pub readonly listings: ProofOnly<List<Listing>> = proof_only([]),       // for each entry
   pub readonly latest_row: ProofOnly<Int> = proof_only(Int.max_value()),  // the last one offered
-  holding_items: ProofOnly<List<Int>> = proof_only([]),
 }
   claim are_listings(@entries, @held, @listings)
   claim every at, listing in @listings {
@@ -71,10 +91,7 @@ pub type Listed {
   claim every listing in @listings {
     every item in listing.items { 0 <= item < @holders.size }
   }
-  claim are_linked(@holdings, @holding_items, @listings)
-  claim every item, holders in @holders {
-    are_holders(holders, item, @holdings, @holding_items, @listings, @listings.size)
-  }
+  claim every item, holders in @holders { are_holders(holders, item, @listings, @listings.size) }
   // A remembered search is never stale.
   claim every items, search in @searches {
     @latest_row <= search.row <= search.found_row
@@ -93,10 +110,8 @@ pub fn Listed.clear(edit self) {
 
   @listings = proof_only([])
   @latest_row = proof_only(Int.max_value())
-  @holding_items = proof_only([])
   @entries.clear()
   @held.clear()
-  @holdings.clear()
   @holders.clear()
   if not @searches.is_empty() { @searches = Map() }
 }
@@ -124,30 +139,22 @@ fn holds_all(held: [Int], wanted: [Int]) -> Bool {
   })
 }
 
+fn Listed.items_of(self, entry: Int) -> [Int] { @held[@entries[entry].start..@entries[entry].end] }
+
 // Tries each holder of the rarest item, down to where the last search for these items began.
 fn Listed.search(self, end: Int, items: [Int]) -> Int? {
   claim is_first_cover(@listings, end, items, result)
 
   earlier = @searches.get(items) else Search { row: end, found_row: end }
-  rarest = items.min_by(item => @holders[item].count) else panic("an empty set needs no search")
+  rarest =
+    items.min_by(item => @holders[item].holdings().size) else panic("an empty set needs no search")
 
   signature = signature_of(items)
-  var at = @holders[rarest].first_holding
-  spec var untried = @listings.size
-  while at != nothing {
-    invariant is_next_holding(at, rarest, @holdings, @holding_items, @listings, untried)
-    invariant every tried in untried..@listings.size {
-      not is_subset(items, @listings[tried].items)
+  for holding in reverse @holders[rarest].holdings() {
+    if holding.row >= min(earlier.row, end) { break }
+    if (signature & ~holding.signature) == 0 and holds_all(@items_of(holding.entry), items) {
+      return Int(holding.row)
     }
-
-    entry = @entries[@holdings[at].entry]
-    if entry.row >= min(earlier.row, end) { break }
-    spec untried = @holdings[at].entry
-    if (signature & ~entry.signature) == 0 and holds_all(@held[entry.start..entry.end], items) {
-      return entry.row
-    }
-
-    at = @holdings[at].next
   }
 
   if earlier.found_row < end { earlier.found_row } else { none }
@@ -166,14 +173,15 @@ inline fn Listed.try_shortcut(self, end: Int, items: [Int]) -> Shortcut {
   var nearest = end, farthest = top.row
   for at, item in items {
     invariant every seen in items[..at] {
-      0 <= seen < @holders.size and nearest <= @holders[seen].top_row <= farthest
+      0 <= seen < @holders.size and nearest <= @holders[seen].top_row() <= farthest
     }
 
     // Unless `farthest` is still the top row, some item has no holder before it.
-    invariant farthest == top.row or any seen in items[..at] { @holders[seen].top_row == farthest }
+    invariant farthest == top.row
+      or any seen in items[..at] { @holders[seen].top_row() == farthest }
 
-    nearest = min(nearest, @holders[item].top_row)
-    farthest = max(farthest, @holders[item].top_row)
+    nearest = min(nearest, @holders[item].top_row())
+    farthest = max(farthest, @holders[item].top_row())
   }
 
   // A cover has every item, so it can't come before any item's nearest holder.
@@ -185,7 +193,7 @@ inline fn Listed.try_shortcut(self, end: Int, items: [Int]) -> Shortcut {
 inline fn Listed.make_room(edit self, items: [Int]) {
   claim @listings == old @listings and @latest_row == old @latest_row
 
-  if items.max() is some(highest) { @holders.grow_to(highest + 1, Holders {}) }
+  if items.max() is some(highest) { @holders.grow_to(highest + 1, :nobody) }
 }
 
 // Lists a row that's known to have no cover.
@@ -198,29 +206,24 @@ pub fn Listed.add(edit self, row: Int, edit items: List<Int>) {
   items.sort()
   items.dedup()
   spec listings = @listings + [Listing { row, items }]
+  holding = Holding { entry: u32(@entries.size), row: u32(row), signature: signature_of(items) }
   for at, item in items {
     invariant every done in items[..at] { 0 <= done < @holders.size }
-    invariant are_linked(@holdings, @holding_items, listings)
     invariant every other, holders in @holders {
       are_holders(
         holders,
         other,
-        @holdings,
-        @holding_items,
         listings,
         if items[..at].has(other) { listings.size } else { listings.size - 1 },
       )
     }
 
     prove not items[..at].has(item)
-    @holdings.push(Holding { entry: @entries.size, next: @holders[item].first_holding })
-    @holding_items = proof_only(@holding_items + [item])
-    count = @holders[item].count + 1
-    @holders[item] = Holders { count, top_row: row, first_holding: @holdings.size - 1 }
+    @holders[item].push(holding)
   }
 
   start = @held.size
-  @entries.push(Entry { row, start, end: start + items.size, signature: signature_of(items) })
+  @entries.push(Entry { row, start, end: start + items.size })
   @held.extend(items)
   @listings = proof_only(listings)
   @latest_row = proof_only(row)

@@ -13,55 +13,23 @@ spec fn are_listings(entries: [Entry], held: [Int], listings: [Listing]) -> Bool
       and 0 <= entry.start <= entry.end <= held.size
       and held[entry.start..entry.end] == listings[at].items
       and listings[at].items.is_sorted()
-      and is_signature(entry.signature, listings[at].items)
   }
 }
 
-// Whether a link leads to the last of the first `count` entries that holds `item`, if any does.
-spec fn is_next_holding(
-  link: Int,
-  item: Int,
-  holdings: [Holding],
-  holding_items: [Int],
-  listings: [Listing],
-  count: Int,
-) -> Bool {
-  if not (nothing <= link < holdings.size == holding_items.size and count <= listings.size) {
-    return false
-  }
-
-  entry = if link == nothing { -1 } else { holdings[link].entry }
-  (link == nothing
-      or (holding_items[link] == item and 0 <= entry < count and listings[entry].items.has(item)))
-    and every skipped in entry + 1..count { not listings[skipped].items.has(item) }
-}
-
-spec fn are_linked(holdings: [Holding], holding_items: [Int], listings: [Listing]) -> Bool {
-  holdings.size == holding_items.size and every at, holding in holdings {
-    is_next_holding(
-      holding.next,
-      holding_items[at],
-      holdings,
-      holding_items,
-      listings,
-      holding.entry,
-    )
-  }
-}
-
-spec fn are_holders(
-  holders: Holders,
-  item: Int,
-  holdings: [Holding],
-  holding_items: [Int],
-  listings: [Listing],
-  count: Int,
-) -> Bool {
-  is_next_holding(holders.first_holding, item, holdings, holding_items, listings, count)
-    and holders.top_row
-      == if holders.first_holding == nothing {
-        Int.max_value()
-      } else {
-        listings[holdings[holders.first_holding].entry].row
+// Whether these are just those of the first `count` entries that hold `item`, in order.
+spec fn are_holders(holders: Holders, item: Int, listings: [Listing], count: Int) -> Bool {
+  holdings = holders.holdings()
+  count <= listings.size
+    and (every at, holding in holdings {
+      holding.entry < count
+        and holding.row == listings[holding.entry].row
+        and listings[holding.entry].items.has(item)
+        and is_signature(holding.signature, listings[holding.entry].items)
+        and every earlier in 0..at { holdings[earlier].entry < holding.entry }
+    })
+    and (every entry in 0..count {
+      if listings[entry].items.has(item) {
+        any holding in holdings { holding.entry == entry }
       }
+    })
 }
