@@ -74,12 +74,16 @@ pub spec fn is_added(before: [Listing], after: [Listing], row: Int, items: [Int]
     and is_subset(after[before.size].items, items)
 }
 
+// The latest entries that are all of one size are peers. An email's copies come in order of size,
+// so there can be very many, and none covers a set of that size unless it's the very same set.
 pub type Listed {
   entries: List<Entry> = [],
   held: List<Int> = [],
   holders: List<Holders> = [],  // for each item
   searches: Map<List<Int>, Search> = Map(),
-  pub readonly listings: ProofOnly<List<Listing>> = proof_only([]),       // for each entry
+  first_peer: Size = 0,
+  remembered_end: Size = 0,  // the peers before this are in `searches`
+  pub readonly listings: ProofOnly<List<Listing>> = proof_only([]),  // for each entry
   pub readonly latest_row: ProofOnly<Int> = proof_only(Int.max_value()),  // the last one offered
 }
   claim are_listings(@entries, @held, @listings)
@@ -113,6 +117,8 @@ pub fn Listed.clear(edit self) {
   @entries.clear()
   @held.clear()
   @holders.clear()
+  @first_peer = 0
+  @remembered_end = 0
   if not @searches.is_empty() { @searches = Map() }
 }
 
@@ -141,7 +147,17 @@ fn holds_all(held: [Int], wanted: [Int]) -> Bool {
 
 fn Listed.items_of(self, entry: Int) -> [Int] { @held[@entries[entry].start..@entries[entry].end] }
 
-// Tries each holder of the rarest item, down to where the last search for these items began.
+// Notes that a search for each peer's items would find that peer.
+fn Listed.remember_peers(edit self) {
+  while @remembered_end < @entries.size {
+    row = @entries[@remembered_end].row
+    @searches[copy @items_of(@remembered_end)] = Search { row, found_row: row }
+    @remembered_end += 1
+  }
+}
+
+// Tries each holder of the rarest item, down to where the last search for these items began. Peers
+// that are no larger than the set are passed over, since one that equals it is remembered.
 fn Listed.search(self, end: Int, items: [Int]) -> Int? {
   claim is_first_cover(@listings, end, items, result)
 
@@ -150,7 +166,9 @@ fn Listed.search(self, end: Int, items: [Int]) -> Int? {
     items.min_by(item => @holders[item].holdings().size) else panic("an empty set needs no search")
 
   signature = signature_of(items)
-  for holding in reverse @holders[rarest].holdings() {
+  holdings = @holders[rarest].holdings()
+  untried = if @items_of(@first_peer).size <= items.size { @first_peer } else { @entries.size }
+  for holding in reverse holdings[..holdings.partition_point(one => one.entry < untried)] {
     if holding.row >= min(earlier.row, end) { break }
     if (signature & ~holding.signature) == 0 and holds_all(@items_of(holding.entry), items) {
       return Int(holding.row)
@@ -222,6 +240,11 @@ pub fn Listed.add(edit self, row: Int, edit items: List<Int>) {
     @holders[item].push(holding)
   }
 
+  if @entries.last() is some(top) and top.end - top.start != items.size {
+    @first_peer = @entries.size
+    @remembered_end = @entries.size
+  }
+
   start = @held.size
   @entries.push(Entry { row, start, end: start + items.size })
   @held.extend(items)
@@ -252,6 +275,7 @@ pub fn Listed.cover_or_add(edit self, row: Int, end: Int, edit items: List<Int>)
     is_subset(items, listing.items) == is_subset(old items, listing.items)
   }
 
+  @remember_peers()
   cover = @search(end, items)
   if cover is none { @add(row, edit items) }
 

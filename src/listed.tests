@@ -53,3 +53,14 @@ test "a set that keeps coming up doesn't repeat its search" {
 
   expect covers_by_index(rows)[..count / 2].all(cover => cover == count - 1)
 }
+
+test "it agrees with a scan when the sets come in order of size, as an email's copies do" (
+  seed: u32,
+) {
+  var rng = random.new(seed)
+  sets = List
+    .filled_by(80, _ => Set.of(List.filled_by(4, _ => rng.below(9))).keys())
+    .sorted_by(items => items.size)
+  rows = List.filled_by(sets.size, row => (sets[row], sets.size - 1 - row))
+  expect covers_by_index(rows) == covers_by_scanning(rows)
+}

@@ -33,3 +33,7 @@ alerts = [
     for _ in range(MILLION)
 ]
 check_counts((alert + rng.choice(["", "text Banner\n"]) for alert in alerts), len(set(alerts)), MILLION - 1)
+
+# Nor does any of these have a rare one: each paragraph is in a tenth of them.
+halves = [["".join(f"text {half} {k} {digit}\n" for k, digit in enumerate(f"{n:03}")) for n in range(1000)] for half in "ab"]
+check_counts((f"message a\n{first}{second}" for first in halves[0] for second in halves[1]), MILLION, MILLION - 1)
