@@ -147,27 +147,33 @@ fn holds_all(held: [Int], wanted: [Int]) -> Bool {
 
 fn Listed.items_of(self, entry: Int) -> [Int] { @held[@entries[entry].start..@entries[entry].end] }
 
-// Notes that a search for each peer's items would find that peer.
-fn Listed.remember_peers(edit self) {
-  while @remembered_end < @entries.size {
+// Remembering a peer takes about as long as trying this many holders.
+const holders_per_peer = 64
+
+// Notes that a search for a peer's items would find that peer. Most conversations have no use for
+// that, so this spends no longer than a search of `holder_count` holders could.
+fn Listed.remember_peers(edit self, holder_count: Size) {
+  end = min(@remembered_end + holder_count / holders_per_peer, @entries.size)
+  while @remembered_end < end {
     row = @entries[@remembered_end].row
     @searches[copy @items_of(@remembered_end)] = Search { row, found_row: row }
     @remembered_end += 1
   }
 }
 
-// Tries each holder of the rarest item, down to where the last search for these items began. Peers
-// that are no larger than the set are passed over, since one that equals it is remembered.
-fn Listed.search(self, end: Int, items: [Int]) -> Int? {
+// Tries each holder of the rarest item, down to where the last search for these items began.
+fn Listed.search(self, end: Int, items: [Int], rarest: Int) -> Int? {
+  proved require items.has(rarest)
   claim is_first_cover(@listings, end, items, result)
 
   earlier = @searches.get(items) else Search { row: end, found_row: end }
-  rarest =
-    items.min_by(item => @holders[item].holdings().size) else panic("an empty set needs no search")
 
   signature = signature_of(items)
   holdings = @holders[rarest].holdings()
-  untried = if @items_of(@first_peer).size <= items.size { @first_peer } else { @entries.size }
+
+  // A peer that's no larger than the set would have to equal it, and so be in `earlier`.
+  skips_peers = @remembered_end == @entries.size and @items_of(@first_peer).size <= items.size
+  untried = if skips_peers { @first_peer } else { @entries.size }
   for holding in reverse holdings[..holdings.partition_point(one => one.entry < untried)] {
     if holding.row >= min(earlier.row, end) { break }
     if (signature & ~holding.signature) == 0 and holds_all(@items_of(holding.entry), items) {
@@ -275,8 +281,10 @@ pub fn Listed.cover_or_add(edit self, row: Int, end: Int, edit items: List<Int>)
     is_subset(items, listing.items) == is_subset(old items, listing.items)
   }
 
-  @remember_peers()
-  cover = @search(end, items)
+  rarest =
+    items.min_by(item => @holders[item].holdings().size) else panic("an empty set needs no search")
+  @remember_peers(@holders[rarest].holdings().size)
+  cover = @search(end, items, rarest)
   if cover is none { @add(row, edit items) }
 
   // A set such as "Thanks" and a signature can come up again and again, so each search is

@@ -64,3 +64,16 @@ test "it agrees with a scan when the sets come in order of size, as an email's c
   rows = List.filled_by(sets.size, row => (sets[row], sets.size - 1 - row))
   expect covers_by_index(rows) == covers_by_scanning(rows)
 }
+
+// Peers are only remembered and passed over once an item has many holders, so this needs many rows.
+test "it agrees with a scan when peers are passed over" {
+  var rng = random.new(each(0..4))
+  count = 2000
+  rows = List.filled_by(count, row => {
+    size = if row < 100 { 9 } else if row < count - 100 { 10 } else { 11 }
+    below = if rng.chance(0.8) { count - 1 - row } else { rng.below(count - row) }
+    (List.filled_by(size, k => 2 * k + rng.below(2)), below)
+  })
+
+  expect covers_by_index(rows) == covers_by_scanning(rows)
+}
