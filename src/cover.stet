@@ -4,7 +4,7 @@
 import ./bodies { Body, has_all }
 import ./buffer { Buffer }
 import ./collection { Collection, Record, id_in, items_in }
-import ./copies { Copies }
+import ./copies { Copies, name_of }
 import ./item_numbers { ItemNumbers }
 import ./layout { Row, are_nested }
 import ./listed { Listed, is_subset }
@@ -255,7 +255,7 @@ pub simd fn judge(rows: [Row], collection: Collection, copies: Copies?, tuning: 
   }
 
   claim result.message_count == collection.message_count
-  claim every at, row in rows { result.name_of(at) == collection.id_of(row.node) }
+  claim every at, row in rows { result.name_of(at) == name_of(collection, copies, row.node) }
 
   var records = List<Record>()
   records.reserve(rows.size)
@@ -292,7 +292,7 @@ pub simd fn judge(rows: [Row], collection: Collection, copies: Copies?, tuning: 
       and judged.names.fits()
       and judged.name_ends[rows.size - k] == judged.names.size
     invariant every done in rows.size - k..rows.size {
-      judged.name_of(done) == collection.id_of(rows[done].node)
+      judged.name_of(done) == name_of(collection, copies, rows[done].node)
     }
 
     prefetch_early(records, k)

@@ -2,7 +2,7 @@
 import parallel
 import ./case_file { Message, joined }
 import ./collection { Collection, Node, messages_in_runs, no_node }
-import ./copies { Copies }
+import ./copies { Copies, Email }
 import ./counting
 import ./id_table { IdTable, Repeat, first_mentions, is_first, is_repeat }
 import ./lines { is_blank }
@@ -18,7 +18,7 @@ pub type LinkError = repeated_id(Repeat) | too_many_ids
 
 pub spec fn ids_of(messages: [Message]) -> List<List<u8>> { messages.map(message => message.id) }
 
-// Whether `node` is the message with this identifier, or is `no_node` and there's no such message.
+// Whether `node` is a message with this identifier, or is `no_node` and there's no such message.
 spec fn is_found(messages: [Message], id: [u8], node: Node) -> Bool {
   if node == no_node {
     every message in messages { message.id != id }
@@ -30,8 +30,10 @@ spec fn is_found(messages: [Message], id: [u8], node: Node) -> Bool {
 // The messages that are present, by identifier.
 type Present { collection: read Collection, index: IdTable, tuning: Tuning }
   claim @collection.messages.size < no_node
-  claim every node, message in @collection.messages {
-    @index.has(hash_of(message.id, @tuning.hash_mask), Node(node))
+  claim every message in @collection.messages {
+    any node, first in @collection.messages {
+      first.id == message.id and @index.has(hash_of(message.id, @tuning.hash_mask), Node(node))
+    }
   }
   claim every hash: u64 {
     every node: Node {
@@ -238,13 +240,64 @@ simd fn find_parents(references: [u8], first: Int, present: Present, edit parent
   measure_gaps(orphans, present)
 }
 
-// Returns whether each message is the first copy of its email that has references.
-fn find_heeded(parents: [Node], gaps: [Gap], copies: Copies) -> List<Bool> {
+// Whether a message is the first copy of its email that has references.
+pub spec fn is_first_referrer(messages: [Message], emails: [Email], node: Int) -> Bool {
+  0 <= node < messages.size <= emails.size
+    and messages[node].parent_id() is not none
+    and every earlier in 0..node {
+      emails[earlier] != emails[node] or messages[earlier].parent_id() is none
+    }
+}
+
+// The messages, without the references that are ignored.
+pub spec fn heeded(messages: [Message], copies: Copies?) -> List<Message> {
+  known = copies else return messages
+  range_list(0, messages.size).map(node => {
+    if is_first_referrer(messages, known.emails, node) {
+      messages[node]
+    } else {
+      Message { ..messages[node], references: none }
+    }
+  })
+}
+
+fn find_heeded(
+  parents: [Node],
+  gaps: [Gap],
+  copies: Copies,
+  messages: ProofOnly<List<Message>>,
+) -> List<Bool> {
+  proved require parents.size == messages.size == copies.emails.size
+  proved require every gap in gaps { gap.is_right(messages) }
+  proved require every node, parent in parents { is_linked(messages, node, parent, gaps) }
+  claim result.size == messages.size
+  claim every node, is_heeded in result {
+    is_heeded == is_first_referrer(messages, copies.emails, node)
+  }
+
   var has_references = parents.map(parent => parent != no_node)
-  for gap in gaps { has_references[gap.message] = true }
+  for k, gap in gaps {
+    invariant every node, has_any in has_references {
+      has_any == (parents[node] != no_node or any done in gaps[..k] { done.message == node })
+    }
+
+    has_references[gap.message] = true
+  }
+
+  prove every node, message in messages {
+    has_references[node] == (message.parent_id() is not none)
+  }
 
   var is_heeded = List<Bool>(), is_settled = List.filled(copies.email_count(), false)
   for message, email in copies.emails {
+    invariant is_heeded.size == message and every done in 0..message {
+      is_heeded[done] == is_first_referrer(messages, copies.emails, done)
+    }
+
+    invariant every other, settled in is_settled {
+      settled == any done in 0..message { copies.emails[done] == other and has_references[done] }
+    }
+
     is_heeded.push(has_references[message] and not is_settled[email])
     if has_references[message] { is_settled[email] = true }
   }
@@ -254,12 +307,25 @@ fn find_heeded(parents: [Node], gaps: [Gap], copies: Copies) -> List<Bool> {
 
 // Returns the gaps at these positions, and the identifiers that they're missing.
 fn pick_gaps(gaps: [Gap], missing: [[u8]], positions: [Int]) -> (List<Gap>, List<[u8]>) {
+  proved require missing == missing_in(gaps) and every gap in gaps { gap.size == gap.ids.size }
+  claim result.0.size == positions.size
+    and every at, k in positions { gaps.get(k) is some(gap) and identical(result.0[at], gap) }
+  claim result.1 == missing_in(result.0)
+
   var starts: List<Int> = [0]
-  for k, gap in gaps { starts.push(starts[k] + gap.size) }
+  for k, gap in gaps {
+    invariant starts.size == k + 1
+      and every done in 0..=k { starts[done] == missing_in(gaps[..done]).size }
+
+    starts.push(starts[k] + gap.size)
+  }
 
   var picked = List<Gap>(), ids = List<[u8]>()
   for k in positions {
+    invariant ids == missing_in(picked)
+
     picked.push(gaps[k])
+    proof gap_is_in_place(gaps, k)
     ids.extend(missing[starts[k]..starts[k + 1]])
   }
 
@@ -273,15 +339,31 @@ fn link_emails_once(
   gaps: [Gap],
   missing: [[u8]],
   copies: Copies,
+  messages: ProofOnly<List<Message>>,
 ) -> (List<Gap>, List<[u8]>) {
-  is_heeded = find_heeded(parents, gaps, copies)
+  proved require messages.size == copies.emails.size
+    and can_be_bridged(parents, gaps, missing, messages)
+  claim can_be_bridged(parents, result.0, result.1, heeded(messages, copies))
+
+  is_heeded = find_heeded(parents, gaps, copies, messages)
   for message in 0..parents.size {
+    invariant every node, parent in parents {
+      parent == if node < message and not is_heeded[node] { no_node } else { (old parents)[node] }
+    }
+
     if not is_heeded[message] { parents[message] = no_node }
   }
 
   var positions = List.filled_by(gaps.size, k => Int(k)).filter(k => is_heeded[gaps[k].message])
   positions.sort_by_int(k => copies.emails[gaps[k].message])
-  pick_gaps(gaps, missing, positions)
+  prove every k in positions { 0 <= k < gaps.size and is_heeded[gaps[k].message] }
+  prove every k, gap in gaps {
+    if is_heeded[gap.message] { positions.has(k) }
+  }
+
+  (kept, ids) = pick_gaps(gaps, missing, positions)
+  proof heeded_are_linked(messages, copies, old parents, gaps, parents, kept)
+  (kept, ids)
 }
 
 // Bridges each gap with placeholders, and returns their identifiers. If messages disagree about a
@@ -294,9 +376,8 @@ fn bridge_gaps(
   messages: ProofOnly<List<Message>>,
   tuning: Tuning,
 ) -> List<[u8]> {
-  proved require missing == missing_in(gaps) and every gap in gaps { gap.is_right(messages) }
-  proved require parents.size == messages.size and parents.size + missing.size < no_node
-  proved require every node, parent in parents { is_linked(messages, node, parent, gaps) }
+  proved require can_be_bridged(parents, gaps, missing, messages)
+  proved require parents.size + missing.size < no_node
   claim are_parents(parents, messages, ids_of(messages) + result)
   claim result.all_distinct(id => id) and every id in result { missing.has(id) }
   from missing
@@ -350,19 +431,31 @@ pub spec fn are_parents(parents: [Node], messages: [Message], ids: [[u8]]) -> Bo
     and every node, message in messages { ids.get(parents[node]) == message.parent_id() }
 }
 
+// Whether no identifier is repeated, unless it's by a message and copies are allowed.
+pub spec fn are_ids_allowed(ids: [[u8]], message_count: Int, with_copies: Bool) -> Bool {
+  every node, id in ids {
+    (with_copies and node < message_count) or every earlier in 0..node { ids[earlier] != id }
+  }
+}
+
 // Adds the placeholders to the collection, and returns each node's parent, which may be `no_node`.
 // The parents can form loops. With `copies`, at most one copy of each email has a parent.
 pub fn resolve(edit collection: Collection, copies: Copies?, tuning: Tuning) -> List<Node> {
   proved require collection.can_be_linked() and collection.message_count < no_node
+  proved require if copies is some(known) { known.emails.size == collection.message_count }
   claim (old collection.messages).is_prefix_of(collection.messages)
   claim if succeeds {
-    are_parents(result, old collection.messages, ids_of(collection.messages))
+    are_parents(result, heeded(old collection.messages, copies), ids_of(collection.messages))
   }
 
-  // No repeat gets through, no present message gets a placeholder, and no missing one gets two.
-  claim if succeeds { ids_of(collection.messages).all_distinct(id => id) }
+  // No repeat gets through without `copies`, no present message gets a placeholder, and no missing
+  // one gets two.
+  claim if succeeds {
+    are_ids_allowed(ids_of(collection.messages), collection.message_count, copies is not none)
+  }
+
   claim if fails LinkError.repeated_id(repeat) {
-    is_repeat(repeat, ids_of(old collection.messages))
+    copies is none and is_repeat(repeat, ids_of(old collection.messages))
   }
 
   spec messages = collection.messages
@@ -375,6 +468,7 @@ pub fn resolve(edit collection: Collection, copies: Copies?, tuning: Tuning) -> 
   if copies is none and index.first_repeat is some(repeat) { fail LinkError.repeated_id(repeat) }
 
   references = collection.take_references()
+  proof firsts_are_indexed(index, messages, tuning.hash_mask)
   present = Present { collection, index, tuning }
   var parents = List.filled(collection.message_count, Node(0))
   var firsts: List<Int> = [0]
@@ -408,14 +502,18 @@ pub fn resolve(edit collection: Collection, copies: Copies?, tuning: Tuning) -> 
   }
 
   if copies is some(known) {
-    (gaps, missing) = link_emails_once(edit parents, gaps, missing, known)
+    (gaps, missing) = link_emails_once(edit parents, gaps, missing, known, proof_only(messages))
   }
 
   if parents.size + missing.size >= no_node { fail LinkError.too_many_ids }
-  ids = bridge_gaps(edit parents, gaps, missing, proof_only(messages), tuning)
-  proof missing_are_absent(gaps, messages)
+  spec linked = heeded(messages, copies)
+  prove linked.size == messages.size
+    and every node, message in messages { linked[node].id == message.id }
+  prove ids_of(linked) == ids_of(messages)
+  ids = bridge_gaps(edit parents, gaps, missing, proof_only(linked), tuning)
+  proof missing_are_absent(gaps, linked)
   prove every id in ids { is_word(id) and is_found(messages, id, no_node) }
-  prove ids_of(messages).all_distinct(id => id)
+  prove if copies is none { ids_of(messages).all_distinct(id => id) }
   collection.add_placeholders(ids, tuning)
   prove ids_of(collection.messages) == ids_of(messages) + ids
   parents

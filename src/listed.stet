@@ -102,6 +102,13 @@ pub type Listed {
       and has_cover_at(@listings, search.found_row, items)
       and has_no_cover(@listings, search.row, search.found_row, items)
   }
+  claim @first_peer <= @remembered_end <= @listings.size
+  claim every at in @first_peer..@listings.size {
+    @listings[at].items.size == @listings[@first_peer].items.size
+  }
+  claim every at in @first_peer..@remembered_end {
+    @searches.get(@listings[at].items) is some(search) and search.row <= @listings[at].row
+  }
 
 pub fn Listed.new() -> Listed {
   claim result.listings.size == 0 and result.latest_row == Int.max_value()
@@ -153,6 +160,8 @@ const holders_per_peer = 64
 // Notes that a search for a peer's items would find that peer. Most conversations have no use for
 // that, so this spends no longer than a search of `holder_count` holders could.
 fn Listed.remember_peers(edit self, holder_count: Size) {
+  claim @listings == old @listings and @latest_row == old @latest_row
+
   end = min(@remembered_end + holder_count / holders_per_peer, @entries.size)
   while @remembered_end < end {
     row = @entries[@remembered_end].row
@@ -163,7 +172,7 @@ fn Listed.remember_peers(edit self, holder_count: Size) {
 
 // Tries each holder of the rarest item, down to where the last search for these items began.
 fn Listed.search(self, end: Int, items: [Int], rarest: Int) -> Int? {
-  proved require items.has(rarest)
+  proved require items.has(rarest) and is_ascending(items)
   claim is_first_cover(@listings, end, items, result)
 
   earlier = @searches.get(items) else Search { row: end, found_row: end }
@@ -174,7 +183,21 @@ fn Listed.search(self, end: Int, items: [Int], rarest: Int) -> Int? {
   // A peer that's no larger than the set would have to equal it, and so be in `earlier`.
   skips_peers = @remembered_end == @entries.size and @items_of(@first_peer).size <= items.size
   untried = if skips_peers { @first_peer } else { @entries.size }
-  for holding in reverse holdings[..holdings.partition_point(one => one.entry < untried)] {
+  prove every peer in untried..@listings.size {
+    @listings[peer].row >= min(earlier.row, end) or not is_subset(items, @listings[peer].items)
+  } by {
+    if is_subset(items, @listings[peer].items) {
+      full_subset_is_equal(items, @listings[peer].items)
+    }
+  }
+
+  count = holdings.partition_point(one => one.entry < untried)
+  prove every at, holding in holdings { (at < count) == (holding.entry < untried) }
+  for at, holding in reverse holdings[..count] {
+    invariant every tried in at..count {
+      not is_subset(items, @listings[holdings[tried].entry].items)
+    }
+
     if holding.row >= min(earlier.row, end) { break }
     if (signature & ~holding.signature) == 0 and holds_all(@items_of(holding.entry), items) {
       return Int(holding.row)

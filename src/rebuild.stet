@@ -1,10 +1,10 @@
 // Runs the stages that need the whole case, from its messages to its conversations.
-import ./climbing { are_roots }
+import ./climbing { are_nodes, are_roots }
 import ./collection { BadInput, Collection, Node, no_node }
-import ./copies { Copies }
+import ./copies { Copies, name_of }
 import ./forest { Forest }
-import ./layout { Row }
-import ./links { are_parents, ids_of }
+import ./layout { Row, are_nested }
+import ./links { are_ids_allowed, are_parents, heeded, ids_of }
 import ./roots { find_roots }
 import ./tuning { Tuning }
 
@@ -15,15 +15,40 @@ pub type Rebuilt {
   pub readonly parents: List<Node>,
   pub readonly forest: Forest,
 }
-  // Each identifier is one node's, and each message's parent is the node that it names.
-  claim ids_of(@collection.messages).all_distinct(id => id)
+  // Only copies share an identifier, and a message's parent is the node that it names, unless its
+  // references are ignored.
+  claim are_ids_allowed(
+    ids_of(@collection.messages),
+    @collection.message_count,
+    @copies is not none,
+  )
   claim are_parents(
     @parents,
-    @collection.messages[..@collection.message_count],
+    heeded(@collection.messages[..@collection.message_count], @copies),
     ids_of(@collection.messages),
   )
-  // The forest is made of those parents, with each loop cut at its lowest node.
-  claim @forest.parents == @parents and are_roots(@parents, @forest.node_roots)
+  // The forest is made of those parents, with each loop cut at its lowest email.
+  claim if @copies is some(known) {
+    known.are_email_parents(@forest.parents, @parents)
+  } else {
+    @forest.parents == @parents
+  }
+  claim are_roots(@forest.parents, @forest.node_roots)
+  // Every node is in a batch.
+  claim every node in 0..@parents.size {
+    @forest.node_batches.get(email_of(@copies, node)) is some(batch)
+      and 0 <= batch < @forest.firsts.size - 1
+  }
+
+spec fn email_of(copies: Copies?, node: Int) -> Int {
+  if copies is some(known) { Int(known.emails.get(node) else no_node) } else { node }
+}
+
+pub spec fn Rebuilt.batch_of(self, node: Int) -> Int? {
+  @forest.node_batches.get(email_of(@copies, node))
+}
+
+pub spec fn Rebuilt.name_of(self, node: Int) -> List<u8> { name_of(@collection, @copies, node) }
 
 fn explain(error: links.LinkError, collection: Collection) -> Text {
   match error {
@@ -39,6 +64,9 @@ fn explain(error: links.LinkError, collection: Collection) -> Text {
 }
 
 fn forest_of(parents: [Node], tuning: Tuning) -> Forest {
+  proved require are_nodes(parents)
+  claim result.parents == parents and are_roots(parents, result.node_roots)
+
   Forest(parents, find_roots(parents, tuning), tuning)
 }
 
@@ -46,6 +74,7 @@ pub fn rebuild(take collection: Collection, tuning: Tuning, with_copies: Bool = 
   proved require collection.can_be_linked()
   claim if succeeds {
     result.collection.messages[..result.collection.message_count] == old collection.messages
+      and (result.copies is not none) == with_copies
   }
 
   if collection.message_count >= no_node {
@@ -67,8 +96,25 @@ pub fn rebuild(take collection: Collection, tuning: Tuning, with_copies: Bool = 
   Rebuilt { collection, copies, parents, forest }
 }
 
+// Rules 3 and 12: each node in a batch has exactly one row, where it belongs, and no other has any.
+pub spec fn Rebuilt.are_rows_of(self, batch: Int, rows: [Row]) -> Bool {
+  known = @copies else return @forest.are_rows_of(batch, rows)
+  are_nested(rows)
+    and rows.all_distinct(row => row.node)
+    and (every node in 0..@parents.size {
+      @batch_of(node) != batch or any row in rows { row.node == node }
+    })
+    and every at, row in rows {
+      email = email_of(@copies, row.node)
+      @batch_of(row.node) == batch
+        and known.is_in_place(rows, at, @forest.parents[email], @forest.node_roots[email] == email)
+    }
+}
+
 // Returns a row for each message and placeholder in a batch.
 pub fn Rebuilt.rows(self, batch: Int) -> List<Row> {
+  claim @are_rows_of(batch, result)
+
   email_rows = @forest.rows(batch)
   if @copies is some(known) { known.expand(email_rows) } else { email_rows }
 }

@@ -147,18 +147,18 @@ data Drawn {
 
 fn draw_batch(rebuilt: Rebuilt, batch: Int, show: Show, tuning: Tuning) -> Drawn {
   // The list has a line for each of some messages' rows.
-  claim rebuilt.forest.are_rows_of(batch, result.rows)
+  claim rebuilt.are_rows_of(batch, result.rows)
   claim every at in result.listed {
     result.rows.get(at) is some(row) and row.node < rebuilt.collection.message_count
   }
 
   claim result.list.fits()
     and result.list.text()
-      == joined(result.listed.map(at => rebuilt.collection.id_of(result.rows.get(at)?.node else 0)))
+      == joined(result.listed.map(at => rebuilt.name_of(result.rows.get(at)?.node else 0)))
 
   // Whoever reads those messages sees all that's in any message of the batch.
   claim every node in 0..rebuilt.collection.message_count {
-    if rebuilt.forest.node_batches.get(node) == batch {
+    if rebuilt.batch_of(node) == batch {
       any at in result.listed {
         result.rows.get(at) is some(row) and rebuilt.collection.covers(row.node, node)
       }
@@ -192,7 +192,7 @@ fn draw_batch(rebuilt: Rebuilt, batch: Int, show: Show, tuning: Tuning) -> Drawn
   }
 
   prove names_at(positions, judged)
-    == positions.map(at => rebuilt.collection.id_of(rows.get(at)?.node else 0))
+    == positions.map(at => rebuilt.name_of(rows.get(at)?.node else 0))
   Drawn {
     rows: proof_only(rows),
     listed: proof_only(positions),

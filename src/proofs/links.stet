@@ -163,3 +163,56 @@ proof fn missing_are_absent(gaps: [Gap], messages: [Message]) {
 
   if gaps.size > 0 { missing_are_absent(gaps[..gaps.size - 1], messages) }
 }
+
+proof fn firsts_are_indexed(index: IdTable, messages: [Message], mask: u64) {
+  require index.is_index_of(ids_of(messages), hashes_of(messages, mask))
+  claim every message in messages {
+    any node, first in messages {
+      first.id == message.id and index.has(hash_of(message.id, mask), Node(node))
+    }
+  } by {
+    prove ids_of(messages).has(message.id)
+    prove is_first(ids_of(messages), ids_of(messages).find(message.id) else 0)
+  }
+}
+
+// Whether each message has its parent or is waiting in a gap, and `missing` has what the gaps lack.
+spec fn can_be_bridged(parents: [Node], gaps: [Gap], missing: [[u8]], messages: [Message]) -> Bool {
+  missing == missing_in(gaps)
+    and parents.size == messages.size
+    and (every gap in gaps { gap.is_right(messages) })
+    and every node, parent in parents { is_linked(messages, node, parent, gaps) }
+}
+
+proof fn gap_is_in_place(gaps: [Gap], k: Int) {
+  require 0 <= k < gaps.size
+  claim missing_in(gaps).slice(missing_in(gaps[..k]).size, missing_in(gaps[..k + 1]).size)
+    == gaps[k].ids
+}
+
+proof fn heeded_are_linked(
+  messages: [Message],
+  copies: Copies,
+  parents: [Node],
+  gaps: [Gap],
+  kept_parents: [Node],
+  kept_gaps: [Gap],
+) {
+  require can_be_bridged(parents, gaps, missing_in(gaps), messages),
+    kept_parents.size == parents.size
+  require every node, parent in kept_parents {
+    parent == if is_first_referrer(messages, copies.emails, node) { parents[node] } else { no_node }
+  }
+
+  require every gap in kept_gaps {
+    gap.is_right(messages) and is_first_referrer(messages, copies.emails, gap.message)
+  }
+
+  require every gap in gaps {
+    if is_first_referrer(messages, copies.emails, gap.message) {
+      any kept in kept_gaps { kept.message == gap.message }
+    }
+  }
+
+  claim can_be_bridged(kept_parents, kept_gaps, missing_in(kept_gaps), heeded(messages, copies))
+}

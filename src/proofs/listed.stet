@@ -7,12 +7,25 @@ spec fn is_signature(signature: u64, items: [Int]) -> Bool {
   }
 }
 
+spec fn is_ascending(items: [Int]) -> Bool { items.strictly_sorted((a, b) => a < b) }
+
+proof fn full_subset_is_equal(wanted: [Int], held: [Int]) {
+  require is_ascending(wanted),
+    is_ascending(held),
+    is_subset(wanted, held),
+    held.size <= wanted.size
+  claim wanted == held
+
+  pigeonhole(wanted, item => item, held)
+  same_members_sorted(wanted, held, (a, b) => a < b)
+}
+
 spec fn are_listings(entries: [Entry], held: [Int], listings: [Listing]) -> Bool {
   entries.size == listings.size and every at, entry in entries {
     entry.row == listings[at].row
       and 0 <= entry.start <= entry.end <= held.size
       and held[entry.start..entry.end] == listings[at].items
-      and listings[at].items.is_sorted()
+      and is_ascending(listings[at].items)
   }
 }
 

@@ -76,6 +76,7 @@ spec fn have_same_heads(messages: [Message], others: [Message]) -> Bool {
     and references_of(messages) == references_of(others)
     and (messages.size == 0
       or messages[messages.size - 1].references == others[others.size - 1].references)
+    and (messages.size == 0 or messages[messages.size - 1].sent == others[others.size - 1].sent)
 }
 
 proof fn empty_line_is_blank(line: [u8]) {
