@@ -228,9 +228,6 @@ pub fn Collection.take_references(edit self) -> List<Buffer> {
 
   var buffers = List<Buffer>()
   for k in 0..@segments.size {
-    invariant @segments.size == old @segments.size and @segments[k..] == (old @segments)[k..]
-    invariant buffers == (old self).reference_buffers()[..k]
-
     buffers.push(replace(edit @segments[k].references, Buffer(0)))
   }
 

@@ -63,13 +63,7 @@ fn first_copies(namesakes: [Node], matches: [Match]) -> List<Size> {
     if first != message { _ = sets.union(first, message) }
   }
 
-  for Match { first, message } in matches {
-    invariant every other, namesake in namesakes {
-      sets.smallest_in_set(other) == sets.smallest_in_set(namesake)
-    }
-
-    _ = sets.union(first, message)
-  }
+  for Match { first, message } in matches { _ = sets.union(first, message) }
 
   sets.labels(namesakes.size)
 }
@@ -84,9 +78,6 @@ fn number_emails(firsts: [Size]) -> (List<Email>, Size) {
 
   var emails = List<Email>(), count: Size = 0
   for message, first in firsts {
-    invariant emails.size == message and are_numbered(emails, count)
-    invariant every done in 0..message { emails.get(firsts[done]) == emails[done] }
-
     emails.push(if first == message { Email(count) } else { emails[first] })
     count += Int(first == message)
   }
@@ -110,11 +101,11 @@ fn rank(emails: [Email], email_count: Size, collection: Collection) -> List<Rank
     Ranked { email, message, item_count }
   })
 
-  prove ranked.all_distinct(one => one.message)
   parallel.sort_by(edit ranked, one => (one.email, one.item_count, -Int(one.message)))
   prove every one in ranked { emails.get(one.message) == one.email }
-  prove ranked.all_distinct(one => one.message)
   proof pigeonhole_in_range(ranked, one => Int(one.message), 0, emails.size)
+
+  // Every email is here, and they're in order, so none is stepped over.
   prove every number in 0..email_count {
     any one in ranked { one.email == number }
   }
@@ -125,8 +116,6 @@ fn rank(emails: [Email], email_count: Size, collection: Collection) -> List<Rank
 
   prove every at, one in ranked {
     one.email <= if at == 0 { 0 } else { ranked[at - 1].email + 1 }
-  } by {
-    prove one.email == 0 or any other in ranked { other.email == one.email - 1 }
   }
 
   ranked
@@ -345,7 +334,6 @@ pub fn Copies.expand(self, email_rows: [Row]) -> List<Row> {
     }
   }
 
-  proof expansion_is_nested(self, rows, email_rows, starts, sources)
   proof each_copy_has_one_row(self, rows, email_rows, starts, sources)
   prove every at, row in rows {
     @emails.get(row.node) == email_rows[sources[at]].node

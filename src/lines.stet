@@ -233,7 +233,6 @@ pub inline fn usual_paragraph(window: [u8], at: Offset, end: LineEnd) -> Value? 
   word_size = mark_count + 4 * Int(window.load_le32(at) == text_word)
   if word_size == 0 { return none }
   value = try usual_value(window, at + word_size + 1, end)
-  prove every k in 0..mark_count { window[at + k] == '>' }
 
   proof usual_line_is_read(window, at, value.start, value.end, end)
   value

@@ -284,10 +284,6 @@ fn find_heeded(
     has_references[gap.message] = true
   }
 
-  prove every node, message in messages {
-    has_references[node] == (message.parent_id() is not none)
-  }
-
   var is_heeded = List<Bool>(), is_settled = List.filled(copies.email_count(), false)
   for message, email in copies.emails {
     invariant is_heeded.size == message and every done in 0..message {
@@ -322,10 +318,7 @@ fn pick_gaps(gaps: [Gap], missing: [[u8]], positions: [Int]) -> (List<Gap>, List
 
   var picked = List<Gap>(), ids = List<[u8]>()
   for k in positions {
-    invariant ids == missing_in(picked)
-
     picked.push(gaps[k])
-    proof gap_is_in_place(gaps, k)
     ids.extend(missing[starts[k]..starts[k + 1]])
   }
 
@@ -347,16 +340,11 @@ fn link_emails_once(
 
   is_heeded = find_heeded(parents, gaps, copies, messages)
   for message in 0..parents.size {
-    invariant every node, parent in parents {
-      parent == if node < message and not is_heeded[node] { no_node } else { (old parents)[node] }
-    }
-
     if not is_heeded[message] { parents[message] = no_node }
   }
 
   var positions = List.filled_by(gaps.size, k => Int(k)).filter(k => is_heeded[gaps[k].message])
   positions.sort_by_int(k => copies.emails[gaps[k].message])
-  prove every k in positions { 0 <= k < gaps.size and is_heeded[gaps[k].message] }
   prove every k, gap in gaps {
     if is_heeded[gap.message] { positions.has(k) }
   }

@@ -85,25 +85,6 @@ spec fn Copies.is_expansion(
     and @are_made_from(rows, email_rows, starts, sources)
 }
 
-proof fn expansion_is_nested(
-  copies: Copies,
-  rows: [Row],
-  email_rows: [Row],
-  starts: [Int],
-  sources: [Int],
-) {
-  require copies.is_expansion(rows, email_rows, starts, sources), are_nested(email_rows)
-  claim are_nested(rows)
-
-  prove every at, row in rows {
-    every below in at + 1..at + row.size {
-      not rows[below].is_root() and below + rows[below].size <= at + row.size
-    }
-  } by {
-    prove sources[at] <= sources[below] < sources[at] + email_rows[sources[at]].size
-  }
-}
-
 proof fn each_copy_has_one_row(
   copies: Copies,
   rows: [Row],
@@ -123,9 +104,6 @@ proof fn each_copy_has_one_row(
   prove every at, row in rows { copies.emails.get(row.node) == email_rows[sources[at]].node }
   prove every source, own in email_rows {
     every k, node in copies.copies_of(own.node) { rows.get(starts[source] + k)?.node == node }
-  } by {
-    prove 0 <= starts[source] + k < starts[source + 1] <= rows.size
-    prove sources[starts[source] + k] == source
   }
 }
 
@@ -152,19 +130,14 @@ proof fn copy_is_in_place(
   claim copies.keeps_place(rows, at, email_rows, sources[at])
 
   source = sources[at]
-  prove copies.emails.get(rows[at].node) == email_rows[source].node
-  if at > starts[source] {
-    prove sources[at - 1] == source
-  } else {
+  if at == starts[source] {
+    // An email's first row replies to the last row of the email above it.
     prove every above in 0..source {
       if is_reply_to(email_rows, source, above) {
         last = starts[above + 1] - 1
         is_reply_to(rows, at, last)
           and copies.copies_of(email_rows[above].node).last() == rows[last].node
       }
-    } by {
-      prove sources[starts[above + 1] - 1] == above
-      prove every between in starts[above + 1]..at { above < sources[between] < source }
     }
   }
 }

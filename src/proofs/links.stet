@@ -171,7 +171,6 @@ proof fn firsts_are_indexed(index: IdTable, messages: [Message], mask: u64) {
       first.id == message.id and index.has(hash_of(message.id, mask), Node(node))
     }
   } by {
-    prove ids_of(messages).has(message.id)
     prove is_first(ids_of(messages), ids_of(messages).find(message.id) else 0)
   }
 }
@@ -182,12 +181,6 @@ spec fn can_be_bridged(parents: [Node], gaps: [Gap], missing: [[u8]], messages: 
     and parents.size == messages.size
     and (every gap in gaps { gap.is_right(messages) })
     and every node, parent in parents { is_linked(messages, node, parent, gaps) }
-}
-
-proof fn gap_is_in_place(gaps: [Gap], k: Int) {
-  require 0 <= k < gaps.size
-  claim missing_in(gaps).slice(missing_in(gaps[..k]).size, missing_in(gaps[..k + 1]).size)
-    == gaps[k].ids
 }
 
 proof fn heeded_are_linked(

@@ -134,10 +134,6 @@ proof fn references_are_ended(parser: Parser) {
   require parser.is_packed()
   claim parser.has_references
     or joined(parser.ended_references()) + ['\n'] == joined(references_of(parser.messages()))
-
-  if not parser.has_references {
-    prove references_of(parser.messages()) == parser.ended_references() + [[]]
-  }
 }
 
 proof fn run_is_ended(runs: [Run], run: Run, references: [[u8]]) {
