@@ -1,7 +1,7 @@
 # Notes
 
 ## Open questions about the spec
-None.
+- A million messages that share one identifier should take seconds. Does that include contrived ones that are all different mixes, of different sizes, of a few dozen common paragraphs? They can take minutes, as such a conversation of replies does, because no quick way is known to find which of many sets hold which. The answer is kept exact. README.md has times.
 
 ## Rules that must always hold
 1. I never miss any text: a message leaves the reading list only if one listed message has all its paragraphs and attachments.
@@ -43,4 +43,4 @@ None.
 - Only one of a line's faults is named: a carriage return if it has one inside it, then a missing line feed, and then any other.
 - At either end of a line, and after the last line feed, the blanks are spaces, tabs, carriage returns and form feeds.
 - Nothing is printed on standard output for a case that's refused, or for an empty one.
-- A case can have at most 4,294,967,294 messages and missing references together, since they're numbered in 32 bits. Each mention of a missing one counts.
+- A case can have at most 4,294,967,294 messages and missing references together, since they're numbered in 32 bits. Each mention of a missing one counts, unless it's in a copy's ignored references.
