@@ -1,7 +1,7 @@
 # Notes
 
 ## Open questions about the spec
-- A million messages that share one identifier should take seconds. Does that include contrived ones that are all different mixes, of different sizes, of a few dozen common paragraphs? They can take minutes, as such a conversation of replies does, because no quick way is known to find which of many sets hold which. The answer is kept exact. README.md has times.
+- With `--copies --most-first`, should word-for-word copies count? The trees show each as `covered by` something, so counting one at the end of a case could reorder the list, against rule 11. The rule is kept: the word-for-word copies that end a case don't count, and all others do. So they start to count once a new message is added after them. Never counting them would be steadier, and always counting them needs rule 11 to allow a change of order.
 
 ## Rules that must always hold
 1. I never miss any text: a message leaves the reading list only if one listed message has all its paragraphs and attachments.
@@ -17,6 +17,7 @@
 11. With `--copies`, adding a word-for-word copy of any message at the end of a case never changes the reading list.
 12. No copy's text is lost: each has exactly one row, and is skipped only if one listed message has all its paragraphs and attachments.
 13. A case with no copies gives the same trees and list with `--copies` as without it.
+14. `--most-first` only reorders the reading list. It has the same lines, each once.
 
 ## Other rules
 - Only a reply below a message covers it, or with `--copies` a later row of its own email. Two people who each answer "Agreed" both stay on the list, and so does a reply that only repeats an earlier message.
@@ -30,7 +31,9 @@
 - A later message with an identifier is shown as `ID at line N`. The note of a cut loop names the reference as it was written.
 - With `--copies`, the summary counts every copy as a message, and ends with how many are beyond their emails' first.
 - Two paragraphs are the same only when their bytes are, apart from the quote mark and blanks at either end.
-- Conversations are in the order of their first messages in the file, and the reading list is in the order of the trees.
+- Conversations are in the order of their first messages in the file, and without `--most-first` the reading list is in the order of the trees.
+- With `--most-first`, the listed message that the most rows show as `covered by` comes first, across the whole case. Equal counts keep the order of the trees. The counts aren't printed.
+- The word-for-word copies that end a case add to no count. Such a copy has an earlier message's identifier, `sent` text and references, and its paragraphs and attachments in the same order. Quote marks, blanks that don't count elsewhere and repeated references make no difference.
 - Side branches are in file order, with placeholders after messages. Of equally large branches, the last is the main one.
 - A message that refers to itself is a loop of one. A loop of only placeholders is cut at the one that was needed first.
 - Once a message's references reach a placeholder that already has a parent, its earlier ones are ignored.
@@ -43,4 +46,5 @@
 - Only one of a line's faults is named: a carriage return if it has one inside it, then a missing line feed, and then any other.
 - At either end of a line, and after the last line feed, the blanks are spaces, tabs, carriage returns and form feeds.
 - Nothing is printed on standard output for a case that's refused, or for an empty one.
+- Finding covers is always exact, even where that takes minutes, as for a million contrived mixes of a few common paragraphs.
 - A case can have at most 4,294,967,294 messages and missing references together, since they're numbered in 32 bits. Each mention of a missing one counts, unless it's in a copy's ignored references.
