@@ -267,6 +267,11 @@ pub fn Collection.sent_lines(self) -> (List<Node>, List<[u8]>) {
   (messages, parallel.map(@segments, segment => segment.sent_texts.lines()).flatten())
 }
 
+// Returns each message's references, as they were written, until they're taken.
+pub fn Collection.reference_lines(self) -> List<[u8]> {
+  parallel.map(@segments, segment => segment.references.written().lines()).flatten()
+}
+
 pub inline fn Collection.prefetch_address(self, node: Node) { @addresses.prefetch(node) }
 
 // A record ends where the next one starts.
