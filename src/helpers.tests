@@ -51,8 +51,9 @@ pub fn output_of(
   show: Show,
   tuning: Tuning,
   with_copies: Bool = false,
+  most_first: Bool = false,
 ) -> (Text, Text) {
-  rebuilt = rebuild(Collection.of(input, tuning), tuning, with_copies)
+  rebuilt = rebuild(Collection.of(input, tuning), tuning, with_copies, most_first)
   (out, counts) =
     report.write(rebuilt, show, tuning, List<u8>(), (edit sink, text) => sink.extend(text))
   (out.utf8_lossy(), report.summary(rebuilt, counts))

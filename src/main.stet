@@ -23,6 +23,7 @@ type Command =
 data RebuildOptions {
   show: Show = :both,  // what to print
   copies: Bool,        // take copies of an email for one, and accept repeated identifiers
+  most_first: Bool,    // put the messages that cover the most at the top of the reading list
 }
 
 data MakeUpOptions {
@@ -65,7 +66,7 @@ fn run_rebuild(path: Path?, options: RebuildOptions) -> u8 {
     }
   }
 
-  rebuilt = rebuild(collection, Tuning {}, options.copies) catch bad {
+  rebuilt = rebuild(collection, Tuning {}, options.copies, options.most_first) catch bad {
     return report_error(:bad_input, bad.message)
   }
 

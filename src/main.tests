@@ -41,6 +41,7 @@ test "an empty case has no conversations" with scenarios {
   stderr = "0 messages in 0 conversations: 0 to read, 0 missing, 0 loops cut\n"
   with_tool(() => {
     expect run_command("rebuild", input: "") == CommandResult { stderr }
+    expect run_command("rebuild --most-first", input: "") == CommandResult { stderr }
   })
 }
 
@@ -232,6 +233,144 @@ test "with --copies, a bad line is still refused, and an empty case has none" wi
     expect run_command("rebuild --copies", input: input)
       == refusal(1, "line 6: this message already has a sent line")
     expect run_command("rebuild --copies", input: "") == CommandResult { stderr }
+  })
+}
+
+test "--most-first sorts the list, and leaves the trees and the summary alone" with scenarios {
+  input = "message lunch\ntext Lunch on Friday?\n\nmessage ask\ntext Is the audit done?\n\n"
+    + "message tell\nreferences ask\ntext Not yet.\n> Is the audit done?\n\n"
+    + "message offer\ntext We can renew at 4,000.\n\n"
+    + "message counter\nreferences offer\ntext Would you take 3,800?\n> We can renew at 4,000.\n\n"
+    + "message accept\nreferences offer counter\ntext 3,800 it is.\n> Would you take 3,800?\n>> We can renew at 4,000.\n"
+  trees = """
+    Conversation 1
+    read lunch
+
+    Conversation 2
+    skip ask (covered by tell)
+    read tell
+
+    Conversation 3
+    skip offer (covered by accept)
+    skip counter (covered by accept)
+    read accept
+
+    """
+  stderr = "6 messages in 3 conversations: 3 to read, 0 missing, 0 loops cut\n"
+  with_tool(() => {
+    expect run_command("rebuild --most-first", input: input)
+      == CommandResult { stdout: "{trees}\nReading list\naccept\ntell\nlunch\n", stderr }
+    expect run_command("rebuild --most-first --show trees", input: input)
+      == CommandResult { stdout: trees, stderr }
+    expect run_command("rebuild --show list", input: input)
+      == CommandResult { stdout: "lunch\ntell\naccept\n", stderr }
+  })
+}
+
+test "equal counts keep the order of the trees" with scenarios {
+  input = "message z1\ntext Z\nmessage note\ntext N\nmessage a2\nreferences a1\ntext A2\n> A\n"
+    + "message a1\ntext A\nmessage memo\ntext M\nmessage z2\nreferences z1\ntext Z2\n> Z\n"
+  stderr = "6 messages in 4 conversations: 4 to read, 0 missing, 0 loops cut\n"
+  with_tool(() => {
+    write_file("case.txt", input)
+    expect run_command("rebuild --show list --most-first case.txt")
+      == CommandResult { stdout: "z2\na2\nnote\nmemo\n", stderr }
+  })
+}
+
+test "a skipped message counts only for the one that its row names" with scenarios {
+  input = "message r\ntext R\nmessage s\nreferences r\ntext S\n> R\n"
+    + "message left\nreferences s\ntext L\n> S\n>> R\n"
+    + "message right\nreferences s\ntext T\n> S\n>> R\nmessage p\ntext P\n"
+    + "message q\nreferences p\ntext Q\n> P\n"
+  stdout = """
+    Conversation 1
+    skip r (covered by left)
+    skip s (covered by left)
+    ├─ read left
+    read right
+
+    Conversation 2
+    skip p (covered by q)
+    read q
+
+    Reading list
+    left
+    q
+    right
+
+    """
+  stderr = "6 messages in 2 conversations: 3 to read, 0 missing, 0 loops cut\n"
+  with_tool(() => {
+    expect run_command("--threads 3 rebuild --most-first", input: input)
+      == CommandResult { stdout, stderr }
+  })
+}
+
+test "placeholders count for nothing, and an empty message counts as any other" with scenarios {
+  input = "message late\nreferences g1 g2 g3\ntext Late\n> G3\n>> G2\nmessage blank\n"
+    + "message answer\nreferences blank\ntext Nothing was attached.\n"
+    + "message ping\nreferences pang\ntext Ping\n"
+    + "message pong\nreferences ping\ntext Pong\n> Ping\n"
+    + "message pang\nreferences pong\ntext Pang\n> Pong\n>> Ping\n"
+  stdout = """
+    Conversation 1
+    missing g1
+    missing g2
+    missing g3
+    read late
+
+    Conversation 2
+    skip blank (covered by answer)
+    read answer
+
+    Conversation 3
+    skip ping (covered by pang) (loop cut, replies to pang)
+    skip pong (covered by pang)
+    read pang
+
+    Reading list
+    pang
+    answer
+    late
+
+    """
+  stderr = "6 messages in 3 conversations: 3 to read, 3 missing, 1 loop cut\n"
+  with_tool(() => {
+    expect run_command("rebuild --most-first", input: input) == CommandResult { stdout, stderr }
+  })
+}
+
+test "a copy that's covered counts" with scenarios {
+  input = "message note\ntext N\nmessage offer\ntext We can renew at 4,000.\n"
+    + "message offer\ntext We can renew at 4,000.\nattachment 9f2c lease.pdf\n"
+  stdout = """
+    Conversation 1
+    read note
+
+    Conversation 2
+    skip offer (covered by offer at line 5)
+    read offer at line 5 (same email as above)
+
+    Reading list
+    offer at line 5
+    note
+
+    """
+  stderr = "3 messages in 2 conversations: 2 to read, 0 missing, 0 loops cut, 1 copy\n"
+  with_tool(() => {
+    expect run_command("rebuild --copies --most-first", input: input)
+      == CommandResult { stdout, stderr }
+  })
+}
+
+test "word-for-word copies count, unless they end the case" with scenarios {
+  (note, offer) = ("message note\ntext N\n", "message offer\ntext Offer\n")
+  command = "rebuild --copies --most-first --show list"
+  with_tool(() => {
+    expect run_command(command, input: "{note}{offer}{offer}{offer}").stdout == "note\noffer\n"
+    expect run_command(command, input: "{note}{offer}{offer}message memo\n").stdout
+      == "offer\nnote\nmemo\n"
   })
 }
 

@@ -5,8 +5,12 @@ import ./copies { Copies, name_of }
 import ./forest { Forest }
 import ./layout { Row, are_nested }
 import ./links { are_ids_allowed, are_parents, heeded, ids_of }
+import ./repeats { count_before_repeats }
 import ./roots { find_roots }
 import ./tuning { Tuning }
+
+// The order of the reading list. Only the case's first `counted` messages add to what one covers.
+pub type Order = as_in_trees | most_first(counted: Size)
 
 // The forest is made of emails. Without `copies`, each node is one, and has the same number.
 pub type Rebuilt {
@@ -14,6 +18,7 @@ pub type Rebuilt {
   pub readonly copies: Copies?,
   pub readonly parents: List<Node>,
   pub readonly forest: Forest,
+  pub readonly order: Order,
 }
   // Only copies share an identifier, and a message's parent is the node that it names, unless its
   // references are ignored.
@@ -70,7 +75,12 @@ fn forest_of(parents: [Node], tuning: Tuning) -> Forest {
   Forest(parents, find_roots(parents, tuning), tuning)
 }
 
-pub fn rebuild(take collection: Collection, tuning: Tuning, with_copies: Bool = false) -> Rebuilt {
+pub fn rebuild(
+  take collection: Collection,
+  tuning: Tuning,
+  with_copies: Bool = false,
+  most_first: Bool = false,
+) -> Rebuilt {
   proved require collection.can_be_linked()
   claim if succeeds {
     result.collection.messages[..result.collection.message_count] == old collection.messages
@@ -82,6 +92,14 @@ pub fn rebuild(take collection: Collection, tuning: Tuning, with_copies: Bool = 
   }
 
   var copies = if with_copies { some(Copies(collection, tuning)) } else { none }
+  order: Order = if not most_first {
+    :as_in_trees
+  } else if copies is some(known) {
+    :most_first(count_before_repeats(collection, known))
+  } else {
+    :most_first(collection.message_count)
+  }
+
   parents = links.resolve(edit collection, copies, tuning) catch error {
     fail BadInput { message: explain(error, collection) }
   }
@@ -93,7 +111,7 @@ pub fn rebuild(take collection: Collection, tuning: Tuning, with_copies: Bool = 
     forest_of(parents, tuning)
   }
 
-  Rebuilt { collection, copies, parents, forest }
+  Rebuilt { collection, copies, parents, forest, order }
 }
 
 // Rules 3 and 12: each node in a batch has exactly one row, where it belongs, and no other has any.

@@ -6,6 +6,7 @@ import ./buffer { Buffer }
 import ./case_file { joined }
 import ./cover { Judged, is_full_reply, judge }
 import ./layout { Row }
+import ./most_first { count_covered, sort_lines }
 import ./rebuild { Rebuilt }
 import ./tuning { Tuning }
 import ./wide
@@ -140,6 +141,7 @@ pub data Counts { listed: Int = 0, loops: Int = 0 }
 data Drawn {
   trees: Buffer,
   list: Buffer,
+  covered: List<u32>,  // how many messages each line of the list covers, if it's to be sorted
   counts: Counts,
   rows: ProofOnly<List<Row>>,
   listed: ProofOnly<List<Int>>,
@@ -202,12 +204,22 @@ fn draw_batch(rebuilt: Rebuilt, batch: Int, show: Show, tuning: Tuning) -> Drawn
       draw_trees(rebuilt, rows, judged, rebuilt.forest.firsts[batch])
     },
     list,
+    covered: if rebuilt.order is :most_first(counted) {
+      count_covered(rows, judged, counted)
+    } else {
+      []
+    },
     counts: Counts { listed, loops: rows.count(row => row.role is :loop_root) },
   }
 }
 
-// `list` is the reading list, while it has to wait for the end of the trees.
-data Progress<Sink> { sink: Sink, list: List<u8> = [], counts: Counts = Counts {} }
+// `list` is the reading list, while it has to wait for the end of the trees or to be sorted.
+data Progress<Sink> {
+  sink: Sink,
+  list: List<u8> = [],
+  covered: List<u32> = [],
+  counts: Counts = Counts {},
+}
 
 // Passes the text to `add` in order, though not always on the same thread.
 pub inline fn write<Sink: Owned, E: Copy>(
@@ -217,6 +229,8 @@ pub inline fn write<Sink: Owned, E: Copy>(
   take sink: Sink,
   add: concurrent fn(edit Sink, [u8]) fails E,
 ) -> (Sink, Counts) {
+  is_sorted = rebuilt.order is :most_first(_)
+  list_waits = show is :both or (show is :list and is_sorted)
   var done = cores.fold(
     List.filled_by(rebuilt.forest.batch_count(), batch => Int(batch)),
     :in_order,
@@ -225,16 +239,19 @@ pub inline fn write<Sink: Owned, E: Copy>(
     (edit progress, take drawn) => {
       progress.counts.listed += drawn.counts.listed
       progress.counts.loops += drawn.counts.loops
-      add(
-        edit progress.sink,
-        if show is :list { drawn.list.written() } else { drawn.trees.written() },
-      )
-      if show is :both { progress.list.extend(drawn.list.written()) }
+      if show is not :list { add(edit progress.sink, drawn.trees.written()) }
+      if list_waits {
+        progress.list.extend(drawn.list.written())
+        progress.covered.extend(drawn.covered)
+      } else if show is :list {
+        add(edit progress.sink, drawn.list.written())
+      }
     },
   )
 
-  if show is :both and rebuilt.forest.batch_count() > 0 {
-    add(edit done.sink, "\nReading list\n")
+  if list_waits and rebuilt.forest.batch_count() > 0 {
+    if show is :both { add(edit done.sink, "\nReading list\n") }
+    if is_sorted { done.list = sort_lines(done.list, done.covered) }
     add(edit done.sink, done.list)
   }
 
