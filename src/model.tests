@@ -328,6 +328,8 @@ test "a case with no copies gives the same output with the option as without it"
 
   (output, summary) = output_of(case_text(messages), :both, setup.tuning)
   expect output_with_copies(messages, :both, setup) == (output, "{summary}, 0 copies")
+  expect sorted_output(messages, :both, setup, true).0
+    == sorted_output(messages, :both, setup, false).0
 }
 
 test "with copies too, an extra copy of a reference never changes the output" (
@@ -352,4 +354,86 @@ test "no copy is lost, and a reader of the list sees all its text" (seed: u32, s
     expect rows.count(row => row.ends_with("read {name}") or row.ends_with("skip {name}")) == 1
     expect listed.any(one => one.message.covers(message))
   }
+}
+
+// A message's count is the number of rows that the trees show as covered by it.
+fn Model.most_first(self) -> Text {
+  (trees, list) = @output().cut_text("Reading list\n")
+  names = (list else "").lines()
+    .sorted_by(name => -trees.lines().count(line => line.contains("(covered by {name})")))
+  names.map(name => "{name}\n").join("")
+}
+
+fn Message.without_repeated_references(self) -> Message {
+  var references = List<Text>()
+  for at, reference in @references {
+    if not @references[at + 1..].has(reference) { references.push(reference) }
+  }
+
+  Message { ..self, references }
+}
+
+// By rule 11, a case has the list that it had before any word-for-word copies were added at its
+// end.
+fn before_repeats(messages: [Message]) -> [Message] {
+  var plain = messages.map(message => message.without_repeated_references())
+  while plain.pop() is some(last) {
+    if not plain.has(last) { return messages[..plain.size + 1] }
+  }
+
+  messages
+}
+
+fn sorted_output(messages: [Message], show: Show, setup: Setup, with_copies: Bool) -> (Text, Text) {
+  output_of(case_text(messages), show, setup.tuning, with_copies, most_first: true)
+}
+
+// Some of the copies are word for word, and they may be anywhere.
+fn random_case(seed: u32, with_copies: Bool) -> List<Message> {
+  if not with_copies { return random_messages(seed) }
+  var messages = random_copies(seed), rng = random.stream(seed, 2)
+  while not messages.is_empty() and rng.chance(0.6) {
+    at = if rng.chance(0.5) { messages.size } else { rng.below(messages.size) }
+    messages.insert(at, messages[rng.below(messages.size)])
+  }
+
+  messages
+}
+
+test "the sorted list is the model's, however the work is divided" (seed: u32, with_copies: Bool) {
+  messages = random_case(seed, with_copies)
+  expected = Model(before_repeats(messages)).most_first()
+  for setup in Setup.all {
+    expect sorted_output(messages, :list, setup, with_copies).0 == expected
+  }
+}
+
+test "--most-first only reorders the reading list" (seed: u32, setup: Setup, with_copies: Bool) {
+  messages = random_case(seed, with_copies)
+  for show in Show.all {
+    (plain, summary) = output_of(case_text(messages), show, setup.tuning, with_copies)
+    (sorted, sorted_summary) = sorted_output(messages, show, setup, with_copies)
+    expect sorted.lines().sorted() == plain.lines().sorted() and sorted_summary == summary
+    if show is not :list {
+      expect sorted.cut_text("Reading list\n").0 == plain.cut_text("Reading list\n").0
+    }
+  }
+}
+
+test "a word-for-word copy at the end of a case never changes the sorted list" (
+  seed: u32,
+  setup: Setup,
+) {
+  messages = random_case(seed, true)
+  (expected, _) = sorted_output(messages, :list, setup, true)
+  for message in messages {
+    expect sorted_output(messages + [message], :list, setup, true).0 == expected
+  }
+}
+
+test "an extra copy of a reference never changes the sorted list" (seed: u32, setup: Setup) {
+  var messages = random_case(seed, true), rng = random.new(seed)
+  expected = sorted_output(messages, :list, setup, true)
+  add_repeats(edit messages, edit rng)
+  expect sorted_output(messages, :list, setup, true) == expected
 }
