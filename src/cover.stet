@@ -209,6 +209,13 @@ pub spec fn is_listed(rows: [Row], collection: Collection, covers: [u32], at: In
     and covers[at] == at
 }
 
+// The rows before `end` that are on the reading list.
+pub spec fn listed_rows(rows: [Row], judged: Judged, end: Int) -> List<Int> {
+  range_list(0, min(end, rows.size)).filter(
+    at => (judged.covers.get(at) is some(cover) and cover == at) and not judged.is_missing(rows[at])
+  )
+}
+
 // Whether row `below` is a message in the branch of row `at`, with all of that one's items.
 pub spec fn is_full_reply(rows: [Row], collection: Collection, at: Int, below: Int) -> Bool {
   0 <= at < below < rows.size

@@ -4,7 +4,7 @@
 import cores
 import ./buffer { Buffer }
 import ./case_file { joined }
-import ./cover { Judged, is_full_reply, judge }
+import ./cover { Judged, is_full_reply, judge, listed_rows }
 import ./layout { Row }
 import ./most_first { count_covered, sort_lines }
 import ./rebuild { Rebuilt }
@@ -95,13 +95,6 @@ simd fn draw_trees(
   }
 
   out
-}
-
-// The rows before `end` that are on the reading list.
-spec fn listed_rows(rows: [Row], judged: Judged, end: Int) -> List<Int> {
-  range_list(0, min(end, rows.size)).filter(
-    at => (judged.covers.get(at) is some(cover) and cover == at) and not judged.is_missing(rows[at])
-  )
 }
 
 spec fn names_at(listed: [Int], judged: Judged) -> List<List<u8>> {
