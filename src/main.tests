@@ -157,6 +157,47 @@ test "a copy under a new identifier is known by its sent text and contents" with
   })
 }
 
+const two_answers = "message q1\ntext Renew?\nmessage q2\ntext Shred?\n"
+  + "message y1\nreferences q1\nsent Ada 9:00\ntext Yes\n"
+  + "message y2\nreferences q2\nsent Ada 9:00\ntext Yes\n"
+
+test "the same answer to two questions stands under each" with scenarios {
+  stdout = "Conversation 1\nread q1\nread y1\n\nConversation 2\nread q2\nread y2\n\n"
+    + "Reading list\nq1\ny1\nq2\ny2\n"
+  stderr = "4 messages in 2 conversations: 4 to read, 0 missing, 0 loops cut, 0 copies\n"
+  with_tool(() => {
+    expect run_command("rebuild --copies", input: two_answers) == CommandResult { stdout, stderr }
+  })
+}
+
+test "answers to different questions are matched by their last references" with scenarios {
+  input = "{two_answers}message y3\nreferences old q1\nsent Ada 9:00\ntext Yes\n"
+    + "message y4\nsent Ada 9:00\ntext Yes\nmessage y2\nsent Ada 9:00\ntext Yes\n"
+    + "message n1\nsent Ada 9:00\ntext No\nmessage n2\nreferences y4\nsent Ada 9:00\ntext No\n"
+  stdout = """
+    Conversation 1
+    read q1
+    skip y3 (covered by y1)
+    read y1 (same email as above)
+
+    Conversation 2
+    read q2
+    skip y2 at line 20 (covered by y2)
+    read y2 (same email as above)
+
+    Conversation 3
+    read y4
+    skip n2 (covered by n1)
+    read n1 (same email as above)
+
+    """
+  stderr = "9 messages in 3 conversations: 6 to read, 0 missing, 0 loops cut, 3 copies\n"
+  with_tool(() => {
+    expect run_command("rebuild --copies --show trees", input: input)
+      == CommandResult { stdout, stderr }
+  })
+}
+
 test "copies aren't pooled, and count as one toward a branch's size" with scenarios {
   input = "message r\ntext Q\nmessage x\ntext A\ntext A\ntext A\ntext Banner\n"
     + "message y\nreferences r\ntext B\n"
