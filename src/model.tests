@@ -9,8 +9,16 @@ data Message { id: Text, references: List<Text>, items: List<Text>, sent: Text? 
 
 fn Message.covers(self, other: Message) -> Bool { other.items.all(item => @items.has(item)) }
 
-fn are_copies(a: Message, b: Message) -> Bool {
-  a.id == b.id or (a.sent is not none and a.sent == b.sent and a.covers(b) and b.covers(a))
+fn are_alike(a: Message, b: Message) -> Bool {
+  a.sent is not none and a.sent == b.sent and a.covers(b) and b.covers(a)
+}
+
+fn are_copies(messages: [Message], a: Message, b: Message) -> Bool {
+  if a.id == b.id { return true }
+  if not are_alike(a, b) { return false }
+  answered = messages.filter(one => are_alike(one, a)).filter_map(one => one.references.last())
+  Set.of(answered).size < 2
+    or (not a.references.is_empty() and a.references.last() == b.references.last())
 }
 
 data Named { name: Text, message: Message }
@@ -31,8 +39,9 @@ fn emails_of(messages: [Message]) -> List<Email> {
   var emails = List<Email>(), left = List.filled_by(messages.size, at => Int(at))
   while not left.is_empty() {
     var group: List<Int> = [left.remove(0)]
-    while left.find_where(at => group.any(member => are_copies(messages[at], messages[member])))
-        is some(k) {
+    while left.find_where(
+      at => group.any(member => are_copies(messages, messages[at], messages[member]))
+    ) is some(k) {
       group.push(left.remove(k))
     }
 
@@ -306,6 +315,22 @@ test "with copies, the whole output is the model's, however the work is divided"
   }
 }
 
+// This reads only the output, so it doesn't share the model's idea of a copy.
+test "messages with their own identifiers and different last references are never one email" (
+  seed: u32,
+  setup: Setup,
+) {
+  var messages = random_copies(seed), answered = Set<Text>()
+  for n, edit message in messages { message.id = "m{n}" }
+  for line in output_with_copies(messages, :trees, setup).0.lines() {
+    if not line.ends_with(" (same email as above)") { answered = Set() }
+    name = line.cut_text(" (").0.words().last() else continue
+    message = messages.first_where(one => one.id == name) else continue
+    if message.references.last() is some(question) { answered.add(question) }
+    expect answered.size <= 1
+  }
+}
+
 test "a word-for-word copy at the end of a case never changes the reading list" (
   seed: u32,
   setup: Setup,
@@ -323,7 +348,7 @@ test "a case with no copies gives the same output with the option as without it"
 ) {
   var messages = List<Message>()
   for message in random_copies(seed) {
-    if not messages.any(other => are_copies(other, message)) { messages.push(message) }
+    if emails_of(messages + [message]).size > messages.size { messages.push(message) }
   }
 
   (output, summary) = output_of(case_text(messages), :both, setup.tuning)
