@@ -18,12 +18,14 @@
 12. No copy's text is lost: each has exactly one row, and is skipped only if one listed message has all its paragraphs and attachments.
 13. A case with no copies gives the same trees and list with `--copies` as without it.
 14. `--most-first` only reorders the reading list. It has the same lines, each once.
+15. If no identifier is repeated, two messages with different last references are never one email.
 
 ## Other rules
 - Only a reply below a message covers it, or with `--copies` a later row of its own email. Two people who each answer "Agreed" both stay on the list, and so does a reply that only repeats an earlier message.
 - Without `--copies`, two messages with one identifier are refused, with both line numbers and a suggestion to use it.
 - A `sent` line that's empty, or is a message's second, is a bad line, with or without `--copies`.
-- Messages are copies of one email if they share an identifier, or have the same `sent` text and just the same paragraphs and attachments. So are copies of copies. Two with nothing in them and the same `sent` text are copies.
+- Messages are copies of one email if they share an identifier, or have the same `sent` text and just the same paragraphs and attachments, even none. So are copies of copies.
+- Where messages with one `sent` text and the same contents have two different last references among them, only those with the same last reference are matched, and those with no references aren't. The references are compared as written, even if they name copies of one email, or the message itself.
 - An email stands where its first copy does in the file, and counts as one toward a branch's size.
 - An empty `references` line doesn't count as having any. The references that are ignored get no placeholders.
 - An email that refers to one of its own copies is a loop of one.

@@ -21,19 +21,23 @@ simd fn different_items(collection: Collection, message: Node) -> List<[u8]> {
 // `first` is the earliest message that has something in common with this one.
 data Match { first: Node, message: Node }
 
-// Returns the messages that have just the same items as an earlier one in their group.
-fn matches_in(group: [Match], collection: Collection) -> List<Match> {
-  var firsts = Map<List<u8>, Node>(), matches = List<Match>()
-  for Match { message, .. } in group {
-    first = firsts.get_or_insert(different_items(collection, message).join("\n"), message)
-    if first != message { matches.push(Match { first, message }) }
+// Returns the copies among messages that have the same sent text and items. Someone can give one
+// answer to two questions in a minute, so if their last references differ, those have to match too.
+fn matches_in(alike: [Node], references: [[u8]]) -> List<Match> {
+  if alike.size == 1 { return [] }
+
+  var firsts = Map<[u8], Node>(), by_reference = List<Match>()
+  for message in alike {
+    last = references[message].words().last() else continue
+    by_reference.push(Match { first: firsts.get_or_insert(last, message), message })
   }
 
-  matches
+  if firsts.size > 1 { return by_reference }
+  alike.map(message => Match { first: alike[0], message })
 }
 
-// Returns the messages that have the same sent text and items as an earlier one. Items are only
-// looked at where a sent text is shared.
+// Returns the messages that are copies by their sent text and items. Items are only looked at where
+// a sent text is shared.
 fn content_matches(collection: Collection, tuning: Tuning) -> List<Match> {
   (messages, texts) = collection.sent_lines()
   mentions = first_mentions(texts, tuning)
@@ -44,7 +48,16 @@ fn content_matches(collection: Collection, tuning: Tuning) -> List<Match> {
 
   parallel.sort_by_int(edit by_text, same => same.first)
   groups = by_text.chunks_by(same => same.first).filter(group => group.size > 1)
-  parallel.map(groups, group => matches_in(group, collection)).flatten()
+  references = collection.reference_lines()
+  matches = parallel.map(groups, group => {
+    group
+      .map(same => same.message)
+      .group_by(message => different_items(collection, message).join("\n"))
+      .values()
+      .flat_map(alike => matches_in(alike, references))
+  })
+
+  matches.flatten()
 }
 
 // Returns the first copy of each message's email. `namesakes` has the first message with each one's

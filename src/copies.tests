@@ -14,6 +14,14 @@ test "so are those with the same sent text and items, in any order and however o
   expect emails_in("a:PQf@ann, b<x:fQPQf@ ann, c@bo, d@bo") == [0, 0, 1, 1]
 }
 
+test "where their last references differ, only those with the same one are copies" {
+  expect emails_in("a:P@ann, b<x:P@ann, c<x y:P@ann, d<y x:P@ann, e:P@ann") == [0, 1, 2, 1, 3]
+}
+
+test "different last references don't part namesakes, or copies of something else" {
+  expect emails_in("a<x:P@ann, a<y:P@ann, b:Q@ann, c<z:Q@ann") == [0, 0, 1, 1]
+}
+
 test "other messages aren't copies" {
   other = each("b:PQ", "b:PQ@bo", "b:PQ@Ann", "b:P@ann", "b:PQR@ann", "b:PQf@ann", "b@ann")
   expect emails_in("a:PQ@ann, {other}") == [0, 1]
