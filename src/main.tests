@@ -89,6 +89,42 @@ test "carriage returns at either end of a line are harmless" with scenarios {
   })
 }
 
+test "a longer line of references fills in what an earlier one left out" with scenarios {
+  input = "message a\ntext Offer\nmessage b\nreferences x y\ntext No\n"
+    + "message c\nreferences a x y\ntext Yes\n> Offer\n"
+  stdout = "Conversation 1\nskip a (covered by c)\nmissing x\nmissing y\n├─ read b\nread c\n\n"
+    + "Reading list\nb\nc\n"
+  stderr = "3 messages in 1 conversation: 2 to read, 2 missing, 0 loops cut\n"
+  with_tool(() => {
+    expect run_command("rebuild", input: input) == CommandResult { stdout, stderr }
+  })
+}
+
+test "a line is followed back until it disagrees with an earlier message" with scenarios {
+  input = "message a\ntext A\nmessage b\nreferences p y\ntext B\n"
+    + "message c\nreferences a x y\ntext C\nmessage d\nreferences r q p y\ntext D\n> R\n"
+    + "message e\nreferences a z p y\ntext E\nmessage r\ntext R\n"
+  stdout = """
+    Conversation 1
+    read a
+
+    Conversation 2
+    skip r (covered by d)
+    missing q
+    missing p
+    missing y
+    ├─ read b
+    ├─ read c
+    ├─ read d
+    read e
+
+    """
+  stderr = "6 messages in 2 conversations: 5 to read, 3 missing, 0 loops cut\n"
+  with_tool(() => {
+    expect run_command("rebuild --show trees", input: input) == CommandResult { stdout, stderr }
+  })
+}
+
 test "a sent line is checked, and by itself changes nothing" with scenarios {
   input = "message a\nsent ann 09:00\ntext Offer\nmessage a2\nsent ann 09:00\ntext Offer\n"
     + "message b\nreferences a\n> Offer\nsent bo 10:00\n"
