@@ -68,7 +68,7 @@ fn Model.new(messages: [Message]) -> Model {
     var child = email.id
     for at, reference in reverse email.references {
       if email.references[at + 1..].has(reference) { continue }
-      if parents.get(child) is some(some(_)) { break }
+      if parents.get(child) is some(some(given)) and given != reference { break }
       present = emails.first_where(other => other.copies.any(one => one.message.id == reference))
       parents[child] = present?.id else reference
       if present is not none { break }
@@ -265,6 +265,68 @@ test "a real conversation is never split, whatever is lost or repeated" (seed: u
   add_repeats(edit messages, edit rng)
   (_, summary) = output_of(case_text(messages), :both, setup.tuning)
   expect summary.contains(" in 1 conversation: ") and summary.ends_with(" 0 loops cut")
+}
+
+// Each message replies to an earlier one, and names only its nearest few ancestors. Most are lost.
+fn shortened_messages(edit rng: random.Rng) -> List<Message> {
+  var messages = [Message { id: "m0", references: [], items: [] }].list()
+  for n in 1..16 {
+    parent = messages[n - 1 - rng.below(min(n, 3))]
+    messages.push(Message { id: "m{n}", references: parent.references + [parent.id], items: [] })
+  }
+
+  rng.shuffle(edit messages)
+  messages.truncate(3 + rng.below(5))
+  for edit message in messages {
+    message.references = copy message.references.last_items(1 + rng.below(6))
+  }
+
+  messages
+}
+
+// Returns a message's identifier, and its references back to the nearest that's present.
+fn ties_of(message: Message, messages: [Message]) -> List<Text> {
+  present = message.references.find_last_where(id => messages.any(other => other.id == id))
+  message.references[present else 0..] + [message.id]
+}
+
+// This joins up the lines with no regard to their order, so it doesn't share the model's rule.
+test "if no messages disagree, those that their references tie together share a conversation" (
+  seed: u32,
+  setup: Setup,
+) {
+  var rng = random.new(seed), messages = shortened_messages(edit rng), tied = List<Set<Text>>()
+  for message in messages {
+    var group = Set.of(ties_of(message, messages))
+    while tied.find_where(other => other.has_any(group)) is some(at) {
+      group.add_all(tied.remove(at))
+    }
+
+    tied.push(group)
+  }
+
+  ids = messages.map(message => message.id)
+  expected = tied.map(group => ids.filter(id => group.has(id))).sorted()
+  for _ in 0..4 {
+    rng.shuffle(edit messages)
+    trees = output_of(case_text(messages), :trees, setup.tuning).0.split_text("\n\n")
+    expect trees.map(tree => ids.filter(id => tree.words().has(id))).sorted() == expected
+  }
+}
+
+test "where long lines agree and then disagree, the output is the model's" (
+  seed: u32,
+  setup: Setup,
+) {
+  var rng = random.new(seed), messages = shortened_messages(edit rng)
+  for edit message in messages {
+    for edit reference in message.references {
+      if rng.chance(0.1) { reference = "m{rng.below(16)}" }
+    }
+  }
+
+  add_repeats(edit messages, edit rng)
+  expect program_output(messages, setup) == Model(messages).output()
 }
 
 // This reads only the output, so it doesn't share the model's idea of the rules.
