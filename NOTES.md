@@ -19,6 +19,7 @@
 13. A case with no copies gives the same trees and list with `--copies` as without it.
 14. `--most-first` only reorders the reading list. It has the same lines, each once.
 15. If no identifier is repeated, two messages with different last references are never one email.
+16. Without `--copies`, if no messages disagree about a missing one's parent, their order in the file never changes which share a conversation.
 
 ## Other rules
 - Only a reply below a message covers it, or with `--copies` a later row of its own email. Two people who each answer "Agreed" both stay on the list, and so does a reply that only repeats an earlier message.
@@ -38,7 +39,6 @@
 - The word-for-word copies that end a case add to no count. Such a copy has an earlier message's identifier, `sent` text and references, and its paragraphs and attachments in the same order. Quote marks, blanks that don't count elsewhere and repeated references make no difference.
 - Side branches are in file order, with placeholders after messages. Of equally large branches, the last is the main one.
 - A message that refers to itself is a loop of one. A loop of only placeholders is cut at the one that was needed first.
-- Once a message's references reach a placeholder that already has a parent, its earlier ones are ignored.
 - An empty paragraph doesn't count. A message with nothing in it is covered by any reply, and is listed if it has none.
 - The blanks between an attachment's fingerprint and its name don't count, but those inside its name do.
 - The order of a message's paragraphs, and how often each appears, don't affect what it covers.

@@ -388,11 +388,12 @@ fn bridge_gaps(
         child >= messages.size and parents[gap.message] != no_node
       }
 
-      if parents[child] != no_node { break }
-
       // This goes back along the line, so a repeated reference counts only at its last place.
       if latest_gaps[mention] == k { continue }
       latest_gaps[mention] = k
+
+      // A line that agrees with an earlier one may go further back, so only a disagreement ends it.
+      if parents[child] != no_node and parents[child] != placeholders[mention] { break }
       if placeholders[mention] == no_node {
         placeholders[mention] = Node(parents.size)
         ids.push(missing[mention])
