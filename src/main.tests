@@ -125,6 +125,46 @@ test "a line is followed back until it disagrees with an earlier message" with s
   })
 }
 
+test "a reply that names itself last is under its parent" with scenarios {
+  input = "message a\ntext Offer\nmessage b\nreferences a b\ntext Yes\n> Offer\n"
+  stdout = "Conversation 1\nskip a (covered by b)\nread b\n\nReading list\nb\n"
+  stderr = "2 messages in 1 conversation: 1 to read, 0 missing, 0 loops cut\n"
+  with_tool(() => {
+    expect run_command("rebuild", input: input) == CommandResult { stdout, stderr }
+  })
+}
+
+test "an email's identifiers are ignored only at the end of a line with others" with scenarios {
+  input = "message a\ntext Offer\n"
+    + "message b2\nreferences a gone b2 b\nsent Bo 10:00\ntext Yes\n> Offer\n"
+    + "message b\nsent Bo 10:00\ntext Yes\n> Offer\nmessage c\nreferences c c\ntext C\n"
+    + "message d\nreferences d x d\ntext D\nmessage e\nreferences a e w\ntext E\n"
+  stdout = """
+    Conversation 1
+    skip a (covered by b2)
+    missing gone
+    skip b (covered by b2)
+    read b2 (same email as above)
+
+    Conversation 2
+    read c (loop cut, replies to c)
+
+    Conversation 3
+    missing x
+    read d
+
+    Conversation 4
+    read e (loop cut, replies to w)
+    missing w
+
+    """
+  stderr = "6 messages in 4 conversations: 4 to read, 3 missing, 2 loops cut, 1 copy\n"
+  with_tool(() => {
+    expect run_command("rebuild --copies --show trees", input: input)
+      == CommandResult { stdout, stderr }
+  })
+}
+
 test "a sent line is checked, and by itself changes nothing" with scenarios {
   input = "message a\nsent ann 09:00\ntext Offer\nmessage a2\nsent ann 09:00\ntext Offer\n"
     + "message b\nreferences a\n> Offer\nsent bo 10:00\n"
