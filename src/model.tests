@@ -57,6 +57,23 @@ fn emails_of(messages: [Message]) -> List<Email> {
   emails
 }
 
+fn without_repeats(references: [Text]) -> List<Text> {
+  var kept = List<Text>()
+  for at, reference in references {
+    if not references[at + 1..].has(reference) { kept.push(reference) }
+  }
+
+  kept
+}
+
+// Each reference is at its last place. The email's own are then dropped from the end, if the line
+// names anything else.
+fn Email.heeded_references(self) -> List<Text> {
+  references = without_repeats(@references)
+  last = references.find_last_where(id => @copies.all(one => one.message.id != id))
+  copy references[..(last else references.size - 1) + 1]
+}
+
 // `parents` has every email, in order, and then every placeholder.
 data Model { emails: List<Email>, parents: Map<Text, Text?> }
 
@@ -66,8 +83,7 @@ fn Model.new(messages: [Message]) -> Model {
   for email in emails { parents[email.id] = none }
   for email in emails {
     var child = email.id
-    for at, reference in reverse email.references {
-      if email.references[at + 1..].has(reference) { continue }
+    for reference in reverse email.heeded_references() {
       if parents.get(child) is some(some(given)) and given != reference { break }
       present = emails.first_where(other => other.copies.any(one => one.message.id == reference))
       parents[child] = present?.id else reference
@@ -146,7 +162,7 @@ fn Model.draw(self, id: Str, first_margin: Str, margin: Str) -> Text {
   lines = @own_lines(id)
   var text = first_margin + lines[0]
   if @root(id) == id and @stated_parent(id) is some(parent) {
-    text += " (loop cut, replies to {(@email(id)?.references else []).last() else parent})"
+    text += " (loop cut, replies to {@email(id)?.heeded_references().last() else parent})"
   }
 
   text += "\n"
@@ -250,6 +266,21 @@ test "an extra copy of a reference, earlier in its line, never changes the outpu
   expected = output_of(case_text(messages), :both, setup.tuning)
   add_repeats(edit messages, edit rng)
   expect output_of(case_text(messages), :both, setup.tuning) == expected
+}
+
+test "a mailer that ends each line with the message's own identifier changes nothing" (
+  seed: u32,
+  setup: Setup,
+) {
+  var messages = random_messages(seed)
+  expected = program_output(messages, setup)
+  for edit message in messages {
+    if not message.references.is_empty() and not message.references.has(message.id) {
+      message.references.push(message.id)
+    }
+  }
+
+  expect program_output(messages, setup) == expected
 }
 
 // Each message replies to an earlier one, and names all of its ancestors.
@@ -393,6 +424,22 @@ test "messages with their own identifiers and different last references are neve
   }
 }
 
+test "where lines end in their emails' identifiers, the output is the model's" (
+  seed: u32,
+  setup: Setup,
+) {
+  var messages = random_copies(seed), rng = random.stream(seed, 3)
+  emails = emails_of(messages)
+  for edit message in messages {
+    ids = emails.map(email => email.copies.map(one => one.message.id))
+    own = ids.first_where(names => names.has(message.id)) else panic("it's a copy of one")
+    while rng.chance(0.5) { message.references.push(own[rng.below(own.size)]) }
+  }
+
+  add_repeats(edit messages, edit rng)
+  expect output_with_copies(messages, :both, setup).0 == Model(messages).output()
+}
+
 test "a word-for-word copy at the end of a case never changes the reading list" (
   seed: u32,
   setup: Setup,
@@ -451,19 +498,11 @@ fn Model.most_first(self) -> Text {
   names.map(name => "{name}\n").join("")
 }
 
-fn Message.without_repeated_references(self) -> Message {
-  var references = List<Text>()
-  for at, reference in @references {
-    if not @references[at + 1..].has(reference) { references.push(reference) }
-  }
-
-  Message { ..self, references }
-}
-
 // By rule 11, a case has the list that it had before any word-for-word copies were added at its
 // end.
 fn before_repeats(messages: [Message]) -> [Message] {
-  var plain = messages.map(message => message.without_repeated_references())
+  var plain =
+    messages.map(message => Message { ..message, references: without_repeats(message.references) })
   while plain.pop() is some(last) {
     if not plain.has(last) { return messages[..plain.size + 1] }
   }
