@@ -29,7 +29,6 @@
 - Where messages with one `sent` text and the same contents have two different last references among them, only those with the same last reference are matched, and those with no references aren't. The references are compared as written, even if they name copies of one email, or the message itself.
 - An email stands where its first copy does in the file, and counts as one toward a branch's size.
 - An empty `references` line doesn't count as having any. The references that are ignored get no placeholders.
-- An email that refers to one of its own copies is a loop of one.
 - An email's rows go from the fewest different paragraphs and attachments to the most. Of equals, the later in the file comes first.
 - A later message with an identifier is shown as `ID at line N`. The note of a cut loop names the reference as it was written.
 - With `--copies`, the summary counts every copy as a message, and ends with how many are beyond their emails' first.
@@ -38,7 +37,8 @@
 - With `--most-first`, the listed message that the most rows show as `covered by` comes first, across the whole case. Equal counts keep the order of the trees. The counts aren't printed.
 - The word-for-word copies that end a case add to no count. Such a copy has an earlier message's identifier, `sent` text and references, and its paragraphs and attachments in the same order. Quote marks, blanks that don't count elsewhere and repeated references make no difference.
 - Side branches are in file order, with placeholders after messages. Of equally large branches, the last is the main one.
-- A message that refers to itself is a loop of one. A loop of only placeholders is cut at the one that was needed first.
+- A message's own identifiers, which with `--copies` are all its email's, are ignored at the end of its line if that names anything else. So are their repeats earlier in the line, by rule 10. One that's only earlier in the line counts as any other reference, and can make a loop.
+- A line that names only its own message or email is a loop of one, and counts as having references. A loop of only placeholders is cut at the one that was needed first.
 - An empty paragraph doesn't count. A message with nothing in it is covered by any reply, and is listed if it has none.
 - The blanks between an attachment's fingerprint and its name don't count, but those inside its name do.
 - The order of a message's paragraphs, and how often each appears, don't affect what it covers.

@@ -64,8 +64,7 @@ pub spec fn are_allowed(lines: [[u8]]) -> Bool {
   are_allowed(earlier) and not last.has('\n') and is_allowed(messages_in(earlier), last)
 }
 
-// The identifier of the message that it replies to, which is its last reference.
-pub spec fn Message.parent_id(self) -> List<u8>? { (@references else []).word_list().last() }
+pub spec fn Message.reference_list(self) -> List<List<u8>> { (@references else []).word_list() }
 
 // These lines, with a line feed after each.
 pub spec fn joined(lines: [[u8]]) -> List<u8> { lines.flat_map(line => line + ['\n']) }

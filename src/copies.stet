@@ -225,6 +225,11 @@ pub fn Copies.email_count(self) -> Int { @bounds.size - 1 }
 // Returns how many messages are beyond their emails' first.
 pub fn Copies.count(self) -> Int { @emails.size - @email_count() }
 
+// Without `copies`, each node is an email of its own.
+pub spec fn email_of(copies: Copies?, node: Int) -> Int {
+  if copies is some(known) { Int(known.emails.get(node) else no_node) } else { node }
+}
+
 // A node's identifier, and then its line if it's named by that.
 pub spec fn name_of(collection: Collection, copies: Copies?, node: Int) -> List<u8> {
   collection.id_of(node) + if copies is some(known) { known.ending_of(node) } else { [] }

@@ -2,7 +2,7 @@
 import parallel
 import ./case_file { Message, joined }
 import ./collection { Collection, Node, messages_in_runs, no_node }
-import ./copies { Copies, Email }
+import ./copies { Copies, Email, email_of }
 import ./counting
 import ./id_table { IdTable, Repeat, first_mentions, is_first, is_repeat }
 import ./lines { is_blank }
@@ -18,6 +18,32 @@ pub type LinkError = repeated_id(Repeat) | too_many_ids
 
 pub spec fn ids_of(messages: [Message]) -> List<List<u8>> { messages.map(message => message.id) }
 
+// Whether an identifier is that of a message, or of another copy of its email.
+pub spec fn is_own_id(messages: [Message], copies: Copies?, node: Int, id: [u8]) -> Bool {
+  any other, message in messages {
+    message.id == id and email_of(copies, other) == email_of(copies, node)
+  }
+}
+
+// What a message replies to: its last reference that isn't its own, or else just its last.
+pub spec fn parent_id(messages: [Message], copies: Copies?, node: Int) -> List<u8>? {
+  references = (try messages.get(node)).reference_list()
+  last = references.find_last_where(id => not is_own_id(messages, copies, node, id))
+  references.get(last else references.size - 1)
+}
+
+pub spec fn parent_ids_of(messages: [Message], copies: Copies?) -> List<List<u8>?> {
+  range_list(0, messages.size).map(node => parent_id(messages, copies, node))
+}
+
+pub spec fn are_namesakes_copies(messages: [Message], copies: Copies?) -> Bool {
+  every node, message in messages {
+    every other in 0..node {
+      messages[other].id != message.id or email_of(copies, other) == email_of(copies, node)
+    }
+  }
+}
+
 // Whether `node` is a message with this identifier, or is `no_node` and there's no such message.
 spec fn is_found(messages: [Message], id: [u8], node: Node) -> Bool {
   if node == no_node {
@@ -28,8 +54,8 @@ spec fn is_found(messages: [Message], id: [u8], node: Node) -> Bool {
 }
 
 // The messages that are present, by identifier.
-type Present { collection: read Collection, index: IdTable, tuning: Tuning }
-  claim @collection.messages.size < no_node
+type Present { collection: read Collection, copies: read Copies?, index: IdTable, tuning: Tuning }
+  claim @collection.messages.size < no_node and are_namesakes_copies(@collection.messages, @copies)
   claim every message in @collection.messages {
     any node, first in @collection.messages {
       first.id == message.id and @index.has(hash_of(message.id, @tuning.hash_mask), Node(node))
@@ -40,6 +66,14 @@ type Present { collection: read Collection, index: IdTable, tuning: Tuning }
       if @index.has(hash, node) { node < @collection.messages.size }
     }
   }
+
+spec fn Present.parent_ids(self) -> List<List<u8>?> { parent_ids_of(@collection.messages, @copies) }
+
+// Whether what a reference leads to is the message itself, or another copy of its email.
+inline fn Present.is_own(self, message: Node, found: Node) -> Bool {
+  known = @copies else return found == message
+  found != no_node and known.emails[found] == known.emails[message]
+}
 
 fn Present.find(self, id: [u8]) -> Node? {
   proved require not id.has('\n')
@@ -103,28 +137,69 @@ fn Present.find_all(self, ids: [[u8]]) -> List<Node> {
   found
 }
 
-// A message whose last `size` references are missing. `ancestor` is the one before those.
+// A message with `size` missing references between it and `ancestor`.
 data Gap { message: Node, size: Size, ancestor: Node, ids: ProofOnly<List<List<u8>>> }
 
 // Gaps in input order. `missing` has the identifiers of each in turn, nearest first, a line each.
 data Gaps { gaps: List<Gap> = [], missing: List<u8> = [] }
 
-// A message whose parent is missing.
+// A message whose last reference is missing, or is its own.
 data Orphan { message: Node, references: [u8] }
 
-// Goes back through each orphan's references until one is present.
+// Goes back through a message's references until one is present, and adds the others to `missing`.
+// `nodes` has what each leads to.
+fn measure_gap(
+  message: Node,
+  ids: [[u8]],
+  nodes: [Node],
+  present: Present,
+  edit missing: List<u8>,
+) -> Gap {
+  proved require present.collection.messages.get(message)?.reference_list() == ids
+  proved require 0 < ids.size == nodes.size
+  proved require every at, id in ids {
+    is_word(id) and is_found(present.collection.messages, id, nodes[at])
+  }
+
+  claim result.message == message
+    and result.is_right(present.collection.messages, present.parent_ids())
+  claim missing == old missing + joined(result.ids)
+
+  // Some mailers end the line with the message's own identifier. That's ignored if there's any
+  // other, and so are its repeats, which count only at their last place.
+  last = nodes.find_last_where(node => not present.is_own(message, node)) else nodes.size - 1
+  ignored = Set.of(nodes[last + 1..])
+  var gap = Gap { message, size: 0, ancestor: no_node, ids: proof_only([]) }
+  for at in reverse 0..last + 1 {
+    invariant gap.ancestor == no_node and gap.size == gap.ids.size <= last + 1 - at
+    invariant gap.ids.first() == if at <= last { some(ids[last]) } else { none }
+    invariant missing == old missing + joined(gap.ids)
+
+    if ignored.has(nodes[at]) { continue }
+    gap.ancestor = nodes[at]
+    if gap.ancestor != no_node { break }
+    missing.extend(ids[at])
+    missing.push('\n')
+    gap.size += 1
+    gap.ids = proof_only(gap.ids + [ids[at]])
+  }
+
+  gap
+}
+
+// Looks up all the orphans' references together, and returns the gap of each.
 fn measure_gaps(orphans: [Orphan], present: Present) -> Gaps {
   proved require every orphan in orphans { is_orphan(orphan, present.collection.messages) }
-  claim result.are_right(present.collection.messages) and result.gaps.size == orphans.size
-  claim every k, orphan in orphans { result.gaps[k].message == orphan.message }
+  claim result.are_right(present.collection.messages, present.parent_ids())
+  claim result.gaps.size == orphans.size
+    and every k, orphan in orphans { result.gaps[k].message == orphan.message }
 
-  spec messages = present.collection.messages
   var ids = List<[u8]>(), bounds: List<Int> = [0]
   for k, orphan in orphans {
     invariant bounds.size == k + 1 and bounds[k] == ids.size and every id in ids { is_word(id) }
     invariant every done in 0..k {
       0 <= bounds[done] < bounds[done + 1] <= ids.size
-        and orphans[done].references.word_list().last() == ids[bounds[done + 1] - 1]
+        and orphans[done].references.word_list() == ids[bounds[done]..bounds[done + 1]]
     }
 
     spec before = ids
@@ -140,23 +215,17 @@ fn measure_gaps(orphans: [Orphan], present: Present) -> Gaps {
   nodes = present.find_all(ids)
   var found = Gaps {}
   for k, orphan in orphans {
-    invariant found.are_right(messages) and found.gaps.size == k
+    invariant found.are_right(present.collection.messages, present.parent_ids())
+      and found.gaps.size == k
 
-    var gap = Gap { message: orphan.message, size: 0, ancestor: no_node, ids: proof_only([]) }
-    for at in reverse bounds[k]..bounds[k + 1] {
-      invariant gap.ancestor == no_node and gap.size == gap.ids.size == bounds[k + 1] - at
-      invariant gap.size == 0 or gap.ids[0] == ids[bounds[k + 1] - 1]
-      invariant found.missing == joined(missing_in(found.gaps) + gap.ids)
-
-      gap.ancestor = nodes[at]
-      if gap.ancestor != no_node { break }
-      found.missing.extend(ids[at])
-      found.missing.push('\n')
-      gap.size += 1
-      gap.ids = proof_only(gap.ids + [ids[at]])
-    }
-
-    prove gap.is_right(messages)
+    (start, end) = (bounds[k], bounds[k + 1])
+    gap = measure_gap(
+      orphan.message,
+      ids[start..end],
+      nodes[start..end],
+      present,
+      edit found.missing,
+    )
     found.gaps.push(gap)
   }
 
@@ -182,25 +251,26 @@ inline fn last_reference(text: [u8], start: Int, end: Int) -> Int {
   at
 }
 
-// Sets the parent of each message in a run whose parent is present, and returns the other ones.
+// Sets the parent of each message in a run that isn't an orphan, and returns the orphans' gaps.
 // `references` has a line for each message, and a margin.
 simd fn find_parents(references: [u8], first: Int, present: Present, edit parents: [Node]) -> Gaps {
   proved require 0 <= first <= present.collection.messages.size - parents.size
   proved require every message in present.collection.messages { message.is_well_formed() }
   proved require joined(references_of(present.collection.messages)[first..first + parents.size])
     .is_prefix_of(references)
-  claim result.are_right(present.collection.messages)
+  claim result.are_right(present.collection.messages, present.parent_ids())
   claim every i, parent in parents {
-    is_linked(present.collection.messages, first + i, parent, result.gaps)
+    is_linked(present.collection.messages, present.parent_ids(), first + i, parent, result.gaps)
   }
 
   spec messages = present.collection.messages
+  spec parent_ids = present.parent_ids()
   spec own = references_of(messages)[first..first + parents.size]
   var orphans = List<Orphan>(), at = 0
   var lines = [references[..0]; group_size], last_ids = [references[..0]; group_size]
   for start in 0..parents.size by group_size {
     invariant every done in 0..min(start, parents.size) {
-      is_linked_or_orphan(messages, first + done, parents[done], orphans)
+      is_linked_or_orphan(messages, parent_ids, first + done, parents[done], orphans)
     }
 
     edit group = parents[start..].first_items(group_size)
@@ -218,7 +288,7 @@ simd fn find_parents(references: [u8], first: Int, present: Present, edit parent
       lines[i] = references[at..end]
       id_start = last_reference(references, at, end)
       last_ids[i] = references[id_start..end]
-      proof last_id_is_parent(messages[first + start + i], id_start - at)
+      proof last_id_is_found(messages[first + start + i], id_start - at)
       at = end + 1
     }
 
@@ -228,11 +298,13 @@ simd fn find_parents(references: [u8], first: Int, present: Present, edit parent
       invariant earlier.is_prefix_of(orphans)
         and every orphan in orphans { is_orphan(orphan, messages) }
       invariant every done in 0..i {
-        is_linked_or_orphan(messages, first + start + done, group[done], orphans)
+        is_linked_or_orphan(messages, parent_ids, first + start + done, group[done], orphans)
       }
 
+      message = Node(first + start + i)
+      if present.is_own(message, group[i]) { group[i] = no_node }
       if (group[i] == no_node) & (lines[i].size > 0) {
-        orphans.push(Orphan { message: Node(first + start + i), references: lines[i] })
+        orphans.push(Orphan { message, references: lines[i] })
       }
     }
   }
@@ -241,23 +313,19 @@ simd fn find_parents(references: [u8], first: Int, present: Present, edit parent
 }
 
 // Whether a message is the first copy of its email that has references.
-pub spec fn is_first_referrer(messages: [Message], emails: [Email], node: Int) -> Bool {
-  0 <= node < messages.size <= emails.size
-    and messages[node].parent_id() is not none
+pub spec fn is_first_referrer(parent_ids: [List<u8>?], emails: [Email], node: Int) -> Bool {
+  0 <= node < parent_ids.size <= emails.size
+    and parent_ids[node] is not none
     and every earlier in 0..node {
-      emails[earlier] != emails[node] or messages[earlier].parent_id() is none
+      emails[earlier] != emails[node] or parent_ids[earlier] is none
     }
 }
 
-// The messages, without the references that are ignored.
-pub spec fn heeded(messages: [Message], copies: Copies?) -> List<Message> {
-  known = copies else return messages
-  range_list(0, messages.size).map(node => {
-    if is_first_referrer(messages, known.emails, node) {
-      messages[node]
-    } else {
-      Message { ..messages[node], references: none }
-    }
+// What each message replies to, unless its references are ignored.
+pub spec fn heeded(parent_ids: [List<u8>?], copies: Copies?) -> List<List<u8>?> {
+  known = copies else return parent_ids
+  range_list(0, parent_ids.size).map(node => {
+    if is_first_referrer(parent_ids, known.emails, node) { parent_ids[node] } else { none }
   })
 }
 
@@ -266,13 +334,17 @@ fn find_heeded(
   gaps: [Gap],
   copies: Copies,
   messages: ProofOnly<List<Message>>,
+  parent_ids: ProofOnly<List<List<u8>?>>,
 ) -> List<Bool> {
-  proved require parents.size == messages.size == copies.emails.size
-  proved require every gap in gaps { gap.is_right(messages) }
-  proved require every node, parent in parents { is_linked(messages, node, parent, gaps) }
-  claim result.size == messages.size
+  proved require parents.size == parent_ids.size == copies.emails.size
+  proved require every gap in gaps { gap.is_right(messages, parent_ids) }
+  proved require every node, parent in parents {
+    is_linked(messages, parent_ids, node, parent, gaps)
+  }
+
+  claim result.size == parent_ids.size
   claim every node, is_heeded in result {
-    is_heeded == is_first_referrer(messages, copies.emails, node)
+    is_heeded == is_first_referrer(parent_ids, copies.emails, node)
   }
 
   var has_references = parents.map(parent => parent != no_node)
@@ -287,7 +359,7 @@ fn find_heeded(
   var is_heeded = List<Bool>(), is_settled = List.filled(copies.email_count(), false)
   for message, email in copies.emails {
     invariant is_heeded.size == message and every done in 0..message {
-      is_heeded[done] == is_first_referrer(messages, copies.emails, done)
+      is_heeded[done] == is_first_referrer(parent_ids, copies.emails, done)
     }
 
     invariant every other, settled in is_settled {
@@ -333,12 +405,13 @@ fn link_emails_once(
   missing: [[u8]],
   copies: Copies,
   messages: ProofOnly<List<Message>>,
+  parent_ids: ProofOnly<List<List<u8>?>>,
 ) -> (List<Gap>, List<[u8]>) {
   proved require messages.size == copies.emails.size
-    and can_be_bridged(parents, gaps, missing, messages)
-  claim can_be_bridged(parents, result.0, result.1, heeded(messages, copies))
+    and can_be_bridged(parents, gaps, missing, messages, parent_ids)
+  claim can_be_bridged(parents, result.0, result.1, messages, heeded(parent_ids, copies))
 
-  is_heeded = find_heeded(parents, gaps, copies, messages)
+  is_heeded = find_heeded(parents, gaps, copies, messages, parent_ids)
   for message in 0..parents.size {
     if not is_heeded[message] { parents[message] = no_node }
   }
@@ -350,7 +423,7 @@ fn link_emails_once(
   }
 
   (kept, ids) = pick_gaps(gaps, missing, positions)
-  proof heeded_are_linked(messages, copies, old parents, gaps, parents, kept)
+  proof heeded_are_linked(messages, parent_ids, copies, old parents, gaps, parents, kept)
   (kept, ids)
 }
 
@@ -362,11 +435,12 @@ fn bridge_gaps(
   gaps: [Gap],
   missing: [[u8]],
   messages: ProofOnly<List<Message>>,
+  parent_ids: ProofOnly<List<List<u8>?>>,
   tuning: Tuning,
 ) -> List<[u8]> {
-  proved require can_be_bridged(parents, gaps, missing, messages)
+  proved require can_be_bridged(parents, gaps, missing, messages, parent_ids)
   proved require parents.size + missing.size < no_node
-  claim are_parents(parents, messages, ids_of(messages) + result)
+  claim are_parents(parents, parent_ids, ids_of(messages) + result)
   claim result.all_distinct(id => id) and every id in result { missing.has(id) }
   from missing
 
@@ -381,7 +455,7 @@ fn bridge_gaps(
     if gaps.get(k + lookahead) is some(later) { parents.prefetch(later.message) }
     var child = gap.message
     for step, mention in mentions[gap_start..gap_start + gap.size] {
-      invariant are_bridged(parents, messages, ids, gaps, k)
+      invariant are_bridged(parents, messages, parent_ids, ids, gaps, k)
       invariant if step == 0 {
         child == gap.message and every latest in latest_gaps { latest < k }
       } else {
@@ -411,13 +485,13 @@ fn bridge_gaps(
   ids
 }
 
-// Rule 4: a message's parent is the node that its last reference names, if it has one. `ids` has
-// each node's identifier.
-pub spec fn are_parents(parents: [Node], messages: [Message], ids: [[u8]]) -> Bool {
-  messages.size <= parents.size == ids.size
+// Rule 4: a message's parent is the node that it replies to, if there is one. `ids` has each node's
+// identifier.
+pub spec fn are_parents(parents: [Node], parent_ids: [List<u8>?], ids: [[u8]]) -> Bool {
+  parent_ids.size <= parents.size == ids.size
     and parents.size < no_node
     and (every parent in parents { parent == no_node or parent < parents.size })
-    and every node, message in messages { ids.get(parents[node]) == message.parent_id() }
+    and every node, id in parent_ids { ids.get(parents[node]) == id }
 }
 
 // Whether no identifier is repeated, unless it's by a message and copies are allowed.
@@ -431,10 +505,18 @@ pub spec fn are_ids_allowed(ids: [[u8]], message_count: Int, with_copies: Bool) 
 // The parents can form loops. With `copies`, at most one copy of each email has a parent.
 pub fn resolve(edit collection: Collection, copies: Copies?, tuning: Tuning) -> List<Node> {
   proved require collection.can_be_linked() and collection.message_count < no_node
-  proved require if copies is some(known) { known.emails.size == collection.message_count }
+  proved require if copies is some(known) {
+    known.emails.size == collection.message_count
+      and are_namesakes_copies(collection.messages, copies)
+  }
+
   claim (old collection.messages).is_prefix_of(collection.messages)
   claim if succeeds {
-    are_parents(result, heeded(old collection.messages, copies), ids_of(collection.messages))
+    are_parents(
+      result,
+      heeded(parent_ids_of(old collection.messages, copies), copies),
+      ids_of(collection.messages),
+    )
   }
 
   // No repeat gets through without `copies`, no present message gets a placeholder, and no missing
@@ -448,6 +530,7 @@ pub fn resolve(edit collection: Collection, copies: Copies?, tuning: Tuning) -> 
   }
 
   spec messages = collection.messages
+  spec parent_ids = parent_ids_of(messages, copies)
   runs = collection.runs()
   index = IdTable(
     collection.take_id_batches(tuning),
@@ -458,7 +541,7 @@ pub fn resolve(edit collection: Collection, copies: Copies?, tuning: Tuning) -> 
 
   references = collection.take_references()
   proof firsts_are_indexed(index, messages, tuning.hash_mask)
-  present = Present { collection, index, tuning }
+  present = Present { collection, copies, index, tuning }
   var parents = List.filled(collection.message_count, Node(0))
   var firsts: List<Int> = [0]
   for k, (_, run) in runs {
@@ -477,30 +560,36 @@ pub fn resolve(edit collection: Collection, copies: Copies?, tuning: Tuning) -> 
     find_parents(references[segment].bytes[run.references_start..], firsts[k], present, edit part)
   })
 
-  prove every run in found { run.are_right(messages) }
+  prove every run in found { run.are_right(messages, parent_ids) }
   prove every k, run in found {
-    every node in firsts[k]..firsts[k + 1] { is_linked(messages, node, parents[node], run.gaps) }
+    every node in firsts[k]..firsts[k + 1] {
+      is_linked(messages, parent_ids, node, parents[node], run.gaps)
+    }
   }
 
   missing_in_runs = parallel.map(found, run => run.missing.lines())
   var missing = missing_in_runs.flatten(), gaps = found.flat_map(run => run.gaps)
-  proof gaps_are_joined(found, missing_in_runs, messages)
-  prove every node, parent in parents { is_linked(messages, node, parent, gaps) } by {
+  proof gaps_are_joined(found, missing_in_runs, messages, parent_ids)
+  prove every node, parent in parents { is_linked(messages, parent_ids, node, parent, gaps) } by {
     k = counting.part_of(firsts, node)
-    prove is_linked(messages, node, parent, found[k].gaps)
+    prove is_linked(messages, parent_ids, node, parent, found[k].gaps)
   }
 
   if copies is some(known) {
-    (gaps, missing) = link_emails_once(edit parents, gaps, missing, known, proof_only(messages))
+    (gaps, missing) = link_emails_once(
+      edit parents,
+      gaps,
+      missing,
+      known,
+      proof_only(messages),
+      proof_only(parent_ids),
+    )
   }
 
   if parents.size + missing.size >= no_node { fail LinkError.too_many_ids }
-  spec linked = heeded(messages, copies)
-  prove linked.size == messages.size
-    and every node, message in messages { linked[node].id == message.id }
-  prove ids_of(linked) == ids_of(messages)
-  ids = bridge_gaps(edit parents, gaps, missing, proof_only(linked), tuning)
-  proof missing_are_absent(gaps, linked)
+  spec linked = heeded(parent_ids, copies)
+  ids = bridge_gaps(edit parents, gaps, missing, proof_only(messages), proof_only(linked), tuning)
+  proof missing_are_absent(gaps, messages, linked)
   prove every id in ids { is_word(id) and is_found(messages, id, no_node) }
   prove if copies is none { ids_of(messages).all_distinct(id => id) }
   collection.add_placeholders(ids, tuning)

@@ -38,6 +38,16 @@ test "loops are left as they are" {
   expect linked("a<a, b<y x, c<x y", each(Setup.all)) == "a>a b>x c>y x>y y>x"
 }
 
+test "a message's own identifier is ignored at the end of its line, and so are its repeats" {
+  expect linked("a, b<a b b, c<a c x c, d<d d, e<a e y", each(Setup.all))
+    == "a> b>a c>x d>d e>y x>a y>e"
+}
+
+test "so are its copies', but one that's only earlier in the line still counts" {
+  expect linked("a, b@bo, c<a b x b c@bo, d@cy, e<a d y e@cy", each(Setup.all), with_copies: true)
+    == "a> b> c>x d> e>y x>a y>d"
+}
+
 test "the earliest repeated identifier is refused" {
   expect linked("a, b, b, a", each(Setup.all)) fails LinkError.repeated_id(Repeat {
     first: 1,

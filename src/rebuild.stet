@@ -1,10 +1,10 @@
 // Runs the stages that need the whole case, from its messages to its conversations.
 import ./climbing { are_nodes, are_roots }
 import ./collection { BadInput, Collection, Node, no_node }
-import ./copies { Copies, name_of }
+import ./copies { Copies, email_of, name_of }
 import ./forest { Forest }
 import ./layout { Row, are_nested }
-import ./links { are_ids_allowed, are_parents, heeded, ids_of }
+import ./links { are_ids_allowed, are_parents, heeded, ids_of, parent_ids_of }
 import ./repeats { count_before_repeats }
 import ./roots { find_roots }
 import ./tuning { Tuning }
@@ -29,7 +29,7 @@ pub type Rebuilt {
   )
   claim are_parents(
     @parents,
-    heeded(@collection.messages[..@collection.message_count], @copies),
+    heeded(parent_ids_of(@collection.messages[..@collection.message_count], @copies), @copies),
     ids_of(@collection.messages),
   )
   // The forest is made of those parents, with each loop cut at its lowest email.
@@ -44,10 +44,6 @@ pub type Rebuilt {
     @forest.node_batches.get(email_of(@copies, node)) is some(batch)
       and 0 <= batch < @forest.firsts.size - 1
   }
-
-spec fn email_of(copies: Copies?, node: Int) -> Int {
-  if copies is some(known) { Int(known.emails.get(node) else no_node) } else { node }
-}
 
 pub spec fn Rebuilt.batch_of(self, node: Int) -> Int? {
   @forest.node_batches.get(email_of(@copies, node))
@@ -137,7 +133,7 @@ pub fn Rebuilt.rows(self, batch: Int) -> List<Row> {
   if @copies is some(known) { known.expand(email_rows) } else { email_rows }
 }
 
-// Returns the last reference of a node's email, as it was written.
+// Returns the reference that names the parent of a node's email, as it was written.
 pub fn Rebuilt.parent_id(self, node: Node) -> [u8] {
   known = @copies else return @collection.id(@parents[node])
   @collection.id(known.reference_of(known.emails[node], @parents))

@@ -5,47 +5,62 @@ spec fn is_word(id: [u8]) -> Bool { not id.has('\n') and not id.has('\r') }
 
 spec fn is_orphan(orphan: Orphan, messages: [Message]) -> Bool {
   message = messages.get(orphan.message) else return false
-  orphan.references == (message.references else [])
-    and message.parent_id() is some(id)
-    and is_found(messages, id, no_node)
+  orphan.references == (message.references else []) and message.reference_list().size > 0
 }
 
-spec fn Gap.is_right(self, messages: [Message]) -> Bool {
-  message = messages.get(@message) else return false
-  0 < @size == @ids.size
-    and message.parent_id() == @ids[0]
+// Whether `parent` is a message that this one replies to, or is `no_node` and it replies to none.
+spec fn has_present_parent(
+  messages: [Message],
+  parent_ids: [List<u8>?],
+  node: Int,
+  parent: Node,
+) -> Bool {
+  0 <= node < parent_ids.size
+    and if parent == no_node {
+      parent_ids[node] is none
+    } else {
+      parent < messages.size and parent_ids[node] == messages[parent].id
+    }
+}
+
+spec fn Gap.is_right(self, messages: [Message], parent_ids: [List<u8>?]) -> Bool {
+  @message < parent_ids.size
+    and @size == @ids.size
     and (@ancestor == no_node or @ancestor < messages.size)
-    and every id in @ids { is_word(id) and is_found(messages, id, no_node) }
+    and (every id in @ids { is_word(id) and is_found(messages, id, no_node) })
+    and if @size > 0 {
+      parent_ids[@message] == @ids[0]
+    } else {
+      @ancestor != no_node and has_present_parent(messages, parent_ids, @message, @ancestor)
+    }
 }
 
 spec fn missing_in(gaps: [Gap]) -> List<List<u8>> { gaps.flat_map(gap => gap.ids) }
 
-spec fn Gaps.are_right(self, messages: [Message]) -> Bool {
-  @missing == joined(missing_in(@gaps)) and every gap in @gaps { gap.is_right(messages) }
-}
-
-// Whether a message has its parent, if that's present.
-spec fn has_present_parent(messages: [Message], node: Int, parent: Node) -> Bool {
-  message = messages.get(node) else return false
-  if parent == no_node {
-    message.parent_id() is none
-  } else {
-    parent < messages.size and message.parent_id() == messages[parent].id
-  }
+spec fn Gaps.are_right(self, messages: [Message], parent_ids: [List<u8>?]) -> Bool {
+  @missing == joined(missing_in(@gaps))
+    and every gap in @gaps { gap.is_right(messages, parent_ids) }
 }
 
 spec fn is_linked_or_orphan(
   messages: [Message],
+  parent_ids: [List<u8>?],
   node: Int,
   parent: Node,
   orphans: [Orphan],
 ) -> Bool {
-  has_present_parent(messages, node, parent)
+  has_present_parent(messages, parent_ids, node, parent)
     or (parent == no_node and any orphan in orphans { orphan.message == node })
 }
 
-spec fn is_linked(messages: [Message], node: Int, parent: Node, gaps: [Gap]) -> Bool {
-  has_present_parent(messages, node, parent)
+spec fn is_linked(
+  messages: [Message],
+  parent_ids: [List<u8>?],
+  node: Int,
+  parent: Node,
+  gaps: [Gap],
+) -> Bool {
+  has_present_parent(messages, parent_ids, node, parent)
     or (parent == no_node and any gap in gaps { gap.message == node })
 }
 
@@ -53,7 +68,7 @@ spec fn is_linked(messages: [Message], node: Int, parent: Node, gaps: [Gap]) -> 
 spec fn is_last_id(id: [u8], message: Message) -> Bool {
   not id.has('\n')
     and (id.size == 0) == ((message.references else []).size == 0)
-    and message.parent_id() == if id.size == 0 { none } else { some(id) }
+    and message.reference_list().last() == if id.size == 0 { none } else { some(id) }
 }
 
 proof fn highest_bit(mask: u64) {
@@ -83,7 +98,7 @@ proof fn last_word(line: [u8], start: Int) {
   if first < start { last_word(line[end..], start - end) }
 }
 
-proof fn last_id_is_parent(message: Message, start: Int) {
+proof fn last_id_is_found(message: Message, start: Int) {
   require message.is_well_formed(), 0 <= start <= (message.references else []).size
   require start == 0 or is_blank((message.references else [])[start - 1])
   require every byte in (message.references else [])[start..] { byte > ' ' }
@@ -103,10 +118,15 @@ proof fn words_are_lines(ids: [[u8]]) {
   }
 }
 
-proof fn gaps_are_joined(found: [Gaps], missing: [List<List<u8>>], messages: [Message]) {
+proof fn gaps_are_joined(
+  found: [Gaps],
+  missing: [List<List<u8>>],
+  messages: [Message],
+  parent_ids: [List<u8>?],
+) {
   require found.size == missing.size
   require every k, run in found {
-    run.are_right(messages) and missing[k] == run.missing.line_list()
+    run.are_right(messages, parent_ids) and missing[k] == run.missing.line_list()
   }
 
   claim missing.flat_map(ids => ids) == missing_in(found.flat_map(run => run.gaps))
@@ -114,7 +134,7 @@ proof fn gaps_are_joined(found: [Gaps], missing: [List<List<u8>>], messages: [Me
 
   if found.size > 0 {
     last = found.size - 1
-    gaps_are_joined(found[..last], missing[..last], messages)
+    gaps_are_joined(found[..last], missing[..last], messages, parent_ids)
     words_are_lines(missing_in(found[last].gaps))
   }
 }
@@ -139,29 +159,33 @@ spec fn are_placeholders(
 spec fn are_bridged(
   parents: [Node],
   messages: [Message],
+  parent_ids: [List<u8>?],
   ids: [[u8]],
   gaps: [Gap],
   next: Int,
 ) -> Bool {
   parents.size == messages.size + ids.size
     and (every parent in parents { parent == no_node or parent < parents.size })
-    and every node, message in messages {
+    and parent_ids.size == messages.size
+    and every node, id in parent_ids {
       parent = parents[node]
       if parent == no_node {
-        message.parent_id() is none or any k in max(next, 0)..gaps.size { gaps[k].message == node }
+        id is none or any k in max(next, 0)..gaps.size { gaps[k].message == node }
       } else if parent < messages.size {
-        message.parent_id() == messages[parent].id
+        id == messages[parent].id
       } else {
-        message.parent_id() == ids[parent - messages.size]
+        id == ids[parent - messages.size]
       }
     }
 }
 
-proof fn missing_are_absent(gaps: [Gap], messages: [Message]) {
-  require every gap in gaps { gap.is_right(messages) }
+proof fn missing_are_absent(gaps: [Gap], messages: [Message], parent_ids: [List<u8>?]) {
+  require every gap in gaps { gap.is_right(messages, parent_ids) }
   claim every id in missing_in(gaps) { is_word(id) and is_found(messages, id, no_node) }
 
-  if gaps.size > 0 { missing_are_absent(gaps[..gaps.size - 1], messages) }
+  if gaps.size > 0 {
+    missing_are_absent(gaps[..gaps.size - 1], messages, parent_ids)
+  }
 }
 
 proof fn firsts_are_indexed(index: IdTable, messages: [Message], mask: u64) {
@@ -176,36 +200,50 @@ proof fn firsts_are_indexed(index: IdTable, messages: [Message], mask: u64) {
 }
 
 // Whether each message has its parent or is waiting in a gap, and `missing` has what the gaps lack.
-spec fn can_be_bridged(parents: [Node], gaps: [Gap], missing: [[u8]], messages: [Message]) -> Bool {
+spec fn can_be_bridged(
+  parents: [Node],
+  gaps: [Gap],
+  missing: [[u8]],
+  messages: [Message],
+  parent_ids: [List<u8>?],
+) -> Bool {
   missing == missing_in(gaps)
-    and parents.size == messages.size
-    and (every gap in gaps { gap.is_right(messages) })
-    and every node, parent in parents { is_linked(messages, node, parent, gaps) }
+    and parents.size == messages.size == parent_ids.size
+    and (every gap in gaps { gap.is_right(messages, parent_ids) })
+    and every node, parent in parents { is_linked(messages, parent_ids, node, parent, gaps) }
 }
 
 proof fn heeded_are_linked(
   messages: [Message],
+  parent_ids: [List<u8>?],
   copies: Copies,
   parents: [Node],
   gaps: [Gap],
   kept_parents: [Node],
   kept_gaps: [Gap],
 ) {
-  require can_be_bridged(parents, gaps, missing_in(gaps), messages),
+  require can_be_bridged(parents, gaps, missing_in(gaps), messages, parent_ids),
     kept_parents.size == parents.size
   require every node, parent in kept_parents {
-    parent == if is_first_referrer(messages, copies.emails, node) { parents[node] } else { no_node }
+    parent
+      == if is_first_referrer(parent_ids, copies.emails, node) { parents[node] } else { no_node }
   }
 
   require every gap in kept_gaps {
-    gap.is_right(messages) and is_first_referrer(messages, copies.emails, gap.message)
+    gap.is_right(messages, parent_ids) and is_first_referrer(parent_ids, copies.emails, gap.message)
   }
 
   require every gap in gaps {
-    if is_first_referrer(messages, copies.emails, gap.message) {
+    if is_first_referrer(parent_ids, copies.emails, gap.message) {
       any kept in kept_gaps { kept.message == gap.message }
     }
   }
 
-  claim can_be_bridged(kept_parents, kept_gaps, missing_in(kept_gaps), heeded(messages, copies))
+  claim can_be_bridged(
+    kept_parents,
+    kept_gaps,
+    missing_in(kept_gaps),
+    messages,
+    heeded(parent_ids, copies),
+  )
 }
