@@ -491,6 +491,28 @@ test "word-for-word copies count, unless they end the case" with scenarios {
   })
 }
 
+test "an unrelated message doesn't reorder the list" with scenarios {
+  input = "message a\ntext A\nmessage b\ntext B\nmessage b\ntext B\n"
+  command = "rebuild --copies --most-first --show list"
+  with_tool(() => {
+    expect run_command(command, input: input).stdout == "a\nb\n"
+    expect run_command(command, input: "{input}message c\ntext C\n").stdout == "a\nb\nc\n"
+  })
+}
+
+test "a word-for-word copy never counts, but one with reordered paragraphs does" with scenarios {
+  input = "message notice\ntext Shut\nmessage notice\n> Shut\nmessage notice\ntext Shut\n"
+    + "message memo\ntext One\ntext Two\nmessage memo\ntext Two\ntext One\n"
+    + "message memo\ntext Two\ntext One\nmessage ask\ntext Ask\n"
+    + "message tell\nreferences ask\ntext Tell\n> Ask\n"
+    + "message thank\nreferences ask tell\ntext Thanks\n> Tell\n>> Ask\n"
+  stderr = "9 messages in 3 conversations: 3 to read, 0 missing, 0 loops cut, 4 copies\n"
+  with_tool(() => {
+    expect run_command("rebuild --copies --most-first --show list", input: input)
+      == CommandResult { stdout: "thank\nmemo\nnotice\n", stderr }
+  })
+}
+
 test "a made-up case can be rebuilt" with scenarios {
   with_tool(() => {
     made_up = run_command("make-up 5 --shape ring --seed 7").stdout
