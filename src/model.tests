@@ -490,24 +490,22 @@ test "no copy is lost, and a reader of the list sees all its text" (seed: u32, s
   }
 }
 
-// A message's count is the number of rows that the trees show as covered by it.
-fn Model.most_first(self) -> Text {
-  (trees, list) = @output().cut_text("Reading list\n")
-  names = (list else "").lines()
-    .sorted_by(name => -trees.lines().count(line => line.contains("(covered by {name})")))
-  names.map(name => "{name}\n").join("")
+fn is_word_for_word(messages: [Message], at: Int) -> Bool {
+  plain = messages.map(one => Message { ..one, references: without_repeats(one.references) })
+  plain[..at].has(plain[at])
 }
 
-// By rule 11, a case has the list that it had before any word-for-word copies were added at its
-// end.
-fn before_repeats(messages: [Message]) -> [Message] {
-  var plain =
-    messages.map(message => Message { ..message, references: without_repeats(message.references) })
-  while plain.pop() is some(last) {
-    if not plain.has(last) { return messages[..plain.size + 1] }
-  }
-
-  messages
+// A message's count is the number of rows that the trees show as covered by it, apart from those of
+// word-for-word copies.
+fn most_first(messages: [Message]) -> Text {
+  (trees, list) = Model(messages).output().cut_text("Reading list\n")
+  counted = List
+    .filled_by(messages.size, at => Int(at))
+    .filter(at => not is_word_for_word(messages, at))
+    .map(at => named(messages, at).name)
+  names = (list else "").lines()
+    .sorted_by(name => -counted.count(row => trees.contains("skip {row} (covered by {name})")))
+  names.map(name => "{name}\n").join("")
 }
 
 fn sorted_output(messages: [Message], show: Show, setup: Setup, with_copies: Bool) -> (Text, Text) {
@@ -528,7 +526,7 @@ fn random_case(seed: u32, with_copies: Bool) -> List<Message> {
 
 test "the sorted list is the model's, however the work is divided" (seed: u32, with_copies: Bool) {
   messages = random_case(seed, with_copies)
-  expected = Model(before_repeats(messages)).most_first()
+  expected = most_first(messages)
   for setup in Setup.all {
     expect sorted_output(messages, :list, setup, with_copies).0 == expected
   }
@@ -554,6 +552,28 @@ test "a word-for-word copy at the end of a case never changes the sorted list" (
   (expected, _) = sorted_output(messages, :list, setup, true)
   for message in messages {
     expect sorted_output(messages + [message], :list, setup, true).0 == expected
+  }
+}
+
+// Returns where each listed message is in the case, since its name may have a line number.
+fn listed_places(messages: [Message], setup: Setup, most_first: Bool) -> List<Int> {
+  names = List.filled_by(messages.size, at => named(messages, at).name)
+  (list, _) = output_of(case_text(messages), :list, setup.tuning, true, most_first)
+  list.lines().map(name => names.find(name) else panic("only messages are listed"))
+}
+
+test "a word-for-word copy anywhere after its original never changes the list or its order" (
+  seed: u32,
+  setup: Setup,
+  most_first: Bool,
+) {
+  messages = random_case(seed, true)
+  expected = listed_places(messages, setup, most_first)
+  var rng = random.stream(seed, 3)
+  for original, message in messages {
+    at = original + 1 + rng.below(messages.size - original)
+    expect listed_places(messages[..at] + [message] + messages[at..], setup, most_first)
+      == expected.map(place => place + Int(place >= at))
   }
 }
 
