@@ -1,7 +1,7 @@
 # Notes
 
 ## Open questions about the spec
-- With `--copies --most-first`, should word-for-word copies count? The trees show each as `covered by` something, so counting one at the end of a case could reorder the list, against rule 11. The rule is kept: the word-for-word copies that end a case don't count, and all others do. So they start to count once a new message is added after them. Never counting them would be steadier, and always counting them needs rule 11 to allow a change of order.
+None.
 
 ## Rules that must always hold
 1. I never miss any text: a message leaves the reading list only if one listed message has all its paragraphs and attachments.
@@ -14,7 +14,7 @@
 8. A case that stops partway through a line is never accepted, from a file or a pipe, at any size or thread count. Blanks after the last line feed don't count as a line.
 9. No message is ever hidden inside another's paragraph or attachment by a carriage return.
 10. Putting an extra copy of a reference earlier in its line never changes the output.
-11. With `--copies`, adding a word-for-word copy of any message at the end of a case never changes the reading list.
+11. With `--copies`, a word-for-word copy put anywhere after its original never changes the reading list or its order, apart from line numbers.
 12. No copy's text is lost: each has exactly one row, and is skipped only if one listed message has all its paragraphs and attachments.
 13. A case with no copies gives the same trees and list with `--copies` as without it.
 14. `--most-first` only reorders the reading list. It has the same lines, each once.
@@ -35,7 +35,7 @@
 - Two paragraphs are the same only when their bytes are, apart from the quote mark and blanks at either end.
 - Conversations are in the order of their first messages in the file, and without `--most-first` the reading list is in the order of the trees.
 - With `--most-first`, the listed message that the most rows show as `covered by` comes first, across the whole case. Equal counts keep the order of the trees. The counts aren't printed.
-- The word-for-word copies that end a case add to no count. Such a copy has an earlier message's identifier, `sent` text and references, and its paragraphs and attachments in the same order. Quote marks, blanks that don't count elsewhere and repeated references make no difference.
+- A word-for-word copy adds to no count, wherever it stands. Such a copy has an earlier message's identifier, `sent` text and references, and its paragraphs and attachments in the same order. Quote marks, blanks that don't count elsewhere and repeated references make no difference.
 - Side branches are in file order, with placeholders after messages. Of equally large branches, the last is the main one.
 - A message's own identifiers, which with `--copies` are all its email's, are ignored at the end of its line if that names anything else. So are their repeats earlier in the line, by rule 10. One that's only earlier in the line counts as any other reference, and can make a loop.
 - A line that names only its own message or email is a loop of one, and counts as having references. A loop of only placeholders is cut at the one that was needed first.

@@ -481,13 +481,13 @@ test "a copy that's covered counts" with scenarios {
   })
 }
 
-test "word-for-word copies count, unless they end the case" with scenarios {
+test "word-for-word copies don't count, whether or not they end the case" with scenarios {
   (note, offer) = ("message note\ntext N\n", "message offer\ntext Offer\n")
   command = "rebuild --copies --most-first --show list"
   with_tool(() => {
     expect run_command(command, input: "{note}{offer}{offer}{offer}").stdout == "note\noffer\n"
     expect run_command(command, input: "{note}{offer}{offer}message memo\n").stdout
-      == "offer\nnote\nmemo\n"
+      == "note\noffer\nmemo\n"
   })
 }
 

@@ -4,31 +4,37 @@ import ./case_file { joined, joined_lines_split }
 import ./cover { Judged, listed_rows }
 import ./layout { Row }
 
-// How many of the rows before `end` are skipped for row `cover`, and are among the case's first
-// `counted` messages.
-pub spec fn covered_count(rows: [Row], judged: Judged, counted: Int, cover: Int, end: Int) -> Int {
+// How many of the rows before `end` are skipped for row `cover`, and aren't word-for-word copies.
+pub spec fn covered_count(
+  rows: [Row],
+  judged: Judged,
+  is_repeat: [Bool],
+  cover: Int,
+  end: Int,
+) -> Int {
   range_list(0, min(end, rows.size)).count(
     at => at != cover
       and (judged.covers.get(at) is some(own) and own == cover)
-      and rows[at].node < counted
+      and is_repeat.get(rows[at].node) == false
   )
 }
 
-// Returns how many rows each listed one covers, in the order of the list. Only the case's first
-// `counted` messages add to that.
-pub fn count_covered(rows: [Row], judged: Judged, counted: Size) -> List<u32> {
+// Returns how many rows each listed one covers, in the order of the list. The messages that
+// `is_repeat` marks don't add to that.
+pub fn count_covered(rows: [Row], judged: Judged, is_repeat: [Bool]) -> List<u32> {
   claim result.size == listed_rows(rows, judged, rows.size).size
   claim every k, cover in listed_rows(rows, judged, rows.size) {
-    result[k] == covered_count(rows, judged, counted, cover, rows.size)
+    result[k] == covered_count(rows, judged, is_repeat, cover, rows.size)
   }
 
   var tallies = List.filled(rows.size, u32(0))
   for at, row in rows {
-    invariant tallies.size == rows.size
-      and every cover, tally in tallies { tally == covered_count(rows, judged, counted, cover, at) }
+    invariant tallies.size == rows.size and every cover, tally in tallies {
+      tally == covered_count(rows, judged, is_repeat, cover, at)
+    }
 
     cover = judged.covers[at]
-    if cover != at and row.node < counted { tallies[cover] += 1 }
+    if cover != at and not is_repeat[row.node] { tallies[cover] += 1 }
   }
 
   var counts = List<u32>()

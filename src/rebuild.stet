@@ -5,12 +5,12 @@ import ./copies { Copies, email_of, name_of }
 import ./forest { Forest }
 import ./layout { Row, are_nested }
 import ./links { are_ids_allowed, are_parents, heeded, ids_of, parent_ids_of }
-import ./repeats { count_before_repeats }
+import ./repeats { find_repeats }
 import ./roots { find_roots }
 import ./tuning { Tuning }
 
-// The order of the reading list. Only the case's first `counted` messages add to what one covers.
-pub type Order = as_in_trees | most_first(counted: Size)
+// The order of the reading list. `is_repeat` marks the messages that don't add to what one covers.
+pub type Order = as_in_trees | most_first(is_repeat: List<Bool>)
 
 // The forest is made of emails. Without `copies`, each node is one, and has the same number.
 pub type Rebuilt {
@@ -91,9 +91,9 @@ pub fn rebuild(
   order: Order = if not most_first {
     :as_in_trees
   } else if copies is some(known) {
-    :most_first(count_before_repeats(collection, known))
+    :most_first(find_repeats(collection, known))
   } else {
-    :most_first(collection.message_count)
+    :most_first(List.filled(collection.message_count, false))
   }
 
   parents = links.resolve(edit collection, copies, tuning) catch error {

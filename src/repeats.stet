@@ -1,5 +1,5 @@
-// Finds the word-for-word copies that end a case. Adding one mustn't change the reading list (rule
-// 11), so they can't have a say in its order.
+// Finds the word-for-word copies. Adding one mustn't change the reading list (rule 11), so they
+// can't have a say in its order.
 import parallel
 import ./collection { Collection, Node }
 import ./copies { Copies }
@@ -10,11 +10,16 @@ data Wording { record: [u8], sent: [u8], references: List<[u8]> }
 // A repeated reference counts only at its last place (rule 10), so this goes back along the line.
 fn different_references(line: [u8]) -> List<[u8]> { Set.of(line.words().list().reversed()).keys() }
 
-// Returns the last of an email's copies in the file that doesn't repeat an earlier one.
-fn last_original(nodes: [Node], collection: Collection, sent: [[u8]], references: [[u8]]) -> Node {
-  if nodes.size == 1 { return nodes[0] }
+// Returns those of an email's copies that repeat an earlier one.
+fn repeats_among(
+  nodes: [Node],
+  collection: Collection,
+  sent: [[u8]],
+  references: [[u8]],
+) -> List<Node> {
+  if nodes.size == 1 { return [] }
 
-  var seen = Set<Wording>(), last = nodes[0]
+  var seen = Set<Wording>(), repeats = List<Node>()
   for node in nodes.sorted() {
     record = collection.record(node)
     wording = Wording {
@@ -23,23 +28,28 @@ fn last_original(nodes: [Node], collection: Collection, sent: [[u8]], references
       references: different_references(references[node]),
     }
 
-    if seen.add(wording) { last = node }
+    if not seen.add(wording) { repeats.push(node) }
   }
 
-  last
+  repeats
 }
 
-// Returns how many messages come before those copies. Call it before the parents are found, since
+// Returns whether each message is a word-for-word copy. Call it before the parents are found, since
 // that frees the references.
-pub fn count_before_repeats(collection: Collection, copies: Copies) -> Size {
+pub fn find_repeats(collection: Collection, copies: Copies) -> List<Bool> {
   (senders, texts) = collection.sent_lines()
   var sent = List<[u8]>.filled(collection.message_count, "")
   for k, message in senders { sent[message] = texts[k] }
 
   references = collection.reference_lines()
-  lasts = parallel.filled_by(copies.email_count(), email => {
-    last_original(copies.nodes_of(email), collection, sent, references)
+  by_email = parallel.filled_by(copies.email_count(), email => {
+    repeats_among(copies.nodes_of(email), collection, sent, references)
   })
 
-  if lasts.max() is some(last) { Int(last) + 1 } else { 0 }
+  var is_repeat = List.filled(collection.message_count, false)
+  for repeats in by_email {
+    for message in repeats { is_repeat[message] = true }
+  }
+
+  is_repeat
 }

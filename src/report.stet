@@ -197,8 +197,8 @@ fn draw_batch(rebuilt: Rebuilt, batch: Int, show: Show, tuning: Tuning) -> Drawn
       draw_trees(rebuilt, rows, judged, rebuilt.forest.firsts[batch])
     },
     list,
-    covered: if rebuilt.order is :most_first(counted) {
-      count_covered(rows, judged, counted)
+    covered: if rebuilt.order is :most_first(is_repeat) {
+      count_covered(rows, judged, is_repeat)
     } else {
       []
     },

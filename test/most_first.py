@@ -46,10 +46,12 @@ for shape in ["mixed", "ring"]:
     once, _ = run("make-up", "100000", "--shape", shape)
     check(once)
 
-    # Word-for-word copies count only if something new follows them.
-    copies = b"\n".join(message + b"\n" for message in once.split(b"\n\n")[:-1:2])
-    check(once + copies + b"message new\n", "--copies")
+    # A copy counts unless it's word for word, wherever it stands.
+    copied = once.split(b"\n\n")[:-1:2]
+    check(once + b"".join(message + b"\nsent again\n" for message in copied), "--copies")
+    copies = b"".join(message + b"\n" for message in copied)
     assert list_with_copies(once + copies) == list_with_copies(once)
+    assert list_with_copies(once + copies + b"message new\n") == list_with_copies(once + b"message new\n")
 
 # A million messages share one identifier, and each is repeated.
 namesakes = b"".join(b"message a\ntext %d\n" % n for n in range(500_000))
