@@ -1,0 +1,62 @@
+#!/usr/bin/env python3
+"""Times cases whose messages share a footer, against the same with that footer joined up."""
+import os
+import random
+import subprocess
+
+PROGRAM = os.environ["PROGRAM"]
+rng = random.Random(1)
+
+
+def alerts(count):
+    for _ in range(count):
+        text = f"text host {rng.randrange(200)}\ntext check {rng.randrange(50)}\ntext load {rng.randrange(100)}\n"
+        yield "message a\n", text + rng.choice(["", "text Banner\n"])
+
+
+def chain(count):
+    for n in range(count):
+        yield f"message m{n}\nreferences m{n - 1}\n", "".join(f"text {k}\n" for k in range(60) if rng.random() < 0.5)
+
+
+def footer(name, size):
+    """Returns a footer's paragraphs, and the same joined into two, on as many lines.
+
+    An email's rows are in order of size, so a footer has to stay larger than a banner.
+    """
+    first, *others = [f"{name} {k}" for k in range(size)]
+    split = "".join(f"text {one}\n" for one in [first, *others])
+    return split, f"text {first}\ntext {' '.join(others)}" + "\n" * len(others)
+
+
+NO_FOOTER = ("", "")
+
+
+def rebuild(messages):
+    """Returns the output and the processor's time, which the scripts beside this one affect less."""
+    with open("case", "w") as file:
+        file.writelines(messages)
+    before = os.times()
+    ended = subprocess.run([PROGRAM, "rebuild", "--copies", "case"], capture_output=True, check=True)
+    after = os.times()
+    os.remove("case")
+    seconds = after.children_user + after.children_system - before.children_user - before.children_system
+    return (ended.stdout, ended.stderr), seconds
+
+
+def check(name, messages, footer_of, limit, usual):
+    """The joined case takes `usual` seconds. On a machine where it takes longer, `limit` grows to match."""
+    parts = [(head, text, footer_of(n)) for n, (head, text) in enumerate(messages)]
+    expected, joined_seconds = rebuild(head + text + joined for head, text, (_, joined) in parts)
+    output, seconds = rebuild(head + text + split for head, text, (split, _) in parts)
+    print(f"{name}: {seconds:.2f} s, and {joined_seconds:.2f} s joined", flush=True)
+    assert output == expected, f"{name}: the answer depends on how the footer is divided"
+    assert seconds < limit * max(1, joined_seconds / usual), f"{name}: too slow"
+
+
+def nearly_always(one):
+    return lambda _: one if rng.randrange(1000) else NO_FOOTER
+
+
+check("a chain", chain(20_000), nearly_always(footer("footer", 64)), limit=2, usual=0.1)
+check("a million alerts", alerts(1_000_000), nearly_always(footer("footer", 30)), limit=15, usual=3)
