@@ -44,11 +44,12 @@ def rebuild(messages):
     return (ended.stdout, ended.stderr), seconds
 
 
-def check(name, messages, footer_of, limit, usual):
+def check(name, messages, footer_of, limit, usual, leads=False):
     """The joined case takes `usual` seconds. On a machine where it takes longer, `limit` grows to match."""
     parts = [(head, text, footer_of(n)) for n, (head, text) in enumerate(messages)]
-    expected, joined_seconds = rebuild(head + text + joined for head, text, (_, joined) in parts)
-    output, seconds = rebuild(head + text + split for head, text, (split, _) in parts)
+    (output, seconds), (expected, joined_seconds) = (
+        rebuild(head + (forms[k] + text if leads else text + forms[k]) for head, text, forms in parts) for k in [0, 1]
+    )
     print(f"{name}: {seconds:.2f} s, and {joined_seconds:.2f} s joined", flush=True)
     assert output == expected, f"{name}: the answer depends on how the footer is divided"
     assert seconds < limit * max(1, joined_seconds / usual), f"{name}: too slow"
@@ -57,6 +58,26 @@ def check(name, messages, footer_of, limit, usual):
 def nearly_always(one):
     return lambda _: one if rng.randrange(1000) else NO_FOOTER
 
+
+def ways_to_share(count, size):
+    """Returns some ways to choose each message's footer."""
+    ours, theirs = footer("ours", size), footer("theirs", size)
+    change = rng.randrange(count // 4, 3 * count // 4)
+    return {
+        "in all": lambda _: ours,
+        "in nearly all": nearly_always(ours),
+        "in half": lambda _: rng.choice([ours, NO_FOOTER]),
+        "one of two": lambda _: rng.choice([ours, theirs]),
+        "changed partway": lambda n: ours if n < change else theirs,
+        "added partway": lambda n: NO_FOOTER if n < change else ours,
+        "dropped partway": lambda n: ours if n < change else NO_FOOTER,
+    }
+
+
+for size in [rng.randrange(50, 64), rng.randrange(65, 130)]:
+    for way, footer_of in ways_to_share(20_000, size).items():
+        leads = rng.random() < 0.5
+        check(f"a chain, {size} paragraphs {way}", chain(20_000), footer_of, limit=2, usual=0.1, leads=leads)
 
 check("a chain", chain(20_000), nearly_always(footer("footer", 64)), limit=2, usual=0.1)
 check("a million alerts", alerts(1_000_000), nearly_always(footer("footer", 30)), limit=15, usual=3)
