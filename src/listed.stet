@@ -36,6 +36,14 @@ inline fn Holders.push(edit self, holding: Holding) {
   }
 }
 
+fn Holders.sign(edit self, signatures: [u64]) {
+  match edit self {
+    :nobody => {}
+    :one(only) => only[0].signature = signatures[only[0].entry]
+    :several(all) => for edit holding in all { holding.signature = signatures[holding.entry] }
+  }
+}
+
 // The first entry at or after `row` that has all of some set of items is at `found_row`.
 data Search { row: Int, found_row: Int }
 
@@ -81,6 +89,9 @@ pub type Listed {
   held: List<Int> = [],
   holders: List<Holders> = [],  // for each item
   searches: Map<List<Int>, Search> = Map(),
+  marks: List<u64> = [],  // for each item that was known when they were last chosen
+  waste: Int = 0,  // the items of a set, for each entry that had its signature but didn't hold it
+  marked_waste: Int = 0,  // what that was when the marks were last chosen
   first_peer: Size = 0,
   remembered_end: Size = 0,  // the peers before this are in `searches`
   pub readonly listings: ProofOnly<List<Listing>> = proof_only([]),  // for each entry
@@ -95,7 +106,9 @@ pub type Listed {
   claim every listing in @listings {
     every item in listing.items { 0 <= item < @holders.size }
   }
-  claim every item, holders in @holders { are_holders(holders, item, @listings, @listings.size) }
+  claim every item, holders in @holders {
+    are_holders(holders, item, @listings, @marks, @listings.size)
+  }
   // A remembered search is never stale.
   claim every items, search in @searches {
     @latest_row <= search.row <= search.found_row
@@ -124,19 +137,36 @@ pub fn Listed.clear(edit self) {
   @entries.clear()
   @held.clear()
   @holders.clear()
+  @marks.clear()
+  @waste = 0
+  @marked_waste = 0
   @first_peer = 0
   @remembered_end = 0
   if not @searches.is_empty() { @searches = Map() }
 }
 
-// Sets a bit for each item. An entry that lacks one of a set's bits can't hold that set.
-fn signature_of(items: [Int]) -> u64 {
-  claim is_signature(result, items)
+// Joins the items' marks. An entry that lacks one of a set's bits can't hold that set. An item
+// that's newer than the marks gets a bit by its number.
+fn signature_of(items: [Int], marks: [u64]) -> u64 {
+  claim is_signature(result, items, marks)
 
   var signature: u64 = 0
-  for item in items { signature |= u64(1) << (item & 63) }
+  for item in items { signature |= marks.get(item) else (u64(1) << (item & 63)) }
 
   signature
+}
+
+// Any marks give the same covers, but a long footer that had a bit for each paragraph would fill
+// every signature. So an item that nearly all entries hold gets none, and those that seem to have
+// the same holders share one.
+fn choose_marks(all: [Holders], entry_count: Size) -> List<u64> {
+  var groups = Map<(Size, u64), Int>()
+  all.map(holders => {
+    holdings = holders.holdings()
+    if 8 * holdings.size > 7 * entry_count { return 0 }
+    key = (holdings.size, holdings.sum(holding => u64(holding.entry)))
+    u64(1) << (groups.get_or_insert(key, groups.size) & 63)
+  })
 }
 
 fn holds_all(held: [Int], wanted: [Int]) -> Bool {
@@ -146,13 +176,29 @@ fn holds_all(held: [Int], wanted: [Int]) -> Bool {
 
   claim if held.is_sorted() and every item in wanted { held.has(item) } { result }
 
-  wanted.all(item => {
+  // Common items were seen first and have low numbers, so a high one is the likeliest to be absent.
+  for item in reverse wanted {
     at = held.partition_point(other => other < item)
-    at < held.size and held[at] == item
-  })
+    if at == held.size or held[at] != item { return false }
+  }
+
+  true
 }
 
 fn Listed.items_of(self, entry: Int) -> [Int] { @held[@entries[entry].start..@entries[entry].end] }
+
+// Chooses the marks again, once they've let enough failed comparisons through to pay for it. The
+// waste has to double each time, since in some conversations no marks would help.
+fn Listed.renew_marks(edit self) {
+  claim @listings == old @listings and @latest_row == old @latest_row
+
+  if @waste <= 2 * @marked_waste + @held.size { return }
+  marks = choose_marks(@holders, @entries.size)
+  signatures = List.filled_by(@entries.size, entry => signature_of(@items_of(entry), marks))
+  for edit holders in @holders { holders.sign(signatures) }
+  @marks = marks
+  @marked_waste = @waste
+}
 
 // Remembering a peer takes about as long as trying this many holders.
 const holders_per_peer = 64
@@ -171,13 +217,13 @@ fn Listed.remember_peers(edit self, holder_count: Size) {
 }
 
 // Tries each holder of the rarest item, down to where the last search for these items began.
-fn Listed.search(self, end: Int, items: [Int], rarest: Int) -> Int? {
+fn Listed.search(self, end: Int, items: [Int], rarest: Int, edit waste: Int) -> Int? {
   proved require items.has(rarest) and is_ascending(items)
   claim is_first_cover(@listings, end, items, result)
 
   earlier = @searches.get(items) else Search { row: end, found_row: end }
 
-  signature = signature_of(items)
+  signature = signature_of(items, @marks)
   holdings = @holders[rarest].holdings()
 
   // A peer that's no larger than the set would have to equal it, and so be in `earlier`.
@@ -199,9 +245,9 @@ fn Listed.search(self, end: Int, items: [Int], rarest: Int) -> Int? {
     }
 
     if holding.row >= min(earlier.row, end) { break }
-    if (signature & ~holding.signature) == 0 and holds_all(@items_of(holding.entry), items) {
-      return Int(holding.row)
-    }
+    if (signature & ~holding.signature) != 0 { continue }
+    if holds_all(@items_of(holding.entry), items) { return Int(holding.row) }
+    waste += items.size
   }
 
   if earlier.found_row < end { earlier.found_row } else { none }
@@ -253,7 +299,12 @@ pub fn Listed.add(edit self, row: Int, edit items: List<Int>) {
   items.sort()
   items.dedup()
   spec listings = @listings + [Listing { row, items }]
-  holding = Holding { entry: u32(@entries.size), row: u32(row), signature: signature_of(items) }
+  holding = Holding {
+    entry: u32(@entries.size),
+    row: u32(row),
+    signature: signature_of(items, @marks),
+  }
+
   for at, item in items {
     invariant every done in items[..at] { 0 <= done < @holders.size }
     invariant every other, holders in @holders {
@@ -261,6 +312,7 @@ pub fn Listed.add(edit self, row: Int, edit items: List<Int>) {
         holders,
         other,
         listings,
+        @marks,
         if items[..at].has(other) { listings.size } else { listings.size - 1 },
       )
     }
@@ -307,7 +359,10 @@ pub fn Listed.cover_or_add(edit self, row: Int, end: Int, edit items: List<Int>)
   rarest =
     items.min_by(item => @holders[item].holdings().size) else panic("an empty set needs no search")
   @remember_peers(@holders[rarest].holdings().size)
-  cover = @search(end, items, rarest)
+  @renew_marks()
+  var waste = 0
+  cover = @search(end, items, rarest, edit waste)
+  @waste += waste
   if cover is none { @add(row, edit items) }
 
   // A set such as "Thanks" and a signature can come up again and again, so each search is

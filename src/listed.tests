@@ -77,3 +77,19 @@ test "it agrees with a scan when peers are passed over" {
 
   expect covers_by_index(rows) == covers_by_scanning(rows)
 }
+
+// Marks are only chosen once many comparisons have failed, so this needs a footer that fills the
+// signatures. It changes partway, so that they're chosen again with new items.
+test "it agrees with a scan when the sets share long footers" {
+  var rng = random.new(each(0..4))
+  loss = each(0.0, 0.01)
+  count = 400
+  rows = List.filled_by(count, row => {
+    first = if row < count / 2 { 100 } else { 200 }
+    footer = List.filled_by(70, k => first + k).filter(_ => not rng.chance(loss))
+    own = List.filled_by(1 + rng.below(12), _ => rng.below(24))
+    (if rng.chance(0.05) { own } else { own + footer }, count - 1 - row)
+  })
+
+  expect covers_by_index(rows) == covers_by_scanning(rows)
+}

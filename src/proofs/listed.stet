@@ -1,9 +1,11 @@
 // What the index's lists mean.
 part of listed
 
-spec fn is_signature(signature: u64, items: [Int]) -> Bool {
+spec fn mark_of(item: Int, marks: [u64]) -> u64 { marks.get(item) else (u64(1) << (item & 63)) }
+
+spec fn is_signature(signature: u64, items: [Int], marks: [u64]) -> Bool {
   every bit in 0..64 {
-    has_bit(signature, bit) == any item in items { (item & 63) == bit }
+    has_bit(signature, bit) == any item in items { has_bit(mark_of(item, marks), bit) }
   }
 }
 
@@ -30,14 +32,20 @@ spec fn are_listings(entries: [Entry], held: [Int], listings: [Listing]) -> Bool
 }
 
 // Whether these are just those of the first `count` entries that hold `item`, in order.
-spec fn are_holders(holders: Holders, item: Int, listings: [Listing], count: Int) -> Bool {
+spec fn are_holders(
+  holders: Holders,
+  item: Int,
+  listings: [Listing],
+  marks: [u64],
+  count: Int,
+) -> Bool {
   holdings = holders.holdings()
   count <= listings.size
     and (every at, holding in holdings {
       holding.entry < count
         and holding.row == listings[holding.entry].row
         and listings[holding.entry].items.has(item)
-        and is_signature(holding.signature, listings[holding.entry].items)
+        and is_signature(holding.signature, listings[holding.entry].items, marks)
         and every earlier in 0..at { holdings[earlier].entry < holding.entry }
     })
     and (every entry in 0..count {
