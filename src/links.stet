@@ -56,6 +56,7 @@ spec fn is_found(messages: [Message], id: [u8], node: Node) -> Bool {
 // The messages that are present, by identifier.
 type Present { collection: read Collection, copies: read Copies?, index: IdTable, tuning: Tuning }
   claim @collection.messages.size < no_node and are_namesakes_copies(@collection.messages, @copies)
+  claim if @copies is some(known) { known.emails.size == @collection.messages.size }
   claim every message in @collection.messages {
     any node, first in @collection.messages {
       first.id == message.id and @index.has(hash_of(message.id, @tuning.hash_mask), Node(node))
@@ -71,6 +72,11 @@ spec fn Present.parent_ids(self) -> List<List<u8>?> { parent_ids_of(@collection.
 
 // Whether what a reference leads to is the message itself, or another copy of its email.
 inline fn Present.is_own(self, message: Node, found: Node) -> Bool {
+  proved require message < @collection.messages.size
+  proved require found == no_node or found < @collection.messages.size
+  claim result == (found != no_node and email_of(@copies, found) == email_of(@copies, message))
+  claim never panics
+
   known = @copies else return found == message
   found != no_node and known.emails[found] == known.emails[message]
 }
@@ -168,6 +174,14 @@ fn measure_gap(
   // Some mailers end the line with the message's own identifier. That's ignored if there's any
   // other, and so are its repeats, which count only at their last place.
   last = nodes.find_last_where(node => not present.is_own(message, node)) else nodes.size - 1
+  spec messages = present.collection.messages
+  prove every at, id in ids {
+    is_own_id(messages, present.copies, message, id)
+      == (nodes[at] != no_node
+        and email_of(present.copies, nodes[at]) == email_of(present.copies, message))
+  }
+
+  proof parent_id_is_at(messages, present.copies, message, last)
   ignored = Set.of(nodes[last + 1..])
   var gap = Gap { message, size: 0, ancestor: no_node, ids: proof_only([]) }
   for at in reverse 0..last + 1 {

@@ -37,6 +37,8 @@ inline fn Holders.push(edit self, holding: Holding) {
 }
 
 fn Holders.sign(edit self, signatures: [u64]) {
+  claim are_signed(@holdings(), (old self).holdings(), signatures)
+
   match edit self {
     :nobody => {}
     :one(only) => only[0].signature = signatures[only[0].entry]
@@ -195,7 +197,27 @@ fn Listed.renew_marks(edit self) {
   if @waste <= 2 * @marked_waste + @held.size { return }
   marks = choose_marks(@holders, @entries.size)
   signatures = List.filled_by(@entries.size, entry => signature_of(@items_of(entry), marks))
-  for edit holders in @holders { holders.sign(signatures) }
+  prove every entry, signature in signatures {
+    is_signature(signature, @listings[entry].items, marks)
+  }
+
+  for item in 0..@holders.size {
+    invariant @holders.size == old @holders.size
+    invariant every other, holders in @holders {
+      are_holders(
+        holders,
+        other,
+        @listings,
+        if other < item { marks } else { @marks },
+        @listings.size,
+      )
+    }
+
+    spec before = @holders[item]
+    @holders[item].sign(signatures)
+    proof signed_are_holders(before, @holders[item], item, @listings, @marks, marks, signatures)
+  }
+
   @marks = marks
   @marked_waste = @waste
 }

@@ -101,7 +101,13 @@ pub fn rebuild(
   }
 
   forest = if edit copies is some(known) {
+    spec before = known
     known.add_placeholders(parents.size)
+    proof links.later_emails_change_nothing(
+      collection.messages[..collection.message_count],
+      before,
+      known,
+    )
     forest_of(known.email_parents(parents), tuning)
   } else {
     forest_of(parents, tuning)

@@ -247,3 +247,34 @@ proof fn heeded_are_linked(
     heeded(parent_ids, copies),
   )
 }
+
+proof fn parent_id_is_at(messages: [Message], copies: Copies?, node: Int, last: Int) {
+  require 0 <= node < messages.size, 0 <= last < messages[node].reference_list().size
+  require every id in messages[node].reference_list()[last + 1..] {
+    is_own_id(messages, copies, node, id)
+  }
+
+  require not is_own_id(messages, copies, node, messages[node].reference_list()[last])
+    or (last == messages[node].reference_list().size - 1
+      and every id in messages[node].reference_list() { is_own_id(messages, copies, node, id) })
+  claim parent_ids_of(messages, copies)[node] == messages[node].reference_list()[last]
+}
+
+// Giving the placeholders their emails doesn't change what any message replies to.
+pub proof fn later_emails_change_nothing(messages: [Message], before: Copies, after: Copies) {
+  require messages.size <= before.emails.size, before.emails.is_prefix_of(after.emails)
+  claim heeded(parent_ids_of(messages, before), before)
+    == heeded(parent_ids_of(messages, after), after)
+
+  prove every node, message in messages {
+    every id in message.reference_list() {
+      is_own_id(messages, before, node, id) == is_own_id(messages, after, node, id)
+    }
+  }
+
+  prove every node in 0..messages.size {
+    parent_id(messages, before, node) == parent_id(messages, after, node)
+  }
+
+  prove parent_ids_of(messages, before) == parent_ids_of(messages, after)
+}

@@ -54,3 +54,31 @@ spec fn are_holders(
       }
     })
 }
+
+// Whether `after` is `before`, with each entry's new signature.
+spec fn are_signed(after: [Holding], before: [Holding], signatures: [u64]) -> Bool {
+  after.size == before.size and every at, holding in before {
+    after[at].entry == holding.entry
+      and after[at].row == holding.row
+      and signatures.get(holding.entry) == after[at].signature
+  }
+}
+
+proof fn signed_are_holders(
+  before: Holders,
+  after: Holders,
+  item: Int,
+  listings: [Listing],
+  old_marks: [u64],
+  marks: [u64],
+  signatures: [u64],
+) {
+  require are_holders(before, item, listings, old_marks, listings.size)
+  require are_signed(after.holdings(), before.holdings(), signatures),
+    signatures.size == listings.size
+  require every entry, signature in signatures {
+    is_signature(signature, listings[entry].items, marks)
+  }
+
+  claim are_holders(after, item, listings, marks, listings.size)
+}
