@@ -174,14 +174,7 @@ fn measure_gap(
   // Some mailers end the line with the message's own identifier. That's ignored if there's any
   // other, and so are its repeats, which count only at their last place.
   last = nodes.find_last_where(node => not present.is_own(message, node)) else nodes.size - 1
-  spec messages = present.collection.messages
-  prove every at, id in ids {
-    is_own_id(messages, present.copies, message, id)
-      == (nodes[at] != no_node
-        and email_of(present.copies, nodes[at]) == email_of(present.copies, message))
-  }
-
-  proof parent_id_is_at(messages, present.copies, message, last)
+  proof parent_id_is_at(present.collection.messages, present.copies, message, last)
   ignored = Set.of(nodes[last + 1..])
   var gap = Gap { message, size: 0, ancestor: no_node, ids: proof_only([]) }
   for at in reverse 0..last + 1 {
@@ -432,10 +425,6 @@ fn link_emails_once(
 
   var positions = List.filled_by(gaps.size, k => Int(k)).filter(k => is_heeded[gaps[k].message])
   positions.sort_by_int(k => copies.emails[gaps[k].message])
-  prove every k, gap in gaps {
-    if is_heeded[gap.message] { positions.has(k) }
-  }
-
   (kept, ids) = pick_gaps(gaps, missing, positions)
   proof heeded_are_linked(messages, parent_ids, copies, old parents, gaps, parents, kept)
   (kept, ids)

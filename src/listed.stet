@@ -202,7 +202,6 @@ fn Listed.renew_marks(edit self) {
   }
 
   for item in 0..@holders.size {
-    invariant @holders.size == old @holders.size
     invariant every other, holders in @holders {
       are_holders(
         holders,

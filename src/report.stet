@@ -4,7 +4,7 @@
 import cores
 import ./buffer { Buffer }
 import ./case_file { joined }
-import ./cover { Judged, is_full_reply, judge, listed_rows }
+import ./cover { Judged, is_full_reply, is_listed, judge, listed_rows }
 import ./layout { Row }
 import ./most_first { count_covered, sort_lines }
 import ./rebuild { Rebuilt }
@@ -173,6 +173,11 @@ fn draw_batch(rebuilt: Rebuilt, batch: Int, show: Show, tuning: Tuning) -> Drawn
   spec positions = listed_rows(rows, judged, rows.size)
   prove every at, row in rows {
     row.node >= rebuilt.collection.message_count or positions.has(judged.covers[at])
+  } by {
+    // A listed message is its own cover, so either way the cover is on the list.
+    own = Int(judged.covers[at])
+    prove row.node >= rebuilt.collection.message_count
+      or is_listed(rows, rebuilt.collection, judged.covers, own)
   }
 
   prove every at, row in rows {

@@ -272,9 +272,5 @@ pub proof fn later_emails_change_nothing(messages: [Message], before: Copies, af
     }
   }
 
-  prove every node in 0..messages.size {
-    parent_id(messages, before, node) == parent_id(messages, after, node)
-  }
-
   prove parent_ids_of(messages, before) == parent_ids_of(messages, after)
 }
