@@ -1,7 +1,8 @@
 # Notes
 
 ## Open questions about the spec
-None.
+- Should copies be matched by their last references once their own identifiers are dropped? They're compared as written, as the ticket says. So if a mailer names each message last in its own line, two copies under different identifiers stay two emails, and both are listed.
+- Should a copy whose line names only its own email give way to a later copy that names a parent? An email uses its first copy that has any references, so it's then a loop of one.
 
 ## Rules that must always hold
 1. I never miss any text: a message leaves the reading list only if one listed message has all its paragraphs and attachments.
@@ -48,5 +49,6 @@ None.
 - Only one of a line's faults is named: a carriage return if it has one inside it, then a missing line feed, and then any other.
 - At either end of a line, and after the last line feed, the blanks are spaces, tabs, carriage returns and form feeds.
 - Nothing is printed on standard output for a case that's refused, or for an empty one.
+- A shared footer mustn't make a case slow, even if one message in a thousand lacks it. README.md's million alerts have to take under 15 s with one of 30 paragraphs, and its chain of 20,000 under 2 s with one of 64.
 - Finding covers is always exact, even where that takes minutes, as for a million contrived mixes of a few common paragraphs.
 - A case can have at most 4,294,967,294 messages and missing references together, since they're numbered in 32 bits. Each mention of a missing one counts, unless it's in a copy's ignored references.
