@@ -66,7 +66,7 @@ fn highest_first(counts: [u32]) -> List<Int> {
 pub fn sort_lines(list: [u8], counts: [u32]) -> List<u8> {
   claim result == joined(highest_first(counts).map(at => list.line_list().get(at) else []))
 
-  // Rule 14: no line is lost, repeated or changed.
+  // Rule 13: no line is lost, repeated or changed.
   claim is_permutation(lines_in(result), list.line_list())
 
   names = list.lines()

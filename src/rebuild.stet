@@ -116,7 +116,7 @@ pub fn rebuild(
   Rebuilt { collection, copies, parents, forest, order }
 }
 
-// Rules 3 and 12: each node in a batch has exactly one row, where it belongs, and no other has any.
+// Rule 3: each node in a batch has exactly one row, where it belongs, and no other has any.
 pub spec fn Rebuilt.are_rows_of(self, batch: Int, rows: [Row]) -> Bool {
   known = @copies else return @forest.are_rows_of(batch, rows)
   are_nested(rows)
