@@ -47,7 +47,9 @@ test "an empty case has no conversations" with scenarios {
 
 test "bad input is refused, and nothing is printed" with scenarios {
   with_tool(() => {
-    expect run_command("rebuild absent") == refusal(2, "\"absent\": no such file or folder")
+    expect run_command("rebuild absent.txt") == refusal(2, "\"absent.txt\": no such file or folder")
+    expect run_command("rebuild", input: "\ntext Hello\nmessage a\ntext Offer\n")
+      == refusal(1, "line 2: this comes before the first message line")
     expect run_command("rebuild", input: "message a\nattachment x\n")
       == refusal(1, "line 2: an attachment needs a fingerprint and a name")
     expect run_command("rebuild", input: "message a\nmessage b\nmessage a\n")
@@ -86,6 +88,77 @@ test "carriage returns at either end of a line are harmless" with scenarios {
   stderr = "2 messages in 1 conversation: 1 to read, 0 missing, 0 loops cut\n"
   with_tool(() => {
     expect run_command("rebuild", input: input) == CommandResult { stdout, stderr }
+  })
+}
+
+test "rearranged quotes cover a message, but a spaced quote mark or a changed name doesn't"
+    with scenarios {
+  quotes = "> No\n> > Two\n>> One\n"
+  input = "\u{feff}message a\ntext One\ntext Two\nattachment 9f \t my deal.pdf\n"
+    + "message b\nreferences a\ntext No\n> Two\n> One\nattachment 9f my deal.pdf\n"
+    + "message c\nreferences b\n{quotes}attachment 9f my deal.pdf\n"
+    + "message d\nreferences c\n{quotes}attachment 9f my  deal.pdf\n"
+  stdout =
+    "Conversation 1\nskip a (covered by b)\nread b\nread c\nread d\n\nReading list\nb\nc\nd\n"
+  stderr = "4 messages in 1 conversation: 3 to read, 0 missing, 0 loops cut\n"
+  with_tool(() => {
+    expect run_command("rebuild", input: input) == CommandResult { stdout, stderr }
+  })
+}
+
+test "a replier's own words cover a message, and one without references starts a conversation"
+    with scenarios {
+  input = "message a\ntext I approve\nmessage b\nreferences a\ntext I approve\n"
+    + "message c\nreferences a\ntext I approve\nmessage d\ntext No\n> I approve\n"
+    + "message e\nreferences a d\ntext Why\n> No\n>> I approve\n"
+  stdout = """
+    Conversation 1
+    skip a (covered by b)
+    ├─ read b
+    read c
+
+    Conversation 2
+    skip d (covered by e)
+    read e
+
+    Reading list
+    b
+    c
+    e
+
+    """
+  stderr = "5 messages in 2 conversations: 3 to read, 0 missing, 0 loops cut\n"
+  with_tool(() => {
+    expect run_command("rebuild", input: input) == CommandResult { stdout, stderr }
+  })
+}
+
+test "a loop of placeholders is cut at the first needed, and a placeholder's branch comes later"
+    with scenarios {
+  input = "message b\nreferences y x\ntext B\nmessage c\nreferences x y\ntext C\n"
+    + "message r\ntext R\nmessage s\nreferences r g\ntext S\nmessage t\nreferences r\ntext T\n"
+    + "message u\nreferences r\ntext U\nmessage v\nreferences u\ntext V\n"
+    + "message w\nreferences v\ntext W\n"
+  stdout = """
+    Conversation 1
+    missing x (loop cut, replies to y)
+    ├─ read b
+    missing y
+    read c
+
+    Conversation 2
+    read r
+    ├─ read t
+    ├─ missing g
+    │  read s
+    read u
+    read v
+    read w
+
+    """
+  stderr = "8 messages in 2 conversations: 8 to read, 3 missing, 1 loop cut\n"
+  with_tool(() => {
+    expect run_command("rebuild --show trees", input: input) == CommandResult { stdout, stderr }
   })
 }
 
@@ -271,6 +344,39 @@ test "answers to different questions are matched by their last references" with 
   with_tool(() => {
     expect run_command("rebuild --copies --show trees", input: input)
       == CommandResult { stdout, stderr }
+  })
+}
+
+test "last references are compared as written, so copies that name themselves stay apart"
+    with scenarios {
+  input = "message a\ntext Offer\nmessage b\nreferences a b\nsent Bo 10:00\ntext Yes\n> Offer\n"
+    + "message b2\nreferences a b2\nsent Bo 10:00\ntext Yes\n> Offer\n"
+  stdout = "Conversation 1\nskip a (covered by b)\n├─ read b\nread b2\n\nReading list\nb\nb2\n"
+  stderr = "3 messages in 1 conversation: 2 to read, 0 missing, 0 loops cut, 0 copies\n"
+  with_tool(() => {
+    expect run_command("rebuild --copies", input: input) == CommandResult { stdout, stderr }
+  })
+}
+
+test "an email uses its first copy with references, even if those name only itself" with scenarios {
+  input = "message a\ntext Offer\nmessage b\nreferences b\ntext Yes\n> Offer\n"
+    + "message b\nreferences a\ntext Yes\n> Offer\n"
+  stdout = """
+    Conversation 1
+    read a
+
+    Conversation 2
+    skip b at line 7 (covered by b) (loop cut, replies to b)
+    read b (same email as above)
+
+    Reading list
+    a
+    b
+
+    """
+  stderr = "3 messages in 2 conversations: 2 to read, 0 missing, 1 loop cut, 1 copy\n"
+  with_tool(() => {
+    expect run_command("rebuild --copies", input: input) == CommandResult { stdout, stderr }
   })
 }
 
@@ -510,6 +616,19 @@ test "a word-for-word copy never counts, but one with reordered paragraphs does"
   with_tool(() => {
     expect run_command("rebuild --copies --most-first --show list", input: input)
       == CommandResult { stdout: "thank\nmemo\nnotice\n", stderr }
+  })
+}
+
+test "a copy with another identifier or sent text counts, but not one that's only written otherwise"
+    with scenarios {
+  input = "message note\ntext N\nmessage memo\nreferences x y\nsent Ann 9:00\ntext M\n"
+    + "message memo\nsent  Ann 9:00 \nreferences y x \t y\n>> M\n"
+    + "message offer\nsent Bo 9:00\ntext O\nmessage offer2\nsent Bo 9:00\ntext O\n"
+    + "message bid\nsent Cy 9:00\ntext B\nmessage bid\nsent Cy 9:01\ntext B\nmessage bid\ntext B\n"
+  stderr = "8 messages in 4 conversations: 4 to read, 2 missing, 0 loops cut, 4 copies\n"
+  with_tool(() => {
+    expect run_command("rebuild --copies --most-first --show list", input: input)
+      == CommandResult { stdout: "bid\noffer\nnote\nmemo\n", stderr }
   })
 }
 
