@@ -73,13 +73,6 @@ pub proof fn root_is_reached(parents: [Node], node: Int, steps: Int, lap: Int) {
   claim is_root_of(parents, node, climb(parents, node, steps))
 }
 
-pub proof fn top_is_root(parents: [Node], node: Int, steps: Int) {
-  require steps >= 0, is_top(parents, climb(parents, node, steps))
-  claim is_root_of(parents, node, climb(parents, node, steps))
-
-  root_is_reached(parents, node, steps, 1)
-}
-
 // Whether a climb of this many steps ends at a node that it has already passed.
 pub spec fn has_lapped(parents: [Node], node: Int, steps: Int) -> Bool {
   any earlier in 0..steps { climb(parents, node, earlier) == climb(parents, node, steps) }

@@ -5,7 +5,7 @@ import ./buffer { Buffer }
 import ./case_file { Message, joined, messages_in }
 import ./counting
 import ./id_table { Batch, hashes_in }
-import ./segment { Packed, Run, Segment, Span, are_records, hashes_of, count_in, references_of }
+import ./segment { Packed, Run, Segment, Span, hashes_of, count_in, references_of }
 import ./tuning { Tuning }
 import ./wide
 

@@ -11,10 +11,6 @@ pub spec fn cursor_of(keys: [Int], key: Int, at: Int) -> Int {
 
 pub spec fn place_of(keys: [Int], at: Int) -> Int { cursor_of(keys, keys.get(at) else 0, at) }
 
-pub proof fn groups_adjoin(keys: [Int], key: Int) {
-  claim start_of(keys, key + 1) == start_of(keys, key) + keys.count(other => other == key)
-}
-
 pub proof fn groups_are_in_order(keys: [Int], key: Int, later: Int) {
   require key <= later
   claim 0 <= start_of(keys, key) <= start_of(keys, later) <= keys.size

@@ -4,7 +4,7 @@ import parallel
 import ./climbing { are_nodes, are_roots, depth_of, is_in_tree }
 import ./collection { Node }
 import ./counting { cursor_of, is_group, place_of, start_of }
-import ./layout { Member, Row, are_nested, are_trees, is_in_place, lay_out }
+import ./layout { Member, Row, are_nested, is_in_place, lay_out }
 import ./node_set { NodeSet }
 import ./tuning { Tuning }
 

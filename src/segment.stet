@@ -9,8 +9,7 @@ import ./case_file { Message, after_line, are_allowed, is_allowed, joined, messa
 import ./id_table { Batch, hashes_in }
 import ./lines {
   Kind, LineEnd, LineEnds, Offset, Value, are_line_ends, has_inner_return, is_blank, is_control,
-  is_line, is_read_as, kind_named, line_start, read_line, value_in, window_room, window_size,
-  word_in,
+  is_line, kind_named, line_start, read_line, value_in, window_room, window_size, word_in,
 }
 import ./tuning { Tuning, hash_of }
 import ./wide { margin }
