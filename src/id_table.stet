@@ -186,16 +186,17 @@ inline fn insert(edit buckets: [Bucket], entry: Entry) {
   buckets[at].positions[slot] = entry.position
 }
 
-// An identifier that's at two positions.
-pub data Repeat { first: u32, again: u32 }
+// An identifier that's used again, and where it was first used.
+pub data Namesake { first: u32, again: u32 }
 
 // Whether no identifier before this one is the same.
 pub spec fn is_first(ids: [[u8]], at: Int) -> Bool {
   0 <= at < ids.size and ids.find(ids[at]) == at
 }
 
-pub spec fn is_repeat(repeat: Repeat, ids: [[u8]]) -> Bool {
-  repeat.first < repeat.again < ids.size and ids.find(ids[repeat.again]) == Int(repeat.first)
+pub spec fn is_namesake(namesake: Namesake, ids: [[u8]]) -> Bool {
+  namesake.first < namesake.again < ids.size
+    and ids.find(ids[namesake.again]) == Int(namesake.first)
 }
 
 // Whether there's a hash for each identifier, and equal ones have the same.
@@ -205,14 +206,14 @@ pub spec fn are_hashes_of(hashes: [u64], ids: [[u8]]) -> Bool {
   }
 }
 
-// Returns the shard's earliest repeat.
+// Returns the shard's earliest namesake.
 simd fn fill(
   edit buckets: [Bucket],
   batches: [Batch],
   shard: Int,
   ids: ProofOnly<List<List<u8>>>,
   are_same: pure fn(u32, u32) -> Bool,
-) -> Repeat? {
+) -> Namesake? {
   proved require 0 <= shard < shard_count and are_hashes_of(hashes_in(batches), ids)
   proved require every bucket in buckets {
     every tag in bucket.tags { tag == empty }
@@ -229,10 +230,10 @@ simd fn fill(
   claim is_filled(buckets, result, hashes_in(batches), ids, shard, ids.size)
 
   spec hashes = hashes_in(batches)
-  var first_repeat: Repeat? = none, start = 0
+  var first_namesake: Namesake? = none, start = 0
   for k, batch in batches {
     invariant start == hashes_in(batches[..k]).size
-    invariant is_filled(buckets, first_repeat, hashes, ids, shard, start)
+    invariant is_filled(buckets, first_namesake, hashes, ids, shard, start)
 
     proof batch_is_in_place(batches, k)
     if batches.get(k + 2) is some(later) {
@@ -243,18 +244,18 @@ simd fn fill(
     spec var done = start
     for at, entry in entries {
       invariant done == if at == 0 { start } else { start + entries[at - 1].position + 1 }
-      invariant is_filled(buckets, first_repeat, hashes, ids, shard, done)
+      invariant is_filled(buckets, first_namesake, hashes, ids, shard, done)
 
       position = u32(start + entry.position)
       proof skip_other_shards(entries, at, batch.hashes, shard)
 
-      prove is_filled(buckets, first_repeat, hashes, ids, shard, position)
+      prove is_filled(buckets, first_namesake, hashes, ids, shard, position)
       spec earliest = ids.find(ids[position]) else 0
       prove is_first(ids, earliest) and hashes[earliest] == hashes[position]
       prove if earliest < position { stores(buckets, entry.tag, u32(earliest)) }
       spec done = position + 1
       if probe(buckets, entry.tag, other => are_same(other, position)) is some(first) {
-        if first_repeat is none { first_repeat = Repeat { first, again: position } }
+        if first_namesake is none { first_namesake = Namesake { first, again: position } }
       } else {
         insert(edit buckets, Entry { tag: entry.tag, position })
       }
@@ -263,11 +264,15 @@ simd fn fill(
     start += batch.entries.size
   }
 
-  first_repeat
+  first_namesake
 }
 
-// `first_repeat` is the earliest identifier that had already appeared.
-pub type IdTable { buckets: List<Bucket>, bounds: List<Int>, pub readonly first_repeat: Repeat? }
+// `first_namesake` is the earliest identifier that had already appeared.
+pub type IdTable {
+  buckets: List<Bucket>,
+  bounds: List<Int>,
+  pub readonly first_namesake: Namesake?,
+}
   claim @bounds.size == shard_count + 1
   claim every shard in 0..shard_count {
     0 <= @bounds[shard] <= @bounds[shard + 1] <= @buckets.size
@@ -308,8 +313,8 @@ pub fn IdTable.new(
   }
 
   claim result.is_index_of(ids, hashes_in(batches))
-  claim if result.first_repeat is some(repeat) {
-    is_repeat(repeat, ids) and every at in 0..repeat.again { is_first(ids, at) }
+  claim if result.first_namesake is some(namesake) {
+    is_namesake(namesake, ids) and every at in 0..namesake.again { is_first(ids, at) }
   } else {
     every at in 0..ids.size { is_first(ids, at) }
   }
@@ -328,7 +333,7 @@ pub fn IdTable.new(
 
   unused = Bucket { tags: [empty; bucket_size], positions: [0; bucket_size] }
   var buckets = List.filled(bounds[shard_count], unused)
-  repeats = parallel.map_parts(
+  namesakes = parallel.map_parts(
     edit buckets,
     bounds,
     (shard, edit own) => fill(edit own, batches, shard, ids, are_same),
@@ -336,7 +341,7 @@ pub fn IdTable.new(
   prove every shard in 0..shard_count {
     is_filled(
       buckets[bounds[shard]..bounds[shard + 1]],
-      repeats[shard],
+      namesakes[shard],
       hashes_in(batches),
       ids,
       shard,
@@ -344,13 +349,13 @@ pub fn IdTable.new(
     )
   }
 
-  first_repeat = repeats.filter_map(repeat => repeat).min_by(repeat => repeat.again)
+  first_namesake = namesakes.filter_map(namesake => namesake).min_by(namesake => namesake.again)
 
   prove every at, hash in hashes_in(batches) {
-    is_first(ids, at) or (repeats[shard_of(hash)] is some(repeat) and repeat.again <= at)
+    is_first(ids, at) or (namesakes[shard_of(hash)] is some(namesake) and namesake.again <= at)
   }
 
-  IdTable { buckets, bounds, first_repeat }
+  IdTable { buckets, bounds, first_namesake }
 }
 
 // Where to look for one hash. A lookup has two steps so that the wait for memory can be between

@@ -26,16 +26,16 @@ test "it agrees with a search of the list" (names: List<Name>, setup: Setup) {
 
   for again, name in names {
     first = names[..again].find(name) else continue
-    expect index.first_repeat == Repeat { first: u32(first), again: u32(again) }
+    expect index.first_namesake == Namesake { first: u32(first), again: u32(again) }
     return
   }
 
-  expect index.first_repeat is none
+  expect index.first_namesake is none
 }
 
 test "every shard holds many identifiers" {
   ids = List.filled_by(20_000, n => "id{n}")
   index = table_of(ids, Tuning {})
   for position, id in ids { expect position_of(id, ids, index, Tuning {}) == position }
-  expect position_of("id20000", ids, index, Tuning {}) is none and index.first_repeat is none
+  expect position_of("id20000", ids, index, Tuning {}) is none and index.first_namesake is none
 }

@@ -4,7 +4,7 @@ import ./case_file { Message, joined }
 import ./collection { Collection, Node, messages_in_runs, no_node }
 import ./copies { Copies, Email, email_of }
 import ./counting
-import ./id_table { IdTable, Repeat, first_mentions, is_first, is_repeat }
+import ./id_table { IdTable, Namesake, first_mentions, is_first, is_namesake }
 import ./lines { is_blank }
 import ./segment { hashes_of, references_of }
 import ./tuning { Tuning, hash_of, lookahead }
@@ -14,7 +14,7 @@ part proofs/links
 
 const group_size = 64
 
-pub type LinkError = repeated_id(Repeat) | too_many_ids
+pub type LinkError = namesake(Namesake) | too_many_ids
 
 pub spec fn ids_of(messages: [Message]) -> List<List<u8>> { messages.map(message => message.id) }
 
@@ -497,7 +497,7 @@ pub spec fn are_parents(parents: [Node], parent_ids: [List<u8>?], ids: [[u8]]) -
     and every node, id in parent_ids { ids.get(parents[node]) == id }
 }
 
-// Whether no identifier is repeated, unless it's by a message and copies are allowed.
+// Whether no node is a namesake of an earlier one, unless it's a message and copies are allowed.
 pub spec fn are_ids_allowed(ids: [[u8]], message_count: Int, with_copies: Bool) -> Bool {
   every node, id in ids {
     (with_copies and node < message_count) or every earlier in 0..node { ids[earlier] != id }
@@ -522,14 +522,14 @@ pub fn resolve(edit collection: Collection, copies: Copies?, tuning: Tuning) -> 
     )
   }
 
-  // No repeat gets through without `copies`, no present message gets a placeholder, and no missing
-  // one gets two.
+  // No namesake gets through without `copies`, no present message gets a placeholder, and no
+  // missing one gets two.
   claim if succeeds {
     are_ids_allowed(ids_of(collection.messages), collection.message_count, copies is not none)
   }
 
-  claim if fails LinkError.repeated_id(repeat) {
-    copies is none and is_repeat(repeat, ids_of(old collection.messages))
+  claim if fails LinkError.namesake(namesake) {
+    copies is none and is_namesake(namesake, ids_of(old collection.messages))
   }
 
   spec messages = collection.messages
@@ -540,7 +540,7 @@ pub fn resolve(edit collection: Collection, copies: Copies?, tuning: Tuning) -> 
     proof_only(ids_of(messages)),
     (first, second) => collection.id(first) == collection.id(second),
   )
-  if copies is none and index.first_repeat is some(repeat) { fail LinkError.repeated_id(repeat) }
+  if copies is none and index.first_namesake is some(namesake) { fail LinkError.namesake(namesake) }
 
   references = collection.take_references()
   proof firsts_are_indexed(index, messages, tuning.hash_mask)

@@ -48,8 +48,8 @@ test "so are its copies', but one that's only earlier in the line still counts" 
     == "a> b> c>x d> e>y x>a y>d"
 }
 
-test "the earliest repeated identifier is refused" {
-  expect linked("a, b, b, a", each(Setup.all)) fails LinkError.repeated_id(Repeat {
+test "the earliest namesake is refused" {
+  expect linked("a, b, b, a", each(Setup.all)) fails LinkError.namesake(Namesake {
     first: 1,
     again: 2,
   })

@@ -64,7 +64,7 @@ test "a case that's cut short is refused, and no message is skipped for it" with
     input = "message b\nreferences a\n> We accept\nmessage a\ntext We accept"
     expect run_command("rebuild", input: input) == refusal(1, "line 5: {advice}")
 
-    // It's reported before a repeated identifier, and a carriage return doesn't end a line.
+    // It's reported before a namesake, and a carriage return doesn't end a line.
     write_file("case", "message a\r\ntext One\r\nmessage a\r\ntext Two\r")
     expect run_command("rebuild case") == refusal(1, "line 4: {advice}")
   })
@@ -251,7 +251,7 @@ test "a sent line is checked, and by itself changes nothing" with scenarios {
   })
 }
 
-test "repeated identifiers are accepted only with --copies" with scenarios {
+test "namesakes are accepted only with --copies" with scenarios {
   reply = "message reply\nreferences offer\ntext Agreed\n> Rent is 4,000\n"
   offer = "message offer\ntext Rent is 4,000\n"
   input = "{offer}{reply}{offer}attachment 9f2c lease.pdf\n{reply}"

@@ -57,7 +57,7 @@ fn emails_of(messages: [Message]) -> List<Email> {
   emails
 }
 
-fn without_repeats(references: [Text]) -> List<Text> {
+fn without_repeated_references(references: [Text]) -> List<Text> {
   var kept = List<Text>()
   for at, reference in references {
     if not references[at + 1..].has(reference) { kept.push(reference) }
@@ -69,7 +69,7 @@ fn without_repeats(references: [Text]) -> List<Text> {
 // Each reference is at its last place. The email's own are then dropped from the end, if the line
 // names anything else.
 fn Email.heeded_references(self) -> List<Text> {
-  references = without_repeats(@references)
+  references = without_repeated_references(@references)
   last = references.find_last_where(id => @copies.all(one => one.message.id != id))
   copy references[..(last else references.size - 1) + 1]
 }
@@ -249,7 +249,7 @@ test "the blanks between a line's fields never change the output" (seed: u32, se
 }
 
 // Puts copies of some references at earlier places in their lines.
-fn add_repeats(edit messages: [Message], edit rng: random.Rng) {
+fn repeat_references(edit messages: [Message], edit rng: random.Rng) {
   for edit message in messages {
     while not message.references.is_empty() and rng.chance(0.6) {
       at = rng.below(message.references.size)
@@ -264,7 +264,7 @@ test "an extra copy of a reference, earlier in its line, never changes the outpu
 ) {
   var messages = random_messages(seed), rng = random.new(seed)
   expected = output_of(case_text(messages), :both, setup.tuning)
-  add_repeats(edit messages, edit rng)
+  repeat_references(edit messages, edit rng)
   expect output_of(case_text(messages), :both, setup.tuning) == expected
 }
 
@@ -293,7 +293,7 @@ test "a real conversation is never split, whatever is lost or repeated" (seed: u
 
   rng.shuffle(edit messages)
   messages.truncate(1 + rng.below(messages.size))
-  add_repeats(edit messages, edit rng)
+  repeat_references(edit messages, edit rng)
   (_, summary) = output_of(case_text(messages), :both, setup.tuning)
   expect summary.contains(" in 1 conversation: ") and summary.ends_with(" 0 loops cut")
 }
@@ -356,7 +356,7 @@ test "where long lines agree and then disagree, the output is the model's" (
     }
   }
 
-  add_repeats(edit messages, edit rng)
+  repeat_references(edit messages, edit rng)
   expect program_output(messages, setup) == Model(messages).output()
 }
 
@@ -436,7 +436,7 @@ test "where lines end in their emails' identifiers, the output is the model's" (
     while rng.chance(0.5) { message.references.push(own[rng.below(own.size)]) }
   }
 
-  add_repeats(edit messages, edit rng)
+  repeat_references(edit messages, edit rng)
   expect output_with_copies(messages, :both, setup).0 == Model(messages).output()
 }
 
@@ -472,7 +472,7 @@ test "with copies too, an extra copy of a reference never changes the output" (
 ) {
   var messages = random_copies(seed), rng = random.new(seed)
   expected = output_with_copies(messages, :both, setup)
-  add_repeats(edit messages, edit rng)
+  repeat_references(edit messages, edit rng)
   expect output_with_copies(messages, :both, setup) == expected
 }
 
@@ -491,7 +491,8 @@ test "no copy is lost, and a reader of the list sees all its text" (seed: u32, s
 }
 
 fn is_word_for_word(messages: [Message], at: Int) -> Bool {
-  plain = messages.map(one => Message { ..one, references: without_repeats(one.references) })
+  plain =
+    messages.map(one => Message { ..one, references: without_repeated_references(one.references) })
   plain[..at].has(plain[at])
 }
 
@@ -580,6 +581,6 @@ test "a word-for-word copy anywhere after its original never changes the list or
 test "an extra copy of a reference never changes the sorted list" (seed: u32, setup: Setup) {
   var messages = random_case(seed, true), rng = random.new(seed)
   expected = sorted_output(messages, :list, setup, true)
-  add_repeats(edit messages, edit rng)
+  repeat_references(edit messages, edit rng)
   expect sorted_output(messages, :list, setup, true) == expected
 }

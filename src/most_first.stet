@@ -8,33 +8,33 @@ import ./layout { Row }
 pub spec fn covered_count(
   rows: [Row],
   judged: Judged,
-  is_repeat: [Bool],
+  is_word_for_word: [Bool],
   cover: Int,
   end: Int,
 ) -> Int {
   range_list(0, min(end, rows.size)).count(
     at => at != cover
       and (judged.covers.get(at) is some(own) and own == cover)
-      and is_repeat.get(rows[at].node) == false
+      and is_word_for_word.get(rows[at].node) == false
   )
 }
 
-// Returns how many rows each listed one covers, in the order of the list. The messages that
-// `is_repeat` marks don't add to that.
-pub fn count_covered(rows: [Row], judged: Judged, is_repeat: [Bool]) -> List<u32> {
+// Returns how many rows each listed one covers, in the order of the list. Word-for-word copies
+// don't add to that.
+pub fn count_covered(rows: [Row], judged: Judged, is_word_for_word: [Bool]) -> List<u32> {
   claim result.size == listed_rows(rows, judged, rows.size).size
   claim every k, cover in listed_rows(rows, judged, rows.size) {
-    result[k] == covered_count(rows, judged, is_repeat, cover, rows.size)
+    result[k] == covered_count(rows, judged, is_word_for_word, cover, rows.size)
   }
 
   var tallies = List.filled(rows.size, u32(0))
   for at, row in rows {
     invariant tallies.size == rows.size and every cover, tally in tallies {
-      tally == covered_count(rows, judged, is_repeat, cover, at)
+      tally == covered_count(rows, judged, is_word_for_word, cover, at)
     }
 
     cover = judged.covers[at]
-    if cover != at and not is_repeat[row.node] { tallies[cover] += 1 }
+    if cover != at and not is_word_for_word[row.node] { tallies[cover] += 1 }
   }
 
   var counts = List<u32>()
@@ -66,7 +66,7 @@ fn highest_first(counts: [u32]) -> List<Int> {
 pub fn sort_lines(list: [u8], counts: [u32]) -> List<u8> {
   claim result == joined(highest_first(counts).map(at => list.line_list().get(at) else []))
 
-  // Rule 13: no line is lost, repeated or changed.
+  // Rule 13: no line is lost, doubled or changed.
   claim is_permutation(lines_in(result), list.line_list())
 
   names = list.lines()

@@ -5,12 +5,12 @@ import ./copies { Copies, email_of, name_of }
 import ./forest { Forest }
 import ./layout { Row, are_nested }
 import ./links { are_ids_allowed, are_parents, heeded, ids_of, parent_ids_of }
-import ./repeats { find_repeats }
+import ./word_for_word { find_word_for_word }
 import ./roots { find_roots }
 import ./tuning { Tuning }
 
-// The order of the reading list. `is_repeat` marks the messages that don't add to what one covers.
-pub type Order = as_in_trees | most_first(is_repeat: List<Bool>)
+// The order of the reading list. A word-for-word copy doesn't add to what a listed message covers.
+pub type Order = as_in_trees | most_first(is_word_for_word: List<Bool>)
 
 // The forest is made of emails. Without `copies`, each node is one, and has the same number.
 pub type Rebuilt {
@@ -55,9 +55,9 @@ fn explain(error: links.LinkError, collection: Collection) -> Text {
   match error {
     :too_many_ids =>
       "there are more than {Int(no_node - 1).with_commas()} messages and missing references"
-    :repeated_id(repeat) => {
+    :namesake(namesake) => {
       lines = collection.message_lines()
-      (first, again) = (lines[repeat.first], lines[repeat.again])
+      (first, again) = (lines[namesake.first], lines[namesake.again])
       "line {again}: the message at line {first} already has this identifier. "
         + "If they're copies of one email, use --copies"
     }
@@ -91,7 +91,7 @@ pub fn rebuild(
   order: Order = if not most_first {
     :as_in_trees
   } else if copies is some(known) {
-    :most_first(find_repeats(collection, known))
+    :most_first(find_word_for_word(collection, known))
   } else {
     :most_first(List.filled(collection.message_count, false))
   }

@@ -93,7 +93,7 @@ test "no message is hidden, whichever line feeds turn into carriage returns" {
   expect list == "a\nb\nc\nd\n"
 }
 
-test "a repeated identifier is reported with both its lines" {
+test "a namesake is reported with its own line and the first message's" {
   expect judged("a:P, b, a:P", each(Setup.all)) fails BadInput {
     message: "line 6: the message at line 1 already has this identifier. "
       + "If they're copies of one email, use --copies",

@@ -202,8 +202,8 @@ fn draw_batch(rebuilt: Rebuilt, batch: Int, show: Show, tuning: Tuning) -> Drawn
       draw_trees(rebuilt, rows, judged, rebuilt.forest.firsts[batch])
     },
     list,
-    covered: if rebuilt.order is :most_first(is_repeat) {
-      count_covered(rows, judged, is_repeat)
+    covered: if rebuilt.order is :most_first(is_word_for_word) {
+      count_covered(rows, judged, is_word_for_word)
     } else {
       []
     },

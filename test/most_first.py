@@ -53,7 +53,7 @@ for shape in ["mixed", "ring"]:
     assert list_with_copies(once + copies) == list_with_copies(once)
     assert list_with_copies(once + copies + b"message new\n") == list_with_copies(once + b"message new\n")
 
-# A million messages share one identifier, and each is repeated.
+# A million messages share one identifier, and half are word-for-word copies.
 namesakes = b"".join(b"message a\ntext %d\n" % n for n in range(500_000))
 assert list_with_copies(namesakes * 2) == list_with_copies(namesakes)
 

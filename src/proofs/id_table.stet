@@ -26,7 +26,7 @@ spec fn is_probed(buckets: [Bucket]) -> Bool {
 // Whether a shard has been given its share of the first `count` identifiers.
 spec fn is_filled(
   buckets: [Bucket],
-  first_repeat: Repeat?,
+  first_namesake: Namesake?,
   hashes: [u64],
   ids: [[u8]],
   shard: Int,
@@ -44,11 +44,13 @@ spec fn is_filled(
         if is_first(ids, at) {
           stores(buckets, tag_of(hashes[at]), u32(at))
         } else {
-          first_repeat is some(repeat) and repeat.again <= at
+          first_namesake is some(namesake) and namesake.again <= at
         }
       }
     })
-    and if first_repeat is some(repeat) { repeat.again < count and is_repeat(repeat, ids) }
+    and if first_namesake is some(namesake) {
+      namesake.again < count and is_namesake(namesake, ids)
+    }
 }
 
 proof fn batch_is_in_place(batches: [Batch], k: Int) {

@@ -10,8 +10,8 @@ data Wording { record: [u8], sent: [u8], references: List<[u8]> }
 // A repeated reference counts only at its last place (rule 10), so this goes back along the line.
 fn different_references(line: [u8]) -> List<[u8]> { Set.of(line.words().list().reversed()).keys() }
 
-// Returns those of an email's copies that repeat an earlier one.
-fn repeats_among(
+// Returns those of an email's copies that have an earlier one's wording.
+fn word_for_word_among(
   nodes: [Node],
   collection: Collection,
   sent: [[u8]],
@@ -19,7 +19,7 @@ fn repeats_among(
 ) -> List<Node> {
   if nodes.size == 1 { return [] }
 
-  var seen = Set<Wording>(), repeats = List<Node>()
+  var seen = Set<Wording>(), found = List<Node>()
   for node in nodes.sorted() {
     record = collection.record(node)
     wording = Wording {
@@ -28,28 +28,28 @@ fn repeats_among(
       references: different_references(references[node]),
     }
 
-    if not seen.add(wording) { repeats.push(node) }
+    if not seen.add(wording) { found.push(node) }
   }
 
-  repeats
+  found
 }
 
 // Returns whether each message is a word-for-word copy. Call it before the parents are found, since
 // that frees the references.
-pub fn find_repeats(collection: Collection, copies: Copies) -> List<Bool> {
+pub fn find_word_for_word(collection: Collection, copies: Copies) -> List<Bool> {
   (senders, texts) = collection.sent_lines()
   var sent = List<[u8]>.filled(collection.message_count, "")
   for k, message in senders { sent[message] = texts[k] }
 
   references = collection.reference_lines()
   by_email = parallel.filled_by(copies.email_count(), email => {
-    repeats_among(copies.nodes_of(email), collection, sent, references)
+    word_for_word_among(copies.nodes_of(email), collection, sent, references)
   })
 
-  var is_repeat = List.filled(collection.message_count, false)
-  for repeats in by_email {
-    for message in repeats { is_repeat[message] = true }
+  var is_word_for_word = List.filled(collection.message_count, false)
+  for found in by_email {
+    for message in found { is_word_for_word[message] = true }
   }
 
-  is_repeat
+  is_word_for_word
 }
