@@ -6,6 +6,9 @@ import ./copies { Copies, Email, email_of }
 import ./counting
 import ./id_table { IdTable, Namesake, first_mentions, is_first, is_namesake }
 import ./lines { is_blank }
+import ./parentage {
+  Parentage, are_ids_allowed, are_namesakes_copies, ids_of, parent_id_is_at, parentage_of,
+}
 import ./segment { hashes_of, references_of }
 import ./tuning { Tuning, hash_of, lookahead }
 import ./wide
@@ -15,34 +18,6 @@ part proofs/links
 const group_size = 64
 
 pub type LinkError = namesake(Namesake) | too_many_ids
-
-pub spec fn ids_of(messages: [Message]) -> List<List<u8>> { messages.map(message => message.id) }
-
-// Whether an identifier is that of a message, or of another copy of its email.
-pub spec fn is_own_id(messages: [Message], copies: Copies?, node: Int, id: [u8]) -> Bool {
-  any other, message in messages {
-    message.id == id and email_of(copies, other) == email_of(copies, node)
-  }
-}
-
-// What a message replies to: its last reference that isn't its own, or else just its last.
-pub spec fn parent_id(messages: [Message], copies: Copies?, node: Int) -> List<u8>? {
-  references = (try messages.get(node)).reference_list()
-  last = references.find_last_where(id => not is_own_id(messages, copies, node, id))
-  references.get(last else references.size - 1)
-}
-
-pub spec fn parent_ids_of(messages: [Message], copies: Copies?) -> List<List<u8>?> {
-  range_list(0, messages.size).map(node => parent_id(messages, copies, node))
-}
-
-pub spec fn are_namesakes_copies(messages: [Message], copies: Copies?) -> Bool {
-  every node, message in messages {
-    every other in 0..node {
-      messages[other].id != message.id or email_of(copies, other) == email_of(copies, node)
-    }
-  }
-}
 
 // Whether `node` is a message with this identifier, or is `no_node` and there's no such message.
 spec fn is_found(messages: [Message], id: [u8], node: Node) -> Bool {
@@ -68,7 +43,7 @@ type Present { collection: read Collection, copies: read Copies?, index: IdTable
     }
   }
 
-spec fn Present.parent_ids(self) -> List<List<u8>?> { parent_ids_of(@collection.messages, @copies) }
+spec fn Present.parentage(self) -> Parentage { parentage_of(@collection.messages, @copies) }
 
 // Whether what a reference leads to is the message itself, or another copy of its email.
 inline fn Present.is_own(self, message: Node, found: Node) -> Bool {
@@ -167,8 +142,7 @@ fn measure_gap(
     is_word(id) and is_found(present.collection.messages, id, nodes[at])
   }
 
-  claim result.message == message
-    and result.is_right(present.collection.messages, present.parent_ids())
+  claim result.message == message and result.is_right(present.parentage())
   claim missing == old missing + joined(result.ids)
 
   // Some mailers end the line with the message's own identifier. That's ignored if there's any
@@ -197,7 +171,7 @@ fn measure_gap(
 // Looks up all the orphans' references together, and returns the gap of each.
 fn measure_gaps(orphans: [Orphan], present: Present) -> Gaps {
   proved require every orphan in orphans { is_orphan(orphan, present.collection.messages) }
-  claim result.are_right(present.collection.messages, present.parent_ids())
+  claim result.are_right(present.parentage())
   claim result.gaps.size == orphans.size
     and every k, orphan in orphans { result.gaps[k].message == orphan.message }
 
@@ -222,8 +196,7 @@ fn measure_gaps(orphans: [Orphan], present: Present) -> Gaps {
   nodes = present.find_all(ids)
   var found = Gaps {}
   for k, orphan in orphans {
-    invariant found.are_right(present.collection.messages, present.parent_ids())
-      and found.gaps.size == k
+    invariant found.are_right(present.parentage()) and found.gaps.size == k
 
     (start, end) = (bounds[k], bounds[k + 1])
     gap = measure_gap(
@@ -265,19 +238,19 @@ simd fn find_parents(references: [u8], first: Int, present: Present, edit parent
   proved require every message in present.collection.messages { message.is_well_formed() }
   proved require joined(references_of(present.collection.messages)[first..first + parents.size])
     .is_prefix_of(references)
-  claim result.are_right(present.collection.messages, present.parent_ids())
+  claim result.are_right(present.parentage())
   claim every i, parent in parents {
-    is_linked(present.collection.messages, present.parent_ids(), first + i, parent, result.gaps)
+    is_linked(present.parentage(), first + i, parent, result.gaps)
   }
 
   spec messages = present.collection.messages
-  spec parent_ids = present.parent_ids()
+  spec parentage = present.parentage()
   spec own = references_of(messages)[first..first + parents.size]
   var orphans = List<Orphan>(), at = 0
   var lines = [references[..0]; group_size], last_ids = [references[..0]; group_size]
   for start in 0..parents.size by group_size {
     invariant every done in 0..min(start, parents.size) {
-      is_linked_or_orphan(messages, parent_ids, first + done, parents[done], orphans)
+      is_linked_or_orphan(parentage, first + done, parents[done], orphans)
     }
 
     edit group = parents[start..].first_items(group_size)
@@ -305,7 +278,7 @@ simd fn find_parents(references: [u8], first: Int, present: Present, edit parent
       invariant earlier.is_prefix_of(orphans)
         and every orphan in orphans { is_orphan(orphan, messages) }
       invariant every done in 0..i {
-        is_linked_or_orphan(messages, parent_ids, first + start + done, group[done], orphans)
+        is_linked_or_orphan(parentage, first + start + done, group[done], orphans)
       }
 
       message = Node(first + start + i)
@@ -319,39 +292,19 @@ simd fn find_parents(references: [u8], first: Int, present: Present, edit parent
   measure_gaps(orphans, present)
 }
 
-// Whether a message is the first copy of its email that has references.
-pub spec fn is_first_referrer(parent_ids: [List<u8>?], emails: [Email], node: Int) -> Bool {
-  0 <= node < parent_ids.size <= emails.size
-    and parent_ids[node] is not none
-    and every earlier in 0..node {
-      emails[earlier] != emails[node] or parent_ids[earlier] is none
-    }
-}
-
-// What each message replies to, unless its references are ignored.
-pub spec fn heeded(parent_ids: [List<u8>?], copies: Copies?) -> List<List<u8>?> {
-  known = copies else return parent_ids
-  range_list(0, parent_ids.size).map(node => {
-    if is_first_referrer(parent_ids, known.emails, node) { parent_ids[node] } else { none }
-  })
-}
-
 fn find_heeded(
   parents: [Node],
   gaps: [Gap],
   copies: Copies,
-  messages: ProofOnly<List<Message>>,
-  parent_ids: ProofOnly<List<List<u8>?>>,
+  parentage: ProofOnly<Parentage>,
 ) -> List<Bool> {
-  proved require parents.size == parent_ids.size == copies.emails.size
-  proved require every gap in gaps { gap.is_right(messages, parent_ids) }
-  proved require every node, parent in parents {
-    is_linked(messages, parent_ids, node, parent, gaps)
-  }
+  proved require parents.size == parentage.parent_ids.size == copies.emails.size
+  proved require every gap in gaps { gap.is_right(parentage) }
+  proved require every node, parent in parents { is_linked(parentage, node, parent, gaps) }
 
-  claim result.size == parent_ids.size
+  claim result.size == parentage.parent_ids.size
   claim every node, is_heeded in result {
-    is_heeded == is_first_referrer(parent_ids, copies.emails, node)
+    is_heeded == parentage.is_first_referrer(copies.emails, node)
   }
 
   var has_references = parents.map(parent => parent != no_node)
@@ -366,7 +319,7 @@ fn find_heeded(
   var is_heeded = List<Bool>(), is_settled = List.filled(copies.email_count(), false)
   for message, email in copies.emails {
     invariant is_heeded.size == message and every done in 0..message {
-      is_heeded[done] == is_first_referrer(parent_ids, copies.emails, done)
+      is_heeded[done] == parentage.is_first_referrer(copies.emails, done)
     }
 
     invariant every other, settled in is_settled {
@@ -411,14 +364,13 @@ fn link_emails_once(
   gaps: [Gap],
   missing: [[u8]],
   copies: Copies,
-  messages: ProofOnly<List<Message>>,
-  parent_ids: ProofOnly<List<List<u8>?>>,
+  parentage: ProofOnly<Parentage>,
 ) -> (List<Gap>, List<[u8]>) {
-  proved require messages.size == copies.emails.size
-    and can_be_bridged(parents, gaps, missing, messages, parent_ids)
-  claim can_be_bridged(parents, result.0, result.1, messages, heeded(parent_ids, copies))
+  proved require parentage.messages.size == copies.emails.size
+    and can_be_bridged(parents, gaps, missing, parentage)
+  claim can_be_bridged(parents, result.0, result.1, parentage.heeded(copies))
 
-  is_heeded = find_heeded(parents, gaps, copies, messages, parent_ids)
+  is_heeded = find_heeded(parents, gaps, copies, parentage)
   for message in 0..parents.size {
     if not is_heeded[message] { parents[message] = no_node }
   }
@@ -426,7 +378,7 @@ fn link_emails_once(
   var positions = List.filled_by(gaps.size, k => Int(k)).filter(k => is_heeded[gaps[k].message])
   positions.sort_by_int(k => copies.emails[gaps[k].message])
   (kept, ids) = pick_gaps(gaps, missing, positions)
-  proof heeded_are_linked(messages, parent_ids, copies, old parents, gaps, parents, kept)
+  proof heeded_are_linked(parentage, copies, old parents, gaps, parents, kept)
   (kept, ids)
 }
 
@@ -437,13 +389,12 @@ fn bridge_gaps(
   edit parents: List<Node>,
   gaps: [Gap],
   missing: [[u8]],
-  messages: ProofOnly<List<Message>>,
-  parent_ids: ProofOnly<List<List<u8>?>>,
+  parentage: ProofOnly<Parentage>,
   tuning: Tuning,
 ) -> List<[u8]> {
-  proved require can_be_bridged(parents, gaps, missing, messages, parent_ids)
+  proved require can_be_bridged(parents, gaps, missing, parentage)
   proved require parents.size + missing.size < no_node
-  claim are_parents(parents, parent_ids, ids_of(messages) + result)
+  claim parentage.are_parents(parents, ids_of(parentage.messages) + result)
   claim result.all_distinct(id => id) and every id in result { missing.has(id) }
   from missing
 
@@ -452,17 +403,17 @@ fn bridge_gaps(
   var latest_gaps = List.filled(missing.size, -1)  // the last gap that came to each identifier
   for k, gap in gaps {
     invariant gap_start == missing_in(gaps[..k]).size and ids.size <= gap_start
-    invariant are_placeholders(placeholders, missing, ids, messages.size)
+    invariant are_placeholders(placeholders, missing, ids, parentage.messages.size)
     invariant every latest in latest_gaps { latest < k }
 
     if gaps.get(k + lookahead) is some(later) { parents.prefetch(later.message) }
     var child = gap.message
     for step, mention in mentions[gap_start..gap_start + gap.size] {
-      invariant are_bridged(parents, messages, parent_ids, ids, gaps, k)
+      invariant are_bridged(parents, parentage, ids, gaps, k)
       invariant if step == 0 {
         child == gap.message and every latest in latest_gaps { latest < k }
       } else {
-        child >= messages.size and parents[gap.message] != no_node
+        child >= parentage.messages.size and parents[gap.message] != no_node
       }
 
       // This goes back along the line, so a repeated reference counts only at its last place.
@@ -488,22 +439,6 @@ fn bridge_gaps(
   ids
 }
 
-// Rule 4: a message's parent is the node that it replies to, if there is one. `ids` has each node's
-// identifier.
-pub spec fn are_parents(parents: [Node], parent_ids: [List<u8>?], ids: [[u8]]) -> Bool {
-  parent_ids.size <= parents.size == ids.size
-    and parents.size < no_node
-    and (every parent in parents { parent == no_node or parent < parents.size })
-    and every node, id in parent_ids { ids.get(parents[node]) == id }
-}
-
-// Whether no node is a namesake of an earlier one, unless it's a message and copies are allowed.
-pub spec fn are_ids_allowed(ids: [[u8]], message_count: Int, with_copies: Bool) -> Bool {
-  every node, id in ids {
-    (with_copies and node < message_count) or every earlier in 0..node { ids[earlier] != id }
-  }
-}
-
 // Adds the placeholders to the collection, and returns each node's parent, which may be `no_node`.
 // The parents can form loops. With `copies`, at most one copy of each email has a parent.
 pub fn resolve(edit collection: Collection, copies: Copies?, tuning: Tuning) -> List<Node> {
@@ -515,11 +450,9 @@ pub fn resolve(edit collection: Collection, copies: Copies?, tuning: Tuning) -> 
 
   claim (old collection.messages).is_prefix_of(collection.messages)
   claim if succeeds {
-    are_parents(
-      result,
-      heeded(parent_ids_of(old collection.messages, copies), copies),
-      ids_of(collection.messages),
-    )
+    parentage_of(old collection.messages, copies)
+      .heeded(copies)
+      .are_parents(result, ids_of(collection.messages))
   }
 
   // No namesake gets through without `copies`, no present message gets a placeholder, and no
@@ -533,7 +466,7 @@ pub fn resolve(edit collection: Collection, copies: Copies?, tuning: Tuning) -> 
   }
 
   spec messages = collection.messages
-  spec parent_ids = parent_ids_of(messages, copies)
+  spec parentage = parentage_of(messages, copies)
   runs = collection.runs()
   index = IdTable(
     collection.take_id_batches(tuning),
@@ -563,36 +496,27 @@ pub fn resolve(edit collection: Collection, copies: Copies?, tuning: Tuning) -> 
     find_parents(references[segment].bytes[run.references_start..], firsts[k], present, edit part)
   })
 
-  prove every run in found { run.are_right(messages, parent_ids) }
+  prove every run in found { run.are_right(parentage) }
   prove every k, run in found {
-    every node in firsts[k]..firsts[k + 1] {
-      is_linked(messages, parent_ids, node, parents[node], run.gaps)
-    }
+    every node in firsts[k]..firsts[k + 1] { is_linked(parentage, node, parents[node], run.gaps) }
   }
 
   missing_in_runs = parallel.map(found, run => run.missing.lines())
   var missing = missing_in_runs.flatten(), gaps = found.flat_map(run => run.gaps)
-  proof gaps_are_joined(found, missing_in_runs, messages, parent_ids)
-  prove every node, parent in parents { is_linked(messages, parent_ids, node, parent, gaps) } by {
+  proof gaps_are_joined(found, missing_in_runs, parentage)
+  prove every node, parent in parents { is_linked(parentage, node, parent, gaps) } by {
     k = counting.part_of(firsts, node)
-    prove is_linked(messages, parent_ids, node, parent, found[k].gaps)
+    prove is_linked(parentage, node, parent, found[k].gaps)
   }
 
   if copies is some(known) {
-    (gaps, missing) = link_emails_once(
-      edit parents,
-      gaps,
-      missing,
-      known,
-      proof_only(messages),
-      proof_only(parent_ids),
-    )
+    (gaps, missing) = link_emails_once(edit parents, gaps, missing, known, proof_only(parentage))
   }
 
   if parents.size + missing.size >= no_node { fail LinkError.too_many_ids }
-  spec linked = heeded(parent_ids, copies)
-  ids = bridge_gaps(edit parents, gaps, missing, proof_only(messages), proof_only(linked), tuning)
-  proof missing_are_absent(gaps, messages, linked)
+  spec linked = parentage.heeded(copies)
+  ids = bridge_gaps(edit parents, gaps, missing, proof_only(linked), tuning)
+  proof missing_are_absent(gaps, linked)
   prove every id in ids { is_word(id) and is_found(messages, id, no_node) }
   prove if copies is none { ids_of(messages).all_distinct(id => id) }
   collection.add_placeholders(ids, tuning)

@@ -4,10 +4,11 @@ import ./collection { BadInput, Collection, Node, no_node }
 import ./copies { Copies, email_of, name_of }
 import ./forest { Forest }
 import ./layout { Row, are_nested }
-import ./links { are_ids_allowed, are_parents, heeded, ids_of, parent_ids_of }
-import ./word_for_word { find_word_for_word }
+import ./links
+import ./parentage { are_ids_allowed, ids_of, later_emails_change_nothing, parentage_of }
 import ./roots { find_roots }
 import ./tuning { Tuning }
+import ./word_for_word { find_word_for_word }
 
 // The order of the reading list. A word-for-word copy doesn't add to what a listed message covers.
 pub type Order = as_in_trees | most_first(is_word_for_word: List<Bool>)
@@ -27,11 +28,9 @@ pub type Rebuilt {
     @collection.message_count,
     @copies is not none,
   )
-  claim are_parents(
-    @parents,
-    heeded(parent_ids_of(@collection.messages[..@collection.message_count], @copies), @copies),
-    ids_of(@collection.messages),
-  )
+  claim parentage_of(@collection.messages[..@collection.message_count], @copies)
+    .heeded(@copies)
+    .are_parents(@parents, ids_of(@collection.messages))
   // The forest is made of those parents, with each loop cut at its lowest email.
   claim if @copies is some(known) {
     known.are_email_parents(@forest.parents, @parents)
@@ -103,7 +102,7 @@ pub fn rebuild(
   forest = if edit copies is some(known) {
     spec before = known
     known.add_placeholders(parents.size)
-    proof links.later_emails_change_nothing(
+    proof later_emails_change_nothing(
       collection.messages[..collection.message_count],
       before,
       known,

@@ -9,58 +9,46 @@ spec fn is_orphan(orphan: Orphan, messages: [Message]) -> Bool {
 }
 
 // Whether `parent` is a message that this one replies to, or is `no_node` and it replies to none.
-spec fn has_present_parent(
-  messages: [Message],
-  parent_ids: [List<u8>?],
-  node: Int,
-  parent: Node,
-) -> Bool {
-  0 <= node < parent_ids.size
+spec fn has_present_parent(parentage: Parentage, node: Int, parent: Node) -> Bool {
+  0 <= node < parentage.parent_ids.size
     and if parent == no_node {
-      parent_ids[node] is none
+      parentage.parent_ids[node] is none
     } else {
-      parent < messages.size and parent_ids[node] == messages[parent].id
+      parent < parentage.messages.size
+        and parentage.parent_ids[node] == parentage.messages[parent].id
     }
 }
 
-spec fn Gap.is_right(self, messages: [Message], parent_ids: [List<u8>?]) -> Bool {
-  @message < parent_ids.size
+spec fn Gap.is_right(self, parentage: Parentage) -> Bool {
+  @message < parentage.parent_ids.size
     and @size == @ids.size
-    and (@ancestor == no_node or @ancestor < messages.size)
-    and (every id in @ids { is_word(id) and is_found(messages, id, no_node) })
+    and (@ancestor == no_node or @ancestor < parentage.messages.size)
+    and (every id in @ids { is_word(id) and is_found(parentage.messages, id, no_node) })
     and if @size > 0 {
-      parent_ids[@message] == @ids[0]
+      parentage.parent_ids[@message] == @ids[0]
     } else {
-      @ancestor != no_node and has_present_parent(messages, parent_ids, @message, @ancestor)
+      @ancestor != no_node and has_present_parent(parentage, @message, @ancestor)
     }
 }
 
 spec fn missing_in(gaps: [Gap]) -> List<List<u8>> { gaps.flat_map(gap => gap.ids) }
 
-spec fn Gaps.are_right(self, messages: [Message], parent_ids: [List<u8>?]) -> Bool {
-  @missing == joined(missing_in(@gaps))
-    and every gap in @gaps { gap.is_right(messages, parent_ids) }
+spec fn Gaps.are_right(self, parentage: Parentage) -> Bool {
+  @missing == joined(missing_in(@gaps)) and every gap in @gaps { gap.is_right(parentage) }
 }
 
 spec fn is_linked_or_orphan(
-  messages: [Message],
-  parent_ids: [List<u8>?],
+  parentage: Parentage,
   node: Int,
   parent: Node,
   orphans: [Orphan],
 ) -> Bool {
-  has_present_parent(messages, parent_ids, node, parent)
+  has_present_parent(parentage, node, parent)
     or (parent == no_node and any orphan in orphans { orphan.message == node })
 }
 
-spec fn is_linked(
-  messages: [Message],
-  parent_ids: [List<u8>?],
-  node: Int,
-  parent: Node,
-  gaps: [Gap],
-) -> Bool {
-  has_present_parent(messages, parent_ids, node, parent)
+spec fn is_linked(parentage: Parentage, node: Int, parent: Node, gaps: [Gap]) -> Bool {
+  has_present_parent(parentage, node, parent)
     or (parent == no_node and any gap in gaps { gap.message == node })
 }
 
@@ -118,15 +106,10 @@ proof fn words_are_lines(ids: [[u8]]) {
   }
 }
 
-proof fn gaps_are_joined(
-  found: [Gaps],
-  missing: [List<List<u8>>],
-  messages: [Message],
-  parent_ids: [List<u8>?],
-) {
+proof fn gaps_are_joined(found: [Gaps], missing: [List<List<u8>>], parentage: Parentage) {
   require found.size == missing.size
   require every k, run in found {
-    run.are_right(messages, parent_ids) and missing[k] == run.missing.line_list()
+    run.are_right(parentage) and missing[k] == run.missing.line_list()
   }
 
   claim missing.flat_map(ids => ids) == missing_in(found.flat_map(run => run.gaps))
@@ -134,7 +117,7 @@ proof fn gaps_are_joined(
 
   if found.size > 0 {
     last = found.size - 1
-    gaps_are_joined(found[..last], missing[..last], messages, parent_ids)
+    gaps_are_joined(found[..last], missing[..last], parentage)
     words_are_lines(missing_in(found[last].gaps))
   }
 }
@@ -158,34 +141,31 @@ spec fn are_placeholders(
 // Whether each message has its parent, unless it's waiting in a gap from `next` on.
 spec fn are_bridged(
   parents: [Node],
-  messages: [Message],
-  parent_ids: [List<u8>?],
+  parentage: Parentage,
   ids: [[u8]],
   gaps: [Gap],
   next: Int,
 ) -> Bool {
-  parents.size == messages.size + ids.size
+  parents.size == parentage.messages.size + ids.size
     and (every parent in parents { parent == no_node or parent < parents.size })
-    and parent_ids.size == messages.size
-    and every node, id in parent_ids {
+    and parentage.parent_ids.size == parentage.messages.size
+    and every node, id in parentage.parent_ids {
       parent = parents[node]
       if parent == no_node {
         id is none or any k in max(next, 0)..gaps.size { gaps[k].message == node }
-      } else if parent < messages.size {
-        id == messages[parent].id
+      } else if parent < parentage.messages.size {
+        id == parentage.messages[parent].id
       } else {
-        id == ids[parent - messages.size]
+        id == ids[parent - parentage.messages.size]
       }
     }
 }
 
-proof fn missing_are_absent(gaps: [Gap], messages: [Message], parent_ids: [List<u8>?]) {
-  require every gap in gaps { gap.is_right(messages, parent_ids) }
-  claim every id in missing_in(gaps) { is_word(id) and is_found(messages, id, no_node) }
+proof fn missing_are_absent(gaps: [Gap], parentage: Parentage) {
+  require every gap in gaps { gap.is_right(parentage) }
+  claim every id in missing_in(gaps) { is_word(id) and is_found(parentage.messages, id, no_node) }
 
-  if gaps.size > 0 {
-    missing_are_absent(gaps[..gaps.size - 1], messages, parent_ids)
-  }
+  if gaps.size > 0 { missing_are_absent(gaps[..gaps.size - 1], parentage) }
 }
 
 proof fn firsts_are_indexed(index: IdTable, messages: [Message], mask: u64) {
@@ -204,73 +184,37 @@ spec fn can_be_bridged(
   parents: [Node],
   gaps: [Gap],
   missing: [[u8]],
-  messages: [Message],
-  parent_ids: [List<u8>?],
+  parentage: Parentage,
 ) -> Bool {
   missing == missing_in(gaps)
-    and parents.size == messages.size == parent_ids.size
-    and (every gap in gaps { gap.is_right(messages, parent_ids) })
-    and every node, parent in parents { is_linked(messages, parent_ids, node, parent, gaps) }
+    and parents.size == parentage.messages.size == parentage.parent_ids.size
+    and (every gap in gaps { gap.is_right(parentage) })
+    and every node, parent in parents { is_linked(parentage, node, parent, gaps) }
 }
 
 proof fn heeded_are_linked(
-  messages: [Message],
-  parent_ids: [List<u8>?],
+  parentage: Parentage,
   copies: Copies,
   parents: [Node],
   gaps: [Gap],
   kept_parents: [Node],
   kept_gaps: [Gap],
 ) {
-  require can_be_bridged(parents, gaps, missing_in(gaps), messages, parent_ids),
+  require can_be_bridged(parents, gaps, missing_in(gaps), parentage),
     kept_parents.size == parents.size
   require every node, parent in kept_parents {
-    parent
-      == if is_first_referrer(parent_ids, copies.emails, node) { parents[node] } else { no_node }
+    parent == if parentage.is_first_referrer(copies.emails, node) { parents[node] } else { no_node }
   }
 
   require every gap in kept_gaps {
-    gap.is_right(messages, parent_ids) and is_first_referrer(parent_ids, copies.emails, gap.message)
+    gap.is_right(parentage) and parentage.is_first_referrer(copies.emails, gap.message)
   }
 
   require every gap in gaps {
-    if is_first_referrer(parent_ids, copies.emails, gap.message) {
+    if parentage.is_first_referrer(copies.emails, gap.message) {
       any kept in kept_gaps { kept.message == gap.message }
     }
   }
 
-  claim can_be_bridged(
-    kept_parents,
-    kept_gaps,
-    missing_in(kept_gaps),
-    messages,
-    heeded(parent_ids, copies),
-  )
-}
-
-proof fn parent_id_is_at(messages: [Message], copies: Copies?, node: Int, last: Int) {
-  require 0 <= node < messages.size, 0 <= last < messages[node].reference_list().size
-  require every id in messages[node].reference_list()[last + 1..] {
-    is_own_id(messages, copies, node, id)
-  }
-
-  require not is_own_id(messages, copies, node, messages[node].reference_list()[last])
-    or (last == messages[node].reference_list().size - 1
-      and every id in messages[node].reference_list() { is_own_id(messages, copies, node, id) })
-  claim parent_ids_of(messages, copies)[node] == messages[node].reference_list()[last]
-}
-
-// Giving the placeholders their emails doesn't change what any message replies to.
-pub proof fn later_emails_change_nothing(messages: [Message], before: Copies, after: Copies) {
-  require messages.size <= before.emails.size, before.emails.is_prefix_of(after.emails)
-  claim heeded(parent_ids_of(messages, before), before)
-    == heeded(parent_ids_of(messages, after), after)
-
-  prove every node, message in messages {
-    every id in message.reference_list() {
-      is_own_id(messages, before, node, id) == is_own_id(messages, after, node, id)
-    }
-  }
-
-  prove parent_ids_of(messages, before) == parent_ids_of(messages, after)
+  claim can_be_bridged(kept_parents, kept_gaps, missing_in(kept_gaps), parentage.heeded(copies))
 }
