@@ -2,121 +2,21 @@
 import parallel
 import ./case_file { Message, joined }
 import ./collection { Collection, Node, messages_in_runs, no_node }
-import ./copies { Copies, Email, email_of }
+import ./copies { Copies }
 import ./counting
-import ./id_table { IdTable, Namesake, first_mentions, is_first, is_namesake }
+import ./id_table { Namesake, first_mentions, is_namesake }
 import ./lines { is_blank }
 import ./parentage {
   Parentage, are_ids_allowed, are_namesakes_copies, ids_of, parent_id_is_at, parentage_of,
 }
-import ./segment { hashes_of, references_of }
-import ./tuning { Tuning, hash_of, lookahead }
+import ./present { Present, group_size, is_found }
+import ./segment { references_of }
+import ./tuning { Tuning, lookahead }
 import ./wide
 
 part proofs/links
 
-const group_size = 64
-
 pub type LinkError = namesake(Namesake) | too_many_ids
-
-// Whether `node` is a message with this identifier, or is `no_node` and there's no such message.
-spec fn is_found(messages: [Message], id: [u8], node: Node) -> Bool {
-  if node == no_node {
-    every message in messages { message.id != id }
-  } else {
-    node < messages.size and messages[node].id == id
-  }
-}
-
-// The messages that are present, by identifier.
-type Present { collection: read Collection, copies: read Copies?, index: IdTable, tuning: Tuning }
-  claim @collection.messages.size < no_node and are_namesakes_copies(@collection.messages, @copies)
-  claim if @copies is some(known) { known.emails.size == @collection.messages.size }
-  claim every message in @collection.messages {
-    any node, first in @collection.messages {
-      first.id == message.id and @index.has(hash_of(message.id, @tuning.hash_mask), Node(node))
-    }
-  }
-  claim every hash: u64 {
-    every node: Node {
-      if @index.has(hash, node) { node < @collection.messages.size }
-    }
-  }
-
-spec fn Present.parentage(self) -> Parentage { parentage_of(@collection.messages, @copies) }
-
-// Whether what a reference leads to is the message itself, or another copy of its email.
-inline fn Present.is_own(self, message: Node, found: Node) -> Bool {
-  proved require message < @collection.messages.size
-  proved require found == no_node or found < @collection.messages.size
-  claim result == (found != no_node and email_of(@copies, found) == email_of(@copies, message))
-  claim never panics
-
-  known = @copies else return found == message
-  found != no_node and known.emails[found] == known.emails[message]
-}
-
-fn Present.find(self, id: [u8]) -> Node? {
-  proved require not id.has('\n')
-  claim result != no_node and is_found(@collection.messages, id, result else no_node)
-
-  @index.start(@tuning.hash(id)).finish(node => @collection.has_id(node, id))
-}
-
-// Sets `found` to what `find` returns for each identifier, or else to `no_node`. A lookup waits for
-// memory three times: for the bucket, the record's address and its bytes. This takes each step for
-// all the identifiers, so those waits overlap.
-simd fn Present.find_group(self, ids: [[u8]], edit found: [Node]) {
-  require found.size == ids.size, ids.size <= group_size
-  proved require every id in ids { not id.has('\n') }
-  claim every i in 0..ids.size { is_found(@collection.messages, ids[i], found[i]) }
-
-  var lookups = [@index.start(0); group_size]
-  for i, id in ids {
-    invariant every done in 0..i {
-      every node: Node {
-        lookups[done].has(node) == @index.has(hash_of(ids[done], @tuning.hash_mask), node)
-      }
-    }
-
-    lookups[i] = @index.start(@tuning.hash(id))
-  }
-
-  for i in 0..ids.size {
-    invariant every done in 0..i {
-      found[done] != no_node or is_found(@collection.messages, ids[done], no_node)
-    }
-
-    found[i] = lookups[i].finish(_ => true) else no_node
-    @collection.prefetch_address(found[i])
-  }
-
-  for i, id in ids {
-    if found[i] == no_node { continue }
-    bytes = @collection.bytes_from(found[i])
-    bytes.prefetch(0)
-    bytes.prefetch(id.size)
-  }
-
-  for i, id in ids {
-    if found[i] != no_node and not @collection.has_id(found[i], id) {
-      found[i] = @find(id) else no_node
-    }
-  }
-}
-
-fn Present.find_all(self, ids: [[u8]]) -> List<Node> {
-  proved require every id in ids { not id.has('\n') }
-  claim result.size == ids.size
-    and every i, id in ids { is_found(@collection.messages, id, result[i]) }
-
-  var found = List.filled(ids.size, no_node)
-  for k in 0..ids.size.ceil_div(group_size) {
-    @find_group(ids.chunk_up_to(k, group_size), edit found.chunk_up_to(k, group_size))
-  }
-
-  found
-}
 
 // A message with `size` missing references between it and `ancestor`.
 data Gap { message: Node, size: Size, ancestor: Node, ids: ProofOnly<List<List<u8>>> }
@@ -468,16 +368,12 @@ pub fn resolve(edit collection: Collection, copies: Copies?, tuning: Tuning) -> 
   spec messages = collection.messages
   spec parentage = parentage_of(messages, copies)
   runs = collection.runs()
-  index = IdTable(
-    collection.take_id_batches(tuning),
-    proof_only(ids_of(messages)),
-    (first, second) => collection.id(first) == collection.id(second),
-  )
-  if copies is none and index.first_namesake is some(namesake) { fail LinkError.namesake(namesake) }
-
+  batches = collection.take_id_batches(tuning)
   references = collection.take_references()
-  proof firsts_are_indexed(index, messages, tuning.hash_mask)
-  present = Present { collection, copies, index, tuning }
+  present = Present(collection, batches, copies, tuning) catch namesake {
+    fail LinkError.namesake(namesake)
+  }
+
   var parents = List.filled(collection.message_count, Node(0))
   var firsts: List<Int> = [0]
   for k, (_, run) in runs {

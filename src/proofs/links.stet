@@ -168,17 +168,6 @@ proof fn missing_are_absent(gaps: [Gap], parentage: Parentage) {
   if gaps.size > 0 { missing_are_absent(gaps[..gaps.size - 1], parentage) }
 }
 
-proof fn firsts_are_indexed(index: IdTable, messages: [Message], mask: u64) {
-  require index.is_index_of(ids_of(messages), hashes_of(messages, mask))
-  claim every message in messages {
-    any node, first in messages {
-      first.id == message.id and index.has(hash_of(message.id, mask), Node(node))
-    }
-  } by {
-    prove is_first(ids_of(messages), ids_of(messages).find(message.id) else 0)
-  }
-}
-
 // Whether each message has its parent or is waiting in a gap, and `missing` has what the gaps lack.
 spec fn can_be_bridged(
   parents: [Node],
