@@ -18,42 +18,53 @@ part proofs/links
 
 pub type LinkError = namesake(Namesake) | too_many_ids
 
-// A message with `size` missing references between it and `ancestor`.
+// A message whose parent is missing. There are `size` missing references between it and `ancestor`,
+// which is `no_node` if none of its references is present.
 data Gap { message: Node, size: Size, ancestor: Node, ids: ProofOnly<List<List<u8>>> }
 
 // Gaps in input order. `missing` has the identifiers of each in turn, nearest first, a line each.
 data Gaps { gaps: List<Gap> = [], missing: List<u8> = [] }
 
-// A message whose last reference is missing, or is its own.
-data Orphan { message: Node, references: [u8] }
+// A message whose last reference is missing or is its own, so that its whole line has to be read.
+data Unsettled { message: Node, references: [u8] }
 
-// Goes back through a message's references until one is present, and adds the others to `missing`.
-// `nodes` has what each leads to.
+// Returns which of a message's references names its parent, given the nodes that they lead to. Some
+// mailers end the line with the message's own identifier, which is ignored if there's any other.
+fn parent_place(message: Node, nodes: [Node], present: Present) -> Int {
+  proved require nodes.size > 0 and are_referred_to(nodes, present.collection.messages, message)
+  claim 0 <= result < nodes.size
+  claim present.parentage().parent_ids[message]
+    == present.collection.messages[message].reference_list()[result]
+
+  place = nodes.find_last_where(node => not present.is_own(message, node)) else nodes.size - 1
+  proof parent_id_is_at(present.collection.messages, present.copies, message, place)
+  place
+}
+
+// Goes back from a missing parent until a reference is present, and adds those that it passes to
+// `missing`. `nodes` has what each of `ids` leads to.
 fn measure_gap(
   message: Node,
   ids: [[u8]],
   nodes: [Node],
-  present: Present,
+  parent_at: Int,
+  parentage: ProofOnly<Parentage>,
   edit missing: List<u8>,
 ) -> Gap {
-  proved require present.collection.messages.get(message)?.reference_list() == ids
-  proved require 0 < ids.size == nodes.size
-  proved require every at, id in ids {
-    is_word(id) and is_found(present.collection.messages, id, nodes[at])
-  }
-
-  claim result.message == message and result.is_right(present.parentage())
+  proved require 0 <= parent_at < ids.size == nodes.size and nodes[parent_at] == no_node
+  proved require message < parentage.parent_ids.size
+    and parentage.parent_ids[message] == ids[parent_at]
+  proved require every at, id in ids { is_word(id) and is_found(parentage.messages, id, nodes[at]) }
+  claim result.message == message and result.is_right(parentage)
   claim missing == old missing + joined(result.ids)
 
-  // Some mailers end the line with the message's own identifier. That's ignored if there's any
-  // other, and so are its repeats, which count only at their last place.
-  last = nodes.find_last_where(node => not present.is_own(message, node)) else nodes.size - 1
-  proof parent_id_is_at(present.collection.messages, present.copies, message, last)
-  ignored = Set.of(nodes[last + 1..])
+  // A repeated reference counts only at its last place, so one that's ignored after the parent is
+  // ignored before it too.
+  ignored = Set.of(nodes[parent_at + 1..])
   var gap = Gap { message, size: 0, ancestor: no_node, ids: proof_only([]) }
-  for at in reverse 0..last + 1 {
-    invariant gap.ancestor == no_node and gap.size == gap.ids.size <= last + 1 - at
-    invariant gap.ids.first() == if at <= last { some(ids[last]) } else { none }
+  for at in reverse 0..parent_at + 1 {
+    invariant gap.ancestor == no_node and gap.size == gap.ids.size <= parent_at + 1 - at
+    invariant gap.ids.first() == if at <= parent_at { some(ids[parent_at]) } else { none }
     invariant missing == old missing + joined(gap.ids)
 
     if ignored.has(nodes[at]) { continue }
@@ -68,24 +79,17 @@ fn measure_gap(
   gap
 }
 
-// Looks up all the orphans' references together, and returns the gap of each.
-fn measure_gaps(orphans: [Orphan], present: Present) -> Gaps {
-  proved require every orphan in orphans { is_orphan(orphan, present.collection.messages) }
-  claim result.are_right(present.parentage())
-  claim result.gaps.size == orphans.size
-    and every k, orphan in orphans { result.gaps[k].message == orphan.message }
+// Returns all these messages' references, and where each one's start and the last one's end.
+fn split_references(unsettled: [Unsettled]) -> (List<[u8]>, List<Int>) {
+  claim are_split(unsettled, result.0, result.1)
 
   var ids = List<[u8]>(), bounds: List<Int> = [0]
-  for k, orphan in orphans {
-    invariant bounds.size == k + 1 and bounds[k] == ids.size and every id in ids { is_word(id) }
-    invariant every done in 0..k {
-      0 <= bounds[done] < bounds[done + 1] <= ids.size
-        and orphans[done].references.word_list() == ids[bounds[done]..bounds[done + 1]]
-    }
+  for k, one in unsettled {
+    invariant are_split(unsettled[..k], ids, bounds) and bounds[k] == ids.size
 
     spec before = ids
-    for id in orphan.references.words() {
-      invariant ids + _rest.remaining() == before + orphan.references.word_list()
+    for id in one.references.words() {
+      invariant ids + _rest.remaining() == before + one.references.word_list()
 
       ids.push(id)
     }
@@ -93,17 +97,42 @@ fn measure_gaps(orphans: [Orphan], present: Present) -> Gaps {
     bounds.push(ids.size)
   }
 
+  (ids, bounds)
+}
+
+// Gives each of these messages its parent if that's present, and returns the others' gaps.
+// `parents` starts with that of message `first`.
+fn settle(unsettled: [Unsettled], first: Int, present: Present, edit parents: [Node]) -> Gaps {
+  spec parentage = present.parentage()
+  proved require first >= 0 and every one in unsettled { one.is_right(parentage.messages) }
+  proved require every i, parent in parents {
+    is_linked_or_unsettled(parentage, first + i, parent, unsettled)
+  }
+
+  claim result.are_right(parentage)
+  claim every i, parent in parents { is_linked(parentage, first + i, parent, result.gaps) }
+
+  (ids, bounds) = split_references(unsettled)
   nodes = present.find_all(ids)
   var found = Gaps {}
-  for k, orphan in orphans {
-    invariant found.are_right(present.parentage()) and found.gaps.size == k
+  for k, Unsettled { message, .. } in unsettled {
+    invariant found.are_right(parentage)
+    invariant every i, parent in parents {
+      is_linked(parentage, first + i, parent, found.gaps)
+        or any left in k..unsettled.size { unsettled[left].message == first + i }
+    }
 
     (start, end) = (bounds[k], bounds[k + 1])
+    parent_at = parent_place(message, nodes[start..end], present)
+    parents[message - first] = nodes[start + parent_at]
+    if nodes[start + parent_at] != no_node { continue }
+
     gap = measure_gap(
-      orphan.message,
+      message,
       ids[start..end],
       nodes[start..end],
-      present,
+      parent_at,
+      proof_only(parentage),
       edit found.missing,
     )
     found.gaps.push(gap)
@@ -131,7 +160,7 @@ inline fn last_reference(text: [u8], start: Int, end: Int) -> Int {
   at
 }
 
-// Sets the parent of each message in a run that isn't an orphan, and returns the orphans' gaps.
+// Sets the parent of each message in a run, or `no_node` if that's missing, and returns the gaps.
 // `references` has a line for each message, and a margin.
 simd fn find_parents(references: [u8], first: Int, present: Present, edit parents: [Node]) -> Gaps {
   proved require 0 <= first <= present.collection.messages.size - parents.size
@@ -146,11 +175,11 @@ simd fn find_parents(references: [u8], first: Int, present: Present, edit parent
   spec messages = present.collection.messages
   spec parentage = present.parentage()
   spec own = references_of(messages)[first..first + parents.size]
-  var orphans = List<Orphan>(), at = 0
+  var unsettled = List<Unsettled>(), at = 0
   var lines = [references[..0]; group_size], last_ids = [references[..0]; group_size]
   for start in 0..parents.size by group_size {
     invariant every done in 0..min(start, parents.size) {
-      is_linked_or_orphan(parentage, first + done, parents[done], orphans)
+      is_linked_or_unsettled(parentage, first + done, parents[done], unsettled)
     }
 
     edit group = parents[start..].first_items(group_size)
@@ -172,24 +201,25 @@ simd fn find_parents(references: [u8], first: Int, present: Present, edit parent
       at = end + 1
     }
 
+    // The last reference is nearly always the parent, and then the rest of the line isn't read.
     present.find_group(last_ids[..group.size], edit group)
-    spec earlier = orphans
+    spec earlier = unsettled
     for i in 0..group.size {
-      invariant earlier.is_prefix_of(orphans)
-        and every orphan in orphans { is_orphan(orphan, messages) }
+      invariant earlier.is_prefix_of(unsettled)
+        and every one in unsettled { one.is_right(messages) }
       invariant every done in 0..i {
-        is_linked_or_orphan(parentage, first + start + done, group[done], orphans)
+        is_linked_or_unsettled(parentage, first + start + done, group[done], unsettled)
       }
 
       message = Node(first + start + i)
-      if present.is_own(message, group[i]) { group[i] = no_node }
-      if (group[i] == no_node) & (lines[i].size > 0) {
-        orphans.push(Orphan { message, references: lines[i] })
+      is_missing = (group[i] == no_node) & (lines[i].size > 0)
+      if is_missing | present.is_own(message, group[i]) {
+        unsettled.push(Unsettled { message, references: lines[i] })
       }
     }
   }
 
-  measure_gaps(orphans, present)
+  settle(unsettled, first, present, edit parents)
 }
 
 fn find_heeded(

@@ -3,9 +3,24 @@ part of links
 
 spec fn is_word(id: [u8]) -> Bool { not id.has('\n') and not id.has('\r') }
 
-spec fn is_orphan(orphan: Orphan, messages: [Message]) -> Bool {
-  message = messages.get(orphan.message) else return false
-  orphan.references == (message.references else []) and message.reference_list().size > 0
+spec fn Unsettled.is_right(self, messages: [Message]) -> Bool {
+  message = messages.get(@message) else return false
+  @references == (message.references else []) and message.reference_list().size > 0
+}
+
+// Whether `nodes` has what each of a message's references leads to.
+spec fn are_referred_to(nodes: [Node], messages: [Message], message: Node) -> Bool {
+  ids = messages.get(message)?.reference_list() else return false
+  ids.size == nodes.size and every at, id in ids { is_found(messages, id, nodes[at]) }
+}
+
+spec fn are_split(unsettled: [Unsettled], ids: [[u8]], bounds: [Int]) -> Bool {
+  bounds.size == unsettled.size + 1
+    and (every id in ids { is_word(id) })
+    and every k, one in unsettled {
+      0 <= bounds[k] <= bounds[k + 1] <= ids.size
+        and one.references.word_list() == ids[bounds[k]..bounds[k + 1]]
+    }
 }
 
 // Whether `parent` is a message that this one replies to, or is `no_node` and it replies to none.
@@ -21,14 +36,10 @@ spec fn has_present_parent(parentage: Parentage, node: Int, parent: Node) -> Boo
 
 spec fn Gap.is_right(self, parentage: Parentage) -> Bool {
   @message < parentage.parent_ids.size
-    and @size == @ids.size
+    and 0 < @size == @ids.size
     and (@ancestor == no_node or @ancestor < parentage.messages.size)
     and (every id in @ids { is_word(id) and is_found(parentage.messages, id, no_node) })
-    and if @size > 0 {
-      parentage.parent_ids[@message] == @ids[0]
-    } else {
-      @ancestor != no_node and has_present_parent(parentage, @message, @ancestor)
-    }
+    and parentage.parent_ids[@message] == @ids[0]
 }
 
 spec fn missing_in(gaps: [Gap]) -> List<List<u8>> { gaps.flat_map(gap => gap.ids) }
@@ -37,14 +48,13 @@ spec fn Gaps.are_right(self, parentage: Parentage) -> Bool {
   @missing == joined(missing_in(@gaps)) and every gap in @gaps { gap.is_right(parentage) }
 }
 
-spec fn is_linked_or_orphan(
+spec fn is_linked_or_unsettled(
   parentage: Parentage,
   node: Int,
   parent: Node,
-  orphans: [Orphan],
+  unsettled: [Unsettled],
 ) -> Bool {
-  has_present_parent(parentage, node, parent)
-    or (parent == no_node and any orphan in orphans { orphan.message == node })
+  has_present_parent(parentage, node, parent) or any one in unsettled { one.message == node }
 }
 
 spec fn is_linked(parentage: Parentage, node: Int, parent: Node, gaps: [Gap]) -> Bool {
