@@ -4,6 +4,10 @@ import ./case_file { Message, joined }
 import ./collection { Collection, Node, messages_in_runs, no_node }
 import ./copies { Copies }
 import ./counting
+import ./gaps {
+  Gap, Gaps, RunGaps, has_present_parent, is_linked, is_word, measure_gap, missing_are_absent,
+  missing_in,
+}
 import ./id_table { Namesake, first_mentions, is_namesake }
 import ./lines { is_blank }
 import ./parentage {
@@ -17,13 +21,6 @@ import ./wide
 part proofs/links
 
 pub type LinkError = namesake(Namesake) | too_many_ids
-
-// A message whose parent is missing. There are `size` missing references between it and `ancestor`,
-// which is `no_node` if none of its references is present.
-data Gap { message: Node, size: Size, ancestor: Node, ids: ProofOnly<List<List<u8>>> }
-
-// Gaps in input order. `missing` has the identifiers of each in turn, nearest first, a line each.
-data Gaps { gaps: List<Gap> = [], missing: List<u8> = [] }
 
 // A message whose last reference is missing or is its own, so that its whole line has to be read.
 data Unsettled { message: Node, references: [u8] }
@@ -39,44 +36,6 @@ fn parent_place(message: Node, nodes: [Node], present: Present) -> Int {
   place = nodes.find_last_where(node => not present.is_own(message, node)) else nodes.size - 1
   proof parent_id_is_at(present.collection.messages, present.copies, message, place)
   place
-}
-
-// Goes back from a missing parent until a reference is present, and adds those that it passes to
-// `missing`. `nodes` has what each of `ids` leads to.
-fn measure_gap(
-  message: Node,
-  ids: [[u8]],
-  nodes: [Node],
-  parent_at: Int,
-  parentage: ProofOnly<Parentage>,
-  edit missing: List<u8>,
-) -> Gap {
-  proved require 0 <= parent_at < ids.size == nodes.size and nodes[parent_at] == no_node
-  proved require message < parentage.parent_ids.size
-    and parentage.parent_ids[message] == ids[parent_at]
-  proved require every at, id in ids { is_word(id) and is_found(parentage.messages, id, nodes[at]) }
-  claim result.message == message and result.is_right(parentage)
-  claim missing == old missing + joined(result.ids)
-
-  // A repeated reference counts only at its last place, so one that's ignored after the parent is
-  // ignored before it too.
-  ignored = Set.of(nodes[parent_at + 1..])
-  var gap = Gap { message, size: 0, ancestor: no_node, ids: proof_only([]) }
-  for at in reverse 0..parent_at + 1 {
-    invariant gap.ancestor == no_node and gap.size == gap.ids.size <= parent_at + 1 - at
-    invariant gap.ids.first() == if at <= parent_at { some(ids[parent_at]) } else { none }
-    invariant missing == old missing + joined(gap.ids)
-
-    if ignored.has(nodes[at]) { continue }
-    gap.ancestor = nodes[at]
-    if gap.ancestor != no_node { break }
-    missing.extend(ids[at])
-    missing.push('\n')
-    gap.size += 1
-    gap.ids = proof_only(gap.ids + [ids[at]])
-  }
-
-  gap
 }
 
 // Returns all these messages' references, and where each one's start and the last one's end.
@@ -102,7 +61,7 @@ fn split_references(unsettled: [Unsettled]) -> (List<[u8]>, List<Int>) {
 
 // Gives each of these messages its parent if that's present, and returns the others' gaps.
 // `parents` starts with that of message `first`.
-fn settle(unsettled: [Unsettled], first: Int, present: Present, edit parents: [Node]) -> Gaps {
+fn settle(unsettled: [Unsettled], first: Int, present: Present, edit parents: [Node]) -> RunGaps {
   spec parentage = present.parentage()
   proved require first >= 0 and every one in unsettled { one.is_right(parentage.messages) }
   proved require every i, parent in parents {
@@ -114,7 +73,7 @@ fn settle(unsettled: [Unsettled], first: Int, present: Present, edit parents: [N
 
   (ids, bounds) = split_references(unsettled)
   nodes = present.find_all(ids)
-  var found = Gaps {}
+  var found = RunGaps {}
   for k, Unsettled { message, .. } in unsettled {
     invariant found.are_right(parentage)
     invariant every i, parent in parents {
@@ -162,7 +121,12 @@ inline fn last_reference(text: [u8], start: Int, end: Int) -> Int {
 
 // Sets the parent of each message in a run, or `no_node` if that's missing, and returns the gaps.
 // `references` has a line for each message, and a margin.
-simd fn find_parents(references: [u8], first: Int, present: Present, edit parents: [Node]) -> Gaps {
+simd fn find_parents(
+  references: [u8],
+  first: Int,
+  present: Present,
+  edit parents: [Node],
+) -> RunGaps {
   proved require 0 <= first <= present.collection.messages.size - parents.size
   proved require every message in present.collection.messages { message.is_well_formed() }
   proved require joined(references_of(present.collection.messages)[first..first + parents.size])
@@ -263,53 +227,29 @@ fn find_heeded(
   is_heeded
 }
 
-// Returns the gaps at these positions, and the identifiers that they're missing.
-fn pick_gaps(gaps: [Gap], missing: [[u8]], positions: [Int]) -> (List<Gap>, List<[u8]>) {
-  proved require missing == missing_in(gaps) and every gap in gaps { gap.size == gap.ids.size }
-  claim result.0.size == positions.size
-    and every at, k in positions { gaps.get(k) is some(gap) and identical(result.0[at], gap) }
-  claim result.1 == missing_in(result.0)
-
-  var starts: List<Int> = [0]
-  for k, gap in gaps {
-    invariant starts.size == k + 1
-      and every done in 0..=k { starts[done] == missing_in(gaps[..done]).size }
-
-    starts.push(starts[k] + gap.size)
-  }
-
-  var picked = List<Gap>(), ids = List<[u8]>()
-  for k in positions {
-    picked.push(gaps[k])
-    ids.extend(missing[starts[k]..starts[k + 1]])
-  }
-
-  (picked, ids)
-}
-
 // Unlinks the copies whose references are ignored. The gaps that are left go in the order of their
 // emails, since an email stands where its first copy does, whichever one has its references.
 fn link_emails_once(
   edit parents: [Node],
-  gaps: [Gap],
-  missing: [[u8]],
+  gaps: Gaps,
   copies: Copies,
   parentage: ProofOnly<Parentage>,
-) -> (List<Gap>, List<[u8]>) {
+) -> Gaps {
   proved require parentage.messages.size == copies.emails.size
-    and can_be_bridged(parents, gaps, missing, parentage)
-  claim can_be_bridged(parents, result.0, result.1, parentage.heeded(copies))
+    and gaps.can_be_bridged(parents, parentage)
+  claim result.can_be_bridged(parents, parentage.heeded(copies))
 
-  is_heeded = find_heeded(parents, gaps, copies, parentage)
+  is_heeded = find_heeded(parents, gaps.all, copies, parentage)
   for message in 0..parents.size {
     if not is_heeded[message] { parents[message] = no_node }
   }
 
-  var positions = List.filled_by(gaps.size, k => Int(k)).filter(k => is_heeded[gaps[k].message])
-  positions.sort_by_int(k => copies.emails[gaps[k].message])
-  (kept, ids) = pick_gaps(gaps, missing, positions)
+  var positions =
+    List.filled_by(gaps.all.size, k => Int(k)).filter(k => is_heeded[gaps.all[k].message])
+  positions.sort_by_int(k => copies.emails[gaps.all[k].message])
+  kept = gaps.pick(positions)
   proof heeded_are_linked(parentage, copies, old parents, gaps, parents, kept)
-  (kept, ids)
+  kept
 }
 
 // Bridges each gap with placeholders, and returns their identifiers. If messages disagree about a
@@ -317,29 +257,28 @@ fn link_emails_once(
 // more, are done on all cores first.
 fn bridge_gaps(
   edit parents: List<Node>,
-  gaps: [Gap],
-  missing: [[u8]],
+  gaps: Gaps,
   parentage: ProofOnly<Parentage>,
   tuning: Tuning,
 ) -> List<[u8]> {
-  proved require can_be_bridged(parents, gaps, missing, parentage)
-  proved require parents.size + missing.size < no_node
+  proved require gaps.can_be_bridged(parents, parentage)
+  proved require parents.size + gaps.missing.size < no_node
   claim parentage.are_parents(parents, ids_of(parentage.messages) + result)
-  claim result.all_distinct(id => id) and every id in result { missing.has(id) }
-  from missing
+  claim result.all_distinct(id => id) and every id in result { gaps.missing.has(id) }
+  from gaps
 
-  mentions = first_mentions(missing, tuning)
-  var ids = List<[u8]>(), placeholders = List.filled(missing.size, no_node), gap_start = 0
-  var latest_gaps = List.filled(missing.size, -1)  // the last gap that came to each identifier
-  for k, gap in gaps {
-    invariant gap_start == missing_in(gaps[..k]).size and ids.size <= gap_start
-    invariant are_placeholders(placeholders, missing, ids, parentage.messages.size)
+  mentions = first_mentions(gaps.missing, tuning)
+  var ids = List<[u8]>(), placeholders = List.filled(gaps.missing.size, no_node), gap_start = 0
+  var latest_gaps = List.filled(gaps.missing.size, -1)  // the last gap that came to each identifier
+  for k, gap in gaps.all {
+    invariant gap_start == missing_in(gaps.all[..k]).size and ids.size <= gap_start
+    invariant are_placeholders(placeholders, gaps.missing, ids, parentage.messages.size)
     invariant every latest in latest_gaps { latest < k }
 
-    if gaps.get(k + lookahead) is some(later) { parents.prefetch(later.message) }
+    if gaps.all.get(k + lookahead) is some(later) { parents.prefetch(later.message) }
     var child = gap.message
     for step, mention in mentions[gap_start..gap_start + gap.size] {
-      invariant are_bridged(parents, parentage, ids, gaps, k)
+      invariant are_bridged(parents, parentage, ids, gaps.all, k)
       invariant if step == 0 {
         child == gap.message and every latest in latest_gaps { latest < k }
       } else {
@@ -354,7 +293,7 @@ fn bridge_gaps(
       if parents[child] != no_node and parents[child] != placeholders[mention] { break }
       if placeholders[mention] == no_node {
         placeholders[mention] = Node(parents.size)
-        ids.push(missing[mention])
+        ids.push(gaps.missing[mention])
         parents.push(no_node)
       }
 
@@ -427,22 +366,20 @@ pub fn resolve(edit collection: Collection, copies: Copies?, tuning: Tuning) -> 
     every node in firsts[k]..firsts[k + 1] { is_linked(parentage, node, parents[node], run.gaps) }
   }
 
-  missing_in_runs = parallel.map(found, run => run.missing.lines())
-  var missing = missing_in_runs.flatten(), gaps = found.flat_map(run => run.gaps)
-  proof gaps_are_joined(found, missing_in_runs, parentage)
-  prove every node, parent in parents { is_linked(parentage, node, parent, gaps) } by {
+  var gaps = Gaps(found, proof_only(parentage))
+  prove every node, parent in parents { is_linked(parentage, node, parent, gaps.all) } by {
     k = counting.part_of(firsts, node)
     prove is_linked(parentage, node, parent, found[k].gaps)
   }
 
   if copies is some(known) {
-    (gaps, missing) = link_emails_once(edit parents, gaps, missing, known, proof_only(parentage))
+    gaps = link_emails_once(edit parents, gaps, known, proof_only(parentage))
   }
 
-  if parents.size + missing.size >= no_node { fail LinkError.too_many_ids }
+  if parents.size + gaps.missing.size >= no_node { fail LinkError.too_many_ids }
   spec linked = parentage.heeded(copies)
-  ids = bridge_gaps(edit parents, gaps, missing, proof_only(linked), tuning)
-  proof missing_are_absent(gaps, linked)
+  ids = bridge_gaps(edit parents, gaps, proof_only(linked), tuning)
+  proof missing_are_absent(gaps.all, linked)
   prove every id in ids { is_word(id) and is_found(messages, id, no_node) }
   prove if copies is none { ids_of(messages).all_distinct(id => id) }
   collection.add_placeholders(ids, tuning)

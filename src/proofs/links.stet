@@ -1,8 +1,6 @@
 // Lemmas about looking up identifiers.
 part of links
 
-spec fn is_word(id: [u8]) -> Bool { not id.has('\n') and not id.has('\r') }
-
 spec fn Unsettled.is_right(self, messages: [Message]) -> Bool {
   message = messages.get(@message) else return false
   @references == (message.references else []) and message.reference_list().size > 0
@@ -23,31 +21,6 @@ spec fn are_split(unsettled: [Unsettled], ids: [[u8]], bounds: [Int]) -> Bool {
     }
 }
 
-// Whether `parent` is a message that this one replies to, or is `no_node` and it replies to none.
-spec fn has_present_parent(parentage: Parentage, node: Int, parent: Node) -> Bool {
-  0 <= node < parentage.parent_ids.size
-    and if parent == no_node {
-      parentage.parent_ids[node] is none
-    } else {
-      parent < parentage.messages.size
-        and parentage.parent_ids[node] == parentage.messages[parent].id
-    }
-}
-
-spec fn Gap.is_right(self, parentage: Parentage) -> Bool {
-  @message < parentage.parent_ids.size
-    and 0 < @size == @ids.size
-    and (@ancestor == no_node or @ancestor < parentage.messages.size)
-    and (every id in @ids { is_word(id) and is_found(parentage.messages, id, no_node) })
-    and parentage.parent_ids[@message] == @ids[0]
-}
-
-spec fn missing_in(gaps: [Gap]) -> List<List<u8>> { gaps.flat_map(gap => gap.ids) }
-
-spec fn Gaps.are_right(self, parentage: Parentage) -> Bool {
-  @missing == joined(missing_in(@gaps)) and every gap in @gaps { gap.is_right(parentage) }
-}
-
 spec fn is_linked_or_unsettled(
   parentage: Parentage,
   node: Int,
@@ -55,11 +28,6 @@ spec fn is_linked_or_unsettled(
   unsettled: [Unsettled],
 ) -> Bool {
   has_present_parent(parentage, node, parent) or any one in unsettled { one.message == node }
-}
-
-spec fn is_linked(parentage: Parentage, node: Int, parent: Node, gaps: [Gap]) -> Bool {
-  has_present_parent(parentage, node, parent)
-    or (parent == no_node and any gap in gaps { gap.message == node })
 }
 
 // Whether this is a message's last reference, or is empty because it has none.
@@ -106,32 +74,6 @@ proof fn last_id_is_found(message: Message, start: Int) {
   if line.size > 0 { last_word(line, start) }
 }
 
-proof fn words_are_lines(ids: [[u8]]) {
-  require every id in ids { is_word(id) }
-  claim joined(ids).line_list() == ids
-
-  if ids.size > 0 {
-    words_are_lines(ids[1..])
-    prove joined(ids) == ids[0] + ['\n'] + joined(ids[1..])
-  }
-}
-
-proof fn gaps_are_joined(found: [Gaps], missing: [List<List<u8>>], parentage: Parentage) {
-  require found.size == missing.size
-  require every k, run in found {
-    run.are_right(parentage) and missing[k] == run.missing.line_list()
-  }
-
-  claim missing.flat_map(ids => ids) == missing_in(found.flat_map(run => run.gaps))
-  decreases found.size
-
-  if found.size > 0 {
-    last = found.size - 1
-    gaps_are_joined(found[..last], missing[..last], parentage)
-    words_are_lines(missing_in(found[last].gaps))
-  }
-}
-
 // Whether each placeholder so far is noted at the first mention of its identifier, and only there.
 spec fn are_placeholders(
   placeholders: [Node],
@@ -171,49 +113,30 @@ spec fn are_bridged(
     }
 }
 
-proof fn missing_are_absent(gaps: [Gap], parentage: Parentage) {
-  require every gap in gaps { gap.is_right(parentage) }
-  claim every id in missing_in(gaps) { is_word(id) and is_found(parentage.messages, id, no_node) }
-
-  if gaps.size > 0 { missing_are_absent(gaps[..gaps.size - 1], parentage) }
-}
-
-// Whether each message has its parent or is waiting in a gap, and `missing` has what the gaps lack.
-spec fn can_be_bridged(
-  parents: [Node],
-  gaps: [Gap],
-  missing: [[u8]],
-  parentage: Parentage,
-) -> Bool {
-  missing == missing_in(gaps)
-    and parents.size == parentage.messages.size == parentage.parent_ids.size
-    and (every gap in gaps { gap.is_right(parentage) })
-    and every node, parent in parents { is_linked(parentage, node, parent, gaps) }
-}
-
 proof fn heeded_are_linked(
   parentage: Parentage,
   copies: Copies,
   parents: [Node],
-  gaps: [Gap],
+  gaps: Gaps,
   kept_parents: [Node],
-  kept_gaps: [Gap],
+  kept_gaps: Gaps,
 ) {
-  require can_be_bridged(parents, gaps, missing_in(gaps), parentage),
+  require gaps.can_be_bridged(parents, parentage),
+    kept_gaps.missing == missing_in(kept_gaps.all),
     kept_parents.size == parents.size
   require every node, parent in kept_parents {
     parent == if parentage.is_first_referrer(copies.emails, node) { parents[node] } else { no_node }
   }
 
-  require every gap in kept_gaps {
+  require every gap in kept_gaps.all {
     gap.is_right(parentage) and parentage.is_first_referrer(copies.emails, gap.message)
   }
 
-  require every gap in gaps {
+  require every gap in gaps.all {
     if parentage.is_first_referrer(copies.emails, gap.message) {
-      any kept in kept_gaps { kept.message == gap.message }
+      any kept in kept_gaps.all { kept.message == gap.message }
     }
   }
 
-  claim can_be_bridged(kept_parents, kept_gaps, missing_in(kept_gaps), parentage.heeded(copies))
+  claim kept_gaps.can_be_bridged(kept_parents, parentage.heeded(copies))
 }

@@ -1,0 +1,35 @@
+// Lemmas about the identifiers that gaps lack.
+part of gaps
+
+proof fn words_are_lines(ids: [[u8]]) {
+  require every id in ids { is_word(id) }
+  claim joined(ids).line_list() == ids
+
+  if ids.size > 0 {
+    words_are_lines(ids[1..])
+    prove joined(ids) == ids[0] + ['\n'] + joined(ids[1..])
+  }
+}
+
+proof fn gaps_are_joined(found: [RunGaps], missing: [List<List<u8>>], parentage: Parentage) {
+  require found.size == missing.size
+  require every k, run in found {
+    run.are_right(parentage) and missing[k] == run.missing.line_list()
+  }
+
+  claim missing.flat_map(ids => ids) == missing_in(found.flat_map(run => run.gaps))
+  decreases found.size
+
+  if found.size > 0 {
+    last = found.size - 1
+    gaps_are_joined(found[..last], missing[..last], parentage)
+    words_are_lines(missing_in(found[last].gaps))
+  }
+}
+
+pub proof fn missing_are_absent(gaps: [Gap], parentage: Parentage) {
+  require every gap in gaps { gap.is_right(parentage) }
+  claim every id in missing_in(gaps) { is_word(id) and is_found(parentage.messages, id, no_node) }
+
+  if gaps.size > 0 { missing_are_absent(gaps[..gaps.size - 1], parentage) }
+}
