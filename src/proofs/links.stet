@@ -112,31 +112,3 @@ spec fn are_bridged(
       }
     }
 }
-
-proof fn heeded_are_linked(
-  parentage: Parentage,
-  copies: Copies,
-  parents: [Node],
-  gaps: Gaps,
-  kept_parents: [Node],
-  kept_gaps: Gaps,
-) {
-  require gaps.can_be_bridged(parents, parentage),
-    kept_gaps.missing == missing_in(kept_gaps.all),
-    kept_parents.size == parents.size
-  require every node, parent in kept_parents {
-    parent == if parentage.is_first_referrer(copies.emails, node) { parents[node] } else { no_node }
-  }
-
-  require every gap in kept_gaps.all {
-    gap.is_right(parentage) and parentage.is_first_referrer(copies.emails, gap.message)
-  }
-
-  require every gap in gaps.all {
-    if parentage.is_first_referrer(copies.emails, gap.message) {
-      any kept in kept_gaps.all { kept.message == gap.message }
-    }
-  }
-
-  claim kept_gaps.can_be_bridged(kept_parents, parentage.heeded(copies))
-}
