@@ -4,19 +4,17 @@ import ./case_file { Message, joined }
 import ./collection { Collection, Node, messages_in_runs, no_node }
 import ./copies { Copies }
 import ./counting
-import ./gaps {
-  Gap, Gaps, RunGaps, has_present_parent, is_linked, is_word, measure_gap, missing_are_absent,
-  missing_in,
-}
+import ./gaps { Gaps, RunGaps, has_present_parent, is_linked, is_word, measure_gap }
 import ./heeding { link_emails_once }
-import ./id_table { Namesake, first_mentions, is_namesake }
+import ./id_table { Namesake, is_namesake }
 import ./lines { is_blank }
 import ./parentage {
   Parentage, are_ids_allowed, are_namesakes_copies, ids_of, parent_id_is_at, parentage_of,
 }
+import ./placeholders { bridge_gaps }
 import ./present { Present, group_size, is_found }
 import ./segment { references_of }
-import ./tuning { Tuning, lookahead }
+import ./tuning { Tuning }
 import ./wide
 
 part proofs/links
@@ -187,62 +185,6 @@ simd fn find_parents(
   settle(unsettled, first, present, edit parents)
 }
 
-// Bridges each gap with placeholders, and returns their identifiers. If messages disagree about a
-// placeholder's parent, the first one wins, so this goes in order. The lookups, which cost far
-// more, are done on all cores first.
-fn bridge_gaps(
-  edit parents: List<Node>,
-  gaps: Gaps,
-  parentage: ProofOnly<Parentage>,
-  tuning: Tuning,
-) -> List<[u8]> {
-  proved require gaps.can_be_bridged(parents, parentage)
-  proved require parents.size + gaps.missing.size < no_node
-  claim parentage.are_parents(parents, ids_of(parentage.messages) + result)
-  claim result.all_distinct(id => id) and every id in result { gaps.missing.has(id) }
-  from gaps
-
-  mentions = first_mentions(gaps.missing, tuning)
-  var ids = List<[u8]>(), placeholders = List.filled(gaps.missing.size, no_node), gap_start = 0
-  var latest_gaps = List.filled(gaps.missing.size, -1)  // the last gap that came to each identifier
-  for k, gap in gaps.all {
-    invariant gap_start == missing_in(gaps.all[..k]).size and ids.size <= gap_start
-    invariant are_placeholders(placeholders, gaps.missing, ids, parentage.messages.size)
-    invariant every latest in latest_gaps { latest < k }
-
-    if gaps.all.get(k + lookahead) is some(later) { parents.prefetch(later.message) }
-    var child = gap.message
-    for step, mention in mentions[gap_start..gap_start + gap.size] {
-      invariant are_bridged(parents, parentage, ids, gaps.all, k)
-      invariant if step == 0 {
-        child == gap.message and every latest in latest_gaps { latest < k }
-      } else {
-        child >= parentage.messages.size and parents[gap.message] != no_node
-      }
-
-      // This goes back along the line, so a repeated reference counts only at its last place.
-      if latest_gaps[mention] == k { continue }
-      latest_gaps[mention] = k
-
-      // A line that agrees with an earlier one may go further back, so only a disagreement ends it.
-      if parents[child] != no_node and parents[child] != placeholders[mention] { break }
-      if placeholders[mention] == no_node {
-        placeholders[mention] = Node(parents.size)
-        ids.push(gaps.missing[mention])
-        parents.push(no_node)
-      }
-
-      parents[child] = placeholders[mention]
-      child = placeholders[mention]
-    }
-
-    if parents[child] == no_node { parents[child] = gap.ancestor }
-    gap_start += gap.size
-  }
-
-  ids
-}
-
 // Adds the placeholders to the collection, and returns each node's parent, which may be `no_node`.
 // The parents can form loops. With `copies`, at most one copy of each email has a parent.
 pub fn resolve(edit collection: Collection, copies: Copies?, tuning: Tuning) -> List<Node> {
@@ -314,8 +256,6 @@ pub fn resolve(edit collection: Collection, copies: Copies?, tuning: Tuning) -> 
   if parents.size + gaps.missing.size >= no_node { fail LinkError.too_many_ids }
   spec linked = parentage.heeded(copies)
   ids = bridge_gaps(edit parents, gaps, proof_only(linked), tuning)
-  proof missing_are_absent(gaps.all, linked)
-  prove every id in ids { is_word(id) and is_found(messages, id, no_node) }
   prove if copies is none { ids_of(messages).all_distinct(id => id) }
   collection.add_placeholders(ids, tuning)
   prove ids_of(collection.messages) == ids_of(messages) + ids

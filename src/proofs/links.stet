@@ -73,42 +73,3 @@ proof fn last_id_is_found(message: Message, start: Int) {
   line = message.references else []
   if line.size > 0 { last_word(line, start) }
 }
-
-// Whether each placeholder so far is noted at the first mention of its identifier, and only there.
-spec fn are_placeholders(
-  placeholders: [Node],
-  missing: [[u8]],
-  ids: [[u8]],
-  message_count: Int,
-) -> Bool {
-  placeholders.size == missing.size
-    and (every mention, node in placeholders {
-      node == no_node or ids.get(node - message_count) == missing[mention]
-    })
-    and every at, id in ids {
-      missing.find(id) is some(mention) and placeholders[mention] == message_count + at
-    }
-}
-
-// Whether each message has its parent, unless it's waiting in a gap from `next` on.
-spec fn are_bridged(
-  parents: [Node],
-  parentage: Parentage,
-  ids: [[u8]],
-  gaps: [Gap],
-  next: Int,
-) -> Bool {
-  parents.size == parentage.messages.size + ids.size
-    and (every parent in parents { parent == no_node or parent < parents.size })
-    and parentage.parent_ids.size == parentage.messages.size
-    and every node, id in parentage.parent_ids {
-      parent = parents[node]
-      if parent == no_node {
-        id is none or any k in max(next, 0)..gaps.size { gaps[k].message == node }
-      } else if parent < parentage.messages.size {
-        id == parentage.messages[parent].id
-      } else {
-        id == ids[parent - parentage.messages.size]
-      }
-    }
-}
