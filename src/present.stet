@@ -54,7 +54,7 @@ pub fn Present.new(
   }
 
   claim if succeeds {
-    result.collection.messages == collection.messages and identical(result.copies, copies)
+    identical(result.collection, collection) and identical(result.copies, copies)
   }
 
   claim if fails Namesake(namesake) {

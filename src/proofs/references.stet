@@ -1,5 +1,5 @@
-// Lemmas about looking up identifiers.
-part of links
+// Lemmas about reading a line of references.
+part of references
 
 spec fn Unsettled.is_right(self, messages: [Message]) -> Bool {
   message = messages.get(@message) else return false
@@ -72,4 +72,14 @@ proof fn last_id_is_found(message: Message, start: Int) {
 
   line = message.references else []
   if line.size > 0 { last_word(line, start) }
+}
+
+// Whether `firsts` has the first message of each run, and then the count.
+spec fn are_first_messages(firsts: [Int], runs: [(Int, Run)]) -> Bool {
+  firsts.size == runs.size + 1
+    and (every k in 0..=runs.size { firsts[k] == messages_in_runs(runs[..k]) })
+    and (every k in 0..runs.size { firsts[k + 1] == firsts[k] + runs[k].1.count })
+    and every later in 0..=runs.size {
+      every k in 0..later { firsts[k] <= firsts[later] }
+    }
 }
