@@ -46,9 +46,6 @@ fn Holders.sign(edit self, signatures: [u64]) {
   }
 }
 
-// The first entry at or after `row` that has all of some set of items is at `found_row`.
-data Search { row: Int, found_row: Int }
-
 // What an entry stands for.
 pub spec data Listing { row: Int, items: List<Int> }
 
@@ -84,19 +81,49 @@ pub spec fn is_added(before: [Listing], after: [Listing], row: Int, items: [Int]
     and is_subset(after[before.size].items, items)
 }
 
-// The latest entries that are all of one size are peers. An email's copies come in order of size,
-// so there can be very many, and none covers a set of that size unless it's the very same set.
+// A remembered search: the first entry at or after `row` that has all of some set of items is at
+// `found_row`. A set such as "Thanks" and a name can come up again and again, and each search for
+// it only has to try the entries that were added since the last.
+data Search { row: Int, found_row: Int }
+
+// The latest entries that are all of one size. An email's copies come in order of size, so there
+// can be very many, and none covers a set of that size unless it's the very same set. So once each
+// peer's own set is a remembered search, a search for a set that large can pass over them all.
+data Peers {
+  first: Size = 0,           // the entry that they start at
+  remembered_end: Size = 0,  // those before this entry have remembered searches
+}
+
+// An item's mark is the bit, if any, that it sets in a signature. A search only compares a set with
+// the entries whose signatures have all of its bits.
+//
+// A comparison that then fails is wasted, since better marks might have avoided it. `waste` is what
+// those have cost so far, where each costs the size of its set.
+data Marks {
+  by_item: List<u64> = [],  // for each item that was known when they were last chosen
+  waste: Int = 0,
+  waste_when_chosen: Int = 0,
+}
+
+// Whether the waste would pay for choosing the marks again, which visits all `held_count` items. It
+// has to double each time, since in some conversations no marks would help.
+inline fn Marks.are_due(self, held_count: Size) -> Bool {
+  @waste > 2 * @waste_when_chosen + held_count
+}
+
 pub type Listed {
+  // The index itself.
   entries: List<Entry> = [],
   held: List<Int> = [],
   holders: List<Holders> = [],  // for each item
+
+  // Three ways for a search to try fewer entries. None of them changes what it finds.
   searches: Map<List<Int>, Search> = Map(),
-  marks: List<u64> = [],  // for each item that was known when they were last chosen
-  waste: Int = 0,  // the items of a set, for each entry that had its signature but didn't hold it
-  marked_waste: Int = 0,  // what that was when the marks were last chosen
-  first_peer: Size = 0,
-  remembered_end: Size = 0,  // the peers before this are in `searches`
-  pub readonly listings: ProofOnly<List<Listing>> = proof_only([]),  // for each entry
+  peers: Peers = Peers {},
+  marks: Marks = Marks {},
+
+  // What the claims are about.
+  pub readonly listings: ProofOnly<List<Listing>> = proof_only([]),       // for each entry
   pub readonly latest_row: ProofOnly<Int> = proof_only(Int.max_value()),  // the last one offered
 }
   claim are_listings(@entries, @held, @listings)
@@ -109,7 +136,7 @@ pub type Listed {
     every item in listing.items { 0 <= item < @holders.size }
   }
   claim every item, holders in @holders {
-    are_holders(holders, item, @listings, @marks, @listings.size)
+    are_holders(holders, item, @listings, @marks.by_item, @listings.size)
   }
   // A remembered search is never stale.
   claim every items, search in @searches {
@@ -117,11 +144,11 @@ pub type Listed {
       and has_cover_at(@listings, search.found_row, items)
       and has_no_cover(@listings, search.row, search.found_row, items)
   }
-  claim @first_peer <= @remembered_end <= @listings.size
-  claim every at in @first_peer..@listings.size {
-    @listings[at].items.size == @listings[@first_peer].items.size
+  claim @peers.first <= @peers.remembered_end <= @listings.size
+  claim every at in @peers.first..@listings.size {
+    @listings[at].items.size == @listings[@peers.first].items.size
   }
-  claim every at in @first_peer..@remembered_end {
+  claim every at in @peers.first..@peers.remembered_end {
     @searches.get(@listings[at].items) is some(search) and search.row <= @listings[at].row
   }
 
@@ -139,12 +166,9 @@ pub fn Listed.clear(edit self) {
   @entries.clear()
   @held.clear()
   @holders.clear()
-  @marks.clear()
-  @waste = 0
-  @marked_waste = 0
-  @first_peer = 0
-  @remembered_end = 0
   if not @searches.is_empty() { @searches = Map() }
+  @peers = Peers {}
+  @marks = Marks {}
 }
 
 // Joins the items' marks. An entry that lacks one of a set's bits can't hold that set. An item
@@ -158,14 +182,22 @@ fn signature_of(items: [Int], marks: [u64]) -> u64 {
   signature
 }
 
-// Any marks give the same covers, but a long footer that had a bit for each paragraph would fill
-// every signature. So an item that nearly all entries hold gets none, and those that seem to have
-// the same holders share one.
+// Any marks give the same covers, but there are only 64 bits, and a long footer that had one for
+// each paragraph would fill every signature. So this spends them only where they tell entries
+// apart.
 fn choose_marks(all: [Holders], entry_count: Size) -> List<u64> {
   var groups = Map<(Size, u64), Int>()
   all.map(holders => {
     holdings = holders.holdings()
+
+    // A mark only rules out the entries that lack its item, so here it would spare less than one
+    // comparison in eight. The exact share is a matter of judgment. It has to be short of all,
+    // since some messages lack a footer, and well over half, where a mark is still very useful.
     if 8 * holdings.size > 7 * entry_count { return 0 }
+
+    // Items with the same holders rule out the same entries, so they can share a bit. The count and
+    // the sum of their entries' numbers stand in for the whole list, as a cheap hash of it. If
+    // other items have the same by chance, that only costs some comparisons.
     key = (holdings.size, holdings.sum(holding => u64(holding.entry)))
     u64(1) << (groups.get_or_insert(key, groups.size) & 63)
   })
@@ -189,12 +221,11 @@ fn holds_all(held: [Int], wanted: [Int]) -> Bool {
 
 fn Listed.items_of(self, entry: Int) -> [Int] { @held[@entries[entry].start..@entries[entry].end] }
 
-// Chooses the marks again, once they've let enough failed comparisons through to pay for it. The
-// waste has to double each time, since in some conversations no marks would help.
+// Chooses the marks again if they're due, and gives every entry its new signature.
 fn Listed.renew_marks(edit self) {
   claim @listings == old @listings and @latest_row == old @latest_row
 
-  if @waste <= 2 * @marked_waste + @held.size { return }
+  if not @marks.are_due(@held.size) { return }
   marks = choose_marks(@holders, @entries.size)
   signatures = List.filled_by(@entries.size, entry => signature_of(@items_of(entry), marks))
   prove every entry, signature in signatures {
@@ -207,18 +238,26 @@ fn Listed.renew_marks(edit self) {
         holders,
         other,
         @listings,
-        if other < item { marks } else { @marks },
+        if other < item { marks } else { @marks.by_item },
         @listings.size,
       )
     }
 
     spec before = @holders[item]
     @holders[item].sign(signatures)
-    proof signed_are_holders(before, @holders[item], item, @listings, @marks, marks, signatures)
+    proof signed_are_holders(
+      before,
+      @holders[item],
+      item,
+      @listings,
+      @marks.by_item,
+      marks,
+      signatures,
+    )
   }
 
-  @marks = marks
-  @marked_waste = @waste
+  @marks.by_item = marks
+  @marks.waste_when_chosen = @marks.waste
 }
 
 // Remembering a peer takes about as long as trying this many holders.
@@ -229,27 +268,29 @@ const holders_per_peer = 64
 fn Listed.remember_peers(edit self, holder_count: Size) {
   claim @listings == old @listings and @latest_row == old @latest_row
 
-  end = min(@remembered_end + holder_count / holders_per_peer, @entries.size)
-  while @remembered_end < end {
-    row = @entries[@remembered_end].row
-    @searches[copy @items_of(@remembered_end)] = Search { row, found_row: row }
-    @remembered_end += 1
+  end = min(@peers.remembered_end + holder_count / holders_per_peer, @entries.size)
+  while @peers.remembered_end < end {
+    row = @entries[@peers.remembered_end].row
+    @searches[copy @items_of(@peers.remembered_end)] = Search { row, found_row: row }
+    @peers.remembered_end += 1
   }
 }
 
-// Tries each holder of the rarest item, down to where the last search for these items began.
+// Tries each holder of the rarest item, down to where the last search for these items began. It
+// adds the cost of the comparisons that fail to `waste`.
 fn Listed.search(self, end: Int, items: [Int], rarest: Int, edit waste: Int) -> Int? {
   proved require items.has(rarest) and is_ascending(items)
   claim is_first_cover(@listings, end, items, result)
 
   earlier = @searches.get(items) else Search { row: end, found_row: end }
 
-  signature = signature_of(items, @marks)
+  signature = signature_of(items, @marks.by_item)
   holdings = @holders[rarest].holdings()
 
   // A peer that's no larger than the set would have to equal it, and so be in `earlier`.
-  skips_peers = @remembered_end == @entries.size and @items_of(@first_peer).size <= items.size
-  untried = if skips_peers { @first_peer } else { @entries.size }
+  skips_peers =
+    @peers.remembered_end == @entries.size and @items_of(@peers.first).size <= items.size
+  untried = if skips_peers { @peers.first } else { @entries.size }
   prove every peer in untried..@listings.size {
     @listings[peer].row >= min(earlier.row, end) or not is_subset(items, @listings[peer].items)
   } by {
@@ -323,7 +364,7 @@ pub fn Listed.add(edit self, row: Int, edit items: List<Int>) {
   holding = Holding {
     entry: u32(@entries.size),
     row: u32(row),
-    signature: signature_of(items, @marks),
+    signature: signature_of(items, @marks.by_item),
   }
 
   for at, item in items {
@@ -333,7 +374,7 @@ pub fn Listed.add(edit self, row: Int, edit items: List<Int>) {
         holders,
         other,
         listings,
-        @marks,
+        @marks.by_item,
         if items[..at].has(other) { listings.size } else { listings.size - 1 },
       )
     }
@@ -343,8 +384,7 @@ pub fn Listed.add(edit self, row: Int, edit items: List<Int>) {
   }
 
   if @entries.last() is some(top) and top.end - top.start != items.size {
-    @first_peer = @entries.size
-    @remembered_end = @entries.size
+    @peers = Peers { first: @entries.size, remembered_end: @entries.size }
   }
 
   start = @held.size
@@ -383,11 +423,9 @@ pub fn Listed.cover_or_add(edit self, row: Int, end: Int, edit items: List<Int>)
   @renew_marks()
   var waste = 0
   cover = @search(end, items, rarest, edit waste)
-  @waste += waste
+  @marks.waste += waste
   if cover is none { @add(row, edit items) }
 
-  // A set such as "Thanks" and a signature can come up again and again, so each search is
-  // remembered.
   prove has_cover_at(@listings, cover else row, items)
   prove has_no_cover(@listings, row, cover else row, items)
   @searches[copy items] = Search { row, found_row: cover else row }
