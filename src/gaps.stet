@@ -50,7 +50,8 @@ pub fn measure_gap(
   parentage: ProofOnly<Parentage>,
   edit missing: List<u8>,
 ) -> Gap {
-  proved require 0 <= parent_at < ids.size == nodes.size and nodes[parent_at] == no_node
+  proved require 0 <= parent_at < ids.size == nodes.size
+  proved require nodes[parent_at] == no_node and not nodes[parent_at + 1..].has(no_node)
   proved require message < parentage.parent_ids.size
     and parentage.parent_ids[message] == ids[parent_at]
   proved require every at, id in ids { is_word(id) and is_found(parentage.messages, id, nodes[at]) }

@@ -40,7 +40,6 @@ pub fn resolve(edit collection: Collection, copies: Copies?, tuning: Tuning) -> 
   }
 
   spec messages = collection.messages
-  spec parentage = parentage_of(messages, copies)
   runs = collection.runs()
   batches = collection.take_id_batches(tuning)
   buffers = collection.take_references()
@@ -48,6 +47,7 @@ pub fn resolve(edit collection: Collection, copies: Copies?, tuning: Tuning) -> 
     fail LinkError.namesake(namesake)
   }
 
+  spec parentage = present.parentage()
   var parents = List.filled(collection.message_count, Node(0))
   run_gaps = follow_references(runs, buffers, present, edit parents)
   var gaps = Gaps(run_gaps, proof_only(parentage))
@@ -56,8 +56,7 @@ pub fn resolve(edit collection: Collection, copies: Copies?, tuning: Tuning) -> 
   }
 
   if parents.size + gaps.missing.size >= no_node { fail LinkError.too_many_ids }
-  spec heeded = parentage.heeded(copies)
-  ids = bridge_gaps(edit parents, gaps, proof_only(heeded), tuning)
+  ids = bridge_gaps(edit parents, gaps, proof_only(parentage.heeded(copies)), tuning)
   prove if copies is none { ids_of(messages).all_distinct(id => id) }
   collection.add_placeholders(ids, tuning)
   prove ids_of(collection.messages) == ids_of(messages) + ids

@@ -20,7 +20,7 @@ data Unsettled { message: Node, references: [u8] }
 // mailers end the line with the message's own identifier, which is ignored if there's any other.
 fn parent_place(message: Node, nodes: [Node], present: Present) -> Int {
   proved require nodes.size > 0 and are_referred_to(nodes, present.collection.messages, message)
-  claim 0 <= result < nodes.size
+  claim 0 <= result < nodes.size and not nodes[result + 1..].has(no_node)
   claim present.parentage().parent_ids[message]
     == present.collection.messages[message].reference_list()[result]
 
