@@ -587,22 +587,16 @@ test "a copy that's covered counts" with scenarios {
   })
 }
 
-test "word-for-word copies don't count, whether or not they end the case" with scenarios {
-  (note, offer) = ("message note\ntext N\n", "message offer\ntext Offer\n")
+test "word-for-word copies don't count, whether or not an unrelated message follows"
+    with scenarios {
   command = "rebuild --copies --most-first --show list"
   with_tool(() => {
-    expect run_command(command, input: "{note}{offer}{offer}{offer}").stdout == "note\noffer\n"
-    expect run_command(command, input: "{note}{offer}{offer}message memo\n").stdout
-      == "note\noffer\nmemo\n"
-  })
-}
-
-test "an unrelated message doesn't reorder the list" with scenarios {
-  input = "message a\ntext A\nmessage b\ntext B\nmessage b\ntext B\n"
-  command = "rebuild --copies --most-first --show list"
-  with_tool(() => {
-    expect run_command(command, input: input).stdout == "a\nb\n"
-    expect run_command(command, input: "{input}message c\ntext C\n").stdout == "a\nb\nc\n"
+    for count in [2, 3] {
+      input = "message a\ntext A\n" + "message b\ntext B\n".repeat(count)
+      expect run_command(command, input: input).stdout == "a\nb\n"
+      expect run_command(command, input: "{input}message c\ntext C\n").stdout == "a\nb\nc\n"
+      expect run_command(command, input: "{input}message c\n").stdout == "a\nb\nc\n"
+    }
   })
 }
 
