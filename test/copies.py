@@ -4,22 +4,12 @@ import os
 import random
 import re
 import shutil
-import subprocess
 
-PROGRAM = os.environ["PROGRAM"]
-MILLION = 1_000_000
-rng = random.Random(1)
-
-
-def rebuild(*arguments, case=b""):
-    """Returns the output and the summary. Each case takes seconds, or minutes if it's quadratic."""
-    command = [PROGRAM, "rebuild", *arguments]
-    ended = subprocess.run(command, input=case, capture_output=True, check=True, timeout=45)
-    return ended.stdout.decode(), ended.stderr.decode()
+from harness import LIST_HEADING, MILLION, alerts, make_up, rebuild_every_way, run, write_file
 
 
 def check_counts(messages, to_read, copies):
-    _, summary = rebuild("--copies", "--show", "list", case="".join(messages).encode())
+    _, summary = run("rebuild", "--copies", "--show", "list", case="".join(messages))
     assert f": {to_read:,} to read" in summary and f", {copies:,} copies" in summary, summary
 
 
@@ -30,11 +20,8 @@ for different in [1, MILLION]:
     check_counts(same_sent, different, MILLION - different)
 
 # A broken mailer gives all its alerts one identifier. None has a paragraph of its own.
-alerts = [
-    f"message a\ntext host {rng.randrange(200)}\ntext check {rng.randrange(50)}\ntext load {rng.randrange(100)}\n"
-    for _ in range(MILLION)
-]
-check_counts((alert + rng.choice(["", "text Banner\n"]) for alert in alerts), len(set(alerts)), MILLION - 1)
+drawn = list(alerts(MILLION, random.Random(1)))
+check_counts((f"message a\n{text}{banner}" for text, banner in drawn), len({text for text, _ in drawn}), MILLION - 1)
 
 # Nor does any of these have a rare one: each paragraph is in a tenth of them.
 halves = [["".join(f"text {half} {k} {digit}\n" for k, digit in enumerate(f"{n:03}")) for n in range(1000)] for half in "ab"]
@@ -43,20 +30,17 @@ check_counts((f"message a\n{first}{second}" for first in halves[0] for second in
 
 def write_cases(count, shape):
     """Writes a made-up case to `once`, and to `copied` with a third of it copies. Half have new identifiers."""
-    made_up = subprocess.run([PROGRAM, "make-up", str(count), "--shape", shape], capture_output=True, check=True)
-    messages = made_up.stdout.split(b"\n\n")[:-1]
-    with open("once", "wb") as file:
-        file.writelines(b"%s\nsent ann %d\n" % (message, n) for n, message in enumerate(messages))
+    messages = make_up(count, shape).split("\n\n")[:-1]
+    write_file("once", (f"{message}\nsent ann {n}\n" for n, message in enumerate(messages)))
     shutil.copy("once", "copied")
-    with open("copied", "ab") as file:
-        for n in range(0, count, 2):
-            copy = messages[n].replace(b"message m", b"message c") if n % 4 else messages[n]
-            file.write(b"%s\nsent ann %d\n" % (copy, n))
+    for n in range(2, count, 4):
+        messages[n] = messages[n].replace("message m", "message c")
+    write_file("copied", (f"{messages[n]}\nsent ann {n}\n" for n in range(0, count, 2)), mode="a")
 
 
 def names_in(case):
     seen = set()
-    for number, line in enumerate(case.decode().splitlines(), 1):
+    for number, line in enumerate(case.splitlines(), 1):
         word, _, name = line.partition(" ")
         if word == "message":
             yield f"{name} at line {number}" if name in seen else name
@@ -65,25 +49,21 @@ def names_in(case):
 
 for shape in ["mixed", "ring"]:
     write_cases(100_000, shape)
-    plain, plain_summary = rebuild("once")
-    assert rebuild("--copies", "once") == (plain, plain_summary.replace("\n", ", 0 copies\n"))
+    plain, plain_summary = run("rebuild", "once")
+    assert run("rebuild", "--copies", "once") == (plain, plain_summary.replace("\n", ", 0 copies\n"))
 
-    with open("copied", "rb") as file:
+    with open("copied") as file:
         case = file.read()
-    output, summary = rebuild("--copies", "copied")
-    for threads in ["1", "3", "64"]:
-        assert rebuild("--copies", "copied", "--threads", threads) == (output, summary), f"{threads} threads differ"
-        assert rebuild("--copies", "--threads", threads, case=case) == (output, summary), "a file and a pipe differ"
-
-    trees, reading_list = output.split("\nReading list\n")
-    assert reading_list == plain.split("\nReading list\n")[1]
+    output, _ = rebuild_every_way(case, "--copies")
+    trees, reading_list = output.split(LIST_HEADING)
+    assert reading_list == plain.split(LIST_HEADING)[1]
     assert sorted(re.findall(r"(?:read|skip) (\S+(?: at line \d+)?)", trees)) == sorted(names_in(case))
     assert trees.count(" (same email as above)\n") == 50_000
 
 # Five million messages, a third of them copies.
 write_cases(3_333_333, "mixed")
-reading_list, summary = rebuild("--copies", "--show", "list", "copied")
-assert reading_list == rebuild("--show", "list", "once")[0]
+reading_list, summary = run("rebuild", "--copies", "--show", "list", "copied")
+assert reading_list == run("rebuild", "--show", "list", "once").stdout
 assert summary.startswith("5,000,000 messages") and summary.endswith(", 1,666,667 copies\n"), summary
 os.remove("once")
 os.remove("copied")

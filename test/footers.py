@@ -2,16 +2,10 @@
 """Times cases whose messages share a footer, against the same with that footer joined up."""
 import os
 import random
-import subprocess
 
-PROGRAM = os.environ["PROGRAM"]
+from harness import MILLION, alerts, run, write_file
+
 rng = random.Random(1)
-
-
-def alerts(count):
-    for _ in range(count):
-        text = f"text host {rng.randrange(200)}\ntext check {rng.randrange(50)}\ntext load {rng.randrange(100)}\n"
-        yield "message a\n", text + rng.choice(["", "text Banner\n"])
 
 
 def chain(count):
@@ -32,23 +26,22 @@ def footer(name, size):
 NO_FOOTER = ("", "")
 
 
-def rebuild(messages):
-    """Returns the output and the processor's time, which the scripts beside this one affect less."""
-    with open("case", "w") as file:
-        file.writelines(messages)
+def timed(messages):
+    """Returns what's printed and the processor's time, which the scripts beside this one affect less."""
+    write_file("case", messages)
     before = os.times()
-    ended = subprocess.run([PROGRAM, "rebuild", "--copies", "case"], capture_output=True, check=True)
+    printed = run("rebuild", "--copies", "case", timeout=None)
     after = os.times()
     os.remove("case")
     seconds = after.children_user + after.children_system - before.children_user - before.children_system
-    return (ended.stdout, ended.stderr), seconds
+    return printed, seconds
 
 
-def check(name, messages, footer_of, limit, usual, leads=False):
+def check_footer(name, messages, footer_of, limit, usual, leads=False):
     """The joined case takes `usual` seconds. On a machine where it takes longer, `limit` grows to match."""
     parts = [(head, text, footer_of(n)) for n, (head, text) in enumerate(messages)]
     (output, seconds), (expected, joined_seconds) = (
-        rebuild(head + (forms[k] + text if leads else text + forms[k]) for head, text, forms in parts) for k in [0, 1]
+        timed(head + (forms[k] + text if leads else text + forms[k]) for head, text, forms in parts) for k in [0, 1]
     )
     print(f"{name}: {seconds:.2f} s, and {joined_seconds:.2f} s joined", flush=True)
     assert output == expected, f"{name}: the answer depends on how the footer is divided"
@@ -77,7 +70,8 @@ def ways_to_share(count, size):
 for size in [rng.randrange(50, 64), rng.randrange(65, 130)]:
     for way, footer_of in ways_to_share(20_000, size).items():
         leads = rng.random() < 0.5
-        check(f"a chain, {size} paragraphs {way}", chain(20_000), footer_of, limit=2, usual=0.1, leads=leads)
+        check_footer(f"a chain, {size} paragraphs {way}", chain(20_000), footer_of, limit=2, usual=0.1, leads=leads)
 
-check("a chain", chain(20_000), nearly_always(footer("footer", 64)), limit=2, usual=0.1)
-check("a million alerts", alerts(1_000_000), nearly_always(footer("footer", 30)), limit=15, usual=3)
+check_footer("a chain", chain(20_000), nearly_always(footer("footer", 64)), limit=2, usual=0.1)
+namesakes = (("message a\n", text + banner) for text, banner in alerts(MILLION, rng))
+check_footer("a million alerts", namesakes, nearly_always(footer("footer", 30)), limit=15, usual=3)
