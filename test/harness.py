@@ -44,6 +44,11 @@ def make_up(count, shape):
     return run("make-up", str(count), "--shape", shape).stdout
 
 
+def numbered_messages(count, references, text):
+    """Returns a case of the messages m0, m1 and so on. `references` and `text` are functions of that number."""
+    return "".join(f"message m{n}\nreferences {references(n)}\ntext {text(n)}\n" for n in range(count))
+
+
 def alerts(count, rng):
     """Yields each automatic alert's text, and its banner if it has one. None has a paragraph of its own."""
     for _ in range(count):

@@ -1,6 +1,6 @@
 #!/usr/bin/env python3
 """Runs the rules about references on a million messages, or on lines of a million."""
-from harness import MILLION, run
+from harness import MILLION, numbered_messages, run
 
 
 def check_summary(messages, ending, *options):
@@ -11,6 +11,14 @@ def check_summary(messages, ending, *options):
 # One answer is given to half a million questions, and each is held twice.
 answers = (f"message m{n}\nreferences q{n // 2}\nsent ann\ntext Yes\n" for n in range(MILLION))
 check_summary(answers, "500,000 conversations: 500,000 to read, 500,000 missing, 0 loops cut, 500,000 copies", "--copies")
+
+# A line of a million references is quick, however many of them are repeated.
+for distinct in [1, 1000, 500_000, MILLION]:
+    line = " ".join(f"x{n % distinct}" for n in range(MILLION))
+    case = numbered_messages(2, lambda n: f"m0 {line}" if n else "", lambda _: "Hi")
+    missing = "".join(f"missing x{n}\n" for n in range(distinct))
+    trees = run("rebuild", "--show", "trees", case=case, timeout=30).stdout
+    assert trees == f"Conversation 1\nskip m0 (covered by m1)\n{missing}read m1\n"
 
 # A line agrees with an earlier one all along, and then goes one further.
 line = " ".join(f"m{n}" for n in range(MILLION))
