@@ -634,8 +634,9 @@ test "a made-up case can be rebuilt" with scenarios {
 }
 
 const lease: [u8] = embed "../examples/lease.txt"
+const mailboxes: [u8] = embed "../examples/mailboxes.txt"
 
-test "the example in README.md" with scenarios {
+test "the first example in README.md" with scenarios {
   stdout = """
     Conversation 1
     skip offer (covered by accept)
@@ -656,5 +657,25 @@ test "the example in README.md" with scenarios {
   stderr = "5 messages in 2 conversations: 3 to read, 1 missing, 1 loop cut\n"
   with_tool(() => {
     expect run_command("rebuild", input: lease.utf8_lossy()) == CommandResult { stdout, stderr }
+  })
+}
+
+test "the example of copies in README.md" with scenarios {
+  stdout = """
+    Conversation 1
+    skip offer (covered by offer at line 9)
+    read offer at line 9 (same email as above)
+    skip reply at line 13 (covered by reply)
+    read reply (same email as above)
+
+    Reading list
+    offer at line 9
+    reply
+
+    """
+  stderr = "4 messages in 1 conversation: 2 to read, 0 missing, 0 loops cut, 2 copies\n"
+  with_tool(() => {
+    expect run_command("rebuild --copies", input: mailboxes.utf8_lossy())
+      == CommandResult { stdout, stderr }
   })
 }
