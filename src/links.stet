@@ -1,13 +1,14 @@
 // Links each message to its parent, or to a placeholder if that's missing. Each step of that has
 // its own module, and parentage.stet says what a parent is.
-import ./collection { Collection, Node, no_node }
+import ./case_file { Message }
+import ./collection { Collection, Node, no_node, placeholder }
 import ./copies { Copies }
 import ./gaps { Gaps }
 import ./heeding { link_emails_once }
 import ./id_table { Namesake, is_namesake }
 import ./parentage { are_ids_allowed, are_namesakes_copies, ids_of, parentage_of }
 import ./placeholders { bridge_gaps }
-import ./present { Present }
+import ./present { Present, is_found }
 import ./references { follow_references }
 import ./tuning { Tuning }
 
@@ -57,8 +58,24 @@ pub fn resolve(edit collection: Collection, copies: Copies?, tuning: Tuning) -> 
 
   if parents.size + gaps.missing.size >= no_node { fail LinkError.too_many_ids }
   ids = bridge_gaps(edit parents, gaps, proof_only(parentage.heeded(copies)), tuning)
-  prove if copies is none { ids_of(messages).all_distinct(id => id) }
   collection.add_placeholders(ids, tuning)
-  prove ids_of(collection.messages) == ids_of(messages) + ids
+  proof placeholders_are_added(messages, copies, parents, ids, collection.messages)
   parents
+}
+
+// What holds of the placeholders' identifiers still holds once they're nodes of `all`.
+proof fn placeholders_are_added(
+  messages: [Message],
+  copies: Copies?,
+  parents: [Node],
+  ids: [[u8]],
+  all: [Message],
+) {
+  require all == messages + ids.map(id => placeholder(id)), are_namesakes_copies(messages, copies)
+  require ids.all_distinct(id => id), every id in ids { is_found(messages, id, no_node) }
+  require parentage_of(messages, copies).heeded(copies).are_parents(parents, ids_of(messages) + ids)
+  claim parentage_of(messages, copies).heeded(copies).are_parents(parents, ids_of(all))
+  claim are_ids_allowed(ids_of(all), messages.size, copies is not none)
+
+  prove ids_of(all) == ids_of(messages) + ids
 }
