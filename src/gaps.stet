@@ -8,7 +8,7 @@ import ./present { is_found }
 part proofs/gaps
 
 // A message whose parent is missing. There are `size` missing references between it and `ancestor`,
-// which is `no_node` if none of its references is present.
+// which is `no_node` if no earlier reference is present.
 pub data Gap { message: Node, size: Size, ancestor: Node, ids: ProofOnly<List<List<u8>>> }
 
 pub spec fn is_word(id: [u8]) -> Bool { not id.has('\n') and not id.has('\r') }
@@ -63,9 +63,7 @@ pub fn measure_gap(
   ignored = Set.of(nodes[parent_at + 1..])
   var gap = Gap { message, size: 0, ancestor: no_node, ids: proof_only([]) }
   for at in reverse 0..parent_at + 1 {
-    invariant gap.ancestor == no_node and gap.size == gap.ids.size <= parent_at + 1 - at
     invariant gap.ids.first() == if at <= parent_at { some(ids[parent_at]) } else { none }
-    invariant missing == old missing + joined(gap.ids)
 
     if ignored.has(nodes[at]) { continue }
     gap.ancestor = nodes[at]

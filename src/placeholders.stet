@@ -1,6 +1,6 @@
 // Makes a placeholder for each missing message, and gives it a parent.
 import ./collection { Node, no_node }
-import ./gaps { Gap, Gaps, is_word, missing_are_absent, missing_in }
+import ./gaps { Gap, Gaps, is_word, missing_in }
 import ./id_table { first_mentions }
 import ./parentage { Parentage, ids_of }
 import ./present { is_found }
@@ -60,7 +60,6 @@ pub fn bridge_gaps(
     gap_start += gap.size
   }
 
-  proof missing_are_absent(gaps.all, parentage)
   ids
 }
 

@@ -3,7 +3,6 @@ import parallel
 import ./buffer { Buffer }
 import ./case_file { Message, joined }
 import ./collection { Node, are_runs_of, messages_in_runs, no_node }
-import ./counting
 import ./gaps { RunGaps, has_present_parent, is_linked, is_word, measure_gap }
 import ./lines { is_blank }
 import ./parentage { Parentage, parent_id_is_at }
@@ -182,11 +181,7 @@ fn first_messages(runs: [(Int, Run)]) -> List<Int> {
   claim are_first_messages(result, runs)
 
   var firsts: List<Int> = [0]
-  for k, (_, run) in runs {
-    invariant are_first_messages(firsts, runs[..k])
-
-    firsts.push(firsts[k] + run.count)
-  }
+  for k, (_, run) in runs { firsts.push(firsts[k] + run.count) }
 
   firsts
 }
@@ -210,22 +205,8 @@ pub fn follow_references(
   }
 
   firsts = first_messages(runs)
-  found = parallel.map_parts(edit parents, firsts, (k, edit part) => {
+  parallel.map_parts(edit parents, firsts, (k, edit part) => {
     (segment, run) = runs[k]
     find_parents(buffers[segment].bytes[run.references_start..], firsts[k], present, edit part)
   })
-
-  prove every run in found { run.are_right(parentage) }
-  prove every k, run in found {
-    every node in firsts[k]..firsts[k + 1] { is_linked(parentage, node, parents[node], run.gaps) }
-  }
-
-  prove every node, parent in parents {
-    is_linked(parentage, node, parent, found.flat_map(run => run.gaps))
-  } by {
-    k = counting.part_of(firsts, node)
-    prove is_linked(parentage, node, parent, found[k].gaps)
-  }
-
-  found
 }

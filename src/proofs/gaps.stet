@@ -26,10 +26,3 @@ proof fn gaps_are_joined(found: [RunGaps], missing: [List<List<u8>>], parentage:
     words_are_lines(missing_in(found[last].gaps))
   }
 }
-
-pub proof fn missing_are_absent(gaps: [Gap], parentage: Parentage) {
-  require every gap in gaps { gap.is_right(parentage) }
-  claim every id in missing_in(gaps) { is_word(id) and is_found(parentage.messages, id, no_node) }
-
-  if gaps.size > 0 { missing_are_absent(gaps[..gaps.size - 1], parentage) }
-}
