@@ -30,7 +30,7 @@ These are the ones that neither SPEC.md nor README.md gives.
 
 **Refusals**
 - The first bad line is the one reported, and only one of its faults is named: a carriage return if it has one inside it, then a missing line feed, and then any other.
-- Without `--copies`, a shared identifier is reported with both line numbers and a suggestion to use that option. Any bad line is reported in its place, even a later one.
+- Without `--copies`, a shared identifier is reported with both line numbers and a suggestion to use that option. If the case also has a bad line, even a later one, that's reported instead.
 - Nothing is printed on standard output for a case that's refused, or for an empty one.
 
 **Comparing text**
